@@ -1,0 +1,101 @@
+// Reads one month's bill from CSV, and adds up the rows that have the same labels.
+import csv
+import unicode
+import ./money { Cents, Converted, Fixed }
+
+// What identifies a charge from one month to the next. Credits are kept apart from what they're
+// set against, so that one can't hide a rise or distort a price.
+pub data Labels {
+  team: Text,
+  service: Text,
+  region: Text,
+  item: Text,
+  currency: Text,
+  is_credit: Bool,
+}
+
+// What the rows of one charge come to in one month. `cost` is in the charge's own currency.
+pub data Tally { usage: Fixed = 0, cost: Fixed = 0, converted: Converted = 0 }
+
+pub data Bill { tallies: Map<Labels, Tally>, has_items: Bool }
+
+pub data Unreadable { line: Size, reason: Text }
+
+const required_columns: List<Text> = [
+  "team", "service", "region", "usage", "cost", "currency", "exchange_rate",
+]
+
+pub fn parse(text: Str) -> Bill {
+  read_rows(text) catch csv.ParseError(e) {
+    fail Unreadable { line: e.line, reason: "{e.kind.message()}" }
+  }
+}
+
+fn read_rows(text: Str) -> Bill {
+  var reader = csv.named_reader(text, ',')
+  reader.rename_columns(name => name.trim().lower_ascii().replace(" ", "_"))
+  for name in required_columns {
+    if not reader.names.has(name) {
+      fail Unreadable { line: 1, reason: "there's no column named {name}" }
+    }
+  }
+
+  var bill = Bill { tallies: Map(), has_items: reader.names.has("item") }
+  while reader.next() {
+    // Spreadsheets often leave rows of bare commas at the end.
+    if not reader.row.all(cell => cell.is_blank()) { bill.add_row(reader) }
+  }
+
+  bill
+}
+
+fn Bill.add_row(edit self, row: csv.Reader) {
+  usage = if cell(row, "usage").is_empty() { 0 } else { number(row, "usage") }
+  cost = number(row, "cost")
+  rate = number(row, "exchange_rate")
+  if rate <= 0 {
+    fail Unreadable { line: row.line, reason: "exchange_rate has to be above 0" }
+  }
+
+  if usage < 0 and cost > 0 {
+    fail Unreadable { line: row.line, reason: "usage is negative, but cost is positive" }
+  }
+
+  labels = Labels {
+    team: cell(row, "team"),
+    service: cell(row, "service"),
+    region: cell(row, "region"),
+    item: cell(row, "item"),
+    currency: cell(row, "currency").upper_ascii(),
+    is_credit: cost < 0 or usage < 0,
+  }
+
+  // Vendors differ on the sign of a credit's usage, so only its size counts.
+  @tallies.get_or_insert(labels, Tally {}).add(usage.abs(), cost, rate) catch _ {
+    fail Unreadable { line: row.line, reason: "the amounts are too large" }
+  }
+}
+
+fn Tally.add(edit self, usage: Fixed, cost: Fixed, rate: Fixed) {
+  @usage = money.add(@usage, usage)
+  @cost = money.add(@cost, cost)
+  @converted = money.add(@converted, money.convert(cost, rate))
+}
+
+// Only an optional column can be missing, and then its cells count as blank.
+fn cell(row: csv.Reader, column: Str) -> Str { unicode.trim(row.get(column) else "") }
+
+fn number(row: csv.Reader, column: Str) -> Fixed {
+  money.parse(cell(row, column)) catch e {
+    reason = match e {
+      :not_a_number => "{column} should be a number such as 1234.56"
+      :too_large => "{column} is too large"
+    }
+
+    fail Unreadable { line: row.line, reason }
+  }
+}
+
+pub fn Bill.total(self) -> Cents {
+  @tallies.values().sum(tally => i128(money.to_cents(tally.converted)))
+}

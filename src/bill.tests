@@ -1,0 +1,54 @@
+const header = "team,service,region,usage,cost,currency,exchange_rate\n"
+
+test "a bill's total is its costs in the reporting currency" {
+  bill = parse(header + "web,compute,us,10,100,USD,1\nweb,compute,eu,10,200,EUR,1.1\n")
+  expect bill.tallies.size == 2 and bill.total() == 320_00
+}
+
+test "rows with the same labels are added up before they're rounded" {
+  bill = parse(header + "web,dns,us,1,0.004,USD,1\n".repeat(99) + " web ,dns,us,1,0.004,usd,1\n")
+  expect bill.tallies.size == 1 and bill.total() == 40
+}
+
+test "a credit is a charge of its own" {
+  bill = parse(header + "web,compute,us,10,100,USD,1\nweb,compute,us,-3,-30,USD,1\n")
+  expect bill.tallies.keys().map(labels => labels.is_credit) == [false, true]
+  expect bill.tallies.values()[1].usage == money.parse("3") and bill.total() == 70_00
+}
+
+test "a spreadsheet's export is read" {
+  bill = parse(
+    "\u{feff}Cost,Exchange Rate,Item,Team,Service,Region,Usage,Currency,Account\r\n"
+      + "5,1,plan,\"R, D\",support,,,USD,77\r\n,,,,,,,,\r\n"
+  )
+  expect bill.has_items and bill.total() == 5_00
+  expect bill.tallies.keys().map(labels => labels.team) == ["R, D"]
+}
+
+test "a month can have no charges" { expect parse(header).total() == 0 }
+
+fn refusal(text: Str) -> Text {
+  _ = parse(text) catch e { return "{e.line}: {e.reason}" }
+  "accepted"
+}
+
+test "a mistake is reported with its line" {
+  good = header + "a,b,c,1,1,USD,1\n"
+  expect refusal("") == "1: there's no column named team"
+  expect refusal("team,service,region,usage,cost\n") == "1: there's no column named currency"
+  expect refusal(good + "a,b,c,1,,USD,1") == "3: cost should be a number such as 1234.56"
+  expect refusal(good + "a,b,c,1,1,EUR,") == "3: exchange_rate should be a number such as 1234.56"
+  expect refusal(good + "a,b,c,1,1,EUR,0") == "3: exchange_rate has to be above 0"
+  expect refusal(good + "a,b,c,-1,1,USD,1") == "3: usage is negative, but cost is positive"
+  expect refusal(good + "a,b,c,1e30,1,USD,1") == "3: usage is too large"
+  expect refusal(good + "a,b,c,1,1e15,USD,1") == "3: the amounts are too large"
+  expect refusal(good + "a,b,c,1,1e14,USD,1\n".repeat(2)) == "4: the amounts are too large"
+  expect refusal(good + "a,b,c,1,1,000,USD,1").starts_with("3: ")
+}
+
+test "a damaged bill is read or refused, and never panics" (position: u8, new_byte: u8?) {
+  var bytes = copy "{header}web,compute,eu,1e3,-20.5,EUR,1.1\n".bytes
+  at = Int(position) % bytes.size
+  if new_byte is some(byte) { bytes[at] = byte } else { bytes.truncate(at) }
+  _ = refusal(bytes.utf8_lossy())
+}

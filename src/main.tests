@@ -1,0 +1,60 @@
+// These tests run the real main on a simulated machine.
+import extra/tui
+import server/scenarios { HostProcess, becomes_true, run_command, start_command, write_file }
+
+const header = "team,service,region,usage,cost,currency,exchange_rate\n"
+const may = header + "web,compute,us,100,100,USD,1\ndata,storage,eu,50,500,EUR,1.1\n"
+const june = header + "web,compute,us,400,400,USD,1\ndata,storage,eu,50,400,EUR,1.1\n"
+const files = "may.csv june.csv"
+
+fn with_bills(scene: fn()) {
+  scenarios.run(main, autostart: false, files: [("may.csv", may), ("june.csv", june)], scene)
+}
+
+fn screen(process: HostProcess) -> Text {
+  var pane = tui.Pane.new(80, 24, 0)
+  _ = pane.push(process.terminal_output().bytes)
+  pane.frame(0).text()
+}
+
+// Types the keys, and waits for the screen to show the text.
+fn press(process: HostProcess, keys: Str, expected: Str) {
+  process.type_text(keys)
+  expect becomes_true(5s, () => screen(process).contains(expected))
+}
+
+fn start() -> HostProcess {
+  process = start_command(files, has_terminal: true)
+  press(process, "", "650.00 → 840.00")
+  process
+}
+
+// Runs a command that has to fail, and returns what it says.
+fn refusal(arguments: Str) -> Text {
+  outcome = run_command(arguments)
+  expect outcome.exit_code == 1 and outcome.stdout == ""
+  outcome.stderr
+}
+
+test "q is a success, and Ctrl-C isn't" with scenarios {
+  (key, exit_code) = each(("q", 0), ("\x03", 130))
+  with_bills(() => {
+    process = start()
+    process.type_text(key)
+    expect process.wait_for_exit(5s) == exit_code
+  })
+}
+
+test "it says which bill can't be read, and why" with scenarios {
+  with_bills(() => {
+    write_file("june.csv", june + "web,dns,us,1,free,USD,1\n")
+    expect refusal(files)
+      == "explain-bill: \"june.csv\", line 4: cost should be a number such as 1234.56\n"
+    expect refusal(files.replace("may", "april"))
+      == "explain-bill: \"april.csv\": no such file or folder\n"
+  })
+}
+
+test "it says so if there's no terminal" with scenarios {
+  with_bills(() => expect refusal(files).contains("can't use the terminal"))
+}
