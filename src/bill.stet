@@ -1,7 +1,7 @@
 // Reads one month's bill from CSV, and adds up the rows that have the same labels.
 import csv
 import unicode
-import ./money { Cents, Converted, Fixed }
+import ./money { Converted, Fixed }
 
 // What identifies a charge from one month to the next. Credits are kept apart from what they're
 // set against, so that one can't hide a rise or distort a price.
@@ -14,8 +14,11 @@ pub data Labels {
   is_credit: Bool,
 }
 
-// What the rows of one charge come to in one month. `cost` is in the charge's own currency.
-pub data Tally { usage: Fixed = 0, cost: Fixed = 0, converted: Converted = 0 }
+// What the rows of one charge come to in one month. `cost` is in the charge's own currency. Vendors
+// differ on the sign of a credit's usage, so only `converted` is negative for a credit.
+pub data Tally { usage: Magnitude = 0, cost: Magnitude = 0, converted: Converted = 0 }
+
+pub type Magnitude = Fixed where it >= 0
 
 pub data Bill { tallies: Map<Labels, Tally>, has_items: Bool }
 
@@ -70,15 +73,14 @@ fn Bill.add_row(edit self, row: csv.Reader) {
     is_credit: cost < 0 or usage < 0,
   }
 
-  // Vendors differ on the sign of a credit's usage, so only its size counts.
-  @tallies.get_or_insert(labels, Tally {}).add(usage.abs(), cost, rate) catch _ {
+  @tallies.get_or_insert(labels, Tally {}).add(usage, cost, rate) catch _ {
     fail Unreadable { line: row.line, reason: "the amounts are too large" }
   }
 }
 
 fn Tally.add(edit self, usage: Fixed, cost: Fixed, rate: Fixed) {
-  @usage = money.add(@usage, usage)
-  @cost = money.add(@cost, cost)
+  @usage = money.add(@usage, usage.abs())
+  @cost = money.add(@cost, cost.abs())
   @converted = money.add(@converted, money.convert(cost, rate))
 }
 
@@ -94,8 +96,4 @@ fn number(row: csv.Reader, column: Str) -> Fixed {
 
     fail Unreadable { line: row.line, reason }
   }
-}
-
-pub fn Bill.total(self) -> Cents {
-  @tallies.values().sum(tally => i128(money.to_cents(tally.converted)))
 }

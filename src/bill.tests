@@ -1,19 +1,19 @@
-const header = "team,service,region,usage,cost,currency,exchange_rate\n"
+import ./helpers { header, total }
 
 test "a bill's total is its costs in the reporting currency" {
   bill = parse(header + "web,compute,us,10,100,USD,1\nweb,compute,eu,10,200,EUR,1.1\n")
-  expect bill.tallies.size == 2 and bill.total() == 320_00
+  expect bill.tallies.size == 2 and total(bill) == 320_00
 }
 
 test "rows with the same labels are added up before they're rounded" {
   bill = parse(header + "web,dns,us,1,0.004,USD,1\n".repeat(99) + " web ,dns,us,1,0.004,usd,1\n")
-  expect bill.tallies.size == 1 and bill.total() == 40
+  expect bill.tallies.size == 1 and total(bill) == 40
 }
 
 test "a credit is a charge of its own" {
   bill = parse(header + "web,compute,us,10,100,USD,1\nweb,compute,us,-3,-30,USD,1\n")
   expect bill.tallies.keys().map(labels => labels.is_credit) == [false, true]
-  expect bill.tallies.values()[1].usage == money.parse("3") and bill.total() == 70_00
+  expect bill.tallies.values()[1].usage == money.parse("3") and total(bill) == 70_00
 }
 
 test "a spreadsheet's export is read" {
@@ -21,11 +21,11 @@ test "a spreadsheet's export is read" {
     "\u{feff}Cost,Exchange Rate,Item,Team,Service,Region,Usage,Currency,Account\r\n"
       + "5,1,plan,\"R, D\",support,,,USD,77\r\n,,,,,,,,\r\n"
   )
-  expect bill.has_items and bill.total() == 5_00
+  expect bill.has_items and total(bill) == 5_00
   expect bill.tallies.keys().map(labels => labels.team) == ["R, D"]
 }
 
-test "a month can have no charges" { expect parse(header).total() == 0 }
+test "a month can have no charges" { expect total(parse(header)) == 0 }
 
 fn refusal(text: Str) -> Text {
   _ = parse(text) catch e { return "{e.line}: {e.reason}" }

@@ -8,6 +8,7 @@ import system { unquoted_line }
 import terminal
 import extra/term_ui as ui
 import ./bill { Bill }
+import ./charge { Charge }
 import ./view
 
 // Explains the difference between two monthly bills, which are the CSV files BEFORE and AFTER.
@@ -27,11 +28,17 @@ fn read_bill(path: Path) -> Bill {
   }
 }
 
+fn read_charges(options: Options) -> List<Charge> {
+  before = read_bill(options.before.path())
+  after = read_bill(options.after.path())
+  charge.compare(before, after) catch e { fail Failure { message: "{e}" } }
+}
+
 // Takes over the terminal, runs the view until it ends, and then puts the terminal back.
-fn run_on_screen(before: Bill, after: Bill) -> ui.Ending {
+fn run_on_screen(charges: [Charge]) -> ui.Ending {
   (ending, received) = terminal.full_screen(time_to_stop, screen => with ScreenIo = screen.io() {
     ui.run_without_undo(ui.Options {}, (edit provider) => with ui.View = edit provider {
-      view.show(before.total(), after.total())
+      view.show(charge.totals(charges))
     })
   }) catch e {
     fail Failure { message: "can't use the terminal: {e}" }
@@ -43,7 +50,7 @@ fn run_on_screen(before: Bill, after: Bill) -> ui.Ending {
 }
 
 fn run(options: Options) -> u8 {
-  match run_on_screen(read_bill(options.before.path()), read_bill(options.after.path())) {
+  match run_on_screen(read_charges(options)) {
     :quit => 0
     :interrupted => 130  // as a shell reports Ctrl-C
   }

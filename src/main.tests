@@ -1,8 +1,8 @@
 // These tests run the real main on a simulated machine.
 import extra/tui
 import server/scenarios { HostProcess, becomes_true, run_command, start_command, write_file }
+import ./helpers { header }
 
-const header = "team,service,region,usage,cost,currency,exchange_rate\n"
 const may = header + "web,compute,us,100,100,USD,1\ndata,storage,eu,50,500,EUR,1.1\n"
 const june = header + "web,compute,us,400,400,USD,1\ndata,storage,eu,50,400,EUR,1.1\n"
 const files = "may.csv june.csv"

@@ -1,0 +1,136 @@
+// Pairs up two months of a charge, and divides its change into usage, price and exchange effects.
+import ./bill { Bill, Labels, Magnitude, Tally }
+import ./money { Cents, Converted }
+
+pub table Effect | title: Str {
+  usage          | "Usage"
+  price          | "Price"
+  exchange       | "Exchange rate"
+}
+
+// The amounts are in cents. They lead from one month to the next by changing one thing at a time:
+// first the usage, then the price and then the exchange rate. Each effect is the gap between two of
+// them, so rounding can't make the effects miss the change.
+pub data Charge { labels: Labels, before: Int, at_new_usage: Int, at_new_price: Int, after: Int }
+
+pub fn Charge.change(self) -> Cents {
+  claim result == @effect(:usage) + @effect(:price) + @effect(:exchange)
+
+  i128(@after) - @before
+}
+
+pub fn Charge.effect(self, effect: Effect) -> Cents {
+  match effect {
+    :usage => i128(@at_new_usage) - @before
+    :price => i128(@at_new_price) - @at_new_usage
+    :exchange => i128(@after) - @at_new_price
+  }
+}
+
+pub type Incomparable = items_in_one_bill | too_large(Labels)
+
+pub Incomparable is Shown {
+  fn text(self) -> LogLine {
+    match self {
+      :items_in_one_bill => "only one of the bills has an item column"
+      :too_large(labels) =>
+        "the effects are too large for {labels.team} / {labels.service} / {labels.region}"
+    }
+  }
+}
+
+// Returns one charge for each set of labels that's in either bill.
+pub fn compare(before: Bill, after: Bill) -> List<Charge> {
+  // Otherwise no charge would find its other month, and every change would look like usage.
+  if before.has_items != after.has_items { fail Incomparable.items_in_one_bill }
+
+  var charges = List<Charge>()
+  for labels, tally in before.tallies {
+    charges.push(pair(labels, tally, after.tallies.get(labels) else Tally {}))
+  }
+
+  for labels, tally in after.tallies {
+    if not before.tallies.has(labels) { charges.push(pair(labels, Tally {}, tally)) }
+  }
+
+  charges
+}
+
+fn pair(labels: Labels, before: Tally, after: Tally) -> Charge {
+  // What didn't move gets no blame, not even a cent from rounding.
+  claim if succeeds and after.usage == before.usage { result.effect(:usage) == 0 }
+  claim if succeeds and has_same_price(before, after) { result.effect(:price) == 0 }
+  claim if succeeds and has_same_rate(before, after) { result.effect(:exchange) == 0 }
+
+  // A charge that cost nothing had no exchange rate to compare with.
+  at_new_price = if before.cost == 0 {
+    after.converted
+  } else {
+    scale(before.converted, after.cost, before.cost) else fail Incomparable.too_large(labels)
+  }
+
+  // A flat fee has no usage, so its change is all price. Usage that's new has no earlier price.
+  at_new_usage = if after.usage == before.usage {
+    before.converted
+  } else if before.usage == 0 {
+    at_new_price
+  } else {
+    scale(before.converted, after.usage, before.usage) else fail Incomparable.too_large(labels)
+  }
+
+  Charge {
+    labels,
+    before: money.to_cents(before.converted),
+    at_new_usage: money.to_cents(at_new_usage),
+    at_new_price: money.to_cents(at_new_price),
+    after: money.to_cents(after.converted),
+  }
+}
+
+fn scale(amount: Converted, to: Magnitude, from: Magnitude) -> Converted? {
+  require from > 0
+
+  amount.mul_div(to, from, :floor)
+}
+
+// These compare cost / usage and converted / cost, without dividing.
+spec fn has_same_price(before: Tally, after: Tally) -> Bool {
+  before.usage > 0 and before.cost > 0 and after.cost * before.usage == before.cost * after.usage
+}
+
+spec fn has_same_rate(before: Tally, after: Tally) -> Bool {
+  before.cost > 0 and after.converted * before.cost == before.converted * after.cost
+}
+
+// What some charges come to. It has the same amounts as a Charge.
+pub data Totals {
+  count: Size = 0,
+  before: Cents = 0,
+  at_new_usage: Cents = 0,
+  at_new_price: Cents = 0,
+  after: Cents = 0,
+}
+
+pub fn Totals.change(self) -> Cents {
+  claim result == @effect(:usage) + @effect(:price) + @effect(:exchange)
+
+  @after - @before
+}
+
+pub fn Totals.effect(self, effect: Effect) -> Cents {
+  match effect {
+    :usage => @at_new_usage - @before
+    :price => @at_new_price - @at_new_usage
+    :exchange => @after - @at_new_price
+  }
+}
+
+pub fn totals(charges: [Charge]) -> Totals {
+  Totals {
+    count: charges.size,
+    before: charges.sum(charge => i128(charge.before)),
+    at_new_usage: charges.sum(charge => i128(charge.at_new_usage)),
+    at_new_price: charges.sum(charge => i128(charge.at_new_price)),
+    after: charges.sum(charge => i128(charge.after)),
+  }
+}
