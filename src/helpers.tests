@@ -1,9 +1,41 @@
 // What the tests of several modules share.
-import ./bill { Bill }
+import ./bill { Bill, Labels }
+import ./charge { Charge }
+import ./group { Dimension, Group, Label, Trend }
 import ./money { Cents }
 
 pub const header = "team,service,region,usage,cost,currency,exchange_rate\n"
 
 pub fn total(bill: Bill) -> Cents {
   bill.tallies.values().sum(tally => i128(money.to_cents(tally.converted)))
+}
+
+// Makes a charge from a name such as "web/compute/us" or "web/compute/us/gpu", and its effects in
+// cents.
+pub fn charge_of(name: Str, usage: Int, price: Int = 0, exchange: Int = 0) -> Charge {
+  parts = name.split('/').list()
+  Charge {
+    labels: Labels {
+      team: parts[0],
+      service: parts[1],
+      region: parts[2],
+      item: parts.get(3) else "",
+      currency: "USD",
+      is_credit: false,
+    },
+    before: 1000_00,
+    at_new_usage: 1000_00 + usage,
+    at_new_price: 1000_00 + usage + price,
+    after: 1000_00 + usage + price + exchange,
+  }
+}
+
+// Makes a group from a pattern such as "web/*/us".
+pub fn group_of(trend: Trend, pattern: Str) -> Group {
+  var labels = List<Label>()
+  for at, name in pattern.split('/').list() {
+    if name != "*" { labels.push(Label { dimension: Dimension.all[at], name }) }
+  }
+
+  Group { trend, labels }
 }

@@ -1,0 +1,61 @@
+// A group names some charges by their labels and by which way they moved.
+import ./charge { Charge, Effect }
+import ./money { Cents }
+
+// Charges that moved different ways are never in one group, so a fall can't hide a rise. A hidden
+// rise is the same problem inside one charge, as when its usage doubles while its price halves.
+pub table Trend | title: Str {
+  rise          | "Rise"
+  hidden_rise   | "Hidden rise"
+  fall          | "Fall"
+}
+
+// Returns none if there's nothing to explain.
+pub fn trend(charge: Charge) -> Trend? {
+  claim (result is none) == Effect.all.all(effect => charge.effect(effect) == 0)
+  claim if result == :rise { charge.change() > 0 }
+  claim if result == :fall { charge.change() < 0 }
+
+  change = charge.change()
+  rises = rising_effects(charge)
+  canceled = min(rises, rises - change)
+  if canceled > change.abs() { return :hidden_rise }
+  if change > 0 { :rise } else if change < 0 { :fall } else { none }
+}
+
+// How much of the charge needs explaining, which is what the queue is ranked by.
+pub fn weight(charge: Charge) -> Cents {
+  // A charge can't be ranked below its own change, or far below a rise that's inside it.
+  claim result >= charge.change() and result >= -charge.change()
+  claim every effect: Effect { 2 * result >= charge.effect(effect) }
+  claim (result > 0) == (trend(charge) is not none)
+
+  if trend(charge) == :hidden_rise { rising_effects(charge) } else { charge.change().abs() }
+}
+
+fn rising_effects(charge: Charge) -> Cents {
+  max(charge.effect(:usage), 0) + max(charge.effect(:price), 0) + max(charge.effect(:exchange), 0)
+}
+
+// Together, these tell any two charges apart.
+pub type Dimension = team | service | region | item | currency | kind
+
+pub fn label_of(charge: Charge, dimension: Dimension) -> Str {
+  match dimension {
+    :team => charge.labels.team
+    :service => charge.labels.service
+    :region => charge.labels.region
+    :item => charge.labels.item
+    :currency => charge.labels.currency
+    :kind => if charge.labels.is_credit { "credit" } else { "charge" }
+  }
+}
+
+pub data Label { dimension: Dimension, name: Text }
+
+// The charges that have this trend and all of these labels.
+pub data Group { trend: Trend, labels: List<Label> }
+
+pub fn Group.covers(self, charge: Charge) -> Bool {
+  trend(charge) == @trend and @labels.all(label => label_of(charge, label.dimension) == label.name)
+}
