@@ -1,0 +1,82 @@
+// The state of a review: which charges have been settled by which decision, and what remains.
+//
+// Settling moves charges out of `open` and into a step. So a group that overlaps an earlier one can
+// only find the charges that the earlier one left.
+import ./charge { Charge, Totals, totals }
+import ./group { Group }
+import ./money { Cents }
+
+pub type Verdict = expected | sent_to(Text)
+
+pub data Decision { group: Group, verdict: Verdict }
+
+// One step of the bridge from the earlier bill to the later one.
+pub data Step { decision: Decision, charges: List<Charge>, totals: Totals }
+
+pub type Review {
+  // Every charge in the two bills, and what they come to.
+  loaded: ProofOnly<List<Charge>>,
+  pub readonly bills: Totals,
+  pub readonly steps: List<Step>,
+  // The charges that aren't settled, and what they come to.
+  pub readonly open: List<Charge>,
+  pub readonly remainder: Totals,
+}
+  // No charge is explained twice, and none goes missing.
+  claim every one: Charge {
+    @open.count(each => each == one) + @steps.sum(step => step.charges.count(each => each == one))
+      == @loaded.count(each => each == one)
+  }
+
+  // The settled changes plus the remainder are the difference between the bills.
+  claim @steps.sum(step => step.totals.after - step.totals.before)
+      + (@remainder.after - @remainder.before)
+    == @bills.after - @bills.before
+
+  // Every figure comes from the charges behind it, so none is a plug that forces the balance.
+  claim is_total_of(@bills, @loaded) and is_total_of(@remainder, @open)
+  claim every step in @steps { is_total_of(step.totals, step.charges) }
+
+spec fn is_total_of(total: Totals, charges: [Charge]) -> Bool {
+  total.count == charges.size
+    and total.before == charges.sum(charge => charge.before)
+    and total.at_new_usage == charges.sum(charge => charge.at_new_usage)
+    and total.at_new_price == charges.sum(charge => charge.at_new_price)
+    and total.after == charges.sum(charge => charge.after)
+}
+
+pub fn Review.new(take charges: List<Charge>) -> Review {
+  claim result.loaded == charges and result.open == charges and result.steps.is_empty()
+
+  bills = totals(charges)
+  Review { loaded: proof_only(charges), bills, steps: [], open: charges, remainder: bills }
+}
+
+pub fn Review.settle(edit self, take decision: Decision) {
+  // It adds one step, with exactly the open charges that the group covers.
+  claim @loaded == old @loaded
+  claim @steps.size == (old @steps).size + 1 and @steps[..@steps.size - 1] == old @steps
+  claim @steps.last() is some(step)
+    and step.decision == decision
+    and step.charges == (old @open).filter(charge => decision.group.covers(charge))
+
+  // Dismissing a fall never takes a rise out of the queue with it.
+  claim every charge in old @open {
+    if decision.group.trend is :fall and charge.after > charge.before { @open.has(charge) }
+  }
+
+  covered = @open.filter(charge => decision.group.covers(charge))
+  @open.retain(charge => not decision.group.covers(charge))
+  @remainder = totals(@open)
+  @steps.push(Step { decision, totals: totals(covered), charges: covered })
+}
+
+// Takes back the latest decision, if there is one.
+pub fn Review.undo(edit self) {
+  claim @loaded == old @loaded
+  claim @steps == (old @steps)[..max((old @steps).size - 1, 0)]
+
+  step = @steps.pop() else return
+  @open.extend(step.charges)
+  @remainder = totals(@open)
+}
