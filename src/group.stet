@@ -59,3 +59,12 @@ pub data Group { trend: Trend, labels: List<Label> }
 pub fn Group.covers(self, charge: Charge) -> Bool {
   trend(charge) == @trend and @labels.all(label => label_of(charge, label.dimension) == label.name)
 }
+
+// Returns the wider group that has only the labels in these dimensions.
+pub fn Group.keeping(self, dimensions: [Dimension]) -> Group {
+  Group { trend: @trend, labels: @labels.filter(label => dimensions.has(label.dimension)) }
+}
+
+pub fn Group.sort_key(self) -> (Int, List<(Int, Str)>) {
+  (Int(@trend), @labels.map(label => (Int(label.dimension), label.name[..])))
+}

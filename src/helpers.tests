@@ -39,3 +39,17 @@ pub fn group_of(trend: Trend, pattern: Str) -> Group {
 
   Group { trend, labels }
 }
+
+// With only three names, generated charges often share a label.
+pub type Name = a | b | c
+pub type Small = Int where -9 <= it <= 9
+pub data Sketch { team: Name, service: Name, region: Name, effects: [Small; 3] }
+
+// Each gets an item of its own, since no two charges have all the same labels.
+pub fn charges_of(sketches: [Sketch]) -> List<Charge> {
+  List.filled_by(sketches.size, at => {
+    sketch = sketches[at]
+    name = "{sketch.team.name}/{sketch.service.name}/{sketch.region.name}/{at}"
+    charge_of(name, sketch.effects[0], sketch.effects[1], sketch.effects[2])
+  })
+}

@@ -1,0 +1,96 @@
+import ./group { Trend }
+import ./helpers { Sketch, charge_of, charges_of, group_of }
+
+fn summary(proposals: [Proposal]) -> List<Text> {
+  proposals.map(proposal => {
+    names = proposal.group.labels.map(label => label.name).join("/")
+    "{proposal.group.trend.name} {names} {proposal.weight}"
+  })
+}
+
+test "overlapping groups are ranked, and each is named by all that its charges share" {
+  charges = [
+    charge_of("web/compute/us", 50),
+    charge_of("ads/compute/us", 40),
+    charge_of("web/storage/eu", 30),
+    charge_of("web/dns/eu", 0),
+  ]
+  expect summary(rank(charges)) == [
+    "rise compute/us 90",
+    "rise web 80",
+    "rise web/compute/us 50",
+    "rise ads/compute/us 40",
+    "rise web/storage/eu 30",
+  ]
+}
+
+test "a rise is presented when falls with the same labels cancel it" {
+  charges = [
+    charge_of("web/compute/us/gpu", 900),
+    charge_of("web/compute/us/small", -450),
+    charge_of("web/compute/us/large", -450),
+    charge_of("ads/storage/eu", 700, -700),
+    charge_of("ops/dns/asia", 5),
+  ]
+  expect summary(rank(charges)) == [
+    "rise web/compute/us 900",
+    "fall web/compute/us 900",
+    "hidden_rise ads/storage/eu 700",
+    "rise ops/dns/asia 5",
+  ]
+}
+
+test "nothing is proposed when nothing has changed" {
+  expect rank([]).is_empty() and rank([charge_of("web/compute/us", 0)]).is_empty()
+}
+
+// Tries every pattern, and returns each different set of charges that one of them picks out.
+fn all_groupings(charges: [Charge]) -> Set<List<Text>> {
+  var found = Set<List<Text>>()
+  names = ["a", "b", "c", "*"]
+  for direction in Trend.all {
+    for at in 0..63 {
+      pattern = "{names[at / 16]}/{names[at / 4 % 4]}/{names[at % 4]}"
+      items = items_in(charges, group_of(direction, pattern))
+      if not items.is_empty() { found.add(items) }
+    }
+  }
+
+  found
+}
+
+fn items_in(charges: [Charge], group: Group) -> List<Text> {
+  charges.filter(charge => group.covers(charge)).map(charge => charge.labels.item)
+}
+
+test "the queue has each possible grouping once, with its true size, largest first" (
+  sketches: List<Sketch>,
+) {
+  charges = charges_of(sketches)
+  proposals = rank(charges)
+  expected = all_groupings(charges)
+  expect proposals.size == expected.size
+  expect Set.of(proposals.map(proposal => items_in(charges, proposal.group))) == expected
+
+  for proposal in proposals {
+    covered = charges.filter(charge => proposal.group.covers(charge))
+    expect proposal.count == covered.size and proposal.weight == covered.sum(each => weight(each))
+  }
+
+  expect proposals.map(proposal => -proposal.weight).is_sorted()
+  expect rank(charges.reversed()) == proposals
+}
+
+test "whatever else falls, each rise is in a group that's ranked at least as high" (
+  sketches: List<Sketch>,
+) {
+  charges = charges_of(sketches)
+  proposals = rank(charges)
+  for charge in charges {
+    rise = charge.after - charge.before
+    if rise <= 0 { continue }
+    holders = proposals.filter(proposal => proposal.group.covers(charge))
+    expect not holders.is_empty()
+    expect holders.all(holder => holder.group.trend != :fall and holder.weight >= rise)
+  }
+}
