@@ -40,7 +40,9 @@ fn rising_effects(charge: Charge) -> Cents {
 // Together, these tell any two charges apart.
 pub type Dimension = team | service | region | item | currency | kind
 
-pub fn label_of(charge: Charge, dimension: Dimension) -> Str {
+pub const main_dimensions: List<Dimension> = [:team, :service, :region]
+
+fn name_in(charge: Charge, dimension: Dimension) -> Str {
   match dimension {
     :team => charge.labels.team
     :service => charge.labels.service
@@ -53,11 +55,15 @@ pub fn label_of(charge: Charge, dimension: Dimension) -> Str {
 
 pub data Label { dimension: Dimension, name: Text }
 
+pub fn label_in(charge: Charge, dimension: Dimension) -> Label {
+  Label { dimension, name: name_in(charge, dimension) }
+}
+
 // The charges that have this trend and all of these labels.
 pub data Group { trend: Trend, labels: List<Label> }
 
 pub fn Group.covers(self, charge: Charge) -> Bool {
-  trend(charge) == @trend and @labels.all(label => label_of(charge, label.dimension) == label.name)
+  trend(charge) == @trend and @labels.all(label => name_in(charge, label.dimension) == label.name)
 }
 
 // Returns the wider group that has only the labels in these dimensions.
@@ -67,4 +73,18 @@ pub fn Group.keeping(self, dimensions: [Dimension]) -> Group {
 
 pub fn Group.sort_key(self) -> (Int, List<(Int, Str)>) {
   (Int(@trend), @labels.map(label => (Int(label.dimension), label.name[..])))
+}
+
+pub fn Group.label(self, dimension: Dimension) -> read Label? {
+  @labels.first_where(label => label.dimension == dimension)
+}
+
+// An untagged charge has an empty label, which would otherwise look like a mistake.
+pub fn Label.title(self) -> Text {
+  if @name.is_empty() { "(no {@dimension.name})" } else { @name }
+}
+
+// Returns a title such as "Rise in web / compute".
+pub fn Group.title(self) -> Text {
+  "{@trend.title} in {@labels.map(label => label.title()).join(" / ")}"
 }

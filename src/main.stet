@@ -7,8 +7,10 @@ import screen_io { ScreenIo }
 import system { unquoted_line }
 import terminal
 import extra/term_ui as ui
+import ./app { App }
 import ./bill { Bill }
 import ./charge { Charge }
+import ./review { Review }
 import ./view
 
 // Explains the difference between two monthly bills, which are the CSV files BEFORE and AFTER.
@@ -35,10 +37,10 @@ fn read_charges(options: Options) -> List<Charge> {
 }
 
 // Takes over the terminal, runs the view until it ends, and then puts the terminal back.
-fn run_on_screen(charges: [Charge]) -> ui.Ending {
+fn run_on_screen(edit app: App) -> ui.Ending {
   (ending, received) = terminal.full_screen(time_to_stop, screen => with ScreenIo = screen.io() {
     ui.run_without_undo(ui.Options {}, (edit provider) => with ui.View = edit provider {
-      view.show(charge.totals(charges))
+      view.show(edit app)
     })
   }) catch e {
     fail Failure { message: "can't use the terminal: {e}" }
@@ -50,7 +52,8 @@ fn run_on_screen(charges: [Charge]) -> ui.Ending {
 }
 
 fn run(options: Options) -> u8 {
-  match run_on_screen(read_charges(options)) {
+  var app = App(Review(read_charges(options)))
+  match run_on_screen(edit app) {
     :quit => 0
     :interrupted => 130  // as a shell reports Ctrl-C
   }

@@ -1,12 +1,10 @@
 // Proposes groups of the open charges, with the largest first.
 import ./charge { Charge }
-import ./group { Dimension, Group, Label, label_of, trend, weight }
+import ./group { Dimension, Group, label_in, main_dimensions, trend, weight }
 import ./money { Cents }
 
 // A group, with the number and the total weight of the open charges that it covers.
 pub data Proposal { group: Group, count: Size, weight: Cents }
-
-pub const main_dimensions: List<Dimension> = [:team, :service, :region]
 
 const groupings: List<List<Dimension>> = [
   [:team],
@@ -45,7 +43,7 @@ pub fn rank(open: [Charge]) -> List<Proposal> {
 fn proposal_for(charge: Charge, dimensions: [Dimension]) -> Proposal? {
   group = Group {
     trend: try trend(charge),
-    labels: dimensions.map(dimension => Label { dimension, name: label_of(charge, dimension) }),
+    labels: dimensions.map(dimension => label_in(charge, dimension)),
   }
 
   Proposal { group, count: 1, weight: weight(charge) }

@@ -8,6 +8,13 @@ import ./money { Cents }
 
 pub type Verdict = expected | sent_to(Text)
 
+pub fn Verdict.title(self) -> Text {
+  match self {
+    :expected => "Expected"
+    :sent_to(owner) => "Sent to {owner}"
+  }
+}
+
 pub data Decision { group: Group, verdict: Verdict }
 
 // One step of the bridge from the earlier bill to the later one.
@@ -79,4 +86,12 @@ pub fn Review.undo(edit self) {
   step = @steps.pop() else return
   @open.extend(step.charges)
   @remainder = totals(@open)
+}
+
+pub fn Review.expected_change(self) -> Cents {
+  @steps.sum(step => if step.decision.verdict is :expected { step.totals.change() } else { 0 })
+}
+
+pub fn Review.change_with_owners(self) -> Cents {
+  @steps.sum(step => if step.decision.verdict is :sent_to(_) { step.totals.change() } else { 0 })
 }

@@ -1,0 +1,67 @@
+// These tests type into the view with no terminal, and read the screen.
+import ./charge { Charge }
+import ./helpers { charge_of }
+import ./review { Review }
+
+const down = "\x1b[B"
+
+type Desk { app: App, session: ui.Session }
+
+fn Desk.new(take charges: List<Charge>) -> Desk {
+  Desk { app: App(Review(charges)), session: ui.Session.new((80, 24)) }
+}
+
+// Returns the screen after these keys, with each run of spaces shortened to one.
+fn Desk.press(edit self, keys: Str) -> Text {
+  @session.send_keys(keys)
+  frame = @session.render((edit provider) => with ui.View = edit provider { show(edit @app) })
+  frame.text().lines().map(line => line.words().list().join(" ")).join("\n")
+}
+
+fn sample() -> Desk {
+  Desk([
+    charge_of("web/compute/us/gpu", 400_00, 100_00),
+    charge_of("ads/compute/us/gpu", 400_00),
+    charge_of("web/storage/eu/disk", 250_00, 70_00, -20_00),
+    charge_of("web/compute/eu/cpu", -600_00),
+  ])
+}
+
+test "the screen starts with both bills and the whole change unexplained" {
+  var desk = sample()
+  screen = desk.press("")
+  expect screen.contains("Bill 4,000.00 → 4,600.00 Change +600.00")
+  expect screen.contains("Unexplained +600.00 Expected 0.00 With owners 0.00")
+  expect screen.contains("+900.00 Rise (several) compute us 2")
+  expect screen.contains("-600.00 Fall web compute eu 1")
+}
+
+test "e settles the selected group, and the groups that overlapped it shrink" {
+  var desk = sample()
+  screen = desk.press(down + "e")
+  expect screen.contains("Expected: Rise in web\n")
+  expect screen.contains("Unexplained -200.00 Expected +800.00")
+  expect screen.contains("+400.00 Rise ads compute us 1") and not screen.contains("+900.00")
+}
+
+test "the queue ends when every rise and fall is settled" {
+  var desk = sample()
+  expect not desk.press("ee").contains("Nothing is left")
+  screen = desk.press("ee")
+  expect screen.contains("Nothing is left") and screen.contains("Unexplained 0.00 Expected +600.00")
+  expect desk.app.review.steps.size == 3
+}
+
+test "equal bills still have a queue if a fall hides a rise" {
+  var desk = Desk([charge_of("web/compute/us", 500_00), charge_of("/dns/eu", -500_00)])
+  screen = desk.press("")
+  expect screen.contains("Unexplained 0.00") and screen.contains("Rises and falls left 1,000.00")
+  expect screen.contains("+500.00 Rise web") and screen.contains("-500.00 Fall (no team) dns")
+}
+
+test "u reopens the last group and selects it" {
+  var desk = sample()
+  expect desk.press("u").contains("There's nothing to undo.")
+  expect desk.press(down + "eu").contains("Unexplained +600.00 Expected 0.00")
+  expect desk.app.proposal()?.group.title() == "Rise in web"
+}
