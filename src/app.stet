@@ -1,4 +1,5 @@
 // The state of the interface, and what the analyst can do to it. It knows nothing about the screen.
+import ./detail { Detail, describe }
 import ./group { weight }
 import ./money { Cents }
 import ./queue { Proposal }
@@ -8,6 +9,8 @@ pub type App {
   pub readonly review: Review,
   pub readonly proposals: List<Proposal> = [],
   pub readonly selected: Size = 0,
+  // This describes the selected proposal. It's kept because it takes a pass over the charges.
+  pub readonly detail: Detail? = none,
   // The weight of all the charges, and of those that are still open.
   pub readonly full_weight: Cents,
   pub readonly open_weight: Cents = 0,
@@ -27,13 +30,20 @@ pub fn App.new(take review: Review) -> App {
 fn App.refresh(edit self) {
   @open_weight = @review.open.sum(charge => weight(charge))
   @proposals = queue.rank(@review.open)
-  @selected = 0
+  @select(0)
 }
 
 // This is none once everything is settled.
 pub fn App.proposal(self) -> read Proposal? { @proposals.get(@selected) }
 
-pub fn App.select(edit self, row: Size) { @selected = row }
+pub fn App.select(edit self, row: Size) {
+  @selected = row
+  @detail = if @proposal() is some(proposal) {
+    describe(proposal.group, @review.open)
+  } else {
+    none
+  }
+}
 
 pub fn App.settle(edit self, verdict: Verdict) {
   proposal = @proposal() else return

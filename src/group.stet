@@ -63,7 +63,11 @@ pub fn label_in(charge: Charge, dimension: Dimension) -> Label {
 pub data Group { trend: Trend, labels: List<Label> }
 
 pub fn Group.covers(self, charge: Charge) -> Bool {
-  trend(charge) == @trend and @labels.all(label => name_in(charge, label.dimension) == label.name)
+  trend(charge) == @trend and @has_labels_of(charge)
+}
+
+pub fn Group.has_labels_of(self, charge: Charge) -> Bool {
+  @labels.all(label => name_in(charge, label.dimension) == label.name)
 }
 
 // Returns the wider group that has only the labels in these dimensions.
@@ -87,4 +91,13 @@ pub fn Label.title(self) -> Text {
 // Returns a title such as "Rise in web / compute".
 pub fn Group.title(self) -> Text {
   "{@trend.title} in {@labels.map(label => label.title()).join(" / ")}"
+}
+
+// Returns a title such as "web / compute / us-east / gpu (credit)".
+pub fn charge_title(charge: Charge) -> Text {
+  names = main_dimensions.map(dimension => label_in(charge, dimension).title())
+  var title = names.join(" / ")
+  if not charge.labels.item.is_empty() { title.add(" / {charge.labels.item}") }
+  if charge.labels.is_credit { title.add(" (credit)") }
+  title
 }

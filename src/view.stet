@@ -1,8 +1,10 @@
 // What the screen shows, and what each key does.
 import extra/term_ui as ui
-import extra/tui { Run, Style }
+import extra/tui { Frame, Run, Style }
 import ./app { App }
-import ./group { Dimension, Trend, main_dimensions }
+import ./charge { Totals }
+import ./detail { Detail, Swing }
+import ./group { Dimension, Group, Trend, charge_title, main_dimensions }
 import ./money { Cents }
 import ./queue { Proposal }
 
@@ -27,10 +29,7 @@ pub fn show(edit app: App) {
 
 fn balance(app: App) {
   bills = app.review.bills
-  figures([
-    ("Bill", "{money.plain(bills.before)} → {money.plain(bills.after)}"),
-    ("Change", money.signed(bills.change())),
-  ])
+  figures([("Bill", from_and_to(bills)), ("Change", money.signed(bills.change()))])
   figures([
     ("Unexplained", money.signed(app.review.remainder.change())),
     ("Expected", money.signed(app.review.expected_change())),
@@ -66,6 +65,10 @@ fn queue_screen(edit app: App) {
   }
 
   ui.panel("Queue: {app.proposals.size.with_noun("group", "groups")}", () => queue_table(edit app))
+  if app.proposal() is some(proposal) and app.detail is some(detail) {
+    detail_panel(proposal.group, detail)
+  }
+
   if ui.is_pressed(:char('e'), help: "expected") { app.settle(:expected) }
 }
 
@@ -81,7 +84,7 @@ fn queue_table(edit app: App) {
     queue_cell(app.proposals[row], columns[column])
   })
 
-  app.select(selected)
+  if selected != app.selected { app.select(selected) }
 }
 
 fn heading(column: Column) -> ui.TableColumn {
@@ -107,4 +110,71 @@ fn queue_cell(proposal: Proposal, column: Column) {
     }
     :count => ui.label(proposal.count.with_commas(), align: :right)
   }
+}
+
+fn detail_panel(chosen: Group, detail: Detail) {
+  totals = detail.totals
+  ui.panel(chosen.title(), () => {
+    figures([
+      (totals.count.with_noun("charge", "charges"), from_and_to(totals)),
+      ("Change", money.signed(totals.change())),
+    ])
+    effects_table(detail.swings)
+    figures([("Largest", "{money.signed(detail.largest.change())} {charge_title(detail.largest)}")])
+    left_out_line(detail.left_out)
+  })
+}
+
+fn from_and_to(totals: Totals) -> Text {
+  "{money.plain(totals.before)} → {money.plain(totals.after)}"
+}
+
+// The row is drawn even when it's empty, so that the queue doesn't change height as she scrolls.
+fn left_out_line(left_out: Totals) {
+  if left_out.count == 0 { return ui.label("") }
+  charges = left_out.count.with_noun("charge", "charges")
+  ui.label(
+    "Queued separately: {money.signed(left_out.change())} from {charges} with these labels",
+    style: muted,
+  )
+}
+
+fn effects_table(swings: [Swing]) {
+  longest = swings.map(swing => max(swing.up, -swing.down)).max() else panic("there are effects")
+  ui.row(gap: 2, () => {
+    ui.column(() => {
+      ui.label("effect", style: muted)
+      for swing in swings { ui.label(swing.effect.title) }
+    })
+
+    amount_column("net", swings.map(swing => swing.up + swing.down), strong)
+    amount_column("up", swings.map(swing => swing.up), Style {})
+    amount_column("down", swings.map(swing => swing.down), Style {})
+    ui.canvas(height: :fixed(swings.size + 1), (edit frame) => {
+      for row, swing in swings { draw_swing(edit frame, row + 1, swing, longest) }
+    })
+  })
+}
+
+fn amount_column(title: Str, amounts: [Cents], style: Style) {
+  ui.column(() => {
+    ui.label(title, style: muted, align: :right)
+    for amount in amounts { ui.label(money.signed(amount), style: style, align: :right) }
+  })
+}
+
+// Draws what went down to the left of an axis, and what went up to its right.
+fn draw_swing(edit frame: Frame, row: Size, swing: Swing, longest: Cents) {
+  axis = (frame.columns - 1) / 2
+  (down, up) = (cells(-swing.down, longest, axis), cells(swing.up, longest, axis))
+  frame.put(axis - down, row, "█".repeat(down), trend_style(:fall))
+  frame.put(axis, row, "│", muted)
+  frame.put(axis + 1, row, "█".repeat(up), trend_style(:rise))
+}
+
+// Scales an amount so that `full` takes `width` cells.
+fn cells(amount: Cents, full: Cents, width: Size) -> Size {
+  require 0 <= amount <= full
+
+  if full == 0 { 0 } else { Int((amount * width + full / 2) / full) }
 }

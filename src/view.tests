@@ -65,3 +65,26 @@ test "u reopens the last group and selects it" {
   expect desk.press(down + "eu").contains("Unexplained +600.00 Expected 0.00")
   expect desk.app.proposal()?.group.title() == "Rise in web"
 }
+
+test "the selected group is divided into effects" {
+  var desk = sample()
+  screen = desk.press(down)
+  expect screen.contains("Rise in web") and screen.contains("2 charges 2,000.00 → 2,800.00")
+  expect screen.contains("Usage +650.00 +650.00 0.00")
+  expect screen.contains("Price +170.00 +170.00 0.00")
+  expect screen.contains("Exchange rate -20.00 0.00 -20.00")
+  expect screen.contains("Largest +500.00 web / compute / us / gpu")
+  expect screen.contains("Queued separately: -600.00 from 1 charge with these labels")
+}
+
+test "an effect that cancels out across a group is shown on both sides" {
+  var desk = Desk([charge_of("web/dns/us", 900, 300), charge_of("web/dns/eu", 900, -300)])
+  expect desk.press("").contains("Price 0.00 +3.00 -3.00")
+}
+
+test "the screen can be drawn at any size" {
+  var desk = sample()
+  desk.session.resize((each(1, 30, 52, 200), each(1, 5, 60)))
+  _ = desk.press(down + "e")
+  expect desk.app.review.steps.size == 1
+}
