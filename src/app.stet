@@ -1,12 +1,17 @@
 // The state of the interface, and what the analyst can do to it. It knows nothing about the screen.
 import ./detail { Detail, describe }
-import ./group { weight }
+import ./group { Dimension, Group, weight }
 import ./money { Cents }
 import ./queue { Proposal }
 import ./review { Decision, Review, Verdict }
 
+pub data Breakdown { whole: Group, by: Dimension }
+
 pub type App {
   pub readonly review: Review,
+  // Each of these is inside the one before it. If there are any, the queue has the last one's
+  // parts.
+  pub readonly breakdowns: List<Breakdown> = [],
   pub readonly proposals: List<Proposal> = [],
   pub readonly selected: Size = 0,
   // This describes the selected proposal. It's kept because it takes a pass over the charges.
@@ -29,8 +34,19 @@ pub fn App.new(take review: Review) -> App {
 // Ranks the open charges again, and selects the largest group.
 fn App.refresh(edit self) {
   @open_weight = @review.open.sum(charge => weight(charge))
-  @proposals = queue.rank(@review.open)
+
+  // A breakdown closes once all of its parts are settled.
+  @breakdowns.retain(breakdown => @review.open.any(charge => breakdown.whole.covers(charge)))
+  @proposals = match @breakdowns.last() {
+    some(breakdown) => queue.split(@review.open, breakdown.whole, breakdown.by)
+    none => queue.rank(@review.open)
+  }
+
   @select(0)
+}
+
+fn App.select_if_listed(edit self, wanted: Group) {
+  if @proposals.find_where(proposal => proposal.group == wanted) is some(row) { @select(row) }
 }
 
 // This is none once everything is settled.
@@ -62,5 +78,38 @@ pub fn App.undo(edit self) {
   @review.undo()
   @notice = "Reopened: {reopened.title()}"
   @refresh()
-  if @proposals.find_where(proposal => proposal.group == reopened) is some(row) { @select(row) }
+  @select_if_listed(reopened)
+}
+
+pub fn App.break_down(edit self) {
+  whole = @proposal()?.group else return
+  by = queue.best_split(@review.open, whole) else {
+    @notice = "That's a single charge, so there's no finer breakdown."
+    return
+  }
+
+  @breakdowns.push(Breakdown { whole, by })
+  @notice.clear()
+  @refresh()
+}
+
+// Divides the same group by the next dimension in which its charges differ.
+pub fn App.regroup(edit self) {
+  edit breakdown = @breakdowns.last() else return
+  others = queue.ways_to_split(@review.open, breakdown.whole).filter(way => way != breakdown.by)
+  if others.is_empty() {
+    @notice = "These charges don't differ in any other label."
+    return
+  }
+
+  breakdown.by = others.first_where(way => Int(way) > Int(breakdown.by)) else others[0]
+  @notice.clear()
+  @refresh()
+}
+
+pub fn App.close_breakdown(edit self) {
+  closed = @breakdowns.pop() else return
+  @notice.clear()
+  @refresh()
+  @select_if_listed(closed.whole)
 }

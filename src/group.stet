@@ -49,7 +49,7 @@ fn name_in(charge: Charge, dimension: Dimension) -> Str {
     :region => charge.labels.region
     :item => charge.labels.item
     :currency => charge.labels.currency
-    :kind => if charge.labels.is_credit { "credit" } else { "charge" }
+    :kind => if charge.labels.is_credit { "credits" } else { "not credits" }
   }
 }
 

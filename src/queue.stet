@@ -39,6 +39,40 @@ pub fn rank(open: [Charge]) -> List<Proposal> {
   largest_first(proposals)
 }
 
+// Divides a group's open charges by one dimension. Each of them is in exactly one part.
+pub fn split(open: [Charge], whole: Group, by: Dimension) -> List<Proposal> {
+  named = Dimension.all.filter(dimension => {
+    dimension == by or main_dimensions.has(dimension) or whole.label(dimension) is not none
+  })
+
+  var parts = Map<Group, Proposal>()
+  for charge in open {
+    if not whole.covers(charge) { continue }
+    single = proposal_for(charge, named) else panic("a charge in a group has a trend")
+    merge(edit parts, single.group.keeping([by]), single)
+  }
+
+  largest_first(parts.values())
+}
+
+// Returns the dimensions in which a group's open charges differ.
+pub fn ways_to_split(open: [Charge], whole: Group) -> List<Dimension> {
+  covered = open.filter(charge => whole.covers(charge))
+  first = covered.first() else return []
+  Dimension.all.filter(dimension => {
+    covered.any(charge => label_in(charge, dimension) != label_in(first, dimension))
+  })
+}
+
+// Chooses the main dimension that puts the most in one part, since that points best at a cause.
+// Returns none if the group is down to one charge.
+pub fn best_split(open: [Charge], whole: Group) -> Dimension? {
+  ways = ways_to_split(open, whole)
+  main_ways = ways.filter(way => main_dimensions.has(way))
+  if main_ways.is_empty() { return ways.first() }
+  main_ways.min_by(way => -split(open, whole, way)[0].weight)
+}
+
 // Returns none if the charge has nothing to explain.
 fn proposal_for(charge: Charge, dimensions: [Dimension]) -> Proposal? {
   group = Group {

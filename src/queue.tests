@@ -94,3 +94,31 @@ test "whatever else falls, each rise is in a group that's ranked at least as hig
     expect holders.all(holder => holder.group.trend != :fall and holder.weight >= rise)
   }
 }
+
+test "a breakdown's parts have each of the group's charges once, and no others" (
+  sketches: List<Sketch>,
+  choices: List<(u8, Dimension)>,
+) {
+  charges = charges_of(sketches)
+  var proposals = rank(charges)
+  if proposals.is_empty() { return }
+  for (row, by) in choices {
+    whole = copy proposals[Int(row) % proposals.size]
+    proposals = split(charges, whole.group, by)
+    items = proposals.flat_map(part => items_in(charges, part.group))
+    expect items.sorted() == items_in(charges, whole.group).sorted()
+    expect proposals.sum(part => part.weight) == whole.weight
+    expect proposals.map(part => -part.weight).is_sorted()
+    expect (best_split(charges, whole.group) is none) == (whole.count == 1)
+  }
+}
+
+test "a credit can be split from the charge that it's set against" {
+  plain = charge_of("web/compute/us/gpu", 50)
+  var credit = charge_of("web/compute/us/gpu", 20)
+  credit.labels.is_credit = true
+  whole = group_of(:rise, "web/compute/us")
+  expect best_split([plain, credit], whole) == :kind
+  expect summary(split([plain, credit], whole, :kind))
+    == ["rise web/compute/us/not credits 50", "rise web/compute/us/credits 20"]
+}

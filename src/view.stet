@@ -64,12 +64,25 @@ fn queue_screen(edit app: App) {
     return ui.panel("Queue", height: :fill, () => ui.text("Nothing is left to explain."))
   }
 
-  ui.panel("Queue: {app.proposals.size.with_noun("group", "groups")}", () => queue_table(edit app))
+  ui.panel(queue_title(app), () => queue_table(edit app))
   if app.proposal() is some(proposal) and app.detail is some(detail) {
     detail_panel(proposal.group, detail)
   }
 
   if ui.is_pressed(:char('e'), help: "expected") { app.settle(:expected) }
+  if ui.is_pressed(:char('b'), help: "finer") { app.break_down() }
+  if not app.breakdowns.is_empty() {
+    if ui.is_pressed(:char('g'), help: "regroup") { app.regroup() }
+    if ui.is_pressed(:escape, help: "back") { app.close_breakdown() }
+  }
+}
+
+fn queue_title(app: App) -> Text {
+  groups = app.proposals.size.with_noun("group", "groups")
+  match app.breakdowns.last() {
+    some(breakdown) => "{breakdown.whole.title()}, by {breakdown.by.name}: {groups}"
+    none => "Queue: {groups}, which may overlap"
+  }
 }
 
 type Column = amount | trend | label(Dimension) | count
@@ -77,6 +90,7 @@ type Column = amount | trend | label(Dimension) | count
 fn queue_table(edit app: App) {
   var columns: List<Column> = [:amount, :trend]
   for dimension in main_dimensions { columns.push(:label(dimension)) }
+  if app.breakdowns.last() is some(breakdown) { columns.push_unique(:label(breakdown.by)) }
   columns.push(:count)
 
   headings = columns.map(column => heading(column))

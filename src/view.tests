@@ -4,6 +4,7 @@ import ./helpers { charge_of }
 import ./review { Review }
 
 const down = "\x1b[B"
+const escape = "\x1b"
 
 type Desk { app: App, session: ui.Session }
 
@@ -87,4 +88,38 @@ test "the screen can be drawn at any size" {
   desk.session.resize((each(1, 30, 52, 200), each(1, 5, 60)))
   _ = desk.press(down + "e")
   expect desk.app.review.steps.size == 1
+}
+
+fn team_sample() -> Desk {
+  Desk([
+    charge_of("web/compute/us/gpu", 500_00),
+    charge_of("web/compute/us/cpu", 100_00),
+    charge_of("web/storage/us/disk", 200_00),
+    charge_of("web/storage/eu/disk", 50_00),
+    charge_of("ads/dns/asia/queries", 1_00),
+  ])
+}
+
+test "b divides a group by the label that puts the most in one part, and g tries the others" {
+  var desk = team_sample()
+  screen = desk.press("b")
+  expect screen.contains("Rise in web, by region: 2 groups") and not screen.contains("ads")
+  expect screen.contains("+800.00 Rise web (several) us 3")
+  expect desk.press("g").contains("+250.00 Rise web storage (several) disk 2")
+  expect desk.press("g").contains("Rise in web, by service: 2 groups")
+  expect desk.press(escape).contains("Queue: ") and desk.app.review.steps.is_empty()
+}
+
+test "b goes down to a single charge, which can be settled alone" {
+  var desk = team_sample()
+  expect desk.press("bbb").contains("Rise in web / compute / us, by item")
+  expect desk.press("b").contains("there's no finer breakdown")
+  expect desk.press("g").contains("don't differ in any other label")
+  expect desk.press("e").contains("Unexplained +351.00 Expected +500.00")
+}
+
+test "a breakdown closes when its last part is settled" {
+  var desk = team_sample()
+  expect desk.press("be").contains("Rise in web, by region: 1 group")
+  expect desk.press("e").contains("Queue: 1 group")
 }
