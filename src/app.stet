@@ -1,4 +1,5 @@
 // The state of the interface, and what the analyst can do to it. It knows nothing about the screen.
+import unicode
 import ./detail { Detail, describe }
 import ./group { Dimension, Group, weight }
 import ./money { Cents }
@@ -6,6 +7,9 @@ import ./queue { Proposal }
 import ./review { Decision, Review, Verdict }
 
 pub data Breakdown { whole: Group, by: Dimension }
+
+// What the analyst is being asked to type.
+pub type Question = owner | note(step: Size)
 
 pub type App {
   pub readonly review: Review,
@@ -19,6 +23,8 @@ pub type App {
   // The weight of all the charges, and of those that are still open.
   pub readonly full_weight: Cents,
   pub readonly open_weight: Cents = 0,
+  pub readonly question: Question? = none,
+  pub answer: Text = "",
   // Says what the last key did.
   pub readonly notice: Text = "",
 }
@@ -65,7 +71,7 @@ pub fn App.settle(edit self, verdict: Verdict) {
   proposal = @proposal() else return
   decision = Decision { group: proposal.group, verdict }
   @review.settle(decision)
-  @notice = "{verdict.title()}: {decision.group.title()}"
+  @notice = "{verdict.title()}: {decision.group.title()}. Press n to add a note."
   @refresh()
 }
 
@@ -112,4 +118,47 @@ pub fn App.close_breakdown(edit self) {
   @notice.clear()
   @refresh()
   @select_if_listed(closed.whole)
+}
+
+pub fn App.ask_owner(edit self) {
+  @question = :owner
+  @answer.clear()
+}
+
+// The selected group goes to its team, if it has just one, unless she names someone else.
+pub fn App.suggested_owner(self) -> Text {
+  proposal = @proposal() else return ""
+  proposal.group.label(:team)?.name else ""
+}
+
+// Asks for a note on the latest decision.
+pub fn App.ask_note(edit self) {
+  if @review.steps.is_empty() {
+    @notice = "A note goes on a decision, so settle a group first."
+    return
+  }
+
+  step = @review.steps.size - 1
+  @question = :note(step)
+  @answer = @review.steps[step].decision.note
+}
+
+pub fn App.cancel_question(edit self) { @question = none }
+
+pub fn App.submit_answer(edit self) {
+  typed = Text(unicode.trim(@answer))
+  question = @question else return
+  match question {
+    :owner => {
+      owner = if typed.is_empty() { @suggested_owner() } else { typed }
+      if owner.is_empty() { return }
+      @settle(:sent_to(owner))
+    }
+    :note(step) => {
+      @review.set_note(step, typed)
+      @notice = if typed.is_empty() { "" } else { "Noted: {typed}" }
+    }
+  }
+
+  @question = none
 }

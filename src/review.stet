@@ -15,7 +15,8 @@ pub fn Verdict.title(self) -> Text {
   }
 }
 
-pub data Decision { group: Group, verdict: Verdict }
+// `note` has the reason for the change, or the question for its owner.
+pub data Decision { group: Group, verdict: Verdict, note: Text = "" }
 
 // One step of the bridge from the earlier bill to the later one.
 pub data Step { decision: Decision, charges: List<Charge>, totals: Totals }
@@ -86,6 +87,13 @@ pub fn Review.undo(edit self) {
   step = @steps.pop() else return
   @open.extend(step.charges)
   @remainder = totals(@open)
+}
+
+pub fn Review.set_note(edit self, step: Size, note: Str) {
+  require step < @steps.size
+  claim @loaded == old @loaded and @open == old @open
+
+  @steps[step].decision.note = note
 }
 
 pub fn Review.expected_change(self) -> Cents {

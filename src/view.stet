@@ -1,7 +1,7 @@
 // What the screen shows, and what each key does.
 import extra/term_ui as ui
 import extra/tui { Frame, Run, Style }
-import ./app { App }
+import ./app { App, Question }
 import ./charge { Totals }
 import ./detail { Detail, Swing }
 import ./group { Dimension, Group, Trend, charge_title, main_dimensions }
@@ -21,10 +21,27 @@ table trend_style(trend: Trend) -> Style {
 pub fn show(edit app: App) {
   balance(app)
   queue_screen(edit app)
+  if ui.is_pressed(:char('n')) { app.ask_note() }
   if ui.is_pressed(:char('u'), help: "undo") { app.undo() }
   if ui.is_pressed(:char('q'), help: "quit") { ui.quit() }
   ui.label(app.notice, style: Style { color: :cyan })
   ui.key_help()
+  if app.question is some(question) { question_dialog(edit app, question) }
+}
+
+fn question_dialog(edit app: App, question: Question) {
+  (title, subject) = match question {
+    :owner => ("Send to which owner?", app.proposal()?.group else panic("a group is selected"))
+    :note(step) => ("Note", app.review.steps[step].decision.group)
+  }
+
+  placeholder = if question is :owner { app.suggested_owner() } else { "" }
+  ui.dialog("question", title, width: :percent(80), () => {
+    ui.text(subject.title(), style: strong)
+    if ui.text_input("answer", edit app.answer, placeholder: placeholder) { app.submit_answer() }
+    if ui.is_pressed(:escape) { app.cancel_question() }
+    ui.label("Enter accepts, and Esc cancels.", style: muted)
+  })
 }
 
 fn balance(app: App) {
@@ -70,6 +87,7 @@ fn queue_screen(edit app: App) {
   }
 
   if ui.is_pressed(:char('e'), help: "expected") { app.settle(:expected) }
+  if ui.is_pressed(:char('o'), help: "to owner") { app.ask_owner() }
   if ui.is_pressed(:char('b'), help: "finer") { app.break_down() }
   if not app.breakdowns.is_empty() {
     if ui.is_pressed(:char('g'), help: "regroup") { app.regroup() }

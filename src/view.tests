@@ -40,7 +40,7 @@ test "the screen starts with both bills and the whole change unexplained" {
 test "e settles the selected group, and the groups that overlapped it shrink" {
   var desk = sample()
   screen = desk.press(down + "e")
-  expect screen.contains("Expected: Rise in web\n")
+  expect screen.contains("Expected: Rise in web.")
   expect screen.contains("Unexplained -200.00 Expected +800.00")
   expect screen.contains("+400.00 Rise ads compute us 1") and not screen.contains("+900.00")
 }
@@ -122,4 +122,32 @@ test "a breakdown closes when its last part is settled" {
   var desk = team_sample()
   expect desk.press("be").contains("Rise in web, by region: 1 group")
   expect desk.press("e").contains("Queue: 1 group")
+}
+
+test "o sends a group to the owner that's typed, and those letters aren't commands" {
+  var desk = sample()
+  expect desk.press("o").contains("Send to which owner?")
+  screen = desk.press(" Quique Lobue \r")
+  expect screen.contains("Sent to Quique Lobue: Rise in compute / us.")
+  expect screen.contains("Unexplained -300.00 Expected 0.00 With owners +900.00")
+  expect not desk.session.has_quit()
+}
+
+test "the owner is the group's team unless another is named" {
+  var desk = sample()
+  expect desk.press(down + "o\r").contains("Sent to web: Rise in web.")
+}
+
+test "a group of several teams isn't sent until it has an owner" {
+  var desk = sample()
+  expect desk.press("o \r").contains("Send to which owner?")
+  expect not desk.press("Ann" + escape).contains("Send to which owner?")
+  expect desk.app.review.steps.is_empty()
+}
+
+test "n writes and edits a note on the latest decision" {
+  var desk = sample()
+  expect desk.press("n").contains("settle a group first")
+  _ = desk.press("eenNew model\rn launch\r")
+  expect desk.app.review.steps.map(step => step.decision.note) == ["", "New model launch"]
 }
