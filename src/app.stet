@@ -23,6 +23,8 @@ pub type App {
   // The weight of all the charges, and of those that are still open.
   pub readonly full_weight: Cents,
   pub readonly open_weight: Cents = 0,
+  // The selected row while the bridge is shown. Row 0 is the earlier bill, and the steps follow it.
+  pub readonly bridge_row: Size? = none,
   pub readonly question: Question? = none,
   pub answer: Text = "",
   // Says what the last key did.
@@ -131,14 +133,14 @@ pub fn App.suggested_owner(self) -> Text {
   proposal.group.label(:team)?.name else ""
 }
 
-// Asks for a note on the latest decision.
+// Asks for a note on the bridge's selected decision, or from the queue, on the latest one.
 pub fn App.ask_note(edit self) {
-  if @review.steps.is_empty() {
-    @notice = "A note goes on a decision, so settle a group first."
+  step = (@bridge_row else @review.steps.size) - 1
+  if step < 0 or step >= @review.steps.size {
+    @notice = "A note goes on a decision, so settle a group first, or select one in the bridge."
     return
   }
 
-  step = @review.steps.size - 1
   @question = :note(step)
   @answer = @review.steps[step].decision.note
 }
@@ -161,4 +163,17 @@ pub fn App.submit_answer(edit self) {
   }
 
   @question = none
+}
+
+// The bridge opens on the latest decision.
+pub fn App.show_bridge(edit self) {
+  @bridge_row = @review.steps.size
+  @notice.clear()
+}
+
+pub fn App.select_bridge_row(edit self, row: Size) { @bridge_row = row }
+
+pub fn App.show_queue(edit self) {
+  @bridge_row = none
+  @notice.clear()
 }

@@ -1,8 +1,8 @@
 // These tests type into the view with no terminal, and read the screen.
 import ./charge { Charge }
-import ./helpers { charge_of }
-import ./review { Review }
+import ./helpers { Sketch, charge_of, charges_of }
 
+const up = "\x1b[A"
 const down = "\x1b[B"
 const escape = "\x1b"
 
@@ -86,7 +86,7 @@ test "an effect that cancels out across a group is shown on both sides" {
 test "the screen can be drawn at any size" {
   var desk = sample()
   desk.session.resize((each(1, 30, 52, 200), each(1, 5, 60)))
-  _ = desk.press(down + "e")
+  for keys in [down + "e", "v", "n"] { _ = desk.press(keys) }
   expect desk.app.review.steps.size == 1
 }
 
@@ -150,4 +150,50 @@ test "n writes and edits a note on the latest decision" {
   expect desk.press("n").contains("settle a group first")
   _ = desk.press("eenNew model\rn launch\r")
   expect desk.app.review.steps.map(step => step.decision.note) == ["", "New model launch"]
+}
+
+test "v shows the decisions as a bridge from one bill to the other" {
+  var desk = sample()
+  screen = desk.press("eoAnn\rv")
+  rows = screen.lines().filter(line => line.starts_with("│")).map(line => line.trim_prefix("│"))
+  expect rows[1].starts_with("Earlier bill 4,000.00")
+  expect rows[2].starts_with("Rise in compute / us Expected +900.00")
+  expect rows[3].starts_with("Fall in web / compute") and rows[3].contains("Sent to Ann -600.00")
+  expect rows[4].starts_with("Unexplained +300.00")
+  expect rows[5].starts_with("Later bill 4,600.00")
+  expect screen.contains("Usage -600.00 Price 0.00 Exchange rate 0.00")
+  expect desk.press("v").contains("Queue: 1 group")
+}
+
+test "in the bridge, n goes on the selected decision, and e settles nothing" {
+  var desk = sample()
+  expect desk.press("eev" + up + "enLaunch\r").contains("Expected: Launch")
+  expect desk.app.review.steps.map(step => step.decision.note) == ["Launch", ""]
+  expect desk.press(up + "n").contains("A note goes on a decision")
+}
+
+test "bills with no charges have an empty queue and a flat bridge" {
+  var desk = Desk([])
+  expect desk.press("eobgun").contains("Nothing is left")
+  expect desk.press("v").contains("Later bill 0.00")
+}
+
+test "whatever is pressed, she settles what she was shown and the books balance" (
+  sketches: List<Sketch>,
+  choices: List<u8>,
+) {
+  var desk = Desk(charges_of(sketches))
+  _ = desk.press("")
+  for choice in choices.first_items(30) {
+    (shown, step_count) = (copy desk.app.detail, desk.app.review.steps.size)
+    events = desk.session.active_events().filter(event => event is not :key(:char('q'), _))
+    desk.session.send_event(events[Int(choice) % events.size])
+    _ = desk.press("")
+
+    review = desk.app.review
+    if review.steps.size > step_count { expect review.steps.last()?.totals == shown?.totals }
+    expect review.expected_change() + review.change_with_owners() + review.remainder.change()
+      == sketches.sum(sketch => sketch.effects.sum(effect => Int(effect)))
+    expect desk.app.proposals.is_empty() == (desk.app.open_weight == 0)
+  }
 }

@@ -1,0 +1,110 @@
+// The bridge as a waterfall chart, and the details of the selected row.
+part of view
+
+data BridgeRow {
+  title: Text,
+  status: Text = "",
+  amount: Text,
+  span: Span,
+  totals: Totals,
+  note: Text = "",
+}
+
+const bridge_headings = [
+  ui.TableColumn { title: "", width: :weighted(3) },
+  ui.TableColumn { title: "decision", width: :at_most(18) },
+  ui.TableColumn { title: "amount", width: :fit, align: :right },
+  ui.TableColumn { title: "", width: :weighted(2) },
+]
+
+fn bridge_rows(review: Review) -> List<BridgeRow> {
+  spans = bridge.spans(review)
+  var rows = List<BridgeRow>()
+  rows.push(bill_row("Earlier bill", review.bills.before, review.bills))
+  for at, step in review.steps {
+    rows.push(BridgeRow {
+      title: step.decision.group.title(),
+      status: step.decision.verdict.title(),
+      amount: money.signed(step.totals.change()),
+      span: spans[at],
+      totals: step.totals,
+      note: step.decision.note,
+    })
+  }
+
+  rows.push(BridgeRow {
+    title: "Unexplained",
+    amount: money.signed(review.remainder.change()),
+    span: spans[review.steps.size],
+    totals: review.remainder,
+  })
+
+  rows.push(bill_row("Later bill", review.bills.after, review.bills))
+  rows
+}
+
+fn bill_row(title: Str, total: Cents, bills: Totals) -> BridgeRow {
+  BridgeRow {
+    title,
+    amount: money.plain(total),
+    span: Span { from: total, to: total },
+    totals: bills,
+  }
+}
+
+fn bridge_screen(edit app: App, selected: Size) {
+  rows = bridge_rows(app.review)
+
+  // The chart covers only the range that the running total passes through, since on a scale from
+  // zero most changes would be too small to see.
+  levels = rows.map(row => row.span.to).sorted()
+  scale = Span { from: levels[0], to: levels[levels.size - 1] }
+
+  var chosen = selected
+  ui.panel("Bridge", () => {
+    chosen = ui.table_list("bridge", bridge_headings, rows.size, selected, (row, column) => {
+      bridge_cell(rows[row], column, scale)
+    })
+  })
+
+  app.select_bridge_row(chosen)
+  bridge_detail(rows[chosen])
+
+  if ui.is_pressed(:char('n'), help: "note") { app.ask_note() }
+  if ui.is_pressed(:char('v'), help: "queue") or ui.is_pressed(:escape) { app.show_queue() }
+}
+
+fn bridge_cell(row: BridgeRow, column: Size, scale: Span) {
+  style = Style { bold: row.status.is_empty() }
+  match column {
+    0 => ui.label(row.title, style: style)
+    1 => ui.label(row.status)
+    2 => ui.label(row.amount, style: style, align: :right)
+    else => ui.canvas(height: :fixed(1), (edit frame) => draw_span(edit frame, row, scale))
+  }
+}
+
+// What's unexplained is shaded, and a level or a change that's too small for a cell is a line.
+fn draw_span(edit frame: Frame, row: BridgeRow, scale: Span) {
+  if frame.columns == 0 { return }
+  (span, range) = (row.span, scale.to - scale.from)
+  left = cells(min(span.from, span.to) - scale.from, range, frame.columns - 1)
+  right = cells(max(span.from, span.to) - scale.from, range, frame.columns - 1)
+  block = if row.status.is_empty() { "░" } else { "█" }
+  bar = if left == right { "▏" } else { block.repeat(right - left) }
+  style = if span.to == span.from {
+    strong
+  } else {
+    trend_style(if span.to > span.from { :rise } else { :fall })
+  }
+
+  frame.put(left, 0, bar, style)
+}
+
+fn bridge_detail(row: BridgeRow) {
+  ui.panel(row.title, () => {
+    figures([(row.totals.count.with_noun("charge", "charges"), from_and_to(row.totals))])
+    figures(Effect.all.map(effect => (effect.title, money.signed(row.totals.effect(effect)))))
+    ui.text(if row.note.is_empty() { row.status } else { "{row.status}: {row.note}" })
+  })
+}
