@@ -1,7 +1,10 @@
 // The state of the interface, and what the analyst can do to it. It knows nothing about the screen.
+import io
 import unicode
+import ./charge { Charge }
 import ./detail { Detail, describe }
 import ./group { Dimension, Group, weight }
+import ./journal { Journal }
 import ./money { Cents }
 import ./queue { Proposal }
 import ./review { Decision, Review, Verdict }
@@ -11,7 +14,10 @@ pub data Breakdown { whole: Group, by: Dimension }
 // What the analyst is being asked to type.
 pub type Question = owner | note(step: Size)
 
+pub type Notice = done(Text) | warning(Text)
+
 pub type App {
+  journal: Journal,
   pub readonly review: Review,
   // Each of these is inside the one before it. If there are any, the queue has the last one's
   // parts.
@@ -28,13 +34,15 @@ pub type App {
   pub readonly question: Question? = none,
   pub answer: Text = "",
   // Says what the last key did.
-  pub readonly notice: Text = "",
+  pub readonly notice: Notice? = none,
 }
+  // The decisions on the screen are always the ones that were last saved.
+  claim @review.has_decisions(@journal.decisions)
 
-pub fn App.new(take review: Review) -> App {
-  settled_weight = review.steps.sum(step => step.charges.sum(charge => weight(charge)))
-  full_weight = settled_weight + review.open.sum(charge => weight(charge))
-  var app = App { review, full_weight }
+pub fn App.new(take charges: List<Charge>, take journal: Journal) -> App {
+  full_weight = charges.sum(charge => weight(charge))
+  review = Review.resume(charges, journal.decisions)
+  var app = App { journal, review, full_weight }
   app.refresh()
   app
 }
@@ -72,19 +80,31 @@ pub fn App.select(edit self, row: Size) {
 pub fn App.settle(edit self, verdict: Verdict) {
   proposal = @proposal() else return
   decision = Decision { group: proposal.group, verdict }
+  @journal.save(@journal.decisions + [decision]) catch e { return @refuse(e) }
   @review.settle(decision)
-  @notice = "{verdict.title()}: {decision.group.title()}. Press n to add a note."
+  @notice = :done("{verdict.title()}: {decision.group.title()}. Press n to add a note.")
   @refresh()
+}
+
+fn App.refuse(edit self, error: io.Error) {
+  @notice = :warning(
+    if error.reason is :changed {
+      "Not done: the review file has changed. Start the program again to load it."
+    } else {
+      "Not done, since it can't be saved: {error}"
+    }
+  )
 }
 
 pub fn App.undo(edit self) {
   reopened = @review.steps.last()?.decision.group else {
-    @notice = "There's nothing to undo."
+    @notice = :warning("There's nothing to undo.")
     return
   }
 
+  @journal.save(copy @journal.decisions[..@review.steps.size - 1]) catch e { return @refuse(e) }
   @review.undo()
-  @notice = "Reopened: {reopened.title()}"
+  @notice = :done("Reopened: {reopened.title()}")
   @refresh()
   @select_if_listed(reopened)
 }
@@ -92,12 +112,12 @@ pub fn App.undo(edit self) {
 pub fn App.break_down(edit self) {
   whole = @proposal()?.group else return
   by = queue.best_split(@review.open, whole) else {
-    @notice = "That's a single charge, so there's no finer breakdown."
+    @notice = :warning("That's a single charge, so there's no finer breakdown.")
     return
   }
 
   @breakdowns.push(Breakdown { whole, by })
-  @notice.clear()
+  @notice = none
   @refresh()
 }
 
@@ -106,18 +126,18 @@ pub fn App.regroup(edit self) {
   edit breakdown = @breakdowns.last() else return
   others = queue.ways_to_split(@review.open, breakdown.whole).filter(way => way != breakdown.by)
   if others.is_empty() {
-    @notice = "These charges don't differ in any other label."
+    @notice = :warning("These charges don't differ in any other label.")
     return
   }
 
   breakdown.by = others.first_where(way => Int(way) > Int(breakdown.by)) else others[0]
-  @notice.clear()
+  @notice = none
   @refresh()
 }
 
 pub fn App.close_breakdown(edit self) {
   closed = @breakdowns.pop() else return
-  @notice.clear()
+  @notice = none
   @refresh()
   @select_if_listed(closed.whole)
 }
@@ -137,7 +157,7 @@ pub fn App.suggested_owner(self) -> Text {
 pub fn App.ask_note(edit self) {
   step = (@bridge_row else @review.steps.size) - 1
   if step < 0 or step >= @review.steps.size {
-    @notice = "A note goes on a decision, so settle a group first, or select one in the bridge."
+    @notice = :warning("A note goes on a decision, so settle a group first, or select one.")
     return
   }
 
@@ -156,24 +176,29 @@ pub fn App.submit_answer(edit self) {
       if owner.is_empty() { return }
       @settle(:sent_to(owner))
     }
-    :note(step) => {
-      @review.set_note(step, typed)
-      @notice = if typed.is_empty() { "" } else { "Noted: {typed}" }
-    }
+    :note(step) => @set_note(step, typed)
   }
 
   @question = none
 }
 
+fn App.set_note(edit self, step: Size, note: Str) {
+  var decisions = @journal.decisions
+  decisions[step].note = note
+  @journal.save(decisions) catch e { return @refuse(e) }
+  @review.set_note(step, note)
+  @notice = :done(if note.is_empty() { "The note is blank." } else { "Noted: {note}" })
+}
+
 // The bridge opens on the latest decision.
 pub fn App.show_bridge(edit self) {
   @bridge_row = @review.steps.size
-  @notice.clear()
+  @notice = none
 }
 
 pub fn App.select_bridge_row(edit self, row: Size) { @bridge_row = row }
 
 pub fn App.show_queue(edit self) {
   @bridge_row = none
-  @notice.clear()
+  @notice = none
 }

@@ -1,42 +1,67 @@
-// explain-bill BEFORE AFTER
+// explain-bill BEFORE AFTER REVIEW
 //
 // Loads two months of cloud charges, and has an analyst explain the difference on a full screen.
 import cli
 import io
+import json
 import screen_io { ScreenIo }
 import system { unquoted_line }
 import terminal
 import extra/term_ui as ui
 import ./app { App }
 import ./bill { Bill }
-import ./charge { Charge }
-import ./review { Review }
+import ./charge
+import ./journal { Fingerprints, Journal, OtherBills }
 import ./view
 
-// Explains the difference between two monthly bills, which are the CSV files BEFORE and AFTER.
-data Options { before: cli.File, after: cli.File }
+// Explains the difference between two monthly bills, which are the CSV files BEFORE and AFTER. Each
+// decision is saved in the file REVIEW, and if that's already there, the review carries on from it.
+data Options { before: cli.File, after: cli.File, review: cli.File }
 
-Options is cli.Cli { before as "BEFORE", after as "AFTER" }
+Options is cli.Cli { before as "BEFORE", after as "AFTER", review as "REVIEW" }
 
 // How long the program has to finish after a signal such as SIGTERM.
 const time_to_stop = 5s
 
 type Failure { message: LogLine }
 
-fn read_bill(path: Path) -> Bill {
-  text = io.read_text(path) catch e { fail Failure { message: "{e}" } }
+fn read_text(path: Path) -> Text {
+  io.read_text(path) catch e { fail Failure { message: "{e}" } }
+}
+
+fn parse_bill(path: Path, text: Str) -> Bill {
   bill.parse(text) catch e {
     fail Failure { message: "{path.display()}, line {e.line}: {unquoted_line(e.reason)}" }
   }
 }
 
-fn read_charges(options: Options) -> List<Charge> {
-  before = read_bill(options.before.path())
-  after = read_bill(options.after.path())
-  charge.compare(before, after) catch e { fail Failure { message: "{e}" } }
+fn open_journal(path: Path, bills: Fingerprints) -> Journal {
+  Journal.open(path, bills) catch e {
+    message: LogLine = match e {
+      io.Error(error) => "{error}"
+      json.Error(error) => "{path.display()} isn't a review: {error}"
+      OtherBills(_) => "{path.display()} is a review of other bills, so name a new file for these"
+    }
+
+    fail Failure { message }
+  }
 }
 
-// Takes over the terminal, runs the view until it ends, and then puts the terminal back.
+fn load(options: Options) -> App {
+  (before_path, after_path) = (options.before.path(), options.after.path())
+  (before, after) = (read_text(before_path), read_text(after_path))
+  charges = charge.compare(
+    parse_bill(before_path, before),
+    parse_bill(after_path, after),
+  ) catch charge.Incomparable(e) {
+    fail Failure { message: "{e}" }
+  }
+
+  App(charges, open_journal(options.review.path(), Fingerprints(before, after)))
+}
+
+// Takes over the terminal, runs the view until it ends, and then puts the terminal back. Each
+// decision is saved as it's made, so there's nothing to save at the end, or to rescue in a panic.
 fn run_on_screen(edit app: App) -> ui.Ending {
   (ending, received) = terminal.full_screen(time_to_stop, screen => with ScreenIo = screen.io() {
     ui.run_without_undo(ui.Options {}, (edit provider) => with ui.View = edit provider {
@@ -52,7 +77,7 @@ fn run_on_screen(edit app: App) -> ui.Ending {
 }
 
 fn run(options: Options) -> u8 {
-  var app = App(Review(read_charges(options)))
+  var app = load(options)
   match run_on_screen(edit app) {
     :quit => 0
     :interrupted => 130  // as a shell reports Ctrl-C

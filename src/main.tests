@@ -1,11 +1,13 @@
 // These tests run the real main on a simulated machine.
 import extra/tui
-import server/scenarios { HostProcess, becomes_true, run_command, start_command, write_file }
+import server/scenarios {
+  HostProcess, becomes_true, read_file, run_command, start_command, write_file,
+}
 import ./helpers { header }
 
 const may = header + "web,compute,us,100,100,USD,1\ndata,storage,eu,50,500,EUR,1.1\n"
 const june = header + "web,compute,us,400,400,USD,1\ndata,storage,eu,50,400,EUR,1.1\n"
-const files = "may.csv june.csv"
+const files = "may.csv june.csv review.json"
 
 fn with_bills(scene: fn()) {
   scenarios.run(main, autostart: false, files: [("may.csv", may), ("june.csv", june)], scene)
@@ -57,4 +59,71 @@ test "it says which bill can't be read, and why" with scenarios {
 
 test "it says so if there's no terminal" with scenarios {
   with_bills(() => expect refusal(files).contains("can't use the terminal"))
+}
+
+test "a review carries on after the program is killed" with scenarios {
+  with_bills(() => {
+    first = start()
+    press(first, "enLaunch\r", "Noted: Launch")
+    first.signal(:kill)
+
+    second = start()
+    press(second, "v", "Expected: Launch")
+    press(second, "u", "Unexplained +190.00")
+    second.signal(:kill)
+    press(start(), "", "Unexplained +190.00")
+  })
+}
+
+test "two sessions can't overwrite each other's decisions" with scenarios {
+  with_bills(() => {
+    sessions = [start(), start()]
+    sessions[0].type_text("e")
+    sessions[1].type_text("o\r")
+    expect becomes_true(5s, () => sessions.all(session => has_answered(session)))
+
+    accepted = sessions.map(session => screen(session).contains("Unexplained -110.00"))
+    expect accepted[0] != accepted[1]
+    expect screen(sessions[if accepted[0] { 1 } else { 0 }]).contains("the review file has changed")
+    press(start(), "", if accepted[0] { "Expected +300.00" } else { "With owners +300.00" })
+  })
+}
+
+fn has_answered(session: HostProcess) -> Bool {
+  screen(session).contains("Press n") or screen(session).contains("Not done")
+}
+
+test "whatever fails, a decision that was shown as accepted is kept" with scenarios {
+  with_bills(() => {
+    session = start()
+    press(session, "e", "Expected +300.00")
+    simulate(() => {
+      session.type_text("e")
+      _ = becomes_true(5s, () => screen(session).contains("Nothing is left"))
+    })
+
+    was_accepted = screen(session).contains("Nothing is left")
+    session.signal(:kill)
+    resumed = screen(start())
+    expect resumed.contains("Expected +190.00")
+      or (not was_accepted and resumed.contains("Expected +300.00"))
+  })
+}
+
+test "a review isn't applied to other bills" with scenarios {
+  with_bills(() => {
+    press(start(), "e", "Expected +300.00")
+    message =
+      "explain-bill: \"review.json\" is a review of other bills, so name a new file for these\n"
+    expect refusal("june.csv may.csv review.json") == message
+    write_file("june.csv", june + "web,dns,us,1,5000,USD,1\n")
+    expect refusal(files) == message
+  })
+}
+
+test "a file that isn't a review is left alone" with scenarios {
+  with_bills(() => {
+    expect refusal("may.csv june.csv june.csv").contains("isn't a review")
+    expect read_file("june.csv") == june
+  })
 }

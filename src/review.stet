@@ -2,6 +2,7 @@
 //
 // Settling moves charges out of `open` and into a step. So a group that overlaps an earlier one can
 // only find the charges that the earlier one left.
+import json { Json }
 import ./charge { Charge, Totals, totals }
 import ./group { Group }
 import ./money { Cents }
@@ -17,6 +18,8 @@ pub fn Verdict.title(self) -> Text {
 
 // `note` has the reason for the change, or the question for its owner.
 pub data Decision { group: Group, verdict: Verdict, note: Text = "" }
+
+pub Decision is Json
 
 // One step of the bridge from the earlier bill to the later one.
 pub data Step { decision: Decision, charges: List<Charge>, totals: Totals }
@@ -58,6 +61,19 @@ pub fn Review.new(take charges: List<Charge>) -> Review {
 
   bills = totals(charges)
   Review { loaded: proof_only(charges), bills, steps: [], open: charges, remainder: bills }
+}
+
+// Settles the decisions of an earlier session again.
+pub fn Review.resume(take charges: List<Charge>, decisions: [Decision]) -> Review {
+  claim result.loaded == charges and result.has_decisions(decisions)
+
+  var review = Review(charges)
+  for decision in decisions { review.settle(decision) }
+  review
+}
+
+pub spec fn Review.has_decisions(self, decisions: [Decision]) -> Bool {
+  @steps.size == decisions.size and every at, step in @steps { step.decision == decisions[at] }
 }
 
 pub fn Review.settle(edit self, take decision: Decision) {

@@ -27,7 +27,12 @@ pub fn show(edit app: App) {
   if app.bridge_row is some(row) { bridge_screen(edit app, row) } else { queue_screen(edit app) }
   if ui.is_pressed(:char('u'), help: "undo") { app.undo() }
   if ui.is_pressed(:char('q'), help: "quit") { ui.quit() }
-  ui.label(app.notice, style: Style { color: :cyan })
+  match app.notice {
+    some(:done(text)) => ui.label(text, style: Style { color: :cyan })
+    some(:warning(text)) => ui.text(text, style: Style { color: :yellow, bold: true })
+    none => ui.label("")
+  }
+
   ui.key_help()
   if app.question is some(question) { question_dialog(edit app, question) }
 }

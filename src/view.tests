@@ -1,6 +1,10 @@
 // These tests type into the view with no terminal, and read the screen.
+import system { FakeDisk }
 import ./charge { Charge }
 import ./helpers { Sketch, charge_of, charges_of }
+import ./journal { Fingerprints, Journal }
+
+with Fs, Disk, FileInfo, FileControl = FakeDisk.new()
 
 const up = "\x1b[A"
 const down = "\x1b[B"
@@ -9,7 +13,8 @@ const escape = "\x1b"
 type Desk { app: App, session: ui.Session }
 
 fn Desk.new(take charges: List<Charge>) -> Desk {
-  Desk { app: App(Review(charges)), session: ui.Session.new((80, 24)) }
+  journal = Journal.open("review.json", Fingerprints("before", "after"))
+  Desk { app: App(charges, journal), session: ui.Session.new((80, 24)) }
 }
 
 // Returns the screen after these keys, with each run of spaces shortened to one.
@@ -196,4 +201,18 @@ test "whatever is pressed, she settles what she was shown and the books balance"
       == sketches.sum(sketch => sketch.effects.sum(effect => Int(effect)))
     expect desk.app.proposals.is_empty() == (desk.app.open_weight == 0)
   }
+
+  resumed = Desk(charges_of(sketches))
+  expect resumed.app.review.steps.map(step => (step.decision, step.totals))
+    == desk.app.review.steps.map(step => (step.decision, step.totals))
+}
+
+test "a decision, a note or an undo that can't be saved isn't made" {
+  var desk = sample()
+  _ = desk.press("e")
+  Fs.free_bytes = 0
+  screen = desk.press(each("e", "o\r", "nLaunch\r", "u"))
+  expect screen.contains("Not done, since it can't be saved")
+  expect screen.contains("Unexplained -300.00 Expected +900.00 With owners 0.00")
+  expect desk.app.review.steps[0].decision.note == ""
 }
