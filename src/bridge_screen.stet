@@ -7,7 +7,7 @@ data BridgeRow {
   amount: Text,
   span: Span,
   totals: Totals,
-  note: Text = "",
+  summary: Text = "",
 }
 
 const bridge_headings = [
@@ -28,7 +28,7 @@ fn bridge_rows(review: Review) -> List<BridgeRow> {
       amount: money.signed(step.totals.change()),
       span: spans[at],
       totals: step.totals,
-      note: step.decision.note,
+      summary: step.decision.summary(),
     })
   }
 
@@ -105,6 +105,6 @@ fn bridge_detail(row: BridgeRow) {
   ui.panel(row.title, () => {
     figures([(row.totals.count.with_noun("charge", "charges"), from_and_to(row.totals))])
     figures(Effect.all.map(effect => (effect.title, money.signed(row.totals.effect(effect)))))
-    ui.text(if row.note.is_empty() { row.status } else { "{row.status}: {row.note}" })
+    ui.text(row.summary)
   })
 }

@@ -12,13 +12,22 @@ import ./app { App }
 import ./bill { Bill }
 import ./charge
 import ./journal { Fingerprints, Journal, OtherBills }
+import ./report
 import ./view
 
 // Explains the difference between two monthly bills, which are the CSV files BEFORE and AFTER. Each
 // decision is saved in the file REVIEW, and if that's already there, the review carries on from it.
-data Options { before: cli.File, after: cli.File, review: cli.File }
+data Options {
+  before: cli.File,
+  after: cli.File,
+  review: cli.File,
+  print: Bool,   // print the bridge, and don't open the screen
+  owner: Text?,  // print the charges that were sent to NAME, and don't open the screen
+} where not (print and owner is not none), "choose either --print or --owner"
 
-Options is cli.Cli { before as "BEFORE", after as "AFTER", review as "REVIEW" }
+Options is cli.Cli {
+  before as "BEFORE", after as "AFTER", review as "REVIEW", owner as "--owner NAME"
+}
 
 // How long the program has to finish after a signal such as SIGTERM.
 const time_to_stop = 5s
@@ -76,12 +85,21 @@ fn run_on_screen(edit app: App) -> ui.Ending {
   ending
 }
 
+fn print(text: Str) { Console.print(text.trim_end()) }
+
 fn run(options: Options) -> u8 {
   var app = load(options)
-  match run_on_screen(edit app) {
-    :quit => 0
-    :interrupted => 130  // as a shell reports Ctrl-C
+  if options.owner is some(owner) {
+    text = report.owner_text(app.review, owner)
+      else fail Failure { message: "nothing has been sent to {owner}" }
+    print(text)
+    return 0
   }
+
+  // A shell reports Ctrl-C as 130.
+  if not options.print and run_on_screen(edit app) is :interrupted { return 130 }
+  print(report.bridge_text(app.review))
+  0
 }
 
 fn main() -> u8 {

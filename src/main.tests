@@ -127,3 +127,51 @@ test "a file that isn't a review is left alone" with scenarios {
     expect read_file("june.csv") == june
   })
 }
+
+test "the bridge is printed at the end, and by --print" with scenarios {
+  with_bills(() => {
+    session = start()
+    press(session, "enLaunch\r", "Noted: Launch")
+    session.type_text("q")
+    expect session.wait_for_exit(5s) == 0 and screen(session).contains("Later bill")
+    expect run_command("{files} --print").stdout == """
+                                   Total   Change    Usage    Price  Exchange rate  Decision
+      Earlier bill                650.00
+      Rise in web / compute / us  950.00  +300.00  +300.00     0.00           0.00  Expected: Launch
+      Unexplained                 840.00  -110.00     0.00  -110.00           0.00
+      Later bill                  840.00  +190.00  +300.00  -110.00           0.00
+
+      Rises and falls left to review: 110.00
+
+      """
+  })
+}
+
+test "--owner prints what was sent to that owner, and nobody else's charges" with scenarios {
+  with_bills(() => {
+    press(start(), "o\roAnn\rnA new contract?\r", "Noted: A new contract?")
+    expect run_command("{files} --owner ann").stdout == """
+      Fall in data / storage / eu. Sent to Ann: A new contract?
+
+      Charge               Before   After   Change  Usage    Price  Exchange rate
+      data / storage / eu  550.00  440.00  -110.00   0.00  -110.00           0.00
+      Total                550.00  440.00  -110.00   0.00  -110.00           0.00
+
+      """
+    expect refusal("{files} --owner Bob") == "explain-bill: nothing has been sent to Bob\n"
+    expect run_command("{files} --owner Ann --print").exit_code == 2
+  })
+}
+
+test "a label can't send escape codes to the terminal" with scenarios {
+  with_bills(() => {
+    write_file("june.csv", june.replace("web", "\x1b]0;web"))
+    session = start()
+    press(session, "oAnn\r", "Sent to Ann")
+    expect not session.terminal_output().contains("\x1b]0;")
+    for option in ["--print", "--owner Ann"] {
+      printed = run_command("{files} {option}").stdout
+      expect printed.contains("]0;web") and not printed.contains("\x1b")
+    }
+  })
+}

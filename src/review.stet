@@ -21,6 +21,10 @@ pub data Decision { group: Group, verdict: Verdict, note: Text = "" }
 
 pub Decision is Json
 
+pub fn Decision.summary(self) -> Text {
+  if @note.is_empty() { @verdict.title() } else { "{@verdict.title()}: {@note}" }
+}
+
 // One step of the bridge from the earlier bill to the later one.
 pub data Step { decision: Decision, charges: List<Charge>, totals: Totals }
 

@@ -1,0 +1,67 @@
+// Plain text to pass on: the bridge, and what an owner has been asked to look at.
+import printf
+import unicode
+import ./bridge
+import ./charge { Effect, Totals, totals }
+import ./group { charge_title, weight }
+import ./money { Cents }
+import ./review { Review, Step }
+
+pub fn bridge_text(review: Review) -> Text {
+  spans = bridge.spans(review)
+  var rows: List<List<Text>> = [["", "Total"] + change_headings() + ["Decision"]]
+  rows.push(["Earlier bill", money.plain(review.bills.before)])
+  for at, step in review.steps {
+    row = bridge_row(step.decision.group.title(), spans[at].to, step.totals)
+    rows.push(row + [step.decision.summary()])
+  }
+
+  rows.push(bridge_row("Unexplained", spans[review.steps.size].to, review.remainder))
+  rows.push(bridge_row("Later bill", review.bills.after, review.bills))
+  text = unicode.format_table(rows, [:left, :right, :right, :right, :right, :right, :left])
+
+  // A remainder near zero mustn't pass for a finished review.
+  left = review.open.sum(charge => weight(charge))
+  if left == 0 {
+    text
+  } else {
+    "{text}\nRises and falls left to review: {money.plain(left)}\n"
+  }
+}
+
+fn bridge_row(title: Str, level: Cents, amounts: Totals) -> List<Text> {
+  [Text(title), money.plain(level)] + change_cells(amounts)
+}
+
+fn change_headings() -> List<Text> { ["Change"] + Effect.all.map(effect => Text(effect.title)) }
+
+fn change_cells(amounts: Totals) -> List<Text> {
+  [money.signed(amounts.change())] + Effect.all.map(effect => money.signed(amounts.effect(effect)))
+}
+
+// Lists the charges in each group that was sent to this owner. Returns none if there weren't any.
+pub fn owner_text(review: Review, owner: Str) -> Text? {
+  sections = review.steps.filter_map(step => {
+    is_theirs =
+      step.decision.verdict is :sent_to(name) and unicode.name_key(name) == unicode.name_key(owner)
+    if is_theirs { step_text(step) } else { none }
+  })
+
+  if sections.is_empty() { none } else { sections.join("\n") }
+}
+
+fn step_text(step: Step) -> Text {
+  var rows: List<List<Text>> = [["Charge", "Before", "After"] + change_headings()]
+  for each in step.charges.sorted_by(each => -weight(each)) {
+    rows.push(charge_row(charge_title(each), totals([each])))
+  }
+
+  rows.push(charge_row("Total", step.totals))
+  heading = printf.replace_control_chars("{step.decision.group.title()}. {step.decision.summary()}")
+  table = unicode.format_table(rows, [:left, :right, :right, :right, :right, :right, :right])
+  "{heading}\n\n{table}"
+}
+
+fn charge_row(title: Str, amounts: Totals) -> List<Text> {
+  [Text(title), money.plain(amounts.before), money.plain(amounts.after)] + change_cells(amounts)
+}
