@@ -1,0 +1,135 @@
+#!/usr/bin/env python3
+"""Reviews two large bills in the built program, on a terminal, and checks the bridge that it
+prints against exact fractions. To try another size, pass the number of charges."""
+import fcntl
+import json
+import os
+import pty
+import random
+import re
+import select
+import struct
+import subprocess
+import sys
+import termios
+import time
+from fractions import Fraction
+
+CHARGES = int(sys.argv[1]) if len(sys.argv) > 1 else 20_000
+ROWS_PER_CHARGE = 5
+COMMAND = [os.environ["PROGRAM"], "before.csv", "after.csv", "review.json"]
+DIMENSIONS = ["team", "service", "region", "item", "currency"]
+RATES = {"USD": ("1", "1"), "EUR": ("1.0843", "1.1207"), "JPY": ("0.006712", "0.006498")}
+
+
+def cents(amount):
+    return int(amount * 100 + Fraction(1, 2))
+
+
+def write_bills():
+    """Returns each charge's labels, and its amounts in cents as one thing changes at a time."""
+    rng = random.Random(1)
+    charges = []
+    with open("before.csv", "w") as before, open("after.csv", "w") as after:
+        for bill in (before, after):
+            bill.write(",".join(DIMENSIONS) + ",usage,cost,exchange_rate\n")
+
+        for at in range(CHARGES):
+            currency = rng.choice(list(RATES))
+            labels = [f"team-{rng.randrange(100)}", f"service-{rng.randrange(60)}",
+                      f"region-{rng.randrange(20)}", f"item-{at}", currency]
+            usages = [rng.randrange(1, 5000), rng.randrange(1, 5500)]
+            old_price = rng.randrange(1, 10**6)
+            prices = [old_price, rng.choice([old_price, rng.randrange(1, 10**6)])]
+            for bill, usage, price, rate in zip((before, after), usages, prices, RATES[currency]):
+                row = f"{','.join(labels)},{usage},{usage * price}E-6,{rate}\n"
+                bill.write(row * ROWS_PER_CHARGE)
+
+            u0, u1 = (usage * ROWS_PER_CHARGE for usage in usages)
+            p0, p1 = (Fraction(price, 10**6) for price in prices)
+            r0, r1 = map(Fraction, RATES[currency])
+            amounts = [u0 * p0 * r0, u1 * p0 * r0, u1 * p1 * r0, u1 * p1 * r1]
+            charges.append((dict(zip(DIMENSIONS, labels)), [cents(each) for each in amounts]))
+
+    return charges
+
+
+def review(keys):
+    """Types the keys once the screen is up, and waits for the program to quit."""
+    terminal, its_end = pty.openpty()
+    fcntl.ioctl(its_end, termios.TIOCSWINSZ, struct.pack("4H", 24, 80, 0, 0))
+    started = time.monotonic()
+    program = subprocess.Popen(COMMAND, stdin=its_end, stdout=its_end, stderr=its_end,
+                               env={**os.environ, "TERM": "xterm"})
+    os.close(its_end)
+    output = b""
+    try:
+        while select.select([terminal], [], [], 120)[0]:
+            try:
+                output += os.read(terminal, 65536)
+            except OSError:  # The program has closed the terminal.
+                break
+            if keys and b"Unexplained" in output:
+                print(f"the screen was up after {time.monotonic() - started:.2f} s")
+                os.write(terminal, keys)
+                keys = None
+
+        assert program.wait(10) == 0, output[-2000:]
+    finally:
+        program.kill()
+
+    print(f"the session took {time.monotonic() - started:.2f} s")
+
+
+def effects(amounts):
+    return [later - earlier for earlier, later in zip(amounts, amounts[1:])]
+
+
+def trend(amounts):
+    up = sum(effect for effect in effects(amounts) if effect > 0)
+    down = -sum(effect for effect in effects(amounts) if effect < 0)
+    if min(up, down) > abs(up - down):
+        return "hidden_rise"
+    return "rise" if up > down else "fall" if down > up else None
+
+
+def expected_bridge(charges, decisions):
+    """Gives each charge to the first decision that covers it, or else to the remainder."""
+    steps = [[] for _ in range(len(decisions) + 1)]
+    for labels, amounts in charges:
+        its_trend = trend(amounts)
+        covering = (at for at, decision in enumerate(decisions)
+                    if decision["group"]["trend"] == its_trend
+                    and all(labels[label["dimension"]] == label["name"]
+                            for label in decision["group"]["labels"]))
+        steps[next(covering, -1)].append(amounts)
+
+    def change_and_effects(members):
+        totals = [sum(amounts[at] for amounts in members) for at in range(4)]
+        return [totals[3] - totals[0]] + effects(totals)
+
+    everything = [amounts for _, amounts in charges]
+    level = sum(amounts[0] for amounts in everything)
+    rows = [[level]]
+    for members in steps:
+        level += change_and_effects(members)[0]
+        rows.append([level] + change_and_effects(members))
+
+    return rows + [[sum(amounts[3] for amounts in everything)] + change_and_effects(everything)]
+
+
+def printed_bridge():
+    text = subprocess.run(COMMAND + ["--print"], check=True, capture_output=True, text=True).stdout
+    return [[int(re.sub(r"[,.]", "", amount)) for amount in re.findall(r"[-+]?[\d,]+\.\d\d", line)]
+            for line in text.split("\n\n")[0].splitlines()[1:]]
+
+
+charges = write_bills()
+down = b"\x1b[B"
+review(b"eeoAnn\r" + down * 30 + b"ebebeuq")
+review(b"e" + down * 70 + b"eq")
+with open("review.json") as file:
+    decisions = json.load(file)["decisions"]
+
+assert len(decisions) == 7, decisions
+assert printed_bridge() == expected_bridge(charges, decisions)
