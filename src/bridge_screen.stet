@@ -3,6 +3,8 @@ part of view
 
 data BridgeRow {
   title: Text,
+  // This is for the chart, where the sign and the color already give the trend.
+  short_title: Text? = none,
   status: Text = "",
   amount: Text,
   span: Span,
@@ -11,10 +13,10 @@ data BridgeRow {
 }
 
 const bridge_headings = [
-  ui.TableColumn { title: "", width: :weighted(3) },
+  ui.TableColumn { title: "", width: :weighted(2) },
   ui.TableColumn { title: "decision", width: :at_most(18) },
   ui.TableColumn { title: "amount", width: :fit, align: :right },
-  ui.TableColumn { title: "", width: :weighted(2) },
+  ui.TableColumn { title: "", width: :fill },
 ]
 
 fn bridge_rows(review: Review) -> List<BridgeRow> {
@@ -24,6 +26,7 @@ fn bridge_rows(review: Review) -> List<BridgeRow> {
   for at, step in review.steps {
     rows.push(BridgeRow {
       title: step.decision.group.title(),
+      short_title: step.decision.group.names(),
       status: step.decision.verdict.title(),
       amount: money.signed(step.totals.change()),
       span: spans[at],
@@ -77,7 +80,7 @@ fn bridge_screen(edit app: App, selected: Size) {
 fn bridge_cell(row: BridgeRow, column: Size, scale: Span) {
   style = Style { bold: row.status.is_empty() }
   match column {
-    0 => ui.label(row.title, style: style)
+    0 => ui.label(row.short_title else row.title, style: style)
     1 => ui.label(row.status)
     2 => ui.label(row.amount, style: style, align: :right)
     else => ui.canvas(height: :fixed(1), (edit frame) => draw_span(edit frame, row, scale))

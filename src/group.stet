@@ -88,9 +88,20 @@ pub fn Label.title(self) -> Text {
   if @name.is_empty() { "(no {@dimension.name})" } else { @name }
 }
 
-// Returns a title such as "Rise in web / compute".
-pub fn Group.title(self) -> Text {
-  "{@trend.title} in {@labels.map(label => label.title()).join(" / ")}"
+pub fn Group.title(self) -> Text { "{@trend.title} in {@names()}" }
+
+// Returns text such as "web / compute / us". A team can have the same name as a service, so unless
+// all three are there, it says which is which, as in "team web, region us".
+pub fn Group.names(self) -> Text {
+  if main_dimensions.all(dimension => @label(dimension) is not none) {
+    @labels.map(label => label.title()).join(" / ")
+  } else {
+    @labels.map(label => label.full_title()).join(", ")
+  }
+}
+
+fn Label.full_title(self) -> Text {
+  if @name.is_empty() or @dimension is :kind { @title() } else { "{@dimension.name} {@name}" }
 }
 
 // Returns a title such as "web / compute / us-east / gpu (credit)".

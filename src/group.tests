@@ -25,3 +25,10 @@ test "a group covers the charges that have its trend and all of its labels" {
   expect not group.covers(charge_of("web/compute/us", each(0, -1)))
   expect not group.covers(charge_of(each("web/compute/eu", "ads/compute/us", "us/compute/web"), 1))
 }
+
+test "a title tells a team from a service of the same name" {
+  expect group_of(:rise, "search/*/us").title() == "Rise in team search, region us"
+  expect group_of(:rise, "*/search/us").title() == "Rise in service search, region us"
+  expect group_of(:fall, "/*/*").title() == "Fall in (no team)"
+  expect group_of(:hidden_rise, "web/search/us").title() == "Hidden rise in web / search / us"
+}

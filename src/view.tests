@@ -45,7 +45,7 @@ test "the screen starts with both bills and the whole change unexplained" {
 test "e settles the selected group, and the groups that overlapped it shrink" {
   var desk = sample()
   screen = desk.press(down + "e")
-  expect screen.contains("Expected: Rise in web.")
+  expect screen.contains("Expected: Rise in team web.")
   expect screen.contains("Unexplained -200.00 Expected +800.00")
   expect screen.contains("+400.00 Rise ads compute us 1") and not screen.contains("+900.00")
 }
@@ -69,13 +69,13 @@ test "u reopens the last group and selects it" {
   var desk = sample()
   expect desk.press("u").contains("There's nothing to undo.")
   expect desk.press(down + "eu").contains("Unexplained +600.00 Expected 0.00")
-  expect desk.app.proposal()?.group.title() == "Rise in web"
+  expect desk.app.proposal()?.group.title() == "Rise in team web"
 }
 
 test "the selected group is divided into effects" {
   var desk = sample()
   screen = desk.press(down)
-  expect screen.contains("Rise in web") and screen.contains("2 charges 2,000.00 → 2,800.00")
+  expect screen.contains("Rise in team web") and screen.contains("2 charges 2,000.00 → 2,800.00")
   expect screen.contains("Usage +650.00 +650.00 0.00")
   expect screen.contains("Price +170.00 +170.00 0.00")
   expect screen.contains("Exchange rate -20.00 0.00 -20.00")
@@ -108,10 +108,10 @@ fn team_sample() -> Desk {
 test "b divides a group by the label that puts the most in one part, and g tries the others" {
   var desk = team_sample()
   screen = desk.press("b")
-  expect screen.contains("Rise in web, by region: 2 groups") and not screen.contains("ads")
+  expect screen.contains("Rise in team web, by region: 2 groups") and not screen.contains("ads")
   expect screen.contains("+800.00 Rise web (several) us 3")
   expect desk.press("g").contains("+250.00 Rise web storage (several) disk 2")
-  expect desk.press("g").contains("Rise in web, by service: 2 groups")
+  expect desk.press("g").contains("Rise in team web, by service: 2 groups")
   expect desk.press(escape).contains("Queue: ") and desk.app.review.steps.is_empty()
 }
 
@@ -125,7 +125,7 @@ test "b goes down to a single charge, which can be settled alone" {
 
 test "a breakdown closes when its last part is settled" {
   var desk = team_sample()
-  expect desk.press("be").contains("Rise in web, by region: 1 group")
+  expect desk.press("be").contains("Rise in team web, by region: 1 group")
   expect desk.press("e").contains("Queue: 1 group")
 }
 
@@ -133,14 +133,14 @@ test "o sends a group to the owner that's typed, and those letters aren't comman
   var desk = sample()
   expect desk.press("o").contains("Send to which owner?")
   screen = desk.press(" Quique Lobue \r")
-  expect screen.contains("Sent to Quique Lobue: Rise in compute / us.")
+  expect screen.contains("Sent to Quique Lobue: Rise in service compute, region us.")
   expect screen.contains("Unexplained -300.00 Expected 0.00 With owners +900.00")
   expect not desk.session.has_quit()
 }
 
 test "the owner is the group's team unless another is named" {
   var desk = sample()
-  expect desk.press(down + "o\r").contains("Sent to web: Rise in web.")
+  expect desk.press(down + "o\r").contains("Sent to web: Rise in team web.")
 }
 
 test "a group of several teams isn't sent until it has an owner" {
@@ -162,8 +162,8 @@ test "v shows the decisions as a bridge from one bill to the other" {
   screen = desk.press("eoAnn\rv")
   rows = screen.lines().filter(line => line.starts_with("│")).map(line => line.trim_prefix("│"))
   expect rows[1].starts_with("Earlier bill 4,000.00")
-  expect rows[2].starts_with("Rise in compute / us Expected +900.00")
-  expect rows[3].starts_with("Fall in web / compute") and rows[3].contains("Sent to Ann -600.00")
+  expect rows[2].starts_with("service compute, region us Expected +900.00")
+  expect rows[3].starts_with("web / compute / eu Sent to Ann -600.00")
   expect rows[4].starts_with("Unexplained +300.00")
   expect rows[5].starts_with("Later bill 4,600.00")
   expect screen.contains("Usage -600.00 Price 0.00 Exchange rate 0.00")
