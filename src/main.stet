@@ -96,10 +96,18 @@ fn run(options: Options) -> u8 {
     return 0
   }
 
-  // A shell reports Ctrl-C as 130.
-  if not options.print and run_on_screen(edit app) is :interrupted { return 130 }
-  print(report.bridge_text(app.review))
-  0
+  if options.print {
+    print(report.bridge_text(app.review))
+    return 0
+  }
+
+  match run_on_screen(edit app) {
+    :quit => {
+      print(report.closing_text(app.review))
+      0
+    }
+    :interrupted => 130  // as a shell reports Ctrl-C
+  }
 }
 
 fn main() -> u8 {

@@ -128,12 +128,13 @@ test "a file that isn't a review is left alone" with scenarios {
   })
 }
 
-test "the bridge is printed at the end, and by --print" with scenarios {
+test "a session ends with a summary, and --print gives the bridge" with scenarios {
   with_bills(() => {
     session = start()
     press(session, "enLaunch\r", "Noted: Launch")
     session.type_text("q")
-    expect session.wait_for_exit(5s) == 0 and screen(session).contains("Later bill")
+    expect session.wait_for_exit(5s) == 0
+    expect screen(session).contains("1 decision saved. Rises and falls left to review: 110.00")
     expect run_command("{files} --print").stdout == """
                                    Total   Change    Usage    Price  Exchange rate  Decision
       Earlier bill                650.00

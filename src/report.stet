@@ -18,15 +18,19 @@ pub fn bridge_text(review: Review) -> Text {
 
   rows.push(bridge_row("Unexplained", spans[review.steps.size].to, review.remainder))
   rows.push(bridge_row("Later bill", review.bills.after, review.bills))
-  text = unicode.format_table(rows, [:left, :right, :right, :right, :right, :right, :left])
+  table = unicode.format_table(rows, [:left, :right, :right, :right, :right, :right, :left])
+  "{table}\n{work_left(review)}\n"
+}
 
-  // A remainder near zero mustn't pass for a finished review.
-  left = review.open.sum(charge => weight(charge))
-  if left == 0 {
-    text
-  } else {
-    "{text}\nRises and falls left to review: {money.plain(left)}\n"
-  }
+// The whole bridge is too wide for most terminals, so this is what's left on one after a session.
+pub fn closing_text(review: Review) -> Text {
+  decisions = review.steps.size.with_noun("decision", "decisions")
+  "{decisions} saved. {work_left(review)}\nTo print the bridge, run this again with --print.\n"
+}
+
+// A remainder near zero mustn't pass for a finished review.
+fn work_left(review: Review) -> Text {
+  "Rises and falls left to review: {money.plain(review.open.sum(charge => weight(charge)))}"
 }
 
 fn bridge_row(title: Str, level: Cents, amounts: Totals) -> List<Text> {
