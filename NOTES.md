@@ -18,3 +18,29 @@
 4. Usage, price and exchange rate add up to the change, and what didn't move gets no blame.
 5. The first group in the queue is the largest one left, and I settle exactly what I was shown.
 6. A decision that I've seen accepted isn't lost, and is never applied to other bills.
+
+## Other rules
+- Numbers are read to twelve decimal places. A charge's rows are converted and added exactly, and
+  then rounded once to the cent, with a half going away from zero.
+- Labels are trimmed, and are then compared exactly. Case is ignored in column names, in a currency,
+  and in the name given to `--owner`.
+- A row is a credit if its cost or its usage is negative. Negative usage with a positive cost is
+  refused, and so is an exchange rate that isn't above zero.
+- Both bills must have an `item` column, or neither.
+- Usage that starts or stops is a usage effect, so a charge that's relabeled or moves to another
+  currency is a fall in usage and a rise in usage.
+- A change in a flat fee or a flat credit is a price effect, and so is a charge that stops being
+  free. A charge that cost nothing in the earlier month has no exchange rate effect.
+- A charge is a hidden rise if the effects that cancel out are larger than its net change. It's
+  ranked by the sum of its effects that went up, but the bridge gets its net change.
+- A charge whose three effects are all zero is never proposed.
+- Between groups of equal size, the one with fewer charges comes first.
+- A breakdown starts with whichever of team, service and region puts the most in one part, and goes
+  on to item, currency and credits once those are used up. It settles nothing, and closes when its
+  last part is settled.
+- "Unexplained" is a net figure, so it grows when a fall is settled. "Rises and falls left" adds up
+  what the open charges are ranked by, and shrinks with every decision.
+- A decision, a note or an undo that can't be saved isn't made, and the screen says so.
+- A review belongs to the exact bytes of its two bills, so a corrected bill needs a new review.
+- The program exits with 0 after `q`, with 130 after Ctrl-C, with 1 if it can't use a file or the
+  terminal or nothing was sent to the `--owner`, and with 2 for a wrong command line.
