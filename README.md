@@ -53,12 +53,13 @@ These hold for any charges that were loaded, and any sequence of decisions and u
 - The steps plus the remainder equal the difference between the bills, to the cent, and each of
   those figures is the sum of its own charges. The bridge's running total starts at one bill, has
   no gaps and ends at the other.
-- Settling a fall never settles a charge that rose. Each charge counts toward a group's rank by at
-  least its own change, and by at least half of any effect that went up.
+- Settling a fall never settles a charge that rose. A charge's weight is at least the size of its
+  change, and at least half of any effect that went up. Ranking groups by weight is only tested.
 - Usage, price and exchange rate add up to the change. If a charge's usage didn't move, that effect
   is exactly zero. So is the effect of a price or a rate that didn't move, if the charge had usage
   and a cost in the earlier month.
-- The decisions in a session are always those that it last loaded or was able to save.
+- The decisions in a session are always those that it last loaded or was able to save. What's
+  written in the file is only tested.
 
 ## What's only tested
 - Reading the bills, pairing their charges, and the size of each effect, which is compared with the
