@@ -1,15 +1,7 @@
 # Notes
 
 ## Open questions
-- **What do the bills look like?** The spec names no format. Each is a CSV file whose rows have a
-  usage, a cost in some currency, and that currency's exchange rate. A bill's total is worked out
-  from those, so an invoice that converts and rounds in another way can differ from it by cents.
-- **Does sending a group to an owner settle it?** Here it does: it leaves the remainder, and is a
-  step of the bridge that's marked as waiting for that owner. The program delivers nothing itself.
-- **Is a group's "largest change" net or gross?** Here it's gross. Rises and falls are never put in
-  one group, since settling a group by its net change could dismiss a rise that nobody had seen.
-- **Who gets the joint effect when usage, price and rate all move?** Here usage is changed first,
-  then price and then the rate, so each effect includes its overlap with the ones before it.
+None.
 
 ## Rules that must always hold
 1. No charge is explained twice, even when proposed groups overlap, and none goes missing.
@@ -20,6 +12,14 @@
 6. A decision that I've seen accepted isn't lost, and is never applied to other bills.
 
 ## Other rules
+- A bill is a CSV file whose rows have a usage, a cost in some currency, and that currency's exchange
+  rate. Its total is worked out from those.
+- Sending a group to an owner settles it: it leaves the remainder, and is a step of the bridge that's
+  marked as waiting for that owner. The program delivers nothing itself.
+- Groups are ranked gross. Rises and falls are never put in one group, since settling a group by its
+  net change could dismiss a rise that nobody had seen.
+- Usage is changed first, then price and then the exchange rate, so each effect includes its overlap
+  with the ones before it.
 - Numbers are read to twelve decimal places. A charge's rows are converted and added exactly, and
   then rounded once to the cent, with a half going away from zero.
 - Labels are trimmed, and are then compared exactly. Case is ignored in column names, in a currency,

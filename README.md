@@ -42,9 +42,13 @@ Each is a UTF-8 CSV file with these columns, in any order. Other columns are ign
 | `currency` | That currency's name |
 | `exchange_rate` | What one unit of it was worth in the currency that you report in |
 
-Rows with the same labels, item and currency make one *charge*, and their credits make another. Two
-bills of a million rows and 200,000 charges load in under 2 seconds and 300 MB, and a decision on
-them takes about 0.2 seconds.
+Rows with the same labels, item and currency make one *charge*, and their credits make another.
+
+Each charge is rounded once, to the cent. So a bill's total can differ from the exact sum of its
+rows, by up to half a cent per charge.
+
+Two bills of a million rows and 200,000 charges load in under 2 seconds and 300 MB, and a decision
+on them takes about 0.2 seconds.
 
 ## What's proved
 These hold for any charges that were loaded, and any sequence of decisions and undos.
