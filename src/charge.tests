@@ -1,9 +1,9 @@
 import ./bill
 import ./helpers { header, total }
 
-// Each argument is a row's usage, cost, currency and rate, or is empty if the month has no row.
-fn bill_of(numbers: Str) -> Bill {
-  bill.parse(if numbers == "" { header } else { header + "web,compute,eu,{numbers}" })
+// Each word is a row's usage, cost, currency and rate.
+fn bill_of(rows: Str) -> Bill {
+  bill.parse(header + rows.words().map(numbers => "web,compute,eu,{numbers}").join("\n"))
 }
 
 fn effects(before: Str, after: Str) -> List<Cents> {
@@ -32,6 +32,10 @@ test "a flat fee, a flat credit and the end of a free offer are price" {
   expect effects("", ",100,USD,1") == [0, 100_00, 0]
   expect effects(",-500,USD,1", "") == [0, 500_00, 0]
   expect effects("10,0,EUR,1", "20,40,EUR,1.1") == [0, 44_00, 0]
+}
+
+test "a flat fee beside metered usage isn't a price cut" {
+  expect effects("100,100,USD,1 ,1000,USD,1", "200,200,USD,1 ,1000,USD,1") == [100_00, 0, 0]
 }
 
 test "a credit that grows with usage is a fall in usage" {
