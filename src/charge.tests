@@ -66,6 +66,45 @@ test "the effects are within a cent of the textbook's" (was: Month, now: Month) 
   }
 }
 
+// Fees and a unit price that are the same in both months, and each month's rows of usage.
+data Contract {
+  fees: List<(NoUsage, Units)>,
+  unit_price: Units,
+  was: List<Units>,
+  now: List<Units>,
+}
+
+table NoUsage | cell: Str {
+  blank       | ""
+  zero        | "0"
+  zero_places | "-0.00"
+}
+
+fn Contract.rows(self, sign: Str, usages: [Units], rate_in_percent: Units) -> List<Text> {
+  fees = @fees.map(((usage, fee)) => "{usage.cell},{sign}{fee}")
+  metered = usages.map(usage => "{usage},{sign}{usage * @unit_price}")
+  (fees + metered).map(row => "{row},EUR,{rate_in_percent}e-2")
+}
+
+// Usage that's new has only the later rate to be valued at.
+fn Contract.usage_in_cents(self, old_rate: Units, new_rate: Units) -> Int {
+  (@now.sum() - @was.sum()) * @unit_price * (if @was.is_empty() { new_rate } else { old_rate })
+}
+
+test "if no fee and no unit price moved, price gets no blame, and usage gets just its own" (
+  charged: Contract,
+  credited: Contract,
+  old_rate: Units,
+  new_rate: Units,
+) {
+  was = charged.rows("", charged.was, old_rate) + credited.rows("-", credited.was, old_rate)
+  now = charged.rows("", charged.now, new_rate) + credited.rows("-", credited.now, new_rate)
+  charges = compare(bill_of(was.join(" ")), bill_of(now.reversed().join(" ")))
+  expect charges.all(charge => charge.effect(:price) == 0)
+  expect totals(charges).effect(:usage)
+    == charged.usage_in_cents(old_rate, new_rate) - credited.usage_in_cents(old_rate, new_rate)
+}
+
 type Team = web | ads | ops
 
 fn bill_of_teams(rows: [(Team, Bool, Month)]) -> Bill {
