@@ -8,6 +8,7 @@ None.
 2. What I've settled plus the remainder is the difference between the bills, to the cent.
 3. A large rise is put in front of me, even when an unrelated fall hides it in the total.
 4. Usage, price and exchange rate add up to the change, and what didn't move gets no blame.
+   If no fee and no unit price moved, price gets none, whatever fees stand beside the usage.
 5. The first group in the queue is the largest one left, and I settle exactly what I was shown.
 6. A decision that I've seen accepted isn't lost, and is never applied to other bills.
 
@@ -27,10 +28,12 @@ None.
 - A row is a credit if its cost or its usage is negative. Negative usage with a positive cost is
   refused, and so is an exchange rate that isn't above zero.
 - Both bills must have an `item` column, or neither.
-- Usage that starts or stops is a usage effect, so a charge that's relabeled or moves to another
-  currency is a fall in usage and a rise in usage.
-- A change in a flat fee or a flat credit is a price effect, and so is a charge that stops being
-  free. A charge that cost nothing in the earlier month has no exchange rate effect.
+- Usage that starts or stops is a usage effect, so a metered charge that's relabeled or moves to
+  another currency is a fall in usage and a rise in usage.
+- A flat charge never has a usage effect. A fee or a flat credit that starts, stops or changes is a
+  price effect, so a fee that replaces metered usage is a rise in price and a fall in usage.
+- A charge that stops being free is a price effect. A charge that cost nothing in the earlier month
+  has no exchange rate effect.
 - A charge is a hidden rise if the effects that cancel out are larger than its net change. It's
   ranked by the sum of its effects that went up, but the bridge gets its net change.
 - A charge whose three effects are all zero is never proposed.

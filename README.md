@@ -37,12 +37,14 @@ Each is a UTF-8 CSV file with these columns, in any order. Other columns are ign
 |-|-|
 | `team`, `service`, `region` | Labels, which may be blank |
 | `item` | Optional: the product or SKU. Give it if a service has usage in several units |
-| `usage` | How much was used, or blank for a flat fee |
+| `usage` | How much was used, or blank or zero for a flat fee |
 | `cost` | What the row cost in its own currency, such as `1234.56`. A credit is negative |
 | `currency` | That currency's name |
 | `exchange_rate` | What one unit of it was worth in the currency that you report in |
 
-Rows with the same labels, item and currency make one *charge*, and their credits make another.
+Rows with the same labels, item and currency make one *charge*, and their credits make another. A
+row whose usage is blank or zero is *flat*. Flat rows make a charge of their own, apart from the
+metered ones, and so do flat credits. A flat charge's change is all price and exchange rate.
 
 Each charge is rounded once, to the cent. So a bill's total can differ from the exact sum of its
 rows, by up to half a cent per charge.

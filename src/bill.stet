@@ -4,7 +4,8 @@ import unicode
 import ./money { Converted, Fixed }
 
 // What identifies a charge from one month to the next. Credits are kept apart from what they're
-// set against, so that one can't hide a rise or distort a price.
+// set against, so that one can't hide a rise or distort a price. Flat rows, which have no usage,
+// are kept apart from metered ones, since their cost would otherwise count toward a unit price.
 pub data Labels {
   team: Text,
   service: Text,
@@ -12,6 +13,7 @@ pub data Labels {
   item: Text,
   currency: Text,
   is_credit: Bool,
+  is_flat: Bool,
 }
 
 // What the rows of one charge come to in one month. `cost` is in the charge's own currency. Vendors
@@ -71,6 +73,7 @@ fn Bill.add_row(edit self, row: csv.Reader) {
     item: cell(row, "item"),
     currency: cell(row, "currency").upper_ascii(),
     is_credit: cost < 0 or usage < 0,
+    is_flat: usage == 0,
   }
 
   @tallies.get_or_insert(labels, Tally {}).add(usage, cost, rate) catch _ {

@@ -1,4 +1,4 @@
-import ./helpers { header, total }
+import ./helpers { bill_of, header, total }
 
 test "a bill's total is its costs in the reporting currency" {
   bill = parse(header + "web,compute,us,10,100,USD,1\nweb,compute,eu,10,200,EUR,1.1\n")
@@ -14,6 +14,16 @@ test "a credit is a charge of its own" {
   bill = parse(header + "web,compute,us,10,100,USD,1\nweb,compute,us,-3,-30,USD,1\n")
   expect bill.tallies.keys().map(labels => labels.is_credit) == [false, true]
   expect bill.tallies.values()[1].usage == money.parse("3") and total(bill) == 70_00
+}
+
+test "rows with blank or zero usage make a flat charge, and flat credits make another" {
+  bill = bill_of("10,1,USD,1 ,20,USD,1 0,300,USD,1 10,-4000,USD,1 ,-50000,USD,1 0.0,-600000,USD,1")
+  expect bill.tallies.map((labels, tally) => (labels.is_credit, labels.is_flat, tally.cost)) == [
+    (false, false, money.parse("1")),
+    (false, true, money.parse("320")),
+    (true, false, money.parse("4000")),
+    (true, true, money.parse("650000")),
+  ]
 }
 
 test "a spreadsheet's export is read" {

@@ -1,10 +1,5 @@
 import ./bill
-import ./helpers { header, total }
-
-// Each word is a row's usage, cost, currency and rate.
-fn bill_of(rows: Str) -> Bill {
-  bill.parse(header + rows.words().map(numbers => "web,compute,eu,{numbers}").join("\n"))
-}
+import ./helpers { bill_of, header, total }
 
 fn effects(before: Str, after: Str) -> List<Cents> {
   all = totals(compare(bill_of(before), bill_of(after)))
@@ -36,6 +31,12 @@ test "a flat fee, a flat credit and the end of a free offer are price" {
 
 test "a flat fee beside metered usage isn't a price cut" {
   expect effects("100,100,USD,1 ,1000,USD,1", "200,200,USD,1 ,1000,USD,1") == [100_00, 0, 0]
+}
+
+test "a flat charge and the metered one beside it each have their own effects" {
+  expect effects("100,100,USD,1 ,1000,USD,1", "50,50,USD,1 ,1200,USD,1") == [-50_00, 200_00, 0]
+  expect effects("100,100,EUR,1.10 ,1000,EUR,1.10", "200,220,EUR,1.20 0,1000,EUR,1.20")
+    == [110_00, 22_00, 122_00]
 }
 
 test "a credit that grows with usage is a fall in usage" {

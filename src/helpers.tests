@@ -6,6 +6,13 @@ import ./money { Cents }
 
 pub const header = "team,service,region,usage,cost,currency,exchange_rate\n"
 
+// Each word is a row's usage, cost, currency and rate.
+pub fn csv_of(rows: Str) -> Text {
+  header + rows.words().map(numbers => "web,compute,us,{numbers}\n").join("")
+}
+
+pub fn bill_of(rows: Str) -> Bill { bill.parse(csv_of(rows)) }
+
 pub fn total(bill: Bill) -> Cents {
   bill.tallies.values().sum(tally => i128(money.to_cents(tally.converted)))
 }
@@ -22,6 +29,7 @@ pub fn charge_of(name: Str, usage: Int, price: Int = 0, exchange: Int = 0) -> Ch
       item: parts.get(3) else "",
       currency: "USD",
       is_credit: false,
+      is_flat: false,
     },
     before: 1000_00,
     at_new_usage: 1000_00 + usage,

@@ -1,7 +1,7 @@
 // These tests type into the view with no terminal, and read the screen.
 import system { FakeDisk }
 import ./charge { Charge }
-import ./helpers { Sketch, charge_of, charges_of }
+import ./helpers { Sketch, bill_of, charge_of, charges_of }
 import ./journal { Fingerprints, Journal }
 
 with Fs, Disk, FileInfo, FileControl = FakeDisk.new()
@@ -22,6 +22,10 @@ fn Desk.press(edit self, keys: Str) -> Text {
   @session.send_keys(keys)
   frame = @session.render((edit provider) => with ui.View = edit provider { show(edit @app) })
   frame.text().lines().map(line => line.words().list().join(" ")).join("\n")
+}
+
+fn Desk.queued(self) -> List<(Trend, Cents)> {
+  @app.proposals.map(proposal => (proposal.group.trend, proposal.weight))
 }
 
 fn sample() -> Desk {
@@ -127,6 +131,36 @@ test "a breakdown closes when its last part is settled" {
   var desk = team_sample()
   expect desk.press("be").contains("Rise in team web, by region: 1 group")
   expect desk.press("e").contains("Queue: 1 group")
+}
+
+fn desk_of_rows(before: Str, after: Str) -> Desk {
+  Desk(charge.compare(bill_of(before), bill_of(after)))
+}
+
+test "usage that grows beside a steady fee is a rise in usage alone" {
+  var desk = desk_of_rows("100,100,USD,1 ,1000,USD,1", "200,200,USD,1 ,1000,USD,1")
+  screen = desk.press("")
+  expect screen.contains("Bill 1,100.00 → 1,200.00") and screen.contains("Queue: 1 group")
+  expect screen.contains("+100.00 Rise web compute us 1") and screen.contains("Usage +100.00")
+  expect screen.contains("Price 0.00 0.00 0.00") and screen.contains("Exchange rate 0.00 0.00 0.00")
+}
+
+test "a fee that rises is queued apart from the usage that falls beside it" {
+  var desk = desk_of_rows("100,100,USD,1 ,1000,USD,1", "50,50,USD,1 ,1200,USD,1")
+  screen = desk.press("")
+  expect screen.contains("Change +150.00") and screen.contains("Rises and falls left 250.00")
+  expect desk.queued() == [(:rise, 200_00), (:fall, 50_00)]
+}
+
+test "a credit that grows beside a steady flat credit is a fall in usage alone" {
+  var desk = desk_of_rows("100,-100,USD,1 ,-1000,USD,1", "200,-200,USD,1 ,-1000,USD,1")
+  expect desk.queued() == [(:fall, 100_00)] and desk.press("").contains("Usage -100.00")
+}
+
+test "a fee that replaces usage is a rise in price and a fall in usage" {
+  var desk = desk_of_rows("100,100,USD,1", ",150,USD,1")
+  expect desk.queued() == [(:rise, 150_00), (:fall, 100_00)]
+  expect desk.press("").contains("Price +150.00") and desk.press(down).contains("Usage -100.00")
 }
 
 test "o sends a group to the owner that's typed, and those letters aren't commands" {
