@@ -39,8 +39,10 @@ None.
 - A charge whose three effects are all zero is never proposed.
 - Between groups of equal size, the one with fewer charges comes first.
 - A breakdown starts with whichever of team, service and region puts the most in one part, and goes
-  on to item, currency and credits once those are used up. It settles nothing, and closes when its
-  last part is settled.
+  on to item, currency, credits and billing (flat or metered) once those are used up. It settles
+  nothing, and closes when its last part is settled.
+- A flat charge's name ends in "(flat)" or "(flat credit)". A group is named by its labels, however
+  few charges it has, so its title says "flat" or "metered" only if it was broken down by billing.
 - "Unexplained" is a net figure, so it grows when a fall is settled. "Rises and falls left" adds up
   what the open charges are ranked by, and shrinks with every decision.
 - A decision, a note or an undo that can't be saved isn't made, and the screen says so.

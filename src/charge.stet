@@ -33,6 +33,8 @@ pub Incomparable is Shown {
   fn text(self) -> LogLine {
     match self {
       :items_in_one_bill => "only one of the bills has an item column"
+      :too_large(labels) if labels.is_flat =>
+        "the effects are too large for {labels.team} / {labels.service} / {labels.region} (flat)"
       :too_large(labels) =>
         "the effects are too large for {labels.team} / {labels.service} / {labels.region}"
     }

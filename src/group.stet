@@ -38,7 +38,7 @@ fn rising_effects(charge: Charge) -> Cents {
 }
 
 // Together, these tell any two charges apart.
-pub type Dimension = team | service | region | item | currency | kind
+pub type Dimension = team | service | region | item | currency | kind | billing
 
 pub const main_dimensions: List<Dimension> = [:team, :service, :region]
 
@@ -50,6 +50,7 @@ fn name_in(charge: Charge, dimension: Dimension) -> Str {
     :item => charge.labels.item
     :currency => charge.labels.currency
     :kind => if charge.labels.is_credit { "credits" } else { "not credits" }
+    :billing => if charge.labels.is_flat { "flat" } else { "metered" }
   }
 }
 
@@ -101,7 +102,11 @@ pub fn Group.names(self) -> Text {
 }
 
 fn Label.full_title(self) -> Text {
-  if @name.is_empty() or @dimension is :kind { @title() } else { "{@dimension.name} {@name}" }
+  if @name.is_empty() or @dimension is :kind | :billing {
+    @title()
+  } else {
+    "{@dimension.name} {@name}"
+  }
 }
 
 // Returns a title such as "web / compute / us-east / gpu (credit)".
@@ -109,6 +114,12 @@ pub fn charge_title(charge: Charge) -> Text {
   names = main_dimensions.map(dimension => label_in(charge, dimension).title())
   var title = names.join(" / ")
   if not charge.labels.item.is_empty() { title.add(" / {charge.labels.item}") }
-  if charge.labels.is_credit { title.add(" (credit)") }
-  title
+  title + mark(charge.labels.is_flat, charge.labels.is_credit)
+}
+
+table mark(is_flat: Bool, is_credit: Bool) -> Str {
+  false | false => ""
+  false | true  => " (credit)"
+  true  | false => " (flat)"
+  true  | true  => " (flat credit)"
 }

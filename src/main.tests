@@ -3,7 +3,7 @@ import extra/tui
 import server/scenarios {
   HostProcess, becomes_true, read_file, run_command, start_command, write_file,
 }
-import ./helpers { header }
+import ./helpers { csv_of, header }
 
 const may = header + "web,compute,us,100,100,USD,1\ndata,storage,eu,50,500,EUR,1.1\n"
 const june = header + "web,compute,us,400,400,USD,1\ndata,storage,eu,50,400,EUR,1.1\n"
@@ -11,6 +11,12 @@ const files = "may.csv june.csv review.json"
 
 fn with_bills(scene: fn()) {
   scenarios.run(main, autostart: false, files: [("may.csv", may), ("june.csv", june)], scene)
+}
+
+// Each word is a row's usage, cost, currency and rate.
+fn write_bills(before: Str, after: Str) {
+  write_file("may.csv", csv_of(before))
+  write_file("june.csv", csv_of(after))
 }
 
 fn screen(process: HostProcess) -> Text {
@@ -25,9 +31,9 @@ fn press(process: HostProcess, keys: Str, expected: Str) {
   expect becomes_true(5s, () => screen(process).contains(expected))
 }
 
-fn start() -> HostProcess {
+fn start(totals: Str = "650.00 → 840.00") -> HostProcess {
   process = start_command(files, has_terminal: true)
-  press(process, "", "650.00 → 840.00")
+  press(process, "", totals)
   process
 }
 
@@ -161,6 +167,32 @@ test "--owner prints what was sent to that owner, and nobody else's charges" wit
       """
     expect refusal("{files} --owner Bob") == "explain-bill: nothing has been sent to Bob\n"
     expect run_command("{files} --owner Ann --print").exit_code == 2
+  })
+}
+
+test "--owner tells a flat charge from the metered one beside it" with scenarios {
+  with_bills(() => {
+    write_bills("100,100,EUR,1.10 ,1000,EUR,1.10", "200,220,EUR,1.20 0,1000,EUR,1.20")
+    press(start("1,210.00 → 1,464.00"), "o\r", "Sent to web")
+    expect run_command("{files} --owner web").stdout == """
+      Rise in web / compute / us. Sent to web
+
+      Charge                       Before     After   Change    Usage   Price  Exchange rate
+      web / compute / us           110.00    264.00  +154.00  +110.00  +22.00         +22.00
+      web / compute / us (flat)  1,100.00  1,200.00  +100.00     0.00    0.00        +100.00
+      Total                      1,210.00  1,464.00  +254.00  +110.00  +22.00        +122.00
+
+      """
+  })
+}
+
+test "a charge that's too large is named, and marked if it's flat" with scenarios {
+  with_bills(() => {
+    message = "explain-bill: the effects are too large for web / compute / us"
+    write_bills("1,1e-12,USD,1e12", "1,1e12,USD,1")
+    expect refusal(files) == "{message}\n"
+    write_bills(",1e-12,USD,1e12", ",1e12,USD,1")
+    expect refusal(files) == "{message} (flat)\n"
   })
 }
 

@@ -1,4 +1,4 @@
-import ./group { Trend }
+import ./group { Trend, charge_title }
 import ./helpers { Sketch, charge_of, charges_of, group_of }
 
 fn summary(proposals: [Proposal]) -> List<Text> {
@@ -121,4 +121,26 @@ test "a credit can be split from the charge that it's set against" {
   expect best_split([plain, credit], whole) == :kind
   expect summary(split([plain, credit], whole, :kind))
     == ["rise web/compute/us/not credits 50", "rise web/compute/us/credits 20"]
+}
+
+test "flat and metered charges and credits each have their own name, and can be reached alone" {
+  var charges = List<Charge>()
+  for at in 0..4 {
+    var one = charge_of("web/compute/us", 0, 40 - at)
+    one.labels.is_credit = at >= 2
+    one.labels.is_flat = at % 2 == 1
+    charges.push(one)
+  }
+
+  expect charges.map(one => charge_title(one).trim_prefix("web / compute / us").text())
+    == ["", " (flat)", " (credit)", " (flat credit)"]
+
+  kinds = split(charges, group_of(:rise, "web/compute/us"), :kind)
+  expect kinds.all(kind => best_split(charges, kind.group) == :billing)
+  expect summary(kinds.flat_map(kind => split(charges, kind.group, :billing))) == [
+    "rise web/compute/us/not credits/metered 40",
+    "rise web/compute/us/not credits/flat 39",
+    "rise web/compute/us/credits/metered 38",
+    "rise web/compute/us/credits/flat 37",
+  ]
 }

@@ -163,6 +163,23 @@ test "a fee that replaces usage is a rise in price and a fall in usage" {
   expect desk.press("").contains("Price +150.00") and desk.press(down).contains("Usage -100.00")
 }
 
+test "b divides a group into its metered and flat charges, and the flat one can be settled alone" {
+  var desk = desk_of_rows("100,100,EUR,1.10 ,1000,EUR,1.10", "200,220,EUR,1.20 0,1000,EUR,1.20")
+  whole = desk.press("")
+  expect whole.contains("Bill 1,210.00 → 1,464.00") and whole.contains("Queue: 1 group")
+  expect whole.contains("+254.00 Rise web compute us 2")
+
+  parts = desk.press("b" + down)
+  expect desk.queued() == [(:rise, 154_00), (:rise, 100_00)]
+  expect parts.contains("+154.00 Rise web compute us metered 1")
+  expect parts.contains("+100.00 Rise web compute us flat 1")
+  expect parts.contains("Largest +100.00 web / compute / us (flat)")
+
+  settled = desk.press("e")
+  expect settled.contains("Expected: Rise in web / compute / us / flat.")
+  expect settled.contains("Unexplained +154.00 Expected +100.00")
+}
+
 test "o sends a group to the owner that's typed, and those letters aren't commands" {
   var desk = sample()
   expect desk.press("o").contains("Send to which owner?")
