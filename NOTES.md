@@ -11,6 +11,7 @@ None.
    If no fee and no unit price moved, price gets none, whatever fees stand beside the usage.
 5. The first group in the queue is the largest one left, and I settle exactly what I was shown.
 6. A decision that I've seen accepted isn't lost, and is never applied to other bills.
+7. A saved decision never comes back settling an amount that I wasn't shown.
 
 ## Other rules
 - A bill is a CSV file whose rows have a usage, a cost in some currency, and that currency's exchange
@@ -47,5 +48,8 @@ None.
   what the open charges are ranked by, and shrinks with every decision.
 - A decision, a note or an undo that can't be saved isn't made, and the screen says so.
 - A review belongs to the exact bytes of its two bills, so a corrected bill needs a new review.
+- A review that was saved before flat rows were kept apart is refused, and left untouched, if any of
+  its groups has the labels of a charge with both flat and metered rows, in either month or across
+  the two. Otherwise it resumes with the same steps.
 - The program exits with 0 after `q`, with 130 after Ctrl-C, with 1 if it can't use a file or the
   terminal or nothing was sent to the `--owner`, and with 2 for a wrong command line.

@@ -104,6 +104,13 @@ spec fn has_same_rate(before: Tally, after: Tally) -> Bool {
   before.cost > 0 and after.converted * before.cost == before.converted * after.cost
 }
 
+// Returns the metered charges that have a flat one with the same labels.
+pub fn metered_beside_flat(charges: [Charge]) -> List<Charge> {
+  flat = charges.filter(charge => charge.labels.is_flat)
+  wanted = Set.of(flat.map(charge => Labels { ..charge.labels, is_flat: false }))
+  charges.filter(charge => wanted.has(charge.labels))
+}
+
 // What some charges come to. It has the same amounts as a Charge.
 pub data Totals {
   count: Size = 0,

@@ -3,6 +3,7 @@ import codec
 import file_changes { Snapshot }
 import json { Json }
 import sha256
+import ./charge { Charge, metered_beside_flat }
 import ./review { Decision }
 
 // The SHA-256 of each bill's file. A decision names a group and not its amount, so on other bills
@@ -13,7 +14,12 @@ pub fn Fingerprints.new(before: Str, after: Str) -> Fingerprints {
   Fingerprints { before: codec.hex(sha256.sha256(before)), after: codec.hex(sha256.sha256(after)) }
 }
 
-data Contents { bills: Fingerprints, decisions: List<Decision> }
+data Contents {
+  bills: Fingerprints,
+  // A file without this was saved when flat and metered rows with the same labels were one charge.
+  keeps_flat_apart: Bool = false,
+  decisions: List<Decision>,
+}
 
 Contents is Json { is_saved = true }
 
@@ -27,17 +33,31 @@ pub type Journal {
 
 pub data OtherBills {}
 
+// A decision was made while this charge still had flat rows in it, so it might now settle an amount
+// that nobody had seen.
+pub data SinceDivided { charge: Charge }
+
 // A file that isn't there yet is a review with no decisions.
-pub fn Journal.open(take path: Path, bills: Fingerprints) -> Journal {
+pub fn Journal.open(take path: Path, bills: Fingerprints, charges: [Charge]) -> Journal {
   snapshot = file_changes.snapshot(path)
   var decisions = List<Decision>()
   if snapshot.bytes is some(bytes) {
     contents = json.decode_saved<Contents>(bytes)
     if contents.bills != bills { fail OtherBills {} }
+    if not contents.keeps_flat_apart { check_undivided(contents.decisions, charges) }
     decisions = contents.decisions
   }
 
   Journal { path, bills, snapshot, decisions }
+}
+
+// Only the labels are compared, since dividing a charge can change its trend.
+fn check_undivided(decisions: [Decision], charges: [Charge]) {
+  for charge in metered_beside_flat(charges) {
+    if decisions.any(decision => decision.group.has_labels_of(charge)) {
+      fail SinceDivided { charge }
+    }
+  }
 }
 
 // Fails with `changed` if another session has saved the review since, so neither overwrites the
@@ -46,7 +66,8 @@ pub fn Journal.save(edit self, take decisions: List<Decision>) {
   claim if succeeds { @decisions == decisions } else { @decisions == old @decisions }
   claim if succeeds { Snapshot.replace_if_unchanged returned _ }
 
-  text = json.pretty(json.encode(Contents { bills: @bills, decisions })) + "\n"
+  contents = Contents { bills: @bills, keeps_flat_apart: true, decisions }
+  text = json.pretty(json.encode(contents)) + "\n"
   @snapshot.replace_if_unchanged(@path, text)
   @snapshot = Snapshot { bytes: text.into_bytes() }
   @decisions = decisions

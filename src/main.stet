@@ -10,8 +10,9 @@ import terminal
 import extra/term_ui as ui
 import ./app { App }
 import ./bill { Bill }
-import ./charge
-import ./journal { Fingerprints, Journal, OtherBills }
+import ./charge { Charge }
+import ./group { charge_title }
+import ./journal { Fingerprints, Journal, OtherBills, SinceDivided }
 import ./report
 import ./view
 
@@ -44,12 +45,17 @@ fn parse_bill(path: Path, text: Str) -> Bill {
   }
 }
 
-fn open_journal(path: Path, bills: Fingerprints) -> Journal {
-  Journal.open(path, bills) catch e {
+fn open_journal(path: Path, bills: Fingerprints, charges: [Charge]) -> Journal {
+  Journal.open(path, bills, charges) catch e {
     message: LogLine = match e {
       io.Error(error) => "{error}"
       json.Error(error) => "{path.display()} isn't a review: {error}"
       OtherBills(_) => "{path.display()} is a review of other bills, so name a new file for these"
+      SinceDivided(divided) => {
+        name = charge_title(divided.charge)
+        why: LogLine = "the flat and metered rows of {name} were one charge when it was saved"
+        "{path.display()} could settle other amounts now, so name a new file: {why}"
+      }
     }
 
     fail Failure { message }
@@ -66,7 +72,8 @@ fn load(options: Options) -> App {
     fail Failure { message: "{e}" }
   }
 
-  App(charges, open_journal(options.review.path(), Fingerprints(before, after)))
+  journal = open_journal(options.review.path(), Fingerprints(before, after), charges)
+  App(charges, journal)
 }
 
 // Takes over the terminal, runs the view until it ends, and then puts the terminal back. Each

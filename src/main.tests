@@ -127,6 +127,48 @@ test "a review isn't applied to other bills" with scenarios {
   })
 }
 
+// The files in old_reviews/ were written before flat rows were a charge of their own.
+const old_fee_and_usage: Str = embed "old_reviews/fee_and_usage.json"
+const old_sample: Str = embed "old_reviews/sample.json"
+const old_sample_bridge: Str = embed "old_reviews/sample_bridge.txt"
+const november: Str = embed "../sample/november.csv"
+const december: Str = embed "../sample/december.csv"
+
+test "an old review of a charge that's now divided is refused, and left alone" with scenarios {
+  with_bills(() => {
+    write_bills("100,100,USD,1 ,1000,USD,1", "50,50,USD,1 ,1200,USD,1")
+    write_file("review.json", old_fee_and_usage)
+    for option in ["", " --print", " --owner web"] {
+      expect refusal(files + option)
+        == "explain-bill: \"review.json\" could settle other amounts now, so name a new file: the "
+          + "flat and metered rows of \"web / compute / us\" were one charge when it was saved\n"
+    }
+
+    expect read_file("review.json") == old_fee_and_usage
+  })
+}
+
+test "an old review of the sample bills has the same steps, amounts and notes" with scenarios {
+  with_bills(() => {
+    write_file("may.csv", november)
+    write_file("june.csv", december)
+    write_file("review.json", old_sample)
+    expect run_command("{files} --print").stdout == old_sample_bridge
+
+    press(start("132,681.00 → 165,154.58"), "eu", "Reopened")
+    expect read_file("review.json") != old_sample
+    expect run_command("{files} --print").stdout == old_sample_bridge
+  })
+}
+
+test "a review that settled a flat charge alone carries on" with scenarios {
+  with_bills(() => {
+    write_bills("100,100,USD,1 ,1000,USD,1", "150,150,USD,1 ,1200,USD,1")
+    press(start("1,100.00 → 1,350.00"), "be", "Expected: Rise in web / compute / us / flat.")
+    press(start("1,100.00 → 1,350.00"), "", "Unexplained +50.00   Expected +200.00")
+  })
+}
+
 test "a file that isn't a review is left alone" with scenarios {
   with_bills(() => {
     expect refusal("may.csv june.csv june.csv").contains("isn't a review")

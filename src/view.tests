@@ -13,7 +13,7 @@ const escape = "\x1b"
 type Desk { app: App, session: ui.Session }
 
 fn Desk.new(take charges: List<Charge>) -> Desk {
-  journal = Journal.open("review.json", Fingerprints("before", "after"))
+  journal = Journal.open("review.json", Fingerprints("before", "after"), charges)
   Desk { app: App(charges, journal), session: ui.Session.new((80, 24)) }
 }
 
