@@ -22,7 +22,10 @@ pub data Tally { usage: Magnitude = 0, cost: Magnitude = 0, converted: Converted
 
 pub type Magnitude = Fixed where it >= 0
 
-pub data Bill { tallies: Map<Labels, Tally>, has_items: Bool }
+pub type Bill { pub readonly tallies: Map<Labels, Tally>, pub readonly has_items: Bool }
+  claim every labels, tally in @tallies {
+    if labels.is_flat { tally.usage == 0 }
+  }
 
 pub data Unreadable { line: Size, reason: Text }
 

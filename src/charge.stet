@@ -43,6 +43,13 @@ pub Incomparable is Shown {
 
 // Returns one charge for each set of labels that's in either bill.
 pub fn compare(before: Bill, after: Bill) -> List<Charge> {
+  // A flat charge never has a usage effect.
+  claim if succeeds {
+    every charge in result {
+      if charge.labels.is_flat { charge.effect(:usage) == 0 }
+    }
+  }
+
   // Otherwise no charge would find its other month, and every change would look like usage.
   if before.has_items != after.has_items { fail Incomparable.items_in_one_bill }
 
@@ -62,6 +69,7 @@ fn pair(labels: Labels, before: Tally, after: Tally) -> Charge {
   // What didn't move gets no blame, not even a cent from rounding.
   claim if succeeds and after.usage == before.usage { result.effect(:usage) == 0 }
   claim if succeeds and has_same_price(before, after) { result.effect(:price) == 0 }
+  claim if succeeds and has_same_fee(before, after) { result.effect(:price) == 0 }
   claim if succeeds and has_same_rate(before, after) { result.effect(:exchange) == 0 }
 
   // A charge that cost nothing had no exchange rate to compare with.
@@ -93,6 +101,10 @@ fn scale(amount: Converted, to: Magnitude, from: Magnitude) -> Converted? {
   require from > 0
 
   amount.mul_div(to, from, :floor)
+}
+
+spec fn has_same_fee(before: Tally, after: Tally) -> Bool {
+  before.usage == 0 and after.usage == 0 and before.cost > 0 and after.cost == before.cost
 }
 
 // These compare cost / usage and converted / cost, without dividing.
