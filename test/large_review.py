@@ -1,6 +1,6 @@
 #!/usr/bin/env python3
 """Reviews two large bills in the built program, on a terminal, and checks the bridge that it
-prints against exact fractions. To try another size, pass the number of charges."""
+prints against exact fractions. To try another size, pass the number of metered charges."""
 import fcntl
 import json
 import os
@@ -17,6 +17,7 @@ from fractions import Fraction
 
 CHARGES = int(sys.argv[1]) if len(sys.argv) > 1 else 20_000
 ROWS_PER_CHARGE = 5
+CHARGES_PER_FEE = 10
 COMMAND = [os.environ["PROGRAM"], "before.csv", "after.csv", "review.json"]
 DIMENSIONS = ["team", "service", "region", "item", "currency"]
 RATES = {"USD": ("1", "1"), "EUR": ("1.0843", "1.1207"), "JPY": ("0.006712", "0.006498")}
@@ -49,7 +50,17 @@ def write_bills():
             p0, p1 = (Fraction(price, 10**6) for price in prices)
             r0, r1 = map(Fraction, RATES[currency])
             amounts = [u0 * p0 * r0, u1 * p0 * r0, u1 * p1 * r0, u1 * p1 * r1]
-            charges.append((dict(zip(DIMENSIONS, labels)), [cents(each) for each in amounts]))
+            named = dict(zip(DIMENSIONS, labels))
+            charges.append(({**named, "billing": "metered"}, [cents(each) for each in amounts]))
+
+            if at % CHARGES_PER_FEE == 0:
+                f0 = rng.randrange(1, 2000)
+                f1 = rng.choice([f0, rng.randrange(1, 2000)])
+                for bill, fee, rate in zip((before, after), (f0, f1), RATES[currency]):
+                    bill.write(f"{','.join(labels)},{rng.choice(['', '0'])},{fee},{rate}\n")
+
+                amounts = [f0 * r0, f0 * r0, f1 * r0, f1 * r1]
+                charges.append(({**named, "billing": "flat"}, [cents(each) for each in amounts]))
 
     return charges
 
