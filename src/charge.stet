@@ -88,6 +88,10 @@ fn pair(labels: Labels, before: Tally, after: Tally) -> Charge {
     scale(before.converted, after.usage, before.usage) else fail Incomparable.too_large(labels)
   }
 
+  prove if has_same_price(before, after) { at_new_price == at_new_usage } by {
+    same_ratio_scales_alike(before.converted, after.cost, before.cost, after.usage, before.usage)
+  }
+
   Charge {
     labels,
     before: money.to_cents(before.converted),
@@ -101,6 +105,18 @@ fn scale(amount: Converted, to: Magnitude, from: Magnitude) -> Converted? {
   require from > 0
 
   amount.mul_div(to, from, :floor)
+}
+
+proof fn same_ratio_scales_alike(amount: Int, a: Int, b: Int, c: Int, d: Int) {
+  require b > 0 and d > 0 and a * d == b * c
+  claim (amount * a).floor_div(b) == (amount * c).floor_div(d)
+
+  x = (amount * a).floor_div(b)
+  multiply_both_sides(a * d, b * c, amount)
+  mul_monotonic(x * b, amount * a, d)
+  scaling_keeps_order(amount * a, (x + 1) * b, d)
+  scaling_keeps_order(x * d, amount * c, b)
+  scaling_keeps_order((x + 1) * d, amount * c, b)
 }
 
 spec fn has_same_fee(before: Tally, after: Tally) -> Bool {
