@@ -112,11 +112,8 @@ proof fn same_ratio_scales_alike(amount: Int, a: Int, b: Int, c: Int, d: Int) {
   claim (amount * a).floor_div(b) == (amount * c).floor_div(d)
 
   x = (amount * a).floor_div(b)
-  multiply_both_sides(a * d, b * c, amount)
   mul_monotonic(x * b, amount * a, d)
   scaling_keeps_order(amount * a, (x + 1) * b, d)
-  scaling_keeps_order(x * d, amount * c, b)
-  scaling_keeps_order((x + 1) * d, amount * c, b)
 }
 
 spec fn has_same_fee(before: Tally, after: Tally) -> Bool {
