@@ -1,7 +1,9 @@
 # Notes
 
 ## Open questions
-None.
+- **Should metered rows with the same labels but different unit prices be kept apart too?** Here
+  they're one charge, whose unit price is their average. So if usage shifts between a row at 1.00
+  and one at 2.00, price gets some blame though neither moved. Giving each an `item` avoids that.
 
 ## Rules that must always hold
 1. No charge is explained twice, even when proposed groups overlap, and none goes missing.
@@ -14,10 +16,10 @@ None.
 7. A saved decision never comes back settling an amount that I wasn't shown.
 
 ## Other rules
-- A bill is a CSV file whose rows have a usage, a cost in some currency, and that currency's exchange
-  rate. Its total is worked out from those.
-- Sending a group to an owner settles it: it leaves the remainder, and is a step of the bridge that's
-  marked as waiting for that owner. The program delivers nothing itself.
+- A bill is a CSV file whose rows have a usage, a cost in some currency, and that currency's
+  exchange rate. Its total is worked out from those.
+- Sending a group to an owner settles it: it leaves the remainder, and is a step of the bridge
+  that's marked as waiting for that owner. The program delivers nothing itself.
 - Groups are ranked gross. Rises and falls are never put in one group, since settling a group by its
   net change could dismiss a rise that nobody had seen.
 - Usage is changed first, then price and then the exchange rate, so each effect includes its overlap

@@ -64,15 +64,15 @@ These hold for any charges that were loaded, and any sequence of decisions and u
 - Usage, price and exchange rate add up to the change. If a charge's usage didn't move, that effect
   is exactly zero. So is the effect of a price or a rate that didn't move, if the charge had usage
   and a cost in the earlier month.
-- A flat charge never has a usage effect. If it had a cost in the earlier month and that didn't move,
-  it has no price effect either. Which rows go into it is only tested.
+- A flat charge never has a usage effect. If it had a cost in the earlier month and that didn't
+  move, it has no price effect either. Which rows go into it is only tested.
 - The decisions in a session are always those that it last loaded or was able to save. What's
   written in the file is only tested.
 
 ## What's only tested
 - Reading the bills, pairing their charges, and the size of each effect, which is compared with the
   textbook formulas and with exact fractions. That includes price getting no blame when steady fees
-  stand beside usage at a steady unit price.
+  stand beside usage at one steady unit price.
 - Matching a group's labels, and the queue: that it lists every grouping, largest first, and that a
   breakdown's parts make up the whole. It's compared with a search of all possible groups.
 - The screen and the printed text, including that you settle the amounts that you were shown.
