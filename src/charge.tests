@@ -126,3 +126,150 @@ test "pairing loses and repeats nothing" (
   expect totals(charges).before == total(before) and totals(charges).after == total(after)
   expect Set.of(charges.map(charge => charge.labels)).size == charges.size
 }
+
+// A slow model of the rules in README.md and NOTES.md, which shares no code with the program.
+
+// With so few labels, most charges have several rows, and are in both months.
+type Currency = eur | usd
+type Sign = charged | credited | credited_with_negative_usage
+type Hours = Int where 1 <= it <= 20
+
+data Row {
+  currency: Currency,
+  sign: Sign,
+  hours: Hours?,  // none for a flat row
+  no_usage: NoUsage,
+  cents: Units?,  // none for a row that's free
+  rate_in_percent: Units,
+}
+
+fn Row.usage(self) -> Int {
+  (@hours else 0) * (if @sign is :credited_with_negative_usage { -1 } else { 1 })
+}
+
+fn Row.cost(self) -> Int {
+  (@cents else 0) * (if @sign is :charged { 1 } else { -1 })
+}
+
+fn Row.text(self) -> Text {
+  usage = if @hours is none { Text(@no_usage.cell) } else { "{@usage()}" }
+  "{usage},{@cost()}e-2,{@currency.name},{@rate_in_percent}e-2"
+}
+
+data Kind { currency: Text, is_credit: Bool, is_flat: Bool }
+
+fn Row.kind(self) -> Kind {
+  Kind {
+    currency: @currency.name.upper_ascii(),
+    is_credit: @cost() < 0 or @usage() < 0,
+    is_flat: @hours is none,
+  }
+}
+
+data Fraction { top: Int, bottom: Int = 1 }
+
+fn Fraction.times(self, other: Fraction) -> Fraction {
+  Fraction { top: @top * other.top, bottom: @bottom * other.bottom }
+}
+
+// A half goes away from zero.
+fn Fraction.rounded(self) -> Int {
+  @top.sign() * @bottom.sign() * ((2 * @top.abs() + @bottom.abs()) / (2 * @bottom.abs()))
+}
+
+// A month of one charge as the textbook has it, where the amount is usage × price × rate.
+data Factors { usage: Fraction, price: Fraction, rate: Fraction? }
+
+// A flat charge is one unit at its fee, even in a month when it has no rows. The price and the rate
+// are averages. Returns none if nothing was used.
+fn factors(rows: [Row], is_flat: Bool) -> Factors? {
+  usage = if is_flat { 1 } else { rows.sum(row => row.usage().abs()) }
+  if usage == 0 { return none }
+  cost = rows.sum(row => row.cost())
+  converted = rows.sum(row => row.cost() * row.rate_in_percent)
+  Factors {
+    usage: Fraction { top: usage },
+    price: Fraction { top: cost, bottom: usage },
+    rate: if cost == 0 { none } else { Fraction { top: converted, bottom: 100 * cost } },
+  }
+}
+
+// What cost nothing has no rate, and needs none.
+fn amount(usage: Fraction, price: Fraction, rate: Fraction?) -> Int {
+  if price.top == 0 {
+    0
+  } else {
+    usage.times(price).times(rate else panic("no rate")).rounded()
+  }
+}
+
+// Returns the amount in cents at first, and after each of usage, price and rate has changed.
+fn textbook_amounts(earlier: Factors?, later: Factors?) -> List<Int> {
+  unused = Fraction { top: 0 }
+  was = earlier else Factors { ..later else panic("it's in one month"), usage: unused }
+  now = later else Factors { ..was, usage: unused }
+  [
+    amount(was.usage, was.price, was.rate),
+    amount(now.usage, was.price, was.rate),
+    amount(now.usage, now.price, was.rate else now.rate),
+    amount(now.usage, now.price, now.rate),
+  ]
+}
+
+fn expect_textbook_amounts(was: [Row], now: [Row]) {
+  var expected = Map<Kind, List<Int>>()
+  for kind in (was + now).map(row => row.kind()) {
+    expected[kind] = textbook_amounts(
+      factors(was.filter(row => row.kind() == kind), kind.is_flat),
+      factors(now.filter(row => row.kind() == kind), kind.is_flat),
+    )
+  }
+
+  charges = compare(
+    bill_of(was.map(row => row.text()).join(" ")),
+    bill_of(now.map(row => row.text()).join(" ")),
+  )
+  expect charges.size == expected.size
+  for one in charges {
+    labels = one.labels
+    kind = Kind { currency: labels.currency, is_credit: labels.is_credit, is_flat: labels.is_flat }
+    amounts: List<Int> = [one.before, one.at_new_usage, one.at_new_price, one.after]
+    expect expected.get(kind) == amounts
+  }
+}
+
+test "any rows of usage, fees and credits, free or at any rates, have the textbook's amounts" (
+  was: List<Row>,
+  now: List<Row>,
+) {
+  expect_textbook_amounts(was, now)
+}
+
+// Returns a month with no rows, one with each kind of row alone or at two rates, and one with all.
+fn variations(hours: Hours, cents: Units, rate_in_percent: Units) -> List<List<Row>> {
+  var rows = List<Row>()
+  for sign in Sign.all {
+    row = Row { currency: :eur, sign, hours, no_usage: :blank, cents, rate_in_percent }
+    free = Row { ..row, cents: none }
+    rows.extend([row, free, Row { ..row, hours: none }, Row { ..free, hours: none }])
+  }
+
+  var months: List<List<Row>> = [[]]
+  for row in rows {
+    months.push([row])
+    months.push([row, Row { ..row, rate_in_percent: 97 }])
+  }
+
+  months + [rows]
+}
+
+test "every kind of month after every other has the textbook's amounts" {
+  for was in variations(3, 250, 110) {
+    for now in variations(7, 999, 125) { expect_textbook_amounts(was, now) }
+  }
+}
+
+test "a charge's rate is the average of its rows' rates, weighted by their cost" {
+  // The rate goes from (100 × 1 + 300 × 2) / 400 = 1.75 to 2, and the unit price from 20 to 25.
+  expect effects("10,100,EUR,1 10,300,EUR,2", "40,1000,EUR,2") == [700_00, 350_00, 250_00]
+}
