@@ -23,9 +23,20 @@ pub data Tally { usage: Magnitude = 0, cost: Magnitude = 0, converted: Converted
 pub type Magnitude = Fixed where it >= 0
 
 pub type Bill { pub readonly tallies: Map<Labels, Tally>, pub readonly has_items: Bool }
+  // A flat charge has no usage, and a metered one always has some.
+  claim every labels, tally in @tallies { labels.is_flat == (tally.usage == 0) }
+
+  // Costs and credits never cancel inside a charge.
   claim every labels, tally in @tallies {
-    if labels.is_flat { tally.usage == 0 }
+    (if labels.is_credit { tally.converted <= 0 } else { tally.converted >= 0 })
+      and (tally.converted == 0) == (tally.cost == 0)
   }
+
+// One line of a bill, with its numbers signed as they were written.
+type Row { labels: Labels, usage: Fixed, cost: Fixed, rate: Fixed }
+  claim @labels.is_flat == (@usage == 0)
+  claim @labels.is_credit == (@cost < 0 or @usage < 0)
+  claim @rate > 0 and not (@usage < 0 and @cost > 0)
 
 pub data Unreadable { line: Size, reason: Text }
 
@@ -51,13 +62,24 @@ fn read_rows(text: Str) -> Bill {
   var bill = Bill { tallies: Map(), has_items: reader.names.has("item") }
   while reader.next() {
     // Spreadsheets often leave rows of bare commas at the end.
-    if not reader.row.all(cell => cell.is_blank()) { bill.add_row(reader) }
+    if reader.row.all(cell => cell.is_blank()) { continue }
+    bill.add(read_row(reader)) catch money.NumberError(_) {
+      fail Unreadable { line: reader.line, reason: "the amounts are too large" }
+    }
   }
 
   bill
 }
 
-fn Bill.add_row(edit self, row: csv.Reader) {
+fn read_row(row: csv.Reader) -> Row {
+  // A row is flat just if its usage is blank or zero, and each number is from its own column.
+  claim if succeeds {
+    result.labels.is_flat == (cell(row, "usage").is_empty() or number(row, "usage") == 0)
+      and (result.labels.is_flat or result.usage == number(row, "usage"))
+      and result.cost == number(row, "cost")
+      and result.rate == number(row, "exchange_rate")
+  }
+
   usage = if cell(row, "usage").is_empty() { 0 } else { number(row, "usage") }
   cost = number(row, "cost")
   rate = number(row, "exchange_rate")
@@ -79,15 +101,36 @@ fn Bill.add_row(edit self, row: csv.Reader) {
     is_flat: usage == 0,
   }
 
-  @tallies.get_or_insert(labels, Tally {}).add(usage, cost, rate) catch _ {
-    fail Unreadable { line: row.line, reason: "the amounts are too large" }
+  Row { labels, usage, cost, rate }
+}
+
+fn Bill.add(edit self, row: Row) {
+  // The whole row goes into the charge that has its labels, and no other charge changes.
+  claim if succeeds {
+    was = (old @tallies).get(row.labels) else Tally {}
+    @tallies.get(row.labels) is some(now)
+      and now.usage == was.usage + max(row.usage, -row.usage)
+      and now.cost == was.cost + max(row.cost, -row.cost)
+      and now.converted == was.converted + row.cost * row.rate
+  }
+
+  claim every other: Labels {
+    other == row.labels or @tallies.get(other) == (old @tallies).get(other)
+  }
+
+  if edit @tallies.get(row.labels) is some(tally) {
+    tally = tally.plus(row)
+  } else {
+    @tallies[row.labels] = Tally {}.plus(row)
   }
 }
 
-fn Tally.add(edit self, usage: Fixed, cost: Fixed, rate: Fixed) {
-  @usage = money.add(@usage, usage.abs())
-  @cost = money.add(@cost, cost.abs())
-  @converted = money.add(@converted, money.convert(cost, rate))
+fn Tally.plus(self, row: Row) -> Tally {
+  Tally {
+    usage: money.add(@usage, row.usage.abs()),
+    cost: money.add(@cost, row.cost.abs()),
+    converted: money.add(@converted, money.convert(row.cost, row.rate)),
+  }
 }
 
 // Only an optional column can be missing, and then its cells count as blank.

@@ -35,6 +35,22 @@ test "a spreadsheet's export is read" {
   expect bill.tallies.keys().map(labels => labels.team) == ["R, D"]
 }
 
+test "rows that differ in any one label are different charges, and case counts except in a currency" {
+  rows = ["a,b,c,d,USD", "A,b,c,d,USD", "a,B,c,d,USD", "a,b,C,d,USD", "a,b,c,D,USD", "a,b,c,d,eur"]
+  bill = parse(
+    "team,service,region,item,currency,usage,cost,exchange_rate\n"
+      + rows.map(row => "{row},1,1,1\n").join("")
+  )
+  expect bill.tallies.keys()
+      .map(it => [it.team, it.service, it.region, it.item, it.currency].join(","))
+    == rows.map(row => row.replace("eur", "EUR"))
+}
+
+test "a blank line or a row with blank labels doesn't end the bill" {
+  bill = parse(header + "a,b,c,1,1,USD,1\n,,,,,,\n\n,,,,20,,1\na,b,c,1,300,USD,1")
+  expect bill.tallies.size == 2 and total(bill) == 321_00
+}
+
 test "a month can have no charges" { expect total(parse(header)) == 0 }
 
 fn refusal(text: Str) -> Text {
@@ -53,7 +69,14 @@ test "a mistake is reported with its line" {
   expect refusal(good + "a,b,c,1e30,1,USD,1") == "3: usage is too large"
   expect refusal(good + "a,b,c,1,1e15,USD,1") == "3: the amounts are too large"
   expect refusal(good + "a,b,c,1,1e14,USD,1\n".repeat(2)) == "4: the amounts are too large"
+  expect refusal(good + "a,b,c,1,1,EUR,-1") == "3: exchange_rate has to be above 0"
   expect refusal(good + "a,b,c,1,1,000,USD,1").starts_with("3: ")
+}
+
+test "a row that's cut short isn't taken for a flat one, and a repeated column isn't guessed at" {
+  expect refusal("team,service,region,cost,currency,exchange_rate,usage\na,b,c,1,USD,1")
+    .starts_with("2: ")
+  expect refusal("Cost," + header + "5,a,b,c,1,1,USD,1").starts_with("1: ")
 }
 
 test "a damaged bill is read or refused, and never panics" (position: u8, new_byte: u8?) {
