@@ -32,6 +32,13 @@ pub type Bill { pub readonly tallies: Map<Labels, Tally>, pub readonly has_items
       and (tally.converted == 0) == (tally.cost == 0)
   }
 
+// A charge that isn't in the bill comes to nothing.
+pub spec fn Bill.tally(self, labels: Labels) -> Tally { @tallies.get(labels) else Tally {} }
+
+pub spec fn Bill.total(self) -> Int {
+  @tallies.entry_list().sum(entry => money.nearest_cent(entry.value.converted))
+}
+
 // One line of a bill, with its numbers signed as they were written.
 type Row { labels: Labels, usage: Fixed, cost: Fixed, rate: Fixed }
   claim @labels.is_flat == (@usage == 0)
@@ -107,7 +114,7 @@ fn read_row(row: csv.Reader) -> Row {
 fn Bill.add(edit self, row: Row) {
   // The whole row goes into the charge that has its labels, and no other charge changes.
   claim if succeeds {
-    was = (old @tallies).get(row.labels) else Tally {}
+    was = (old self).tally(row.labels)
     @tallies.get(row.labels) is some(now)
       and now.usage == was.usage + max(row.usage, -row.usage)
       and now.cost == was.cost + max(row.cost, -row.cost)

@@ -1,6 +1,8 @@
 // Pairs up two months of a charge, and divides its change into usage, price and exchange effects.
+part proofs/charge
+
 import ./bill { Bill, Labels, Magnitude, Tally }
-import ./money { Cents, Converted }
+import ./money { Cents, Converted, nearest_cent }
 
 pub table Effect | title: Str {
   usage          | "Usage"
@@ -43,6 +45,25 @@ pub Incomparable is Shown {
 
 // Returns one charge for each set of labels that's in either bill.
 pub fn compare(before: Bill, after: Bill) -> List<Charge> {
+  // Whatever is in either bill is listed once, with its own two amounts, and nothing else is.
+  claim if succeeds {
+    every labels: Labels {
+      result.count(charge => charge.labels == labels)
+        == if before.tallies.has(labels) or after.tallies.has(labels) { 1 } else { 0 }
+    }
+  }
+
+  claim if succeeds {
+    every charge in result {
+      charge.before == nearest_cent(before.tally(charge.labels).converted)
+        and charge.after == nearest_cent(after.tally(charge.labels).converted)
+    }
+  }
+
+  // So the charges add up to the two bills.
+  claim if succeeds { result.sum(charge => charge.before) == before.total() }
+  claim if succeeds { result.sum(charge => charge.after) == after.total() }
+
   // A flat charge never has a usage effect.
   claim if succeeds {
     every charge in result {
@@ -55,17 +76,39 @@ pub fn compare(before: Bill, after: Bill) -> List<Charge> {
 
   var charges = List<Charge>()
   for labels, tally in before.tallies {
+    invariant every one: Labels {
+      charges.count(charge => charge.labels == one)
+        == if before.tallies.has(one) and not _rest.has(one) { 1 } else { 0 }
+    }
+
     charges.push(pair(labels, tally, after.tallies.get(labels) else Tally {}))
   }
 
   for labels, tally in after.tallies {
+    invariant every one: Labels {
+      charges.count(charge => charge.labels == one)
+        == if before.tallies.has(one) or (after.tallies.has(one) and not _rest.has(one)) {
+          1
+        } else {
+          0
+        }
+    }
+
     if not before.tallies.has(labels) { charges.push(pair(labels, Tally {}, tally)) }
   }
 
+  proof adds_up_to_bill(charges, before, charge => charge.before)
+  proof adds_up_to_bill(charges, after, charge => charge.after)
   charges
 }
 
 fn pair(labels: Labels, before: Tally, after: Tally) -> Charge {
+  claim if succeeds {
+    result.labels == labels
+      and result.before == nearest_cent(before.converted)
+      and result.after == nearest_cent(after.converted)
+  }
+
   // What didn't move gets no blame, not even a cent from rounding.
   claim if succeeds and after.usage == before.usage { result.effect(:usage) == 0 }
   claim if succeeds and has_same_price(before, after) { result.effect(:price) == 0 }
@@ -105,15 +148,6 @@ fn scale(amount: Converted, to: Magnitude, from: Magnitude) -> Converted? {
   require from > 0
 
   amount.mul_div(to, from, :floor)
-}
-
-proof fn same_ratio_scales_alike(amount: Int, a: Int, b: Int, c: Int, d: Int) {
-  require b > 0 and d > 0 and a * d == b * c
-  claim (amount * a).floor_div(b) == (amount * c).floor_div(d)
-
-  x = (amount * a).floor_div(b)
-  mul_monotonic(x * b, amount * a, d)
-  scaling_keeps_order(amount * a, (x + 1) * b, d)
 }
 
 spec fn has_same_fee(before: Tally, after: Tally) -> Bool {

@@ -53,7 +53,15 @@ pub fn convert(cost: Fixed, rate: Fixed) -> Converted {
 
 // Rounds to the nearest cent, with a half going away from zero. Any Converted fits in an Int then.
 pub fn to_cents(amount: Converted) -> Int {
+  claim result == nearest_cent(amount)
+
   Int(amount.div_round(converted_per_cent, :half_up) else never)
+}
+
+// A cent is written out here, so that a slip in the constant above can't change the claim too.
+pub spec fn nearest_cent(amount: Int) -> Int {
+  cent = 10.power(24 - 2)
+  if amount < 0 { -((cent / 2 - amount) / cent) } else { (amount + cent / 2) / cent }
 }
 
 // Formats an amount as in 1,234.50 or -0.07.
