@@ -64,6 +64,13 @@ pub fn compare(before: Bill, after: Bill) -> List<Charge> {
   claim if succeeds { result.sum(charge => charge.before) == before.total() }
   claim if succeeds { result.sum(charge => charge.after) == after.total() }
 
+  // What didn't move between the two bills gets no blame.
+  claim if succeeds {
+    every charge in result {
+      blames_fairly(charge, before.tally(charge.labels), after.tally(charge.labels))
+    }
+  }
+
   // A flat charge never has a usage effect.
   claim if succeeds {
     every charge in result {
@@ -103,17 +110,15 @@ pub fn compare(before: Bill, after: Bill) -> List<Charge> {
 }
 
 fn pair(labels: Labels, before: Tally, after: Tally) -> Charge {
+  proved require before.cost > 0 or before.converted == 0
+  proved require after.cost > 0 or after.converted == 0
   claim if succeeds {
     result.labels == labels
       and result.before == nearest_cent(before.converted)
       and result.after == nearest_cent(after.converted)
   }
 
-  // What didn't move gets no blame, not even a cent from rounding.
-  claim if succeeds and after.usage == before.usage { result.effect(:usage) == 0 }
-  claim if succeeds and has_same_price(before, after) { result.effect(:price) == 0 }
-  claim if succeeds and has_same_fee(before, after) { result.effect(:price) == 0 }
-  claim if succeeds and has_same_rate(before, after) { result.effect(:exchange) == 0 }
+  claim if succeeds { blames_fairly(result, before, after) }
 
   // A charge that cost nothing had no exchange rate to compare with.
   at_new_price = if before.cost == 0 {
@@ -132,7 +137,15 @@ fn pair(labels: Labels, before: Tally, after: Tally) -> Charge {
   }
 
   prove if has_same_price(before, after) { at_new_price == at_new_usage } by {
-    same_ratio_scales_alike(before.converted, after.cost, before.cost, after.usage, before.usage)
+    if before.usage > 0 and before.cost > 0 {
+      same_ratio_scales_alike(before.converted, after.cost, before.cost, after.usage, before.usage)
+    }
+  }
+
+  prove if has_same_rate(before, after) { after.converted == at_new_price } by {
+    if before.cost > 0 {
+      scales_exactly(before.converted, after.cost, before.cost, after.converted)
+    }
   }
 
   Charge {
@@ -146,21 +159,31 @@ fn pair(labels: Labels, before: Tally, after: Tally) -> Charge {
 
 fn scale(amount: Converted, to: Magnitude, from: Magnitude) -> Converted? {
   require from > 0
+  claim if result is some(value) { value == scaled(amount, to, from) }
 
   amount.mul_div(to, from, :floor)
 }
 
-spec fn has_same_fee(before: Tally, after: Tally) -> Bool {
-  before.usage == 0 and after.usage == 0 and before.cost > 0 and after.cost == before.cost
+// What didn't move gets no blame, not even a cent from rounding.
+spec fn blames_fairly(charge: Charge, before: Tally, after: Tally) -> Bool {
+  (if after.usage == before.usage { charge.at_new_usage == charge.before })
+    and (if has_same_price(before, after) { charge.at_new_price == charge.at_new_usage })
+    and (if has_same_rate(before, after) { charge.after == charge.at_new_price })
 }
 
-// These compare cost / usage and converted / cost, without dividing.
+// Compares the fees, or else cost / usage without dividing. Usage that starts or stops has no other
+// price to differ from.
 spec fn has_same_price(before: Tally, after: Tally) -> Bool {
-  before.usage > 0 and before.cost > 0 and after.cost * before.usage == before.cost * after.usage
+  if before.usage == 0 and after.usage == 0 {
+    after.cost == before.cost
+  } else {
+    after.cost * before.usage == before.cost * after.usage
+  }
 }
 
+// Compares converted / cost in the same way.
 spec fn has_same_rate(before: Tally, after: Tally) -> Bool {
-  before.cost > 0 and after.converted * before.cost == before.converted * after.cost
+  after.converted * before.cost == before.converted * after.cost
 }
 
 // Returns the metered charges that have a flat one with the same labels.

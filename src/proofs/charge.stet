@@ -58,11 +58,24 @@ proof fn column_total(charges: [Charge], entry: MapEntry<Labels, Tally>) {
     == charges.count(charge => charge.labels == entry.key) * nearest_cent(entry.value.converted)
 }
 
+spec fn scaled(amount: Int, to: Int, from: Int) -> Int {
+  opaque
+
+  claim if from > 0 and (to == from or amount == 0) { result == amount }
+
+  if from > 0 { (amount * to).floor_div(from) } else { 0 }
+}
+
 proof fn same_ratio_scales_alike(amount: Int, a: Int, b: Int, c: Int, d: Int) {
   require b > 0 and d > 0 and a * d == b * c
-  claim (amount * a).floor_div(b) == (amount * c).floor_div(d)
+  claim scaled(amount, a, b) == scaled(amount, c, d)
 
   x = (amount * a).floor_div(b)
   mul_monotonic(x * b, amount * a, d)
   scaling_keeps_order(amount * a, (x + 1) * b, d)
+}
+
+proof fn scales_exactly(amount: Int, to: Int, from: Int, exact: Int) {
+  require from > 0 and exact * from == amount * to
+  claim scaled(amount, to, from) == exact
 }
