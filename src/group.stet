@@ -12,6 +12,7 @@ pub table Trend | title: Str {
 
 // Returns none if there's nothing to explain.
 pub fn trend(charge: Charge) -> Trend? {
+  claim result == trend_of(charge)
   claim (result is none) == Effect.all.all(effect => charge.effect(effect) == 0)
   claim if result == :rise { charge.change() > 0 }
   claim if result == :fall { charge.change() < 0 }
@@ -25,6 +26,8 @@ pub fn trend(charge: Charge) -> Trend? {
 
 // How much of the charge needs explaining, which is what the queue is ranked by.
 pub fn weight(charge: Charge) -> Cents {
+  claim result == weight_of(charge)
+
   // A charge can't be ranked below its own change, or far below a rise that's inside it.
   claim result >= charge.change() and result >= -charge.change()
   claim every effect: Effect { 2 * result >= charge.effect(effect) }
@@ -37,7 +40,35 @@ fn rising_effects(charge: Charge) -> Cents {
   max(charge.effect(:usage), 0) + max(charge.effect(:price), 0) + max(charge.effect(:exchange), 0)
 }
 
-// Together, these tell any two charges apart.
+// The rules for a trend and a weight, in terms of what went up and what went down.
+pub spec fn trend_of(charge: Charge) -> Trend? {
+  opaque
+
+  (up, down) = ups_and_downs(charge)
+  if up == 0 and down == 0 { return none }
+  if up >= 2 * down { :rise } else if down >= 2 * up { :fall } else { :hidden_rise }
+}
+
+pub spec fn weight_of(charge: Charge) -> Int {
+  opaque
+
+  claim if trend_of(charge) is none { result == 0 } else { result > 0 }
+
+  (up, down) = ups_and_downs(charge)
+  match trend_of(charge) {
+    some(:rise) => up - down
+    some(:hidden_rise) => up
+    some(:fall) | none => down - up
+  }
+}
+
+spec fn ups_and_downs(charge: Charge) -> (Int, Int) {
+  up = max(charge.at_new_usage - charge.before, 0)
+    + max(charge.at_new_price - charge.at_new_usage, 0)
+    + max(charge.after - charge.at_new_price, 0)
+  (up, up - (charge.after - charge.before))
+}
+
 pub type Dimension = team | service | region | item | currency | kind | billing
 
 pub const main_dimensions: List<Dimension> = [:team, :service, :region]
@@ -56,18 +87,58 @@ fn name_in(charge: Charge, dimension: Dimension) -> Str {
 
 pub data Label { dimension: Dimension, name: Text }
 
+// What it means for a charge to have a label. A saved review names these words, so they can't
+// change.
+pub spec fn has_label(charge: Charge, label: Label) -> Bool {
+  opaque
+
+  its = charge.labels
+  match label.dimension {
+    :team => label.name == its.team
+    :service => label.name == its.service
+    :region => label.name == its.region
+    :item => label.name == its.item
+    :currency => label.name == its.currency
+    :kind => (label.name == "credits" and its.is_credit)
+      or (label.name == "not credits" and not its.is_credit)
+    :billing =>
+      (label.name == "flat" and its.is_flat) or (label.name == "metered" and not its.is_flat)
+  }
+}
+
+// Any two charges differ in some dimension, so a breakdown can always reach one alone.
+pub proof fn dimensions_tell_charges_apart(a: Charge, b: Charge) {
+  require a.labels != b.labels
+  claim any dimension: Dimension { not has_label(b, label_in(a, dimension)) }
+
+  prove Dimension.all.any(dimension => not has_label(b, label_in(a, dimension)))
+}
+
 pub fn label_in(charge: Charge, dimension: Dimension) -> Label {
+  // A charge has just one label in each dimension.
+  claim every label: Label {
+    (label == result) == (label.dimension == dimension and has_label(charge, label))
+  }
+
   Label { dimension, name: name_in(charge, dimension) }
 }
 
 // The charges that have this trend and all of these labels.
 pub data Group { trend: Trend, labels: List<Label> }
 
+pub spec fn Group.holds(self, charge: Charge) -> Bool {
+  trend_of(charge) == @trend and every label in @labels { has_label(charge, label) }
+}
+
 pub fn Group.covers(self, charge: Charge) -> Bool {
+  claim result == @holds(charge)
+
   trend(charge) == @trend and @has_labels_of(charge)
 }
 
 pub fn Group.has_labels_of(self, charge: Charge) -> Bool {
+  claim result == every label in @labels { has_label(charge, label) }
+
   @labels.all(label => name_in(charge, label.dimension) == label.name)
 }
 
