@@ -1,10 +1,36 @@
 // Proposes groups of the open charges, with the largest first.
+part proofs/queue
+
 import ./charge { Charge }
-import ./group { Dimension, Group, label_in, main_dimensions, trend, weight }
+import ./group {
+  Dimension, Group, Label, has_label, label_in, main_dimensions, trend, trend_of, weight, weight_of,
+}
 import ./money { Cents }
 
 // A group, with the number and the total weight of the open charges that it covers.
 pub data Proposal { group: Group, count: Size, weight: Cents }
+
+// The number and the total weight of the charges that a group covers.
+pub spec fn count_in(group: Group, charges: [Charge]) -> Int {
+  charges.sum(charge => if group.holds(charge) { 1 } else { 0 })
+}
+
+pub spec fn weight_in(group: Group, charges: [Charge]) -> Int {
+  charges.sum(charge => if group.holds(charge) { weight_of(charge) } else { 0 })
+}
+
+pub spec fn Proposal.is_true_of(self, open: [Charge]) -> Bool {
+  @count > 0 and @count == count_in(@group, open) and @weight == weight_in(@group, open)
+}
+
+pub spec fn is_ranked(proposals: [Proposal]) -> Bool {
+  every later in 0..proposals.size {
+    every earlier in 0..later {
+      (a, b) = (proposals[earlier], proposals[later])
+      a.weight > b.weight or (a.weight == b.weight and a.count <= b.count)
+    }
+  }
+}
 
 const groupings: List<List<Dimension>> = [
   [:team],
@@ -19,24 +45,95 @@ const groupings: List<List<Dimension>> = [
 // Returns every group of open charges that share a team, a service, a region or several of those.
 // Each is listed once, under all the labels that its charges share.
 pub fn rank(open: [Charge]) -> List<Proposal> {
-  var finest = Map<Group, Proposal>()
-  for charge in open {
-    single = proposal_for(charge, main_dimensions) else continue
-    merge(edit finest, single.group, single)
-  }
+  claim is_ranked(result)
+  claim every proposal in result { proposal.is_true_of(open) }
 
+  finest = finest_groups(open)
   var proposals = List<Proposal>()
   for dimensions in groupings {
-    var merged = Map<Group, Proposal>()
-    for key, part in finest { merge(edit merged, key.keeping(dimensions), part) }
+    invariant every proposal in proposals { proposal.is_true_of(open) }
 
-    // If a group's charges share a further label, a finer grouping lists the same charges.
-    for key, proposal in merged {
-      if proposal.group == key { proposals.push(proposal) }
-    }
+    proposals.append(groups_by(finest, dimensions, proof_only(open)))
   }
 
   largest_first(proposals)
+}
+
+// Returns a proposal for each trend, team, service and region that an open charge has.
+fn finest_groups(open: [Charge]) -> List<Proposal> {
+  claim stands_for(result, open, main_dimensions)
+
+  var finest = Map<Group, Proposal>()
+  for at, charge in open {
+    invariant every key, part in finest {
+      part.group == key and is_part_of(part, open, main_dimensions)
+    }
+
+    invariant every group: Group {
+      if is_within(group, main_dimensions) {
+        parts_count(group, finest.values()) == count_in(group, open[..at])
+      }
+    }
+
+    invariant every group: Group {
+      if is_within(group, main_dimensions) {
+        parts_weight(group, finest.values()) == weight_in(group, open[..at])
+      }
+    }
+
+    invariant every done in open[..at] {
+      trend_of(done) is none or any key, _ in finest { key.holds(done) }
+    }
+
+    single = proposal_for(charge, main_dimensions) else continue
+    prove every group: Group {
+      if is_within(group, main_dimensions) { includes(group, single.group) == group.holds(charge) }
+    } by {
+      includes_just_if_holds(group, single.group, charge, main_dimensions)
+    }
+
+    merge(edit finest, single.group, single)
+  }
+
+  finest.values()
+}
+
+// Returns the groups whose charges share a label in each of these dimensions, and in no other. If
+// they do share a further label, a finer grouping lists the same charges.
+fn groups_by(
+  finest: [Proposal],
+  dimensions: [Dimension],
+  open: ProofOnly<[Charge]>,
+) -> List<Proposal> {
+  proved require stands_for(finest, open, main_dimensions)
+  claim every proposal in result { proposal.is_true_of(open) }
+
+  merged = combine(finest, dimensions)
+  prove every key, whole in merged { whole.is_true_of(open) } by {
+    merger_is_true(whole, key, finest, dimensions, open, main_dimensions)
+  }
+
+  merged.values().filter(whole => whole.group.labels.all(label => dimensions.has(label.dimension)))
+}
+
+// Merges the parts that have the same trend and the same labels in these dimensions.
+fn combine(parts: [Proposal], dimensions: [Dimension]) -> Map<Group, Proposal> {
+  claim every key, whole in result { is_merger(whole, key, parts, dimensions) }
+  claim every part in parts {
+    any key, _ in result { is_key_of(key, part.group, dimensions) }
+  }
+
+  var merged = Map<Group, Proposal>()
+  for at, part in parts {
+    invariant every key, whole in merged { is_merger(whole, key, parts[..at], dimensions) }
+    invariant every done in parts[..at] {
+      any key, _ in merged { is_key_of(key, done.group, dimensions) }
+    }
+
+    merge(edit merged, part.group.keeping(dimensions), part)
+  }
+
+  merged
 }
 
 // Divides a group's open charges by one dimension. Each of them is in exactly one part.
@@ -75,6 +172,14 @@ pub fn best_split(open: [Charge], whole: Group) -> Dimension? {
 
 // Returns none if the charge has nothing to explain.
 fn proposal_for(charge: Charge, dimensions: [Dimension]) -> Proposal? {
+  claim (result is none) == (trend_of(charge) is none)
+  claim if result is some(single) {
+    single.count == 1
+      and single.weight == weight_of(charge)
+      and single.group.holds(charge)
+      and has_dimensions(single.group, dimensions)
+  }
+
   group = Group {
     trend: try trend(charge),
     labels: dimensions.map(dimension => label_in(charge, dimension)),
@@ -94,6 +199,8 @@ fn merge(edit proposals: Map<Group, Proposal>, key: Group, part: Proposal) {
 // Ties go to the group with fewer charges, and then by name, so that the order doesn't depend on
 // the order of the rows or on what has been undone.
 fn largest_first(take proposals: List<Proposal>) -> List<Proposal> {
+  claim is_ranked(result) and is_permutation(result, old proposals)
+
   proposals.sort_with((a, b) => {
     if a.weight != b.weight { return a.weight > b.weight }
     if a.count != b.count { return a.count < b.count }
