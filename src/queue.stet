@@ -1,5 +1,5 @@
 // Proposes groups of the open charges, with the largest first.
-part proofs/queue
+part queue_rules, proofs/queue
 
 import ./charge { Charge }
 import ./group {
@@ -9,28 +9,6 @@ import ./money { Cents }
 
 // A group, with the number and the total weight of the open charges that it covers.
 pub data Proposal { group: Group, count: Size, weight: Cents }
-
-// The number and the total weight of the charges that a group covers.
-pub spec fn count_in(group: Group, charges: [Charge]) -> Int {
-  charges.sum(charge => if group.holds(charge) { 1 } else { 0 })
-}
-
-pub spec fn weight_in(group: Group, charges: [Charge]) -> Int {
-  charges.sum(charge => if group.holds(charge) { weight_of(charge) } else { 0 })
-}
-
-pub spec fn Proposal.is_true_of(self, open: [Charge]) -> Bool {
-  @count > 0 and @count == count_in(@group, open) and @weight == weight_in(@group, open)
-}
-
-pub spec fn is_ranked(proposals: [Proposal]) -> Bool {
-  every later in 0..proposals.size {
-    every earlier in 0..later {
-      (a, b) = (proposals[earlier], proposals[later])
-      a.weight > b.weight or (a.weight == b.weight and a.count <= b.count)
-    }
-  }
-}
 
 const groupings: List<List<Dimension>> = [
   [:team],
@@ -45,17 +23,20 @@ const groupings: List<List<Dimension>> = [
 // Returns every group of open charges that share a team, a service, a region or several of those.
 // Each is listed once, under all the labels that its charges share.
 pub fn rank(open: [Charge]) -> List<Proposal> {
-  claim is_ranked(result)
-  claim every proposal in result { proposal.is_true_of(open) }
+  claim is_queue_of(result, open)
 
   finest = finest_groups(open)
   var proposals = List<Proposal>()
-  for dimensions in groupings {
+  for at, dimensions in groupings {
     invariant every proposal in proposals { proposal.is_true_of(open) }
+    invariant every done in 0..at { lists_all_by(groupings[done], proposals, finest, open) }
 
-    proposals.append(groups_by(finest, dimensions, proof_only(open)))
+    found = groups_by(finest, dimensions, proof_only(open))
+    proof stays_listed(at, proposals, found, finest, open)
+    proposals.append(found)
   }
 
+  proof every_grouping_is_listed(proposals, finest, open)
   largest_first(proposals)
 }
 
@@ -107,13 +88,28 @@ fn groups_by(
 ) -> List<Proposal> {
   proved require stands_for(finest, open, main_dimensions)
   claim every proposal in result { proposal.is_true_of(open) }
+  claim lists_all_by(dimensions, result, finest, open)
 
   merged = combine(finest, dimensions)
   prove every key, whole in merged { whole.is_true_of(open) } by {
     merger_is_true(whole, key, finest, dimensions, open, main_dimensions)
   }
 
-  merged.values().filter(whole => whole.group.labels.all(label => dimensions.has(label.dimension)))
+  found = merged.values()
+    .filter(whole => whole.group.labels.all(label => dimensions.has(label.dimension)))
+  prove every group: Group {
+    if shares_just(group, dimensions, finest) { is_listed(group, found, open) }
+  } by {
+    if finest.first_where(part => includes(group, part.group)) is some(first) {
+      if merged.entry_list().first_where(entry => is_key_of(entry.key, first.group, dimensions))
+          is some(entry) {
+        merger_is_group(entry.value, entry.key, group, first, finest, dimensions, open)
+        prove found.has(entry.value)
+      }
+    }
+  }
+
+  found
 }
 
 // Merges the parts that have the same trend and the same labels in these dimensions.

@@ -148,3 +148,165 @@ proof fn merger_is_true(
     prove whole.count > 0
   }
 }
+
+// True if the group's parts all have the same label in this dimension.
+spec fn shares(group: Group, dimension: Dimension, parts: [Proposal]) -> Bool {
+  opaque
+
+  any label: Label {
+    label.dimension == dimension and every part in parts {
+      not includes(group, part.group) or part.group.labels.has(label)
+    }
+  }
+}
+
+// True if the group has parts, and these are just the main dimensions in which they all agree.
+spec fn shares_just(group: Group, dimensions: [Dimension], parts: [Proposal]) -> Bool {
+  is_within(group, main_dimensions)
+    and (any part in parts { includes(group, part.group) })
+    and every dimension in main_dimensions {
+      dimensions.has(dimension) == shares(group, dimension, parts)
+    }
+}
+
+spec fn lists_all_by(
+  dimensions: [Dimension],
+  proposals: [Proposal],
+  parts: [Proposal],
+  open: [Charge],
+) -> Bool {
+  opaque
+
+  every group: Group {
+    if shares_just(group, dimensions, parts) { is_listed(group, proposals, open) }
+  }
+}
+
+proof fn stays_listed(
+  at: Int,
+  earlier: [Proposal],
+  found: [Proposal],
+  parts: [Proposal],
+  open: [Charge],
+) {
+  require 0 <= at < groupings.size and lists_all_by(groupings[at], found, parts, open)
+  require every done in 0..at { lists_all_by(groupings[done], earlier, parts, open) }
+  claim every done in 0..=at { lists_all_by(groupings[done], earlier + found, parts, open) } by {
+    more_lists_more(groupings[done], earlier, found, parts, open)
+  }
+}
+
+proof fn more_lists_more(
+  dimensions: [Dimension],
+  a: [Proposal],
+  b: [Proposal],
+  parts: [Proposal],
+  open: [Charge],
+) {
+  require lists_all_by(dimensions, a, parts, open) or lists_all_by(dimensions, b, parts, open)
+  claim lists_all_by(dimensions, a + b, parts, open)
+}
+
+// If a group's parts agree in just these dimensions, their merger is kept, and covers what it does.
+proof fn merger_is_group(
+  whole: Proposal,
+  key: Group,
+  group: Group,
+  first: Proposal,
+  parts: [Proposal],
+  dimensions: [Dimension],
+  open: [Charge],
+) {
+  require stands_for(parts, open, main_dimensions) and is_merger(whole, key, parts, dimensions)
+  require shares_just(group, dimensions, parts)
+  require parts.has(first)
+    and includes(group, first.group)
+    and is_key_of(key, first.group, dimensions)
+  claim is_within(whole.group, dimensions)
+  claim every charge in open { whole.group.holds(charge) == group.holds(charge) }
+
+  merger_is_true(whole, key, parts, dimensions, open, main_dimensions)
+  prove every label in first.group.labels {
+    dimensions.has(label.dimension) == every part in parts {
+      not includes(group, part.group) or part.group.labels.has(label)
+    }
+  } by {
+    prove main_dimensions.has(label.dimension)
+    shares_label(group, label, first, parts)
+  }
+
+  prove every label in group.labels { key.labels.has(label) }
+  prove every part in parts { includes(key, part.group) == includes(group, part.group) }
+  prove every label in whole.group.labels { first.group.labels.has(label) }
+  prove every charge in open { whole.group.holds(charge) == group.holds(charge) } by {
+    if parts.first_where(part => part.group.holds(charge)) is some(part) {
+      includes_just_if_holds(group, part.group, charge, main_dimensions)
+      includes_just_if_holds(whole.group, part.group, charge, main_dimensions)
+    }
+  }
+}
+
+proof fn shares_label(group: Group, label: Label, first: Proposal, parts: [Proposal]) {
+  require parts.has(first) and includes(group, first.group) and first.group.labels.has(label)
+  require has_dimensions(first.group, main_dimensions)
+  claim shares(group, label.dimension, parts) == every part in parts {
+    not includes(group, part.group) or part.group.labels.has(label)
+  }
+}
+
+// Whichever dimensions a group's parts agree in, they're one of the groupings.
+proof fn some_grouping_lists(
+  group: Group,
+  proposals: [Proposal],
+  parts: [Proposal],
+  open: [Charge],
+) {
+  require stands_for(parts, open, main_dimensions) and is_grouping(group, open)
+  require every at in 0..groupings.size { lists_all_by(groupings[at], proposals, parts, open) }
+  claim is_listed(group, proposals, open)
+
+  prove is_within(group, main_dimensions)
+  prove every charge in open {
+    if group.holds(charge) {
+      any part in parts { includes(group, part.group) }
+    }
+  } by {
+    if parts.first_where(part => part.group.holds(charge)) is some(part) {
+      includes_just_if_holds(group, part.group, charge, main_dimensions)
+    }
+  }
+
+  prove shares(group, group.labels[0].dimension, parts)
+
+  (team, service, region) =
+    (shares(group, :team, parts), shares(group, :service, parts), shares(group, :region, parts))
+  prove team or service or region
+  at = if team and service and region {
+    6
+  } else if service and region {
+    5
+  } else if team and region {
+    4
+  } else if team and service {
+    3
+  } else if region {
+    2
+  } else if service {
+    1
+  } else {
+    0
+  }
+
+  prove shares_just(group, groupings[at], parts)
+  prove lists_all_by(groupings[at], proposals, parts, open)
+}
+
+proof fn every_grouping_is_listed(proposals: [Proposal], parts: [Proposal], open: [Charge]) {
+  require stands_for(parts, open, main_dimensions)
+  require every at in 0..groupings.size { lists_all_by(groupings[at], proposals, parts, open) }
+  claim every group: Group {
+    if is_grouping(group, open) { is_listed(group, proposals, open) }
+  } by {
+    some_grouping_lists(group, proposals, parts, open)
+  }
+}
