@@ -114,37 +114,65 @@ fn groups_by(
 
 // Merges the parts that have the same trend and the same labels in these dimensions.
 fn combine(parts: [Proposal], dimensions: [Dimension]) -> Map<Group, Proposal> {
-  claim every key, whole in result { is_merger(whole, key, parts, dimensions) }
-  claim every part in parts {
-    any key, _ in result { is_key_of(key, part.group, dimensions) }
-  }
+  claim is_combined(result, parts, dimensions)
 
   var merged = Map<Group, Proposal>()
   for at, part in parts {
-    invariant every key, whole in merged { is_merger(whole, key, parts[..at], dimensions) }
-    invariant every done in parts[..at] {
-      any key, _ in merged { is_key_of(key, done.group, dimensions) }
-    }
+    invariant is_combined(merged, parts[..at], dimensions)
 
-    merge(edit merged, part.group.keeping(dimensions), part)
+    merge_by(edit merged, dimensions, part, proof_only(parts[..at]))
+    prove parts[..at] + [part] == parts[..at + 1]
   }
 
   merged
 }
 
+fn merge_by(
+  edit merged: Map<Group, Proposal>,
+  dimensions: [Dimension],
+  part: Proposal,
+  earlier: ProofOnly<[Proposal]>,
+) {
+  proved require is_combined(merged, earlier, dimensions)
+  claim is_combined(merged, earlier + [part], dimensions)
+
+  key = part.group.keeping(dimensions)
+  spec before = merged
+  merge(edit merged, key, part)
+  prove every other, whole in merged { is_merger(whole, other, earlier + [part], dimensions) } by {
+    merger_grows(before.get(other), whole, other, earlier, part, dimensions)
+  }
+}
+
 // Divides a group's open charges by one dimension. Each of them is in exactly one part.
 pub fn split(open: [Charge], whole: Group, by: Dimension) -> List<Proposal> {
+  claim is_breakdown_of(result, open, whole, by)
+
   named = Dimension.all.filter(dimension => {
     dimension == by or main_dimensions.has(dimension) or whole.label(dimension) is not none
   })
 
   var parts = Map<Group, Proposal>()
-  for charge in open {
+  spec var singles: [Proposal] = []
+  for at, charge in open {
+    invariant is_combined(parts, singles, [by])
+    invariant stands_for(singles, open[..at].filter(done => whole.holds(done)), named)
+
     if not whole.covers(charge) { continue }
     single = proposal_for(charge, named) else panic("a charge in a group has a trend")
-    merge(edit parts, single.group.keeping([by]), single)
+    proof one_more_single(
+      singles,
+      open[..at].filter(done => whole.holds(done)),
+      single,
+      charge,
+      named,
+    )
+    merge_by(edit parts, [by], single, proof_only(singles))
+    spec singles = singles + [single]
   }
 
+  prove is_within(whole, named) and named.has(by)
+  proof parts_divide(parts, singles, open, whole, by, named)
   largest_first(parts.values())
 }
 

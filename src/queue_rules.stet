@@ -45,6 +45,22 @@ pub spec fn is_queue_of(proposals: [Proposal], open: [Charge]) -> Bool {
     }
 }
 
+// Each of the group's open charges is in one part, and no other charge is in any.
+pub spec fn is_breakdown_of(
+  parts: [Proposal],
+  open: [Charge],
+  whole: Group,
+  by: Dimension,
+) -> Bool {
+  is_ranked(parts)
+    and (every part in parts {
+      part.is_true_of(open) and any label in part.group.labels { label.dimension == by }
+    })
+    and every charge in open {
+      parts.count(part => part.group.holds(charge)) == if whole.holds(charge) { 1 } else { 0 }
+    }
+}
+
 // Whatever else falls, a rise is in the queue. Every group that has it is ranked at least as high
 // as the rise alone would be, and isn't shown as a fall.
 pub proof fn a_rise_is_presented(proposals: [Proposal], open: [Charge], rise: Charge) {

@@ -74,6 +74,44 @@ spec fn is_merger(whole: Proposal, key: Group, parts: [Proposal], dimensions: [D
     }
 }
 
+spec fn is_combined(
+  merged: Map<Group, Proposal>,
+  parts: [Proposal],
+  dimensions: [Dimension],
+) -> Bool {
+  (every key, whole in merged { is_merger(whole, key, parts, dimensions) })
+    and every part in parts {
+      any key, _ in merged { is_key_of(key, part.group, dimensions) }
+    }
+}
+
+proof fn merger_grows(
+  was: Proposal?,
+  now: Proposal,
+  key: Group,
+  earlier: [Proposal],
+  part: Proposal,
+  dimensions: [Dimension],
+) {
+  require match was {
+    some(whole) => is_merger(whole, key, earlier, dimensions)
+    none => every done in earlier { not is_key_of(key, done.group, dimensions) }
+  }
+
+  require if not is_key_of(key, part.group, dimensions) {
+    was == now
+  } else if was is some(whole) {
+    now.count == whole.count + part.count
+      and now.weight == whole.weight + part.weight
+      and now.group.trend == whole.group.trend
+      and now.group.labels == whole.group.labels.filter(label => part.group.labels.has(label))
+  } else {
+    now == part
+  }
+
+  claim is_merger(now, key, earlier + [part], dimensions)
+}
+
 // Two groups that name the same dimensions have the same key just if they agree in its dimensions.
 proof fn filters_agree(a: [Label], b: [Label], dimensions: [Dimension]) {
   require a.size == b.size and every at in 0..a.size { a[at].dimension == b[at].dimension }
@@ -309,4 +347,104 @@ proof fn every_grouping_is_listed(proposals: [Proposal], parts: [Proposal], open
   } by {
     some_grouping_lists(group, proposals, parts, open)
   }
+}
+
+proof fn one_more_single(
+  singles: [Proposal],
+  charges: [Charge],
+  single: Proposal,
+  charge: Charge,
+  named: [Dimension],
+) {
+  require stands_for(singles, charges, named) and has_dimensions(single.group, named)
+  require single.count == 1 and single.weight == weight_of(charge) and single.group.holds(charge)
+  claim stands_for(singles + [single], charges + [charge], named)
+
+  prove every other: Group {
+    if is_within(other, named) { includes(other, single.group) == other.holds(charge) }
+  } by {
+    includes_just_if_holds(other, single.group, charge, named)
+  }
+}
+
+proof fn parts_divide(
+  parts: Map<Group, Proposal>,
+  singles: [Proposal],
+  open: [Charge],
+  whole: Group,
+  by: Dimension,
+  named: [Dimension],
+) {
+  require is_combined(parts, singles, [by]) and is_within(whole, named) and named.has(by)
+  require stands_for(singles, open.filter(charge => whole.holds(charge)), named)
+  claim every part in parts.values() {
+    part.is_true_of(open) and any label in part.group.labels { label.dimension == by }
+  }
+
+  claim every charge in open {
+    parts.values().count(part => part.group.holds(charge))
+      == if whole.holds(charge) { 1 } else { 0 }
+  }
+
+  covered = open.filter(charge => whole.holds(charge))
+  prove every single in singles { includes(whole, single.group) } by {
+    if covered.first_where(charge => single.group.holds(charge)) is some(charge) {
+      includes_just_if_holds(whole, single.group, charge, named)
+    }
+  }
+
+  prove every key, part in parts {
+    includes(whole, part.group)
+      and part.is_true_of(open)
+      and any label in part.group.labels { label.dimension == by }
+  } by {
+    merger_is_true(part, key, singles, [by], covered, named)
+    prove includes(whole, part.group)
+    prove count_in(part.group, covered) == count_in(part.group, open)
+    prove weight_in(part.group, covered) == weight_in(part.group, open)
+    if singles.first_where(single => is_key_of(key, single.group, [by])) is some(first)
+        and named.find(by) is some(at) {
+      prove key.labels.has(first.group.labels[at])
+      prove part.group.labels.has(first.group.labels[at])
+    }
+  }
+
+  prove every charge in open {
+    parts.values().count(part => part.group.holds(charge))
+      == if whole.holds(charge) { 1 } else { 0 }
+  } by {
+    if whole.holds(charge) {
+      prove covered.has(charge)
+      if singles.first_where(single => single.group.holds(charge)) is some(single) {
+        prove every key, part in parts {
+          part.group.holds(charge) == is_key_of(key, single.group, [by])
+        } by {
+          merger_is_true(part, key, singles, [by], covered, named)
+          includes_just_if_holds(part.group, single.group, charge, named)
+        }
+
+        just_one_key(parts.entry_list(), single.group, charge, by)
+      }
+    } else {
+      prove every part in parts.values() { not part.group.holds(charge) }
+    }
+  }
+}
+
+proof fn just_one_key(
+  entries: [MapEntry<Group, Proposal>],
+  single: Group,
+  charge: Charge,
+  by: Dimension,
+) {
+  require every i in 0..entries.size {
+    every j in 0..i { entries[i].key != entries[j].key }
+  }
+
+  require every entry in entries {
+    entry.value.group.holds(charge) == is_key_of(entry.key, single, [by])
+  }
+
+  claim entries.count(entry => entry.value.group.holds(charge))
+    == if entries.any(entry => is_key_of(entry.key, single, [by])) { 1 } else { 0 }
 }
