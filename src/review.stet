@@ -2,6 +2,8 @@
 //
 // Settling moves charges out of `open` and into a step. So a group that overlaps an earlier one can
 // only find the charges that the earlier one left.
+part proofs/review
+
 import json { Json }
 import ./charge { Charge, Totals, totals }
 import ./group { Group }
@@ -52,6 +54,34 @@ pub type Review {
   claim is_total_of(@bills, @loaded) and is_total_of(@remainder, @open)
   claim every step in @steps { is_total_of(step.totals, step.charges) }
 
+  // A charge belongs to the first decision that covers it, and is open only if none does.
+  claim every at, step in @steps {
+    every charge in step.charges {
+      step.decision.group.holds(charge)
+        and every earlier in 0..at { not @steps[earlier].decision.group.holds(charge) }
+    }
+  }
+  claim every charge in @open {
+    every step in @steps { not step.decision.group.holds(charge) }
+  }
+
+// So the amounts depend only on the charges and the groups, and not on what was undone on the way.
+// That's why a review that's resumed settles what it did when it was saved.
+pub proof fn same_groups_settle_the_same(a: Review, b: Review) {
+  require a.loaded == b.loaded and a.steps.size == b.steps.size
+  require every at, step in a.steps { step.decision.group == b.steps[at].decision.group }
+  claim every at, step in a.steps { step.totals == b.steps[at].totals } by {
+    prove every one: Charge {
+      step.charges.count_of(one) == b.steps[at].charges.count_of(one)
+    } by {
+      step_has_all_it_covers(a, at, one)
+      step_has_all_it_covers(b, at, one)
+    }
+
+    prove is_permutation(step.charges, b.steps[at].charges)
+  }
+}
+
 spec fn is_total_of(total: Totals, charges: [Charge]) -> Bool {
   total.count == charges.size
     and total.before == charges.sum(charge => charge.before)
@@ -86,7 +116,8 @@ pub fn Review.settle(edit self, take decision: Decision) {
   claim @steps.size == (old @steps).size + 1 and @steps[..@steps.size - 1] == old @steps
   claim @steps.last() is some(step)
     and step.decision == decision
-    and step.charges == (old @open).filter(charge => decision.group.covers(charge))
+    and step.charges == (old @open).filter(charge => decision.group.holds(charge))
+  claim @open == (old @open).filter(charge => not decision.group.holds(charge))
 
   // Dismissing a fall never takes a rise out of the queue with it.
   claim every charge in old @open {
@@ -109,9 +140,20 @@ pub fn Review.undo(edit self) {
   @remainder = totals(@open)
 }
 
+// True if this is `earlier` with a new note on one step, and no other change.
+pub spec fn Review.has_note_added(self, earlier: Review, at: Int, note: Str) -> Bool {
+  0 <= at < @steps.size
+    and @steps.size == earlier.steps.size
+    and @steps[at]
+      == Step { ..earlier.steps[at], decision: Decision { ..earlier.steps[at].decision, note } }
+    and (every other, step in @steps { other == at or step == earlier.steps[other] })
+    and @open == earlier.open
+}
+
 pub fn Review.set_note(edit self, step: Size, note: Str) {
   require step < @steps.size
-  claim @loaded == old @loaded and @open == old @open
+  claim @loaded == old @loaded
+  claim @has_note_added(old self, step, note)
 
   @steps[step].decision.note = note
 }
