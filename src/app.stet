@@ -2,14 +2,12 @@
 import io
 import unicode
 import ./charge { Charge }
-import ./detail { Detail, describe }
-import ./group { Dimension, Group, weight }
+import ./group { weight }
 import ./journal { Journal }
+import ./listing { Breakdown, Listing }
 import ./money { Cents }
 import ./queue { Proposal }
 import ./review { Decision, Review, Verdict }
-
-pub data Breakdown { whole: Group, by: Dimension }
 
 // What the analyst is being asked to type.
 pub type Question = owner | note(step: Size)
@@ -19,16 +17,9 @@ pub type Notice = done(Text) | warning(Text)
 pub type App {
   journal: Journal,
   pub readonly review: Review,
-  // Each of these is inside the one before it. If there are any, the queue has the last one's
-  // parts.
-  pub readonly breakdowns: List<Breakdown> = [],
-  pub readonly proposals: List<Proposal> = [],
-  pub readonly selected: Size = 0,
-  // This describes the selected proposal. It's kept because it takes a pass over the charges.
-  pub readonly detail: Detail? = none,
-  // The weight of all the charges, and of those that are still open.
+  pub readonly listing: Listing,
+  // The weight of all the charges, whether or not they're settled.
   pub readonly full_weight: Cents,
-  pub readonly open_weight: Cents = 0,
   // The selected row while the bridge is shown. Row 0 is the earlier bill, and the steps follow it.
   pub readonly bridge_row: Size? = none,
   pub readonly question: Question? = none,
@@ -39,43 +30,19 @@ pub type App {
   // The decisions on the screen are always the ones that were last saved.
   claim @review.has_decisions(@journal.decisions)
 
+  // The groups and the figures on offer are always those of the charges that are open now.
+  claim @listing.is_of(@review.open)
+
 pub fn App.new(take charges: List<Charge>, take journal: Journal) -> App {
   full_weight = charges.sum(charge => weight(charge))
   review = Review.resume(charges, journal.decisions)
-  var app = App { journal, review, full_weight }
-  app.refresh()
-  app
-}
-
-// Ranks the open charges again, and selects the largest group.
-fn App.refresh(edit self) {
-  @open_weight = @review.open.sum(charge => weight(charge))
-
-  // A breakdown closes once all of its parts are settled.
-  @breakdowns.retain(breakdown => @review.open.any(charge => breakdown.whole.covers(charge)))
-  @proposals = match @breakdowns.last() {
-    some(breakdown) => queue.split(@review.open, breakdown.whole, breakdown.by)
-    none => queue.rank(@review.open)
-  }
-
-  @select(0)
-}
-
-fn App.select_if_listed(edit self, wanted: Group) {
-  if @proposals.find_where(proposal => proposal.group == wanted) is some(row) { @select(row) }
+  App { journal, listing: Listing(review.open, []), review, full_weight }
 }
 
 // This is none once everything is settled.
-pub fn App.proposal(self) -> read Proposal? { @proposals.get(@selected) }
+pub fn App.proposal(self) -> read Proposal? { @listing.proposal() }
 
-pub fn App.select(edit self, row: Size) {
-  @selected = row
-  @detail = if @proposal() is some(proposal) {
-    describe(proposal.group, @review.open)
-  } else {
-    none
-  }
-}
+pub fn App.select(edit self, row: Size) { @listing.select(row, @review.open) }
 
 pub fn App.settle(edit self, verdict: Verdict) {
   proposal = @proposal() else return
@@ -83,7 +50,7 @@ pub fn App.settle(edit self, verdict: Verdict) {
   @journal.save(@journal.decisions + [decision]) catch e { return @refuse(e) }
   @review.settle(decision)
   @notice = :done("{verdict.title()}: {decision.group.title()}. Press n to add a note.")
-  @refresh()
+  @listing = Listing(@review.open, @listing.breakdowns)
 }
 
 fn App.refuse(edit self, error: io.Error) {
@@ -105,8 +72,8 @@ pub fn App.undo(edit self) {
   @journal.save(copy @journal.decisions[..@review.steps.size - 1]) catch e { return @refuse(e) }
   @review.undo()
   @notice = :done("Reopened: {reopened.title()}")
-  @refresh()
-  @select_if_listed(reopened)
+  @listing = Listing(@review.open, @listing.breakdowns)
+  @listing.select_if_listed(reopened, @review.open)
 }
 
 pub fn App.break_down(edit self) {
@@ -116,14 +83,14 @@ pub fn App.break_down(edit self) {
     return
   }
 
-  @breakdowns.push(Breakdown { whole, by })
   @notice = none
-  @refresh()
+  @listing = Listing(@review.open, @listing.breakdowns + [Breakdown { whole, by }])
 }
 
 // Divides the same group by the next dimension in which its charges differ.
 pub fn App.regroup(edit self) {
-  edit breakdown = @breakdowns.last() else return
+  var breakdowns = copy @listing.breakdowns
+  edit breakdown = breakdowns.last() else return
   others = queue.ways_to_split(@review.open, breakdown.whole).filter(way => way != breakdown.by)
   if others.is_empty() {
     @notice = :warning("These charges don't differ in any other label.")
@@ -132,14 +99,15 @@ pub fn App.regroup(edit self) {
 
   breakdown.by = others.first_where(way => Int(way) > Int(breakdown.by)) else others[0]
   @notice = none
-  @refresh()
+  @listing = Listing(@review.open, breakdowns)
 }
 
 pub fn App.close_breakdown(edit self) {
-  closed = @breakdowns.pop() else return
+  var breakdowns = copy @listing.breakdowns
+  closed = breakdowns.pop() else return
   @notice = none
-  @refresh()
-  @select_if_listed(closed.whole)
+  @listing = Listing(@review.open, breakdowns)
+  @listing.select_if_listed(closed.whole, @review.open)
 }
 
 pub fn App.ask_owner(edit self) {

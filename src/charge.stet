@@ -216,6 +216,14 @@ pub fn Totals.effect(self, effect: Effect) -> Cents {
   }
 }
 
+pub spec fn is_total_of(total: Totals, charges: [Charge]) -> Bool {
+  total.count == charges.size
+    and total.before == charges.sum(charge => charge.before)
+    and total.at_new_usage == charges.sum(charge => charge.at_new_usage)
+    and total.at_new_price == charges.sum(charge => charge.at_new_price)
+    and total.after == charges.sum(charge => charge.after)
+}
+
 pub fn totals(charges: [Charge]) -> Totals {
   Totals {
     count: charges.size,

@@ -1,5 +1,5 @@
 // What the analyst sees of a group before she decides on it.
-import ./charge { Charge, Effect, Totals, totals }
+import ./charge { Charge, Effect, Totals, is_total_of, totals }
 import ./group { Group, trend, weight }
 import ./money { Cents }
 
@@ -14,8 +14,24 @@ pub data Detail {
   left_out: Totals,
 }
 
+pub spec fn Detail.describes(self, chosen: Group, open: [Charge]) -> Bool {
+  covered = open.filter(charge => chosen.holds(charge))
+  is_total_of(@totals, covered)
+    and @swings.size == 3
+    and @swings[0].is_part(:usage, @totals.at_new_usage - @totals.before)
+    and @swings[1].is_part(:price, @totals.at_new_price - @totals.at_new_usage)
+    and @swings[2].is_part(:exchange, @totals.after - @totals.at_new_price)
+}
+
+spec fn Swing.is_part(self, effect: Effect, net: Int) -> Bool {
+  @effect == effect and @up + @down == net
+}
+
 // Returns none if the group covers no open charge.
 pub fn describe(chosen: Group, open: [Charge]) -> Detail? {
+  claim (result is none) == every charge in open { not chosen.holds(charge) }
+  claim if result is some(detail) { detail.describes(chosen, open) }
+
   covered = open.filter(charge => chosen.covers(charge))
   left_out = open.filter(charge => {
     chosen.has_labels_of(charge) and trend(charge) is some(other) and other != chosen.trend
@@ -30,6 +46,9 @@ pub fn describe(chosen: Group, open: [Charge]) -> Detail? {
 }
 
 fn swing(effect: Effect, charges: [Charge]) -> Swing {
+  claim result.effect == effect
+    and result.up + result.down == charges.sum(charge => charge.effect(effect))
+
   Swing {
     effect,
     up: charges.sum(charge => max(charge.effect(effect), 0)),

@@ -2,7 +2,7 @@
 part of view
 
 fn queue_screen(edit app: App) {
-  if app.proposals.is_empty() {
+  if app.listing.proposals.is_empty() {
     ui.panel(
       "Queue",
       height: :fill,
@@ -18,22 +18,22 @@ fn queue_screen(edit app: App) {
 
 fn open_queue(edit app: App) {
   ui.panel(queue_title(app), () => queue_table(edit app))
-  if app.proposal() is some(proposal) and app.detail is some(detail) {
+  if app.proposal() is some(proposal) and app.listing.detail is some(detail) {
     detail_panel(proposal.group, detail)
   }
 
   if ui.is_pressed(:char('e'), help: "expected") { app.settle(:expected) }
   if ui.is_pressed(:char('o'), help: "owner") { app.ask_owner() }
   if ui.is_pressed(:char('b'), help: "finer") { app.break_down() }
-  if not app.breakdowns.is_empty() {
+  if not app.listing.breakdowns.is_empty() {
     if ui.is_pressed(:char('g'), help: "regroup") { app.regroup() }
     if ui.is_pressed(:escape, help: "back") { app.close_breakdown() }
   }
 }
 
 fn queue_title(app: App) -> Text {
-  groups = app.proposals.size.with_noun("group", "groups")
-  match app.breakdowns.last() {
+  groups = app.listing.proposals.size.with_noun("group", "groups")
+  match app.listing.breakdowns.last() {
     some(breakdown) => "{breakdown.whole.title()}, by {breakdown.by.name}: {groups}"
     none => "Queue: {groups}, which may overlap"
   }
@@ -44,15 +44,19 @@ type Column = amount | trend | label(Dimension) | count
 fn queue_table(edit app: App) {
   var columns: List<Column> = [:amount, :trend]
   for dimension in main_dimensions { columns.push(:label(dimension)) }
-  if app.breakdowns.last() is some(breakdown) { columns.push_unique(:label(breakdown.by)) }
+  if app.listing.breakdowns.last() is some(breakdown) { columns.push_unique(:label(breakdown.by)) }
   columns.push(:count)
 
   headings = columns.map(column => heading(column))
-  selected = ui.table_list("queue", headings, app.proposals.size, app.selected, (row, column) => {
-    queue_cell(app.proposals[row], columns[column])
-  })
+  selected = ui.table_list(
+    "queue",
+    headings,
+    app.listing.proposals.size,
+    app.listing.selected,
+    (row, column) => { queue_cell(app.listing.proposals[row], columns[column]) },
+  )
 
-  if selected != app.selected { app.select(selected) }
+  if selected != app.listing.selected { app.select(selected) }
 }
 
 fn heading(column: Column) -> ui.TableColumn {

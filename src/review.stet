@@ -5,7 +5,7 @@
 part proofs/review
 
 import json { Json }
-import ./charge { Charge, Totals, totals }
+import ./charge { Charge, Totals, is_total_of, totals }
 import ./group { Group }
 import ./money { Cents }
 
@@ -32,7 +32,7 @@ pub data Step { decision: Decision, charges: List<Charge>, totals: Totals }
 
 pub type Review {
   // Every charge in the two bills, and what they come to.
-  loaded: ProofOnly<List<Charge>>,
+  pub readonly loaded: ProofOnly<List<Charge>>,
   pub readonly bills: Totals,
   pub readonly steps: List<Step>,
   // The charges that aren't settled, and what they come to.
@@ -80,14 +80,6 @@ pub proof fn same_groups_settle_the_same(a: Review, b: Review) {
 
     prove is_permutation(step.charges, b.steps[at].charges)
   }
-}
-
-spec fn is_total_of(total: Totals, charges: [Charge]) -> Bool {
-  total.count == charges.size
-    and total.before == charges.sum(charge => charge.before)
-    and total.at_new_usage == charges.sum(charge => charge.at_new_usage)
-    and total.at_new_price == charges.sum(charge => charge.at_new_price)
-    and total.after == charges.sum(charge => charge.after)
 }
 
 pub fn Review.new(take charges: List<Charge>) -> Review {

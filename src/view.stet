@@ -64,14 +64,14 @@ fn balance(app: App) {
 
   // The remainder is a net figure, so it can be zero while much is left to review.
   ui.row(gap: 2, () => {
-    figures([("Rises and falls left", money.plain(app.open_weight))])
+    figures([("Rises and falls left", money.plain(app.listing.open_weight))])
     ui.progress_bar(thousandths_settled(app), 1000, style: Style { color: :cyan })
   })
 }
 
 fn thousandths_settled(app: App) -> Size {
   if app.full_weight == 0 { return 1000 }
-  Int((app.full_weight - app.open_weight) * 1000 / app.full_weight)
+  Int((app.full_weight - app.listing.open_weight) * 1000 / app.full_weight)
 }
 
 // Shows a row of named amounts.

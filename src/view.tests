@@ -25,7 +25,7 @@ fn Desk.press(edit self, keys: Str) -> Text {
 }
 
 fn Desk.queued(self) -> List<(Trend, Cents)> {
-  @app.proposals.map(proposal => (proposal.group.trend, proposal.weight))
+  @app.listing.proposals.map(proposal => (proposal.group.trend, proposal.weight))
 }
 
 fn sample() -> Desk {
@@ -241,7 +241,7 @@ test "whatever is pressed, she settles what she was shown and the books balance"
   var desk = Desk(charges_of(sketches))
   _ = desk.press("")
   for choice in choices.first_items(30) {
-    (shown, step_count) = (copy desk.app.detail, desk.app.review.steps.size)
+    (shown, step_count) = (copy desk.app.listing.detail, desk.app.review.steps.size)
     events = desk.session.active_events().filter(event => event is not :key(:char('q'), _))
     desk.session.send_event(events[Int(choice) % events.size])
     _ = desk.press("")
@@ -250,7 +250,7 @@ test "whatever is pressed, she settles what she was shown and the books balance"
     if review.steps.size > step_count { expect review.steps.last()?.totals == shown?.totals }
     expect review.expected_change() + review.change_with_owners() + review.remainder.change()
       == sketches.sum(sketch => sketch.effects.sum(effect => Int(effect)))
-    expect desk.app.proposals.is_empty() == (desk.app.open_weight == 0)
+    expect desk.app.listing.proposals.is_empty() == (desk.app.listing.open_weight == 0)
   }
 
   resumed = Desk(charges_of(sketches))

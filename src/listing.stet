@@ -1,0 +1,76 @@
+// The groups that are on offer, and the one that's selected.
+import ./charge { Charge }
+import ./detail { Detail, describe }
+import ./group { Dimension, Group, weight, weight_of }
+import ./money { Cents }
+import ./queue { Proposal, is_breakdown_of, is_queue_of }
+
+pub data Breakdown { whole: Group, by: Dimension }
+
+pub type Listing {
+  // Each of these is inside the one before it. If there are any, the proposals are the last one's
+  // parts.
+  pub readonly breakdowns: List<Breakdown>,
+  pub readonly proposals: List<Proposal>,
+  pub readonly selected: Size = 0,
+  // This describes the selected proposal. It's kept because it takes a pass over the charges.
+  pub readonly detail: Detail? = none,
+  // The weight of all the open charges.
+  pub readonly open_weight: Cents,
+}
+
+// True if nothing in the listing is out of date.
+pub spec fn Listing.is_of(self, open: [Charge]) -> Bool {
+  @lists(open)
+    and if @proposals.get(@selected) is some(proposal) {
+      @detail is some(detail) and detail.describes(proposal.group, open)
+    }
+}
+
+pub spec fn Listing.lists(self, open: [Charge]) -> Bool {
+  @open_weight == open.sum(charge => weight_of(charge)) and match @breakdowns.last() {
+    some(breakdown) =>
+      not @proposals.is_empty() and is_breakdown_of(@proposals, open, breakdown.whole, breakdown.by)
+    none => is_queue_of(@proposals, open)
+  }
+}
+
+// Ranks the open charges, and selects the largest group.
+pub fn Listing.new(open: [Charge], breakdowns: [Breakdown]) -> Listing {
+  claim result.is_of(open) and result.selected == 0
+
+  // A breakdown closes once all of its parts are settled.
+  unfinished = breakdowns.filter(breakdown => open.any(charge => breakdown.whole.covers(charge)))
+  proposals = match unfinished.last() {
+    some(breakdown) => queue.split(open, breakdown.whole, breakdown.by)
+    none => queue.rank(open)
+  }
+
+  var listing = Listing {
+    breakdowns: unfinished,
+    proposals,
+    open_weight: open.sum(charge => weight(charge)),
+  }
+
+  listing.select(0, open)
+  listing
+}
+
+// This is none once everything is settled.
+pub fn Listing.proposal(self) -> read Proposal? { @proposals.get(@selected) }
+
+pub fn Listing.select(edit self, row: Size, open: [Charge]) {
+  proved require @lists(open)
+  claim @is_of(open) and @selected == row
+  claim @proposals == old @proposals and @breakdowns == old @breakdowns
+
+  @selected = row
+  @detail = if @proposal() is some(proposal) { describe(proposal.group, open) } else { none }
+}
+
+pub fn Listing.select_if_listed(edit self, wanted: Group, open: [Charge]) {
+  proved require @is_of(open)
+  claim @is_of(open)
+
+  if @proposals.find_where(proposal => proposal.group == wanted) is some(row) { @select(row, open) }
+}
