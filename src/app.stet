@@ -33,7 +33,27 @@ pub type App {
   // The groups and the figures on offer are always those of the charges that are open now.
   claim @listing.is_of(@review.open)
 
+  // The charges are always those that were loaded, and looking around decides nothing.
+  claim every method { @review.loaded == old @review.loaded }
+  claim every method except [settle, undo, set_note, submit_answer] { @review == old @review }
+
+// True if there's one more step than `earlier` had, and it's the group that was selected there,
+// with the figures that described it.
+spec fn App.has_settled(self, earlier: App) -> Bool {
+  earlier.listing.proposals.get(earlier.listing.selected) is some(proposal)
+    and earlier.listing.detail is some(detail)
+    and @review.steps.last() is some(step)
+    and @review.steps == earlier.review.steps + [step]
+    and step.decision.group == proposal.group
+    and step.decision.note == ""
+    and step.totals == detail.totals
+    and step.charges.size == proposal.count
+    and @listing.open_weight == earlier.listing.open_weight - proposal.weight
+}
+
 pub fn App.new(take charges: List<Charge>, take journal: Journal) -> App {
+  claim result.review.loaded == charges and result.review.has_decisions(journal.decisions)
+
   full_weight = charges.sum(charge => weight(charge))
   review = Review.resume(charges, journal.decisions)
   App { journal, listing: Listing(review.open, []), review, full_weight }
@@ -42,12 +62,25 @@ pub fn App.new(take charges: List<Charge>, take journal: Journal) -> App {
 // This is none once everything is settled.
 pub fn App.proposal(self) -> read Proposal? { @listing.proposal() }
 
-pub fn App.select(edit self, row: Size) { @listing.select(row, @review.open) }
+pub fn App.select(edit self, row: Size) {
+  claim @listing.selected == row and @listing.proposals == old @listing.proposals
+
+  @listing.select(row, @review.open)
+}
 
 pub fn App.settle(edit self, verdict: Verdict) {
+  // The selected group is settled unless that can't be saved, and then nothing is.
+  claim if old @listing.selected < old @listing.proposals.size { Journal.save called }
+  claim if Journal.save returned _ {
+    @has_settled(old self) and @review.steps.last()?.decision.verdict == verdict
+  } else {
+    @review == old @review
+  }
+
   proposal = @proposal() else return
   decision = Decision { group: proposal.group, verdict }
   @journal.save(@journal.decisions + [decision]) catch e { return @refuse(e) }
+  proof queue.settling_takes_its_size(decision.group, @review.open)
   @review.settle(decision)
   @notice = :done("{verdict.title()}: {decision.group.title()}. Press n to add a note.")
   @listing = Listing(@review.open, @listing.breakdowns)
@@ -64,6 +97,14 @@ fn App.refuse(edit self, error: io.Error) {
 }
 
 pub fn App.undo(edit self) {
+  // Just the latest step is taken back, unless that can't be saved.
+  claim if not (old @review.steps).is_empty() { Journal.save called }
+  claim if Journal.save returned _ {
+    (old @review.steps).last() is some(step) and @review.steps + [step] == old @review.steps
+  } else {
+    @review == old @review
+  }
+
   reopened = @review.steps.last()?.decision.group else {
     @notice = :warning("There's nothing to undo.")
     return
@@ -123,6 +164,12 @@ pub fn App.suggested_owner(self) -> Text {
 
 // Asks for a note on the bridge's selected decision, or from the queue, on the latest one.
 pub fn App.ask_note(edit self) {
+  claim every at in 0..@review.steps.size {
+    if @bridge_row == at + 1 or (@bridge_row is none and at == @review.steps.size - 1) {
+      @question is some(:note(asked)) and asked == at and @answer == @review.steps[at].decision.note
+    }
+  }
+
   step = (@bridge_row else @review.steps.size) - 1
   if step < 0 or step >= @review.steps.size {
     @notice = :warning("A note goes on a decision, so settle a group first, or select one.")
@@ -136,6 +183,21 @@ pub fn App.ask_note(edit self) {
 pub fn App.cancel_question(edit self) { @question = none }
 
 pub fn App.submit_answer(edit self) {
+  // What she typed goes to the step or the group that she was asked about.
+  claim if old @question is some(:note(_)) { Journal.save called }
+  claim if Journal.save returned _ {
+    match old @question {
+      some(:note(step)) => @review.has_note_added(old @review, step, unicode.trim(old @answer))
+      some(:owner) => @has_settled(old self)
+        and @review.steps.last()?.decision.verdict is some(:sent_to(owner))
+        and not owner.is_empty()
+        and (unicode.trim(old @answer).is_empty() or owner == unicode.trim(old @answer))
+      none => false
+    }
+  } else {
+    @review == old @review
+  }
+
   typed = Text(unicode.trim(@answer))
   question = @question else return
   match question {
@@ -151,6 +213,13 @@ pub fn App.submit_answer(edit self) {
 }
 
 fn App.set_note(edit self, step: Size, note: Str) {
+  claim Journal.save called
+  claim if Journal.save returned _ {
+    @review.has_note_added(old @review, step, note)
+  } else {
+    @review == old @review
+  }
+
   var decisions = @journal.decisions
   decisions[step].note = note
   @journal.save(decisions) catch e { return @refuse(e) }

@@ -112,3 +112,10 @@ pub proof fn the_first_is_largest(proposals: [Proposal], open: [Charge], other: 
     }
   }
 }
+
+// Settling a group takes just its count and its weight out of the open charges.
+pub proof fn settling_takes_its_size(settled: Group, open: [Charge]) {
+  claim open.filter(charge => settled.holds(charge)).size == count_in(settled, open)
+  claim open.filter(charge => not settled.holds(charge)).sum(charge => weight_of(charge))
+    == open.sum(charge => weight_of(charge)) - weight_in(settled, open)
+}
