@@ -39,6 +39,16 @@ pub data SinceDivided { charge: Charge }
 
 // A file that isn't there yet is a review with no decisions.
 pub fn Journal.open(take path: Path, bills: Fingerprints, charges: [Charge]) -> Journal {
+  // The decisions are those in the file, and the file is about these bills.
+  claim if succeeds {
+    result.bills == bills and match result.snapshot.bytes {
+      some(bytes) => json.decode_saved<Contents>(bytes) returns contents
+        and contents.bills == bills
+        and contents.decisions == result.decisions
+      none => result.decisions.is_empty()
+    }
+  }
+
   snapshot = file_changes.snapshot(path)
   var decisions = List<Decision>()
   if snapshot.bytes is some(bytes) {

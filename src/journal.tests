@@ -1,9 +1,37 @@
 import system { FakeDisk }
+import ./group { Group, Label }
 import ./helpers { Sketch, Small, charge_of, charges_of }
 import ./queue
 import ./review { Review }
 
 with Fs, Disk, FileInfo, FileControl = FakeDisk.new()
+
+test "any decisions read back as they were last saved, and only for the same two bills" (
+  saves: List<List<Decision>>,
+) {
+  bills = Fingerprints("before", "after")
+  var journal = Journal.open("review.json", bills, [])
+  for decisions in saves.first_items(3) {
+    journal.save(decisions)
+    expect Journal.open("review.json", bills, []).decisions == decisions
+    for other in [Fingerprints("before ", "after"), Fingerprints("before", "after ")] {
+      expect Journal.open("review.json", other, []) fails OtherBills {}
+    }
+  }
+}
+
+test "labels, owners and notes read back with any characters in them" {
+  text = each("", " a  b ", "\"\\", "a\r\nb\t", "\x00\x1b", "é€😀\u{2028}", "\{[,:]}")
+  decision = Decision {
+    group: Group { trend: :hidden_rise, labels: [Label { dimension: :item, name: text }] },
+    verdict: :sent_to(text),
+    note: text,
+  }
+
+  var journal = Journal.open("review.json", Fingerprints("", ""), [])
+  journal.save([decision])
+  expect Journal.open("review.json", Fingerprints("", ""), []).decisions == [decision]
+}
 
 // The rows of a charge that was made before flat ones were kept apart. If it had both kinds, the
 // two charges that it becomes can have any effects.
