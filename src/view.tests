@@ -1,6 +1,7 @@
 // These tests type into the view with no terminal, and read the screen.
 import system { FakeDisk }
 import ./charge { Charge }
+import ./group { weight }
 import ./helpers { Sketch, bill_of, charge_of, charges_of }
 import ./journal { Fingerprints, Journal }
 
@@ -256,6 +257,136 @@ test "whatever is pressed, she settles what she was shown and the books balance"
   resumed = Desk(charges_of(sketches))
   expect resumed.app.review.steps.map(step => (step.decision, step.totals))
     == desk.app.review.steps.map(step => (step.decision, step.totals))
+}
+
+// These work out what the screen has to say about some charges, without the program's totals.
+fn span_text(charges: [Charge]) -> Text {
+  (before, after) = (charges.sum(one => one.before), charges.sum(one => one.after))
+  "{charges.size.with_noun("charge", "charges")} {money.plain(before)} → {money.plain(after)}"
+}
+
+fn change_text(charges: [Charge]) -> Text {
+  money.signed(charges.sum(one => one.after - one.before))
+}
+
+fn expect_details(screen: Str, chosen: Group, open: [Charge]) {
+  (covered, size) = (
+    open.filter(one => chosen.covers(one)),
+    open.sum(one => if chosen.covers(one) { weight(one) } else { 0 }),
+  )
+  amount = money.signed(if chosen.trend is :fall { -size } else { size })
+  expect screen.contains("{amount} {chosen.trend.title} ") and screen.contains(chosen.title())
+  expect screen.contains("{span_text(covered)} Change {change_text(covered)} ")
+  for effect in Effect.all {
+    amounts = covered.map(one => one.effect(effect))
+    columns = [amounts, amounts.filter(each => each > 0), amounts.filter(each => each < 0)]
+    expect screen.contains(
+      "{effect.title} {columns.map(column => money.signed(column.sum())).join(" ")} "
+    )
+  }
+
+  expect covered.any(one => {
+    covered.all(other => weight(other) <= weight(one))
+      and screen.contains("Largest {change_text([one])} {charge_title(one)} ")
+  })
+
+  others =
+    open.filter(one => chosen.has_labels_of(one) and weight(one) > 0 and not covered.has(one))
+  if others.is_empty() {
+    expect not screen.contains("Queued separately")
+  } else {
+    expect screen.contains("Queued separately: {change_text(others)} from {others.size} charge")
+  }
+}
+
+table Press | keys: Str {
+  next      | "\x1b[B"
+  previous  | "\x1b[A"
+  expected  | "e"
+  owner     | "oAnn\r"
+  finer     | "b"
+  regroup   | "g"
+  back      | "\x1b"
+  undo      | "u"
+}
+
+test "the screen has the figures of the group that she moved to, and the bridge has them later" (
+  sketches: List<Sketch>,
+  presses: List<Press>,
+) {
+  var desk = Desk(charges_of(sketches))
+  var open = charges_of(sketches), settled = List<List<Charge>>()
+  for press in presses.first_items(12) {
+    (row, rows) = (desk.app.listing.selected, desk.app.listing.proposals.size)
+    if rows == 0 { break }
+    chosen = desk.app.listing.proposals[row].group
+    expect_details(desk.press(""), chosen, open)
+    covered = open.filter(one => chosen.covers(one))
+
+    screen = desk.press(press.keys)
+    match press {
+      :next => expect desk.app.listing.selected == min(row + 1, rows - 1)
+      :previous => expect desk.app.listing.selected == max(row - 1, 0)
+      :expected | :owner => {
+        open.retain(one => not covered.has(one))
+        settled.push(covered)
+      }
+      :undo => open.append(settled.pop() else [])
+      :finer | :regroup | :back => {}
+    }
+
+    expect screen.contains("Unexplained {change_text(open)} ")
+    expect screen.contains("Rises and falls left {money.plain(open.sum(one => weight(one)))} ")
+  }
+
+  _ = desk.press("v" + up.repeat(settled.size))
+  for charges in settled + [open] {
+    screen = desk.press(down)
+    effects = Effect.all.map(
+      effect => "{effect.title} {money.signed(charges.sum(one => one.effect(effect)))}"
+    )
+    expect screen.contains(span_text(charges)) and screen.contains(effects.join(" "))
+  }
+}
+
+test "Up goes back to the group above, and Esc to the group that was broken down" {
+  var desk = sample()
+  expect desk.press(down + down + up + "e").contains("Expected: Rise in team web.")
+  expect desk.press("ub" + escape).contains("Queue: ")
+  expect desk.press("e").contains("Expected: Rise in team web.")
+}
+
+test "a hidden rise is queued as a rise, even if the charge fell on the whole" {
+  var desk = Desk([charge_of("web/compute/us", 500_00, -600_00)])
+  screen = desk.press("")
+  expect screen.contains("+500.00 Hidden rise web compute us 1")
+  expect desk.press("e").contains("Unexplained 0.00 Expected -100.00")
+}
+
+test "b starts with the label that has the most money in one part, and not the most charges" {
+  var desk = Desk([
+    charge_of("web/compute/us", 500_00),
+    charge_of("web/compute/eu", 400_00),
+    charge_of("web/dns/asia/a", 1_00),
+    charge_of("web/mail/asia/b", 1_00),
+    charge_of("web/logs/asia/c", 1_00),
+  ])
+  expect desk.press("b").contains("Rise in team web, by service")
+}
+
+test "the progress bar starts empty, and is full once nothing is left" {
+  var desk = sample()
+  expect thousandths_settled(desk.app) == 0
+  _ = desk.press("e")
+  expect thousandths_settled(desk.app) == 500
+  _ = desk.press("ee")
+  expect thousandths_settled(desk.app) == 1000
+}
+
+test "a question names the group that its answer will go to" {
+  var desk = sample()
+  _ = desk.press("eeev" + up)
+  expect desk.press("n").contains("│ Fall in web / compute / eu")
 }
 
 test "a decision, a note or an undo that can't be saved isn't made" {
