@@ -10,6 +10,11 @@ test "rows with the same labels are added up before they're rounded" {
   expect bill.tallies.size == 1 and total(bill) == 40
 }
 
+test "a label is trimmed of the no-break spaces that a spreadsheet can leave" {
+  bill = parse(header + "web,dns,us,1,1,USD,1\n\u{a0}web\u{a0},dns,us,1,1,USD,1\n")
+  expect bill.tallies.keys().map(labels => labels.team) == ["web"]
+}
+
 test "a credit is a charge of its own" {
   bill = parse(header + "web,compute,us,10,100,USD,1\nweb,compute,us,-3,-30,USD,1\n")
   expect bill.tallies.keys().map(labels => labels.is_credit) == [false, true]

@@ -63,6 +63,13 @@ test "it says which bill can't be read, and why" with scenarios {
   })
 }
 
+test "it says so if either bill alone has items" with scenarios {
+  with_bills(() => {
+    write_file(each("may.csv", "june.csv"), "item," + header)
+    expect refusal(files) == "explain-bill: only one of the bills has an item column\n"
+  })
+}
+
 test "it says so if there's no terminal" with scenarios {
   with_bills(() => expect refusal(files).contains("can't use the terminal"))
 }
@@ -169,6 +176,13 @@ test "a review that settled a flat charge alone carries on" with scenarios {
   })
 }
 
+test "a review that can't be read isn't taken for a new one" with scenarios {
+  with_bills(() => {
+    write_file("review.json/inside", "")
+    expect refusal("{files} --print").starts_with("explain-bill: \"review.json\": ")
+  })
+}
+
 test "a file that isn't a review is left alone" with scenarios {
   with_bills(() => {
     expect refusal("may.csv june.csv june.csv").contains("isn't a review")
@@ -209,6 +223,18 @@ test "--owner prints what was sent to that owner, and nobody else's charges" wit
       """
     expect refusal("{files} --owner Bob") == "explain-bill: nothing has been sent to Bob\n"
     expect run_command("{files} --owner Ann --print").exit_code == 2
+  })
+}
+
+test "--owner prints each group that was sent to that name, and none for a name like it"
+    with scenarios {
+  with_bills(() => {
+    write_file("june.csv", june + "ops,dns,asia,1,50,USD,1\n")
+    press(start("650.00 → 890.00"), "oAnn\roAnna\roANN\r", "Nothing is left")
+    headings =
+      run_command("{files} --owner ann").stdout.lines().filter(line => line.contains("Sent"))
+    expect headings.join("; ")
+      == "Rise in web / compute / us. Sent to Ann; Rise in ops / dns / asia. Sent to ANN"
   })
 }
 

@@ -367,9 +367,9 @@ test "b starts with the label that has the most money in one part, and not the m
   var desk = Desk([
     charge_of("web/compute/us", 500_00),
     charge_of("web/compute/eu", 400_00),
-    charge_of("web/dns/asia/a", 1_00),
-    charge_of("web/mail/asia/b", 1_00),
-    charge_of("web/logs/asia/c", 1_00),
+    charge_of("web/dns/us/a", 1_00),
+    charge_of("web/mail/us/b", 1_00),
+    charge_of("web/logs/us/c", 1_00),
   ])
   expect desk.press("b").contains("Rise in team web, by service")
 }
