@@ -142,11 +142,7 @@ fn pair(labels: Labels, before: Tally, after: Tally) -> Charge {
     }
   }
 
-  prove if has_same_rate(before, after) { after.converted == at_new_price } by {
-    if before.cost > 0 {
-      scales_exactly(before.converted, after.cost, before.cost, after.converted)
-    }
-  }
+  prove if has_same_rate(before, after) { after.converted == at_new_price }
 
   Charge {
     labels,

@@ -110,8 +110,6 @@ pub spec fn has_label(charge: Charge, label: Label) -> Bool {
 pub proof fn dimensions_tell_charges_apart(a: Charge, b: Charge) {
   require a.labels != b.labels
   claim any dimension: Dimension { not has_label(b, label_in(a, dimension)) }
-
-  prove Dimension.all.any(dimension => not has_label(b, label_in(a, dimension)))
 }
 
 pub fn label_in(charge: Charge, dimension: Dimension) -> Label {

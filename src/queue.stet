@@ -32,7 +32,6 @@ pub fn rank(open: [Charge]) -> List<Proposal> {
     invariant every done in 0..at { lists_all_by(groupings[done], proposals, finest, open) }
 
     found = groups_by(finest, dimensions, proof_only(open))
-    proof stays_listed(at, proposals, found, finest, open)
     proposals.append(found)
   }
 
@@ -104,7 +103,6 @@ fn groups_by(
       if merged.entry_list().first_where(entry => is_key_of(entry.key, first.group, dimensions))
           is some(entry) {
         merger_is_group(entry.value, entry.key, group, first, finest, dimensions, open)
-        prove found.has(entry.value)
       }
     }
   }
@@ -118,10 +116,7 @@ fn combine(parts: [Proposal], dimensions: [Dimension]) -> Map<Group, Proposal> {
 
   var merged = Map<Group, Proposal>()
   for at, part in parts {
-    invariant is_combined(merged, parts[..at], dimensions)
-
     merge_by(edit merged, dimensions, part, proof_only(parts[..at]))
-    prove parts[..at] + [part] == parts[..at + 1]
   }
 
   merged
@@ -155,6 +150,7 @@ pub fn split(open: [Charge], whole: Group, by: Dimension) -> List<Proposal> {
   var parts = Map<Group, Proposal>()
   spec var singles: [Proposal] = []
   for at, charge in open {
+    // `singles` has a proposal for each of the group's charges so far, and `parts` merges them.
     invariant is_combined(parts, singles, [by])
     invariant stands_for(singles, open[..at].filter(done => whole.holds(done)), named)
 

@@ -100,16 +100,6 @@ pub proof fn the_first_is_largest(proposals: [Proposal], open: [Charge], other: 
       is some(label) {
     wider = Group { trend: other.trend, labels: [label] }
     prove weight_in(other, open) <= weight_in(wider, open)
-    if any charge in open { wider.holds(charge) } {
-      prove is_grouping(wider, open)
-      prove every proposal in proposals {
-        if every charge in open { proposal.group.holds(charge) == wider.holds(charge) } {
-          proposal.weight == weight_in(wider, open)
-        }
-      }
-    } else {
-      prove weight_in(wider, open) == 0
-    }
   }
 }
 

@@ -74,6 +74,7 @@ pub proof fn same_groups_settle_the_same(a: Review, b: Review) {
     prove every one: Charge {
       step.charges.count_of(one) == b.steps[at].charges.count_of(one)
     } by {
+      // In both, the step has the charge just if it's the first to cover it.
       step_has_all_it_covers(a, at, one)
       step_has_all_it_covers(b, at, one)
     }

@@ -12,11 +12,6 @@ proof fn adds_up_to_bill(charges: [Charge], bill: Bill, amount: fn(Charge) -> In
   claim charges.sum(amount) == bill.total()
 
   entries = bill.tallies.entry_list()
-  prove every charge in charges {
-    amount(charge) == entries.sum(entry => share(charge, entry))
-  } by {
-    row_total(charge, entries)
-  }
 
   prove every entry in entries {
     nearest_cent(entry.value.converted) == charges.sum(charge => share(charge, entry))
@@ -35,22 +30,6 @@ proof fn adds_up_to_bill(charges: [Charge], bill: Bill, amount: fn(Charge) -> In
 
 spec fn share(charge: Charge, entry: MapEntry<Labels, Tally>) -> Int {
   if charge.labels == entry.key { nearest_cent(entry.value.converted) } else { 0 }
-}
-
-proof fn row_total(charge: Charge, entries: [MapEntry<Labels, Tally>]) {
-  require every i in 0..entries.size {
-    every j in 0..i { entries[i].key != entries[j].key }
-  }
-
-  claim every entry in entries {
-    if entry.key == charge.labels {
-      entries.sum(each => share(charge, each)) == nearest_cent(entry.value.converted)
-    }
-  }
-
-  claim if entries.all(entry => entry.key != charge.labels) {
-    entries.sum(each => share(charge, each)) == 0
-  }
 }
 
 proof fn column_total(charges: [Charge], entry: MapEntry<Labels, Tally>) {
@@ -73,9 +52,4 @@ proof fn same_ratio_scales_alike(amount: Int, a: Int, b: Int, c: Int, d: Int) {
   x = (amount * a).floor_div(b)
   mul_monotonic(x * b, amount * a, d)
   scaling_keeps_order(amount * a, (x + 1) * b, d)
-}
-
-proof fn scales_exactly(amount: Int, to: Int, from: Int, exact: Int) {
-  require from > 0 and exact * from == amount * to
-  claim scaled(amount, to, from) == exact
 }

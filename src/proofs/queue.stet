@@ -1,4 +1,7 @@
 // The terms and lemmas behind queue.stet's claims.
+//
+// The code works on parts, each of which stands for the charges that have all the same labels. A
+// group includes a part just if it holds those charges, so a sum over parts is a sum over charges.
 part of queue
 
 spec fn has_dimensions(group: Group, dimensions: [Dimension]) -> Bool {
@@ -47,12 +50,6 @@ spec fn stands_for(parts: [Proposal], charges: [Charge], named: [Dimension]) -> 
 proof fn includes_just_if_holds(group: Group, part: Group, charge: Charge, named: [Dimension]) {
   require part.holds(charge) and has_dimensions(part, named) and is_within(group, named)
   claim includes(group, part) == group.holds(charge)
-
-  prove every label in group.labels {
-    if has_label(charge, label) { part.labels.has(label) }
-  } by {
-    if named.find(label.dimension) is some(at) { prove part.labels[at] == label }
-  }
 }
 
 spec fn is_key_of(key: Group, part: Group, dimensions: [Dimension]) -> Bool {
@@ -60,6 +57,7 @@ spec fn is_key_of(key: Group, part: Group, dimensions: [Dimension]) -> Bool {
     and key.labels == part.labels.filter(label => dimensions.has(label.dimension))
 }
 
+// True if `whole` adds up the parts that have this key, and has just the labels that they all have.
 spec fn is_merger(whole: Proposal, key: Group, parts: [Proposal], dimensions: [Dimension]) -> Bool {
   whole.group.trend == key.trend
     and (any part in parts { is_key_of(key, part.group, dimensions) })
@@ -132,16 +130,7 @@ proof fn key_is_shared(
   require b.holds(charge)
   claim is_key_of(key, b, dimensions) == includes(key, b)
 
-  if includes(key, b) {
-    prove every at in 0..named.size {
-      if dimensions.has(named[at]) { a.labels[at] == b.labels[at] }
-    } by {
-      prove key.labels.has(a.labels[at])
-      prove has_label(charge, a.labels[at]) and has_label(charge, b.labels[at])
-    }
-
-    filters_agree(a.labels, b.labels, dimensions)
-  }
+  if includes(key, b) { filters_agree(a.labels, b.labels, dimensions) }
 }
 
 // A merged proposal covers the same charges as its key, and has their true size.
@@ -167,7 +156,6 @@ proof fn merger_is_true(
 
   if parts.first_where(part => is_key_of(key, part.group, dimensions)) is some(first) {
     prove every label in whole.group.labels { first.group.labels.has(label) }
-    prove is_within(whole.group, named)
     prove every part in parts {
       includes(key, part.group) == is_key_of(key, part.group, dimensions)
     } by {
@@ -175,15 +163,6 @@ proof fn merger_is_true(
         key_is_shared(key, first.group, part.group, dimensions, named, charge)
       }
     }
-
-    prove every label in key.labels { whole.group.labels.has(label) }
-    prove every part in parts {
-      includes(whole.group, part.group) == is_key_of(key, part.group, dimensions)
-    }
-
-    prove whole.count == parts_count(whole.group, parts)
-    prove whole.weight == parts_weight(whole.group, parts)
-    prove whole.count > 0
   }
 }
 
@@ -220,31 +199,6 @@ spec fn lists_all_by(
   }
 }
 
-proof fn stays_listed(
-  at: Int,
-  earlier: [Proposal],
-  found: [Proposal],
-  parts: [Proposal],
-  open: [Charge],
-) {
-  require 0 <= at < groupings.size and lists_all_by(groupings[at], found, parts, open)
-  require every done in 0..at { lists_all_by(groupings[done], earlier, parts, open) }
-  claim every done in 0..=at { lists_all_by(groupings[done], earlier + found, parts, open) } by {
-    more_lists_more(groupings[done], earlier, found, parts, open)
-  }
-}
-
-proof fn more_lists_more(
-  dimensions: [Dimension],
-  a: [Proposal],
-  b: [Proposal],
-  parts: [Proposal],
-  open: [Charge],
-) {
-  require lists_all_by(dimensions, a, parts, open) or lists_all_by(dimensions, b, parts, open)
-  claim lists_all_by(dimensions, a + b, parts, open)
-}
-
 // If a group's parts agree in just these dimensions, their merger is kept, and covers what it does.
 proof fn merger_is_group(
   whole: Proposal,
@@ -269,17 +223,13 @@ proof fn merger_is_group(
       not includes(group, part.group) or part.group.labels.has(label)
     }
   } by {
-    prove main_dimensions.has(label.dimension)
     shares_label(group, label, first, parts)
   }
 
-  prove every label in group.labels { key.labels.has(label) }
   prove every part in parts { includes(key, part.group) == includes(group, part.group) }
-  prove every label in whole.group.labels { first.group.labels.has(label) }
   prove every charge in open { whole.group.holds(charge) == group.holds(charge) } by {
     if parts.first_where(part => part.group.holds(charge)) is some(part) {
       includes_just_if_holds(group, part.group, charge, main_dimensions)
-      includes_just_if_holds(whole.group, part.group, charge, main_dimensions)
     }
   }
 }
@@ -303,40 +253,7 @@ proof fn some_grouping_lists(
   require every at in 0..groupings.size { lists_all_by(groupings[at], proposals, parts, open) }
   claim is_listed(group, proposals, open)
 
-  prove is_within(group, main_dimensions)
-  prove every charge in open {
-    if group.holds(charge) {
-      any part in parts { includes(group, part.group) }
-    }
-  } by {
-    if parts.first_where(part => part.group.holds(charge)) is some(part) {
-      includes_just_if_holds(group, part.group, charge, main_dimensions)
-    }
-  }
-
   prove shares(group, group.labels[0].dimension, parts)
-
-  (team, service, region) =
-    (shares(group, :team, parts), shares(group, :service, parts), shares(group, :region, parts))
-  prove team or service or region
-  at = if team and service and region {
-    6
-  } else if service and region {
-    5
-  } else if team and region {
-    4
-  } else if team and service {
-    3
-  } else if region {
-    2
-  } else if service {
-    1
-  } else {
-    0
-  }
-
-  prove shares_just(group, groupings[at], parts)
-  prove lists_all_by(groupings[at], proposals, parts, open)
 }
 
 proof fn every_grouping_is_listed(proposals: [Proposal], parts: [Proposal], open: [Charge]) {
@@ -362,8 +279,6 @@ proof fn one_more_single(
 
   prove every other: Group {
     if is_within(other, named) { includes(other, single.group) == other.holds(charge) }
-  } by {
-    includes_just_if_holds(other, single.group, charge, named)
   }
 }
 

@@ -13,10 +13,6 @@ proof fn step_has_all_it_covers(review: Review, at: Int, one: Charge) {
     == if is_first_to_cover(review.steps, at, one) { review.loaded.count_of(one) } else { 0 }
 
   if is_first_to_cover(review.steps, at, one) {
-    prove not review.open.has(one)
-    prove every other, step in review.steps { other == at or not step.charges.has(one) }
     sum_differs_at(review.steps, at, step => step.charges.count(each => each == one), _ => 0)
-  } else {
-    prove not review.steps[at].charges.has(one)
   }
 }
