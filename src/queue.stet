@@ -94,8 +94,10 @@ fn groups_by(
     merger_is_true(whole, key, finest, dimensions, open, main_dimensions)
   }
 
-  found = merged.values()
-    .filter(whole => whole.group.labels.all(label => dimensions.has(label.dimension)))
+  found = merged.filter_map((_, whole) => {
+    if whole.group.labels.all(label => dimensions.has(label.dimension)) { whole } else { none }
+  })
+
   prove every group: Group {
     if shares_just(group, dimensions, finest) { is_listed(group, found, open) }
   } by {
