@@ -4,6 +4,8 @@
 - **Should metered rows with the same labels but different unit prices be kept apart too?** Here
   they're one charge, whose unit price is their average. So if usage shifts between a row at 1.00
   and one at 2.00, price gets some blame though neither moved. Giving each an `item` avoids that.
+  A free tier's rows do the same, and so do a charge's rows at several exchange rates in one month:
+  if cost shifts between them, the exchange rate gets some blame.
 
 ## Rules that must always hold
 1. No charge is explained twice, even when proposed groups overlap, and none goes missing.
@@ -24,6 +26,7 @@
   net change could dismiss a rise that nobody had seen.
 - Usage is changed first, then price and then the exchange rate, so each effect includes its overlap
   with the ones before it.
+- A charge's exchange rate in a month is the average of its rows' rates, weighted by their cost.
 - Numbers are read to twelve decimal places. A charge's rows are converted and added exactly, and
   then rounded once to the cent, with a half going away from zero.
 - Labels are trimmed, and are then compared exactly. Case is ignored in column names, in a currency,

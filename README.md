@@ -49,35 +49,63 @@ metered ones, and so do flat credits. A flat charge's change is all price and ex
 Each charge is rounded once, to the cent. So a bill's total can differ from the exact sum of its
 rows, by up to half a cent per charge.
 
-Two bills of a million rows and 200,000 charges load in under 2 seconds and 300 MB, and a decision
-on them takes about 0.2 seconds.
+Two bills of a million rows and 200,000 charges load in about 2 seconds and 300 MB, and a decision
+on them takes under half a second.
 
 ## What's proved
-These hold for any charges that were loaded, and any sequence of decisions and undos.
-- Each charge is in exactly one step or in the remainder. A decision takes just the unsettled
-  charges that its group covers.
+These hold for any bills, and any sequence of decisions, notes and undos. The proofs start from each
+row's numbers and labels, and stop at the values that are given to the screen and to the file.
+
+**From rows to charges**
+- A row is flat just if its usage is blank or zero, and a credit just if its cost or its usage is
+  negative. Adding it puts all of it in the charge with those labels, and changes no other. Reading
+  the CSV's rows, numbers and labels is only tested.
+- Whatever is in either bill is one charge, with its own two amounts to the nearest cent. Nothing
+  else is, so the charges add up to the two bills. That bills aren't refused needlessly is only
+  tested.
+- Usage, price and exchange rate add up to the change. If a charge's usage, average unit price, fee
+  or average rate didn't move, that effect is exactly zero. A flat charge never has a usage effect.
+  The size of an effect that isn't zero is only tested.
+
+**The queue**
+- A group covers just the charges that have its trend and all of its labels. Each charge's trend and
+  weight, which is what it's ranked by, follow the rules in NOTES.md.
+- The queue has every grouping of the open charges by team, service, region or several of those,
+  with its true count and weight, largest first. No group with any of those labels outweighs the
+  first. That none is listed twice, and the order of groups that tie on both, are only tested.
+- Whatever else falls, an open charge that rose is in the queue. Each group that has it isn't a
+  fall, and weighs at least as much as that rise. A charge whose own effects cancel is in the queue
+  too, and weighs at least half of any effect that went up.
+- While a breakdown is open, its parts take the queue's place. Each of the group's open charges is
+  in just one part, no other charge is in any, and the parts have their true sizes, largest first.
+  Which label it divides by is only tested.
+- The groups on offer, and the selected one's totals and net effects, are never out of date.
+
+**Decisions**
+- A decision settles the selected group, with the count, totals and weight that were on offer. A
+  note goes on the chosen step, and changes nothing else in it or in any other. An undo takes back
+  just the latest step. Each is made if it can be saved, and otherwise changes nothing. Nothing else
+  changes a step. Which key does which is only tested.
+- Each charge is in exactly one step or in the remainder, and its step is the first that covers it.
+  Settling a fall never settles a charge that rose.
 - The steps plus the remainder equal the difference between the bills, to the cent, and each of
-  those figures is the sum of its own charges. The bridge's running total starts at one bill, has
-  no gaps and ends at the other.
-- Settling a fall never settles a charge that rose. A charge's weight is at least the size of its
-  change, and at least half of any effect that went up. Ranking groups by weight is only tested.
-- Usage, price and exchange rate add up to the change. If a charge's usage didn't move, that effect
-  is exactly zero. So is the effect of a price or a rate that didn't move, if the charge had usage
-  and a cost in the earlier month.
-- A flat charge never has a usage effect. If it had a cost in the earlier month and that didn't
-  move, it has no price effect either. Which rows go into it is only tested.
-- The decisions in a session are always those that it last loaded or was able to save. What's
-  written in the file is only tested.
+  those figures is the sum of its own charges. The bridge's running total starts at one bill, has no
+  gaps and ends at the other.
+- The decisions in a session are always those that it last loaded or was able to save, and it only
+  loads a file that has the fingerprints it was given. The same groups on the same charges settle
+  the same amounts, whatever was undone on the way. What's written in the file, and that the
+  fingerprints are those of the two bills, are only tested.
 
 ## What's only tested
-- Reading the bills, pairing their charges, and the size of each effect, which is compared with the
-  textbook formulas and with exact fractions. That includes price getting no blame when steady fees
-  stand beside usage at one steady unit price.
-- Matching a group's labels, and the queue: that it lists every grouping, largest first, and that a
-  breakdown's parts make up the whole. It's compared with a search of all possible groups.
-- The screen and the printed text, including that you settle the amounts that you were shown.
+Besides what's named above:
+- The effects are compared with the textbook formulas in exact fractions, on any mix of metered,
+  flat, free and credited rows, with several rows and rates to a charge.
+- The screen and the printed text. After generated keys, the selected group's figures on the screen,
+  and each step's in the bridge, are compared with sums of their charges.
 - The review file: that it reads back, survives a kill or a failing disk, isn't overwritten by a
   second session, and is refused for other bills. One that was saved before flat rows were kept
   apart either resumes with the same amounts, or is refused and left untouched.
 
-Numbers are checked as they're loaded, and a bill is refused if one is too large to work with.
+## What's checked as it runs
+Numbers are checked as they're loaded, and a bill is refused if one is too large to work with. Other
+sums and indexes are guarded, and the program isn't proved never to panic.
