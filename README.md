@@ -55,6 +55,7 @@ on them takes under half a second.
 ## What's proved
 These hold for any bills, and any sequence of decisions, notes and undos. The proofs start from each
 row's numbers and labels, and stop at the values that are given to the screen and to the file.
+That main passes each stage's result on to the next is only tested.
 
 **From rows to charges**
 - A row is flat just if its usage is blank or zero, and a credit just if its cost or its usage is
@@ -68,8 +69,9 @@ row's numbers and labels, and stop at the values that are given to the screen an
   The size of an effect that isn't zero is only tested.
 
 **The queue**
-- A group covers just the charges that have its trend and all of its labels. Each charge's trend and
-  weight, which is what it's ranked by, follow the rules in NOTES.md.
+- A group covers just the charges that have its trend and all of its labels. A charge's trend
+  follows the rule in NOTES.md. Its *weight*, which it's ranked by, is the size of its change, or
+  for a hidden rise the sum of its effects that went up.
 - The queue has every grouping of the open charges by team, service, region or several of those,
   with its true count and weight, largest first. No group with any of those labels outweighs the
   first. That none is listed twice, and the order of groups that tie on both, are only tested.

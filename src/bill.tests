@@ -40,7 +40,7 @@ test "a spreadsheet's export is read" {
   expect bill.tallies.keys().map(labels => labels.team) == ["R, D"]
 }
 
-test "rows that differ in any one label are different charges, and case counts except in a currency" {
+test "rows that differ in any one label, if only by its case, are different charges" {
   rows = ["a,b,c,d,USD", "A,b,c,d,USD", "a,B,c,d,USD", "a,b,C,d,USD", "a,b,c,D,USD", "a,b,c,d,eur"]
   bill = parse(
     "team,service,region,item,currency,usage,cost,exchange_rate\n"
