@@ -74,6 +74,16 @@ test "it says so if there's no terminal" with scenarios {
   with_bills(() => expect refusal(files).contains("can't use the terminal"))
 }
 
+test "a word that's typed while the bills load settles nothing" with scenarios {
+  with_bills(() => {
+    session = start_command(files, has_terminal: true)
+    session.type_text("tree\r")
+    press(session, "", "650.00 → 840.00")
+    press(session, "v", "Bridge")
+    expect read_file("review.json") is none
+  })
+}
+
 test "a review carries on after the program is killed" with scenarios {
   with_bills(() => {
     first = start()
