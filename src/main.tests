@@ -1,7 +1,8 @@
 // These tests run the real main on a simulated machine.
+import tasks
 import extra/tui
 import server/scenarios {
-  HostProcess, becomes_true, read_file, run_command, start_command, write_file,
+  HostProcess, becomes_true, main_host, read_file, run_command, start_command, write_file,
 }
 import ./helpers { csv_of, header }
 
@@ -81,6 +82,40 @@ test "a word that's typed while the bills load settles nothing" with scenarios {
     press(session, "", "650.00 → 840.00")
     press(session, "v", "Bridge")
     expect read_file("review.json") is none
+  })
+}
+
+table Stray | keys: Str {
+  expected  | "e"
+  owner     | "o"
+  note      | "n"
+  undo      | "u"
+  finer     | "b"
+  bridge    | "v"
+  quit      | "q"
+  enter     | "\r"
+  escape    | "\x1b"
+  down      | "\x1b[B"
+}
+
+test "whatever is typed before the screen is up, the review opens just as it was left" (
+  typed: List<(Stray, u8)>,
+) with scenarios {
+  with_bills(() => {
+    press(start(), "e", "Expected +300.00")
+    (saved, opening) = (read_file("review.json"), screen(start()))
+
+    main_host().edit_disk(disk => { expect disk.stall("june.csv") })
+    session = start_command(files, has_terminal: true)
+    for (stray, times) in typed {
+      session.type_text(stray.keys.repeat(Int(times) + 1))
+      _ = tasks.sleep(100ms)
+    }
+
+    main_host().edit_disk(disk => { _ = disk.stall(none) })
+    _ = tasks.sleep(1s)
+    expect screen(session) == opening and read_file("review.json") == saved
+    press(session, "e", "Nothing is left")
   })
 }
 
