@@ -51,6 +51,7 @@
   few charges it has, so its title says "flat" or "metered" only if it was broken down by billing.
 - "Unexplained" is a net figure, so it grows when a fall is settled. "Rises and falls left" adds up
   what the open charges are ranked by, and shrinks with every decision.
+- Keys that are typed before the screen is up are dropped.
 - A decision, a note or an undo that can't be saved isn't made, and the screen says so.
 - A review belongs to the exact bytes of its two bills, so a corrected bill needs a new review.
 - A review that was saved before flat rows were kept apart is refused, and left untouched, if any of

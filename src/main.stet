@@ -6,6 +6,7 @@ import io
 import json
 import screen_io { ScreenIo }
 import system { unquoted_line }
+import tasks
 import terminal
 import extra/term_ui as ui
 import ./app { App }
@@ -76,10 +77,17 @@ fn load(options: Options) -> App {
   App(charges, journal)
 }
 
+// The terminal keeps what's typed while the bills load, and those keys would act on groups that she
+// hasn't seen.
+fn drop_typed_ahead() {
+  while tasks.limit_waits(20ms, () => ScreenIo.read(4096)) is :bytes(_) {}
+}
+
 // Takes over the terminal, runs the view until it ends, and then puts the terminal back. Each
 // decision is saved as it's made, so there's nothing to save at the end, or to rescue in a panic.
 fn run_on_screen(edit app: App) -> ui.Ending {
   (ending, received) = terminal.full_screen(time_to_stop, screen => with ScreenIo = screen.io() {
+    drop_typed_ahead()
     ui.run_without_undo(ui.Options {}, (edit provider) => with ui.View = edit provider {
       view.show(edit app)
     })
