@@ -255,6 +255,18 @@ test "a session ends with a summary, and --print gives the bridge" with scenario
   })
 }
 
+test "a session doesn't end by saying that decisions are saved if the file has gone"
+    with scenarios {
+  with_bills(() => {
+    session = start()
+    press(session, "e", "Expected +300.00")
+    main_host().edit_disk(disk => { _ = disk.files.swap_remove("review.json") })
+    session.type_text("q")
+    expect session.wait_for_exit(5s) == 0
+    expect read_file("review.json") is none and not screen(session).contains("1 decision saved")
+  })
+}
+
 test "--owner prints what was sent to that owner, and nobody else's charges" with scenarios {
   with_bills(() => {
     press(start(), "o\roAnn\rnA new contract?\r", "Noted: A new contract?")

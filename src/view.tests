@@ -398,3 +398,12 @@ test "a decision, a note or an undo that can't be saved isn't made" {
   expect screen.contains("Unexplained -300.00 Expected +900.00 With owners 0.00")
   expect desk.app.review.steps[0].decision.note == ""
 }
+
+test "an undo that reached the file before the disk failed isn't reported as not done" {
+  var desk = sample()
+  _ = desk.press("e")
+  Fs.syncs_before_failure = 1  // The new file is synced and renamed, and its folder's sync fails.
+  screen = desk.press("u")
+  expect sample().app.review.steps.is_empty()
+  expect screen.contains("That may or may not have been saved") and not screen.contains("Not done")
+}
