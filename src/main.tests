@@ -267,6 +267,33 @@ test "a session doesn't end by saying that decisions are saved if the file has g
   })
 }
 
+type Mishap = nothing | removed | undone_elsewhere | full_disk | failed_sync | unreadable
+
+test "a session ends by saying what's saved just if the file still has its decisions"
+    with scenarios {
+  mishap = each(Mishap.all)
+  with_bills(() => {
+    session = start()
+    press(session, "e", "Expected +300.00")
+    saved = read_file("review.json")
+    if mishap is :undone_elsewhere { press(start(), "u", "Reopened") }
+    main_host().edit_disk(disk => match mishap {
+      :removed => _ = disk.files.swap_remove("review.json")
+      :full_disk => disk.free_bytes = 0
+      :failed_sync => disk.syncs_before_failure = 1
+      :unreadable => disk.denied = ["review.json"]
+      :nothing | :undone_elsewhere => {}
+    })
+
+    session.type_text(if mishap is :full_disk | :failed_sync { "uq" } else { "q" })
+    expect session.wait_for_exit(5s) == 0
+    is_kept = mishap is not :unreadable and read_file("review.json") == saved
+    expect is_kept == (mishap is :nothing | :full_disk)
+    expect screen(session).contains("1 decision saved") == is_kept
+    expect screen(session).contains("may not have this session's decisions") == not is_kept
+  })
+}
+
 test "--owner prints what was sent to that owner, and nobody else's charges" with scenarios {
   with_bills(() => {
     press(start(), "o\roAnn\rnA new contract?\r", "Noted: A new contract?")

@@ -4,6 +4,7 @@ import ./charge { Charge }
 import ./group { weight }
 import ./helpers { Sketch, bill_of, charge_of, charges_of }
 import ./journal { Fingerprints, Journal }
+import ./review { Decision }
 
 with Fs, Disk, FileInfo, FileControl = FakeDisk.new()
 
@@ -406,4 +407,31 @@ test "an undo that reached the file before the disk failed isn't reported as not
   screen = desk.press("u")
   expect sample().app.review.steps.is_empty()
   expect screen.contains("That may or may not have been saved") and not screen.contains("Not done")
+}
+
+fn Desk.decisions(self) -> List<Decision> { @app.review.steps.map(step => step.decision) }
+
+test "whichever call to the disk fails, the screen says truly what's in the review file" {
+  (earlier, keys) = each(("", "e"), ("e", "e"), ("e", "oAnn\r"), ("e", "nLaunch\r"), ("e", "u"))
+  var unharmed = sample()
+  _ = unharmed.press(earlier + keys)
+  Fs.files.clear()
+
+  var desk = sample()
+  _ = desk.press(earlier)
+  (was, wanted) = (desk.decisions(), unharmed.decisions())
+  passing = each(0..=40)
+  Fs.failing_calls = [passing]
+  screen = desk.press(keys)
+  if passing == 40 { expect not Fs.failing_calls.is_empty() }  // So every call has had its turn.
+  Fs.failing_calls = []
+
+  said = (screen.contains("Not done"), screen.contains("may or may not have been saved"))
+  resumed = sample().decisions()
+  if desk.decisions() == wanted {
+    expect said == (false, false) and resumed == wanted
+  } else {
+    expect desk.decisions() == was
+    expect (said, resumed) == ((true, false), was) or (said, resumed) == ((false, true), wanted)
+  }
 }
