@@ -52,7 +52,9 @@
 - "Unexplained" is a net figure, so it grows when a fall is settled. "Rises and falls left" adds up
   what the open charges are ranked by, and shrinks with every decision.
 - Keys that are typed before the screen is up are dropped.
-- A decision, a note or an undo that can't be saved isn't made, and the screen says so.
+- A decision, a note or an undo that can't be saved isn't made, and the screen says so. If the disk
+  fails so late that the file may have it anyway, the screen says that, and to start again.
+- A session ends by saying how many decisions are saved only if the file is still as it left it.
 - A review belongs to the exact bytes of its two bills, so a corrected bill needs a new review.
 - A review that was saved before flat rows were kept apart is refused, and left untouched, if any of
   its groups has the labels of a charge with both flat and metered rows, in either month or across

@@ -90,11 +90,16 @@ fn App.refuse(edit self, error: io.Error) {
   @notice = :warning(
     if error.reason is :changed {
       "Not done: the review file has changed. Start the program again to load it."
-    } else {
+    } else if @matches_file() {
       "Not done, since it can't be saved: {error}"
+    } else {
+      // Putting the old file back could fail too, or erase the same decision by another session.
+      "That may or may not have been saved, so start the program again to see: {error}"
     }
   )
 }
+
+pub fn App.matches_file(self) -> Bool { @journal.matches_file() }
 
 pub fn App.undo(edit self) {
   // Just the latest step is taken back, unless that can't be saved.

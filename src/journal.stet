@@ -71,7 +71,7 @@ fn check_undivided(decisions: [Decision], charges: [Charge]) {
 }
 
 // Fails with `changed` if another session has saved the review since, so neither overwrites the
-// other's work.
+// other's work. A save that fails in another way may still have replaced the file.
 pub fn Journal.save(edit self, take decisions: List<Decision>) {
   claim if succeeds { @decisions == decisions } else { @decisions == old @decisions }
   claim if succeeds { Snapshot.replace_if_unchanged returned _ }
@@ -81,4 +81,10 @@ pub fn Journal.save(edit self, take decisions: List<Decision>) {
   @snapshot.replace_if_unchanged(@path, text)
   @snapshot = Snapshot { bytes: text.into_bytes() }
   @decisions = decisions
+}
+
+// True if the file can be read, and is as this session last loaded or saved it.
+pub fn Journal.matches_file(self) -> Bool {
+  now = file_changes.snapshot(@path) catch _ { return false }
+  now.bytes == @snapshot.bytes
 }

@@ -118,7 +118,7 @@ fn run(options: Options) -> u8 {
 
   match run_on_screen(edit app) {
     :quit => {
-      print(report.closing_text(app.review))
+      print(report.closing_text(app.review, app.matches_file()))
       0
     }
     :interrupted => 130  // as a shell reports Ctrl-C
