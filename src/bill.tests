@@ -84,6 +84,11 @@ test "a row that's cut short isn't taken for a flat one, and a repeated column i
   expect refusal("Cost," + header + "5,a,b,c,1,1,USD,1").starts_with("1: ")
 }
 
+test "columns that aren't used may have the same name" {
+  others = each("user:Name,user:name,", "tag,tag,", " , ,")
+  expect total(parse(others + header + "x,y,a,b,c,1,5,USD,1")) == 5_00
+}
+
 test "a damaged bill is read or refused, and never panics" (position: u8, new_byte: u8?) {
   var bytes = copy "{header}web,compute,eu,1e3,-20.5,EUR,1.1\n".bytes
   at = Int(position) % bytes.size
