@@ -89,6 +89,46 @@ test "columns that aren't used may have the same name" {
   expect total(parse(others + header + "x,y,a,b,c,1,5,USD,1")) == 5_00
 }
 
+// Each is a column's name and its cell in the one row.
+const used_columns: List<(Text, Text)> = [
+  ("team", "a"),
+  ("service", "b"),
+  ("region", "c"),
+  ("item", "d"),
+  ("usage", "2"),
+  ("cost", "3"),
+  ("currency", "EUR"),
+  ("exchange_rate", "5"),
+]
+
+fn csv_with(columns: [(Text, Text)]) -> Text {
+  columns.map(column => column.0).join(",") + "\n" + columns.map(column => column.1).join(",")
+}
+
+table Unused  | heading: Str {
+  tag         | "tag"
+  capitalized | "Tag"
+  blank       | ""
+  space       | " "
+  longer      | "cost center"
+  quoted      | "\"item, old\""
+}
+
+test "other columns change nothing, wherever they are, but a used one can't be repeated" (
+  others: List<(u8, Unused)>,
+) {
+  var columns = copy used_columns
+  for (at, other) in others {
+    columns.insert(Int(at) % (columns.size + 1), (other.heading, "9"))
+  }
+
+  expect parse(csv_with(columns)) == parse(csv_with(used_columns))
+
+  for (name, _) in used_columns {
+    expect refusal(csv_with(columns + [(name.upper_ascii(), "9")])).starts_with("1: ")
+  }
+}
+
 test "a damaged bill is read or refused, and never panics" (position: u8, new_byte: u8?) {
   var bytes = copy "{header}web,compute,eu,1e3,-20.5,EUR,1.1\n".bytes
   at = Int(position) % bytes.size
