@@ -47,8 +47,8 @@ type Row { labels: Labels, usage: Fixed, cost: Fixed, rate: Fixed }
 
 pub data Unreadable { line: Size, reason: Text }
 
-const required_columns: List<Text> = [
-  "team", "service", "region", "usage", "cost", "currency", "exchange_rate",
+const used_columns: List<Text> = [
+  "team", "service", "region", "item", "usage", "cost", "currency", "exchange_rate",
 ]
 
 pub fn parse(text: Str) -> Bill {
@@ -58,27 +58,50 @@ pub fn parse(text: Str) -> Bill {
 }
 
 fn read_rows(text: Str) -> Bill {
-  var reader = csv.named_reader(text, ',')
-  reader.rename_columns(name => name.trim().lower_ascii().replace(" ", "_"))
-  for name in required_columns {
-    if not reader.names.has(name) {
-      fail Unreadable { line: 1, reason: "there's no column named {name}" }
-    }
-  }
-
-  var bill = Bill { tallies: Map(), has_items: reader.names.has("item") }
-  while reader.next() {
+  var sheet = open_sheet(text)
+  var bill = Bill { tallies: Map(), has_items: sheet.columns.has("item") }
+  while sheet.next_row() {
     // Spreadsheets often leave rows of bare commas at the end.
-    if reader.row.all(cell => cell.is_blank()) { continue }
-    bill.add(read_row(reader)) catch money.NumberError(_) {
-      fail Unreadable { line: reader.line, reason: "the amounts are too large" }
+    if sheet.reader.row.all(cell => cell.is_blank()) { continue }
+    bill.add(read_row(sheet)) catch money.NumberError(_) {
+      fail sheet.error("the amounts are too large")
     }
   }
 
   bill
 }
 
-fn read_row(row: csv.Reader) -> Row {
+// A CSV file at one of its rows. `csv.named_reader` won't do, since it refuses any repeated name,
+// even of a column that isn't used.
+type Sheet { reader: csv.Reader, columns: List<Text> }
+
+fn open_sheet(text: Str) -> Sheet {
+  var reader = csv.reader(text, ',')
+  headings: List<Text> = if reader.next() { reader.row } else { [] }
+  columns = headings.map(heading => heading.trim().lower_ascii().replace(" ", "_"))
+  sheet = Sheet { reader, columns }
+  for name in used_columns {
+    count = sheet.columns.count(column => column == name)
+    if count > 1 { fail sheet.error("two columns are named {name}") }
+    if count == 0 and name != "item" { fail sheet.error("there's no column named {name}") }
+  }
+
+  sheet
+}
+
+// Returns false after the last row.
+fn Sheet.next_row(edit self) -> Bool {
+  if not @reader.next() { return false }
+  if @reader.row.size != @columns.size {
+    fail @error("a row has a different number of cells than the header")
+  }
+
+  true
+}
+
+fn Sheet.error(self, reason: Str) -> Unreadable { Unreadable { line: @reader.line, reason } }
+
+fn read_row(row: Sheet) -> Row {
   // A row is flat just if its usage is blank or zero, and each number is from its own column.
   claim if succeeds {
     result.labels.is_flat == (cell(row, "usage").is_empty() or number(row, "usage") == 0)
@@ -90,13 +113,8 @@ fn read_row(row: csv.Reader) -> Row {
   usage = if cell(row, "usage").is_empty() { 0 } else { number(row, "usage") }
   cost = number(row, "cost")
   rate = number(row, "exchange_rate")
-  if rate <= 0 {
-    fail Unreadable { line: row.line, reason: "exchange_rate has to be above 0" }
-  }
-
-  if usage < 0 and cost > 0 {
-    fail Unreadable { line: row.line, reason: "usage is negative, but cost is positive" }
-  }
+  if rate <= 0 { fail row.error("exchange_rate has to be above 0") }
+  if usage < 0 and cost > 0 { fail row.error("usage is negative, but cost is positive") }
 
   labels = Labels {
     team: cell(row, "team"),
@@ -140,16 +158,19 @@ fn Tally.plus(self, row: Row) -> Tally {
   }
 }
 
-// Only an optional column can be missing, and then its cells count as blank.
-fn cell(row: csv.Reader, column: Str) -> Str { unicode.trim(row.get(column) else "") }
+// Only the item column can be missing, and then its cells count as blank.
+fn cell(row: Sheet, column: Str) -> Str {
+  at = row.columns.find(column) else return ""
+  unicode.trim(row.reader.row[at])
+}
 
-fn number(row: csv.Reader, column: Str) -> Fixed {
+fn number(row: Sheet, column: Str) -> Fixed {
   money.parse(cell(row, column)) catch e {
     reason = match e {
       :not_a_number => "{column} should be a number such as 1234.56"
       :too_large => "{column} is too large"
     }
 
-    fail Unreadable { line: row.line, reason }
+    fail row.error(reason)
   }
 }

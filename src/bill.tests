@@ -89,8 +89,8 @@ test "columns that aren't used may have the same name" {
   expect total(parse(others + header + "x,y,a,b,c,1,5,USD,1")) == 5_00
 }
 
-// Each is a column's name and its cell in the one row.
-const used_columns: List<(Text, Text)> = [
+// Each is the name of a column that's used, and its cell.
+const one_row: List<(Text, Text)> = [
   ("team", "a"),
   ("service", "b"),
   ("region", "c"),
@@ -117,14 +117,14 @@ table Unused  | heading: Str {
 test "other columns change nothing, wherever they are, but a used one can't be repeated" (
   others: List<(u8, Unused)>,
 ) {
-  var columns = copy used_columns
+  var columns = copy one_row
   for (at, other) in others {
     columns.insert(Int(at) % (columns.size + 1), (other.heading, "9"))
   }
 
-  expect parse(csv_with(columns)) == parse(csv_with(used_columns))
+  expect parse(csv_with(columns)) == parse(csv_with(one_row))
 
-  for (name, _) in used_columns {
+  for (name, _) in one_row {
     expect refusal(csv_with(columns + [(name.upper_ascii(), "9")])).starts_with("1: ")
   }
 }
