@@ -129,6 +129,11 @@ test "other columns change nothing, wherever they are, but a used one can't be r
   }
 }
 
+test "an item column with a no-break space in its name isn't taken for some other column" {
+  expect refusal("item\u{a0}," + header + "gpu,a,b,c,,900,USD,1\ndisk,a,b,c,,10,USD,1")
+    == "1: the name of the item column has an unusual space beside it, such as a no-break one"
+}
+
 test "a damaged bill is read or refused, and never panics" (position: u8, new_byte: u8?) {
   var bytes = copy "{header}web,compute,eu,1e3,-20.5,EUR,1.1\n".bytes
   at = Int(position) % bytes.size
