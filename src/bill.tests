@@ -134,6 +134,25 @@ test "an item column with a no-break space in its name isn't taken for some othe
     == "1: the name of the item column has an unusual space beside it, such as a no-break one"
 }
 
+test "whatever space is beside a used column's name, the column is read or the bill is refused" {
+  spaces = List
+    .filled_by(0x3001, code => Char.of(u32(code)))
+    .filter_map(each => each)
+    .filter(each => each.is_space())
+  at = each(0..one_row.size)
+  for space in spaces {
+    for heading in ["{space}{one_row[at].0}", "{one_row[at].0}{space}"] {
+      var columns = copy one_row
+      columns[at].0 = "\"{heading}\""
+      if space is ' ' | '\t' or refusal(csv_with(columns)) == "accepted" {
+        expect parse(csv_with(columns)) == parse(csv_with(one_row))
+      } else {
+        expect refusal(csv_with(columns)).contains(one_row[at].0)
+      }
+    }
+  }
+}
+
 test "a damaged bill is read or refused, and never panics" (position: u8, new_byte: u8?) {
   var bytes = copy "{header}web,compute,eu,1e3,-20.5,EUR,1.1\n".bytes
   at = Int(position) % bytes.size
