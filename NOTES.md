@@ -31,6 +31,8 @@
   then rounded once to the cent, with a half going away from zero.
 - Labels are trimmed, and are then compared exactly. Case is ignored in column names, in a currency,
   and in the name given to `--owner`.
+- A bill is refused if a column that's used is repeated, or has a space such as a no-break one beside
+  its name. Other columns may have any names.
 - A row is a credit if its cost or its usage is negative. Negative usage with a positive cost is
   refused, and so is an exchange rate that isn't above zero.
 - Both bills must have an `item` column, or neither.

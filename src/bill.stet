@@ -78,16 +78,27 @@ type Sheet { reader: csv.Reader, columns: List<Text> }
 fn open_sheet(text: Str) -> Sheet {
   var reader = csv.reader(text, ',')
   headings: List<Text> = if reader.next() { reader.row } else { [] }
-  columns = headings.map(heading => heading.trim().lower_ascii().replace(" ", "_"))
-  sheet = Sheet { reader, columns }
+  sheet = Sheet { reader, columns: headings.map(heading => column_name(heading)) }
   for name in used_columns {
     count = sheet.columns.count(column => column == name)
     if count > 1 { fail sheet.error("two columns are named {name}") }
-    if count == 0 and name != "item" { fail sheet.error("there's no column named {name}") }
+    if count > 0 { continue }
+
+    // This isn't read as the column, since a review may have been saved while it was ignored, and
+    // would then settle other amounts.
+    if headings.any(heading => column_name(unicode.trim(heading)) == name) {
+      fail sheet.error(
+        "the name of the {name} column has an unusual space beside it, such as a no-break one"
+      )
+    }
+
+    if name != "item" { fail sheet.error("there's no column named {name}") }
   }
 
   sheet
 }
+
+fn column_name(heading: Str) -> Text { heading.trim().lower_ascii().replace(" ", "_") }
 
 // Returns false after the last row.
 fn Sheet.next_row(edit self) -> Bool {
