@@ -101,6 +101,12 @@ test "the screen can be drawn at any size" {
   expect desk.app.review.steps.size == 1
 }
 
+test "a long note doesn't push the bridge off the screen" {
+  var desk = sample()
+  screen = desk.press("en{"A long reply. ".repeat(80)}\rv")
+  expect screen.contains("service compute, region us Expected +900.00")
+}
+
 fn team_sample() -> Desk {
   Desk([
     charge_of("web/compute/us/gpu", 500_00),
