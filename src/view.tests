@@ -107,6 +107,30 @@ test "a long note doesn't push the bridge off the screen" {
   expect screen.contains("service compute, region us Expected +900.00")
 }
 
+fn pasted(text: Str) -> Text { "\x1b[200~{text}\x1b[201~\r" }
+
+test "however long a label, an owner or a note is, the lists, figures and prompts stay in sight" (
+  lengths: [u8; 6],
+) {
+  words = lengths.map(length => "lengthy ".repeat(Int(length)) + "name")
+  var desk = Desk([
+    charge_of(words[..4].join("/"), 500_00),
+    charge_of("ads/dns/eu", -200_00),
+    charge_of("ops/mail/asia", 100_00),
+  ])
+  queue = desk.press("")
+  for row in ["+500.00 Rise", "-200.00 Fall", "+100.00 Rise", "Usage +500.00", "Largest +500.00"] {
+    expect queue.contains(row)
+  }
+
+  expect desk.press("o").contains("Type a name and press Enter")
+  expect desk.press(pasted(words[4]) + "n").contains("Type the reason and press Enter")
+  bridge = desk.press(pasted(words[5]) + "v")
+  for row in ["Earlier bill", "+500.00 █", "Later bill", "Usage +500.00", "q quit"] {
+    expect bridge.contains(row)
+  }
+}
+
 fn team_sample() -> Desk {
   Desk([
     charge_of("web/compute/us/gpu", 500_00),
