@@ -53,6 +53,8 @@
   few charges it has, so its title says "flat" or "metered" only if it was broken down by billing.
 - "Unexplained" is a net figure, so it grows when a fall is settled. "Rises and falls left" adds up
   what the open charges are ranked by, and shrinks with every decision.
+- A note or a charge's name is cut off after four lines on the screen. `--print` and `--owner` cut
+  nothing.
 - Keys that are typed before the screen is up are dropped.
 - A decision, a note or an undo that can't be saved isn't made, and the screen says so. If the disk
   fails so late that the file may have it anyway, the screen says that, and to start again.

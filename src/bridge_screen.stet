@@ -108,6 +108,6 @@ fn bridge_detail(row: BridgeRow) {
   ui.panel(row.title, () => {
     figures([(row.totals.count.with_noun("charge", "charges"), from_and_to(row.totals))])
     figures(Effect.all.map(effect => (effect.title, money.signed(row.totals.effect(effect)))))
-    ui.text(row.summary)
+    clipped(() => ui.text(row.summary))
   })
 }

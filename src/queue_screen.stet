@@ -92,7 +92,8 @@ fn detail_panel(chosen: Group, detail: Detail) {
       ("Change", money.signed(totals.change())),
     ])
     effects_table(detail.swings)
-    figures([("Largest", "{money.signed(detail.largest.change())} {charge_title(detail.largest)}")])
+    largest = "{money.signed(detail.largest.change())} {charge_title(detail.largest)}"
+    clipped(() => figures([("Largest", largest)]))
     left_out_line(detail.left_out)
   })
 }

@@ -46,7 +46,7 @@ fn question_dialog(edit app: App, question: Question) {
   placeholder = if question is :owner { app.suggested_owner() } else { "" }
   wanted = if question is :owner { "a name" } else { "the reason" }
   ui.dialog("question", title, width: :percent(80), () => {
-    ui.text(subject.title(), style: strong)
+    clipped(() => ui.text(subject.title(), style: strong))
     if ui.text_input("answer", edit app.answer, placeholder: placeholder) { app.submit_answer() }
     if ui.is_pressed(:escape) { app.cancel_question() }
     ui.label("Type {wanted} and press Enter, or press Esc to cancel.", style: muted)
@@ -73,6 +73,10 @@ fn thousandths_settled(app: App) -> Size {
   if app.full_weight == 0 { return 1000 }
   Int((app.full_weight - app.listing.open_weight) * 1000 / app.full_weight)
 }
+
+// Labels and notes can be of any length, so text that has them is cut off before it crowds out the
+// lists and the figures.
+fn clipped(text: fn()) { ui.column(height: :at_most(4), text) }
 
 // Shows a row of named amounts.
 fn figures(named: [(Str, Text)]) {
