@@ -2,7 +2,7 @@
 import io
 import unicode
 import ./charge { Charge }
-import ./group { weight }
+import ./group { Label, weight }
 import ./journal { Journal }
 import ./listing { Breakdown, Listing }
 import ./money { Cents }
@@ -187,16 +187,32 @@ pub fn App.ask_note(edit self) {
 
 pub fn App.cancel_question(edit self) { @question = none }
 
+// True if a group is selected, and she has typed a name or it has a team.
+spec fn App.has_owner_to_send_to(self) -> Bool {
+  @listing.proposals.get(@listing.selected) is some(proposal)
+    and (not unicode.trim(@answer).is_empty()
+      or (proposal.group.label(:team) is some(team) and not team.name.is_empty()))
+}
+
 pub fn App.submit_answer(edit self) {
   // What she typed goes to the step or the group that she was asked about.
   claim if old @question is some(:note(_)) { Journal.save called }
+  claim if old @question is some(:owner) and (old self).has_owner_to_send_to() {
+    Journal.save called
+  }
+
   claim if Journal.save returned _ {
     match old @question {
       some(:note(step)) => @review.has_note_added(old @review, step, unicode.trim(old @answer))
       some(:owner) => @has_settled(old self)
-        and @review.steps.last()?.decision.verdict is some(:sent_to(owner))
+        and @review.steps.last() is some(step)
+        and step.decision.verdict is :sent_to(owner)
         and not owner.is_empty()
-        and (unicode.trim(old @answer).is_empty() or owner == unicode.trim(old @answer))
+        and if unicode.trim(old @answer).is_empty() {
+          step.decision.group.labels.has(Label { dimension: :team, name: owner })
+        } else {
+          owner == unicode.trim(old @answer)
+        }
       none => false
     }
   } else {
