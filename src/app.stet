@@ -37,6 +37,11 @@ pub type App {
   claim every method { @review.loaded == old @review.loaded }
   claim every method except [settle, undo, set_note, submit_answer] { @review == old @review }
 
+  // The queue only gives way to a breakdown that she asks for.
+  claim every method except [break_down] {
+    @listing.breakdowns.size <= (old @listing.breakdowns).size
+  }
+
 // True if there's one more step than `earlier` had, and it's the group that was selected there,
 // with the figures that described it.
 spec fn App.has_settled(self, earlier: App) -> Bool {
@@ -53,6 +58,7 @@ spec fn App.has_settled(self, earlier: App) -> Bool {
 
 pub fn App.new(take charges: List<Charge>, take journal: Journal) -> App {
   claim result.review.loaded == charges and result.review.has_decisions(journal.decisions)
+  claim result.listing.breakdowns.is_empty() and result.listing.selected == 0
 
   full_weight = charges.sum(charge => weight(charge))
   review = Review.resume(charges, journal.decisions)
@@ -123,6 +129,11 @@ pub fn App.undo(edit self) {
 }
 
 pub fn App.break_down(edit self) {
+  // What's broken down is the selected group.
+  claim @listing == old @listing
+    or (@listing.breakdowns.last() is some(opened)
+      and (old @listing).proposal()?.group == opened.whole)
+
   whole = @proposal()?.group else return
   by = queue.best_split(@review.open, whole) else {
     @notice = :warning("That's a single charge, so there's no finer breakdown.")
@@ -135,6 +146,8 @@ pub fn App.break_down(edit self) {
 
 // Divides the same group by the next dimension in which its charges differ.
 pub fn App.regroup(edit self) {
+  claim @listing.breakdowns.last()?.whole == (old @listing.breakdowns).last()?.whole
+
   var breakdowns = copy @listing.breakdowns
   edit breakdown = breakdowns.last() else return
   others = queue.ways_to_split(@review.open, breakdown.whole).filter(way => way != breakdown.by)
@@ -149,6 +162,9 @@ pub fn App.regroup(edit self) {
 }
 
 pub fn App.close_breakdown(edit self) {
+  // So she can always get back to the whole queue.
+  claim @listing.breakdowns.size <= max((old @listing.breakdowns).size - 1, 0)
+
   var breakdowns = copy @listing.breakdowns
   closed = breakdowns.pop() else return
   @notice = none

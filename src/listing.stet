@@ -38,6 +38,8 @@ pub spec fn Listing.lists(self, open: [Charge]) -> Bool {
 // Ranks the open charges, and selects the largest group.
 pub fn Listing.new(open: [Charge], breakdowns: [Breakdown]) -> Listing {
   claim result.is_of(open) and result.selected == 0
+  claim result.breakdowns
+    == breakdowns.filter(breakdown => open.any(charge => breakdown.whole.holds(charge)))
 
   // A breakdown closes once all of its parts are settled.
   unfinished = breakdowns.filter(breakdown => open.any(charge => breakdown.whole.covers(charge)))
@@ -70,7 +72,7 @@ pub fn Listing.select(edit self, row: Size, open: [Charge]) {
 
 pub fn Listing.select_if_listed(edit self, wanted: Group, open: [Charge]) {
   proved require @is_of(open)
-  claim @is_of(open)
+  claim @is_of(open) and @breakdowns == old @breakdowns
 
   if @proposals.find_where(proposal => proposal.group == wanted) is some(row) { @select(row, open) }
 }
