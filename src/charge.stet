@@ -220,6 +220,12 @@ pub spec fn is_total_of(total: Totals, charges: [Charge]) -> Bool {
     and total.after == charges.sum(charge => charge.after)
 }
 
+// Each effect that's shown for a step or a bill is the sum of that effect in its charges.
+pub proof fn effects_are_their_charges(total: Totals, charges: [Charge], effect: Effect) {
+  require is_total_of(total, charges)
+  claim total.effect(effect) == charges.sum(charge => charge.effect(effect))
+}
+
 pub fn totals(charges: [Charge]) -> Totals {
   Totals {
     count: charges.size,

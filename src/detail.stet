@@ -18,13 +18,16 @@ pub spec fn Detail.describes(self, chosen: Group, open: [Charge]) -> Bool {
   covered = open.filter(charge => chosen.holds(charge))
   is_total_of(@totals, covered)
     and @swings.size == 3
-    and @swings[0].is_part(:usage, @totals.at_new_usage - @totals.before)
-    and @swings[1].is_part(:price, @totals.at_new_price - @totals.at_new_usage)
-    and @swings[2].is_part(:exchange, @totals.after - @totals.at_new_price)
+    and @swings[0].is_part(:usage, @totals.at_new_usage - @totals.before, covered)
+    and @swings[1].is_part(:price, @totals.at_new_price - @totals.at_new_usage, covered)
+    and @swings[2].is_part(:exchange, @totals.after - @totals.at_new_price, covered)
 }
 
-spec fn Swing.is_part(self, effect: Effect, net: Int) -> Bool {
-  @effect == effect and @up + @down == net
+spec fn Swing.is_part(self, effect: Effect, net: Int, charges: [Charge]) -> Bool {
+  @effect == effect
+    and @up + @down == net
+    and @up
+      == charges.sum(charge => if charge.effect(effect) > 0 { charge.effect(effect) } else { 0 })
 }
 
 // Returns none if the group covers no open charge.
@@ -46,8 +49,7 @@ pub fn describe(chosen: Group, open: [Charge]) -> Detail? {
 }
 
 fn swing(effect: Effect, charges: [Charge]) -> Swing {
-  claim result.effect == effect
-    and result.up + result.down == charges.sum(charge => charge.effect(effect))
+  claim result.is_part(effect, charges.sum(charge => charge.effect(effect)), charges)
 
   Swing {
     effect,

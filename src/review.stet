@@ -158,3 +158,9 @@ pub fn Review.expected_change(self) -> Cents {
 pub fn Review.change_with_owners(self) -> Cents {
   @steps.sum(step => if step.decision.verdict is :sent_to(_) { step.totals.change() } else { 0 })
 }
+
+// The three figures at the top of the screen are the difference between the bills.
+pub proof fn the_figures_balance(review: Review) {
+  claim review.expected_change() + review.change_with_owners() + review.remainder.change()
+    == review.bills.after - review.bills.before
+}
