@@ -1,11 +1,27 @@
 # Notes
 
 ## Open questions
-- **Should metered rows with the same labels but different unit prices be kept apart too?** Here
-  they're one charge, whose unit price is their average. So if usage shifts between a row at 1.00
-  and one at 2.00, price gets some blame though neither moved. Giving each an `item` avoids that.
-  A free tier's rows do the same, and so do a charge's rows at several exchange rates in one month:
-  if cost shifts between them, the exchange rate gets some blame.
+- **Should rows with the same labels and item be told apart by anything else?** Here they're one
+  charge, with an average unit price and exchange rate, and rules 3 and 4 hold only for that charge
+  as a whole. Giving each row an `item` avoids all of these:
+  - 750 free units beside paid ones that go from 250 to 9,250, at 1.00, show as usage +2,250.00 and
+    price +6,750.00, though no price moved. Rows at two prices, or two exchange rates, do the same.
+  - 100 hours for 1,000.00, joined by a million requests for 1.00, show as a hidden rise of
+    10,000,000.00.
+  - One fee that rises by 89,000.00 beside another that falls by as much shows nothing at all, even
+    if a column such as `sku` tells them apart.
+
+  Pairing rows by their price would mend the first, but would call the end of a free trial usage,
+  since its rows look the same. The alternative is to let you name the column that stands for `item`.
+- **Should a bill be able to give its unit prices?** Here a price is cost over usage. So 0.25 units
+  at 0.023, billed as 0.01, followed by a million at the same price, show a price cut of 17,000.00.
+- **Should a key be dropped if it's pressed before the last one's result is drawn?** Here it counts,
+  so that you can type ahead. But on large bills a decision takes half a second, and a second `e` in
+  that time settles a group that you haven't seen, until you undo it.
+- **Should `--print` and `--owner` refuse a review file that isn't there?** Here it's a review with
+  no decisions, so a mistyped name prints an empty bridge, or says that nothing has been sent.
+- **Should a charge's name give its currency?** Here it doesn't, so `--owner` lists two charges that
+  differ only in currency under the same name.
 
 ## Rules that must always hold
 1. No charge is explained twice, even when proposed groups overlap, and none goes missing.
@@ -64,4 +80,5 @@
   its groups has the labels of a charge with both flat and metered rows, in either month or across
   the two. Otherwise it resumes with the same steps.
 - The program exits with 0 after `q`, with 130 after Ctrl-C, with 1 if it can't use a file or the
-  terminal or nothing was sent to the `--owner`, and with 2 for a wrong command line.
+  terminal or nothing was sent to the `--owner`, and with 2 for a wrong command line. If what it
+  prints can't be written, it exits with 101, or with 141 for a closed pipe.

@@ -36,7 +36,7 @@ Each is a UTF-8 CSV file with these columns, in any order. Other columns are ign
 | Column | What it holds |
 |-|-|
 | `team`, `service`, `region` | Labels, which may be blank |
-| `item` | Optional: the product or SKU. Give it if a service has usage in several units |
+| `item` | Optional: the product or SKU. Give it if a service has several products, prices or fees |
 | `usage` | How much was used, or blank or zero for a flat fee |
 | `cost` | What the row cost in its own currency, such as `1234.56`. A credit is negative |
 | `currency` | That currency's name |
@@ -44,13 +44,14 @@ Each is a UTF-8 CSV file with these columns, in any order. Other columns are ign
 
 Rows with the same labels, item and currency make one *charge*, and their credits make another. A
 row whose usage is blank or zero is *flat*. Flat rows make a charge of their own, apart from the
-metered ones, and so do flat credits. A flat charge's change is all price and exchange rate.
+metered ones, and so do flat credits. A flat charge's change is all price and exchange rate. Within
+a charge, prices are averaged, and one row's fall can cancel another's rise.
 
 Each charge is rounded once, to the cent. So a bill's total can differ from the exact sum of its
 rows, by up to half a cent per charge.
 
 Two bills of a million rows and 200,000 charges load in about 2 seconds and 300 MB, and a decision
-on them takes under half a second.
+on them takes about half a second. Resuming takes a further second for every 100 decisions.
 
 ## What's proved
 These hold for any bills, and any sequence of decisions, notes and undos. The proofs start from each
@@ -81,18 +82,25 @@ That main passes each stage's result on to the next is only tested.
 - While a breakdown is open, its parts take the queue's place. Each of the group's open charges is
   in just one part, no other charge is in any, and the parts have their true sizes, largest first.
   Which label it divides by is only tested.
-- The groups on offer, and the selected one's totals and net effects, are never out of date.
+- A session starts on the whole queue. A breakdown opens only on request, and on the selected group,
+  and going back always closes it. That any group of several charges can be broken down is only
+  tested.
+- The groups on offer, and the selected one's totals and effects, up and down, are never out of
+  date. Its largest charge, and what's queued separately, are only tested.
 
 **Decisions**
 - A decision settles the selected group, with the count, totals and weight that were on offer. A
   note goes on the chosen step, and changes nothing else in it or in any other. An undo takes back
-  just the latest step. Each is made if it can be saved, and otherwise changes nothing. Nothing else
-  changes a step. Which key does which is only tested.
+  just the latest step. Each is made if it can be saved, and otherwise changes no step in the
+  session. Nothing else changes a step. Which key does which is only tested, and so is that the
+  selected group has been drawn.
+- A group is sent to the name that was typed, or else to its own team.
 - Each charge is in exactly one step or in the remainder, and its step is the first that covers it.
   Settling a fall never settles a charge that rose.
 - The steps plus the remainder equal the difference between the bills, to the cent, and each of
-  those figures is the sum of its own charges. The bridge's running total starts at one bill, has no
-  gaps and ends at the other.
+  those figures, and each of their effects, is the sum of its own charges. The bridge's running total
+  starts at one bill, has no gaps and ends at the other. "Unexplained", "Expected" and "With owners"
+  add up to the same difference. Which of the last two has a step is only tested.
 - The decisions in a session are always those that it last loaded or was able to save, and it only
   loads a file that has the fingerprints it was given. The same groups on the same charges settle
   the same amounts, whatever was undone on the way. What's written in the file, and that the
@@ -103,10 +111,12 @@ Besides what's named above:
 - The effects are compared with the textbook formulas in exact fractions, on any mix of metered,
   flat, free and credited rows, with several rows and rates to a charge.
 - The screen and the printed text. After generated keys, the selected group's figures on the screen,
-  and each step's in the bridge, are compared with sums of their charges.
+  and each step's in the bridge, are compared with sums of their charges. Keys that are typed before
+  the screen is up do nothing, and long labels and notes leave the lists and figures in sight.
 - The review file: that it reads back, survives a kill or a failing disk, isn't overwritten by a
   second session, and is refused for other bills. One that was saved before flat rows were kept
-  apart either resumes with the same amounts, or is refused and left untouched.
+  apart either resumes with the same amounts, or is refused and left untouched. Whichever call to
+  the disk fails, what the screen says of a save is compared with what the file holds.
 
 ## What's checked as it runs
 Numbers are checked as they're loaded, and a bill is refused if one is too large to work with. Other
