@@ -113,7 +113,8 @@ test "whatever is typed before the screen is up, the review opens just as it was
     }
 
     main_host().edit_disk(disk => { _ = disk.stall(none) })
-    _ = tasks.sleep(1s)
+    expect becomes_true(60s, () => screen(session).contains("650.00 → 840.00"))
+    _ = tasks.sleep(1s)  // By now, any key that was kept would have had its effect.
     expect screen(session) == opening and read_file("review.json") == saved
     press(session, "e", "Nothing is left")
   })
