@@ -12,7 +12,7 @@
     if a column such as `sku` tells them apart.
 
   Pairing rows by their price would mend the first, but would call the end of a free trial usage,
-  since its rows look the same. The alternative is to let you name the column that stands for `item`.
+  since its rows look the same. The alternative is to let you name the column to use as `item`.
 - **Should a bill be able to give its unit prices?** Here a price is cost over usage. So 0.25 units
   at 0.023, billed as 0.01, followed by a million at the same price, show a price cut of 17,000.00.
 - **Should a key be dropped if it's pressed before the last one's result is drawn?** Here it counts,
@@ -47,8 +47,8 @@
   then rounded once to the cent, with a half going away from zero.
 - Labels are trimmed, and are then compared exactly. Case is ignored in column names, in a currency,
   and in the name given to `--owner`.
-- A bill is refused if a column that's used is repeated, or has a space such as a no-break one beside
-  its name. Other columns may have any names.
+- A bill is refused if a column that's used is repeated, or has a space such as a no-break one
+  beside its name. Other columns may have any names.
 - A row is a credit if its cost or its usage is negative. Negative usage with a positive cost is
   refused, and so is an exchange rate that isn't above zero.
 - Both bills must have an `item` column, or neither.

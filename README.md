@@ -98,9 +98,9 @@ That main passes each stage's result on to the next is only tested.
 - Each charge is in exactly one step or in the remainder, and its step is the first that covers it.
   Settling a fall never settles a charge that rose.
 - The steps plus the remainder equal the difference between the bills, to the cent, and each of
-  those figures, and each of their effects, is the sum of its own charges. The bridge's running total
-  starts at one bill, has no gaps and ends at the other. "Unexplained", "Expected" and "With owners"
-  add up to the same difference. Which of the last two has a step is only tested.
+  those figures, and each of their effects, is the sum of its own charges. The bridge's running
+  total starts at one bill, has no gaps and ends at the other. "Unexplained", "Expected" and "With
+  owners" add up to the same difference. Which of the last two has a step is only tested.
 - The decisions in a session are always those that it last loaded or was able to save, and it only
   loads a file that has the fingerprints it was given. The same groups on the same charges settle
   the same amounts, whatever was undone on the way. What's written in the file, and that the
