@@ -43,6 +43,19 @@ test "a credit that grows with usage is a fall in usage" {
   expect effects("-10,-10,EUR,1.1", "30,-30,EUR,1.2") == [-22_00, 0, -3_00]
 }
 
+test "a launch after a trial whose cost was rounded to the cent is usage" {
+  expect effects("0.25,0.01,USD,1", "1000000,23000.00,USD,1") == [22_999_99, 0, 0]
+  expect effects("0.1,0.00,USD,1", "1000000,23000.00,USD,1") == [23_000_00, 0, 0]
+  expect effects("0.25,0.01,EUR,1.08", "1000000,23000.00,EUR,1.12") == [24_839_99, 0, 920_00]
+  expect effects("0.25,-0.01,USD,1", "1000000,-23000.00,USD,1") == [-22_999_99, 0, 0]
+}
+
+test "a whole cent's difference in the earlier bill is still price" {
+  expect effects("1,0.03,USD,1", "1000000,20000.00,USD,1") == [29_999_97, -10_000_00, 0]
+  expect effects("1,0.01,USD,1", "1000000,20000.00,USD,1") == [9_999_99, 10_000_00, 0]
+  expect effects("750,0.00,USD,1", "1000000,23000.00,USD,1") == [0, 23_000_00, 0]
+}
+
 test "bills that can't be compared are refused" {
   with_items = bill.parse("item," + header)
   expect compare(bill_of(""), with_items) fails :items_in_one_bill

@@ -177,6 +177,11 @@ test "usage that grows beside a steady fee is a rise in usage alone" {
   expect screen.contains("Price 0.00 0.00 0.00") and screen.contains("Exchange rate 0.00 0.00 0.00")
 }
 
+test "a launch after a tiny trial is a plain rise in usage" {
+  var desk = desk_of_rows("0.000001,0.01,USD,1", "1000,100.00,USD,1")
+  expect desk.queued() == [(:rise, 99_99)] and desk.press("").contains("Usage +99.99 +99.99 0.00")
+}
+
 test "a fee that rises is queued apart from the usage that falls beside it" {
   var desk = desk_of_rows("100,100,USD,1 ,1000,USD,1", "50,50,USD,1 ,1200,USD,1")
   screen = desk.press("")
