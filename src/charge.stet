@@ -120,6 +120,11 @@ fn pair(labels: Labels, before: Tally, after: Tally) -> Charge {
 
   claim if succeeds { blames_fairly(result, before, after) }
 
+  // No other change of price is passed off as usage, which is valued at the earlier price and rate.
+  claim if succeeds and before.usage > 0 and not is_within_rounding(before, after) {
+    result.at_new_usage == nearest_cent(scaled(before.converted, after.usage, before.usage))
+  }
+
   // A charge that cost nothing had no exchange rate to compare with.
   at_new_price = if before.cost == 0 {
     after.converted
@@ -164,7 +169,16 @@ fn scale(amount: Converted, to: Magnitude, from: Magnitude) -> Converted? {
 spec fn blames_fairly(charge: Charge, before: Tally, after: Tally) -> Bool {
   (if after.usage == before.usage { charge.at_new_usage == charge.before })
     and (if has_same_price(before, after) { charge.at_new_price == charge.at_new_usage })
+    and (if is_within_rounding(before, after) { charge.at_new_price == charge.at_new_usage })
     and (if has_same_rate(before, after) { charge.after == charge.at_new_price })
+}
+
+// Usage grew, and at the later unit price the earlier usage comes to less than 0.01 from what it
+// cost. This is multiplied through by the later usage, so nothing is divided.
+spec fn is_within_rounding(before: Tally, after: Tally) -> Bool {
+  cent = 10.power(12 - 2)
+  gap = before.usage * after.cost - before.cost * after.usage
+  after.usage > before.usage and -cent * after.usage < gap < cent * after.usage
 }
 
 // Compares the fees, or else cost / usage without dividing. Usage that starts or stops has no other

@@ -80,6 +80,30 @@ test "the effects are within a cent of the textbook's" (was: Month, now: Month) 
   }
 }
 
+type Places = Int where 0 <= it <= 9
+
+// Returns a row whose cost was rounded to the cent. The usage is in billionths of a unit.
+fn billed_row(usage: i128, price_in_thousandths: Units, sign: Str, rate: Units) -> Text {
+  cents = (usage * price_in_thousandths + 5_000_000_000) / 10_000_000_000
+  "{usage}e-9,{sign}{cents}e-2,EUR,{rate}e-2"
+}
+
+test "however much usage grows at one price, rounding the bills to the cent isn't blamed on price" (
+  price_in_thousandths: Units,
+  trial: (Units, Places),
+  growth: (Units, Places),
+  rates: (Units, Units),
+) {
+  sign = each("", "-")
+  was = i128(trial.0) * 10.pow(trial.1)
+  now = was + i128(growth.0) * 10.pow(2 * growth.1)
+  rows = [(was, rates.0), (now, rates.1)].map(((usage, rate)) => {
+    billed_row(usage, price_in_thousandths, sign, rate)
+  })
+
+  expect effects(rows[0], rows[1])[1] == 0
+}
+
 // Fees and a unit price that are the same in both months, and each month's rows of usage.
 data Contract {
   fees: List<(NoUsage, Units)>,
@@ -185,6 +209,10 @@ fn Fraction.times(self, other: Fraction) -> Fraction {
   Fraction { top: @top * other.top, bottom: @bottom * other.bottom }
 }
 
+fn Fraction.minus(self, other: Fraction) -> Fraction {
+  Fraction { top: @top * other.bottom - other.top * @bottom, bottom: @bottom * other.bottom }
+}
+
 // A half goes away from zero.
 fn Fraction.rounded(self) -> Int {
   @top.sign() * @bottom.sign() * ((2 * @top.abs() + @bottom.abs()) / (2 * @bottom.abs()))
@@ -216,15 +244,22 @@ fn amount(usage: Fraction, price: Fraction, rate: Fraction?) -> Int {
   }
 }
 
+// True if usage grew, and the earlier usage at the later price is under a cent from what it cost.
+fn counts_as_unmoved(was: Factors, now: Factors) -> Bool {
+  gap = was.usage.times(now.price).minus(was.usage.times(was.price))
+  now.usage.minus(was.usage).top > 0 and gap.top.abs() < gap.bottom.abs()
+}
+
 // Returns the amount in cents at first, and after each of usage, price and rate has changed.
 fn textbook_amounts(earlier: Factors?, later: Factors?) -> List<Int> {
   unused = Fraction { top: 0 }
   was = earlier else Factors { ..later else panic("it's in one month"), usage: unused }
   now = later else Factors { ..was, usage: unused }
+  at_new_price = amount(now.usage, now.price, was.rate else now.rate)
   [
     amount(was.usage, was.price, was.rate),
-    amount(now.usage, was.price, was.rate),
-    amount(now.usage, now.price, was.rate else now.rate),
+    if counts_as_unmoved(was, now) { at_new_price } else { amount(now.usage, was.price, was.rate) },
+    at_new_price,
     amount(now.usage, now.price, now.rate),
   ]
 }
@@ -279,6 +314,19 @@ fn variations(hours: Hours, cents: Units, rate_in_percent: Units) -> List<List<R
 test "every kind of month after every other has the textbook's amounts" {
   for was in variations(3, 250, 110) {
     for now in variations(7, 999, 125) { expect_textbook_amounts(was, now) }
+  }
+}
+
+test "every few cents for a few hours has the textbook's amounts, on each side of a cent's gap" {
+  (sign, hours) = (each(Sign.charged, Sign.credited), each(1..=4))
+  row = Row { currency: :eur, sign, hours, no_usage: :blank, cents: none, rate_in_percent: 900 }
+  for was in 0..=4 {
+    for now in 0..=12 {
+      expect_textbook_amounts(
+        [Row { ..row, cents: Units.of(was) }],
+        [Row { ..row, hours: 3, cents: Units.of(now), rate_in_percent: 1000 }],
+      )
+    }
   }
 }
 
