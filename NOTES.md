@@ -13,8 +13,6 @@
 
   Pairing rows by their price would mend the first, but would call the end of a free trial usage,
   since its rows look the same. The alternative is to let you name the column to use as `item`.
-- **Should a bill be able to give its unit prices?** Here a price is cost over usage. So 0.25 units
-  at 0.023, billed as 0.01, followed by a million at the same price, show a price cut of 17,000.00.
 - **Should a key be dropped if it's pressed before the last one's result is drawn?** Here it counts,
   so that you can type ahead. But on large bills a decision takes half a second, and a second `e` in
   that time settles a group that you haven't seen, until you undo it.
@@ -29,6 +27,7 @@
 3. A large rise is put in front of me, even when an unrelated fall hides it in the total.
 4. Usage, price and exchange rate add up to the change, and what didn't move gets no blame.
    If no fee and no unit price moved, price gets none, whatever fees stand beside the usage.
+   When usage grew, a price isn't blamed for less than a cent of rounding in the earlier bill.
 5. The first group in the queue is the largest one left, and I settle exactly what I was shown.
 6. A decision that I've seen accepted isn't lost, and is never applied to other bills.
 7. A saved decision never comes back settling an amount that I wasn't shown.

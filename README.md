@@ -50,6 +50,12 @@ a charge, prices are averaged, and one row's fall can cancel another's rise.
 Each charge is rounded once, to the cent. So a bill's total can differ from the exact sum of its
 rows, by up to half a cent per charge.
 
+A unit price is cost over usage, so a small cost that the bill rounded gives a false one. So if a
+metered charge's usage grew, its earlier usage is costed at its later unit price, in its own
+currency. If that's less than 0.01 from the earlier cost, the price counts as unmoved, and usage
+takes what would have been the price effect. Metered credits follow the same rule, by size. Coarser
+rounding, such as whole yen or many rounded rows, can still show as price.
+
 Two bills of a million rows and 200,000 charges load in about 2 seconds and 300 MB, and a decision
 on them takes about half a second. Resuming takes a further second for every 100 decisions.
 

@@ -2,7 +2,7 @@
 part proofs/charge
 
 import ./bill { Bill, Labels, Magnitude, Tally }
-import ./money { Cents, Converted, nearest_cent }
+import ./money { Cents, Converted, fixed_per_cent, nearest_cent }
 
 pub table Effect | title: Str {
   usage          | "Usage"
@@ -135,7 +135,7 @@ fn pair(labels: Labels, before: Tally, after: Tally) -> Charge {
   // A flat fee has no usage, so its change is all price. Usage that's new has no earlier price.
   at_new_usage = if after.usage == before.usage {
     before.converted
-  } else if before.usage == 0 {
+  } else if before.usage == 0 or could_be_rounding(before, after) {
     at_new_price
   } else {
     scale(before.converted, after.usage, before.usage) else fail Incomparable.too_large(labels)
@@ -156,6 +156,22 @@ fn pair(labels: Labels, before: Tally, after: Tally) -> Charge {
     at_new_price: money.to_cents(at_new_price),
     after: money.to_cents(after.converted),
   }
+}
+
+// A small cost that was rounded to the cent gives a false unit price, which growth would multiply.
+// Returns true if usage grew, and the later unit price accounts for the earlier cost that closely.
+fn could_be_rounding(before: Tally, after: Tally) -> Bool {
+  claim result == is_within_rounding(before, after)
+
+  if after.usage <= before.usage { return false }
+
+  // The earlier usage at the later price is between these, so the comparisons are exact.
+  low = after.cost.mul_div(before.usage, after.usage, :floor) else never
+  high = after.cost.mul_div(before.usage, after.usage, :ceiling) else never
+  spec exact = after.cost * before.usage
+  proof floor_compares_exactly(exact, after.usage, low, before.cost + fixed_per_cent)
+  proof floor_compares_exactly(-exact, after.usage, -high, fixed_per_cent - before.cost)
+  low - before.cost < fixed_per_cent and before.cost - high < fixed_per_cent
 }
 
 fn scale(amount: Converted, to: Magnitude, from: Magnitude) -> Converted? {

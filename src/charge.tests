@@ -56,6 +56,20 @@ test "a whole cent's difference in the earlier bill is still price" {
   expect effects("750,0.00,USD,1", "1000000,23000.00,USD,1") == [0, 23_000_00, 0]
 }
 
+test "a gap that's under a cent by less than the twelfth place is still rounding" {
+  expect effects("1,0.03,USD,1", "1000000,20000.000000000001,USD,1") == [19_999_97, 0, 0]
+  expect effects("1,0.01,USD,1", "1000000,19999.999999999999,USD,1") == [19_999_99, 0, 0]
+}
+
+test "the cent is in the charge's own currency, and usage that shrinks gets no allowance" {
+  expect effects("1,1,JPY,0.001", "1000000,1400000,JPY,0.001") == [1_000_00, 400_00, 0]
+  expect effects("2,0.010,BTC,90000", "1,0.001,BTC,90000") == [-450_00, -360_00, 0]
+}
+
+test "a launch isn't refused for the size of a price effect that it doesn't have" {
+  expect effects("1e-9,0.01,USD,1", "1e9,100,USD,1") == [99_99, 0, 0]
+}
+
 test "bills that can't be compared are refused" {
   with_items = bill.parse("item," + header)
   expect compare(bill_of(""), with_items) fails :items_in_one_bill

@@ -11,6 +11,7 @@ pub type Fixed = i128
 pub type Converted = i128
 
 const fixed_places = 12
+pub const fixed_per_cent: Fixed = 10_000_000_000
 const converted_per_cent: i128 = 10_000_000_000_000_000_000_000
 
 pub type NumberError = not_a_number | too_large

@@ -41,7 +41,7 @@ def write_bills():
                       f"region-{rng.randrange(20)}", f"item-{at}", currency]
             usages = [rng.randrange(1, 5000), rng.randrange(1, 5500)]
             old_price = rng.randrange(1, 10**6)
-            prices = [old_price, rng.choice([old_price, rng.randrange(1, 10**6)])]
+            prices = [old_price, rng.choice([old_price, old_price + 1, rng.randrange(1, 10**6)])]
             for bill, usage, price, rate in zip((before, after), usages, prices, RATES[currency]):
                 row = f"{','.join(labels)},{usage},{usage * price}E-6,{rate}\n"
                 bill.write(row * ROWS_PER_CHARGE)
@@ -50,6 +50,8 @@ def write_bills():
             p0, p1 = (Fraction(price, 10**6) for price in prices)
             r0, r1 = map(Fraction, RATES[currency])
             amounts = [u0 * p0 * r0, u1 * p0 * r0, u1 * p1 * r0, u1 * p1 * r1]
+            if u1 > u0 and abs(u0 * p1 - u0 * p0) < Fraction(1, 100):
+                amounts[1] = amounts[2]
             named = dict(zip(DIMENSIONS, labels))
             charges.append(({**named, "billing": "metered"}, [cents(each) for each in amounts]))
 

@@ -53,3 +53,8 @@ proof fn same_ratio_scales_alike(amount: Int, a: Int, b: Int, c: Int, d: Int) {
   mul_monotonic(x * b, amount * a, d)
   scaling_keeps_order(amount * a, (x + 1) * b, d)
 }
+
+proof fn floor_compares_exactly(top: Int, bottom: Int, floor: Int, limit: Int) {
+  require bottom > 0 and floor * bottom <= top < (floor + 1) * bottom
+  claim (floor < limit) == (top < limit * bottom)
+}
