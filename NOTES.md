@@ -78,6 +78,9 @@
 - A review that was saved before flat rows were kept apart is refused, and left untouched, if any of
   its groups has the labels of a charge with both flat and metered rows, in either month or across
   the two. Otherwise it resumes with the same steps.
+- A review that was saved before rounding was allowed for is refused, and left untouched, if a
+  charge's new trend would have it join or leave a step. Otherwise it resumes with the same charges
+  in each step, and their effects divided the new way.
 - The program exits with 0 after `q`, with 130 after Ctrl-C, with 1 if it can't use a file or the
   terminal or nothing was sent to the `--owner`, and with 2 for a wrong command line. If what it
   prints can't be written, it exits with 101, or with 141 for a closed pipe.

@@ -13,7 +13,20 @@ pub table Effect | title: Str {
 // The amounts are in cents. They lead from one month to the next by changing one thing at a time:
 // first the usage, then the price and then the exchange rate. Each effect is the gap between two of
 // them, so rounding can't make the effects miss the change.
-pub data Charge { labels: Labels, before: Int, at_new_usage: Int, at_new_price: Int, after: Int }
+pub data Charge {
+  labels: Labels,
+  before: Int,
+  at_new_usage: Int,
+  at_new_price: Int,
+  after: Int,
+  // If the price counts as unmoved, what `at_new_usage` would be with the earlier cost as exact.
+  at_exact_price: Int? = none,
+}
+
+// Returns the charge as it was divided before rounding was allowed for, which old reviews go by.
+pub fn Charge.with_exact_price(self) -> Charge {
+  Charge { ..self, at_new_usage: @at_exact_price else @at_new_usage }
+}
 
 pub fn Charge.change(self) -> Cents {
   claim result == @effect(:usage) + @effect(:price) + @effect(:exchange)
@@ -133,12 +146,19 @@ fn pair(labels: Labels, before: Tally, after: Tally) -> Charge {
   }
 
   // A flat fee has no usage, so its change is all price. Usage that's new has no earlier price.
-  at_new_usage = if after.usage == before.usage {
+  at_old_price: Converted? = if after.usage == before.usage {
     before.converted
-  } else if before.usage == 0 or could_be_rounding(before, after) {
+  } else if before.usage == 0 {
     at_new_price
   } else {
-    scale(before.converted, after.usage, before.usage) else fail Incomparable.too_large(labels)
+    scale(before.converted, after.usage, before.usage)
+  }
+
+  is_unmoved = could_be_rounding(before, after)
+  at_new_usage = if is_unmoved {
+    at_new_price
+  } else {
+    at_old_price else fail Incomparable.too_large(labels)
   }
 
   prove if has_same_price(before, after) { at_new_price == at_new_usage } by {
@@ -155,6 +175,12 @@ fn pair(labels: Labels, before: Tally, after: Tally) -> Charge {
     at_new_usage: money.to_cents(at_new_usage),
     at_new_price: money.to_cents(at_new_price),
     after: money.to_cents(after.converted),
+    // Bills for which this is too large used to be refused, so they have no old review.
+    at_exact_price: if is_unmoved {
+      at_old_price.map(amount => money.to_cents(amount))
+    } else {
+      none
+    },
   }
 }
 

@@ -265,26 +265,29 @@ fn counts_as_unmoved(was: Factors, now: Factors) -> Bool {
 }
 
 // Returns the amount in cents at first, and after each of usage, price and rate has changed.
-fn textbook_amounts(earlier: Factors?, later: Factors?) -> List<Int> {
+fn textbook_amounts(earlier: Factors?, later: Factors?, allows_for_rounding: Bool) -> List<Int> {
   unused = Fraction { top: 0 }
   was = earlier else Factors { ..later else panic("it's in one month"), usage: unused }
   now = later else Factors { ..was, usage: unused }
   at_new_price = amount(now.usage, now.price, was.rate else now.rate)
+  is_unmoved = allows_for_rounding and counts_as_unmoved(was, now)
   [
     amount(was.usage, was.price, was.rate),
-    if counts_as_unmoved(was, now) { at_new_price } else { amount(now.usage, was.price, was.rate) },
+    if is_unmoved { at_new_price } else { amount(now.usage, was.price, was.rate) },
     at_new_price,
     amount(now.usage, now.price, now.rate),
   ]
 }
 
+fn Charge.amounts(self) -> List<Int> { [@before, @at_new_usage, @at_new_price, @after] }
+
 fn expect_textbook_amounts(was: [Row], now: [Row]) {
-  var expected = Map<Kind, List<Int>>()
+  var expected = Map<Kind, (List<Int>, List<Int>)>()
   for kind in (was + now).map(row => row.kind()) {
-    expected[kind] = textbook_amounts(
-      factors(was.filter(row => row.kind() == kind), kind.is_flat),
-      factors(now.filter(row => row.kind() == kind), kind.is_flat),
-    )
+    earlier = factors(was.filter(row => row.kind() == kind), kind.is_flat)
+    later = factors(now.filter(row => row.kind() == kind), kind.is_flat)
+    expected[kind] =
+      (textbook_amounts(earlier, later, true), textbook_amounts(earlier, later, false))
   }
 
   charges = compare(
@@ -295,8 +298,7 @@ fn expect_textbook_amounts(was: [Row], now: [Row]) {
   for one in charges {
     labels = one.labels
     kind = Kind { currency: labels.currency, is_credit: labels.is_credit, is_flat: labels.is_flat }
-    amounts: List<Int> = [one.before, one.at_new_usage, one.at_new_price, one.after]
-    expect expected.get(kind) == amounts
+    expect expected.get(kind) == (one.amounts(), one.with_exact_price().amounts())
   }
 }
 

@@ -5,6 +5,7 @@ import ./group { Dimension, Group, Label, Trend }
 import ./money { Cents }
 
 pub const header = "team,service,region,usage,cost,currency,exchange_rate\n"
+pub const item_header = "team,service,region,item,usage,cost,currency,exchange_rate\n"
 
 // Each word is a row's usage, cost, currency and rate.
 pub fn csv_of(rows: Str) -> Text {

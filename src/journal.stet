@@ -4,6 +4,7 @@ import file_changes { Snapshot }
 import json { Json }
 import sha256
 import ./charge { Charge, metered_beside_flat }
+import ./group { trend }
 import ./review { Decision }
 
 // The SHA-256 of each bill's file. A decision names a group and not its amount, so on other bills
@@ -18,6 +19,8 @@ data Contents {
   bills: Fingerprints,
   // A file without this was saved when flat and metered rows with the same labels were one charge.
   keeps_flat_apart: Bool = false,
+  // A file without this was saved when a cent of rounding could be blamed on price.
+  allows_for_rounding: Bool = false,
   decisions: List<Decision>,
 }
 
@@ -37,6 +40,9 @@ pub data OtherBills {}
 // that nobody had seen.
 pub data SinceDivided { charge: Charge }
 
+// This charge had another trend when the decisions were made, so it would now join or leave a step.
+pub data SinceRegrouped { charge: Charge }
+
 // A file that isn't there yet is a review with no decisions.
 pub fn Journal.open(take path: Path, bills: Fingerprints, charges: [Charge]) -> Journal {
   // The decisions are those in the file, and the file is about these bills.
@@ -55,6 +61,7 @@ pub fn Journal.open(take path: Path, bills: Fingerprints, charges: [Charge]) -> 
     contents = json.decode_saved<Contents>(bytes)
     if contents.bills != bills { fail OtherBills {} }
     if not contents.keeps_flat_apart { check_undivided(contents.decisions, charges) }
+    if not contents.allows_for_rounding { check_same_steps(contents.decisions, charges) }
     decisions = contents.decisions
   }
 
@@ -70,13 +77,33 @@ fn check_undivided(decisions: [Decision], charges: [Charge]) {
   }
 }
 
+fn check_same_steps(decisions: [Decision], charges: [Charge]) {
+  for charge in charges {
+    if charge.at_exact_price is none { continue }
+    former = charge.with_exact_price()
+    if trend(former) != trend(charge) and step_of(former, decisions) != step_of(charge, decisions) {
+      fail SinceRegrouped { charge }
+    }
+  }
+}
+
+fn step_of(charge: Charge, decisions: [Decision]) -> Size? {
+  decisions.find_where(decision => decision.group.covers(charge))
+}
+
 // Fails with `changed` if another session has saved the review since, so neither overwrites the
 // other's work. A save that fails in another way may still have replaced the file.
 pub fn Journal.save(edit self, take decisions: List<Decision>) {
   claim if succeeds { @decisions == decisions } else { @decisions == old @decisions }
   claim if succeeds { Snapshot.replace_if_unchanged returned _ }
 
-  contents = Contents { bills: @bills, keeps_flat_apart: true, decisions }
+  contents = Contents {
+    bills: @bills,
+    keeps_flat_apart: true,
+    allows_for_rounding: true,
+    decisions,
+  }
+
   text = json.pretty(json.encode(contents)) + "\n"
   @snapshot.replace_if_unchanged(@path, text)
   @snapshot = Snapshot { bytes: text.into_bytes() }

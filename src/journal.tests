@@ -1,6 +1,6 @@
 import system { FakeDisk }
 import ./group { Group, Label }
-import ./helpers { Sketch, Small, charge_of, charges_of }
+import ./helpers { Sketch, Small, charge_of, charges_of, group_of }
 import ./queue
 import ./review { Review }
 
@@ -33,6 +33,21 @@ test "labels, owners and notes read back with any characters in them" {
   expect Journal.open("review.json", Fingerprints("", ""), []).decisions == [decision]
 }
 
+// Settles the groups that the first few choices pick from the queue.
+fn reviewed(charges: [Charge], choices: [u8]) -> Review {
+  var review = Review(charges)
+  for choice in choices.first_items(3) {
+    proposals = queue.rank(review.open)
+    if proposals.is_empty() { break }
+    review.settle(Decision {
+      group: proposals[Int(choice) % proposals.size].group,
+      verdict: :expected,
+    })
+  }
+
+  review
+}
+
 // The rows of a charge that was made before flat ones were kept apart. If it had both kinds, the
 // two charges that it becomes can have any effects.
 type Rows = metered | flat | both(metered: [Small; 3], flat: [Small; 3])
@@ -57,16 +72,7 @@ test "an old review has the amounts that were shown, or is refused for a charge 
   choices: List<u8>,
 ) {
   old_charges = charges_of(sketches.map(((sketch, _)) => sketch))
-  var shown = Review(old_charges)
-  for choice in choices.first_items(3) {
-    proposals = queue.rank(shown.open)
-    if proposals.is_empty() { break }
-    shown.settle(Decision {
-      group: proposals[Int(choice) % proposals.size].group,
-      verdict: :expected,
-    })
-  }
-
+  shown = reviewed(old_charges, choices)
   bills = Fingerprints("before", "after")
   decisions = shown.steps.map(step => step.decision)
   Fs.files["review.json"] = json.encode(Contents { bills, decisions }).into_bytes()
@@ -87,4 +93,58 @@ test "an old review has the amounts that were shown, or is refused for a charge 
 
   expect Review.resume(charges, journal.decisions).steps.map(step => (step.decision, step.totals))
     == shown.steps.map(step => (step.decision, step.totals))
+}
+
+fn with_unmoved_price(one: Charge) -> Charge {
+  Charge { ..one, at_new_usage: one.at_new_price, at_exact_price: one.at_new_usage }
+}
+
+fn write_review_without_rounding(bills: Fingerprints, decisions: [Decision]) {
+  contents = Contents { bills, keeps_flat_apart: true, decisions }
+  Fs.files["review.json"] = json.encode(contents).into_bytes()
+}
+
+fn Review.items_by_step(self) -> List<List<Text>> {
+  @steps.map(step => step.charges.map(one => one.labels.item))
+}
+
+test "a review from before rounding was allowed for resumes just if each step keeps its charges" (
+  sketches: List<(Sketch, Bool)>,
+  choices: List<u8>,
+) {
+  old_charges = charges_of(sketches.map(((sketch, _)) => sketch))
+  shown = reviewed(old_charges, choices)
+  bills = Fingerprints("before", "after")
+  decisions = shown.steps.map(step => step.decision)
+  write_review_without_rounding(bills, decisions)
+
+  charges = List.filled_by(sketches.size, at => {
+    (one, is_unmoved) = (old_charges[at], sketches[at].1)
+    if is_unmoved { with_unmoved_price(one) } else { one }
+  })
+
+  if Review.resume(charges, decisions).items_by_step() == shown.items_by_step() {
+    expect Journal.open("review.json", bills, charges).decisions == decisions
+  } else {
+    expect Journal.open("review.json", bills, charges) fails SinceRegrouped { .. }
+  }
+}
+
+test "a new trend gets an old review refused if the charge joins, leaves or changes steps" {
+  launch = with_unmoved_price(charge_of("web/storage/us", 900, -800))  // It was a hidden rise.
+  (rise, hidden) = (group_of(:rise, "web/*/*"), group_of(:hidden_rise, "web/*/*"))
+  bills = Fingerprints("before", "after")
+  refused: List<List<Group>> = [[rise], [hidden], [rise, hidden], [hidden, rise]]
+  for groups in refused {
+    write_review_without_rounding(bills, groups.map(group => Decision {
+      group,
+      verdict: :expected,
+    }))
+
+    expect Journal.open("review.json", bills, [launch]) fails SinceRegrouped { .. }
+  }
+
+  elsewhere = Decision { group: group_of(:rise, "ads/*/*"), verdict: :expected }
+  write_review_without_rounding(bills, [elsewhere])
+  expect Journal.open("review.json", bills, [launch]).decisions == [elsewhere]
 }

@@ -13,7 +13,7 @@ import ./app { App }
 import ./bill { Bill }
 import ./charge { Charge }
 import ./group { charge_title }
-import ./journal { Fingerprints, Journal, OtherBills, SinceDivided }
+import ./journal { Fingerprints, Journal, OtherBills, SinceDivided, SinceRegrouped }
 import ./report
 import ./view
 
@@ -54,13 +54,20 @@ fn open_journal(path: Path, bills: Fingerprints, charges: [Charge]) -> Journal {
       OtherBills(_) => "{path.display()} is a review of other bills, so name a new file for these"
       SinceDivided(divided) => {
         name = charge_title(divided.charge)
-        why: LogLine = "the flat and metered rows of {name} were one charge when it was saved"
-        "{path.display()} could settle other amounts now, so name a new file: {why}"
+        outdated(path, "the flat and metered rows of {name} were one charge when it was saved")
+      }
+      SinceRegrouped(regrouped) => {
+        name = charge_title(regrouped.charge)
+        outdated(path, "{name} had another trend when it was saved, from rounding taken for price")
       }
     }
 
     fail Failure { message }
   }
+}
+
+fn outdated(path: Path, why: LogLine) -> LogLine {
+  "{path.display()} could settle other amounts now, so name a new file: {why}"
 }
 
 fn load(options: Options) -> App {

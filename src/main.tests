@@ -4,7 +4,7 @@ import extra/tui
 import server/scenarios {
   HostProcess, becomes_true, main_host, read_file, run_command, start_command, write_file,
 }
-import ./helpers { csv_of, header }
+import ./helpers { csv_of, header, item_header }
 
 const may = header + "web,compute,us,100,100,USD,1\ndata,storage,eu,50,500,EUR,1.1\n"
 const june = header + "web,compute,us,400,400,USD,1\ndata,storage,eu,50,400,EUR,1.1\n"
@@ -180,7 +180,7 @@ test "a review isn't applied to other bills" with scenarios {
   })
 }
 
-// The files in old_reviews/ were written before flat rows were a charge of their own.
+// These reviews were written before flat rows were a charge of their own.
 const old_fee_and_usage: Str = embed "old_reviews/fee_and_usage.json"
 const old_sample: Str = embed "old_reviews/sample.json"
 const old_sample_bridge: Str = embed "old_reviews/sample_bridge.txt"
@@ -211,6 +211,53 @@ test "an old review of the sample bills has the same steps, amounts and notes" w
     press(start("132,681.00 → 165,154.58"), "eu", "Reopened")
     expect read_file("review.json") != old_sample
     expect run_command("{files} --print").stdout == old_sample_bridge
+  })
+}
+
+// This was written when the storage charge was a hidden rise. It settles the other two, for +25.00.
+const old_launch: Str = embed "old_reviews/launch.json"
+
+fn write_launch_bills() {
+  write_file(
+    "may.csv",
+    item_header + """
+      search,storage,us,gb,0.000001,0.01,USD,1
+      search,compute,us,cpu,10,10.00,USD,1
+      search,logging,us,gb,5,5.00,USD,1
+
+      """,
+  )
+  write_file(
+    "june.csv",
+    item_header + """
+      search,storage,us,gb,1000,100.00,USD,1
+      search,compute,us,cpu,30,30.00,USD,1
+      search,logging,us,gb,10,10.00,USD,1
+
+      """,
+  )
+}
+
+test "an old review that a launch would now join is refused, and left alone" with scenarios {
+  with_bills(() => {
+    write_launch_bills()
+    write_file("review.json", old_launch)
+    for option in ["", " --print", " --owner search"] {
+      expect refusal(files + option)
+        == "explain-bill: \"review.json\" could settle other amounts now, so name a new file: "
+          + "\"search / storage / us / gb\" had another trend when it was saved, from rounding "
+          + "taken for price\n"
+    }
+
+    expect read_file("review.json") == old_launch
+  })
+}
+
+test "a new review that settled a launch carries on" with scenarios {
+  with_bills(() => {
+    write_launch_bills()
+    press(start("15.01 → 140.00"), "e", "Expected: Rise in team search, region us.")
+    press(start("15.01 → 140.00"), "", "Expected +124.99")
   })
 }
 
