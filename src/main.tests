@@ -120,6 +120,81 @@ test "whatever is typed before the screen is up, the review opens just as it was
   })
 }
 
+const november: Str = embed "../sample/november.csv"
+const december: Str = embed "../sample/december.csv"
+const sample_totals = "132,681.00 → 165,154.58"
+
+fn with_sample(scene: fn()) {
+  scenarios.run(
+    main,
+    autostart: false,
+    files: [("may.csv", november), ("june.csv", december)],
+    scene,
+  )
+}
+
+// Returns each step's group, change and decision, as --print gives them.
+fn saved_steps() -> List<Text> {
+  lines = run_command("{files} --print").stdout.lines()
+  steps = lines[2..lines.size - 4].map(line => line.split_text("  ").filter(cell => cell != ""))
+  steps.map(cells => "{cells[0]}, {cells[2].trim()}, {cells[6].trim()}")
+}
+
+test "a second e settles nothing until the next group has been drawn" with scenarios {
+  with_sample(() => {
+    session = start(sample_totals)
+    press(session, "ee", "Expected +")
+    expect saved_steps() == ["Rise in region us-east, +31,510.00, Expected"]
+    expect screen(session).contains("A key was ignored")
+
+    press(session, "e", "Expected: Fall in team analytics, service storage.")
+    expect saved_steps()[1] == "Fall in team analytics, service storage, -16,380.00, Expected"
+    expect not screen(session).contains("ignored")
+  })
+}
+
+test "a note or an owner's name can be typed ahead" with scenarios {
+  (keys, decision) = each(("enqueue fee\r", "Expected: queue fee"), ("oKim\r", "Sent to Kim"))
+  with_sample(() => {
+    session = start(sample_totals)
+    press(session, keys, "Unexplained +963.58")
+    expect saved_steps() == ["Rise in region us-east, +31,510.00, {decision}"]
+    expect not screen(session).contains("ignored")
+  })
+}
+
+test "an Enter that's pressed before its group is drawn leaves the question open" with scenarios {
+  with_sample(() => {
+    session = start(sample_totals)
+    press(session, "eoKim\r", "Expected +31,510.00")
+    expect saved_steps().size == 1
+    for text in ["Send to which owner?", "│ Fall in team analytics, service storage", "│ Kim"] {
+      expect screen(session).contains(text)
+    }
+
+    expect screen(session).contains("A key was ignored")
+    press(session, "\r", "With owners -16,380.00")
+    expect saved_steps()[1] == "Fall in team analytics, service storage, -16,380.00, Sent to Kim"
+  })
+}
+
+test "an e that's pressed while a decision is being saved settles nothing" with scenarios {
+  with_sample(() => {
+    session = start(sample_totals)
+    press(session, "e", "Expected +31,510.00")
+    main_host().edit_disk(disk => { expect disk.stall("review.json") })
+    for _ in 0..2 {
+      session.type_text("e")
+      _ = tasks.sleep(200ms)
+    }
+
+    expect screen(session).contains("Expected +31,510.00")
+    main_host().edit_disk(disk => { _ = disk.stall(none) })
+    _ = tasks.sleep(5s)
+    expect saved_steps().size == 2 and screen(session).contains("A key was ignored")
+  })
+}
+
 test "a review carries on after the program is killed" with scenarios {
   with_bills(() => {
     first = start()
@@ -184,8 +259,6 @@ test "a review isn't applied to other bills" with scenarios {
 const old_fee_and_usage: Str = embed "old_reviews/fee_and_usage.json"
 const old_sample: Str = embed "old_reviews/sample.json"
 const old_sample_bridge: Str = embed "old_reviews/sample_bridge.txt"
-const november: Str = embed "../sample/november.csv"
-const december: Str = embed "../sample/december.csv"
 
 test "an old review of a charge that's now divided is refused, and left alone" with scenarios {
   with_bills(() => {
@@ -208,7 +281,7 @@ test "an old review of the sample bills has the same steps, amounts and notes" w
     write_file("review.json", old_sample)
     expect run_command("{files} --print").stdout == old_sample_bridge
 
-    press(start("132,681.00 → 165,154.58"), "eu", "Reopened")
+    press(start(sample_totals), "eu", "Reopened")
     expect read_file("review.json") != old_sample
     expect run_command("{files} --print").stdout == old_sample_bridge
   })
