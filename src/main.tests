@@ -134,21 +134,24 @@ fn with_sample(scene: fn()) {
 }
 
 // Returns each step's group, change and decision, as --print gives them.
-fn saved_steps() -> List<Text> {
+fn saved_steps() -> List<(Text, Text, Text)> {
+  if read_file("review.json") is none { return [] }
   lines = run_command("{files} --print").stdout.lines()
-  steps = lines[2..lines.size - 4].map(line => line.split_text("  ").filter(cell => cell != ""))
-  steps.map(cells => "{cells[0]}, {cells[2].trim()}, {cells[6].trim()}")
+  lines[2..lines.size - 4].map(line => {
+    cells = line.split_text("  ").filter(cell => cell != "").map(cell => Text(cell.trim()))
+    (cells[0], cells[2], cells[6])
+  })
 }
 
 test "a second e settles nothing until the next group has been drawn" with scenarios {
   with_sample(() => {
     session = start(sample_totals)
     press(session, "ee", "Expected +")
-    expect saved_steps() == ["Rise in region us-east, +31,510.00, Expected"]
+    expect saved_steps() == [("Rise in region us-east", "+31,510.00", "Expected")]
     expect screen(session).contains("A key was ignored")
 
     press(session, "e", "Expected: Fall in team analytics, service storage.")
-    expect saved_steps()[1] == "Fall in team analytics, service storage, -16,380.00, Expected"
+    expect saved_steps()[1] == ("Fall in team analytics, service storage", "-16,380.00", "Expected")
     expect not screen(session).contains("ignored")
   })
 }
@@ -158,7 +161,7 @@ test "a note or an owner's name can be typed ahead" with scenarios {
   with_sample(() => {
     session = start(sample_totals)
     press(session, keys, "Unexplained +963.58")
-    expect saved_steps() == ["Rise in region us-east, +31,510.00, {decision}"]
+    expect saved_steps() == [("Rise in region us-east", "+31,510.00", decision)]
     expect not screen(session).contains("ignored")
   })
 }
@@ -174,7 +177,8 @@ test "an Enter that's pressed before its group is drawn leaves the question open
 
     expect screen(session).contains("A key was ignored")
     press(session, "\r", "With owners -16,380.00")
-    expect saved_steps()[1] == "Fall in team analytics, service storage, -16,380.00, Sent to Kim"
+    expect saved_steps()[1]
+      == ("Fall in team analytics, service storage", "-16,380.00", "Sent to Kim")
   })
 }
 
@@ -192,6 +196,55 @@ test "an e that's pressed while a decision is being saved settles nothing" with 
     main_host().edit_disk(disk => { _ = disk.stall(none) })
     _ = tasks.sleep(5s)
     expect saved_steps().size == 2 and screen(session).contains("A key was ignored")
+  })
+}
+
+table Hurried | keys: Str {
+  expected    | "e"
+  owner       | "oAnn\r"
+  next        | "\x1b[B"
+  previous    | "\x1b[A"
+  finer       | "b"
+  regroup     | "g"
+  undo        | "u"
+  bridge      | "v"
+}
+
+// Types the keys while the screen can't change: in one piece, or one by one during a slow save.
+fn type_unseen(session: HostProcess, keys: [Hurried], is_during_save: Bool) {
+  if is_during_save {
+    main_host().edit_disk(disk => { expect disk.stall("review.json") })
+    session.type_text("n\r")
+    for key in keys {
+      _ = tasks.sleep(10ms)
+      session.type_text(key.keys)
+    }
+
+    main_host().edit_disk(disk => { _ = disk.stall(none) })
+  } else {
+    session.type_text(keys.map(key => key.keys).join(""))
+  }
+
+  _ = tasks.sleep(2s)
+}
+
+test "whatever is typed ahead, only the group that was on the screen is settled, as it was shown" (
+  bursts: [([Hurried; 4], Bool); 4],
+) with scenarios {
+  with_sample(() => {
+    session = start(sample_totals)
+    press(session, "e", "Expected +31,510.00")
+    for (keys, is_slow) in bursts {
+      (shown, earlier) = (screen(session), saved_steps())
+      can_note = not earlier.is_empty() and shown.contains("v bridge")
+      type_unseen(session, keys, is_slow and can_note)
+      for at, (title, change, decision) in saved_steps() {
+        if earlier.get(at) == (title, change, decision) { continue }
+        expect shown.contains("╭ {title} ─") and shown.contains("Change {change} ")
+      }
+
+      if screen(session).contains("which owner?") { press(session, "\x1b", "q quit") }
+    }
   })
 }
 
