@@ -13,9 +13,6 @@
 
   Pairing rows by their price would mend the first, but would call the end of a free trial usage,
   since its rows look the same. The alternative is to let you name the column to use as `item`.
-- **Should a key be dropped if it's pressed before the last one's result is drawn?** Here it counts,
-  so that you can type ahead. But on large bills a decision takes half a second, and a second `e` in
-  that time settles a group that you haven't seen, until you undo it.
 - **Should `--print` and `--owner` refuse a review file that isn't there?** Here it's a review with
   no decisions, so a mistyped name prints an empty bridge, or says that nothing has been sent.
 - **Should a charge's name give its currency?** Here it doesn't, so `--owner` lists two charges that
@@ -29,6 +26,7 @@
    If no fee and no unit price moved, price gets none, whatever fees stand beside the usage.
    When usage grew, a price isn't blamed for less than a cent of rounding in the earlier bill.
 5. The first group in the queue is the largest one left, and I settle exactly what I was shown.
+   I only settle a group that was on the screen, selected, when I pressed the key.
 6. A decision that I've seen accepted isn't lost, and is never applied to other bills.
 7. A saved decision never comes back settling an amount that I wasn't shown.
 
@@ -71,6 +69,10 @@
 - A note or a charge's name is cut off after four lines on the screen. `--print` and `--owner` cut
   nothing.
 - Keys that are typed before the screen is up are dropped.
+- A group counts as drawn once its frame has been written to the terminal, and only with the count
+  and amount that it had there. It still counts behind a question, but not while the bridge is shown
+  or the program is suspended.
+- The screen says that a key was ignored until a key is pressed with that message in sight.
 - A decision, a note or an undo that can't be saved isn't made, and the screen says so. If the disk
   fails so late that the file may have it anyway, the screen says that, and to start again.
 - A session ends by saying how many decisions are saved only if the file is still as it left it.

@@ -22,6 +22,10 @@ screen is laid out for 80 by 24 or larger.
 | `u` | Undo the latest decision |
 | `q` | Quit |
 
+You can type ahead, except to settle. An `e`, or the Enter that sends a group to an owner, counts
+only if that group was already drawn as the selected one when you pressed it. Otherwise the screen
+says that it was ignored, and an owner's question stays open with the name that you typed.
+
 Rises and falls are queued separately, so one never cancels the other. A *hidden rise* is a charge
 whose own effects mostly cancel, as when its usage doubles while its price halves.
 

@@ -14,6 +14,9 @@ pub type Question = owner | note(step: Size)
 
 pub type Notice = done(Text) | warning(Text)
 
+// What one frame shows, as far as it bears on a key that's pressed while it's on the screen.
+pub data Sight { selected: Proposal? = none, says_ignored: Bool = false }
+
 pub type App {
   journal: Journal,
   pub readonly review: Review,
@@ -26,6 +29,11 @@ pub type App {
   pub answer: Text = "",
   // Says what the last key did.
   pub readonly notice: Notice? = none,
+  // What was on the screen when the key that's being handled was pressed.
+  pub readonly seen: Sight = Sight {},
+  // This isn't a notice, since the keys behind the ignored one could replace that before it's
+  // drawn.
+  pub readonly has_ignored_key: Bool = false,
 }
   // The decisions on the screen are always the ones that were last saved.
   claim @review.has_decisions(@journal.decisions)
@@ -36,6 +44,18 @@ pub type App {
   // The charges are always those that were loaded, and looking around decides nothing.
   claim every method { @review.loaded == old @review.loaded }
   claim every method except [settle, undo, set_note, submit_answer] { @review == old @review }
+
+  // Whatever settles a group, it was the selected one on the screen when the key was pressed.
+  claim every method except [expect_keys] { @seen == old @seen }
+  claim every method {
+    if @review.steps.size > (old @review.steps).size {
+      @seen.selected is some(shown)
+        and @review.steps.last() is some(step)
+        and step.decision.group == shown.group
+        and step.charges.size == shown.count
+        and @listing.open_weight == old @listing.open_weight - shown.weight
+    }
+  }
 
   // The queue only gives way to a breakdown that she asks for.
   claim every method except [break_down] {
@@ -59,6 +79,7 @@ spec fn App.has_settled(self, earlier: App) -> Bool {
 pub fn App.new(take charges: List<Charge>, take journal: Journal) -> App {
   claim result.review.loaded == charges and result.review.has_decisions(journal.decisions)
   claim result.listing.breakdowns.is_empty() and result.listing.selected == 0
+  claim result.seen.selected is none
 
   full_weight = charges.sum(charge => weight(charge))
   review = Review.resume(charges, journal.decisions)
@@ -74,9 +95,38 @@ pub fn App.select(edit self, row: Size) {
   @listing.select(row, @review.open)
 }
 
+// Returns what a frame would show now.
+pub fn App.sight(self) -> Sight {
+  Sight {
+    selected: if @bridge_row is none { @proposal() } else { none },
+    says_ignored: @has_ignored_key,
+  }
+}
+
+// Says what was on the screen when the keys that come next were pressed.
+pub fn App.expect_keys(edit self, take seen: Sight) {
+  claim @seen == seen
+  claim @has_ignored_key == (old @has_ignored_key and not seen.says_ignored)
+
+  if seen.says_ignored { @has_ignored_key = false }
+  @seen = seen
+}
+
+// True if a group is selected, and it was on the screen that way when the key was pressed.
+fn App.has_seen_selection(self) -> Bool {
+  @proposal() is some(proposal) and @seen.selected == proposal
+}
+
 pub fn App.settle(edit self, verdict: Verdict) {
-  // The selected group is settled unless that can't be saved, and then nothing is.
-  claim if old @listing.selected < old @listing.proposals.size { Journal.save called }
+  // The selected group is settled if she had seen it, unless that can't be saved.
+  claim if (old @listing).proposal() is some(proposal) {
+    if old @seen.selected == proposal {
+      Journal.save called
+    } else {
+      Journal.save never called and @has_ignored_key
+    }
+  }
+
   claim if Journal.save returned _ {
     @has_settled(old self) and @review.steps.last()?.decision.verdict == verdict
   } else {
@@ -84,6 +134,7 @@ pub fn App.settle(edit self, verdict: Verdict) {
   }
 
   proposal = @proposal() else return
+  if not @has_seen_selection() { return @ignore_key() }
   decision = Decision { group: proposal.group, verdict }
   @journal.save(@journal.decisions + [decision]) catch e { return @refuse(e) }
   proof queue.settling_takes_its_size(decision.group, @review.open)
@@ -91,6 +142,8 @@ pub fn App.settle(edit self, verdict: Verdict) {
   @notice = :done("{verdict.title()}: {decision.group.title()}. Press n to add a note.")
   @listing = Listing(@review.open, @listing.breakdowns)
 }
+
+fn App.ignore_key(edit self) { @has_ignored_key = true }
 
 fn App.refuse(edit self, error: io.Error) {
   @notice = :warning(
@@ -214,7 +267,14 @@ pub fn App.submit_answer(edit self) {
   // What she typed goes to the step or the group that she was asked about.
   claim if old @question is some(:note(_)) { Journal.save called }
   claim if old @question is some(:owner) and (old self).has_owner_to_send_to() {
-    Journal.save called
+    if old @seen.selected == (old @listing).proposal() {
+      Journal.save called
+    } else {
+      Journal.save never called
+        and @has_ignored_key
+        and @question == :owner
+        and @answer == old @answer
+    }
   }
 
   claim if Journal.save returned _ {
@@ -241,6 +301,7 @@ pub fn App.submit_answer(edit self) {
     :owner => {
       owner = if typed.is_empty() { @suggested_owner() } else { typed }
       if owner.is_empty() { return }
+      if not @has_seen_selection() { return @ignore_key() }
       @settle(:sent_to(owner))
     }
     :note(step) => @set_note(step, typed)

@@ -6,7 +6,6 @@ import io
 import json
 import screen_io { ScreenIo }
 import system { unquoted_line }
-import tasks
 import terminal
 import extra/term_ui as ui
 import ./app { App }
@@ -14,8 +13,8 @@ import ./bill { Bill }
 import ./charge { Charge }
 import ./group { charge_title }
 import ./journal { Fingerprints, Journal, OtherBills, SinceDivided, SinceRegrouped }
+import ./keyboard
 import ./report
-import ./view
 
 // Explains the difference between two monthly bills, which are the CSV files BEFORE and AFTER. Each
 // decision is saved in the file REVIEW, and if that's already there, the review carries on from it.
@@ -84,20 +83,11 @@ fn load(options: Options) -> App {
   App(charges, journal)
 }
 
-// The terminal keeps what's typed while the bills load, and those keys would act on groups that she
-// hasn't seen.
-fn drop_typed_ahead() {
-  while tasks.limit_waits(20ms, () => ScreenIo.read(4096)) is :bytes(_) {}
-}
-
 // Takes over the terminal, runs the view until it ends, and then puts the terminal back. Each
 // decision is saved as it's made, so there's nothing to save at the end, or to rescue in a panic.
 fn run_on_screen(edit app: App) -> ui.Ending {
   (ending, received) = terminal.full_screen(time_to_stop, screen => with ScreenIo = screen.io() {
-    drop_typed_ahead()
-    ui.run_without_undo(ui.Options {}, (edit provider) => with ui.View = edit provider {
-      view.show(edit app)
-    })
+    keyboard.run_view(edit app)
   }) catch e {
     fail Failure { message: "can't use the terminal: {e}" }
   }

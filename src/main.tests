@@ -390,7 +390,9 @@ test "a new review that settled a launch carries on" with scenarios {
 test "a review that settled a flat charge alone carries on" with scenarios {
   with_bills(() => {
     write_bills("100,100,USD,1 ,1000,USD,1", "150,150,USD,1 ,1200,USD,1")
-    press(start("1,100.00 → 1,350.00"), "be", "Expected: Rise in web / compute / us / flat.")
+    session = start("1,100.00 → 1,350.00")
+    press(session, "b", "by billing")
+    press(session, "e", "Expected: Rise in web / compute / us / flat.")
     press(start("1,100.00 → 1,350.00"), "", "Unexplained +50.00   Expected +200.00")
   })
 }
@@ -470,7 +472,9 @@ test "a session ends by saying what's saved just if the file still has its decis
 
 test "--owner prints what was sent to that owner, and nobody else's charges" with scenarios {
   with_bills(() => {
-    press(start(), "o\roAnn\rnA new contract?\r", "Noted: A new contract?")
+    session = start()
+    press(session, "o\r", "Sent to web")
+    press(session, "oAnn\rnA new contract?\r", "Noted: A new contract?")
     expect run_command("{files} --owner ann").stdout == """
       Fall in data / storage / eu. Sent to Ann: A new contract?
 
@@ -488,7 +492,9 @@ test "--owner prints each group that was sent to that name, and none for a name 
     with scenarios {
   with_bills(() => {
     write_file("june.csv", june + "ops,dns,asia,1,50,USD,1\n")
-    press(start("650.00 → 890.00"), "oAnn\roAnna\roANN\r", "Nothing is left")
+    session = start("650.00 → 890.00")
+    for name in ["Ann", "Anna", "ANN"] { press(session, "o{name}\r", "Sent to {name}:") }
+    expect screen(session).contains("Nothing is left")
     headings =
       run_command("{files} --owner ann").stdout.lines().filter(line => line.contains("Sent"))
     expect headings.join("; ")

@@ -14,6 +14,7 @@ import ./review { Review }
 
 const muted = Style { dim: true }
 const strong = Style { bold: true }
+const warning = Style { color: :yellow, bold: true }
 
 table trend_style(trend: Trend) -> Style {
   :rise        => Style { color: :red }
@@ -29,8 +30,15 @@ pub fn show(edit app: App) {
   if ui.is_pressed(:char('q'), help: "quit") { ui.quit() }
   match app.notice {
     some(:done(text)) => ui.label(text, style: Style { color: :cyan })
-    some(:warning(text)) => ui.text(text, style: Style { color: :yellow, bold: true })
+    some(:warning(text)) => ui.text(text, style: warning)
     none => ui.label("")
+  }
+
+  if app.has_ignored_key {
+    ui.text(
+      "A key was ignored: it would have settled a group that wasn't drawn as selected.",
+      style: warning,
+    )
   }
 
   ui.key_help()

@@ -19,10 +19,24 @@ fn Desk.new(take charges: List<Charge>) -> Desk {
   Desk { app: App(charges, journal), session: ui.Session.new((80, 24)) }
 }
 
-// Returns the screen after these keys, with each run of spaces shortened to one.
+// Returns the screen after these keys, each of which is pressed once the one before it is drawn.
 fn Desk.press(edit self, keys: Str) -> Text {
   @session.send_keys(keys)
-  frame = @session.render((edit provider) => with ui.View = edit provider { show(edit @app) })
+  text_of(@session.render((edit provider) => with ui.View = edit provider {
+    @app.expect_keys(@app.sight())
+    show(edit @app)
+  }))
+}
+
+// The same, for keys that are all pressed before the screen changes.
+fn Desk.press_at_once(edit self, keys: Str) -> Text {
+  @session.send_keys(keys)
+  @app.expect_keys(@app.sight())
+  text_of(@session.render((edit provider) => with ui.View = edit provider { show(edit @app) }))
+}
+
+// Each run of spaces is shortened to one.
+fn text_of(frame: Frame) -> Text {
   frame.text().lines().map(line => line.words().list().join(" ")).join("\n")
 }
 
@@ -54,6 +68,41 @@ test "e settles the selected group, and the groups that overlapped it shrink" {
   expect screen.contains("Expected: Rise in team web.")
   expect screen.contains("Unexplained -200.00 Expected +800.00")
   expect screen.contains("+400.00 Rise ads compute us 1") and not screen.contains("+900.00")
+}
+
+test "a key that would settle another group than the one on the screen is ignored" {
+  var desk = sample()
+  screen = desk.press_at_once(each(down + "e", "be", down + "o\r"))
+  expect desk.app.review.steps.is_empty() and screen.contains("A key was ignored")
+}
+
+test "a key counts if those ahead of it come back to the group on the screen" {
+  var desk = sample()
+  screen = desk.press_at_once(each(down + up + "e", "vve", "eue"))
+  expect screen.contains("Expected +900.00") and not screen.contains("ignored")
+}
+
+test "no group is selected on the bridge" {
+  var desk = sample()
+  _ = desk.press("v")
+  expect desk.press_at_once("ve").contains("A key was ignored") and desk.app.review.steps.is_empty()
+}
+
+test "a group that an undo has made larger isn't the one that was on the screen" {
+  var desk = team_sample()
+  expect desk.press("bbbe" + escape).contains("Expected +500.00")
+  for _ in 0..2 { _ = desk.press(escape) }
+  shown = copy desk.app.listing.proposals[desk.app.listing.selected]
+  screen = desk.press_at_once("u" + up.repeat(9) + "e")
+  expect desk.app.proposal()?.group == shown.group and desk.app.proposal()?.count != shown.count
+  expect desk.app.review.steps.is_empty() and screen.contains("A key was ignored")
+}
+
+test "the screen says that a key was ignored whatever is typed behind it, until her next key" {
+  var desk = sample()
+  screen = desk.press_at_once("ee" + each("", "nLaunch\r", "v", "b", "u", "ue"))
+  expect screen.contains("A key was ignored")
+  expect not desk.press_at_once(down).contains("ignored")
 }
 
 test "the queue ends when every rise and fall is settled" {

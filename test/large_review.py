@@ -21,6 +21,7 @@ CHARGES_PER_FEE = 10
 COMMAND = [os.environ["PROGRAM"], "before.csv", "after.csv", "review.json"]
 DIMENSIONS = ["team", "service", "region", "item", "currency"]
 RATES = {"USD": ("1", "1"), "EUR": ("1.0843", "1.1207"), "JPY": ("0.006712", "0.006498")}
+END_OF_FRAME = b"\x1b[?2026l"
 
 
 def cents(amount):
@@ -67,31 +68,49 @@ def write_bills():
     return charges
 
 
-def review(keys):
-    """Types the keys once the screen is up, and waits for the program to quit."""
-    terminal, its_end = pty.openpty()
-    fcntl.ioctl(its_end, termios.TIOCSWINSZ, struct.pack("4H", 24, 80, 0, 0))
-    started = time.monotonic()
-    program = subprocess.Popen(COMMAND, stdin=its_end, stdout=its_end, stderr=its_end,
-                               env={**os.environ, "TERM": "xterm"})
-    os.close(its_end)
-    output = b""
-    try:
-        while select.select([terminal], [], [], 120)[0]:
-            try:
-                output += os.read(terminal, 65536)
-            except OSError:  # The program has closed the terminal.
-                break
-            if keys and b"Unexplained" in output:
-                print(f"the screen was up after {time.monotonic() - started:.2f} s")
-                os.write(terminal, keys)
-                keys = None
+class Session:
+    """The program on a terminal, from when its screen is up until it has quit."""
 
-        assert program.wait(10) == 0, output[-2000:]
-    finally:
-        program.kill()
+    def __enter__(self):
+        self.terminal, self.its_end = pty.openpty()
+        fcntl.ioctl(self.its_end, termios.TIOCSWINSZ, struct.pack("4H", 24, 80, 0, 0))
+        self.started = time.monotonic()
+        self.program = subprocess.Popen(COMMAND, stdin=self.its_end, stdout=self.its_end,
+                                        stderr=self.its_end, env={**os.environ, "TERM": "xterm"})
+        self.read_until(END_OF_FRAME)
+        print(f"the screen was up after {time.monotonic() - self.started:.2f} s")
+        return self
 
-    print(f"the session took {time.monotonic() - started:.2f} s")
+    def __exit__(self, failure, *_):
+        try:
+            if not failure:
+                os.write(self.terminal, b"q")
+                self.read_until(b"decisions saved")
+                assert self.program.wait(10) == 0
+                print(f"the session took {time.monotonic() - self.started:.2f} s")
+        finally:
+            self.program.kill()
+
+    def read_until(self, wanted):
+        output = b""
+        while wanted not in output:
+            assert select.select([self.terminal], [], [], 120)[0], output[-2000:]
+            output += os.read(self.terminal, 65536)
+        return output
+
+    def press(self, *pieces):
+        """Types each piece the moment that the one before it has been drawn."""
+        for keys in pieces:
+            os.write(self.terminal, keys)
+            assert b"ignored" not in self.read_until(END_OF_FRAME), keys
+
+    def press_unseen(self, *pieces):
+        """Types the pieces a second apart, while the terminal takes no output."""
+        termios.tcflow(self.its_end, termios.TCOOFF)
+        for keys in pieces:
+            os.write(self.terminal, keys)
+            time.sleep(1)
+        termios.tcflow(self.its_end, termios.TCOON)
 
 
 def effects(amounts):
@@ -139,8 +158,14 @@ def printed_bridge():
 
 charges = write_bills()
 down = b"\x1b[B"
-review(b"eeoAnn\r" + down * 30 + b"ebebeuq")
-review(b"e" + down * 70 + b"eq")
+with Session() as session:
+    session.press(b"e", b"e", b"oAnn\r", down * 30, b"e", b"b", b"e", b"b", b"e", b"u")
+
+with Session() as session:
+    session.press(b"e", down * 70)
+    session.press_unseen(b"e", b"e")
+    session.read_until(b"A key was ignored")
+
 with open("review.json") as file:
     decisions = json.load(file)["decisions"]
 
