@@ -404,6 +404,15 @@ test "a review that can't be read isn't taken for a new one" with scenarios {
   })
 }
 
+test "--print and --owner refuse a mistyped review name" with scenarios {
+  option = each("--print", "--owner analytics")
+  with_sample(() => {
+    expect refusal("may.csv june.csv nope.json {option}")
+      == "explain-bill: \"nope.json\": no such file or folder\n"
+    expect read_file("nope.json") is none
+  })
+}
+
 test "a file that isn't a review is left alone" with scenarios {
   with_bills(() => {
     expect refusal("may.csv june.csv june.csv").contains("isn't a review")
