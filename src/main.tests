@@ -413,6 +413,45 @@ test "--print and --owner refuse a mistyped review name" with scenarios {
   })
 }
 
+fn file_names() -> List<Text> {
+  var names = List<Text>()
+  main_host().edit_disk(disk => { names = disk.files.keys() })
+  names
+}
+
+// What has been done on the screen under the review's name.
+type History = never_opened | only_looked | decided | undone | removed
+
+test "a report is given just if the review's file is there, and never makes one" with scenarios {
+  (history, option) = (each(History.all), each("--print", "--owner web"))
+  with_bills(() => {
+    if history is not :never_opened {
+      session = start()
+      if history is not :only_looked { press(session, "o\r", "Sent to web") }
+      if history is :undone { press(session, "u", "Reopened") }
+      session.type_text("q")
+      expect session.wait_for_exit(5s) == 0
+      expect screen(session).contains("--print") == (read_file("review.json") is not none)
+    }
+
+    if history is :removed {
+      main_host().edit_disk(disk => { _ = disk.files.swap_remove("review.json") })
+    }
+
+    names = file_names()
+    outcome = run_command("{files} {option}")
+    expect file_names() == names
+    if history is :decided or (history is :undone and option == "--print") {
+      expect outcome.exit_code == 0 and outcome.stdout != "" and outcome.stderr == ""
+    } else {
+      expect outcome.exit_code == 1 and outcome.stdout == ""
+      expect outcome.stderr.contains(
+        if history is :undone { "nothing has been" } else { "review.json" }
+      )
+    }
+  })
+}
+
 test "a file that isn't a review is left alone" with scenarios {
   with_bills(() => {
     expect refusal("may.csv june.csv june.csv").contains("isn't a review")
