@@ -13,8 +13,6 @@
 
   Pairing rows by their price would mend the first, but would call the end of a free trial usage,
   since its rows look the same. The alternative is to let you name the column to use as `item`.
-- **Should `--print` and `--owner` refuse a review file that isn't there?** Here it's a review with
-  no decisions, so a mistyped name prints an empty bridge, or says that nothing has been sent.
 - **Should a charge's name give its currency?** Here it doesn't, so `--owner` lists two charges that
   differ only in currency under the same name.
 
@@ -76,6 +74,8 @@
 - A decision, a note or an undo that can't be saved isn't made, and the screen says so. If the disk
   fails so late that the file may have it anyway, the screen says that, and to start again.
 - A session ends by saying how many decisions are saved only if the file is still as it left it.
+- A review's file is made by its first decision. A session that ends without one doesn't suggest
+  `--print`, which would refuse it.
 - A review belongs to the exact bytes of its two bills, so a corrected bill needs a new review.
 - A review that was saved before flat rows were kept apart is refused, and left untouched, if any of
   its groups has the labels of a charge with both flat and metered rows, in either month or across

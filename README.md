@@ -29,7 +29,8 @@ says that it was ignored, and an owner's question stays open with the name that 
 Rises and falls are queued separately, so one never cancels the other. A *hidden rise* is a charge
 whose own effects mostly cancel, as when its usage doubles while its price halves.
 
-These print the bridge, and the charges that were sent to one owner, for you to pass on:
+These print the bridge, and the charges that were sent to one owner, for you to pass on. They refuse
+a review file that isn't there.
 
     tmp/main sample/november.csv sample/december.csv tmp/review.json --print
     tmp/main sample/november.csv sample/december.csv tmp/review.json --owner analytics

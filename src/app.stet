@@ -158,6 +158,8 @@ fn App.refuse(edit self, error: io.Error) {
   )
 }
 
+pub fn App.has_file(self) -> Bool { @journal.has_file() }
+
 pub fn App.matches_file(self) -> Bool { @journal.matches_file() }
 
 pub fn App.undo(edit self) {

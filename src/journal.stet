@@ -110,6 +110,9 @@ pub fn Journal.save(edit self, take decisions: List<Decision>) {
   @decisions = decisions
 }
 
+// False for a new review, until something is saved in it.
+pub fn Journal.has_file(self) -> Bool { @snapshot.bytes is not none }
+
 // True if the file can be read, and is as this session last loaded or saved it.
 pub fn Journal.matches_file(self) -> Bool {
   now = file_changes.snapshot(@path) catch _ { return false }

@@ -80,6 +80,12 @@ fn load(options: Options) -> App {
   }
 
   journal = open_journal(options.review.path(), Fingerprints(before, after), charges)
+
+  // Only the screen starts a review, so for a report, a new name is a mistake.
+  if (options.print or options.owner is not none) and not journal.has_file() {
+    fail Failure { message: "{io.error(options.review.path(), :missing)}" }
+  }
+
   App(charges, journal)
 }
 
@@ -115,7 +121,7 @@ fn run(options: Options) -> u8 {
 
   match run_on_screen(edit app) {
     :quit => {
-      print(report.closing_text(app.review, app.matches_file()))
+      print(report.closing_text(app.review, app.matches_file(), app.has_file()))
       0
     }
     :interrupted => 130  // as a shell reports Ctrl-C

@@ -23,13 +23,18 @@ pub fn bridge_text(review: Review) -> Text {
 }
 
 // The whole bridge is too wide for most terminals, so this is what's left on one after a session.
-pub fn closing_text(review: Review, matches_file: Bool) -> Text {
+pub fn closing_text(review: Review, matches_file: Bool, has_file: Bool) -> Text {
   if not matches_file {
     return "The review file may not have this session's decisions. Run this again to see.\n"
   }
 
   decisions = review.steps.size.with_noun("decision", "decisions")
-  "{decisions} saved. {work_left(review)}\nTo print the bridge, run this again with --print.\n"
+  summary = "{decisions} saved. {work_left(review)}\n"
+  if has_file {
+    summary + "To print the bridge, run this again with --print.\n"
+  } else {
+    summary
+  }
 }
 
 // A remainder near zero mustn't pass for a finished review.
