@@ -566,6 +566,48 @@ test "--owner tells a flat charge from the metered one beside it" with scenarios
   })
 }
 
+test "--owner tells apart two charges that differ only in currency" with scenarios {
+  with_bills(() => {
+    write_file(
+      "may.csv",
+      item_header + """
+        s,c,eu,cpu,10,100,USD,1
+        s,c,eu,cpu,10,100,eur,1.1
+        s,d,eu,x,1,1,USD,1
+        """,
+    )
+    write_file(
+      "june.csv",
+      item_header + """
+        s,c,eu,cpu,20,200,USD,1
+        s,c,eu,cpu,30,300,eur,1.1
+        s,d,eu,x,2,2,USD,1
+        """,
+    )
+    press(start("Largest +220.00 s / c / eu / cpu / EUR"), "o\r", "Sent to s")
+    expect run_command("{files} --owner s").stdout == """
+      Rise in team s, region eu. Sent to s
+
+      Charge                  Before   After   Change    Usage  Price  Exchange rate
+      s / c / eu / cpu / EUR  110.00  330.00  +220.00  +220.00   0.00           0.00
+      s / c / eu / cpu / USD  100.00  200.00  +100.00  +100.00   0.00           0.00
+      s / d / eu / x            1.00    2.00    +1.00    +1.00   0.00           0.00
+      Total                   211.00  532.00  +321.00  +321.00   0.00           0.00
+
+      """
+  })
+}
+
+test "a charge that's too large is named with its currency if another differs only in that"
+    with scenarios {
+  with_bills(() => {
+    write_file("may.csv", item_header + "s,c,eu,fee,,1e-12,eur,1e12\n")
+    write_file("june.csv", item_header + "s,c,eu,fee,,1e12,eur,1\ns,c,eu,fee,,1,USD,1\n")
+    expect refusal(files)
+      == "explain-bill: the effects are too large for s / c / eu / fee / EUR (flat)\n"
+  })
+}
+
 test "a charge that's too large is named, and marked if it's flat" with scenarios {
   with_bills(() => {
     message = "explain-bill: the effects are too large for web / compute / us"
