@@ -1,4 +1,5 @@
-import ./helpers { charge_of, group_of }
+import ./bill { Bill }
+import ./helpers { charge_of, group_of, item_header }
 
 fn ranking(usage: Int, price: Int, exchange: Int) -> (Trend?, Cents) {
   charge = charge_of("web/compute/us", usage, price, exchange)
@@ -31,4 +32,52 @@ test "a title tells a team from a service of the same name" {
   expect group_of(:rise, "*/search/us").title() == "Rise in service search, region us"
   expect group_of(:fall, "/*/*").title() == "Fall in (no team)"
   expect group_of(:hidden_rise, "web/search/us").title() == "Hidden rise in web / search / us"
+}
+
+table Currency | cell: Str | shown: Str {
+  euro         | "eur"     | "EUR"
+  dollar       | "USD"     | "USD"
+  blank        | ""        | "(no currency)"
+}
+
+table Billing | numbers: Str | suffix: Str {
+  metered     | "1,1"        | ""
+  credit      | "1,-1"       | " (credit)"
+  flat        | ",1"         | " (flat)"
+  flat_credit | ",-1"        | " (flat credit)"
+}
+
+// Rows have the same labels but for one, so that many differ in just one thing.
+type Place = usual | other_team | other_service | other_region | other_item | no_item
+
+table labels_at(place: Place) -> Str {
+  :usual         => "s,c,eu,cpu"
+  :other_team    => "t,c,eu,cpu"
+  :other_service => "s,d,eu,cpu"
+  :other_region  => "s,c,us,cpu"
+  :other_item    => "s,c,eu,gpu"
+  :no_item       => "s,c,eu,"
+}
+
+data Row { place: Place, billing: Billing, currency: Currency }
+
+fn bill_with(rows: [Row]) -> Bill {
+  lines = rows.map(row => "{labels_at(row.place)},{row.billing.numbers},{row.currency.cell},1\n")
+  bill.parse(item_header + lines.join(""))
+}
+
+test "each charge has a name of its own, with its currency just if that's needed to tell it apart" (
+  was: List<Row>,
+  now: List<Row>,
+) {
+  rows = Set.of(was + now)
+  expected = rows.map(row => {
+    name = labels_at(row.place).trim_suffix(",").replace(",", " / ")
+    is_alone = rows.count(other => other.place == row.place and other.billing == row.billing) == 1
+    name + (if is_alone { "" } else { " / {row.currency.shown}" }) + row.billing.suffix
+  })
+
+  titles = charge.compare(bill_with(was), bill_with(now)).map(one => charge_title(one))
+  expect Set.of(titles).size == rows.size
+  expect titles.sorted() == expected.sorted()
 }
