@@ -13,8 +13,6 @@
 
   Pairing rows by their price would mend the first, but would call the end of a free trial usage,
   since its rows look the same. The alternative is to let you name the column to use as `item`.
-- **Should a charge's name give its currency?** Here it doesn't, so `--owner` lists two charges that
-  differ only in currency under the same name.
 
 ## Rules that must always hold
 1. No charge is explained twice, even when proposed groups overlap, and none goes missing.
@@ -60,6 +58,8 @@
 - A breakdown starts with whichever of team, service and region puts the most in one part, and goes
   on to item, currency, credits and billing (flat or metered) once those are used up. It settles
   nothing, and closes when its last part is settled.
+- A charge's name gives its currency just if another charge, in either bill, differs from it only in
+  currency, even one that's settled or didn't change. A blank currency is "(no currency)".
 - A flat charge's name ends in "(flat)" or "(flat credit)". A group is named by its labels, however
   few charges it has, so its title says "flat" or "metered" only if it was broken down by billing.
 - "Unexplained" is a net figure, so it grows when a fall is settled. "Rises and falls left" adds up

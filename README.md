@@ -52,6 +52,8 @@ row whose usage is blank or zero is *flat*. Flat rows make a charge of their own
 metered ones, and so do flat credits. A flat charge's change is all price and exchange rate. Within
 a charge, prices are averaged, and one row's fall can cancel another's rise.
 
+If two charges differ only in currency, each one's name gives it, as in `s / c / eu / cpu / EUR`.
+
 Each charge is rounded once, to the cent. So a bill's total can differ from the exact sum of its
 rows, by up to half a cent per charge.
 

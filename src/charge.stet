@@ -21,6 +21,8 @@ pub data Charge {
   after: Int,
   // If the price counts as unmoved, what `at_new_usage` would be with the earlier cost as exact.
   at_exact_price: Int? = none,
+  // True if another charge differs from this one only in its currency.
+  has_twin: Bool = false,
 }
 
 // Returns the charge as it was divided before rounding was allowed for, which old reviews go by.
@@ -42,19 +44,7 @@ pub fn Charge.effect(self, effect: Effect) -> Cents {
   }
 }
 
-pub type Incomparable = items_in_one_bill | too_large(Labels)
-
-pub Incomparable is Shown {
-  fn text(self) -> LogLine {
-    match self {
-      :items_in_one_bill => "only one of the bills has an item column"
-      :too_large(labels) if labels.is_flat =>
-        "the effects are too large for {labels.team} / {labels.service} / {labels.region} (flat)"
-      :too_large(labels) =>
-        "the effects are too large for {labels.team} / {labels.service} / {labels.region}"
-    }
-  }
-}
+pub type Incomparable = items_in_one_bill | too_large(Labels, has_twin: Bool)
 
 // Returns one charge for each set of labels that's in either bill.
 pub fn compare(before: Bill, after: Bill) -> List<Charge> {
@@ -94,6 +84,7 @@ pub fn compare(before: Bill, after: Bill) -> List<Charge> {
   // Otherwise no charge would find its other month, and every change would look like usage.
   if before.has_items != after.has_items { fail Incomparable.items_in_one_bill }
 
+  twins = currency_twins(before, after)
   var charges = List<Charge>()
   for labels, tally in before.tallies {
     invariant every one: Labels {
@@ -101,7 +92,8 @@ pub fn compare(before: Bill, after: Bill) -> List<Charge> {
         == if before.tallies.has(one) and not _rest.has(one) { 1 } else { 0 }
     }
 
-    charges.push(pair(labels, tally, after.tallies.get(labels) else Tally {}))
+    later = after.tallies.get(labels) else Tally {}
+    charges.push(pair(labels, tally, later, twins.has(without_currency(labels))))
   }
 
   for labels, tally in after.tallies {
@@ -114,7 +106,9 @@ pub fn compare(before: Bill, after: Bill) -> List<Charge> {
         }
     }
 
-    if not before.tallies.has(labels) { charges.push(pair(labels, Tally {}, tally)) }
+    if not before.tallies.has(labels) {
+      charges.push(pair(labels, Tally {}, tally, twins.has(without_currency(labels))))
+    }
   }
 
   proof adds_up_to_bill(charges, before, charge => charge.before)
@@ -122,7 +116,32 @@ pub fn compare(before: Bill, after: Bill) -> List<Charge> {
   charges
 }
 
-fn pair(labels: Labels, before: Tally, after: Tally) -> Charge {
+// A charge's labels other than its currency. They're borrowed, since large bills have many.
+data OtherLabels { names: [Str; 4], is_credit: Bool, is_flat: Bool }
+
+fn without_currency(labels: Labels) -> OtherLabels {
+  OtherLabels {
+    names: [labels.team, labels.service, labels.region, labels.item],
+    is_credit: labels.is_credit,
+    is_flat: labels.is_flat,
+  }
+}
+
+// Returns the labels that are billed in more than one currency, in either bill or across the two.
+fn currency_twins(before: Bill, after: Bill) -> Set<OtherLabels> {
+  var first_currency = Map<OtherLabels, Str>(), twins = Set<OtherLabels>()
+  bills: [read Bill; 2] = [before, after]
+  for bill in bills {
+    for labels, _ in bill.tallies {
+      key = without_currency(labels)
+      if first_currency.get_or_insert(key, labels.currency) != labels.currency { twins.add(key) }
+    }
+  }
+
+  twins
+}
+
+fn pair(labels: Labels, before: Tally, after: Tally, has_twin: Bool) -> Charge {
   proved require before.cost > 0 or before.converted == 0
   proved require after.cost > 0 or after.converted == 0
   claim if succeeds {
@@ -142,7 +161,8 @@ fn pair(labels: Labels, before: Tally, after: Tally) -> Charge {
   at_new_price = if before.cost == 0 {
     after.converted
   } else {
-    scale(before.converted, after.cost, before.cost) else fail Incomparable.too_large(labels)
+    scale(before.converted, after.cost, before.cost)
+      else fail Incomparable.too_large(labels, has_twin)
   }
 
   // A flat fee has no usage, so its change is all price. Usage that's new has no earlier price.
@@ -158,7 +178,7 @@ fn pair(labels: Labels, before: Tally, after: Tally) -> Charge {
   at_new_usage = if is_unmoved {
     at_new_price
   } else {
-    at_old_price else fail Incomparable.too_large(labels)
+    at_old_price else fail Incomparable.too_large(labels, has_twin)
   }
 
   prove if has_same_price(before, after) { at_new_price == at_new_usage } by {
@@ -181,6 +201,7 @@ fn pair(labels: Labels, before: Tally, after: Tally) -> Charge {
     } else {
       none
     },
+    has_twin,
   }
 }
 

@@ -73,7 +73,7 @@ test "a launch isn't refused for the size of a price effect that it doesn't have
 test "bills that can't be compared are refused" {
   with_items = bill.parse("item," + header)
   expect compare(bill_of(""), with_items) fails :items_in_one_bill
-  expect effects("1e-12,1e12,USD,1", "1e12,1,USD,1") fails :too_large(_)
+  expect effects("1e-12,1e12,USD,1", "1e12,1,USD,1") fails :too_large(_, _)
 }
 
 type Units = Int where 1 <= it <= 1000

@@ -1,4 +1,5 @@
 // A group names some charges by their labels and by which way they moved.
+import ./bill { Labels }
 import ./charge { Charge, Effect }
 import ./money { Cents }
 
@@ -178,12 +179,21 @@ fn Label.full_title(self) -> Text {
   }
 }
 
-// Returns a title such as "web / compute / us-east / gpu (credit)".
-pub fn charge_title(charge: Charge) -> Text {
-  names = main_dimensions.map(dimension => label_in(charge, dimension).title())
-  var title = names.join(" / ")
-  if not charge.labels.item.is_empty() { title.add(" / {charge.labels.item}") }
-  title + mark(charge.labels.is_flat, charge.labels.is_credit)
+pub fn charge_title(charge: Charge) -> Text { labels_title(charge.labels, charge.has_twin) }
+
+// Returns a title such as "web / compute / us-east / gpu (credit)", or "web / dns / eu / EUR".
+pub fn labels_title(labels: Labels, shows_currency: Bool) -> Text {
+  var shown: List<Label> = [
+    Label { dimension: :team, name: labels.team },
+    Label { dimension: :service, name: labels.service },
+    Label { dimension: :region, name: labels.region },
+  ]
+  if not labels.item.is_empty() { shown.push(Label { dimension: :item, name: labels.item }) }
+  if shows_currency {
+    shown.push(Label { dimension: :currency, name: labels.currency })
+  }
+
+  shown.map(label => label.title()).join(" / ") + mark(labels.is_flat, labels.is_credit)
 }
 
 table mark(is_flat: Bool, is_credit: Bool) -> Str {

@@ -10,8 +10,8 @@ import terminal
 import extra/term_ui as ui
 import ./app { App }
 import ./bill { Bill }
-import ./charge { Charge }
-import ./group { charge_title }
+import ./charge { Charge, Incomparable }
+import ./group { charge_title, labels_title }
 import ./journal { Fingerprints, Journal, OtherBills, SinceDivided, SinceRegrouped }
 import ./keyboard
 import ./report
@@ -45,6 +45,18 @@ fn parse_bill(path: Path, text: Str) -> Bill {
   }
 }
 
+fn why_incomparable(reason: Incomparable) -> LogLine {
+  match reason {
+    :items_in_one_bill => "only one of the bills has an item column"
+    :too_large(labels, true) =>
+      "the effects are too large for {unquoted_line(labels_title(labels, true))}"
+    :too_large(labels, false) if labels.is_flat =>
+      "the effects are too large for {labels.team} / {labels.service} / {labels.region} (flat)"
+    :too_large(labels, false) =>
+      "the effects are too large for {labels.team} / {labels.service} / {labels.region}"
+  }
+}
+
 fn open_journal(path: Path, bills: Fingerprints, charges: [Charge]) -> Journal {
   Journal.open(path, bills, charges) catch e {
     message: LogLine = match e {
@@ -75,8 +87,8 @@ fn load(options: Options) -> App {
   charges = charge.compare(
     parse_bill(before_path, before),
     parse_bill(after_path, after),
-  ) catch charge.Incomparable(e) {
-    fail Failure { message: "{e}" }
+  ) catch Incomparable(e) {
+    fail Failure { message: why_incomparable(e) }
   }
 
   journal = open_journal(options.review.path(), Fingerprints(before, after), charges)
