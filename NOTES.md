@@ -1,25 +1,12 @@
 # Notes
 
-## Open questions
-- **Should rows with the same labels and item be told apart by anything else?** Here they're one
-  charge, with an average unit price and exchange rate, and rules 3 and 4 hold only for that charge
-  as a whole. Giving each row an `item` avoids all of these:
-  - 750 free units beside paid ones that go from 250 to 9,250, at 1.00, show as usage +2,250.00 and
-    price +6,750.00, though no price moved. Rows at two prices, or two exchange rates, do the same.
-  - 100 hours for 1,000.00, joined by a million requests for 1.00, show as a hidden rise of
-    10,000,000.00.
-  - One fee that rises by 89,000.00 beside another that falls by as much shows nothing at all, even
-    if a column such as `sku` tells them apart.
-
-  Pairing rows by their price would mend the first, but would call the end of a free trial usage,
-  since its rows look the same. The alternative is to let you name the column to use as `item`.
-
 ## Rules that must always hold
 1. No charge is explained twice, even when proposed groups overlap, and none goes missing.
 2. What I've settled plus the remainder is the difference between the bills, to the cent.
 3. A large rise is put in front of me, even when an unrelated fall hides it in the total.
 4. Usage, price and exchange rate add up to the change, and what didn't move gets no blame.
    If no fee and no unit price moved, price gets none, whatever fees stand beside the usage.
+   A unit price is the charge's average, over all the rows that share its labels and item.
    When usage grew, a price isn't blamed for less than a cent of rounding in the earlier bill.
 5. The first group in the queue is the largest one left, and I settle exactly what I was shown.
    I only settle a group that was on the screen, selected, when I pressed the key.

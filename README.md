@@ -49,10 +49,18 @@ Each is a UTF-8 CSV file with these columns, in any order. Other columns are ign
 
 Rows with the same labels, item and currency make one *charge*, and their credits make another. A
 row whose usage is blank or zero is *flat*. Flat rows make a charge of their own, apart from the
-metered ones, and so do flat credits. A flat charge's change is all price and exchange rate. Within
-a charge, prices are averaged, and one row's fall can cancel another's rise.
+metered ones, and so do flat credits. A flat charge's change is all price and exchange rate.
 
 If two charges differ only in currency, each one's name gives it, as in `s / c / eu / cpu / EUR`.
+
+The bills can't say which row follows which, so rows that share their labels and item stay one
+charge, at an average price and exchange rate. That can mislead:
+- 750 free units, beside paid ones that go from 250 to 9,250 at 1.00, show as usage +2,250.00 and
+  price +6,750.00, though no price moved.
+- One fee that rises by 89,000.00, beside another that falls by as much, shows nothing at all.
+
+The remedy is an `item` for each: one for the free tier and one for the paid units, or one for each
+fee. If a column such as `sku` already tells them apart, rename it `item`.
 
 Each charge is rounded once, to the cent. So a bill's total can differ from the exact sum of its
 rows, by up to half a cent per charge.

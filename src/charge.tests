@@ -1,5 +1,5 @@
 import ./bill
-import ./helpers { bill_of, header, total }
+import ./helpers { bill_of, header, item_header, total }
 
 fn effects(before: Str, after: Str) -> List<Cents> {
   all = totals(compare(bill_of(before), bill_of(after)))
@@ -74,6 +74,23 @@ test "bills that can't be compared are refused" {
   with_items = bill.parse("item," + header)
   expect compare(bill_of(""), with_items) fails :items_in_one_bill
   expect effects("1e-12,1e12,USD,1", "1e12,1,USD,1") fails :too_large(_, _)
+}
+
+fn effects_by_item(before: Str, after: Str) -> List<List<Cents>> {
+  bills = [before, after].map(rows => {
+    bill.parse(item_header + rows.words().map(row => "web,compute,us,{row},USD,1\n").join(""))
+  })
+
+  compare(bills[0], bills[1]).map(one => Effect.all.map(effect => one.effect(effect)))
+}
+
+test "a free tier, or two opposite fees, are one charge unless each row has its own item" {
+  expect effects_by_item("a,750,0 a,250,250", "a,750,0 a,9250,9250") == [[2_250_00, 6_750_00, 0]]
+  expect effects_by_item("a,750,0 b,250,250", "a,750,0 b,9250,9250")
+    == [[0, 0, 0], [9_000_00, 0, 0]]
+  expect effects_by_item("a,,1000 a,,90000", "a,,90000 a,,1000") == [[0, 0, 0]]
+  expect effects_by_item("a,,1000 b,,90000", "a,,90000 b,,1000")
+    == [[0, 89_000_00, 0], [0, -89_000_00, 0]]
 }
 
 type Units = Int where 1 <= it <= 1000
