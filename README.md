@@ -24,7 +24,8 @@ screen is laid out for 80 by 24 or larger.
 
 You can type ahead, except to settle. An `e`, or the Enter that sends a group to an owner, counts
 only if that group was already drawn as the selected one when you pressed it. Otherwise the screen
-says that it was ignored, and an owner's question stays open with the name that you typed.
+says that it was ignored, and an owner's question stays open with the name that you typed. The
+program can't see a delay between it and your terminal, as on a slow remote connection.
 
 Rises and falls are queued separately, so one never cancels the other. A *hidden rise* is a charge
 whose own effects mostly cancel, as when its usage doubles while its price halves.
@@ -87,8 +88,9 @@ That main passes each stage's result on to the next is only tested.
   else is, so the charges add up to the two bills. That bills aren't refused needlessly is only
   tested.
 - Usage, price and exchange rate add up to the change. If a charge's usage, average unit price, fee
-  or average rate didn't move, that effect is exactly zero. A flat charge never has a usage effect.
-  The size of an effect that isn't zero is only tested.
+  or average rate didn't move, that effect is exactly zero. So is the price effect if usage grew and
+  the earlier cost is less than 0.01 from its usage at the later price. A flat charge never has a
+  usage effect. The size of any other effect is only tested.
 
 **The queue**
 - A group covers just the charges that have its trend and all of its labels. A charge's trend
@@ -112,9 +114,12 @@ That main passes each stage's result on to the next is only tested.
 **Decisions**
 - A decision settles the selected group, with the count, totals and weight that were on offer. A
   note goes on the chosen step, and changes nothing else in it or in any other. An undo takes back
-  just the latest step. Each is made if it can be saved, and otherwise changes no step in the
-  session. Nothing else changes a step. Which key does which is only tested, and so is that the
-  selected group has been drawn.
+  just the latest step. Each is made if it can be saved and isn't ignored as below, and otherwise
+  changes no step in the session. Nothing else changes a step. Which key does which is only tested.
+- A group is settled only if it's the one that's recorded as drawn and selected when the key was
+  pressed, with the same count and weight. Otherwise the key is marked as ignored, and an owner's
+  question stays open with its name. That the record is of the frame that was up, and that the
+  screen says a key was ignored, are only tested.
 - A group is sent to the name that was typed, or else to its own team.
 - Each charge is in exactly one step or in the remainder, and its step is the first that covers it.
   Settling a fall never settles a charge that rose.
@@ -134,10 +139,13 @@ Besides what's named above:
 - The screen and the printed text. After generated keys, the selected group's figures on the screen,
   and each step's in the bridge, are compared with sums of their charges. Keys that are typed before
   the screen is up do nothing, and long labels and notes leave the lists and figures in sight.
+  Whatever is typed ahead, each step that's saved is compared with the screen from before the keys.
+  A charge's name has its currency just if another charge differs only in that.
 - The review file: that it reads back, survives a kill or a failing disk, isn't overwritten by a
   second session, and is refused for other bills. One that was saved before flat rows were kept
-  apart either resumes with the same amounts, or is refused and left untouched. Whichever call to
-  the disk fails, what the screen says of a save is compared with what the file holds.
+  apart, or before rounding was allowed for, either resumes with the same change in each step, or is
+  refused and left untouched. Whichever call to the disk fails, what the screen says of a save is
+  compared with what the file holds. `--print` and `--owner` refuse a file that isn't there.
 
 ## What's checked as it runs
 Numbers are checked as they're loaded, and a bill is refused if one is too large to work with. Other
