@@ -29,6 +29,8 @@ pub fn rank(open: [Charge]) -> List<Proposal> {
   var proposals = List<Proposal>()
   for at, dimensions in groupings {
     invariant every proposal in proposals { proposal.is_true_of(open) }
+
+    // Each grouping that's done has all of its groups listed.
     invariant every done in 0..at { lists_all_by(groupings[done], proposals, finest, open) }
 
     found = groups_by(finest, dimensions, proof_only(open))
@@ -154,6 +156,8 @@ pub fn split(open: [Charge], whole: Group, by: Dimension) -> List<Proposal> {
   for at, charge in open {
     // `singles` has a proposal for each of the group's charges so far, and `parts` merges them.
     invariant is_combined(parts, singles, [by])
+
+    // So between them, the singles have just the count and the weight of those charges.
     invariant stands_for(singles, open[..at].filter(done => whole.holds(done)), named)
 
     if not whole.covers(charge) { continue }
