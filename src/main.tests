@@ -239,7 +239,12 @@ test "whatever is typed ahead, only the group that was on the screen is settled,
       can_note = not earlier.is_empty() and shown.contains("v bridge")
       type_unseen(session, keys, is_slow and can_note)
       for at, (title, change, decision) in saved_steps() {
-        if earlier.get(at) == (title, change, decision) { continue }
+        // An earlier step may have a new note, which follows the colon.
+        if earlier.get(at) is some(step)
+            and (step.0, step.1, step.2.cut(':').0) == (title, change, decision.cut(':').0) {
+          continue
+        }
+
         expect shown.contains("╭ {title} ─") and shown.contains("Change {change} ")
       }
 
