@@ -1,17 +1,23 @@
 # Notes
 
 ## Rules that must always hold
-1. No charge is explained twice, even when proposed groups overlap, and none goes missing.
-2. What I've settled plus the remainder is the difference between the bills, to the cent.
+1. Nothing is explained twice, even when proposed groups overlap, and nothing goes missing. Each
+   effect of each charge is in exactly one step or in the remainder, whatever I settle or undo.
+2. What I've settled plus the remainder is the difference between the bills, to the cent, and effect
+   by effect.
 3. A large rise is put in front of me, even when an unrelated fall hides it in the total.
 4. Usage, price and exchange rate add up to the change, and what didn't move gets no blame.
    If no fee and no unit price moved, price gets none, whatever fees stand beside the usage.
    A unit price is the charge's average, over all the rows that share its labels and item.
    When usage grew, a price isn't blamed for less than a cent of rounding in the earlier bill.
-5. The first group in the queue is the largest one left, and I settle exactly what I was shown.
-   I only settle a group that was on the screen, selected, when I pressed the key.
+5. The first group or cause in its list is the largest one left, and I settle exactly what I was
+   shown. I only settle one that was on the screen, selected, when I pressed the key.
 6. A decision that I've seen accepted isn't lost, and is never applied to other bills.
 7. A saved decision never comes back settling an amount that I wasn't shown.
+8. Settling one effect never settles or hides another. Every unsettled effect that isn't zero is in
+   just one cause.
+9. A before and an after are the charges' real amounts in the two bills, and before + change +
+   elsewhere = after.
 
 ## Other rules
 - A bill is a CSV file whose rows have a usage, a cost in some currency, and that currency's
@@ -38,10 +44,23 @@
   price effect, so a fee that replaces metered usage is a rise in price and a fall in usage.
 - A charge that stops being free is a price effect. A charge that cost nothing in the earlier month
   has no exchange rate effect.
+- A charge counts only its unsettled effects, and its trend and weight go by those. Settling a group
+  settles all that's left of its charges.
 - A charge is a hidden rise if the effects that cancel out are larger than its net change. It's
   ranked by the sum of its effects that went up, but the bridge gets its net change.
 - A charge whose three effects are all zero is never proposed.
-- Between groups of equal size, the one with fewer charges comes first.
+- Between groups or causes of equal size, the one with fewer charges comes first. Causes then go by
+  usage, price and exchange rate in that order, and a rise comes before a fall.
+- A cause's title gives any team, service or region that all its charges share. An exchange rate's
+  ends with its currency, and so does each of its parts'.
+- A cause's "Queued separately" is the same effect going the other way, under all the labels in its
+  title. Its "Largest" gives only that effect.
+- `c` closes any breakdown and selects the first row, and does nothing in the bridge. `u` stays in
+  the list that's shown, and selects what it reopened if that's listed there.
+- "Elsewhere" is on the screen just if it isn't zero. In `--owner`, a step's table has that column
+  just if it isn't zero for one of its charges.
+- A charge leaves the remainder's count, before and after once its last effect that isn't zero is
+  settled. One that never changed stays there.
 - A breakdown starts with whichever of team, service and region puts the most in one part, and goes
   on to item, currency, credits and billing (flat or metered) once those are used up. It settles
   nothing, and closes when its last part is settled.
@@ -50,13 +69,14 @@
 - A flat charge's name ends in "(flat)" or "(flat credit)". A group is named by its labels, however
   few charges it has, so its title says "flat" or "metered" only if it was broken down by billing.
 - "Unexplained" is a net figure, so it grows when a fall is settled. "Rises and falls left" adds up
-  what the open charges are ranked by, and shrinks with every decision.
+  the open charges' weights as groups rank them, in either list. It can grow when a fall that offset
+  a rise is settled, and its bar is then at worst empty.
 - A note or a charge's name is cut off after four lines on the screen. `--print` and `--owner` cut
   nothing.
 - Keys that are typed before the screen is up are dropped.
-- A group counts as drawn once its frame has been written to the terminal, and only with the count
-  and amount that it had there. It still counts behind a question, but not while the bridge is shown
-  or the program is suspended.
+- A group or a cause counts as drawn once its frame has been written to the terminal, and only with
+  the charges and effects that it had there. It still counts behind a question, but not while the
+  bridge is shown or the program is suspended.
 - The screen says that a key was ignored until a key is pressed with that message in sight.
 - A decision, a note or an undo that can't be saved isn't made, and the screen says so. If the disk
   fails so late that the file may have it anyway, the screen says that, and to start again.
@@ -64,6 +84,7 @@
 - A review's file is made by its first decision. A session that ends without one doesn't suggest
   `--print`, which would refuse it.
 - A review belongs to the exact bytes of its two bills, so a corrected bill needs a new review.
+- A release from before causes refuses a review that has one, and so never takes it for a group.
 - A review that was saved before flat rows were kept apart is refused, and left untouched, if any of
   its groups has the labels of a charge with both flat and metered rows, in either month or across
   the two. Otherwise it resumes with the same steps.
