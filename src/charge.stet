@@ -10,6 +10,41 @@ pub table Effect | title: Str {
   exchange       | "Exchange rate"
 }
 
+// A choice of none, some or all of the three effects.
+pub data Effects { usage: Bool, price: Bool, exchange: Bool }
+
+pub const all_effects = Effects { usage: true, price: true, exchange: true }
+
+pub fn Effects.only(effect: Effect) -> Effects {
+  Effects { usage: effect is :usage, price: effect is :price, exchange: effect is :exchange }
+}
+
+pub fn Effects.has(self, effect: Effect) -> Bool {
+  match effect {
+    :usage => @usage
+    :price => @price
+    :exchange => @exchange
+  }
+}
+
+pub fn Effects.union(self, other: Effects) -> Effects {
+  Effects {
+    usage: @usage or other.usage,
+    price: @price or other.price,
+    exchange: @exchange or other.exchange,
+  }
+}
+
+pub fn Effects.without(self, other: Effects) -> Effects {
+  Effects {
+    usage: @usage and not other.usage,
+    price: @price and not other.price,
+    exchange: @exchange and not other.exchange,
+  }
+}
+
+pub fn Effects.intersection(self, other: Effects) -> Effects { @without(@without(other)) }
+
 // The amounts are in cents. They lead from one month to the next by changing one thing at a time:
 // first the usage, then the price and then the exchange rate. Each effect is the gap between two of
 // them, so rounding can't make the effects miss the change.
@@ -23,6 +58,9 @@ pub data Charge {
   at_exact_price: Int? = none,
   // True if another charge differs from this one only in its currency.
   has_twin: Bool = false,
+  // A step, a cause or the remainder may have only some of a charge's effects. The others then
+  // count as zero there, while `before` and `after` stay as they are in the bills.
+  counted: Effects = all_effects,
 }
 
 // Returns the charge as it was divided before rounding was allowed for, which old reviews go by.
@@ -31,12 +69,13 @@ pub fn Charge.with_exact_price(self) -> Charge {
 }
 
 pub fn Charge.change(self) -> Cents {
-  claim result == @effect(:usage) + @effect(:price) + @effect(:exchange)
+  claim if @counted == all_effects { result == @after - @before }
 
-  i128(@after) - @before
+  @effect(:usage) + @effect(:price) + @effect(:exchange)
 }
 
 pub fn Charge.effect(self, effect: Effect) -> Cents {
+  if not @counted.has(effect) { return 0 }
   match effect {
     :usage => i128(@at_new_usage) - @before
     :price => i128(@at_new_price) - @at_new_usage
@@ -63,7 +102,11 @@ pub fn compare(before: Bill, after: Bill) -> List<Charge> {
     }
   }
 
-  // So the charges add up to the two bills.
+  // So the charges add up to the two bills, and all of their effects count.
+  claim if succeeds {
+    every charge in result { charge.counted == all_effects }
+  }
+
   claim if succeeds { result.sum(charge => charge.before) == before.total() }
   claim if succeeds { result.sum(charge => charge.after) == after.total() }
 
@@ -146,6 +189,7 @@ fn pair(labels: Labels, before: Tally, after: Tally, has_twin: Bool) -> Charge {
   proved require after.cost > 0 or after.converted == 0
   claim if succeeds {
     result.labels == labels
+      and result.counted == all_effects
       and result.before == nearest_cent(before.converted)
       and result.after == nearest_cent(after.converted)
   }
@@ -266,35 +310,49 @@ pub fn metered_beside_flat(charges: [Charge]) -> List<Charge> {
   charges.filter(charge => wanted.has(charge.labels))
 }
 
-// What some charges come to. It has the same amounts as a Charge.
+// What some charges come to: their amounts in the two bills, and the effects that they count.
 pub data Totals {
   count: Size = 0,
   before: Cents = 0,
-  at_new_usage: Cents = 0,
-  at_new_price: Cents = 0,
   after: Cents = 0,
+  usage: Cents = 0,
+  price: Cents = 0,
+  exchange: Cents = 0,
 }
 
-pub fn Totals.change(self) -> Cents {
-  claim result == @effect(:usage) + @effect(:price) + @effect(:exchange)
+pub fn Totals.change(self) -> Cents { @usage + @price + @exchange }
 
-  @after - @before
+// The part of the difference between the two bills' amounts that isn't counted here.
+pub fn Totals.elsewhere(self) -> Cents {
+  claim @before + @change() + result == @after
+
+  @after - @before - @change()
 }
 
 pub fn Totals.effect(self, effect: Effect) -> Cents {
   match effect {
-    :usage => @at_new_usage - @before
-    :price => @at_new_price - @at_new_usage
-    :exchange => @after - @at_new_price
+    :usage => @usage
+    :price => @price
+    :exchange => @exchange
   }
+}
+
+pub fn Totals.add(edit self, charge: Charge) {
+  @count += 1
+  @before += charge.before
+  @after += charge.after
+  @usage += charge.effect(:usage)
+  @price += charge.effect(:price)
+  @exchange += charge.effect(:exchange)
 }
 
 pub spec fn is_total_of(total: Totals, charges: [Charge]) -> Bool {
   total.count == charges.size
     and total.before == charges.sum(charge => charge.before)
-    and total.at_new_usage == charges.sum(charge => charge.at_new_usage)
-    and total.at_new_price == charges.sum(charge => charge.at_new_price)
     and total.after == charges.sum(charge => charge.after)
+    and total.usage == charges.sum(charge => charge.effect(:usage))
+    and total.price == charges.sum(charge => charge.effect(:price))
+    and total.exchange == charges.sum(charge => charge.effect(:exchange))
 }
 
 // Each effect that's shown for a step or a bill is the sum of that effect in its charges.
@@ -304,11 +362,9 @@ pub proof fn effects_are_their_charges(total: Totals, charges: [Charge], effect:
 }
 
 pub fn totals(charges: [Charge]) -> Totals {
-  Totals {
-    count: charges.size,
-    before: charges.sum(charge => i128(charge.before)),
-    at_new_usage: charges.sum(charge => i128(charge.at_new_usage)),
-    at_new_price: charges.sum(charge => i128(charge.at_new_price)),
-    after: charges.sum(charge => i128(charge.after)),
-  }
+  claim is_total_of(result, charges)
+
+  var total = Totals {}
+  for charge in charges { total.add(charge) }
+  total
 }

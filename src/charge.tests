@@ -1,5 +1,5 @@
 import ./bill
-import ./helpers { bill_of, header, item_header, total }
+import ./helpers { bill_of, charge_of, header, item_header, total }
 
 fn effects(before: Str, after: Str) -> List<Cents> {
   all = totals(compare(bill_of(before), bill_of(after)))
@@ -366,4 +366,15 @@ test "every few cents for a few hours has the textbook's amounts, on each side o
 test "a charge's rate is the average of its rows' rates, weighted by their cost" {
   // The rate goes from (100 × 1 + 300 × 2) / 400 = 1.75 to 2, and the unit price from 20 to 25.
   expect effects("10,100,EUR,1 10,300,EUR,2", "40,1000,EUR,2") == [700_00, 350_00, 250_00]
+}
+
+test "an effect that isn't counted is elsewhere, and the bills' amounts stay as they are" {
+  var one = charge_of("web/compute/us", 500, -80, 3)
+  expect totals([one]).change() == 423 and totals([one]).elsewhere() == 0
+
+  one.counted = all_effects.without(Effects.only(:price))
+  total = totals([one, one])
+  expect Effect.all.map(effect => total.effect(effect)) == [1000, 0, 6]
+  expect (total.before, total.change(), total.elsewhere(), total.after)
+    == (2000_00, 1006, -160, 2008_46)
 }

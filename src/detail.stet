@@ -18,9 +18,9 @@ pub spec fn Detail.describes(self, chosen: Group, open: [Charge]) -> Bool {
   covered = open.filter(charge => chosen.holds(charge))
   is_total_of(@totals, covered)
     and @swings.size == 3
-    and @swings[0].is_part(:usage, @totals.at_new_usage - @totals.before, covered)
-    and @swings[1].is_part(:price, @totals.at_new_price - @totals.at_new_usage, covered)
-    and @swings[2].is_part(:exchange, @totals.after - @totals.at_new_price, covered)
+    and @swings[0].is_part(:usage, @totals.usage, covered)
+    and @swings[1].is_part(:price, @totals.price, covered)
+    and @swings[2].is_part(:exchange, @totals.exchange, covered)
 }
 
 spec fn Swing.is_part(self, effect: Effect, net: Int, charges: [Charge]) -> Bool {

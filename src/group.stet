@@ -64,10 +64,10 @@ pub spec fn weight_of(charge: Charge) -> Int {
 }
 
 spec fn ups_and_downs(charge: Charge) -> (Int, Int) {
-  up = max(charge.at_new_usage - charge.before, 0)
-    + max(charge.at_new_price - charge.at_new_usage, 0)
-    + max(charge.after - charge.at_new_price, 0)
-  (up, up - (charge.after - charge.before))
+  (usage, price, exchange) =
+    (charge.effect(:usage), charge.effect(:price), charge.effect(:exchange))
+  up = max(usage, 0) + max(price, 0) + max(exchange, 0)
+  (up, up - (usage + price + exchange))
 }
 
 pub type Dimension = team | service | region | item | currency | kind | billing

@@ -64,11 +64,11 @@ pub spec fn is_breakdown_of(
 // Whatever else falls, a rise is in the queue. Every group that has it is ranked at least as high
 // as the rise alone would be, and isn't shown as a fall.
 pub proof fn a_rise_is_presented(proposals: [Proposal], open: [Charge], rise: Charge) {
-  require is_queue_of(proposals, open) and open.has(rise) and rise.after > rise.before
+  require is_queue_of(proposals, open) and open.has(rise) and rise.change() > 0
   claim any proposal in proposals { proposal.group.holds(rise) }
   claim every proposal in proposals {
     if proposal.group.holds(rise) {
-      proposal.group.trend != :fall and proposal.weight >= rise.after - rise.before
+      proposal.group.trend != :fall and proposal.weight >= rise.change()
     }
   }
 
