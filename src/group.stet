@@ -1,22 +1,55 @@
-// A group names some charges by their labels and by which way they moved.
+// A group names some charges by their labels and by which way they moved. A cause is a group that
+// has just one effect of its charges.
 import ./bill { Labels }
-import ./charge { Charge, Effect }
+import ./charge { Charge, Effect, Effects, all_effects }
 import ./money { Cents }
 
 // Charges that moved different ways are never in one group, so a fall can't hide a rise. A hidden
 // rise is the same problem inside one charge, as when its usage doubles while its price halves.
-pub table Trend | title: Str {
-  rise          | "Rise"
-  hidden_rise   | "Hidden rise"
-  fall          | "Fall"
+//
+// A cause's trend is that of one effect. These are cases, and not a field of Group, so that an
+// older release refuses a saved cause, where it would skip a field and settle whole charges.
+pub table Trend | title: Str           | effect: Effect? | is_fall: Bool {
+  rise          | "Rise"               | none            | false
+  hidden_rise   | "Hidden rise"        | none            | false
+  fall          | "Fall"               | none            | true
+  usage_rise    | "Usage rise"         | :usage          | false
+  usage_fall    | "Usage fall"         | :usage          | true
+  price_rise    | "Price rise"         | :price          | false
+  price_fall    | "Price fall"         | :price          | true
+  exchange_rise | "Exchange rate rise" | :exchange       | false
+  exchange_fall | "Exchange rate fall" | :exchange       | true
 }
 
-// Returns none if there's nothing to explain.
-pub fn trend(charge: Charge) -> Trend? {
-  claim result == trend_of(charge)
-  claim (result is none) == Effect.all.all(effect => charge.effect(effect) == 0)
+table effect_trend(effect: Effect, is_fall: Bool) -> Trend {
+  :usage    | false => :usage_rise
+  :usage    | true  => :usage_fall
+  :price    | false => :price_rise
+  :price    | true  => :price_fall
+  :exchange | false => :exchange_rise
+  :exchange | true  => :exchange_fall
+}
+
+// The trend of all that the charge counts, or of `only` one effect. Returns none if there's nothing
+// to explain.
+pub fn trend(charge: Charge, only: Effect? = none) -> Trend? {
+  claim result == trend_of(charge, only)
+  claim if only is some(effect) {
+    (result is none) == (charge.effect(effect) == 0)
+      and if result is some(its) {
+        its.effect == effect and its.is_fall == (charge.effect(effect) < 0)
+      }
+  } else {
+    (result is none) == Effect.all.all(effect => charge.effect(effect) == 0)
+  }
+
   claim if result == :rise { charge.change() > 0 }
   claim if result == :fall { charge.change() < 0 }
+
+  if only is some(effect) {
+    amount = charge.effect(effect)
+    return if amount == 0 { none } else { effect_trend(effect, amount < 0) }
+  }
 
   change = charge.change()
   rises = rising_effects(charge)
@@ -26,14 +59,15 @@ pub fn trend(charge: Charge) -> Trend? {
 }
 
 // How much of the charge needs explaining, which is what the queue is ranked by.
-pub fn weight(charge: Charge) -> Cents {
-  claim result == weight_of(charge)
+pub fn weight(charge: Charge, only: Effect? = none) -> Cents {
+  claim result == weight_of(charge, only)
 
   // A charge can't be ranked below its own change, or far below a rise that's inside it.
-  claim result >= charge.change() and result >= -charge.change()
-  claim every effect: Effect { 2 * result >= charge.effect(effect) }
-  claim (result > 0) == (trend(charge) is not none)
+  claim if only is none { result >= charge.change() and result >= -charge.change() }
+  claim every effect: Effect { only is not none or 2 * result >= charge.effect(effect) }
+  claim (result > 0) == (trend(charge, only) is not none)
 
+  if only is some(effect) { return charge.effect(effect).abs() }
   if trend(charge) == :hidden_rise { rising_effects(charge) } else { charge.change().abs() }
 }
 
@@ -42,24 +76,34 @@ fn rising_effects(charge: Charge) -> Cents {
 }
 
 // The rules for a trend and a weight, in terms of what went up and what went down.
-pub spec fn trend_of(charge: Charge) -> Trend? {
+pub spec fn trend_of(charge: Charge, only: Effect?) -> Trend? {
   opaque
+
+  claim if result is some(its) { its.effect == only }
+
+  if only is some(effect) {
+    amount = charge.effect(effect)
+    return Trend.all.first_where(its => {
+      its.effect == effect and if its.is_fall { amount < 0 } else { amount > 0 }
+    })
+  }
 
   (up, down) = ups_and_downs(charge)
   if up == 0 and down == 0 { return none }
   if up >= 2 * down { :rise } else if down >= 2 * up { :fall } else { :hidden_rise }
 }
 
-pub spec fn weight_of(charge: Charge) -> Int {
+pub spec fn weight_of(charge: Charge, only: Effect?) -> Int {
   opaque
 
-  claim if trend_of(charge) is none { result == 0 } else { result > 0 }
+  claim if trend_of(charge, only) is none { result == 0 } else { result > 0 }
 
+  if only is some(effect) { return max(charge.effect(effect), -charge.effect(effect)) }
   (up, down) = ups_and_downs(charge)
-  match trend_of(charge) {
+  match trend_of(charge, none) {
     some(:rise) => up - down
     some(:hidden_rise) => up
-    some(:fall) | none => down - up
+    else => down - up
   }
 }
 
@@ -126,13 +170,23 @@ pub fn label_in(charge: Charge, dimension: Dimension) -> Label {
 pub data Group { trend: Trend, labels: List<Label> }
 
 pub spec fn Group.holds(self, charge: Charge) -> Bool {
-  trend_of(charge) == @trend and every label in @labels { has_label(charge, label) }
+  trend_of(charge, @trend.effect) == @trend and every label in @labels { has_label(charge, label) }
 }
 
 pub fn Group.covers(self, charge: Charge) -> Bool {
   claim result == @holds(charge)
 
-  trend(charge) == @trend and @has_labels_of(charge)
+  trend(charge, @trend.effect) == @trend and @has_labels_of(charge)
+}
+
+// The effects that it settles in the charges that it covers.
+pub fn Group.effects(self) -> Effects {
+  if @trend.effect is some(effect) { Effects.only(effect) } else { all_effects }
+}
+
+// Returns the charge with only the effects that this group would settle.
+pub fn Group.share_of(self, charge: Charge) -> Charge {
+  Charge { ..charge, counted: charge.counted.intersection(@effects()) }
 }
 
 pub fn Group.has_labels_of(self, charge: Charge) -> Bool {
@@ -164,10 +218,12 @@ pub fn Group.title(self) -> Text { "{@trend.title} in {@names()}" }
 // Returns text such as "web / compute / us". A team can have the same name as a service, so unless
 // all three are there, it says which is which, as in "team web, region us".
 pub fn Group.names(self) -> Text {
+  // An exchange rate's name ends with its currency, however finely it's broken down.
+  labels = @labels.sorted_by(label => @trend.effect == :exchange and label.dimension is :currency)
   if main_dimensions.all(dimension => @label(dimension) is not none) {
-    @labels.map(label => label.title()).join(" / ")
+    labels.map(label => label.title()).join(" / ")
   } else {
-    @labels.map(label => label.full_title()).join(", ")
+    labels.map(label => label.full_title()).join(", ")
   }
 }
 

@@ -27,6 +27,37 @@ test "a group covers the charges that have its trend and all of its labels" {
   expect not group.covers(charge_of(each("web/compute/eu", "ads/compute/us", "us/compute/web"), 1))
 }
 
+test "a charge's trend and weight go by the effects that it still counts" {
+  var one = charge_of("web/compute/us", 500, -450, 20)
+  expect (trend(one), weight(one)) == (:hidden_rise, 520)
+  one.counted.price = false
+  expect (trend(one), weight(one)) == (:rise, 520)
+  one.counted = Effects.only(:price)
+  expect (trend(one), weight(one)) == (:fall, 450)
+}
+
+test "a cause covers the charges whose effect goes its way, and has just that effect of them" {
+  cause = group_of(:price_rise, "*/database/*")
+  var falling = charge_of("web/database/us", -900, 30, 4)
+  expect cause.covers(falling) and cause.share_of(falling).change() == 30
+  expect not cause.covers(charge_of("web/database/us", 900, each(0, -30)))
+  expect not cause.covers(charge_of("web/dns/us", 0, 30))
+
+  falling.counted.price = false
+  expect not cause.covers(falling)
+}
+
+test "a cause's title gives its effect, and an exchange rate's ends with its currency" {
+  expect group_of(:price_rise, "*/database/*").title() == "Price rise in service database"
+  expect group_of(:usage_fall, "web/dns/us").title() == "Usage fall in web / dns / us"
+
+  var euro = group_of(:exchange_rise, "*/*/eu/*/EUR")
+  expect euro.title() == "Exchange rate rise in region eu, currency EUR"
+  euro.labels.push(Label { dimension: :billing, name: "flat" })
+  expect euro.title() == "Exchange rate rise in region eu, flat, currency EUR"
+  expect Group { ..euro, trend: :rise }.title() == "Rise in region eu, currency EUR, flat"
+}
+
 test "a title tells a team from a service of the same name" {
   expect group_of(:rise, "search/*/us").title() == "Rise in team search, region us"
   expect group_of(:rise, "*/search/us").title() == "Rise in service search, region us"

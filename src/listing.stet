@@ -28,7 +28,7 @@ pub spec fn Listing.is_of(self, open: [Charge]) -> Bool {
 }
 
 pub spec fn Listing.lists(self, open: [Charge]) -> Bool {
-  @open_weight == open.sum(charge => weight_of(charge)) and match @breakdowns.last() {
+  @open_weight == open.sum(charge => weight_of(charge, none)) and match @breakdowns.last() {
     some(breakdown) =>
       not @proposals.is_empty() and is_breakdown_of(@proposals, open, breakdown.whole, breakdown.by)
     none => is_queue_of(@proposals, open)

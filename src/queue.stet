@@ -64,7 +64,7 @@ fn finest_groups(open: [Charge]) -> List<Proposal> {
     }
 
     invariant every done in open[..at] {
-      trend_of(done) is none or any key, _ in finest { key.holds(done) }
+      trend_of(done, none) is none or any key, _ in finest { key.holds(done) }
     }
 
     single = proposal_for(charge, main_dimensions) else continue
@@ -198,10 +198,10 @@ pub fn best_split(open: [Charge], whole: Group) -> Dimension? {
 
 // Returns none if the charge has nothing to explain.
 fn proposal_for(charge: Charge, dimensions: [Dimension]) -> Proposal? {
-  claim (result is none) == (trend_of(charge) is none)
+  claim (result is none) == (trend_of(charge, none) is none)
   claim if result is some(single) {
     single.count == 1
-      and single.weight == weight_of(charge)
+      and single.weight == weight_of(charge, none)
       and single.group.holds(charge)
       and has_dimensions(single.group, dimensions)
   }

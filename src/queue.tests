@@ -48,7 +48,7 @@ test "nothing is proposed when nothing has changed" {
 fn all_groupings(charges: [Charge]) -> Set<List<Text>> {
   var found = Set<List<Text>>()
   names = ["a", "b", "c", "*"]
-  for direction in Trend.all {
+  for direction in [Trend.rise, :hidden_rise, :fall] {
     for at in 0..63 {
       pattern = "{names[at / 16]}/{names[at / 4 % 4]}/{names[at % 4]}"
       items = items_in(charges, group_of(direction, pattern))

@@ -7,7 +7,7 @@ pub spec fn count_in(group: Group, charges: [Charge]) -> Int {
 }
 
 pub spec fn weight_in(group: Group, charges: [Charge]) -> Int {
-  charges.sum(charge => if group.holds(charge) { weight_of(charge) } else { 0 })
+  charges.sum(charge => if group.holds(charge) { weight_of(charge, none) } else { 0 })
 }
 
 pub spec fn Proposal.is_true_of(self, open: [Charge]) -> Bool {
@@ -77,13 +77,13 @@ pub proof fn a_rise_is_presented(proposals: [Proposal], open: [Charge], rise: Ch
 
 // The same goes for any charge with an effect, even if its own other effects cancel that one.
 pub proof fn no_change_is_left_out(proposals: [Proposal], open: [Charge], charge: Charge) {
-  require is_queue_of(proposals, open) and open.has(charge) and trend_of(charge) is not none
+  require is_queue_of(proposals, open) and open.has(charge) and trend_of(charge, none) is not none
   claim any proposal in proposals { proposal.group.holds(charge) }
   claim every proposal in proposals {
-    if proposal.group.holds(charge) { proposal.weight >= weight_of(charge) }
+    if proposal.group.holds(charge) { proposal.weight >= weight_of(charge, none) }
   }
 
-  if trend_of(charge) is some(its_trend) {
+  if trend_of(charge, none) is some(its_trend) {
     its_team = Group { trend: its_trend, labels: [label_in(charge, :team)] }
     prove its_team.holds(charge) and is_grouping(its_team, open)
     prove is_listed(its_team, proposals, open)
@@ -106,6 +106,6 @@ pub proof fn the_first_is_largest(proposals: [Proposal], open: [Charge], other: 
 // Settling a group takes just its count and its weight out of the open charges.
 pub proof fn settling_takes_its_size(settled: Group, open: [Charge]) {
   claim open.filter(charge => settled.holds(charge)).size == count_in(settled, open)
-  claim open.filter(charge => not settled.holds(charge)).sum(charge => weight_of(charge))
-    == open.sum(charge => weight_of(charge)) - weight_in(settled, open)
+  claim open.filter(charge => not settled.holds(charge)).sum(charge => weight_of(charge, none))
+    == open.sum(charge => weight_of(charge, none)) - weight_in(settled, open)
 }

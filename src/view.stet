@@ -16,10 +16,9 @@ const muted = Style { dim: true }
 const strong = Style { bold: true }
 const warning = Style { color: :yellow, bold: true }
 
-table trend_style(trend: Trend) -> Style {
-  :rise        => Style { color: :red }
-  :hidden_rise => Style { color: :yellow }
-  :fall        => Style { color: :green }
+fn trend_style(trend: Trend) -> Style {
+  if trend is :hidden_rise { return Style { color: :yellow } }
+  Style { color: if trend.is_fall { :green } else { :red } }
 }
 
 // This runs again after every key, so change the state only inside a handler.

@@ -37,7 +37,7 @@ spec fn is_part_of(part: Proposal, charges: [Charge], named: [Dimension]) -> Boo
 spec fn stands_for(parts: [Proposal], charges: [Charge], named: [Dimension]) -> Bool {
   (every part in parts { is_part_of(part, charges, named) })
     and (every charge in charges {
-      trend_of(charge) is none or any part in parts { part.group.holds(charge) }
+      trend_of(charge, none) is none or any part in parts { part.group.holds(charge) }
     })
     and every group: Group {
       if is_within(group, named) {
@@ -274,7 +274,9 @@ proof fn one_more_single(
   named: [Dimension],
 ) {
   require stands_for(singles, charges, named) and has_dimensions(single.group, named)
-  require single.count == 1 and single.weight == weight_of(charge) and single.group.holds(charge)
+  require single.count == 1
+    and single.weight == weight_of(charge, none)
+    and single.group.holds(charge)
   claim stands_for(singles + [single], charges + [charge], named)
 
   prove every other: Group {
