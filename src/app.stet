@@ -1,7 +1,7 @@
 // The state of the interface, and what the analyst can do to it. It knows nothing about the screen.
 import io
 import unicode
-import ./charge { Charge }
+import ./charge { Charge, all_effects }
 import ./group { Label, weight }
 import ./journal { Journal }
 import ./listing { Breakdown, Listing }
@@ -77,6 +77,7 @@ spec fn App.has_settled(self, earlier: App) -> Bool {
 }
 
 pub fn App.new(take charges: List<Charge>, take journal: Journal) -> App {
+  proved require every charge in charges { charge.counted == all_effects }
   claim result.review.loaded == charges and result.review.has_decisions(journal.decisions)
   claim result.listing.breakdowns.is_empty() and result.listing.selected == 0
   claim result.seen.selected is none

@@ -12,15 +12,11 @@ pub fn spans(review: Review) -> List<Span> {
   // The bridge starts at one bill, has no gaps, and lands on the other.
   claim result[0].from == review.bills.before and result[result.size - 1].to == review.bills.after
   claim every at in 1..result.size { result[at].from == result[at - 1].to }
-  claim every at, step in review.steps {
-    result[at].to - result[at].from == step.totals.after - step.totals.before
-  }
+  claim every at, step in review.steps { result[at].to - result[at].from == step.totals.change() }
 
   var spans = List<Span>(), level = review.bills.before
   for at, step in review.steps {
-    invariant level
-      == review.bills.before
-        + review.steps[..at].sum(done => done.totals.after - done.totals.before)
+    invariant level == review.bills.before + review.steps[..at].sum(done => done.totals.change())
 
     spans.push(Span { from: level, to: level + step.totals.change() })
     level += step.totals.change()

@@ -83,6 +83,19 @@ pub fn Charge.effect(self, effect: Effect) -> Cents {
   }
 }
 
+// True if some of its effects are elsewhere, and those that are left are all zero.
+pub fn Charge.is_used_up(self) -> Bool {
+  @counted != all_effects
+    and @effect(:usage) == 0
+    and @effect(:price) == 0
+    and @effect(:exchange) == 0
+}
+
+// True if this is some or all of `whole`, and has this effect of it.
+pub spec fn Charge.has_effect_of(self, whole: Charge, effect: Effect) -> Bool {
+  Charge { ..self, counted: all_effects } == whole and @counted.has(effect)
+}
+
 pub type Incomparable = items_in_one_bill | too_large(Labels, has_twin: Bool)
 
 // Returns one charge for each set of labels that's in either bill.

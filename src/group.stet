@@ -189,6 +189,19 @@ pub fn Group.share_of(self, charge: Charge) -> Charge {
   Charge { ..charge, counted: charge.counted.intersection(@effects()) }
 }
 
+// What settling the group takes from some charges, and what it leaves of one.
+pub spec fn Group.takes(self, open: [Charge]) -> [Charge] {
+  open.filter(charge => @holds(charge)).map(charge => @share_of(charge))
+}
+
+pub spec fn Group.leaves(self, charge: Charge) -> Charge {
+  if @holds(charge) {
+    Charge { ..charge, counted: charge.counted.without(@effects()) }
+  } else {
+    charge
+  }
+}
+
 pub fn Group.has_labels_of(self, charge: Charge) -> Bool {
   claim result == every label in @labels { has_label(charge, label) }
 

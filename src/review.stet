@@ -1,11 +1,11 @@
-// The state of a review: which charges have been settled by which decision, and what remains.
+// The state of a review: which effects have been settled by which decision, and what remains.
 //
-// Settling moves charges out of `open` and into a step. So a group that overlaps an earlier one can
-// only find the charges that the earlier one left.
+// Settling moves a charge's effects out of `open` and into a step. So a group or a cause that
+// overlaps an earlier one can only find the effects that the earlier one left.
 part proofs/review
 
 import json { Json }
-import ./charge { Charge, Totals, is_total_of, totals }
+import ./charge { Charge, Effect, Totals, all_effects, is_total_of, totals }
 import ./group { Group }
 import ./money { Cents }
 
@@ -28,70 +28,95 @@ pub fn Decision.summary(self) -> Text {
 }
 
 // One step of the bridge from the earlier bill to the later one.
-pub data Step { decision: Decision, charges: List<Charge>, totals: Totals }
+pub data Step {
+  decision: Decision,
+  // Each of these counts just the effects that this step settled.
+  charges: List<Charge>,
+  // Where each of them is in the review's `open`, so that an undo can give those effects back.
+  places: List<Size>,
+  totals: Totals,
+}
 
 pub type Review {
   // Every charge in the two bills, and what they come to.
   pub readonly loaded: ProofOnly<List<Charge>>,
   pub readonly bills: Totals,
   pub readonly steps: List<Step>,
-  // The charges that aren't settled, and what they come to.
+  // Every charge, counting just the effects that aren't settled, which may be none.
   pub readonly open: List<Charge>,
+  // What those come to, without the charges that are used up.
   pub readonly remainder: Totals,
+  // What `open` was at the start, and after each step.
+  history: ProofOnly<List<List<Charge>>>,
 }
-  // No charge is explained twice, and none goes missing.
+  // No effect of a charge is explained twice, and none goes missing.
   claim every one: Charge {
-    @open.count(each => each == one) + @steps.sum(step => step.charges.count(each => each == one))
-      == @loaded.count(each => each == one)
-  }
-
-  // The settled changes plus the remainder are the difference between the bills.
-  claim @steps.sum(step => step.totals.after - step.totals.before)
-      + (@remainder.after - @remainder.before)
-    == @bills.after - @bills.before
-
-  // Every figure comes from the charges behind it, so none is a plug that forces the balance.
-  claim is_total_of(@bills, @loaded) and is_total_of(@remainder, @open)
-  claim every step in @steps { is_total_of(step.totals, step.charges) }
-
-  // A charge belongs to the first decision that covers it, and is open only if none does.
-  claim every at, step in @steps {
-    every charge in step.charges {
-      step.decision.group.holds(charge)
-        and every earlier in 0..at { not @steps[earlier].decision.group.holds(charge) }
+    every effect: Effect {
+      times_counted(@open, one, effect)
+          + @steps.sum(step => times_counted(step.charges, one, effect))
+        == times_counted(@loaded, one, effect)
     }
   }
-  claim every charge in @open {
-    every step in @steps { not step.decision.group.holds(charge) }
+
+  // The settled changes plus the remainder are the difference between the bills, effect by effect.
+  claim every effect: Effect {
+    @steps.sum(step => step.totals.effect(effect)) + @remainder.effect(effect)
+      == @bills.effect(effect)
   }
+  claim @bills.usage + @bills.price + @bills.exchange == @bills.after - @bills.before
+
+  // Every figure comes from the charges behind it, so none is a plug that forces the balance.
+  claim is_total_of(@bills, @loaded)
+  claim is_total_of(@remainder, @open.filter(charge => not charge.is_used_up()))
+  claim every step in @steps { is_total_of(step.totals, step.charges) }
+
+  // Each step has what its group covers, out of what the steps before it left.
+  claim @history.size == @steps.size + 1
+    and @history[0] == @loaded
+    and @history[@steps.size] == @open
+  claim every at, step in @steps { step.leads(@history[at], @history[at + 1]) }
+
+spec fn times_counted(charges: [Charge], whole: Charge, effect: Effect) -> Int {
+  charges.count(charge => charge.has_effect_of(whole, effect))
+}
+
+spec fn Step.leads(self, from: [Charge], to: [Charge]) -> Bool {
+  group = @decision.group
+  @charges == group.takes(from)
+    and to == from.map(charge => group.leaves(charge))
+    and are_places(@places, @charges, group, from)
+}
 
 // So the amounts depend only on the charges and the groups, and not on what was undone on the way.
 // That's why a review that's resumed settles what it did when it was saved.
 pub proof fn same_groups_settle_the_same(a: Review, b: Review) {
   require a.loaded == b.loaded and a.steps.size == b.steps.size
   require every at, step in a.steps { step.decision.group == b.steps[at].decision.group }
-  claim every at, step in a.steps { step.totals == b.steps[at].totals } by {
-    prove every one: Charge {
-      step.charges.count_of(one) == b.steps[at].charges.count_of(one)
-    } by {
-      // In both, the step has the charge just if it's the first to cover it.
-      step_has_all_it_covers(a, at, one)
-      step_has_all_it_covers(b, at, one)
-    }
-
-    prove is_permutation(step.charges, b.steps[at].charges)
+  claim every at, step in a.steps {
+    step.charges == b.steps[at].charges and step.totals == b.steps[at].totals
   }
+
+  claim a.open == b.open
 }
 
 pub fn Review.new(take charges: List<Charge>) -> Review {
+  proved require every charge in charges { charge.counted == all_effects }
   claim result.loaded == charges and result.open == charges and result.steps.is_empty()
 
   bills = totals(charges)
-  Review { loaded: proof_only(charges), bills, steps: [], open: charges, remainder: bills }
+  Review {
+    loaded: proof_only(charges),
+    history: proof_only([charges]),
+    bills,
+    steps: [],
+    open: charges,
+    remainder: bills,
+  }
 }
 
 // Settles the decisions of an earlier session again.
 pub fn Review.resume(take charges: List<Charge>, decisions: [Decision]) -> Review {
+  proved require every charge in charges { charge.counted == all_effects }
   claim result.loaded == charges and result.has_decisions(decisions)
 
   var review = Review(charges)
@@ -104,23 +129,57 @@ pub spec fn Review.has_decisions(self, decisions: [Decision]) -> Bool {
 }
 
 pub fn Review.settle(edit self, take decision: Decision) {
-  // It adds one step, with exactly the open charges that the group covers.
+  // It adds one step, with exactly the open effects that the group covers.
   claim @loaded == old @loaded
   claim @steps.size == (old @steps).size + 1 and @steps[..@steps.size - 1] == old @steps
   claim @steps.last() is some(step)
     and step.decision == decision
-    and step.charges == (old @open).filter(charge => decision.group.holds(charge))
-  claim @open == (old @open).filter(charge => not decision.group.holds(charge))
+    and step.charges == decision.group.takes(old @open)
+  claim @open == (old @open).map(charge => decision.group.leaves(charge))
 
   // Dismissing a fall never takes a rise out of the queue with it.
-  claim every charge in old @open {
-    if decision.group.trend is :fall and charge.after > charge.before { @open.has(charge) }
+  claim every at, charge in old @open {
+    if decision.group.trend is :fall and charge.change() > 0 { @open[at] == charge }
   }
 
-  covered = @open.filter(charge => decision.group.covers(charge))
-  @open.retain(charge => not decision.group.covers(charge))
-  @remainder = totals(@open)
-  @steps.push(Step { decision, totals: totals(covered), charges: covered })
+  // Settling a cause never settles another effect, or the same one going the other way.
+  claim every at, charge in old @open {
+    every effect: Effect {
+      if decision.group.trend.effect is some(settled)
+          and (effect != settled or decision.group.trend.is_fall == (charge.effect(effect) > 0)) {
+        @open[at].effect(effect) == charge.effect(effect)
+      }
+    }
+  }
+
+  (charges, places) = take_out(edit @open, decision.group)
+  @remainder = total_left(@open)
+  @steps.push(Step { decision, totals: totals(charges), charges, places })
+  @history = proof_only(@history + [@open])
+}
+
+// Takes the group's effects out of the open charges. Returns them, and where they came from.
+fn take_out(edit open: List<Charge>, group: Group) -> (List<Charge>, List<Size>) {
+  var shares = List<Charge>(), places = List<Size>()
+  for at, edit charge in open {
+    if not group.covers(charge) { continue }
+    shares.push(group.share_of(charge))
+    places.push(at)
+    charge.counted = charge.counted.without(group.effects())
+  }
+
+  (shares, places)
+}
+
+fn total_left(open: [Charge]) -> Totals {
+  claim is_total_of(result, open.filter(charge => not charge.is_used_up()))
+
+  var total = Totals {}
+  for charge in open {
+    if not charge.is_used_up() { total.add(charge) }
+  }
+
+  total
 }
 
 // Takes back the latest decision, if there is one.
@@ -129,8 +188,15 @@ pub fn Review.undo(edit self) {
   claim @steps == (old @steps)[..max((old @steps).size - 1, 0)]
 
   step = @steps.pop() else return
-  @open.extend(step.charges)
-  @remainder = totals(@open)
+  give_back(edit @open, step)
+  @remainder = total_left(@open)
+  @history = proof_only(@history[..@history.size - 1])
+}
+
+fn give_back(edit open: List<Charge>, step: Step) {
+  for at, place in step.places {
+    open[place].counted = open[place].counted.union(step.charges[at].counted)
+  }
 }
 
 // True if this is `earlier` with a new note on one step, and no other change.

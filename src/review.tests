@@ -1,5 +1,5 @@
 import ./group { Trend }
-import ./helpers { charge_of, group_of }
+import ./helpers { Name, Sketch, charge_of, charges_of, group_of }
 
 fn sample() -> Review {
   Review([
@@ -23,7 +23,7 @@ test "a group that overlaps an earlier one gets only what's left" {
   expect review.changes() == [120, 3] and review.remainder.change() == -50
 
   review.expect_group(:fall, "web/*/*")
-  expect review.changes() == [120, 3, -50] and review.open.is_empty()
+  expect review.changes() == [120, 3, -50] and review.remainder.count == 0
   expect review.bills.change() == 73 and review.remainder.change() == 0
 }
 
@@ -36,4 +36,104 @@ test "undo reopens the charges for another group" {
 
   review.expect_group(:rise, "*/compute/*")
   expect review.changes() == [103] and review.remainder.change() == -30
+}
+
+test "a cause settles one effect, a group settles what's left, and an undo gives back just its own" {
+  var review = Review([charge_of("web/db/us", 100, 20, 3), charge_of("ads/db/us", -500, 7)])
+  review.expect_group(:price_rise, "*/db/*")
+  expect review.steps[0].totals == Totals { count: 2, before: 2000_00, after: 1996_30, price: 27 }
+
+  review.expect_group(:rise, "web/*/*")
+  expect review.steps[1].totals
+    == Totals { count: 1, before: 1000_00, after: 1001_23, usage: 100, exchange: 3 }
+
+  review.undo()
+  expect review.open.map(one => one.change()) == [103, -500]
+  review.undo()
+  expect review.open.map(one => one.change()) == [123, -493]
+}
+
+test "a charge leaves the remainder with its last effect, and one that never changed stays" {
+  var review = Review([charge_of("web/db/us", 100, -100), charge_of("ads/db/us", 0)])
+  review.expect_group(:usage_rise, "web/db/*")
+  expect (review.remainder.count, review.remainder.elsewhere()) == (2, 100)
+  review.expect_group(:price_fall, "*/db/*")
+  expect review.remainder == Totals { count: 1, before: 1000_00, after: 1000_00 }
+}
+
+type Move = settle(trend: Trend, team: Name?) | undo
+
+// Returns what a step takes from a charge that has these effects left, by the words of the rules.
+fn model_share(left: [Int; 3], trend: Trend) -> [Int; 3] {
+  (up, down) = (left.sum(each => max(each, 0)), left.sum(each => max(-each, 0)))
+  is_hidden = min(up, down) > (up - down).abs()
+  match trend {
+    :rise => if up > down and not is_hidden { left } else { [0, 0, 0] }
+    :hidden_rise => if is_hidden { left } else { [0, 0, 0] }
+    :fall => if down > up and not is_hidden { left } else { [0, 0, 0] }
+    :usage_rise => [max(left[0], 0), 0, 0]
+    :usage_fall => [min(left[0], 0), 0, 0]
+    :price_rise => [0, max(left[1], 0), 0]
+    :price_fall => [0, min(left[1], 0), 0]
+    :exchange_rise => [0, 0, max(left[2], 0)]
+    :exchange_fall => [0, 0, min(left[2], 0)]
+  }
+}
+
+// Returns each charge's item, bills and effects, unless those effects are all zero.
+fn figures_of(charges: [Charge]) -> List<(Text, Int, Int, List<Int>)> {
+  all = charges.map(one => {
+    (one.labels.item, one.before, one.after, Effect.all.map(effect => Int(one.effect(effect))))
+  })
+
+  all.filter(one => one.3 != [0, 0, 0])
+}
+
+test "after any mix of causes, groups and undos, each effect is where a plain model puts it" (
+  sketches: List<Sketch>,
+  moves: List<Move>,
+) {
+  var review = Review(charges_of(sketches)), kept = List<(Trend, Name?)>()
+  for move in moves.first_items(12) {
+    match move {
+      :settle(trend, team) => {
+        review.expect_group(trend, team?.name else "*")
+        kept.push((trend, team))
+      }
+      :undo => {
+        review.undo()
+        _ = kept.pop()
+      }
+    }
+  }
+
+  // The last of these is the remainder.
+  var expected = List.filled(kept.size + 1, List<(Text, Int, Int, List<Int>)>())
+  for item, sketch in sketches {
+    var left: [Int; 3] = [sketch.effects[0], sketch.effects[1], sketch.effects[2]]
+    after = 1000_00 + left.sum()
+    for at in 0..=kept.size {
+      share = match kept.get(at) {
+        some((trend, team)) => if team is none or team == sketch.team {
+          model_share(left, trend)
+        } else {
+          [0, 0, 0]
+        }
+        none => copy left
+      }
+
+      if share != [0, 0, 0] {
+        expected[at].push(("{item}", 1000_00, after, copy share[..]))
+      }
+
+      for effect in 0..3 { left[effect] -= share[effect] }
+    }
+  }
+
+  expect review.steps.map(step => figures_of(step.charges)) + [figures_of(review.open)] == expected
+  for at, total in review.steps.map(step => step.totals) + [review.remainder] {
+    for effect in Effect.all {
+      expect total.effect(effect) == expected[at].sum(one => one.3[Int(effect)])
+    }
+  }
 }

@@ -1,18 +1,11 @@
-// The lemma behind review.stet's claim about resuming.
+// The terms and lemmas behind review.stet's claims.
 part of review
 
-spec fn is_first_to_cover(steps: [Step], at: Int, one: Charge) -> Bool {
-  0 <= at < steps.size
-    and steps[at].decision.group.holds(one)
-    and every earlier in 0..at { not steps[earlier].decision.group.holds(one) }
-}
-
-proof fn step_has_all_it_covers(review: Review, at: Int, one: Charge) {
-  require 0 <= at < review.steps.size
-  claim review.steps[at].charges.count_of(one)
-    == if is_first_to_cover(review.steps, at, one) { review.loaded.count_of(one) } else { 0 }
-
-  if is_first_to_cover(review.steps, at, one) {
-    sum_differs_at(review.steps, at, step => step.charges.count(each => each == one), _ => 0)
-  }
+// True if `places` has the position in `open` of each of the group's shares, and leaves none out.
+spec fn are_places(places: [Size], shares: [Charge], group: Group, open: [Charge]) -> Bool {
+  places.size == shares.size
+    and (every at, place in places {
+      place < open.size and group.holds(open[place]) and shares[at] == group.share_of(open[place])
+    })
+    and every place in 0..open.size { not group.holds(open[place]) or places.has(place) }
 }
