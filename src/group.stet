@@ -118,6 +118,13 @@ pub type Dimension = team | service | region | item | currency | kind | billing
 
 pub const main_dimensions: List<Dimension> = [:team, :service, :region]
 
+// The labels that tell one cause of an effect from another.
+pub table cause_dimensions(effect: Effect) -> List<Dimension> {
+  :usage    => [:team, :service]
+  :price    => [:service]
+  :exchange => [:currency]
+}
+
 fn name_in(charge: Charge, dimension: Dimension) -> Str {
   match dimension {
     :team => charge.labels.team
@@ -169,24 +176,27 @@ pub fn label_in(charge: Charge, dimension: Dimension) -> Label {
 // The charges that have this trend and all of these labels.
 pub data Group { trend: Trend, labels: List<Label> }
 
+// This is none unless the group is a cause.
+pub fn Group.effect(self) -> Effect? { @trend.effect }
+
 pub spec fn Group.holds(self, charge: Charge) -> Bool {
-  trend_of(charge, @trend.effect) == @trend and every label in @labels { has_label(charge, label) }
+  trend_of(charge, @effect()) == @trend and every label in @labels { has_label(charge, label) }
 }
 
 pub fn Group.covers(self, charge: Charge) -> Bool {
   claim result == @holds(charge)
 
-  trend(charge, @trend.effect) == @trend and @has_labels_of(charge)
+  trend(charge, @effect()) == @trend and @has_labels_of(charge)
 }
 
 // The effects that it settles in the charges that it covers.
-pub fn Group.effects(self) -> Effects {
-  if @trend.effect is some(effect) { Effects.only(effect) } else { all_effects }
+pub fn Group.settled_effects(self) -> Effects {
+  if @effect() is some(effect) { Effects.only(effect) } else { all_effects }
 }
 
 // Returns the charge with only the effects that this group would settle.
 pub fn Group.share_of(self, charge: Charge) -> Charge {
-  Charge { ..charge, counted: charge.counted.intersection(@effects()) }
+  Charge { ..charge, counted: charge.counted.intersection(@settled_effects()) }
 }
 
 // What settling the group takes from some charges, and what it leaves of one.
@@ -196,7 +206,7 @@ pub spec fn Group.takes(self, open: [Charge]) -> [Charge] {
 
 pub spec fn Group.leaves(self, charge: Charge) -> Charge {
   if @holds(charge) {
-    Charge { ..charge, counted: charge.counted.without(@effects()) }
+    Charge { ..charge, counted: charge.counted.without(@settled_effects()) }
   } else {
     charge
   }
@@ -232,7 +242,7 @@ pub fn Group.title(self) -> Text { "{@trend.title} in {@names()}" }
 // all three are there, it says which is which, as in "team web, region us".
 pub fn Group.names(self) -> Text {
   // An exchange rate's name ends with its currency, however finely it's broken down.
-  labels = @labels.sorted_by(label => @trend.effect == :exchange and label.dimension is :currency)
+  labels = @labels.sorted_by(label => @effect() == :exchange and label.dimension is :currency)
   if main_dimensions.all(dimension => @label(dimension) is not none) {
     labels.map(label => label.title()).join(" / ")
   } else {

@@ -1,9 +1,10 @@
-// Proposes groups of the open charges, with the largest first.
+// Proposes groups or causes of the open charges, with the largest first.
 part queue_rules, proofs/queue
 
-import ./charge { Charge }
+import ./charge { Charge, Effect }
 import ./group {
-  Dimension, Group, Label, has_label, label_in, main_dimensions, trend, trend_of, weight, weight_of,
+  Dimension, Group, Label, Trend, cause_dimensions, has_label, label_in, main_dimensions, trend,
+  trend_of, weight, weight_of,
 }
 import ./money { Cents }
 
@@ -43,22 +44,22 @@ pub fn rank(open: [Charge]) -> List<Proposal> {
 
 // Returns a proposal for each trend, team, service and region that an open charge has.
 fn finest_groups(open: [Charge]) -> List<Proposal> {
-  claim stands_for(result, open, main_dimensions)
+  claim stands_for(result, open, main_dimensions, none)
 
   var finest = Map<Group, Proposal>()
   for at, charge in open {
     invariant every key, part in finest {
-      part.group == key and is_part_of(part, open, main_dimensions)
+      part.group == key and is_part_of(part, open, main_dimensions, none)
     }
 
     invariant every group: Group {
-      if is_within(group, main_dimensions) {
+      if is_within(group, main_dimensions) and group.effect() is none {
         parts_count(group, finest.values()) == count_in(group, open[..at])
       }
     }
 
     invariant every group: Group {
-      if is_within(group, main_dimensions) {
+      if is_within(group, main_dimensions) and group.effect() is none {
         parts_weight(group, finest.values()) == weight_in(group, open[..at])
       }
     }
@@ -67,9 +68,11 @@ fn finest_groups(open: [Charge]) -> List<Proposal> {
       trend_of(done, none) is none or any key, _ in finest { key.holds(done) }
     }
 
-    single = proposal_for(charge, main_dimensions) else continue
+    single = proposal_for(charge, main_dimensions, none) else continue
     prove every group: Group {
-      if is_within(group, main_dimensions) { includes(group, single.group) == group.holds(charge) }
+      if is_within(group, main_dimensions) and group.effect() is none {
+        includes(group, single.group) == group.holds(charge)
+      }
     } by {
       includes_just_if_holds(group, single.group, charge, main_dimensions)
     }
@@ -87,13 +90,13 @@ fn groups_by(
   dimensions: [Dimension],
   open: ProofOnly<[Charge]>,
 ) -> List<Proposal> {
-  proved require stands_for(finest, open, main_dimensions)
+  proved require stands_for(finest, open, main_dimensions, none)
   claim every proposal in result { proposal.is_true_of(open) }
   claim lists_all_by(dimensions, result, finest, open)
 
   merged = combine(finest, dimensions)
   prove every key, whole in merged { whole.is_true_of(open) } by {
-    merger_is_true(whole, key, finest, dimensions, open, main_dimensions)
+    merger_is_true(whole, key, finest, dimensions, open, main_dimensions, none)
   }
 
   found = merged.filter_map((_, whole) => {
@@ -143,39 +146,60 @@ fn merge_by(
   }
 }
 
+// Returns every cause among the open charges, under all the main labels that its charges share.
+pub fn causes(open: [Charge]) -> List<Proposal> {
+  claim is_causes_of(result, open)
+
+  var proposals = List<Proposal>()
+  for its_trend in Trend.all {
+    effect = its_trend.effect else continue
+    proposals.append(divide(open, Group { trend: its_trend, labels: [] }, cause_dimensions(effect)))
+  }
+
+  largest_first(proposals)
+}
+
 // Divides a group's open charges by one dimension. Each of them is in exactly one part.
 pub fn split(open: [Charge], whole: Group, by: Dimension) -> List<Proposal> {
   claim is_breakdown_of(result, open, whole, by)
 
+  largest_first(divide(open, whole, [by]))
+}
+
+fn divide(open: [Charge], whole: Group, by: [Dimension]) -> List<Proposal> {
+  claim divides(result, open, whole, by)
+
   named = Dimension.all.filter(dimension => {
-    dimension == by or main_dimensions.has(dimension) or whole.label(dimension) is not none
+    by.has(dimension) or main_dimensions.has(dimension) or whole.label(dimension) is not none
   })
 
+  only = whole.effect()
   var parts = Map<Group, Proposal>()
   spec var singles: [Proposal] = []
   for at, charge in open {
     // `singles` has a proposal for each of the group's charges so far, and `parts` merges them.
-    invariant is_combined(parts, singles, [by])
+    invariant is_combined(parts, singles, by)
 
     // So between them, the singles have just the count and the weight of those charges.
-    invariant stands_for(singles, open[..at].filter(done => whole.holds(done)), named)
+    invariant stands_for(singles, open[..at].filter(done => whole.holds(done)), named, only)
 
     if not whole.covers(charge) { continue }
-    single = proposal_for(charge, named) else panic("a charge in a group has a trend")
+    single = proposal_for(charge, named, only) else panic("a charge in a group has a trend")
     proof one_more_single(
       singles,
       open[..at].filter(done => whole.holds(done)),
       single,
       charge,
       named,
+      only,
     )
-    merge_by(edit parts, [by], single, proof_only(singles))
+    merge_by(edit parts, by, single, proof_only(singles))
     spec singles = singles + [single]
   }
 
-  prove is_within(whole, named) and named.has(by)
+  prove is_within(whole, named) and every dimension in by { named.has(dimension) }
   proof parts_divide(parts, singles, open, whole, by, named)
-  largest_first(parts.values())
+  parts.values()
 }
 
 // Returns the dimensions in which a group's open charges differ.
@@ -197,21 +221,22 @@ pub fn best_split(open: [Charge], whole: Group) -> Dimension? {
 }
 
 // Returns none if the charge has nothing to explain.
-fn proposal_for(charge: Charge, dimensions: [Dimension]) -> Proposal? {
-  claim (result is none) == (trend_of(charge, none) is none)
+fn proposal_for(charge: Charge, dimensions: [Dimension], only: Effect?) -> Proposal? {
+  claim (result is none) == (trend_of(charge, only) is none)
   claim if result is some(single) {
     single.count == 1
-      and single.weight == weight_of(charge, none)
+      and single.weight == weight_of(charge, only)
+      and single.group.effect() == only
       and single.group.holds(charge)
       and has_dimensions(single.group, dimensions)
   }
 
   group = Group {
-    trend: try trend(charge),
+    trend: try trend(charge, only),
     labels: dimensions.map(dimension => label_in(charge, dimension)),
   }
 
-  Proposal { group, count: 1, weight: weight(charge) }
+  Proposal { group, count: 1, weight: weight(charge, only) }
 }
 
 // Adds `part` to the proposal at `key`, which keeps only the labels that all of its parts have.
@@ -222,8 +247,8 @@ fn merge(edit proposals: Map<Group, Proposal>, key: Group, part: Proposal) {
   whole.weight += part.weight
 }
 
-// Ties go to the group with fewer charges, and then by name, so that the order doesn't depend on
-// the order of the rows or on what has been undone.
+// Ties go to the group with fewer charges, and then by trend and name, so that the order doesn't
+// depend on the order of the rows or on what has been undone.
 fn largest_first(take proposals: List<Proposal>) -> List<Proposal> {
   claim is_ranked(result) and is_permutation(result, old proposals)
 

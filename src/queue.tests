@@ -1,5 +1,6 @@
-import ./group { Trend, charge_title }
-import ./helpers { Sketch, charge_of, charges_of, group_of }
+import ./charge { Effects }
+import ./group { charge_title }
+import ./helpers { Name, Sketch, charge_of, charges_of, group_of }
 
 fn summary(proposals: [Proposal]) -> List<Text> {
   proposals.map(proposal => {
@@ -143,4 +144,113 @@ test "flat and metered charges and credits each have their own name, and can be 
     "rise web/compute/us/credits/metered 38",
     "rise web/compute/us/credits/flat 37",
   ]
+}
+
+fn cause_titles(charges: [Charge]) -> List<Text> {
+  causes(charges).map(cause => "{cause.group.title()}: {cause.weight} in {cause.count}")
+}
+
+test "a cause is one effect going one way, and is named by all that its charges share" {
+  var charges = [
+    charge_of("web/db/eu", 100, 40, 2),
+    charge_of("web/db/us", 50, -9),
+    charge_of("ads/db/eu", -500, 30, 3),
+  ]
+  for at in [0, 2] { charges[at].labels.currency = "EUR" }
+  expect cause_titles(charges) == [
+    "Usage fall in ads / db / eu: 500 in 1",
+    "Usage rise in team web, service db: 150 in 2",
+    "Price rise in service db, region eu: 70 in 2",
+    "Price fall in web / db / us: 9 in 1",
+    "Exchange rate rise in service db, region eu, currency EUR: 5 in 2",
+  ]
+}
+
+test "causes of one size go by their count, then their effect, then their direction and name" {
+  charges = [
+    charge_of("a/a/us", 3),
+    charge_of("a/a/eu", 2),
+    charge_of("b/b/us", -5, 0, 5),
+    charge_of("d/d/us", 5, -5),
+    charge_of("c/c/us", 5, 5),
+  ]
+  expect cause_titles(charges) == [
+    "Usage rise in c / c / us: 5 in 1",
+    "Usage rise in d / d / us: 5 in 1",
+    "Usage fall in b / b / us: 5 in 1",
+    "Price rise in c / c / us: 5 in 1",
+    "Price fall in d / d / us: 5 in 1",
+    "Exchange rate rise in b / b / us / USD: 5 in 1",
+    "Usage rise in team a, service a: 5 in 2",
+  ]
+}
+
+// Each has a currency, and some of its effects already settled.
+fn partly_settled(sketches: [(Sketch, Name, Effects)]) -> List<Charge> {
+  var charges = charges_of(sketches.map(sketch => sketch.0))
+  for at, (_, currency, counted) in sketches {
+    charges[at].labels.currency = currency.name
+    charges[at].counted = counted
+  }
+
+  charges
+}
+
+// Returns each cause's charges and size, found by sorting every open effect into a pile.
+fn model_causes(charges: [Charge]) -> Set<(Effect, List<Text>, Cents)> {
+  var piles = Map<(Effect, Bool, Text), List<Charge>>()
+  for one in charges {
+    labels = ["{one.labels.team}/{one.labels.service}", one.labels.service, one.labels.currency]
+    for at, effect in Effect.all {
+      amount = one.effect(effect)
+      if amount != 0 {
+        piles.get_or_insert((effect, amount > 0, labels[at]), []).push(one)
+      }
+    }
+  }
+
+  Set.of(piles.map((key, pile) => {
+    (key.0, pile.map(one => one.labels.item), pile.sum(one => one.effect(key.0)))
+  }))
+}
+
+test "each open effect that isn't zero is in just one cause, with the others that share its labels" (
+  sketches: List<(Sketch, Name, Effects)>,
+) {
+  charges = partly_settled(sketches)
+  found = causes(charges)
+  expected = model_causes(charges)
+  expect found.size == expected.size and found.map(cause => -cause.weight).is_sorted()
+  expect causes(charges.reversed()) == found
+  for cause in found {
+    effect = cause.group.effect() else panic("a cause has an effect")
+    amount = if cause.group.trend.is_fall { -cause.weight } else { cause.weight }
+    expect expected.has((effect, items_in(charges, cause.group), amount))
+
+    covered = charges.filter(one => cause.group.covers(one))
+    shared = main_dimensions.filter(dimension => {
+      covered.all(one => label_in(one, dimension) == label_in(covered[0], dimension))
+    })
+
+    named = if effect is :exchange { shared + [:currency] } else { shared }
+    expect cause.group.labels.map(label => label.dimension) == named and cause.count == covered.size
+  }
+}
+
+test "a cause's parts keep its effect and direction, and have each of its charges once" (
+  sketches: List<(Sketch, Name, Effects)>,
+  choices: List<(u8, Dimension)>,
+) {
+  charges = partly_settled(sketches)
+  var proposals = causes(charges)
+  if proposals.is_empty() { return }
+  for (row, by) in choices {
+    whole = copy proposals[Int(row) % proposals.size]
+    proposals = split(charges, whole.group, by)
+    expect proposals.all(part => part.group.trend == whole.group.trend)
+    items = proposals.flat_map(part => items_in(charges, part.group))
+    expect items.sorted() == items_in(charges, whole.group).sorted()
+    expect proposals.sum(part => part.weight) == whole.weight
+    expect (best_split(charges, whole.group) is none) == (whole.count == 1)
+  }
 }

@@ -7,7 +7,7 @@ pub spec fn count_in(group: Group, charges: [Charge]) -> Int {
 }
 
 pub spec fn weight_in(group: Group, charges: [Charge]) -> Int {
-  charges.sum(charge => if group.holds(charge) { weight_of(charge, none) } else { 0 })
+  charges.sum(charge => if group.holds(charge) { weight_of(charge, group.effect()) } else { 0 })
 }
 
 pub spec fn Proposal.is_true_of(self, open: [Charge]) -> Bool {
@@ -32,32 +32,74 @@ pub spec fn is_listed(group: Group, proposals: [Proposal], open: [Charge]) -> Bo
 
 // True if the group names a team, a service, a region or several of those, and has an open charge.
 pub spec fn is_grouping(group: Group, open: [Charge]) -> Bool {
-  not group.labels.is_empty()
+  group.effect() is none
+    and not group.labels.is_empty()
     and (every label in group.labels { label.dimension is :team | :service | :region })
     and any charge in open { group.holds(charge) }
 }
 
 pub spec fn is_queue_of(proposals: [Proposal], open: [Charge]) -> Bool {
   is_ranked(proposals)
-    and (every proposal in proposals { proposal.is_true_of(open) })
+    and (every proposal in proposals {
+      proposal.is_true_of(open) and proposal.group.effect() is none
+    })
     and every group: Group {
       if is_grouping(group, open) { is_listed(group, proposals, open) }
     }
 }
 
-// Each of the group's open charges is in one part, and no other charge is in any.
+// Each of the group's open charges is in one part, and no other charge is in any. A part has the
+// group's trend, and all of the group's charges that share its labels in these dimensions.
+pub spec fn divides(parts: [Proposal], open: [Charge], whole: Group, by: [Dimension]) -> Bool {
+  (every part in parts { part.is_part(open, whole, by) }) and every charge in open {
+    parts.count(part => part.group.holds(charge)) == if whole.holds(charge) { 1 } else { 0 }
+  }
+}
+
+pub spec fn Proposal.is_part(self, open: [Charge], whole: Group, by: [Dimension]) -> Bool {
+  @is_true_of(open)
+    and @group.trend == whole.trend
+    and (every dimension in by {
+      any label in @group.labels { label.dimension == dimension }
+    })
+    and every charge in open {
+      @group.holds(charge)
+        == (whole.holds(charge) and every label in @group.labels {
+          not by.has(label.dimension) or has_label(charge, label)
+        })
+    }
+}
+
 pub spec fn is_breakdown_of(
   parts: [Proposal],
   open: [Charge],
   whole: Group,
   by: Dimension,
 ) -> Bool {
-  is_ranked(parts)
-    and (every part in parts {
-      part.is_true_of(open) and any label in part.group.labels { label.dimension == by }
-    })
+  is_ranked(parts) and divides(parts, open, whole, [by])
+}
+
+// A cause has each charge whose effect goes its way, for one team and service if that's usage, one
+// service if it's price, and one currency if it's the exchange rate.
+pub spec fn Proposal.is_cause_in(self, open: [Charge]) -> Bool {
+  whole = Group { trend: @group.trend, labels: [] }
+  match @group.effect() {
+    some(:usage) => @is_part(open, whole, [:team, :service])
+    some(:price) => @is_part(open, whole, [:service])
+    some(:exchange) => @is_part(open, whole, [:currency])
+    none => false
+  }
+}
+
+// Every unsettled effect that isn't zero is in just one cause, and no other is in any.
+pub spec fn is_causes_of(causes: [Proposal], open: [Charge]) -> Bool {
+  is_ranked(causes)
+    and (every cause in causes { cause.is_cause_in(open) })
     and every charge in open {
-      parts.count(part => part.group.holds(charge)) == if whole.holds(charge) { 1 } else { 0 }
+      every effect: Effect {
+        causes.count(cause => cause.group.effect() == effect and cause.group.holds(charge))
+          == if charge.effect(effect) != 0 { 1 } else { 0 }
+      }
     }
 }
 
@@ -92,7 +134,7 @@ pub proof fn no_change_is_left_out(proposals: [Proposal], open: [Charge], charge
 
 // No group with a team, a service or a region outweighs the first, whatever other labels it has.
 pub proof fn the_first_is_largest(proposals: [Proposal], open: [Charge], other: Group) {
-  require is_queue_of(proposals, open)
+  require is_queue_of(proposals, open) and other.effect() is none
   require any label in other.labels { label.dimension is :team | :service | :region }
   claim weight_in(other, open) <= (proposals.first()?.weight else 0)
 
@@ -103,9 +145,12 @@ pub proof fn the_first_is_largest(proposals: [Proposal], open: [Charge], other: 
   }
 }
 
-// Settling a group takes just its count and its weight out of the open charges.
+// Settling a group or a cause takes just its count and its weight out of the open charges.
 pub proof fn settling_takes_its_size(settled: Group, open: [Charge]) {
-  claim open.filter(charge => settled.holds(charge)).size == count_in(settled, open)
-  claim open.filter(charge => not settled.holds(charge)).sum(charge => weight_of(charge, none))
-    == open.sum(charge => weight_of(charge, none)) - weight_in(settled, open)
+  claim settled.takes(open).size == count_in(settled, open)
+  claim settled.takes(open).sum(share => weight_of(share, none)) == weight_in(settled, open)
+  claim if settled.effect() is none {
+    open.map(charge => settled.leaves(charge)).sum(charge => weight_of(charge, none))
+      == open.sum(charge => weight_of(charge, none)) - weight_in(settled, open)
+  }
 }

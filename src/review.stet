@@ -145,7 +145,7 @@ pub fn Review.settle(edit self, take decision: Decision) {
   // Settling a cause never settles another effect, or the same one going the other way.
   claim every at, charge in old @open {
     every effect: Effect {
-      if decision.group.trend.effect is some(settled)
+      if decision.group.effect() is some(settled)
           and (effect != settled or decision.group.trend.is_fall == (charge.effect(effect) > 0)) {
         @open[at].effect(effect) == charge.effect(effect)
       }
@@ -165,7 +165,7 @@ fn take_out(edit open: List<Charge>, group: Group) -> (List<Charge>, List<Size>)
     if not group.covers(charge) { continue }
     shares.push(group.share_of(charge))
     places.push(at)
-    charge.counted = charge.counted.without(group.effects())
+    charge.counted = charge.counted.without(group.settled_effects())
   }
 
   (shares, places)

@@ -2,6 +2,7 @@
 //
 // The code works on parts, each of which stands for the charges that have all the same labels. A
 // group includes a part just if it holds those charges, so a sum over parts is a sum over charges.
+// The parts go by the trend of all that a charge counts, or by that of `only` one effect.
 part of queue
 
 spec fn has_dimensions(group: Group, dimensions: [Dimension]) -> Bool {
@@ -26,21 +27,27 @@ spec fn parts_weight(group: Group, parts: [Proposal]) -> Int {
   parts.sum(part => if includes(group, part.group) { part.weight } else { 0 })
 }
 
-spec fn is_part_of(part: Proposal, charges: [Charge], named: [Dimension]) -> Bool {
+spec fn is_part_of(part: Proposal, charges: [Charge], named: [Dimension], only: Effect?) -> Bool {
   part.count > 0
+    and part.group.effect() == only
     and has_dimensions(part.group, named)
     and any charge in charges { part.group.holds(charge) }
 }
 
 // True if the parts can be used in place of the charges, by a group that only names these
 // dimensions.
-spec fn stands_for(parts: [Proposal], charges: [Charge], named: [Dimension]) -> Bool {
-  (every part in parts { is_part_of(part, charges, named) })
+spec fn stands_for(
+  parts: [Proposal],
+  charges: [Charge],
+  named: [Dimension],
+  only: Effect?,
+) -> Bool {
+  (every part in parts { is_part_of(part, charges, named, only) })
     and (every charge in charges {
-      trend_of(charge, none) is none or any part in parts { part.group.holds(charge) }
+      trend_of(charge, only) is none or any part in parts { part.group.holds(charge) }
     })
     and every group: Group {
-      if is_within(group, named) {
+      if is_within(group, named) and group.effect() == only {
         parts_count(group, parts) == count_in(group, charges)
           and parts_weight(group, parts) == weight_in(group, charges)
       }
@@ -49,6 +56,7 @@ spec fn stands_for(parts: [Proposal], charges: [Charge], named: [Dimension]) -> 
 
 proof fn includes_just_if_holds(group: Group, part: Group, charge: Charge, named: [Dimension]) {
   require part.holds(charge) and has_dimensions(part, named) and is_within(group, named)
+  require group.effect() == part.effect()
   claim includes(group, part) == group.holds(charge)
 }
 
@@ -141,9 +149,10 @@ proof fn merger_is_true(
   dimensions: [Dimension],
   charges: [Charge],
   named: [Dimension],
+  only: Effect?,
 ) {
-  require stands_for(parts, charges, named) and is_merger(whole, key, parts, dimensions)
-  claim is_within(whole.group, named)
+  require stands_for(parts, charges, named, only) and is_merger(whole, key, parts, dimensions)
+  claim is_within(whole.group, named) and whole.group.effect() == only
   claim every part in parts {
     includes(whole.group, part.group) == is_key_of(key, part.group, dimensions)
   }
@@ -209,7 +218,8 @@ proof fn merger_is_group(
   dimensions: [Dimension],
   open: [Charge],
 ) {
-  require stands_for(parts, open, main_dimensions) and is_merger(whole, key, parts, dimensions)
+  require stands_for(parts, open, main_dimensions, none)
+    and is_merger(whole, key, parts, dimensions)
   require shares_just(group, dimensions, parts)
   require parts.has(first)
     and includes(group, first.group)
@@ -217,7 +227,7 @@ proof fn merger_is_group(
   claim is_within(whole.group, dimensions)
   claim every charge in open { whole.group.holds(charge) == group.holds(charge) }
 
-  merger_is_true(whole, key, parts, dimensions, open, main_dimensions)
+  merger_is_true(whole, key, parts, dimensions, open, main_dimensions, none)
   prove every label in first.group.labels {
     dimensions.has(label.dimension) == every part in parts {
       not includes(group, part.group) or part.group.labels.has(label)
@@ -249,7 +259,7 @@ proof fn some_grouping_lists(
   parts: [Proposal],
   open: [Charge],
 ) {
-  require stands_for(parts, open, main_dimensions) and is_grouping(group, open)
+  require stands_for(parts, open, main_dimensions, none) and is_grouping(group, open)
   require every at in 0..groupings.size { lists_all_by(groupings[at], proposals, parts, open) }
   claim is_listed(group, proposals, open)
 
@@ -257,7 +267,7 @@ proof fn some_grouping_lists(
 }
 
 proof fn every_grouping_is_listed(proposals: [Proposal], parts: [Proposal], open: [Charge]) {
-  require stands_for(parts, open, main_dimensions)
+  require stands_for(parts, open, main_dimensions, none)
   require every at in 0..groupings.size { lists_all_by(groupings[at], proposals, parts, open) }
   claim every group: Group {
     if is_grouping(group, open) { is_listed(group, proposals, open) }
@@ -272,15 +282,19 @@ proof fn one_more_single(
   single: Proposal,
   charge: Charge,
   named: [Dimension],
+  only: Effect?,
 ) {
-  require stands_for(singles, charges, named) and has_dimensions(single.group, named)
+  require single.group.effect() == only
+  require stands_for(singles, charges, named, only) and has_dimensions(single.group, named)
   require single.count == 1
-    and single.weight == weight_of(charge, none)
+    and single.weight == weight_of(charge, only)
     and single.group.holds(charge)
-  claim stands_for(singles + [single], charges + [charge], named)
+  claim stands_for(singles + [single], charges + [charge], named, only)
 
   prove every other: Group {
-    if is_within(other, named) { includes(other, single.group) == other.holds(charge) }
+    if is_within(other, named) and other.effect() == only {
+      includes(other, single.group) == other.holds(charge)
+    }
   }
 }
 
@@ -289,14 +303,13 @@ proof fn parts_divide(
   singles: [Proposal],
   open: [Charge],
   whole: Group,
-  by: Dimension,
+  by: [Dimension],
   named: [Dimension],
 ) {
-  require is_combined(parts, singles, [by]) and is_within(whole, named) and named.has(by)
-  require stands_for(singles, open.filter(charge => whole.holds(charge)), named)
-  claim every part in parts.values() {
-    part.is_true_of(open) and any label in part.group.labels { label.dimension == by }
-  }
+  require is_combined(parts, singles, by) and is_within(whole, named)
+  require every dimension in by { named.has(dimension) }
+  require stands_for(singles, open.filter(charge => whole.holds(charge)), named, whole.effect())
+  claim every part in parts.values() { part.is_part(open, whole, by) }
 
   claim every charge in open {
     parts.values().count(part => part.group.holds(charge))
@@ -311,19 +324,12 @@ proof fn parts_divide(
   }
 
   prove every key, part in parts {
-    includes(whole, part.group)
-      and part.is_true_of(open)
-      and any label in part.group.labels { label.dimension == by }
+    includes(whole, part.group) and part.is_part(open, whole, by)
   } by {
-    merger_is_true(part, key, singles, [by], covered, named)
+    merger_is_true(part, key, singles, by, covered, named, whole.effect())
     prove includes(whole, part.group)
     prove count_in(part.group, covered) == count_in(part.group, open)
     prove weight_in(part.group, covered) == weight_in(part.group, open)
-    if singles.first_where(single => is_key_of(key, single.group, [by])) is some(first)
-        and named.find(by) is some(at) {
-      prove key.labels.has(first.group.labels[at])
-      prove part.group.labels.has(first.group.labels[at])
-    }
   }
 
   prove every charge in open {
@@ -334,9 +340,9 @@ proof fn parts_divide(
       prove covered.has(charge)
       if singles.first_where(single => single.group.holds(charge)) is some(single) {
         prove every key, part in parts {
-          part.group.holds(charge) == is_key_of(key, single.group, [by])
+          part.group.holds(charge) == is_key_of(key, single.group, by)
         } by {
-          merger_is_true(part, key, singles, [by], covered, named)
+          merger_is_true(part, key, singles, by, covered, named, whole.effect())
           includes_just_if_holds(part.group, single.group, charge, named)
         }
 
@@ -352,16 +358,16 @@ proof fn just_one_key(
   entries: [MapEntry<Group, Proposal>],
   single: Group,
   charge: Charge,
-  by: Dimension,
+  by: [Dimension],
 ) {
   require every i in 0..entries.size {
     every j in 0..i { entries[i].key != entries[j].key }
   }
 
   require every entry in entries {
-    entry.value.group.holds(charge) == is_key_of(entry.key, single, [by])
+    entry.value.group.holds(charge) == is_key_of(entry.key, single, by)
   }
 
   claim entries.count(entry => entry.value.group.holds(charge))
-    == if entries.any(entry => is_key_of(entry.key, single, [by])) { 1 } else { 0 }
+    == if entries.any(entry => is_key_of(entry.key, single, by)) { 1 } else { 0 }
 }
