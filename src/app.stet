@@ -2,7 +2,7 @@
 import io
 import unicode
 import ./charge { Charge, all_effects }
-import ./group { Label, weight }
+import ./group { Label, weight, weight_of }
 import ./journal { Journal }
 import ./listing { Breakdown, Listing }
 import ./money { Cents }
@@ -53,7 +53,10 @@ pub type App {
         and @review.steps.last() is some(step)
         and step.decision.group == shown.group
         and step.charges.size == shown.count
-        and @listing.open_weight == old @listing.open_weight - shown.weight
+        and step.charges.sum(share => weight_of(share, none)) == shown.weight
+        and if shown.group.effect() is none {
+          @listing.open_weight == old @listing.open_weight - shown.weight
+        }
     }
   }
 
@@ -61,6 +64,9 @@ pub type App {
   claim every method except [break_down] {
     @listing.breakdowns.size <= (old @listing.breakdowns).size
   }
+
+  // She stays in the list that she chose, whatever she settles or undoes.
+  claim every method except [switch_list] { @listing.kind == old @listing.kind }
 
 // True if there's one more step than `earlier` had, and it's the group that was selected there,
 // with the figures that described it.
@@ -73,18 +79,22 @@ spec fn App.has_settled(self, earlier: App) -> Bool {
     and step.decision.note == ""
     and step.totals == detail.totals
     and step.charges.size == proposal.count
-    and @listing.open_weight == earlier.listing.open_weight - proposal.weight
+    and step.charges.sum(share => weight_of(share, none)) == proposal.weight
+    and if proposal.group.effect() is none {
+      @listing.open_weight == earlier.listing.open_weight - proposal.weight
+    }
 }
 
 pub fn App.new(take charges: List<Charge>, take journal: Journal) -> App {
   proved require every charge in charges { charge.counted == all_effects }
   claim result.review.loaded == charges and result.review.has_decisions(journal.decisions)
+  claim result.listing.kind is :groups
   claim result.listing.breakdowns.is_empty() and result.listing.selected == 0
   claim result.seen.selected is none
 
   full_weight = charges.sum(charge => weight(charge))
   review = Review.resume(charges, journal.decisions)
-  App { journal, listing: Listing(review.open, []), review, full_weight }
+  App { journal, listing: Listing(review.open, :groups, []), review, full_weight }
 }
 
 // This is none once everything is settled.
@@ -94,6 +104,15 @@ pub fn App.select(edit self, row: Size) {
   claim @listing.selected == row and @listing.proposals == old @listing.proposals
 
   @listing.select(row, @review.open)
+}
+
+// Goes from the groups to the causes, or back.
+pub fn App.switch_list(edit self) {
+  claim @listing.kind != old @listing.kind
+  claim @listing.breakdowns.is_empty() and @listing.selected == 0
+
+  @notice = none
+  @listing = Listing(@review.open, @listing.kind.other, [])
 }
 
 // Returns what a frame would show now.
@@ -141,7 +160,7 @@ pub fn App.settle(edit self, verdict: Verdict) {
   proof queue.settling_takes_its_size(decision.group, @review.open)
   @review.settle(decision)
   @notice = :done("{verdict.title()}: {decision.group.title()}. Press n to add a note.")
-  @listing = Listing(@review.open, @listing.breakdowns)
+  @listing = Listing(@review.open, @listing.kind, @listing.breakdowns)
 }
 
 fn App.ignore_key(edit self) { @has_ignored_key = true }
@@ -180,7 +199,7 @@ pub fn App.undo(edit self) {
   @journal.save(copy @journal.decisions[..@review.steps.size - 1]) catch e { return @refuse(e) }
   @review.undo()
   @notice = :done("Reopened: {reopened.title()}")
-  @listing = Listing(@review.open, @listing.breakdowns)
+  @listing = Listing(@review.open, @listing.kind, @listing.breakdowns)
   @listing.select_if_listed(reopened, @review.open)
 }
 
@@ -197,7 +216,7 @@ pub fn App.break_down(edit self) {
   }
 
   @notice = none
-  @listing = Listing(@review.open, @listing.breakdowns + [Breakdown { whole, by }])
+  @listing = Listing(@review.open, @listing.kind, @listing.breakdowns + [Breakdown { whole, by }])
 }
 
 // Divides the same group by the next dimension in which its charges differ.
@@ -214,7 +233,7 @@ pub fn App.regroup(edit self) {
 
   breakdown.by = others.first_where(way => Int(way) > Int(breakdown.by)) else others[0]
   @notice = none
-  @listing = Listing(@review.open, breakdowns)
+  @listing = Listing(@review.open, @listing.kind, breakdowns)
 }
 
 pub fn App.close_breakdown(edit self) {
@@ -224,7 +243,7 @@ pub fn App.close_breakdown(edit self) {
   var breakdowns = copy @listing.breakdowns
   closed = breakdowns.pop() else return
   @notice = none
-  @listing = Listing(@review.open, breakdowns)
+  @listing = Listing(@review.open, @listing.kind, breakdowns)
   @listing.select_if_listed(closed.whole, @review.open)
 }
 

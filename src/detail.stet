@@ -1,4 +1,4 @@
-// What the analyst sees of a group before she decides on it.
+// What the analyst sees of a group or a cause before she decides on it.
 import ./charge { Charge, Effect, Totals, is_total_of, totals }
 import ./group { Group, trend, weight }
 import ./money { Cents }
@@ -15,7 +15,7 @@ pub data Detail {
 }
 
 pub spec fn Detail.describes(self, chosen: Group, open: [Charge]) -> Bool {
-  covered = open.filter(charge => chosen.holds(charge))
+  covered = chosen.takes(open)
   is_total_of(@totals, covered)
     and @swings.size == 3
     and @swings[0].is_part(:usage, @totals.usage, covered)
@@ -35,9 +35,11 @@ pub fn describe(chosen: Group, open: [Charge]) -> Detail? {
   claim (result is none) == every charge in open { not chosen.holds(charge) }
   claim if result is some(detail) { detail.describes(chosen, open) }
 
-  covered = open.filter(charge => chosen.covers(charge))
-  left_out = open.filter(charge => {
-    chosen.has_labels_of(charge) and trend(charge) is some(other) and other != chosen.trend
+  covered = shares(chosen, open, charge => chosen.covers(charge))
+  left_out = shares(chosen, open, charge => {
+    trend(charge, chosen.effect()) is some(other)
+      and other != chosen.trend
+      and chosen.has_labels_of(charge)
   })
 
   Detail {
@@ -46,6 +48,11 @@ pub fn describe(chosen: Group, open: [Charge]) -> Detail? {
     largest: try covered.max_by(charge => weight(charge)),
     left_out: totals(left_out),
   }
+}
+
+// Returns the wanted charges, counting only the effects that the group is about.
+fn shares(chosen: Group, open: [Charge], is_wanted: fn(Charge) -> Bool) -> List<Charge> {
+  open.filter_map(charge => if is_wanted(charge) { chosen.share_of(charge) } else { none })
 }
 
 fn swing(effect: Effect, charges: [Charge]) -> Swing {

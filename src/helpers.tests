@@ -7,6 +7,9 @@ import ./money { Cents }
 pub const header = "team,service,region,usage,cost,currency,exchange_rate\n"
 pub const item_header = "team,service,region,item,usage,cost,currency,exchange_rate\n"
 
+pub const november: Str = embed "../sample/november.csv"
+pub const december: Str = embed "../sample/december.csv"
+
 // Each word is a row's usage, cost, currency and rate.
 pub fn csv_of(rows: Str) -> Text {
   header + rows.words().map(numbers => "web,compute,us,{numbers}\n").join("")

@@ -1,13 +1,19 @@
-// The groups that are on offer, and the one that's selected.
+// The groups or causes that are on offer, and the one that's selected.
 import ./charge { Charge }
 import ./detail { Detail, describe }
 import ./group { Dimension, Group, weight, weight_of }
 import ./money { Cents }
-import ./queue { Proposal, is_breakdown_of, is_queue_of }
+import ./queue { Proposal, is_breakdown_of, is_causes_of, is_queue_of }
+
+pub table Kind | singular: Str | other: Kind {
+  groups       | "group"       | :causes
+  causes       | "cause"       | :groups
+}
 
 pub data Breakdown { whole: Group, by: Dimension }
 
 pub type Listing {
+  pub readonly kind: Kind,
   // Each of these is inside the one before it. If there are any, the proposals are the last one's
   // parts.
   pub readonly breakdowns: List<Breakdown>,
@@ -31,13 +37,17 @@ pub spec fn Listing.lists(self, open: [Charge]) -> Bool {
   @open_weight == open.sum(charge => weight_of(charge, none)) and match @breakdowns.last() {
     some(breakdown) =>
       not @proposals.is_empty() and is_breakdown_of(@proposals, open, breakdown.whole, breakdown.by)
-    none => is_queue_of(@proposals, open)
+    none => if @kind is :causes {
+      is_causes_of(@proposals, open)
+    } else {
+      is_queue_of(@proposals, open)
+    }
   }
 }
 
-// Ranks the open charges, and selects the largest group.
-pub fn Listing.new(open: [Charge], breakdowns: [Breakdown]) -> Listing {
-  claim result.is_of(open) and result.selected == 0
+// Ranks the open charges, and selects the largest group or cause.
+pub fn Listing.new(open: [Charge], kind: Kind, breakdowns: [Breakdown]) -> Listing {
+  claim result.is_of(open) and result.kind == kind and result.selected == 0
   claim result.breakdowns
     == breakdowns.filter(breakdown => open.any(charge => breakdown.whole.holds(charge)))
 
@@ -45,10 +55,11 @@ pub fn Listing.new(open: [Charge], breakdowns: [Breakdown]) -> Listing {
   unfinished = breakdowns.filter(breakdown => open.any(charge => breakdown.whole.covers(charge)))
   proposals = match unfinished.last() {
     some(breakdown) => queue.split(open, breakdown.whole, breakdown.by)
-    none => queue.rank(open)
+    none => if kind is :causes { queue.causes(open) } else { queue.rank(open) }
   }
 
   var listing = Listing {
+    kind,
     breakdowns: unfinished,
     proposals,
     open_weight: open.sum(charge => weight(charge)),
@@ -64,7 +75,7 @@ pub fn Listing.proposal(self) -> read Proposal? { @proposals.get(@selected) }
 pub fn Listing.select(edit self, row: Size, open: [Charge]) {
   proved require @lists(open)
   claim @is_of(open) and @selected == row
-  claim @proposals == old @proposals and @breakdowns == old @breakdowns
+  claim @proposals == old @proposals and @breakdowns == old @breakdowns and @kind == old @kind
 
   @selected = row
   @detail = if @proposal() is some(proposal) { describe(proposal.group, open) } else { none }
@@ -72,7 +83,7 @@ pub fn Listing.select(edit self, row: Size, open: [Charge]) {
 
 pub fn Listing.select_if_listed(edit self, wanted: Group, open: [Charge]) {
   proved require @is_of(open)
-  claim @is_of(open) and @breakdowns == old @breakdowns
+  claim @is_of(open) and @breakdowns == old @breakdowns and @kind == old @kind
 
   if @proposals.find_where(proposal => proposal.group == wanted) is some(row) { @select(row, open) }
 }

@@ -4,7 +4,7 @@ import extra/tui
 import server/scenarios {
   HostProcess, becomes_true, main_host, read_file, run_command, start_command, write_file,
 }
-import ./helpers { csv_of, header, item_header }
+import ./helpers { csv_of, december, header, item_header, november }
 
 const may = header + "web,compute,us,100,100,USD,1\ndata,storage,eu,50,500,EUR,1.1\n"
 const june = header + "web,compute,us,400,400,USD,1\ndata,storage,eu,50,400,EUR,1.1\n"
@@ -91,6 +91,7 @@ table Stray | keys: Str {
   note      | "n"
   undo      | "u"
   finer     | "b"
+  causes    | "c"
   bridge    | "v"
   quit      | "q"
   enter     | "\r"
@@ -120,8 +121,6 @@ test "whatever is typed before the screen is up, the review opens just as it was
   })
 }
 
-const november: Str = embed "../sample/november.csv"
-const december: Str = embed "../sample/december.csv"
 const sample_totals = "132,681.00 → 165,154.58"
 
 fn with_sample(scene: fn()) {
@@ -153,6 +152,20 @@ test "a second e settles nothing until the next group has been drawn" with scena
     press(session, "e", "Expected: Fall in team analytics, service storage.")
     expect saved_steps()[1] == ("Fall in team analytics, service storage", "-16,380.00", "Expected")
     expect not screen(session).contains("ignored")
+  })
+}
+
+test "an e behind c settles nothing, though the cause has the drawn group's charge and amount"
+    with scenarios {
+  with_bills(() => {
+    write_file("may.csv", item_header + "s,c,us,cpu,1,1,USD,1\n")
+    write_file("june.csv", item_header + "s,c,us,cpu,2,2,USD,1\n")
+    session = start("1.00 → 2.00")
+    press(session, "ce", "Queue: 1 cause")
+    expect screen(session).contains("A key was ignored") and saved_steps().is_empty()
+
+    press(session, "e", "Nothing is left")
+    expect saved_steps() == [("Usage rise in s / c / us", "+1.00", "Expected")]
   })
 }
 
@@ -207,6 +220,7 @@ table Hurried | keys: Str {
   finer       | "b"
   regroup     | "g"
   undo        | "u"
+  causes      | "c"
   bridge      | "v"
 }
 

@@ -1,4 +1,4 @@
-// The queue of proposed groups, and the details of the selected one.
+// The queue of proposed groups or causes, and the details of the selected one.
 part of view
 
 fn queue_screen(edit app: App) {
@@ -12,6 +12,7 @@ fn queue_screen(edit app: App) {
     open_queue(edit app)
   }
 
+  if ui.is_pressed(:char('c'), help: app.listing.kind.other.name) { app.switch_list() }
   if ui.is_pressed(:char('n')) { app.ask_note() }
   if ui.is_pressed(:char('v'), help: "bridge") { app.show_bridge() }
 }
@@ -32,24 +33,25 @@ fn open_queue(edit app: App) {
 }
 
 fn queue_title(app: App) -> Text {
-  groups = app.listing.proposals.size.with_noun("group", "groups")
+  kind = app.listing.kind
+  count = app.listing.proposals.size.with_noun(kind.singular, kind.name)
   match app.listing.breakdowns.last() {
-    some(breakdown) => "{breakdown.whole.title()}, by {breakdown.by.name}: {groups}"
-    none => "Queue: {groups}, which may overlap"
+    some(breakdown) => "{breakdown.whole.title()}, by {breakdown.by.name}: {count}"
+    none => if kind is :causes { "Queue: {count}" } else { "Queue: {count}, which may overlap" }
   }
 }
 
-type Column = amount | trend | label(Dimension) | count
+type Column = amount | trend | cause | label(Dimension) | count
 
 fn queue_table(edit app: App) {
-  var columns: List<Column> = [:amount, :trend]
+  var columns: List<Column> = [:amount, if app.listing.kind is :causes { :cause } else { :trend }]
   for dimension in main_dimensions { columns.push(:label(dimension)) }
   if app.listing.breakdowns.last() is some(breakdown) { columns.push_unique(:label(breakdown.by)) }
   columns.push(:count)
 
   headings = columns.map(column => heading(column))
   selected = ui.table_list(
-    "queue",
+    app.listing.kind.name,
     headings,
     app.listing.proposals.size,
     app.listing.selected,
@@ -59,10 +61,14 @@ fn queue_table(edit app: App) {
   if selected != app.listing.selected { app.select(selected) }
 }
 
+// A currency can have any name, so it's cut off before it crowds out the other columns.
+const cause_width = "Exchange rate rise (no currency)".size
+
 fn heading(column: Column) -> ui.TableColumn {
   match column {
     :amount => ui.TableColumn { title: "amount", width: :fit, align: :right }
     :trend => ui.TableColumn { title: "trend", width: :fit }
+    :cause => ui.TableColumn { title: "cause", width: :at_most(cause_width) }
     :label(dimension) => ui.TableColumn { title: dimension.name }
     :count => ui.TableColumn { title: "charges", width: :fit, align: :right }
   }
@@ -72,10 +78,11 @@ fn queue_cell(proposal: Proposal, column: Column) {
   trend = proposal.group.trend
   match column {
     :amount => {
-      amount: Cents = if trend is :fall { -proposal.weight } else { proposal.weight }
+      amount: Cents = if trend.is_fall { -proposal.weight } else { proposal.weight }
       ui.label(money.signed(amount), style: trend_style(trend), align: :right)
     }
     :trend => ui.label(trend.title, style: trend_style(trend))
+    :cause => ui.label(with_currency(trend.title, proposal.group), style: trend_style(trend))
     :label(dimension) => match proposal.group.label(dimension) {
       some(label) => ui.label(label.title())
       none => ui.label("(several)", style: muted)

@@ -78,7 +78,9 @@ fn balance(app: App) {
 
 fn thousandths_settled(app: App) -> Size {
   if app.full_weight == 0 { return 1000 }
-  Int((app.full_weight - app.listing.open_weight) * 1000 / app.full_weight)
+
+  // Settling a fall that offset a rise can leave more than there was at the start.
+  Int(max(app.full_weight - app.listing.open_weight, 0) * 1000 / app.full_weight)
 }
 
 // Labels and notes can be of any length, so text that has them is cut off before it crowds out the
@@ -94,6 +96,10 @@ fn figures(named: [(Str, Text)]) {
   }
 
   ui.styled_text(runs)
+}
+
+fn with_currency(text: Str, cause: Group) -> Text {
+  if cause.label(:currency) is some(currency) { "{text} {currency.title()}" } else { text }
 }
 
 fn from_and_to(totals: Totals) -> Text {

@@ -2,9 +2,10 @@
 import system { FakeDisk }
 import ./charge { Charge }
 import ./group { weight }
-import ./helpers { Sketch, bill_of, charge_of, charges_of }
+import ./helpers { Sketch, bill_of, charge_of, charges_of, december, item_header, november }
 import ./journal { Fingerprints, Journal }
 import ./review { Decision }
+import ./bill
 
 with Fs, Disk, FileInfo, FileControl = FakeDisk.new()
 
@@ -146,8 +147,8 @@ test "an effect that cancels out across a group is shown on both sides" {
 test "the screen can be drawn at any size" {
   var desk = sample()
   desk.session.resize((each(1, 30, 52, 200), each(1, 5, 60)))
-  for keys in [down + "e", "v", "n"] { _ = desk.press(keys) }
-  expect desk.app.review.steps.size == 1
+  for keys in [down + "e", "ce", "v", "n"] { _ = desk.press(keys) }
+  expect desk.app.review.steps.size == 2
 }
 
 test "a long note doesn't push the bridge off the screen" {
@@ -316,7 +317,7 @@ test "in the bridge, n goes on the selected decision, and e settles nothing" {
 
 test "bills with no charges have an empty queue and a flat bridge" {
   var desk = Desk([])
-  expect desk.press("eobgun").contains("Nothing is left")
+  expect desk.press("eobgunceobgun").contains("Nothing is left")
   expect desk.press("v").contains("Later bill 0.00")
 }
 
@@ -518,4 +519,146 @@ test "whichever call to the disk fails, the screen says truly what's in the revi
     expect desk.decisions() == was
     expect (said, resumed) == ((true, false), was) or (said, resumed) == ((false, true), wanted)
   }
+}
+
+fn sample_bills() -> Desk {
+  Desk(charge.compare(bill.parse(november), bill.parse(december)))
+}
+
+// Each word is a row of a bill with items.
+fn desk_of_items(before: Str, after: Str) -> Desk {
+  bills = [before, after].map(rows => bill.parse(item_header + rows.replace(" ", "\n")))
+  Desk(charge.compare(bills[0], bills[1]))
+}
+
+// Returns each row's title, amount and number of charges.
+fn Desk.rows(self) -> List<Text> {
+  @app.listing.proposals.map(row => {
+    amount = money.signed(if row.group.trend.is_fall { -row.weight } else { row.weight })
+    "{row.group.title()}: {amount} in {row.count}"
+  })
+}
+
+// Moves down to the row that has this title, and returns the screen.
+fn Desk.go_to(edit self, title: Str) -> Text {
+  row = @app.listing.proposals.find_where(proposal => proposal.group.title() == title)
+    else panic("it isn't listed")
+  @press(down.repeat(row - @app.listing.selected))
+}
+
+test "c switches to the causes and back, and leaves the header as it is" {
+  var desk = sample_bills()
+  groups = desk.press("")
+  expect groups.contains("Queue: 39 groups") and groups.contains("c causes")
+
+  causes = desk.press("c")
+  expect causes.contains("Queue: 17 causes") and causes.contains("c groups")
+  expect causes.lines()[..3] == groups.lines()[..3]
+  expect causes.contains("+22,001.40 Usage rise search compute (several) 3")
+  expect causes.contains("3 charges 27,846.00 → 50,265.60 Change +22,001.40")
+  rows = desk.rows()
+  expect rows[..6] == [
+    "Usage rise in team search, service compute: +22,001.40 in 3",
+    "Usage fall in team analytics, service storage: -16,380.00 in 2",
+    "Usage rise in analytics / logging / us-east: +12,500.00 in 1",
+    "Usage rise in analytics / warehouse / us-west: +8,125.00 in 1",
+    "Price fall in analytics / warehouse / us-west: -7,975.00 in 1",
+    "Price rise in service database: +4,164.17 in 3",
+  ]
+  expect rows[8] == "Exchange rate rise in region eu-west, currency EUR: +1,951.80 in 5"
+  expect rows[15] == "Exchange rate fall in team checkout, region tokyo, currency JPY: -267.65 in 2"
+  expect desk.press(down.repeat(15)).contains("-267.65 Exchange rate fall JPY checkout")
+  expect desk.press("c") == groups
+}
+
+test "c closes any breakdown and selects the first row, and does nothing in the bridge" {
+  var desk = sample_bills()
+  (groups, causes) = (desk.press(""), desk.press("c"))
+  expect desk.press("b" + down + "c") == groups and desk.press("bb" + down + "c") == causes
+  expect desk.press("vcv") == causes
+}
+
+test "settling a fall in price turns a hidden rise into a rise, until it's undone" {
+  var desk = sample_bills()
+  first_queue = desk.rows()
+  _ = desk.press("c")
+  _ = desk.go_to("Price fall in analytics / warehouse / us-west")
+  expect desk.press("ec").contains("Unexplained +40,448.58")
+  expect not desk.rows().any(row => row.starts_with("Hidden"))
+  expect desk.rows().has("Rise in team analytics: +21,572.52 in 3")
+
+  expect desk.press("u").contains("Queue: 39 groups") and desk.rows() == first_queue
+  expect first_queue.has("Hidden rise in analytics / warehouse / us-west: +8,125.00 in 1")
+}
+
+test "u stays among the causes, and selects the one that it reopens" {
+  var desk = sample_bills()
+  expect desk.press("ecu").contains("Queue: 17 causes")
+  expect desk.press(down + "eu").contains("╭ Usage fall in team analytics, service storage")
+}
+
+test "a group that's settled takes its charges out of the causes" {
+  var desk = sample_bills()
+  expect desk.press("ec").contains("Queue: 14 causes")
+  expect not desk.rows().any(row => row.starts_with("Usage") and row.contains("logging"))
+  expect desk.rows().has("Usage rise in team search, service compute: +6,089.40 in 2")
+}
+
+test "settling part of a cause leaves that charge's other effects in theirs" {
+  var desk = sample_bills()
+  expect desk.press("cb").contains("by region: 3 causes")
+  expect desk.queued() == [(:usage_rise, 15_912_00), (:usage_rise, 5_814_00), (:usage_rise, 275_40)]
+  expect desk.press(down + down + "e")
+    .contains("Expected: Usage rise in search / compute / eu-west.")
+  _ = desk.press(escape)
+  expect desk.rows()[0] == "Usage rise in team search, service compute: +21,726.00 in 2"
+  expect desk.rows().has("Exchange rate rise in region eu-west, currency EUR: +1,951.80 in 5")
+}
+
+test "a cause's rise and fall are queued apart, and a fee's change is a cause in price" {
+  var desk = desk_of_items(
+    "s,c,us,cpu,600,600,USD,1 s,c,eu,cpu,100,100,USD,1 t,c,us,fee,,100,USD,1",
+    "s,c,us,cpu,100,100,USD,1 s,c,eu,cpu,600,600,USD,1 t,c,us,fee,,600,USD,1",
+  )
+  _ = desk.press("c")
+  expect desk.rows() == [
+    "Usage rise in s / c / eu: +500.00 in 1",
+    "Usage fall in s / c / us: -500.00 in 1",
+    "Price rise in t / c / us: +500.00 in 1",
+  ]
+}
+
+test "what's queued separately from a cause is the same effect going the other way" {
+  var desk = Desk([
+    charge_of("web/db/us", 1_00, 700_00),
+    charge_of("ads/db/eu", -9_00, 200_00),
+    charge_of("ops/db/us", 300_00, -40_00),
+    charge_of("ops/db/eu", -500_00),
+    charge_of("ops/dns/eu", 0, -5_00),
+  ])
+  screen = desk.press("c")
+  expect screen.contains("╭ Price rise in service db") and screen.contains("Largest +700.00 web")
+  expect screen.contains("Queued separately: -40.00 from 1 charge")
+}
+
+test "a cause goes to its team unless it has several, and takes a note" {
+  var desk = sample_bills()
+  expect desk.press("co\r").contains("Sent to search: Usage rise in team search, service compute.")
+  _ = desk.go_to("Price rise in service database")
+  expect desk.press("o\r").contains("Send to which owner?")
+  _ = desk.press("Kim\rnA new contract?\r")
+  expect desk.decisions().map(decision => decision.summary())
+    == ["Sent to search", "Sent to Kim: A new contract?"]
+}
+
+test "what's left can grow, and its bar is then empty" {
+  var desk = desk_of_items("s,c,us,cpu,100,100,USD,1", "s,c,us,cpu,200,160,USD,1")
+  expect desk.press("c").contains("Rises and falls left 60.00")
+  _ = desk.go_to("Price fall in s / c / us")
+  screen = desk.press("ec")
+  expect screen.contains("Unexplained +100.00 Expected -40.00")
+  expect screen.contains("Rises and falls left 100.00 ░") and thousandths_settled(desk.app) == 0
+  expect desk.rows() == ["Rise in s / c / us: +100.00 in 1"]
+  expect desk.press("o\r").contains("Nothing is left")
+    and desk.press("c").contains("Nothing is left")
 }
