@@ -12,12 +12,16 @@ data BridgeRow {
   summary: Text = "",
 }
 
-const bridge_headings = [
-  ui.TableColumn { title: "", width: :weighted(2) },
-  ui.TableColumn { title: "decision", width: :at_most(18) },
-  ui.TableColumn { title: "amount", width: :fit, align: :right },
-  ui.TableColumn { title: "", width: :fill },
-]
+// A cause's name is longer than a group's, so it gets some of the chart's room.
+fn bridge_headings(review: Review) -> List<ui.TableColumn> {
+  has_cause = review.steps.any(step => step.decision.group.effect() is not none)
+  [
+    ui.TableColumn { title: "", width: :weighted(if has_cause { 3 } else { 2 }) },
+    ui.TableColumn { title: "decision", width: :at_most(18) },
+    ui.TableColumn { title: "amount", width: :fit, align: :right },
+    ui.TableColumn { title: "", width: :fill },
+  ]
+}
 
 fn bridge_rows(review: Review) -> List<BridgeRow> {
   spans = bridge.spans(review)
@@ -26,7 +30,7 @@ fn bridge_rows(review: Review) -> List<BridgeRow> {
   for at, step in review.steps {
     rows.push(BridgeRow {
       title: step.decision.group.title(),
-      short_title: step.decision.group.names(),
+      short_title: short_title(step.decision.group),
       status: step.decision.verdict.title(),
       amount: money.signed(step.totals.change()),
       span: spans[at],
@@ -46,6 +50,14 @@ fn bridge_rows(review: Review) -> List<BridgeRow> {
   rows
 }
 
+// A cause's effect and currency come first, since the end is cut off on a narrow screen.
+fn short_title(settled: Group) -> Text {
+  effect = settled.effect() else return settled.names()
+  others = settled.keeping(Dimension.all.filter(dimension => dimension is not :currency))
+  name = with_currency(effect.title, settled)
+  if others.labels.is_empty() { name } else { "{name}: {others.names()}" }
+}
+
 fn bill_row(title: Str, total: Cents, bills: Totals) -> BridgeRow {
   BridgeRow {
     title,
@@ -63,9 +75,10 @@ fn bridge_screen(edit app: App, selected: Size) {
   levels = rows.map(row => row.span.to).sorted()
   scale = Span { from: levels[0], to: levels[levels.size - 1] }
 
+  headings = bridge_headings(app.review)
   var chosen = selected
   ui.panel("Bridge", () => {
-    chosen = ui.table_list("bridge", bridge_headings, rows.size, selected, (row, column) => {
+    chosen = ui.table_list("bridge", headings, rows.size, selected, (row, column) => {
       bridge_cell(rows[row], column, scale)
     })
   })
@@ -106,7 +119,12 @@ fn draw_span(edit frame: Frame, row: BridgeRow, scale: Span) {
 
 fn bridge_detail(row: BridgeRow) {
   ui.panel(row.title, () => {
-    figures([(row.totals.count.with_noun("charge", "charges"), from_and_to(row.totals))])
+    if row.totals.elsewhere() == 0 {
+      figures([(row.totals.count.with_noun("charge", "charges"), from_and_to(row.totals))])
+    } else {
+      reconciliation(row.totals)
+    }
+
     figures(Effect.all.map(effect => (effect.title, money.signed(row.totals.effect(effect)))))
     clipped(() => ui.text(row.summary))
   })

@@ -649,3 +649,87 @@ test "a label can't send escape codes to the terminal" with scenarios {
     }
   })
 }
+
+const down = "\x1b[B"
+
+// Returns what a command prints, with each run of spaces shortened to one.
+fn printed_lines(option: Str) -> List<Text> {
+  run_command("{files} {option}").stdout.lines().map(line => line.words().list().join(" "))
+}
+
+test "causes and a group make one bridge, which is the same when it's resumed" with scenarios {
+  with_sample(() => {
+    first = start(sample_totals)
+    opening = screen(first).lines()[..22].join("\n")
+    press(first, "c" + down.repeat(5), "╭ Price rise in service database")
+    press(first, "oKim\r", "Sent to Kim")
+    expect printed_lines("--owner Kim") == [
+      "Price rise in service database. Sent to Kim",
+      "",
+      "Charge Before After Change Usage Price Exchange rate Elsewhere",
+      "checkout / database / eu-west / instance-hours 14,774.40 18,748.80 +2,812.32 0.00 +2,812.32 0.00 +1,162.08",
+      "analytics / database / us-west / instance-hours 4,320.00 5,267.52 +803.52 0.00 +803.52 0.00 +144.00",
+      "checkout / database / tokyo / instance-hours 2,894.40 3,433.56 +548.33 0.00 +548.33 0.00 -9.17",
+      "Total 21,988.80 27,449.88 +4,164.17 0.00 +4,164.17 0.00 +1,296.91",
+    ]
+
+    press(first, down.repeat(7), "╭ Exchange rate rise in region eu-west, currency EUR")
+    press(first, "e", "Unexplained +26,357.61")
+    press(first, "c", "Queue: 34 groups")
+    expect screen(first).contains("Rises and falls left 69,442.26")
+    press(first, down.repeat(33), "╭ Hidden rise in checkout / database / tokyo")
+    expect screen(first).contains("+96.48 Hidden rise")
+    press(first, "cc" + down, "╭ Rise in service compute ─")
+    expect screen(first).contains("Change +28,965.90   Elsewhere +1,125.40")
+    press(first, "e", "Unexplained -2,608.29")
+    closing = screen(first).lines()[..3].join("\n")
+    first.type_text("q")
+    expect first.wait_for_exit(5s) == 0
+
+    expect printed_lines("--print")[2..6] == [
+      "Price rise in service database 136,845.17 +4,164.17 0.00 +4,164.17 0.00 Sent to Kim",
+      "Exchange rate rise in region eu-west, currency EUR 138,796.97 +1,951.80 0.00 0.00 +1,951.80 Expected",
+      "Rise in service compute 167,762.87 +28,965.90 +26,465.90 +2,500.00 0.00 Expected",
+      "Unexplained 165,154.58 -2,608.29 +5,134.36 -7,475.00 -267.65",
+    ]
+
+    second = start(closing)
+    expect screen(second).contains("groups, which may overlap")
+    press(second, "uuu", opening)
+  })
+}
+
+test "--owner gives what a cause took from a group's charge as elsewhere" with scenarios {
+  with_bills(() => {
+    write_file("may.csv", item_header + "s,c,us,cpu,100,100,USD,1\n")
+    write_file("june.csv", item_header + "s,c,us,cpu,200,160,USD,1\n")
+    session = start("100.00 → 160.00")
+    press(session, "c" + down, "╭ Price fall in s / c / us")
+    press(session, "ec", "╭ Rise in s / c / us")
+    press(session, "o\r", "Nothing is left")
+    expect run_command("{files} --owner s").stdout == """
+      Rise in s / c / us. Sent to s
+
+      Charge            Before   After   Change    Usage  Price  Exchange rate  Elsewhere
+      s / c / us / cpu  100.00  160.00  +100.00  +100.00   0.00           0.00     -40.00
+      Total             100.00  160.00  +100.00  +100.00   0.00           0.00     -40.00
+
+      """
+  })
+}
+
+test "a step's table has an Elsewhere column just if one of its charges needs it" with scenarios {
+  with_bills(() => {
+    write_file("may.csv", header + "s,c,us,10,10,USD,1\ns,c,eu,10,10,USD,1\ns,d,us,1,1,USD,1\n")
+    write_file("june.csv", header + "s,c,us,20,21,USD,1\ns,c,eu,20,19,USD,1\ns,d,us,9,9,USD,1\n")
+    session = start("21.00 → 49.00")
+    press(session, "c", "╭ Usage rise in team s, service c")
+    press(session, "o\r", "With owners +20.00")
+    press(session, "o\r", "With owners +28.00")
+    lines = printed_lines("--owner s")
+    expect lines[2].ends_with("Elsewhere")
+      and lines[5] == "Total 20.00 40.00 +20.00 +20.00 0.00 0.00 0.00"
+    expect lines[9].ends_with("Exchange rate")
+      and lines[11] == "Total 1.00 9.00 +8.00 +8.00 0.00 0.00"
+  })
+}

@@ -92,12 +92,8 @@ fn queue_cell(proposal: Proposal, column: Column) {
 }
 
 fn detail_panel(chosen: Group, detail: Detail) {
-  totals = detail.totals
   ui.panel(chosen.title(), () => {
-    figures([
-      (totals.count.with_noun("charge", "charges"), from_and_to(totals)),
-      ("Change", money.signed(totals.change())),
-    ])
+    reconciliation(detail.totals)
     effects_table(detail.swings)
     largest = "{money.signed(detail.largest.change())} {charge_title(detail.largest)}"
     clipped(() => figures([("Largest", largest)]))

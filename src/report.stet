@@ -64,17 +64,25 @@ pub fn owner_text(review: Review, owner: Str) -> Text? {
 }
 
 fn step_text(step: Step) -> Text {
-  var rows: List<List<Text>> = [["Charge", "Before", "After"] + change_headings()]
+  has_elsewhere = step.charges.any(each => totals([each]).elsewhere() != 0)
+  var headings: List<Text> = ["Charge", "Before", "After"] + change_headings()
+  if has_elsewhere { headings.push("Elsewhere") }
+
+  var rows: List<List<Text>> = [headings]
   for each in step.charges.sorted_by(each => -weight(each)) {
-    rows.push(charge_row(charge_title(each), totals([each])))
+    rows.push(charge_row(charge_title(each), totals([each]), has_elsewhere))
   }
 
-  rows.push(charge_row("Total", step.totals))
+  rows.push(charge_row("Total", step.totals, has_elsewhere))
   heading = printf.replace_control_chars("{step.decision.group.title()}. {step.decision.summary()}")
-  table = unicode.format_table(rows, [:left, :right, :right, :right, :right, :right, :right])
+  table =
+    unicode.format_table(rows, [:left, :right, :right, :right, :right, :right, :right, :right])
   "{heading}\n\n{table}"
 }
 
-fn charge_row(title: Str, amounts: Totals) -> List<Text> {
-  [Text(title), money.plain(amounts.before), money.plain(amounts.after)] + change_cells(amounts)
+fn charge_row(title: Str, amounts: Totals, has_elsewhere: Bool) -> List<Text> {
+  var cells: List<Text> =
+    [Text(title), money.plain(amounts.before), money.plain(amounts.after)] + change_cells(amounts)
+  if has_elsewhere { cells.push(money.signed(amounts.elsewhere())) }
+  cells
 }

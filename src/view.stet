@@ -106,6 +106,17 @@ fn from_and_to(totals: Totals) -> Text {
   "{money.plain(totals.before)} → {money.plain(totals.after)}"
 }
 
+// Shows some charges' amounts in the two bills, and how one comes to the other.
+fn reconciliation(totals: Totals) {
+  charges = totals.count.with_noun("charge", "charges")
+  var named: List<(Str, Text)> = [
+    (charges, from_and_to(totals)),
+    ("Change", money.signed(totals.change())),
+  ]
+  if totals.elsewhere() != 0 { named.push(("Elsewhere", money.signed(totals.elsewhere()))) }
+  figures(named)
+}
+
 // Scales an amount so that `full` takes `width` cells.
 fn cells(amount: Cents, full: Cents, width: Size) -> Size {
   require 0 <= amount <= full

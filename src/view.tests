@@ -1,6 +1,6 @@
 // These tests type into the view with no terminal, and read the screen.
 import system { FakeDisk }
-import ./charge { Charge }
+import ./charge { Charge, Effects }
 import ./group { weight }
 import ./helpers { Sketch, bill_of, charge_of, charges_of, december, item_header, november }
 import ./journal { Fingerprints, Journal }
@@ -351,18 +351,34 @@ fn span_text(charges: [Charge]) -> Text {
   "{charges.size.with_noun("charge", "charges")} {money.plain(before)} → {money.plain(after)}"
 }
 
-fn change_text(charges: [Charge]) -> Text {
-  money.signed(charges.sum(one => one.after - one.before))
+fn counted_change(charges: [Charge]) -> Cents {
+  charges.sum(one => Effect.all.sum(effect => one.effect(effect)))
 }
 
+fn change_text(charges: [Charge]) -> Text { money.signed(counted_change(charges)) }
+
+// This is empty if the charges' change is all of the difference between their bills.
+fn elsewhere_text(charges: [Charge]) -> Text {
+  rest = charges.sum(one => one.after - one.before) - counted_change(charges)
+  if rest == 0 { "" } else { "Elsewhere {money.signed(rest)} " }
+}
+
+// Returns what's in view of a charge: all that's left of it, or a cause's one effect.
+fn in_view(one: Charge, chosen: Group) -> Charge {
+  effect = chosen.trend.effect else return one
+  Charge { ..one, counted: if one.effect(effect) == 0 { no_effects } else { Effects.only(effect) } }
+}
+
+const no_effects = Effects { usage: false, price: false, exchange: false }
+
 fn expect_details(screen: Str, chosen: Group, open: [Charge]) {
-  (covered, size) = (
-    open.filter(one => chosen.covers(one)),
-    open.sum(one => if chosen.covers(one) { weight(one) } else { 0 }),
-  )
-  amount = money.signed(if chosen.trend is :fall { -size } else { size })
+  covered = open.filter(one => chosen.covers(one)).map(one => in_view(one, chosen))
+  size = covered.sum(one => weight(one))
+  amount = money.signed(if chosen.trend.is_fall { -size } else { size })
   expect screen.contains("{amount} {chosen.trend.title} ") and screen.contains(chosen.title())
-  expect screen.contains("{span_text(covered)} Change {change_text(covered)} ")
+  expect screen.contains(
+    "{span_text(covered)} Change {change_text(covered)} {elsewhere_text(covered)}│"
+  )
   for effect in Effect.all {
     amounts = covered.map(one => one.effect(effect))
     columns = [amounts, amounts.filter(each => each > 0), amounts.filter(each => each < 0)]
@@ -376,8 +392,9 @@ fn expect_details(screen: Str, chosen: Group, open: [Charge]) {
       and screen.contains("Largest {change_text([one])} {charge_title(one)} ")
   })
 
-  others =
-    open.filter(one => chosen.has_labels_of(one) and weight(one) > 0 and not covered.has(one))
+  others = open
+    .map(one => in_view(one, chosen))
+    .filter(one => chosen.has_labels_of(one) and weight(one) > 0 and not covered.has(one))
   if others.is_empty() {
     expect not screen.contains("Queued separately")
   } else {
@@ -394,6 +411,7 @@ table Press | keys: Str {
   regroup   | "g"
   back      | "\x1b"
   undo      | "u"
+  causes    | "c"
 }
 
 test "the screen has the figures of the group that she moved to, and the bridge has them later" (
@@ -402,23 +420,29 @@ test "the screen has the figures of the group that she moved to, and the bridge 
 ) {
   var desk = Desk(charges_of(sketches))
   var open = charges_of(sketches), settled = List<List<Charge>>()
+  var earlier = List<List<Charge>>()
   for press in presses.first_items(12) {
     (row, rows) = (desk.app.listing.selected, desk.app.listing.proposals.size)
     if rows == 0 { break }
     chosen = desk.app.listing.proposals[row].group
     expect_details(desk.press(""), chosen, open)
-    covered = open.filter(one => chosen.covers(one))
+    covered = open.filter(one => chosen.covers(one)).map(one => in_view(one, chosen))
 
     screen = desk.press(press.keys)
     match press {
       :next => expect desk.app.listing.selected == min(row + 1, rows - 1)
       :previous => expect desk.app.listing.selected == max(row - 1, 0)
       :expected | :owner => {
-        open.retain(one => not covered.has(one))
+        earlier.push(open)
         settled.push(covered)
+        open = open.filter_map(one => {
+          if not chosen.covers(one) { return one }
+          rest = Charge { ..one, counted: one.counted.without(in_view(one, chosen).counted) }
+          if weight(rest) > 0 { rest } else { none }
+        })
       }
-      :undo => open.append(settled.pop() else [])
-      :finer | :regroup | :back => {}
+      :undo => if settled.pop() is not none { open = earlier.pop() else never }
+      :finer | :regroup | :back | :causes => {}
     }
 
     expect screen.contains("Unexplained {change_text(open)} ")
@@ -431,7 +455,9 @@ test "the screen has the figures of the group that she moved to, and the bridge 
     effects = Effect.all.map(
       effect => "{effect.title} {money.signed(charges.sum(one => one.effect(effect)))}"
     )
-    expect screen.contains(span_text(charges)) and screen.contains(effects.join(" "))
+    rest = elsewhere_text(charges)
+    balance = if rest.is_empty() { "" } else { "Change {change_text(charges)} {rest}" }
+    expect screen.contains("{span_text(charges)} {balance}│") and screen.contains(effects.join(" "))
   }
 }
 
@@ -555,7 +581,7 @@ test "c switches to the causes and back, and leaves the header as it is" {
   expect causes.contains("Queue: 17 causes") and causes.contains("c groups")
   expect causes.lines()[..3] == groups.lines()[..3]
   expect causes.contains("+22,001.40 Usage rise search compute (several) 3")
-  expect causes.contains("3 charges 27,846.00 → 50,265.60 Change +22,001.40")
+  expect causes.contains("3 charges 27,846.00 → 50,265.60 Change +22,001.40 Elsewhere +418.20")
   rows = desk.rows()
   expect rows[..6] == [
     "Usage rise in team search, service compute: +22,001.40 in 3",
@@ -661,4 +687,23 @@ test "what's left can grow, and its bar is then empty" {
   expect desk.rows() == ["Rise in s / c / us: +100.00 in 1"]
   expect desk.press("o\r").contains("Nothing is left")
     and desk.press("c").contains("Nothing is left")
+}
+
+test "beside long labels and a large amount, a cause's rows give its effect and currency" {
+  (currency, shown) = each(("EUR", "EUR"), ("", "(no currency)"))
+  name = "lengthy ".repeat(9)
+  var one = charge_of("{name}/{name}/{name}", 0, 0, 999_999_999_00)
+  one.labels.currency = currency
+  var desk = Desk([one])
+  expect desk.press("c").contains("+999,999,999.00 Exchange rate rise {shown} ")
+  expect desk.press("o{name}\rv").contains("│Exchange rate {shown}")
+}
+
+test "the bridge tells a cause from the group with the same labels" {
+  var desk = Desk([charge_of("web/db/us", 200_00, 500_00)])
+  screen = desk.press("cecev" + up)
+  expect screen.contains("│Price: web / db / us Expected +500.00")
+  expect screen.contains("│web / db / us Expected +200.00")
+  expect screen.contains("1 charge 1,000.00 → 1,700.00 Change +500.00 Elsewhere +200.00")
+  expect screen.contains("Usage 0.00 Price +500.00 Exchange rate 0.00")
 }
