@@ -14,8 +14,12 @@ pub type Question = owner | note(step: Size)
 
 pub type Notice = done(Text) | warning(Text)
 
+// A group or a cause, and just what it would settle. Its count and its weight wouldn't tell, since
+// undoing a cause can change a group's effects, or swap its charges, and leave both as they were.
+pub data Selection { proposal: Proposal, charges: Frozen<List<Charge>> }
+
 // What one frame shows, as far as it bears on a key that's pressed while it's on the screen.
-pub data Sight { selected: Proposal? = none, says_ignored: Bool = false }
+pub data Sight { selected: Selection? = none, says_ignored: Bool = false }
 
 pub type App {
   journal: Journal,
@@ -51,11 +55,12 @@ pub type App {
     if @review.steps.size > (old @review.steps).size {
       @seen.selected is some(shown)
         and @review.steps.last() is some(step)
-        and step.decision.group == shown.group
-        and step.charges.size == shown.count
-        and step.charges.sum(share => weight_of(share, none)) == shown.weight
-        and if shown.group.effect() is none {
-          @listing.open_weight == old @listing.open_weight - shown.weight
+        and step.decision.group == shown.proposal.group
+        and step.charges == shown.charges.value
+        and step.charges.size == shown.proposal.count
+        and step.charges.sum(share => weight_of(share, none)) == shown.proposal.weight
+        and if shown.proposal.group.effect() is none {
+          @listing.open_weight == old @listing.open_weight - shown.proposal.weight
         }
     }
   }
@@ -115,10 +120,14 @@ pub fn App.switch_list(edit self) {
   @listing = Listing(@review.open, @listing.kind.other, [])
 }
 
+fn App.selection(self) -> Selection? {
+  Selection { proposal: try @proposal(), charges: try @listing.detail?.charges }
+}
+
 // Returns what a frame would show now.
 pub fn App.sight(self) -> Sight {
   Sight {
-    selected: if @bridge_row is none { @proposal() } else { none },
+    selected: if @bridge_row is none { @selection() } else { none },
     says_ignored: @has_ignored_key,
   }
 }
@@ -134,13 +143,19 @@ pub fn App.expect_keys(edit self, take seen: Sight) {
 
 // True if a group is selected, and it was on the screen that way when the key was pressed.
 fn App.has_seen_selection(self) -> Bool {
-  @proposal() is some(proposal) and @seen.selected == proposal
+  @selection() is some(selection) and @seen.selected == selection
+}
+
+spec fn App.was_shown(self) -> Bool {
+  @seen.selected is some(shown)
+    and @listing.proposals.get(@listing.selected) == shown.proposal
+    and shown.charges.value == shown.proposal.group.takes(@review.open)
 }
 
 pub fn App.settle(edit self, verdict: Verdict) {
   // The selected group is settled if she had seen it, unless that can't be saved.
-  claim if (old @listing).proposal() is some(proposal) {
-    if old @seen.selected == proposal {
+  claim if (old @listing).proposal() is not none {
+    if (old self).was_shown() {
       Journal.save called
     } else {
       Journal.save never called and @has_ignored_key
@@ -289,7 +304,7 @@ pub fn App.submit_answer(edit self) {
   // What she typed goes to the step or the group that she was asked about.
   claim if old @question is some(:note(_)) { Journal.save called }
   claim if old @question is some(:owner) and (old self).has_owner_to_send_to() {
-    if old @seen.selected == (old @listing).proposal() {
+    if (old self).was_shown() {
       Journal.save called
     } else {
       Journal.save never called

@@ -7,6 +7,8 @@ import ./money { Cents }
 pub data Swing { effect: Effect, up: Cents, down: Cents }
 
 pub data Detail {
+  // What a decision would settle. It's shared, since each frame's record keeps it too.
+  charges: Frozen<List<Charge>>,
   totals: Totals,
   swings: List<Swing>,
   largest: Charge,
@@ -16,7 +18,8 @@ pub data Detail {
 
 pub spec fn Detail.describes(self, chosen: Group, open: [Charge]) -> Bool {
   covered = chosen.takes(open)
-  is_total_of(@totals, covered)
+  @charges.value == covered
+    and is_total_of(@totals, covered)
     and @swings.size == 3
     and @swings[0].is_part(:usage, @totals.usage, covered)
     and @swings[1].is_part(:price, @totals.price, covered)
@@ -47,6 +50,7 @@ pub fn describe(chosen: Group, open: [Charge]) -> Detail? {
     swings: Effect.all.map(effect => swing(effect, covered)),
     largest: try covered.max_by(charge => weight(charge)),
     left_out: totals(left_out),
+    charges: Frozen.of(covered),
   }
 }
 

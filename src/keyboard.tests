@@ -1,5 +1,6 @@
 // main.tests types at the whole program. These cover what a simulated terminal doesn't do.
-import ./helpers { group_of }
+import ./app { Selection }
+import ./helpers { charge_of, group_of }
 import ./queue { Proposal }
 
 shared type FakeTerminal { typed: Deque<List<u8>> = Deque() }
@@ -21,7 +22,8 @@ FakeTerminal is ScreenIo {
 with ScreenIo = FakeTerminal {}, Typing = Backlog {}
 
 fn sight_of(team: Str) -> Sight {
-  Sight { selected: Proposal { group: group_of(:rise, team), count: 1, weight: 1 } }
+  proposal = Proposal { group: group_of(:rise, team), count: 1, weight: 1 }
+  Sight { selected: Selection { proposal, charges: Frozen.of([charge_of("{team}/dns/us", 1)]) } }
 }
 
 fn type_keys(keys: Str) { ScreenIo.typed.push_back(copy keys.bytes) }

@@ -99,6 +99,30 @@ test "a group that an undo has made larger isn't the one that was on the screen"
   expect desk.app.review.steps.is_empty() and screen.contains("A key was ignored")
 }
 
+test "a hidden rise whose change an undo has moved isn't the one that was on the screen" {
+  var desk = Desk([charge_of("web/db/us", 100_00, -80_00, -10_00)])
+  shown = desk.press("c" + down + down + "ec")
+  expect shown.contains("+100.00 Hidden rise web db us 1") and shown.contains("Change +20.00")
+  screen = desk.press_at_once("ue")
+  expect screen.contains("+100.00 Hidden rise web db us 1") and screen.contains("A key was ignored")
+  expect desk.app.review.steps.is_empty()
+}
+
+test "a group in which undos have swapped one charge for its double isn't the one on the screen" {
+  var desk = Desk([charge_of("web/db/us/a", 5_00, -5_00), charge_of("web/db/us/b", 5_00, -5_00)])
+  _ = desk.press("c" + down + "b" + down + "e" + escape)  // This settles b's price,
+  _ = desk.press(up + "b" + down + "e" + escape)          // then b's usage,
+  _ = desk.go_to("Price fall in web / db / us")
+  shown = desk.press("ec")  // and then a's price.
+  screen = desk.press_at_once("uu" + up + "e")
+  for (text, item) in [(shown, "a"), (screen, "b")] {
+    expect text.contains("╭ Rise in web / db / us")
+    expect text.contains("Largest +5.00 web / db / us / {item}")
+  }
+
+  expect desk.app.review.steps.size == 1 and screen.contains("A key was ignored")
+}
+
 test "the screen says that a key was ignored whatever is typed behind it, until her next key" {
   var desk = sample()
   screen = desk.press_at_once("ee" + each("", "nLaunch\r", "v", "b", "u", "ue"))
