@@ -21,6 +21,7 @@ CHARGES_PER_FEE = 10
 COMMAND = [os.environ["PROGRAM"], "before.csv", "after.csv", "review.json"]
 DIMENSIONS = ["team", "service", "region", "item", "currency"]
 RATES = {"USD": ("1", "1"), "EUR": ("1.0843", "1.1207"), "JPY": ("0.006712", "0.006498")}
+EFFECTS = ["usage", "price", "exchange"]
 END_OF_FRAME = b"\x1b[?2026l"
 
 
@@ -117,28 +118,37 @@ def effects(amounts):
     return [later - earlier for earlier, later in zip(amounts, amounts[1:])]
 
 
-def trend(amounts):
-    up = sum(effect for effect in effects(amounts) if effect > 0)
-    down = -sum(effect for effect in effects(amounts) if effect < 0)
+def trend(left):
+    up = sum(effect for effect in left if effect > 0)
+    down = -sum(effect for effect in left if effect < 0)
     if min(up, down) > abs(up - down):
         return "hidden_rise"
     return "rise" if up > down else "fall" if down > up else None
 
 
+def share(group, labels, left):
+    """Returns what a group or a cause takes from a charge that has these effects left."""
+    if any(labels[label["dimension"]] != label["name"] for label in group["labels"]):
+        return [0, 0, 0]
+    if group["trend"] == trend(left):
+        return left
+    return [amount if group["trend"] == f"{name}_{'rise' if amount > 0 else 'fall'}" else 0
+            for name, amount in zip(EFFECTS, left)]
+
+
 def expected_bridge(charges, decisions):
-    """Gives each charge to the first decision that covers it, or else to the remainder."""
+    """Offers each charge's effects to the decisions in turn, and gives the rest to the remainder."""
     steps = [[] for _ in range(len(decisions) + 1)]
     for labels, amounts in charges:
-        its_trend = trend(amounts)
-        covering = (at for at, decision in enumerate(decisions)
-                    if decision["group"]["trend"] == its_trend
-                    and all(labels[label["dimension"]] == label["name"]
-                            for label in decision["group"]["labels"]))
-        steps[next(covering, -1)].append(amounts)
+        left = effects(amounts)
+        for step, decision in zip(steps, decisions):
+            step.append(share(decision["group"], labels, left))
+            left = [had - taken for had, taken in zip(left, step[-1])]
+        steps[-1].append(left)
 
     def change_and_effects(members):
-        totals = [sum(amounts[at] for amounts in members) for at in range(4)]
-        return [totals[3] - totals[0]] + effects(totals)
+        totals = [sum(member[at] for member in members) for at in range(3)]
+        return [sum(totals)] + totals
 
     everything = [amounts for _, amounts in charges]
     level = sum(amounts[0] for amounts in everything)
@@ -147,7 +157,8 @@ def expected_bridge(charges, decisions):
         level += change_and_effects(members)[0]
         rows.append([level] + change_and_effects(members))
 
-    return rows + [[sum(amounts[3] for amounts in everything)] + change_and_effects(everything)]
+    later_bill = sum(amounts[3] for amounts in everything)
+    return rows + [[later_bill] + change_and_effects([effects(each) for each in everything])]
 
 
 def printed_bridge():
@@ -166,8 +177,12 @@ with Session() as session:
     session.press_unseen(b"e", b"e")
     session.read_until(b"A key was ignored")
 
+with Session() as session:
+    session.press(b"c", b"e", b"oAnn\r", b"b", b"e", b"e", b"u", b"c", b"e", b"c", down * 9, b"e")
+
 with open("review.json") as file:
     decisions = json.load(file)["decisions"]
 
-assert len(decisions) == 7, decisions
+is_cause = [decision["group"]["trend"].split("_")[0] in EFFECTS for decision in decisions]
+assert is_cause == [False] * 7 + [True, True, True, False, True], decisions
 assert printed_bridge() == expected_bridge(charges, decisions)
