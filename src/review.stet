@@ -152,23 +152,28 @@ pub fn Review.settle(edit self, take decision: Decision) {
     }
   }
 
-  (charges, places) = take_out(edit @open, decision.group)
-  @remainder = total_left(@open)
+  (charges, places, left) = take_out(edit @open, decision.group)
+  @remainder = left
   @steps.push(Step { decision, totals: totals(charges), charges, places })
   @history = proof_only(@history + [@open])
 }
 
-// Takes the group's effects out of the open charges. Returns them, and where they came from.
-fn take_out(edit open: List<Charge>, group: Group) -> (List<Charge>, List<Size>) {
-  var shares = List<Charge>(), places = List<Size>()
+// Takes the group's effects out of the open charges. Returns them, where they came from, and the
+// total that's left. That's all done in one pass, since resuming makes one for every decision.
+fn take_out(edit open: List<Charge>, group: Group) -> (List<Charge>, List<Size>, Totals) {
+  var shares = List<Charge>(), places = List<Size>(), left = Totals {}
   for at, edit charge in open {
-    if not group.covers(charge) { continue }
-    shares.push(group.share_of(charge))
-    places.push(at)
-    charge.counted = charge.counted.without(group.settled_effects())
+    if charge.is_used_up() { continue }
+    if group.covers(charge) {
+      shares.push(group.share_of(charge))
+      places.push(at)
+      charge.counted = charge.counted.without(group.settled_effects())
+    }
+
+    if not charge.is_used_up() { left.add(charge) }
   }
 
-  (shares, places)
+  (shares, places, left)
 }
 
 fn total_left(open: [Charge]) -> Totals {
