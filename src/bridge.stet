@@ -1,6 +1,6 @@
 // The decisions as a bridge from the earlier bill's total to the later one's.
 import ./money { Cents }
-import ./review { Review }
+import ./review { Review, the_changes_balance }
 
 // The running total before and after one change.
 pub data Span { from: Cents, to: Cents }
@@ -16,12 +16,16 @@ pub fn spans(review: Review) -> List<Span> {
 
   var spans = List<Span>(), level = review.bills.before
   for at, step in review.steps {
-    invariant level == review.bills.before + review.steps[..at].sum(done => done.totals.change())
+    invariant level
+      == review.bills.before + review.steps[..at].sum(
+        done => done.totals.usage + done.totals.price + done.totals.exchange
+      )
 
     spans.push(Span { from: level, to: level + step.totals.change() })
     level += step.totals.change()
   }
 
+  proof the_changes_balance(review)
   spans.push(Span { from: level, to: level + review.remainder.change() })
   spans
 }

@@ -196,6 +196,15 @@ pub fn Group.settled_effects(self) -> Effects {
 
 // Returns the charge with only the effects that this group would settle.
 pub fn Group.share_of(self, charge: Charge) -> Charge {
+  // A group takes all that's left of the charge, and a cause takes just its own effect.
+  claim every effect: Effect {
+    result.effect(effect)
+      == if @effect() is none or @effect() == effect { charge.effect(effect) } else { 0 }
+  }
+
+  // Its labels and its amounts in the two bills are the real ones.
+  claim Charge { ..result, counted: charge.counted } == charge
+
   Charge { ..charge, counted: charge.counted.intersection(@settled_effects()) }
 }
 

@@ -29,7 +29,9 @@ pub fn rank(open: [Charge]) -> List<Proposal> {
   finest = finest_groups(open)
   var proposals = List<Proposal>()
   for at, dimensions in groupings {
-    invariant every proposal in proposals { proposal.is_true_of(open) }
+    invariant every proposal in proposals {
+      proposal.is_true_of(open) and proposal.group.effect() is none
+    }
 
     // Each grouping that's done has all of its groups listed.
     invariant every done in 0..at { lists_all_by(groupings[done], proposals, finest, open) }
@@ -91,11 +93,14 @@ fn groups_by(
   open: ProofOnly<[Charge]>,
 ) -> List<Proposal> {
   proved require stands_for(finest, open, main_dimensions, none)
-  claim every proposal in result { proposal.is_true_of(open) }
+  claim every proposal in result {
+    proposal.is_true_of(open) and proposal.group.effect() is none
+  }
+
   claim lists_all_by(dimensions, result, finest, open)
 
   merged = combine(finest, dimensions)
-  prove every key, whole in merged { whole.is_true_of(open) } by {
+  prove every key, whole in merged { whole.is_true_of(open) and whole.group.effect() is none } by {
     merger_is_true(whole, key, finest, dimensions, open, main_dimensions, none)
   }
 
@@ -151,9 +156,19 @@ pub fn causes(open: [Charge]) -> List<Proposal> {
   claim is_causes_of(result, open)
 
   var proposals = List<Proposal>()
-  for its_trend in Trend.all {
+  for at, its_trend in Trend.all {
+    invariant every cause in proposals { cause.is_cause_in(open) }
+    invariant every charge in open {
+      every effect: Effect {
+        causes_with(proposals, charge, effect)
+          == if trend_of(charge, effect) is some(its) and Int(its) < at { 1 } else { 0 }
+      }
+    }
+
     effect = its_trend.effect else continue
-    proposals.append(divide(open, Group { trend: its_trend, labels: [] }, cause_dimensions(effect)))
+    found = divide(open, Group { trend: its_trend, labels: [] }, cause_dimensions(effect))
+    proof parts_are_causes(found, open, its_trend, effect)
+    proposals.append(found)
   }
 
   largest_first(proposals)

@@ -91,14 +91,17 @@ pub spec fn Proposal.is_cause_in(self, open: [Charge]) -> Bool {
   }
 }
 
+pub spec fn causes_with(causes: [Proposal], charge: Charge, effect: Effect) -> Int {
+  causes.count(cause => cause.group.effect() == effect and cause.group.holds(charge))
+}
+
 // Every unsettled effect that isn't zero is in just one cause, and no other is in any.
 pub spec fn is_causes_of(causes: [Proposal], open: [Charge]) -> Bool {
   is_ranked(causes)
     and (every cause in causes { cause.is_cause_in(open) })
     and every charge in open {
       every effect: Effect {
-        causes.count(cause => cause.group.effect() == effect and cause.group.holds(charge))
-          == if charge.effect(effect) != 0 { 1 } else { 0 }
+        causes_with(causes, charge, effect) == if charge.effect(effect) != 0 { 1 } else { 0 }
       }
     }
 }

@@ -97,6 +97,8 @@ pub proof fn same_groups_settle_the_same(a: Review, b: Review) {
   }
 
   claim a.open == b.open
+
+  same_history(a, b, a.steps.size)
 }
 
 pub fn Review.new(take charges: List<Charge>) -> Review {
@@ -152,6 +154,7 @@ pub fn Review.settle(edit self, take decision: Decision) {
     }
   }
 
+  proof nothing_is_lost(decision.group, @open)
   (charges, places, left) = take_out(edit @open, decision.group)
   @remainder = left
   @steps.push(Step { decision, totals: totals(charges), charges, places })
@@ -161,8 +164,22 @@ pub fn Review.settle(edit self, take decision: Decision) {
 // Takes the group's effects out of the open charges. Returns them, where they came from, and the
 // total that's left. That's all done in one pass, since resuming makes one for every decision.
 fn take_out(edit open: List<Charge>, group: Group) -> (List<Charge>, List<Size>, Totals) {
+  claim result.0 == group.takes(old open) and are_places(result.1, result.0, group, old open)
+  claim open == (old open).map(charge => group.leaves(charge))
+  claim is_total_of(result.2, open.filter(charge => not charge.is_used_up()))
+
+  spec was = open
   var shares = List<Charge>(), places = List<Size>(), left = Totals {}
   for at, edit charge in open {
+    invariant open.size == was.size
+    invariant every done in 0..at { open[done] == group.leaves(was[done]) }
+    invariant every later in at..open.size { open[later] == was[later] }
+    invariant shares == group.takes(was[..at]) and are_places(places, shares, group, was[..at])
+    invariant is_total_of(
+      left,
+      was[..at].map(done => group.leaves(done)).filter(done => not done.is_used_up()),
+    )
+
     if charge.is_used_up() { continue }
     if group.covers(charge) {
       shares.push(group.share_of(charge))
@@ -192,14 +209,29 @@ pub fn Review.undo(edit self) {
   claim @loaded == old @loaded
   claim @steps == (old @steps)[..max((old @steps).size - 1, 0)]
 
+  // What's open is just what was open before that step.
+  claim @open == (old @history)[@steps.size]
+
   step = @steps.pop() else return
-  give_back(edit @open, step)
+  spec earlier = @history[@steps.size]
+  proof nothing_is_lost(step.decision.group, earlier)
+  give_back(edit @open, step, proof_only(earlier))
   @remainder = total_left(@open)
   @history = proof_only(@history[..@history.size - 1])
 }
 
-fn give_back(edit open: List<Charge>, step: Step) {
+fn give_back(edit open: List<Charge>, step: Step, earlier: ProofOnly<[Charge]>) {
+  proved require step.leads(earlier, open)
+  claim open == earlier
+
   for at, place in step.places {
+    invariant open.size == earlier.size
+    invariant every each in 0..open.size {
+      open[each] == earlier[each]
+        or (open[each] == step.decision.group.leaves(earlier[each])
+          and every done in 0..at { step.places[done] != each })
+    }
+
     open[place].counted = open[place].counted.union(step.charges[at].counted)
   }
 }
@@ -230,8 +262,24 @@ pub fn Review.change_with_owners(self) -> Cents {
   @steps.sum(step => if step.decision.verdict is :sent_to(_) { step.totals.change() } else { 0 })
 }
 
+// The steps' changes and the remainder's come to the difference between the bills.
+pub proof fn the_changes_balance(review: Review) {
+  claim review.steps.sum(step => step.totals.usage + step.totals.price + step.totals.exchange)
+      + (review.remainder.usage + review.remainder.price + review.remainder.exchange)
+    == review.bills.after - review.bills.before
+
+  prove review.steps.sum(step => step.totals.usage) + review.remainder.usage
+    == review.bills.effect(:usage)
+  prove review.steps.sum(step => step.totals.price) + review.remainder.price
+    == review.bills.effect(:price)
+  prove review.steps.sum(step => step.totals.exchange) + review.remainder.exchange
+    == review.bills.effect(:exchange)
+}
+
 // The three figures at the top of the screen are the difference between the bills.
 pub proof fn the_figures_balance(review: Review) {
   claim review.expected_change() + review.change_with_owners() + review.remainder.change()
     == review.bills.after - review.bills.before
+
+  the_changes_balance(review)
 }

@@ -330,6 +330,18 @@ proof fn parts_divide(
     prove includes(whole, part.group)
     prove count_in(part.group, covered) == count_in(part.group, open)
     prove weight_in(part.group, covered) == weight_in(part.group, open)
+    if singles.first_where(single => is_key_of(key, single.group, by)) is some(first) {
+      merger_has_key(part, key, first, singles, by, named)
+      prove every charge in open {
+        if whole.holds(charge) and key.holds(charge) { part.group.holds(charge) }
+      } by {
+        prove covered.has(charge)
+        if singles.first_where(single => single.group.holds(charge)) is some(single) {
+          includes_just_if_holds(key, single.group, charge, named)
+          includes_just_if_holds(part.group, single.group, charge, named)
+        }
+      }
+    }
   }
 
   prove every charge in open {
@@ -354,6 +366,28 @@ proof fn parts_divide(
   }
 }
 
+// A merger keeps its key's labels, and so has one in each dimension that it was merged by.
+proof fn merger_has_key(
+  whole: Proposal,
+  key: Group,
+  first: Proposal,
+  parts: [Proposal],
+  by: [Dimension],
+  named: [Dimension],
+) {
+  require is_merger(whole, key, parts, by) and parts.has(first) and is_key_of(key, first.group, by)
+  require has_dimensions(first.group, named) and every dimension in by { named.has(dimension) }
+  claim includes(key, whole.group) and is_within(key, by) and is_within(key, named)
+  claim every dimension in by {
+    any label in whole.group.labels { label.dimension == dimension }
+  } by {
+    if named.find(dimension) is some(at) {
+      prove key.labels.has(first.group.labels[at])
+      prove whole.group.labels.has(first.group.labels[at])
+    }
+  }
+}
+
 proof fn just_one_key(
   entries: [MapEntry<Group, Proposal>],
   single: Group,
@@ -370,4 +404,15 @@ proof fn just_one_key(
 
   claim entries.count(entry => entry.value.group.holds(charge))
     == if entries.any(entry => is_key_of(entry.key, single, by)) { 1 } else { 0 }
+}
+
+proof fn parts_are_causes(parts: [Proposal], open: [Charge], going: Trend, effect: Effect) {
+  require going.effect == effect
+  require divides(parts, open, Group { trend: going, labels: [] }, cause_dimensions(effect))
+  claim every part in parts { part.is_cause_in(open) }
+  claim every charge in open {
+    every other: Effect {
+      causes_with(parts, charge, other) == if trend_of(charge, other) == going { 1 } else { 0 }
+    }
+  }
 }
