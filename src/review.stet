@@ -225,7 +225,6 @@ fn give_back(edit open: List<Charge>, step: Step, earlier: ProofOnly<[Charge]>) 
   claim open == earlier
 
   for at, place in step.places {
-    invariant open.size == earlier.size
     invariant every each in 0..open.size {
       open[each] == earlier[each]
         or (open[each] == step.decision.group.leaves(earlier[each])
@@ -267,13 +266,6 @@ pub proof fn the_changes_balance(review: Review) {
   claim review.steps.sum(step => step.totals.usage + step.totals.price + step.totals.exchange)
       + (review.remainder.usage + review.remainder.price + review.remainder.exchange)
     == review.bills.after - review.bills.before
-
-  prove review.steps.sum(step => step.totals.usage) + review.remainder.usage
-    == review.bills.effect(:usage)
-  prove review.steps.sum(step => step.totals.price) + review.remainder.price
-    == review.bills.effect(:price)
-  prove review.steps.sum(step => step.totals.exchange) + review.remainder.exchange
-    == review.bills.effect(:exchange)
 }
 
 // The three figures at the top of the screen are the difference between the bills.

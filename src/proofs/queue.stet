@@ -380,11 +380,6 @@ proof fn merger_has_key(
   claim includes(key, whole.group) and is_within(key, by) and is_within(key, named)
   claim every dimension in by {
     any label in whole.group.labels { label.dimension == dimension }
-  } by {
-    if named.find(dimension) is some(at) {
-      prove key.labels.has(first.group.labels[at])
-      prove whole.group.labels.has(first.group.labels[at])
-    }
   }
 }
 
