@@ -87,11 +87,17 @@ fn thousandths_settled(app: App) -> Size {
 // lists and the figures.
 fn clipped(text: fn()) { ui.column(height: :at_most(4), text) }
 
+const figure_gap = "   "
+
 // Shows a row of named amounts.
 fn figures(named: [(Str, Text)]) {
   var runs = List<Run>()
   for (name, amount) in named {
-    runs.push(Run { text: if runs.is_empty() { "{name} " } else { "   {name} " }, style: muted })
+    runs.push(Run {
+      text: if runs.is_empty() { "{name} " } else { "{figure_gap}{name} " },
+      style: muted,
+    })
+
     runs.push(Run { text: amount, style: strong })
   }
 
@@ -109,12 +115,21 @@ fn from_and_to(totals: Totals) -> Text {
 // Shows some charges' amounts in the two bills, and how one comes to the other.
 fn reconciliation(totals: Totals) {
   charges = totals.count.with_noun("charge", "charges")
-  var named: List<(Str, Text)> = [
+  named: List<(Str, Text)> = [
     (charges, from_and_to(totals)),
     ("Change", money.signed(totals.change())),
   ]
-  if totals.elsewhere() != 0 { named.push(("Elsewhere", money.signed(totals.elsewhere()))) }
-  figures(named)
+  if totals.elsewhere() == 0 { return figures(named) }
+
+  // Wrapping could part the last figure from its name, so if it doesn't fit, it gets its own row.
+  elsewhere: List<(Str, Text)> = [("Elsewhere", money.signed(totals.elsewhere()))]
+  all = named + elsewhere
+  width = all.map(((name, amount)) => "{name} {amount}").join(figure_gap).char_count()
+  ui.with_size(height: :fit, (columns, _) => {
+    if width <= columns { return figures(all) }
+    figures(named)
+    figures(elsewhere)
+  })
 }
 
 // Scales an amount so that `full` takes `width` cells.

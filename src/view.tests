@@ -731,3 +731,11 @@ test "the bridge tells a cause from the group with the same labels" {
   expect screen.contains("1 charge 1,000.00 → 1,700.00 Change +500.00 Elsewhere +200.00")
   expect screen.contains("Usage 0.00 Price +500.00 Exchange rate 0.00")
 }
+
+test "however large the amounts, a line never ends between Elsewhere and its figure" {
+  size = 10.pow(each(2..14))
+  var desk = Desk([charge_of("web/db/us", 2 * size, size)])
+  for keys in ["c", "ev"] {
+    expect desk.press(keys).contains("Elsewhere {money.signed(size)} ")
+  }
+}
