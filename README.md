@@ -14,6 +14,7 @@ screen is laid out for 80 by 24 or larger.
 | Key | What it does |
 |-|-|
 | Up, Down | Select a group. The groups may overlap, and settling one shrinks the others |
+| `c` | Switch between the groups and the causes. The other keys work the same on both |
 | `e` | Mark it expected |
 | `o` | Send it to an owner, who is its team unless you type a name |
 | `b` | Break it down, as far as a single charge. Then `g` tries another label, and Esc goes back |
@@ -23,12 +24,23 @@ screen is laid out for 80 by 24 or larger.
 | `q` | Quit |
 
 You can type ahead, except to settle. An `e`, or the Enter that sends a group to an owner, counts
-only if that group was already drawn as the selected one when you pressed it. Otherwise the screen
-says that it was ignored, and an owner's question stays open with the name that you typed. The
-program can't see a delay between it and your terminal, as on a slow remote connection.
+only if that group or cause was already drawn as the selected one when you pressed it. Otherwise the
+screen says that it was ignored, and an owner's question stays open with the name that you typed.
+The program can't see a delay between it and your terminal, as on a slow remote connection.
 
 Rises and falls are queued separately, so one never cancels the other. A *hidden rise* is a charge
 whose own effects mostly cancel, as when its usage doubles while its price halves.
+
+A group says where the bill moved, and a *cause* says why. It's one effect, going one way: usage for
+one team and service, price for one service, or exchange rate for one currency. Settling a cause
+settles just that effect of its charges, so you can settle the euro's move and still review the
+usage that's billed in euros. Each charge then counts only what's left of it, in both lists, and
+settling a group settles all that's left. If the cause was a fall that offset a rise, "Rises and
+falls left" grows.
+
+A before and an after are always the charges' real amounts in the two bills. Any of that difference
+that's outside what you're looking at is given as *Elsewhere*, so before + change + elsewhere =
+after.
 
 These print the bridge, and the charges that were sent to one owner, for you to pass on. They refuse
 a review file that isn't there.
@@ -73,7 +85,8 @@ takes what would have been the price effect. Metered credits follow the same rul
 rounding, such as whole yen or many rounded rows, can still show as price.
 
 Two bills of a million rows and 200,000 charges load in about 2 seconds and 300 MB, and a decision
-on them takes about half a second. Resuming takes a further second for every 100 decisions.
+on them, or `c`, takes up to about half a second. Resuming takes a further second or so for every
+100 decisions.
 
 ## What's proved
 These hold for any bills, and any sequence of decisions, notes and undos. The proofs start from each
@@ -92,7 +105,7 @@ That main passes each stage's result on to the next is only tested.
   the earlier cost is less than 0.01 from its usage at the later price. A flat charge never has a
   usage effect. The size of any other effect is only tested.
 
-**The queue**
+**The queue.** A charge counts only its unsettled effects here, and is *open* if any isn't zero.
 - A group covers just the charges that have its trend and all of its labels. A charge's trend
   follows the rule in NOTES.md. Its *weight*, which it's ranked by, is the size of its change, or
   for a hidden rise the sum of its effects that went up.
@@ -102,31 +115,41 @@ That main passes each stage's result on to the next is only tested.
 - Whatever else falls, an open charge that rose is in the queue. Each group that has it isn't a
   fall, and weighs at least as much as that rise. A charge whose own effects cancel is in the queue
   too, and weighs at least half of any effect that went up.
-- While a breakdown is open, its parts take the queue's place. Each of the group's open charges is
-  in just one part, no other charge is in any, and the parts have their true sizes, largest first.
-  Which label it divides by is only tested.
-- A session starts on the whole queue. A breakdown opens only on request, and on the selected group,
+- Every unsettled effect that isn't zero is in just one cause, and no other is in any. A cause has
+  each charge whose effect goes its way, in its team and service, its service or its currency. The
+  causes have their true counts and sizes, largest first and then by fewer charges. The order of
+  those that tie on both, and their titles, are only tested.
+- While a breakdown of a group or a cause is open, its parts take the queue's place. Each of its
+  open charges is in just one part, and no other charge is in any. The parts keep its trend, or its
+  effect and direction, and have their true sizes, largest first. Which label it divides by is only
+  tested.
+- A session starts on the whole queue of groups. The list changes only on request, which closes any
+  breakdown and selects the first row. A breakdown opens only on request, and on the selected group,
   and going back always closes it. That any group of several charges can be broken down is only
   tested.
-- The groups on offer, and the selected one's totals and effects, up and down, are never out of
-  date. Its largest charge, and what's queued separately, are only tested.
+- The groups or causes on offer, and the selected one's totals and effects, up and down, are never
+  out of date. Its largest charge, and what's queued separately, are only tested.
 
-**Decisions**
+**Decisions.** What's said of a group here goes for a cause too.
 - A decision settles the selected group, with the count, totals and weight that were on offer. A
   note goes on the chosen step, and changes nothing else in it or in any other. An undo takes back
-  just the latest step. Each is made if it can be saved and isn't ignored as below, and otherwise
-  changes no step in the session. Nothing else changes a step. Which key does which is only tested.
+  just the latest step, and leaves open just what was open before it. Each is made if it can be
+  saved and isn't ignored as below, and otherwise changes no step in the session. Nothing else
+  changes a step. Which key does which is only tested.
 - A group is settled only if it's the one that's recorded as drawn and selected when the key was
-  pressed, with the same count and weight. Otherwise the key is marked as ignored, and an owner's
-  question stays open with its name. That the record is of the frame that was up, and that the
-  screen says a key was ignored, are only tested.
+  pressed, with the very same charges and effects. Otherwise the key is marked as ignored, and an
+  owner's question stays open with its name. That the record is of the frame that was up, and that
+  the screen says a key was ignored, are only tested.
 - A group is sent to the name that was typed, or else to its own team.
-- Each charge is in exactly one step or in the remainder, and its step is the first that covers it.
-  Settling a fall never settles a charge that rose.
-- The steps plus the remainder equal the difference between the bills, to the cent, and each of
-  those figures, and each of their effects, is the sum of its own charges. The bridge's running
-  total starts at one bill, has no gaps and ends at the other. "Unexplained", "Expected" and "With
-  owners" add up to the same difference. Which of the last two has a step is only tested.
+- Each effect of each charge is in exactly one step or in the remainder. A step has what its group
+  covers in what the earlier steps left: all that's left of those charges, or for a cause, just its
+  one effect. Settling a cause changes no other effect, and not the same one going the other way.
+  Settling a group that fell never settles a charge that rose.
+- The steps plus the remainder equal the difference between the bills, to the cent and effect by
+  effect. Each of those figures is the sum of its own charges, and so are each one's before and
+  after, which are their real amounts. What's elsewhere is the rest of that difference. The bridge's
+  running total starts at one bill, has no gaps and ends at the other. "Unexplained", "Expected" and
+  "With owners" add up to the same difference. Which of the last two has a step is only tested.
 - The decisions in a session are always those that it last loaded or was able to save, and it only
   loads a file that has the fingerprints it was given. The same groups on the same charges settle
   the same amounts, whatever was undone on the way. What's written in the file, and that the
@@ -136,11 +159,13 @@ That main passes each stage's result on to the next is only tested.
 Besides what's named above:
 - The effects are compared with the textbook formulas in exact fractions, on any mix of metered,
   flat, free and credited rows, with several rows and rates to a charge.
-- The screen and the printed text. After generated keys, the selected group's figures on the screen,
-  and each step's in the bridge, are compared with sums of their charges. Keys that are typed before
-  the screen is up do nothing, and long labels and notes leave the lists and figures in sight.
+- The screen and the printed text. After generated keys, the selected group's or cause's figures on
+  the screen, and each step's in the bridge, are compared with sums of their charges. That includes
+  when "Elsewhere" is shown. Keys that are typed before the screen is up do nothing, and long labels
+  and notes leave the lists, the figures, and a cause's effect and currency in sight.
   Whatever is typed ahead, each step that's saved is compared with the screen from before the keys.
   A charge's name has its currency just if another charge differs only in that.
+- Any mix of causes, groups and undos is compared with a plain model, effect by effect.
 - The review file: that it reads back, survives a kill or a failing disk, isn't overwritten by a
   second session, and is refused for other bills. One that was saved before flat rows were kept
   apart, or before rounding was allowed for, either resumes with the same change in each step, or is
