@@ -69,6 +69,7 @@ pub fn Charge.with_exact_price(self) -> Charge {
 }
 
 pub fn Charge.change(self) -> Cents {
+  claim result == @effect(:usage) + @effect(:price) + @effect(:exchange)
   claim if @counted == all_effects { result == @after - @before }
 
   @effect(:usage) + @effect(:price) + @effect(:exchange)
@@ -333,7 +334,11 @@ pub data Totals {
   exchange: Cents = 0,
 }
 
-pub fn Totals.change(self) -> Cents { @usage + @price + @exchange }
+pub fn Totals.change(self) -> Cents {
+  claim result == @effect(:usage) + @effect(:price) + @effect(:exchange)
+
+  @usage + @price + @exchange
+}
 
 // The part of the difference between the two bills' amounts that isn't counted here.
 pub fn Totals.elsewhere(self) -> Cents {
