@@ -667,9 +667,12 @@ test "causes and a group make one bridge, which is the same when it's resumed" w
       "Price rise in service database. Sent to Kim",
       "",
       "Charge Before After Change Usage Price Exchange rate Elsewhere",
-      "checkout / database / eu-west / instance-hours 14,774.40 18,748.80 +2,812.32 0.00 +2,812.32 0.00 +1,162.08",
-      "analytics / database / us-west / instance-hours 4,320.00 5,267.52 +803.52 0.00 +803.52 0.00 +144.00",
-      "checkout / database / tokyo / instance-hours 2,894.40 3,433.56 +548.33 0.00 +548.33 0.00 -9.17",
+      "checkout / database / eu-west / instance-hours 14,774.40 18,748.80 "
+        + "+2,812.32 0.00 +2,812.32 0.00 +1,162.08",
+      "analytics / database / us-west / instance-hours 4,320.00 5,267.52 "
+        + "+803.52 0.00 +803.52 0.00 +144.00",
+      "checkout / database / tokyo / instance-hours 2,894.40 3,433.56 "
+        + "+548.33 0.00 +548.33 0.00 -9.17",
       "Total 21,988.80 27,449.88 +4,164.17 0.00 +4,164.17 0.00 +1,296.91",
     ]
 
@@ -688,7 +691,8 @@ test "causes and a group make one bridge, which is the same when it's resumed" w
 
     expect printed_lines("--print")[2..6] == [
       "Price rise in service database 136,845.17 +4,164.17 0.00 +4,164.17 0.00 Sent to Kim",
-      "Exchange rate rise in region eu-west, currency EUR 138,796.97 +1,951.80 0.00 0.00 +1,951.80 Expected",
+      "Exchange rate rise in region eu-west, currency EUR 138,796.97 "
+        + "+1,951.80 0.00 0.00 +1,951.80 Expected",
       "Rise in service compute 167,762.87 +28,965.90 +26,465.90 +2,500.00 0.00 Expected",
       "Unexplained 165,154.58 -2,608.29 +5,134.36 -7,475.00 -267.65",
     ]

@@ -214,7 +214,7 @@ fn model_causes(charges: [Charge]) -> Set<(Effect, List<Text>, Cents)> {
   }))
 }
 
-test "each open effect that isn't zero is in just one cause, with the others that share its labels" (
+test "each open effect that isn't zero is in just one cause, with all that share its labels" (
   sketches: List<(Sketch, Name, Effects)>,
 ) {
   charges = partly_settled(sketches)

@@ -38,7 +38,7 @@ test "undo reopens the charges for another group" {
   expect review.changes() == [103] and review.remainder.change() == -30
 }
 
-test "a cause settles one effect, a group settles what's left, and an undo gives back just its own" {
+test "a cause settles one effect, a group the rest, and an undo gives back just its own" {
   var review = Review([charge_of("web/db/us", 100, 20, 3), charge_of("ads/db/us", -500, 7)])
   review.expect_group(:price_rise, "*/db/*")
   expect review.steps[0].totals == Totals { count: 2, before: 2000_00, after: 1996_30, price: 27 }

@@ -137,7 +137,7 @@ def share(group, labels, left):
 
 
 def expected_bridge(charges, decisions):
-    """Offers each charge's effects to the decisions in turn, and gives the rest to the remainder."""
+    """Offers each charge's effects to the decisions in turn, and the rest to the remainder."""
     steps = [[] for _ in range(len(decisions) + 1)]
     for labels, amounts in charges:
         left = effects(amounts)
