@@ -18,6 +18,8 @@
    just one cause.
 9. A before and an after are the charges' real amounts in the two bills, and before + change +
    elsewhere = after.
+10. The step that's reopened is the one that was selected.
+11. A step that I've seen reopened is still gone from the bridge when I resume.
 
 ## Other rules
 - A bill is a CSV file whose rows have a usage, a cost in some currency, and that currency's
@@ -57,6 +59,12 @@
   title. Its "Largest" gives only that effect.
 - `c` closes any breakdown and selects the first row, and does nothing in the bridge. `u` stays in
   the list that's shown, and selects what it reopened if that's listed there.
+- Reopening a step changes no other, now or on resuming. A later step keeps just the charges and
+  effects that it was shown with, even if its labels and trend cover what's reopened. So a group can
+  be in the queue, or in the bridge twice, beside a step with the same title.
+- After `u` in the bridge, the step that followed is selected, or else the row above. On a row that
+  isn't a step, it says to select one, or that there's nothing to undo if there are none.
+- A `u` that's typed ahead reopens the step that the keys before it left selected.
 - "Elsewhere" is on the screen just if it isn't zero. In `--owner`, a step's table has that column
   just if it isn't zero for one of its charges.
 - A charge leaves the remainder's count, before and after once its last effect that isn't zero is
@@ -85,6 +93,8 @@
   `--print`, which would refuse it.
 - A review belongs to the exact bytes of its two bills, so a corrected bill needs a new review.
 - A release from before causes refuses a review that has one, and so never takes it for a group.
+- Unless it was the last thing done, a reopened decision stays in the review's file with its note,
+  since later steps depend on what it held. A release from before that refuses such a file.
 - A review that was saved before flat rows were kept apart is refused, and left untouched, if any of
   its groups has the labels of a charge with both flat and metered rows, in either month or across
   the two. Otherwise it resumes with the same steps.
