@@ -212,7 +212,7 @@ pub fn App.undo(edit self) {
   }
 
   @journal.save(copy @journal.decisions[..@review.steps.size - 1]) catch e { return @refuse(e) }
-  @review.undo()
+  @review.reopen(@review.steps.size - 1)
   @notice = :done("Reopened: {reopened.title()}")
   @listing = Listing(@review.open, @listing.kind, @listing.breakdowns)
   @listing.select_if_listed(reopened, @review.open)

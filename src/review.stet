@@ -204,33 +204,19 @@ fn total_left(open: [Charge]) -> Totals {
   total
 }
 
-// Takes back the latest decision, if there is one.
-pub fn Review.undo(edit self) {
+// Takes back one step. The others keep what they have, even if their groups cover what it gives
+// back.
+pub fn Review.reopen(edit self, at: Size) {
+  require at < @steps.size
   claim @loaded == old @loaded
-  claim @steps == (old @steps)[..max((old @steps).size - 1, 0)]
+  claim @steps == (old @steps)[..at] + (old @steps)[at + 1..]
 
-  // What's open is just what was open before that step.
-  claim @open == (old @history)[@steps.size]
-
-  step = @steps.pop() else return
-  spec earlier = @history[@steps.size]
-  proof nothing_is_lost(step.decision.group, earlier)
-  give_back(edit @open, step, proof_only(earlier))
+  give_back(edit @open, @steps.remove(at))
   @remainder = total_left(@open)
-  @history = proof_only(@history[..@history.size - 1])
 }
 
-fn give_back(edit open: List<Charge>, step: Step, earlier: ProofOnly<[Charge]>) {
-  proved require step.leads(earlier, open)
-  claim open == earlier
-
+fn give_back(edit open: List<Charge>, step: Step) {
   for at, place in step.places {
-    invariant every each in 0..open.size {
-      open[each] == earlier[each]
-        or (open[each] == step.decision.group.leaves(earlier[each])
-          and every done in 0..at { step.places[done] != each })
-    }
-
     open[place].counted = open[place].counted.union(step.charges[at].counted)
   }
 }

@@ -1,3 +1,4 @@
+import arrays
 import ./group { Trend }
 import ./helpers { Name, Sketch, charge_of, charges_of, group_of }
 
@@ -12,6 +13,10 @@ fn sample() -> Review {
 
 fn Review.expect_group(edit self, trend: Trend, pattern: Str) {
   @settle(Decision { group: group_of(trend, pattern), verdict: :expected })
+}
+
+fn Review.undo(edit self) {
+  if not @steps.is_empty() { @reopen(@steps.size - 1) }
 }
 
 fn Review.changes(self) -> List<Cents> { @steps.map(step => step.totals.change()) }
@@ -61,7 +66,27 @@ test "a charge leaves the remainder with its last effect, and one that never cha
   expect review.remainder == Totals { count: 1, before: 1000_00, after: 1000_00 }
 }
 
-type Move = settle(trend: Trend, team: Name?) | undo
+test "a later step doesn't take over what's reopened, though its group covers that" {
+  var review = sample()
+  review.expect_group(:rise, "web/*/*")
+  review.expect_group(:rise, "*/compute/*")
+  review.reopen(0)
+  expect review.changes() == [3] and review.remainder.change() == 70
+
+  review.expect_group(:rise, "*/compute/*")
+  expect review.changes() == [3, 100] and review.remainder.change() == -30
+}
+
+test "a group keeps its charge when the cause that gave it its trend is reopened" {
+  var review = Review([charge_of("web/db/us", 100, -500, 3)])
+  review.expect_group(:price_fall, "*/db/*")
+  review.expect_group(:rise, "web/*/*")
+  review.reopen(0)
+  expect review.changes() == [103]
+  expect review.remainder == Totals { count: 1, before: 1000_00, after: 996_03, price: -500 }
+}
+
+type Move = settle(trend: Trend, team: Name?) | undo | reopen(choice: u8)
 
 // Returns what a step takes from a charge that has these effects left, by the words of the rules.
 fn model_share(left: [Int; 3], trend: Trend) -> [Int; 3] {
@@ -89,47 +114,55 @@ fn figures_of(charges: [Charge]) -> List<(Text, Int, Int, List<Int>)> {
   all.filter(one => one.3 != [0, 0, 0])
 }
 
+fn model_figures(sketches: [Sketch], shares: [[Int; 3]]) -> List<(Text, Int, Int, List<Int>)> {
+  all = List.filled_by(sketches.size, item => {
+    after = 1000_00 + sketches[item].effects.sum(each => Int(each))
+    ("{item}", 1000_00, after, copy shares[item][..])
+  })
+
+  all.filter(one => one.3 != [0, 0, 0])
+}
+
+fn add_shares(edit left: List<[Int; 3]>, shares: [[Int; 3]], sign: Int) {
+  for item, share in shares {
+    for effect in 0..3 { left[item][effect] += sign * share[effect] }
+  }
+}
+
 test "after any mix of causes, groups and undos, each effect is where a plain model puts it" (
   sketches: List<Sketch>,
   moves: List<Move>,
 ) {
-  var review = Review(charges_of(sketches)), kept = List<(Trend, Name?)>()
+  var review = Review(charges_of(sketches))
+
+  // The model has each charge's three effects in the remainder, and in each step.
+  var left: List<[Int; 3]> = sketches.map(sketch => arrays.map(sketch.effects, each => Int(each)))
+  var taken = List<List<[Int; 3]>>()
   for move in moves.first_items(12) {
     match move {
       :settle(trend, team) => {
         review.expect_group(trend, team?.name else "*")
-        kept.push((trend, team))
+        shares: List<[Int; 3]> = List.filled_by(sketches.size, item => {
+          is_theirs = team is none or team == sketches[item].team
+          if is_theirs { model_share(left[item], trend) } else { [0, 0, 0] }
+        })
+
+        add_shares(edit left, shares, -1)
+        taken.push(shares)
       }
       :undo => {
         review.undo()
-        _ = kept.pop()
+        if taken.pop() is some(shares) { add_shares(edit left, shares, 1) }
+      }
+      :reopen(choice) => if not taken.is_empty() {
+        at = Int(choice) % taken.size
+        review.reopen(at)
+        add_shares(edit left, taken.remove(at), 1)
       }
     }
   }
 
-  // The last of these is the remainder.
-  var expected = List.filled(kept.size + 1, List<(Text, Int, Int, List<Int>)>())
-  for item, sketch in sketches {
-    var left: [Int; 3] = [sketch.effects[0], sketch.effects[1], sketch.effects[2]]
-    after = 1000_00 + left.sum()
-    for at in 0..=kept.size {
-      share = match kept.get(at) {
-        some((trend, team)) => if team is none or team == sketch.team {
-          model_share(left, trend)
-        } else {
-          [0, 0, 0]
-        }
-        none => copy left
-      }
-
-      if share != [0, 0, 0] {
-        expected[at].push(("{item}", 1000_00, after, copy share[..]))
-      }
-
-      for effect in 0..3 { left[effect] -= share[effect] }
-    }
-  }
-
+  expected = (taken + [left]).map(shares => model_figures(sketches, shares))
   expect review.steps.map(step => figures_of(step.charges)) + [figures_of(review.open)] == expected
   for at, total in review.steps.map(step => step.totals) + [review.remainder] {
     for effect in Effect.all {
