@@ -40,7 +40,7 @@ pub type App {
   pub readonly has_ignored_key: Bool = false,
 }
   // The decisions on the screen are always the ones that were last saved.
-  claim @review.has_decisions(@journal.decisions)
+  claim @review.entries == @journal.entries
 
   // The groups and the figures on offer are always those of the charges that are open now.
   claim @listing.is_of(@review.open)
@@ -92,13 +92,13 @@ spec fn App.has_settled(self, earlier: App) -> Bool {
 
 pub fn App.new(take charges: List<Charge>, take journal: Journal) -> App {
   proved require every charge in charges { charge.counted == all_effects }
-  claim result.review.loaded == charges and result.review.has_decisions(journal.decisions)
+  claim result.review.loaded == charges and result.review.entries == journal.entries
   claim result.listing.kind is :groups
   claim result.listing.breakdowns.is_empty() and result.listing.selected == 0
   claim result.seen.selected is none
 
   full_weight = charges.sum(charge => weight(charge))
-  review = Review.resume(charges, journal.decisions)
+  review = Review.resume(charges, journal.entries)
   App { journal, listing: Listing(review.open, :groups, []), review, full_weight }
 }
 
@@ -171,7 +171,7 @@ pub fn App.settle(edit self, verdict: Verdict) {
   proposal = @proposal() else return
   if not @has_seen_selection() { return @ignore_key() }
   decision = Decision { group: proposal.group, verdict }
-  @journal.save(@journal.decisions + [decision]) catch e { return @refuse(e) }
+  @journal.save(@review.entries + [:decided(decision)]) catch e { return @refuse(e) }
   proof queue.settling_takes_its_size(decision.group, @review.open)
   @review.settle(decision)
   @notice = :done("{verdict.title()}: {decision.group.title()}. Press n to add a note.")
@@ -211,7 +211,7 @@ pub fn App.undo(edit self) {
     return
   }
 
-  @journal.save(copy @journal.decisions[..@review.steps.size - 1]) catch e { return @refuse(e) }
+  @journal.save(@review.entries_without(@review.steps.size - 1)) catch e { return @refuse(e) }
   @review.reopen(@review.steps.size - 1)
   @notice = :done("Reopened: {reopened.title()}")
   @listing = Listing(@review.open, @listing.kind, @listing.breakdowns)
@@ -355,9 +355,7 @@ fn App.set_note(edit self, step: Size, note: Str) {
     @review == old @review
   }
 
-  var decisions = @journal.decisions
-  decisions[step].note = note
-  @journal.save(decisions) catch e { return @refuse(e) }
+  @journal.save(@review.entries_with_note(step, note)) catch e { return @refuse(e) }
   @review.set_note(step, note)
   @notice = :done(if note.is_empty() { "The note is blank." } else { "Noted: {note}" })
 }

@@ -5,7 +5,7 @@ import json { Json }
 import sha256
 import ./charge { Charge, metered_beside_flat }
 import ./group { trend }
-import ./review { Decision }
+import ./review { Decision, Entry, can_resume }
 
 // The SHA-256 of each bill's file. A decision names a group and not its amount, so on other bills
 // it would settle charges that nobody had seen.
@@ -21,20 +21,34 @@ data Contents {
   keeps_flat_apart: Bool = false,
   // A file without this was saved when a cent of rounding could be blamed on price.
   allows_for_rounding: Bool = false,
-  decisions: List<Decision>,
+  // A file has `decisions`, or if any of those was reopened, `entries` in their place. An older
+  // release then refuses it, where it would skip a field and settle other amounts.
+  decisions: List<Decision>? = none,
+  entries: List<Entry>? = none,
 }
 
 Contents is Json { is_saved = true }
+
+// Returns none if the file has both lists, or neither.
+fn Contents.all_entries(self) -> List<Entry>? {
+  decisions = @decisions else return @entries
+  if @entries is none { decisions.map(decision => Entry.decided(decision)) } else { none }
+}
 
 pub type Journal {
   path: Path,
   bills: Fingerprints,
   // What the file held when it was last read or saved.
   snapshot: Snapshot,
-  pub readonly decisions: List<Decision>,
+  pub readonly entries: List<Entry>,
 }
 
 pub data OtherBills {}
+
+pub table Damaged | reason: LogLine {
+  no_one_list     | "it should have either decisions or entries"
+  no_such_step    | "it reopens a step that it doesn't have"
+}
 
 // A decision was made while this charge still had flat rows in it, so it might now settle an amount
 // that nobody had seen.
@@ -50,22 +64,27 @@ pub fn Journal.open(take path: Path, bills: Fingerprints, charges: [Charge]) -> 
     result.bills == bills and match result.snapshot.bytes {
       some(bytes) => json.decode_saved<Contents>(bytes) returns contents
         and contents.bills == bills
-        and contents.decisions == result.decisions
-      none => result.decisions.is_empty()
+        and contents.all_entries() == result.entries
+      none => result.entries.is_empty()
     }
   }
 
   snapshot = file_changes.snapshot(path)
-  var decisions = List<Decision>()
+  var entries = List<Entry>()
   if snapshot.bytes is some(bytes) {
     contents = json.decode_saved<Contents>(bytes)
+    entries = contents.all_entries() else fail Damaged.no_one_list
+    if not can_resume(entries) { fail Damaged.no_such_step }
     if contents.bills != bills { fail OtherBills {} }
-    if not contents.keeps_flat_apart { check_undivided(contents.decisions, charges) }
-    if not contents.allows_for_rounding { check_same_steps(contents.decisions, charges) }
-    decisions = contents.decisions
+    if not contents.keeps_flat_apart { check_undivided(decisions_in(entries), charges) }
+    if not contents.allows_for_rounding { check_same_steps(decisions_in(entries), charges) }
   }
 
-  Journal { path, bills, snapshot, decisions }
+  Journal { path, bills, snapshot, entries }
+}
+
+fn decisions_in(entries: [Entry]) -> List<Decision> {
+  entries.filter_map(entry => if entry is :decided(decision) { decision } else { none })
 }
 
 // Only the labels are compared, since dividing a charge can change its trend.
@@ -93,21 +112,21 @@ fn step_of(charge: Charge, decisions: [Decision]) -> Size? {
 
 // Fails with `changed` if another session has saved the review since, so neither overwrites the
 // other's work. A save that fails in another way may still have replaced the file.
-pub fn Journal.save(edit self, take decisions: List<Decision>) {
-  claim if succeeds { @decisions == decisions } else { @decisions == old @decisions }
+pub fn Journal.save(edit self, take entries: List<Entry>) {
+  claim if succeeds { @entries == entries } else { @entries == old @entries }
   claim if succeeds { Snapshot.replace_if_unchanged returned _ }
 
-  contents = Contents {
-    bills: @bills,
-    keeps_flat_apart: true,
-    allows_for_rounding: true,
-    decisions,
+  var contents = Contents { bills: @bills, keeps_flat_apart: true, allows_for_rounding: true }
+  if entries.any(entry => entry is :reopened(_)) {
+    contents.entries = entries
+  } else {
+    contents.decisions = decisions_in(entries)
   }
 
   text = json.pretty(json.encode(contents)) + "\n"
   @snapshot.replace_if_unchanged(@path, text)
   @snapshot = Snapshot { bytes: text.into_bytes() }
-  @decisions = decisions
+  @entries = entries
 }
 
 // False for a new review, until something is saved in it.

@@ -6,14 +6,26 @@ import ./review { Review }
 
 with Fs, Disk, FileInfo, FileControl = FakeDisk.new()
 
-test "any decisions read back as they were last saved, and only for the same two bills" (
-  saves: List<List<Decision>>,
+// Makes each decision, and then reopens any step that's chosen beside it.
+fn with_reopenings(moves: [(Decision, u8?)]) -> List<Entry> {
+  var entries = List<Entry>(), steps = 0
+  for (decision, choice) in moves {
+    entries.push(:decided(decision))
+    if choice is some(at) { entries.push(:reopened(Int(at) % (steps + 1))) } else { steps += 1 }
+  }
+
+  entries
+}
+
+test "any entries read back as they were last saved, and only for the same two bills" (
+  saves: List<List<(Decision, u8?)>>,
 ) {
   bills = Fingerprints("before", "after")
   var journal = Journal.open("review.json", bills, [])
-  for decisions in saves.first_items(3) {
-    journal.save(decisions)
-    expect Journal.open("review.json", bills, []).decisions == decisions
+  for moves in saves.first_items(3) {
+    entries = with_reopenings(moves)
+    journal.save(entries)
+    expect Journal.open("review.json", bills, []).entries == entries
     for other in [Fingerprints("before ", "after"), Fingerprints("before", "after ")] {
       expect Journal.open("review.json", other, []) fails OtherBills {}
     }
@@ -29,8 +41,35 @@ test "labels, owners and notes read back with any characters in them" {
   }
 
   var journal = Journal.open("review.json", Fingerprints("", ""), [])
-  journal.save([decision])
-  expect Journal.open("review.json", Fingerprints("", ""), []).decisions == [decision]
+  journal.save([:decided(decision)])
+  expect Journal.open("review.json", Fingerprints("", ""), []).entries == [:decided(decision)]
+}
+
+fn open_saved(decisions: List<Decision>?, entries: List<Entry>?) -> Journal {
+  bills = Fingerprints("", "")
+  Fs.files["review.json"] = json.encode(Contents { bills, decisions, entries }).into_bytes()
+  Journal.open("review.json", bills, [])
+}
+
+test "a file with both lists or neither, or that reopens a step that it doesn't have, is damaged" {
+  decided = Entry.decided(Decision { group: group_of(:rise, "web/*/*"), verdict: :expected })
+  expect open_saved(none, none) fails Damaged.no_one_list
+  expect open_saved([], [decided]) fails Damaged.no_one_list
+  expect open_saved(none, [decided, :reopened(1)]) fails Damaged.no_such_step
+  expect open_saved(none, [decided, :reopened(0), :reopened(0)]) fails Damaged.no_such_step
+}
+
+// This is what the releases before reopenings read.
+data EarlierContents is Json { bills: Fingerprints, decisions: List<Decision> }
+
+test "an earlier release reads a review's decisions, and refuses one with a reopening" {
+  decision = Decision { group: group_of(:rise, "web/*/*"), verdict: :expected }
+  var journal = Journal.open("review.json", Fingerprints("", ""), [])
+  journal.save([:decided(decision), :decided(decision)])
+  expect json.decode<EarlierContents>(Fs.files["review.json"]).decisions == [decision, decision]
+
+  journal.save(journal.entries + [:reopened(0)])
+  expect json.decode<EarlierContents>(Fs.files["review.json"]) fails json.Error { .. }
 }
 
 // Settles the groups that the first few choices pick from the queue.
@@ -91,7 +130,7 @@ test "an old review has the amounts that were shown, or is refused for a charge 
     return
   }
 
-  expect Review.resume(charges, journal.decisions).steps.map(step => (step.decision, step.totals))
+  expect Review.resume(charges, journal.entries).steps.map(step => (step.decision, step.totals))
     == shown.steps.map(step => (step.decision, step.totals))
 }
 
@@ -123,8 +162,8 @@ test "a review from before rounding was allowed for resumes just if each step ke
     if is_unmoved { with_unmoved_price(one) } else { one }
   })
 
-  if Review.resume(charges, decisions).items_by_step() == shown.items_by_step() {
-    expect Journal.open("review.json", bills, charges).decisions == decisions
+  if Review.resume(charges, shown.entries).items_by_step() == shown.items_by_step() {
+    expect Journal.open("review.json", bills, charges).entries == shown.entries
   } else {
     expect Journal.open("review.json", bills, charges) fails SinceRegrouped { .. }
   }
@@ -146,5 +185,5 @@ test "a new trend gets an old review refused if the charge joins, leaves or chan
 
   elsewhere = Decision { group: group_of(:rise, "ads/*/*"), verdict: :expected }
   write_review_without_rounding(bills, [elsewhere])
-  expect Journal.open("review.json", bills, [launch]).decisions == [elsewhere]
+  expect Journal.open("review.json", bills, [launch]).entries == [:decided(elsewhere)]
 }

@@ -12,7 +12,7 @@ import ./app { App }
 import ./bill { Bill }
 import ./charge { Charge, Incomparable }
 import ./group { charge_title, labels_title }
-import ./journal { Fingerprints, Journal, OtherBills, SinceDivided, SinceRegrouped }
+import ./journal { Damaged, Fingerprints, Journal, OtherBills, SinceDivided, SinceRegrouped }
 import ./keyboard
 import ./report
 
@@ -62,6 +62,7 @@ fn open_journal(path: Path, bills: Fingerprints, charges: [Charge]) -> Journal {
     message: LogLine = match e {
       io.Error(error) => "{error}"
       json.Error(error) => "{path.display()} isn't a review: {error}"
+      Damaged(damage) => "{path.display()} isn't a review: {damage.reason}"
       OtherBills(_) => "{path.display()} is a review of other bills, so name a new file for these"
       SinceDivided(divided) => {
         name = charge_title(divided.charge)

@@ -478,6 +478,16 @@ test "a file that isn't a review is left alone" with scenarios {
   })
 }
 
+test "a review that reopens a step that it doesn't have is refused" with scenarios {
+  with_bills(() => {
+    press(start(), "eu", "Reopened")
+    saved = read_file("review.json") else panic("it was saved")
+    write_file("review.json", saved.replace(`"decisions": []`, `"entries": [{"reopened": 0}]`))
+    expect refusal("{files} --print")
+      == "explain-bill: \"review.json\" isn't a review: it reopens a step that it doesn't have\n"
+  })
+}
+
 test "a session ends with a summary, and --print gives the bridge" with scenarios {
   with_bills(() => {
     session = start()

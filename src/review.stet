@@ -1,7 +1,8 @@
 // The state of a review: which effects have been settled by which decision, and what remains.
 //
 // Settling moves a charge's effects out of `open` and into a step. So a group or a cause that
-// overlaps an earlier one can only find the effects that the earlier one left.
+// overlaps an earlier one can only find the effects that the earlier one left. Reopening a step
+// moves its effects back, and leaves the other steps as they are.
 part proofs/review
 
 import json { Json }
@@ -27,9 +28,30 @@ pub fn Decision.summary(self) -> Text {
   if @note.is_empty() { @verdict.title() } else { "{@verdict.title()}: {@note}" }
 }
 
+// Something that was done in a review. The decisions that stand aren't enough to resume one, since
+// without a step that was reopened, a later one could settle more than it did, or less.
+pub type Entry = decided(Decision) | reopened(step: Size)
+
+pub Entry is Json
+
+// True if each reopening names a step that was in the bridge at the time.
+pub fn can_resume(entries: [Entry]) -> Bool {
+  var steps = 0
+  for entry in entries {
+    match entry {
+      :decided(_) => steps += 1
+      :reopened(step) => if step < steps { steps -= 1 } else { return false }
+    }
+  }
+
+  true
+}
+
 // One step of the bridge from the earlier bill to the later one.
 pub data Step {
   decision: Decision,
+  // Where that is in the review's `entries`.
+  entry: Size,
   // Each of these counts just the effects that this step settled.
   charges: List<Charge>,
   // Where each of them is in the review's `open`, so that an undo can give those effects back.
@@ -41,6 +63,8 @@ pub type Review {
   // Every charge in the two bills, and what they come to.
   pub readonly loaded: ProofOnly<List<Charge>>,
   pub readonly bills: Totals,
+  // What has been done, in order, and the steps that it has left in the bridge.
+  pub readonly entries: List<Entry>,
   pub readonly steps: List<Step>,
   // Every charge, counting just the effects that aren't settled, which may be none.
   pub readonly open: List<Charge>,
@@ -110,24 +134,27 @@ pub fn Review.new(take charges: List<Charge>) -> Review {
     loaded: proof_only(charges),
     history: proof_only([charges]),
     bills,
+    entries: [],
     steps: [],
     open: charges,
     remainder: bills,
   }
 }
 
-// Settles the decisions of an earlier session again.
-pub fn Review.resume(take charges: List<Charge>, decisions: [Decision]) -> Review {
+// Does again what was done in an earlier session.
+pub fn Review.resume(take charges: List<Charge>, entries: [Entry]) -> Review {
   proved require every charge in charges { charge.counted == all_effects }
-  claim result.loaded == charges and result.has_decisions(decisions)
+  claim result.loaded == charges and result.entries == entries
 
   var review = Review(charges)
-  for decision in decisions { review.settle(decision) }
-  review
-}
+  for entry in entries {
+    match entry {
+      :decided(decision) => review.settle(decision)
+      :reopened(step) => review.take_back(step)
+    }
+  }
 
-pub spec fn Review.has_decisions(self, decisions: [Decision]) -> Bool {
-  @steps.size == decisions.size and every at, step in @steps { step.decision == decisions[at] }
+  review
 }
 
 pub fn Review.settle(edit self, take decision: Decision) {
@@ -157,7 +184,8 @@ pub fn Review.settle(edit self, take decision: Decision) {
   proof nothing_is_lost(decision.group, @open)
   (charges, places, left) = take_out(edit @open, decision.group)
   @remainder = left
-  @steps.push(Step { decision, totals: totals(charges), charges, places })
+  @steps.push(Step { decision, entry: @entries.size, totals: totals(charges), charges, places })
+  @entries.push(:decided(decision))
   @history = proof_only(@history + [@open])
 }
 
@@ -204,6 +232,13 @@ fn total_left(open: [Charge]) -> Totals {
   total
 }
 
+// Returns what `entries` will be once a step is reopened, so that they can be saved first.
+pub fn Review.entries_without(self, at: Size) -> List<Entry> {
+  if @was_done_last(at) { copy @entries[..@entries.size - 1] } else { @entries + [:reopened(at)] }
+}
+
+fn Review.was_done_last(self, at: Size) -> Bool { @steps[at].entry == @entries.size - 1 }
+
 // Takes back one step. The others keep what they have, even if their groups cover what it gives
 // back.
 pub fn Review.reopen(edit self, at: Size) {
@@ -211,8 +246,15 @@ pub fn Review.reopen(edit self, at: Size) {
   claim @loaded == old @loaded
   claim @steps == (old @steps)[..at] + (old @steps)[at + 1..]
 
+  entries = @entries_without(at)
+  @take_back(at)
+  @entries = entries
+}
+
+fn Review.take_back(edit self, at: Size) {
   give_back(edit @open, @steps.remove(at))
   @remainder = total_left(@open)
+  @entries.push(:reopened(at))
 }
 
 fn give_back(edit open: List<Charge>, step: Step) {
@@ -231,11 +273,19 @@ pub spec fn Review.has_note_added(self, earlier: Review, at: Int, note: Str) -> 
     and @open == earlier.open
 }
 
+// Returns what `entries` will be once a step has this note.
+pub fn Review.entries_with_note(self, step: Size, note: Str) -> List<Entry> {
+  var entries = @entries
+  entries[@steps[step].entry] = :decided(Decision { ..@steps[step].decision, note })
+  entries
+}
+
 pub fn Review.set_note(edit self, step: Size, note: Str) {
   require step < @steps.size
   claim @loaded == old @loaded
   claim @has_note_added(old self, step, note)
 
+  @entries = @entries_with_note(step, note)
   @steps[step].decision.note = note
 }
 

@@ -86,6 +86,31 @@ test "a group keeps its charge when the cause that gave it its trend is reopened
   expect review.remainder == Totals { count: 1, before: 1000_00, after: 996_03, price: -500 }
 }
 
+test "a decision that's taken back at once leaves no entry, and any other is followed by one" {
+  var review = sample()
+  review.expect_group(:rise, "web/*/*")
+  review.expect_group(:rise, "*/compute/*")
+  entries = review.entries
+  review.expect_group(:fall, "web/*/*")
+  review.undo()
+  expect review.entries == entries
+
+  review.reopen(0)
+  review.undo()
+  expect review.entries == entries + [:reopened(0), :reopened(0)]
+}
+
+test "a note stays on its step when one before it is reopened, and when that's resumed" {
+  var review = sample()
+  review.expect_group(:rise, "web/*/*")
+  review.expect_group(:rise, "*/compute/*")
+  review.set_note(0, "Reopened")
+  review.reopen(0)
+  review.set_note(0, "Kept")
+  resumed = Review.resume(sample().open, review.entries)
+  expect resumed.steps == review.steps and resumed.steps.map(step => step.decision.note) == ["Kept"]
+}
+
 type Move = settle(trend: Trend, team: Name?) | undo | reopen(choice: u8)
 
 // Returns what a step takes from a charge that has these effects left, by the words of the rules.
@@ -161,6 +186,10 @@ test "after any mix of causes, groups and undos, each effect is where a plain mo
       }
     }
   }
+
+  resumed = Review.resume(charges_of(sketches), review.entries)
+  expect can_resume(review.entries) and resumed.steps == review.steps
+  expect resumed.open == review.open and resumed.remainder == review.remainder
 
   expected = (taken + [left]).map(shares => model_figures(sketches, shares))
   expect review.steps.map(step => figures_of(step.charges)) + [figures_of(review.open)] == expected
