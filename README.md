@@ -20,7 +20,7 @@ screen is laid out for 80 by 24 or larger.
 | `b` | Break it down, as far as a single charge. Then `g` tries another label, and Esc goes back |
 | `n` | Add a note to the latest decision, or in the bridge, to the selected one |
 | `v` | Switch between the queue and the bridge |
-| `u` | Undo the latest decision |
+| `u` | Undo the latest decision, or in the bridge, reopen the selected step |
 | `q` | Quit |
 
 You can type ahead, except to settle. An `e`, or the Enter that sends a group to an owner, counts

@@ -197,22 +197,47 @@ pub fn App.has_file(self) -> Bool { @journal.has_file() }
 
 pub fn App.matches_file(self) -> Bool { @journal.matches_file() }
 
+// Returns the bridge's selected step, or from the queue, the latest one.
+fn App.chosen_step(self) -> Size? {
+  step = (@bridge_row else @review.steps.size) - 1
+  if 0 <= step < @review.steps.size { step } else { none }
+}
+
+spec fn App.has_chosen(self, step: Int) -> Bool {
+  0 <= step < @review.steps.size
+    and (@bridge_row == step + 1 or (@bridge_row is none and step == @review.steps.size - 1))
+}
+
 pub fn App.undo(edit self) {
-  // Just the latest step is taken back, unless that can't be saved.
-  claim if not (old @review.steps).is_empty() { Journal.save called }
+  // Just the chosen step is taken back, unless that can't be saved.
+  claim (Journal.save called) == any at in 0..(old @review.steps).size { (old self).has_chosen(at) }
   claim if Journal.save returned _ {
-    (old @review.steps).last() is some(step) and @review.steps + [step] == old @review.steps
+    every at in 0..(old @review.steps).size {
+      if (old self).has_chosen(at) { @review.has_reopened(old @review, at) }
+    }
   } else {
-    @review == old @review
+    @review == old @review and @bridge_row == old @bridge_row and @notice is some(:warning(_))
   }
 
-  reopened = @review.steps.last()?.decision.group else {
-    @notice = :warning("There's nothing to undo.")
+  // The bridge then selects the step that followed it, or else the row above.
+  claim if Journal.save returned _ {
+    match old @bridge_row {
+      some(row) => @bridge_row == if row < (old @review.steps).size { row } else { row - 1 }
+      none => @bridge_row is none
+    }
+  }
+
+  step = @chosen_step() else {
+    @notice = :warning(
+      if @review.steps.is_empty() { "There's nothing to undo." } else { "To undo, select a step." }
+    )
     return
   }
 
-  @journal.save(@review.entries_without(@review.steps.size - 1)) catch e { return @refuse(e) }
-  @review.reopen(@review.steps.size - 1)
+  reopened = @review.steps[step].decision.group
+  @journal.save(@review.entries_without(step)) catch e { return @refuse(e) }
+  @review.reopen(step)
+  if @bridge_row is some(row) { @bridge_row = min(row, @review.steps.size) }
   @notice = :done("Reopened: {reopened.title()}")
   @listing = Listing(@review.open, @listing.kind, @listing.breakdowns)
   @listing.select_if_listed(reopened, @review.open)
@@ -276,13 +301,12 @@ pub fn App.suggested_owner(self) -> Text {
 // Asks for a note on the bridge's selected decision, or from the queue, on the latest one.
 pub fn App.ask_note(edit self) {
   claim every at in 0..@review.steps.size {
-    if @bridge_row == at + 1 or (@bridge_row is none and at == @review.steps.size - 1) {
+    if @has_chosen(at) {
       @question is some(:note(asked)) and asked == at and @answer == @review.steps[at].decision.note
     }
   }
 
-  step = (@bridge_row else @review.steps.size) - 1
-  if step < 0 or step >= @review.steps.size {
+  step = @chosen_step() else {
     @notice = :warning("A note goes on a decision, so settle a group first, or select one.")
     return
   }

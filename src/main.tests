@@ -660,6 +660,7 @@ test "a label can't send escape codes to the terminal" with scenarios {
   })
 }
 
+const up = "\x1b[A"
 const down = "\x1b[B"
 
 // Returns what a command prints, with each run of spaces shortened to one.
@@ -745,5 +746,73 @@ test "a step's table has an Elsewhere column just if one of its charges needs it
       and lines[5] == "Total 20.00 40.00 +20.00 +20.00 0.00 0.00 0.00"
     expect lines[9].ends_with("Exchange rate")
       and lines[11] == "Total 1.00 9.00 +8.00 +8.00 0.00 0.00"
+  })
+}
+
+fn start_with_three_steps() -> HostProcess {
+  session = start(sample_totals)
+  press(session, "c", "╭ Usage rise in team search, service compute")
+  press(session, "e", "Expected +22,001.40")
+  press(session, "oKim\r", "With owners -16,380.00")
+  press(session, "enleak\r", "Noted: leak")
+  session
+}
+
+test "a step that's reopened in the bridge is gone from the reports, and on resuming"
+    with scenarios {
+  with_sample(() => {
+    first = start_with_three_steps()
+    press(first, "v" + up + "u", "Reopened: Usage fall in team analytics, service storage")
+    shown = screen(first)
+    first.type_text("q")
+    expect first.wait_for_exit(5s) == 0
+
+    expect printed_lines("--print")[2..5] == [
+      "Usage rise in team search, service compute 154,682.40 "
+        + "+22,001.40 +22,001.40 0.00 0.00 Expected",
+      "Usage rise in analytics / logging / us-east 167,182.40 "
+        + "+12,500.00 +12,500.00 0.00 0.00 Expected: leak",
+      "Unexplained 165,154.58 -2,027.82 -2,901.14 -810.83 +1,684.15",
+    ]
+    expect refusal("{files} --owner Kim") == "explain-bill: nothing has been sent to Kim\n"
+
+    second = start(sample_totals)
+    press(second, "v", "Bridge")
+    for text in [shown, screen(second)] {
+      expect text.contains("╭ Usage rise in analytics / logging")
+        and text.contains("Expected: leak")
+      expect text.contains("Unexplained -2,027.82   Expected +34,501.40   With owners 0.00")
+      expect text.contains("Rises and falls left 40,951.18")
+    }
+  })
+}
+
+test "a step isn't reopened once another session has changed the review" with scenarios {
+  with_sample(() => {
+    first = start_with_three_steps()
+    press(start(sample_totals), "n found\r", "Noted: leak found")
+    saved = read_file("review.json")
+    press(first, "v" + up + "u", "the review file has changed")
+    expect screen(first).lines().count(line => line.starts_with("│Usage: ")) == 3
+    expect read_file("review.json") == saved
+  })
+}
+
+test "whatever fails, a step that was shown as reopened is gone, and the next one is as it was"
+    with scenarios {
+  with_sample(() => {
+    session = start(sample_totals)
+    press(session, "e", "Expected +31,510.00")
+    press(session, down + down, "╭ Rise in service compute ─")
+    press(session, "ev" + up, "╭ Rise in region us-east")
+    steps = saved_steps()
+    simulate(() => {
+      session.type_text("u")
+      _ = becomes_true(5s, () => screen(session).contains("Reopened"))
+    })
+
+    was_reopened = screen(session).contains("Reopened")
+    session.signal(:kill)
+    expect saved_steps() == [steps[1]] or (not was_reopened and saved_steps() == steps)
   })
 }

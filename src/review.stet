@@ -239,12 +239,17 @@ pub fn Review.entries_without(self, at: Size) -> List<Entry> {
 
 fn Review.was_done_last(self, at: Size) -> Bool { @steps[at].entry == @entries.size - 1 }
 
+// True if this is `earlier` without one step, and with every other step just as it was.
+pub spec fn Review.has_reopened(self, earlier: Review, at: Int) -> Bool {
+  0 <= at < earlier.steps.size and @steps == earlier.steps[..at] + earlier.steps[at + 1..]
+}
+
 // Takes back one step. The others keep what they have, even if their groups cover what it gives
 // back.
 pub fn Review.reopen(edit self, at: Size) {
   require at < @steps.size
   claim @loaded == old @loaded
-  claim @steps == (old @steps)[..at] + (old @steps)[at + 1..]
+  claim @has_reopened(old self, at)
 
   entries = @entries_without(at)
   @take_back(at)

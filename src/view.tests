@@ -547,7 +547,8 @@ test "an undo that reached the file before the disk failed isn't reported as not
 fn Desk.decisions(self) -> List<Decision> { @app.review.steps.map(step => step.decision) }
 
 test "whichever call to the disk fails, the screen says truly what's in the review file" {
-  (earlier, keys) = each(("", "e"), ("e", "e"), ("e", "oAnn\r"), ("e", "nLaunch\r"), ("e", "u"))
+  (earlier, keys) =
+    each(("", "e"), ("e", "e"), ("e", "oAnn\r"), ("e", "nLaunch\r"), ("e", "u"), ("eev" + up, "u"))
   var unharmed = sample()
   _ = unharmed.press(earlier + keys)
   Fs.files.clear()
@@ -737,5 +738,129 @@ test "however large the amounts, a line never ends between Elsewhere and its fig
   var desk = Desk([charge_of("web/db/us", 2 * size, size)])
   for keys in ["c", "ev"] {
     expect desk.press(keys).contains("Elsewhere {money.signed(size)} ")
+  }
+}
+
+fn Desk.titles(self) -> List<Text> { @decisions().map(decision => decision.group.title()) }
+
+// Returns the running total after each step.
+fn Desk.levels(self) -> List<Cents> {
+  bridge.spans(@app.review)[..@app.review.steps.size].map(span => span.to)
+}
+
+const compute = "Usage rise in team search, service compute"
+const storage = "Usage fall in team analytics, service storage"
+const logging = "Usage rise in analytics / logging / us-east"
+
+fn three_steps() -> Desk {
+  var desk = sample_bills()
+  _ = desk.press("ceoKim\renleak\r")
+  expect desk.titles() == [compute, storage, logging]
+  desk
+}
+
+test "a step that's reopened in the bridge is queued again, and is last if it's settled again" {
+  var desk = three_steps()
+  screen = desk.press("v" + up + "uv")
+  expect screen.contains("Queue: 15 causes") and desk.rows()[0] == "{storage}: -16,380.00 in 2"
+  _ = desk.press("oLee\r")
+  expect desk.levels() == [154_682_40, 167_182_40, 150_802_40]
+  expect desk.decisions().map(decision => decision.summary())
+    == ["Expected", "Expected: leak", "Sent to Lee"]
+}
+
+test "u in the bridge selects the step that followed, and in the queue takes the latest one left" {
+  var desk = three_steps()
+  screen = desk.press("v" + up + up + "u")
+  expect screen.contains("╭ {storage} ") and screen.contains("Unexplained +36,353.58")
+  expect desk.titles() == [storage, logging] and desk.levels() == [116_301_00, 128_801_00]
+
+  expect desk.press("vu").contains("Reopened: {logging}")
+  expect desk.decisions().map(decision => decision.summary()) == ["Sent to Kim"]
+}
+
+test "u again and again works back from the latest step" {
+  var desk = three_steps()
+  _ = desk.press("v")
+  for (reopened, selected) in [(logging, storage), (storage, compute), (compute, "Earlier bill")] {
+    screen = desk.press("u")
+    expect screen.contains("Reopened: {reopened}") and screen.contains("╭ {selected} ")
+  }
+
+  expect desk.press("").contains("Unexplained +32,473.58")
+  for keys in ["u", down + "u", down + "u"] {
+    expect desk.press(keys).contains("There's nothing to undo.")
+  }
+}
+
+test "on a row that isn't a step, u says to select one" {
+  (keys, row) = each((down, "Unexplained"), (down + down, "Later bill"), (up + up + up, "Earlier"))
+  var desk = three_steps()
+  saved = copy Fs.files["review.json"]
+  screen = desk.press("v" + keys + "u")
+  expect screen.contains("╭ {row}") and screen.contains("To undo, select a step.")
+  expect screen.contains("Unexplained +14,352.18") and Fs.files["review.json"] == saved
+}
+
+test "a group is reopened in the bridge like a cause" {
+  var desk = desk_of_items(
+    "a,c,us,cpu,100,100,USD,1 b,d,eu,disk,100,100,USD,1 t,n,jp,gb,200,200,USD,1",
+    "a,c,us,cpu,400,400,USD,1 b,d,eu,disk,300,300,USD,1 t,n,jp,gb,100,100,USD,1",
+  )
+  screen = desk.press("eeev" + up + up + "u")
+  expect screen.contains("Reopened: Rise in a / c / us") and screen.contains("Unexplained +300.00")
+  expect desk.levels() == [600_00, 500_00] and desk.rows() == ["Rise in a / c / us: +300.00 in 1"]
+}
+
+test "a part that's reopened isn't taken over by the rest of its cause, even on resuming" {
+  var desk = sample_bills()
+  _ = desk.press("cb" + down + down + "e" + escape)
+  screen = desk.press("ev" + up + "u")
+  expect screen.contains("Reopened: Usage rise in search / compute / eu-west")
+  for one in [desk, sample_bills()] {
+    expect one.titles() == [compute] and one.app.review.expected_change() == 21_726_00
+  }
+
+  expect desk.rows().has("Usage rise in search / compute / eu-west: +275.40 in 1")
+}
+
+test "keys that are typed ahead reopen the step that they select" {
+  var desk = three_steps()
+  _ = desk.press_at_once("v" + up + up + "uu")
+  expect desk.titles() == [logging]
+}
+
+test "a step that can't be reopened stays in the bridge, selected" {
+  var desk = three_steps()
+  Fs.free_bytes = 0
+  screen = desk.press("v" + up + "u")
+  expect screen.contains("Not done, since it can't be saved") and screen.contains("╭ {storage} ")
+  expect desk.titles() == [compute, storage, logging] and sample_bills().titles() == desk.titles()
+}
+
+test "whichever steps are reopened, each is the one on the screen, and the others resume unchanged" (
+  sketches: List<Sketch>,
+  rounds: [([Press; 3], u8); 4],
+) {
+  var desk = Desk(charges_of(sketches))
+  for (presses, choice) in rounds {
+    for press in presses {
+      if desk.app.proposal() is not none { _ = desk.press("e") }
+      if desk.app.proposal() is not none { _ = desk.press(press.keys) }
+    }
+
+    var steps = copy desk.app.review.steps
+    if steps.is_empty() { continue }
+    (at, unexplained) = (Int(choice) % steps.size, desk.app.review.remainder.change())
+    shown = desk.press("v" + up.repeat(steps.size - 1 - at))
+    reopened = steps.remove(at)
+    title = reopened.decision.group.title()
+    expect shown.contains("╭ {title} ") and desk.press("u").contains("Reopened: {title}")
+    for review in [desk.app.review, Desk(charges_of(sketches)).app.review] {
+      expect review.steps == steps
+      expect review.remainder.change() == unexplained + reopened.totals.change()
+    }
+
+    _ = desk.press("v")
   }
 }
