@@ -136,15 +136,20 @@ def share(group, labels, left):
             for name, amount in zip(EFFECTS, left)]
 
 
-def expected_bridge(charges, decisions):
-    """Offers each charge's effects to the decisions in turn, and the rest to the remainder."""
-    steps = [[] for _ in range(len(decisions) + 1)]
-    for labels, amounts in charges:
-        left = effects(amounts)
-        for step, decision in zip(steps, decisions):
-            step.append(share(decision["group"], labels, left))
-            left = [had - taken for had, taken in zip(left, step[-1])]
-        steps[-1].append(left)
+def shares(labels, amounts, entries):
+    """Returns what each step has of one charge, and then what the remainder has."""
+    left, steps = effects(amounts), []
+    for entry in entries:
+        if "decided" in entry:
+            steps.append(share(entry["decided"]["group"], labels, left))
+            left = [had - taken for had, taken in zip(left, steps[-1])]
+        else:
+            left = [had + back for had, back in zip(left, steps.pop(entry["reopened"]))]
+    return steps + [left]
+
+
+def expected_bridge(charges, entries):
+    steps = zip(*(shares(labels, amounts, entries) for labels, amounts in charges))
 
     def change_and_effects(members):
         totals = [sum(member[at] for member in members) for at in range(3)]
@@ -168,7 +173,7 @@ def printed_bridge():
 
 
 charges = write_bills()
-down = b"\x1b[B"
+up, down = b"\x1b[A", b"\x1b[B"
 with Session() as session:
     session.press(b"e", b"e", b"oAnn\r", down * 30, b"e", b"b", b"e", b"b", b"e", b"u")
 
@@ -185,4 +190,16 @@ with open("review.json") as file:
 
 is_cause = [decision["group"]["trend"].split("_")[0] in EFFECTS for decision in decisions]
 assert is_cause == [False] * 7 + [True, True, True, False, True], decisions
-assert printed_bridge() == expected_bridge(charges, decisions)
+earlier = printed_bridge()
+assert earlier == expected_bridge(charges, [{"decided": decision} for decision in decisions])
+
+# This reopens the first cause and the first group, which later steps overlap, and settles one more.
+with Session() as session:
+    session.press(b"v", up * 4, b"u", up * 7, b"u", b"v", b"e")
+
+with open("review.json") as file:
+    entries = json.load(file)["entries"]
+
+later = printed_bridge()
+assert [row[1:] for row in later[1:11]] == [row[1:] for row in earlier[2:8] + earlier[9:13]]
+assert len(later) == len(earlier) - 1 and later == expected_bridge(charges, entries)
