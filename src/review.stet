@@ -6,7 +6,7 @@
 part proofs/review
 
 import json { Json }
-import ./charge { Charge, Effect, Totals, all_effects, is_total_of, totals }
+import ./charge { Charge, Effect, Effects, Totals, all_effects, is_total_of, totals }
 import ./group { Group }
 import ./money { Cents }
 
@@ -70,8 +70,6 @@ pub type Review {
   pub readonly open: List<Charge>,
   // What those come to, without the charges that are used up.
   pub readonly remainder: Totals,
-  // What `open` was at the start, and after each step.
-  history: ProofOnly<List<List<Charge>>>,
 }
   // No effect of a charge is explained twice, and none goes missing.
   claim every one: Charge {
@@ -94,45 +92,94 @@ pub type Review {
   claim is_total_of(@remainder, @open.filter(charge => not charge.is_used_up()))
   claim every step in @steps { is_total_of(step.totals, step.charges) }
 
-  // Each step has what its group covers, out of what the steps before it left.
-  claim @history.size == @steps.size + 1
-    and @history[0] == @loaded
-    and @history[@steps.size] == @open
-  claim every at, step in @steps { step.leads(@history[at], @history[at + 1]) }
+  // The steps and what's open are those that the entries lead to, and each step has its own entry.
+  claim @is_at(replayed(@loaded, @entries))
+  claim every step in @steps {
+    @entries.get(step.entry) is some(:decided(decision)) and decision == step.decision
+  }
+  claim every at, step in @steps {
+    every earlier in 0..at { @steps[earlier].entry < step.entry }
+  }
 
 spec fn times_counted(charges: [Charge], whole: Charge, effect: Effect) -> Int {
   charges.count(charge => charge.has_effect_of(whole, effect))
 }
 
-spec fn Step.leads(self, from: [Charge], to: [Charge]) -> Bool {
-  group = @decision.group
-  @charges == group.takes(from)
-    and to == from.map(charge => group.leaves(charge))
-    and are_places(@places, @charges, group, from)
+// A step, as its group and what was open when it was decided.
+spec data Holding { entry: Int, group: Group, from: List<Charge> }
+
+spec data Stage { holdings: List<Holding>, open: List<Charge> }
+
+// What the entries mean. A decision takes what its group covers out of what's open then, and a
+// reopening puts back just what that step took.
+spec fn replayed(loaded: [Charge], entries: [Entry]) -> Stage {
+  entry = entries.last() else return Stage { holdings: [], open: loaded }
+  stage = replayed(loaded, entries[..entries.size - 1])
+  match entry {
+    :decided(decision) => stage.with_step(entries.size - 1, decision.group)
+    :reopened(at) => stage.without_step(at)
+  }
 }
 
-// So the amounts depend only on the charges and the groups, and not on what was undone on the way.
-// That's why a review that's resumed settles what it did when it was saved.
-pub proof fn same_groups_settle_the_same(a: Review, b: Review) {
-  require a.loaded == b.loaded and a.steps.size == b.steps.size
-  require every at, step in a.steps { step.decision.group == b.steps[at].decision.group }
-  claim every at, step in a.steps {
-    step.charges == b.steps[at].charges and step.totals == b.steps[at].totals
+spec fn Stage.with_step(self, entry: Int, group: Group) -> Stage {
+  Stage {
+    holdings: @holdings + [Holding { entry, group, from: @open }],
+    open: @open.map(charge => group.leaves(charge)),
   }
+}
 
-  claim a.open == b.open
+spec fn Stage.without_step(self, at: Int) -> Stage {
+  holding = @holdings.get(at) else return self
+  Stage { holdings: @holdings[..at] + @holdings[at + 1..], open: holding.returned_to(@open) }
+}
 
-  same_history(a, b, a.steps.size)
+spec fn Holding.effects(self, place: Int) -> Effects {
+  if @from.get(place) is some(charge) and @group.holds(charge) {
+    @group.share_of(charge).counted
+  } else {
+    Effects { usage: false, price: false, exchange: false }
+  }
+}
+
+spec fn Holding.returned_to(self, open: [Charge]) -> [Charge] {
+  range_list(0, open.size).map(place => {
+    Charge { ..open[place], counted: open[place].counted.union(@effects(place)) }
+  })
+}
+
+spec fn Review.is_at(self, stage: Stage) -> Bool {
+  @open == stage.open
+    and @steps.size == stage.holdings.size
+    and every at, step in @steps { step.has(stage.holdings[at]) }
+}
+
+spec fn Step.has(self, holding: Holding) -> Bool {
+  @entry == holding.entry
+    and @decision.group == holding.group
+    and @charges == holding.group.takes(holding.from)
+    and are_places(@places, @charges, holding.group, holding.from)
+}
+
+// So a review that's resumed has the steps that it had when it was saved, with the same amounts,
+// and none that was reopened.
+pub proof fn same_entries_settle_the_same(a: Review, b: Review) {
+  require a.loaded == b.loaded and a.entries == b.entries
+  claim a.steps.size == b.steps.size and a.open == b.open
+  claim every at, step in a.steps {
+    step.decision == b.steps[at].decision
+      and step.charges == b.steps[at].charges
+      and step.totals == b.steps[at].totals
+  }
 }
 
 pub fn Review.new(take charges: List<Charge>) -> Review {
   proved require every charge in charges { charge.counted == all_effects }
-  claim result.loaded == charges and result.open == charges and result.steps.is_empty()
+  claim result.loaded == charges and result.open == charges
+  claim result.entries.is_empty() and result.steps.is_empty()
 
   bills = totals(charges)
   Review {
     loaded: proof_only(charges),
-    history: proof_only([charges]),
     bills,
     entries: [],
     steps: [],
@@ -159,7 +206,7 @@ pub fn Review.resume(take charges: List<Charge>, entries: [Entry]) -> Review {
 
 pub fn Review.settle(edit self, take decision: Decision) {
   // It adds one step, with exactly the open effects that the group covers.
-  claim @loaded == old @loaded
+  claim @loaded == old @loaded and @entries == old @entries + [:decided(decision)]
   claim @steps.size == (old @steps).size + 1 and @steps[..@steps.size - 1] == old @steps
   claim @steps.last() is some(step)
     and step.decision == decision
@@ -186,7 +233,6 @@ pub fn Review.settle(edit self, take decision: Decision) {
   @remainder = left
   @steps.push(Step { decision, entry: @entries.size, totals: totals(charges), charges, places })
   @entries.push(:decided(decision))
-  @history = proof_only(@history + [@open])
 }
 
 // Takes the group's effects out of the open charges. Returns them, where they came from, and the
@@ -239,31 +285,63 @@ pub fn Review.entries_without(self, at: Size) -> List<Entry> {
 
 fn Review.was_done_last(self, at: Size) -> Bool { @steps[at].entry == @entries.size - 1 }
 
-// True if this is `earlier` without one step, and with every other step just as it was.
+// True if this is `earlier` with one step's effects open again, and every other step as it was.
 pub spec fn Review.has_reopened(self, earlier: Review, at: Int) -> Bool {
-  0 <= at < earlier.steps.size and @steps == earlier.steps[..at] + earlier.steps[at + 1..]
+  0 <= at < earlier.steps.size
+    and @steps == earlier.steps[..at] + earlier.steps[at + 1..]
+    and every one: Charge {
+      every effect: Effect {
+        times_counted(@open, one, effect)
+          == times_counted(earlier.open, one, effect)
+            + times_counted(earlier.steps[at].charges, one, effect)
+      }
+    }
 }
 
 // Takes back one step. The others keep what they have, even if their groups cover what it gives
 // back.
 pub fn Review.reopen(edit self, at: Size) {
   require at < @steps.size
-  claim @loaded == old @loaded
+  claim @loaded == old @loaded and @entries == (old self).entries_without(at)
   claim @has_reopened(old self, at)
 
+  // If nothing has been done since its decision, what's open is just what was open before that.
+  claim if (old self).was_done_last(at) {
+    @open == replayed(@loaded, (old @entries)[..(old @entries).size - 1]).open
+  }
+
   entries = @entries_without(at)
+  proof if @was_done_last(at) { reopening_the_last_erases_it(self, at) }
   @take_back(at)
   @entries = entries
 }
 
 fn Review.take_back(edit self, at: Size) {
-  give_back(edit @open, @steps.remove(at))
+  require at < @steps.size
+  claim @loaded == old @loaded and @entries == old @entries + [:reopened(at)]
+  claim @has_reopened(old self, at)
+
+  spec holding = replayed(@loaded, @entries).holdings[at]
+  proof effects_are_in_one_place(@loaded, @entries)
+  proof all_comes_back(holding, @open)
+  give_back(edit @open, @steps.remove(at), proof_only(holding))
   @remainder = total_left(@open)
   @entries.push(:reopened(at))
 }
 
-fn give_back(edit open: List<Charge>, step: Step) {
+fn give_back(edit open: List<Charge>, step: Step, holding: ProofOnly<Holding>) {
+  proved require step.has(holding) and holding.from.size == open.size
+  claim open == holding.returned_to(old open)
+
+  spec was = open
+  spec wanted = holding.returned_to(open)
   for at, place in step.places {
+    invariant open.size == was.size
+    invariant every each in 0..open.size {
+      open[each] == wanted[each]
+        or (open[each] == was[each] and every done in 0..at { step.places[done] != each })
+    }
+
     open[place].counted = open[place].counted.union(step.charges[at].counted)
   }
 }
@@ -287,9 +365,10 @@ pub fn Review.entries_with_note(self, step: Size, note: Str) -> List<Entry> {
 
 pub fn Review.set_note(edit self, step: Size, note: Str) {
   require step < @steps.size
-  claim @loaded == old @loaded
+  claim @loaded == old @loaded and @entries == (old self).entries_with_note(step, note)
   claim @has_note_added(old self, step, note)
 
+  proof notes_move_nothing(@loaded, @entries, @entries_with_note(step, note))
   @entries = @entries_with_note(step, note)
   @steps[step].decision.note = note
 }

@@ -32,10 +32,93 @@ proof fn nothing_is_lost(group: Group, open: [Charge]) {
   }
 }
 
-proof fn same_history(a: Review, b: Review, last: Int) {
-  require a.loaded == b.loaded and a.steps.size == b.steps.size and 0 <= last <= a.steps.size
-  require every at, step in a.steps { step.decision.group == b.steps[at].decision.group }
-  claim every at in 0..=last { a.history[at] == b.history[at] }
+spec fn are_apart(a: Effects, b: Effects) -> Bool { a.without(b) == a }
 
-  if last > 0 { same_history(a, b, last - 1) }
+// True if the step was taken from these charges, and none of its effects is open in them.
+spec fn Holding.is_out_of(self, open: [Charge]) -> Bool {
+  @from.size == open.size and every place, charge in open {
+    Charge { ..@from[place], counted: charge.counted } == charge
+      and are_apart(@effects(place), charge.counted)
+  }
+}
+
+spec fn Stage.is_sound(self) -> Bool {
+  (every holding in @holdings { holding.is_out_of(@open) }) and every a in 0..@holdings.size {
+    every b in 0..@holdings.size {
+      a == b or every place in 0..@open.size {
+        are_apart(@holdings[a].effects(place), @holdings[b].effects(place))
+      }
+    }
+  }
+}
+
+proof fn effects_are_in_one_place(loaded: [Charge], entries: [Entry]) {
+  claim replayed(loaded, entries).is_sound()
+
+  if entries.last() is some(entry) {
+    earlier = entries[..entries.size - 1]
+    effects_are_in_one_place(loaded, earlier)
+    match entry {
+      :decided(decision) =>
+        settling_is_sound(replayed(loaded, earlier), earlier.size, decision.group)
+      :reopened(at) => reopening_is_sound(replayed(loaded, earlier), at)
+    }
+  }
+}
+
+proof fn settling_is_sound(stage: Stage, entry: Int, group: Group) {
+  require stage.is_sound()
+  claim stage.with_step(entry, group).is_sound()
+}
+
+proof fn reopening_is_sound(stage: Stage, at: Int) {
+  require stage.is_sound()
+  claim stage.without_step(at).is_sound()
+}
+
+// What's open gains each effect that the step took, and no other.
+proof fn all_comes_back(holding: Holding, open: [Charge]) {
+  require holding.is_out_of(open)
+  claim every one: Charge {
+    every effect: Effect {
+      times_counted(holding.returned_to(open), one, effect)
+        == times_counted(open, one, effect)
+          + times_counted(holding.group.takes(holding.from), one, effect)
+    }
+  }
+
+  claim every effect: Effect {
+    holding.returned_to(open)
+        .filter(charge => not charge.is_used_up())
+        .sum(charge => charge.effect(effect))
+      == open.filter(charge => not charge.is_used_up()).sum(charge => charge.effect(effect))
+        + holding.group.takes(holding.from).sum(share => share.effect(effect))
+  }
+
+  if not open.is_empty() {
+    last = open.size - 1
+    shorter = Holding { ..holding, from: holding.from[..last] }
+    all_comes_back(shorter, open[..last])
+    prove holding.returned_to(open)[..last] == shorter.returned_to(open[..last])
+  }
+}
+
+proof fn reopening_the_last_erases_it(review: Review, at: Int) {
+  require 0 <= at < review.steps.size and review.steps[at].entry == review.entries.size - 1
+  claim replayed(review.loaded, review.entries).without_step(at)
+    == replayed(review.loaded, review.entries[..review.entries.size - 1])
+
+  prove at == review.steps.size - 1
+}
+
+proof fn notes_move_nothing(loaded: [Charge], a: [Entry], b: [Entry]) {
+  require a.size == b.size
+  require every at, entry in a {
+    entry == b[at]
+      or (entry is :decided(one) and b[at] is :decided(other) and one.group == other.group)
+  }
+
+  claim replayed(loaded, a) == replayed(loaded, b)
+
+  if not a.is_empty() { notes_move_nothing(loaded, a[..a.size - 1], b[..b.size - 1]) }
 }
