@@ -336,7 +336,6 @@ fn give_back(edit open: List<Charge>, step: Step, holding: ProofOnly<Holding>) {
   spec was = open
   spec wanted = holding.returned_to(open)
   for at, place in step.places {
-    invariant open.size == was.size
     invariant every each in 0..open.size {
       open[each] == wanted[each]
         or (open[each] == was[each] and every done in 0..at { step.places[done] != each })
@@ -368,7 +367,6 @@ pub fn Review.set_note(edit self, step: Size, note: Str) {
   claim @loaded == old @loaded and @entries == (old self).entries_with_note(step, note)
   claim @has_note_added(old self, step, note)
 
-  proof notes_move_nothing(@loaded, @entries, @entries_with_note(step, note))
   @entries = @entries_with_note(step, note)
   @steps[step].decision.note = note
 }

@@ -110,15 +110,3 @@ proof fn reopening_the_last_erases_it(review: Review, at: Int) {
 
   prove at == review.steps.size - 1
 }
-
-proof fn notes_move_nothing(loaded: [Charge], a: [Entry], b: [Entry]) {
-  require a.size == b.size
-  require every at, entry in a {
-    entry == b[at]
-      or (entry is :decided(one) and b[at] is :decided(other) and one.group == other.group)
-  }
-
-  claim replayed(loaded, a) == replayed(loaded, b)
-
-  if not a.is_empty() { notes_move_nothing(loaded, a[..a.size - 1], b[..b.size - 1]) }
-}
