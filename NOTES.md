@@ -93,8 +93,8 @@
   `--print`, which would refuse it.
 - A review belongs to the exact bytes of its two bills, so a corrected bill needs a new review.
 - A release from before causes refuses a review that has one, and so never takes it for a group.
-- Unless it was the last thing done, a reopened decision stays in the review's file with its note,
-  since later steps depend on what it held. A release from before that refuses such a file.
+- A reopened decision stays in the review's file, with its note, unless it's the last entry there.
+  A release from before steps could be reopened refuses such a file, and still reads any other.
 - A review that was saved before flat rows were kept apart is refused, and left untouched, if any of
   its groups has the labels of a charge with both flat and metered rows, in either month or across
   the two. Otherwise it resumes with the same steps.

@@ -28,6 +28,9 @@ only if that group or cause was already drawn as the selected one when you press
 screen says that it was ignored, and an owner's question stays open with the name that you typed.
 The program can't see a delay between it and your terminal, as on a slow remote connection.
 
+Reopening a step makes what it settled unexplained again, and changes no other step. If a later one
+overlaps it, that keeps just what you were shown when you settled it.
+
 Rises and falls are queued separately, so one never cancels the other. A *hidden rise* is a charge
 whose own effects mostly cancel, as when its usage doubles while its price halves.
 
@@ -86,7 +89,7 @@ rounding, such as whole yen or many rounded rows, can still show as price.
 
 Two bills of a million rows and 200,000 charges load in about 2 seconds and 300 MB, and a decision
 on them, or `c`, takes up to about half a second. Resuming takes a further second or so for every
-100 decisions.
+100 decisions or reopenings.
 
 ## What's proved
 These hold for any bills, and any sequence of decisions, notes and undos. The proofs start from each
@@ -133,27 +136,32 @@ That main passes each stage's result on to the next is only tested.
 **Decisions.** What's said of a group here goes for a cause too.
 - A decision settles the selected group, with the count, totals and weight that were on offer. A
   note goes on the chosen step, and changes nothing else in it or in any other. An undo takes back
-  just the latest step, and leaves open just what was open before it. Each is made if it can be
-  saved and isn't ignored as below, and otherwise changes no step in the session. Nothing else
-  changes a step. Which key does which is only tested.
+  just the chosen step. Each is made if it can be saved and isn't ignored as below, and otherwise
+  changes no step in the session. Nothing else changes a step. Which key does which is only tested.
+- The chosen step is the selected one in the bridge, and the latest one in the queue. Once it's
+  reopened, its effects are open again, and the other steps keep their order, decisions, notes and
+  amounts. The bridge then selects the step that followed, or else the row above. An undo that's
+  refused keeps the selection, and gives a warning. Its words, and that the selected row is the one
+  that's drawn so, are only tested.
 - A group is settled only if it's the one that's recorded as drawn and selected when the key was
   pressed, with the very same charges and effects. Otherwise the key is marked as ignored, and an
   owner's question stays open with its name. That the record is of the frame that was up, and that
   the screen says a key was ignored, are only tested.
 - A group is sent to the name that was typed, or else to its own team.
 - Each effect of each charge is in exactly one step or in the remainder. A step has what its group
-  covers in what the earlier steps left: all that's left of those charges, or for a cause, just its
-  one effect. Settling a cause changes no other effect, and not the same one going the other way.
-  Settling a group that fell never settles a charge that rose.
+  covers in what was open when it was decided: all that was left of those charges, or for a cause,
+  just its one effect. Settling a cause changes no other effect, and not the same one going the
+  other way. Settling a group that fell never settles a charge that rose.
 - The steps plus the remainder equal the difference between the bills, to the cent and effect by
   effect. Each of those figures is the sum of its own charges, and so are each one's before and
   after, which are their real amounts. What's elsewhere is the rest of that difference. The bridge's
   running total starts at one bill, has no gaps and ends at the other. "Unexplained", "Expected" and
   "With owners" add up to the same difference. Which of the last two has a step is only tested.
-- The decisions in a session are always those that it last loaded or was able to save, and it only
-  loads a file that has the fingerprints it was given. The same groups on the same charges settle
-  the same amounts, whatever was undone on the way. What's written in the file, and that the
-  fingerprints are those of the two bills, are only tested.
+- The decisions and reopenings in a session are always those that it last loaded or was able to
+  save, and it only loads a file that has the fingerprints it was given. The same ones on the same
+  charges give the same steps, with the same amounts, so a step that was reopened doesn't come back.
+  What's written in the file, how it's read back, and that the fingerprints are those of the two
+  bills, are only tested.
 
 ## What's only tested
 Besides what's named above:
@@ -165,7 +173,7 @@ Besides what's named above:
   and notes leave the lists, the figures, and a cause's effect and currency in sight.
   Whatever is typed ahead, each step that's saved is compared with the screen from before the keys.
   A charge's name has its currency just if another charge differs only in that.
-- Any mix of causes, groups and undos is compared with a plain model, effect by effect.
+- Any mix of causes, groups and undos of any step is compared with a plain model, effect by effect.
 - The review file: that it reads back, survives a kill or a failing disk, isn't overwritten by a
   second session, and is refused for other bills. One that was saved before flat rows were kept
   apart, or before rounding was allowed for, either resumes with the same change in each step, or is
