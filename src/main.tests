@@ -252,10 +252,18 @@ test "whatever is typed ahead, only the group that was on the screen is settled,
       (shown, earlier) = (screen(session), saved_steps())
       can_note = not earlier.is_empty() and shown.contains("v bridge")
       type_unseen(session, keys, is_slow and can_note)
+      undos = keys.count(key => key is :undo)
+      var gone = 0
       for at, (title, change, decision) in saved_steps() {
-        // An earlier step may have a new note, which follows the colon.
-        if earlier.get(at) is some(step)
-            and (step.0, step.1, step.2.cut(':').0) == (title, change, decision.cut(':').0) {
+        // An earlier step may have a new note, which follows the colon. It may also have moved up,
+        // by at most one place for each u.
+        candidates = earlier[min(at + gone, earlier.size)..].first_items(undos - gone + 1)
+        skipped = candidates.find_where(step => {
+          (step.0, step.1, step.2.cut(':').0) == (title, change, decision.cut(':').0)
+        })
+
+        if skipped is some(count) {
+          gone += count
           continue
         }
 
@@ -264,6 +272,21 @@ test "whatever is typed ahead, only the group that was on the screen is settled,
 
       if screen(session).contains("which owner?") { press(session, "\x1b", "q quit") }
     }
+  })
+}
+
+test "keys behind a u in the bridge settle nothing, and the next step moves up as it was"
+    with scenarios {
+  with_sample(() => {
+    session = start(sample_totals)
+    for shown in ["+31,510.00", "+15,130.00", "+26,809.30"] {
+      press(session, "e", "Expected {shown}")
+    }
+
+    steps = saved_steps()
+    press(session, "v" + up, "╭ Fall in team analytics, service storage")
+    type_unseen(session, [:undo, :regroup, :expected, :expected], false)
+    expect saved_steps() == [steps[0], steps[2]]
   })
 }
 
@@ -813,6 +836,7 @@ test "whatever fails, a step that was shown as reopened is gone, and the next on
 
     was_reopened = screen(session).contains("Reopened")
     session.signal(:kill)
-    expect saved_steps() == [steps[1]] or (not was_reopened and saved_steps() == steps)
+    resumed = saved_steps()
+    expect resumed == [steps[1]] or (not was_reopened and resumed == steps)
   })
 }
