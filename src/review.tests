@@ -1,4 +1,3 @@
-import arrays
 import ./group { Trend }
 import ./helpers { Name, Sketch, charge_of, charges_of, group_of }
 
@@ -161,7 +160,10 @@ test "after any mix of causes, groups and undos, each effect is where a plain mo
   var review = Review(charges_of(sketches))
 
   // The model has each charge's three effects in the remainder, and in each step.
-  var left: List<[Int; 3]> = sketches.map(sketch => arrays.map(sketch.effects, each => Int(each)))
+  var left: List<[Int; 3]> = sketches.map(sketch => {
+    [Int(sketch.effects[0]), Int(sketch.effects[1]), Int(sketch.effects[2])]
+  })
+
   var taken = List<List<[Int; 3]>>()
   for move in moves.first_items(12) {
     match move {
