@@ -1,0 +1,59 @@
+# Reviews
+
+## 2027-01-07, at 3e2e8c5
+I read the code, and ran the built program on a terminal. These gave no fault:
+- 4,200 random actions on 60 pairs of bills, with 577 reopenings, notes, breakdowns and kills,
+  compared with a model in exact fractions.
+- Reopening by keys and by mouse, in a bridge that scrolls, and from two sessions at once.
+- Odd numbers, labels and line ends, screens down to 1 by 1, and bills from pipes. Review files that
+  were cut short, behind a symbolic link, or of other bills.
+- A million rows and 200,000 charges, which load in 2 s and 360 MB, with no key taking over 0.8 s.
+
+### Bugs
+**1. A save can fail without a word, if another key is typed right behind it.**
+- Input: on the sample bills, settle three causes, and give the last a note. Make the next save
+  fail, as by limiting the program's files to 100 bytes, with SIGXFSZ ignored. Press `n`, type more
+  of the note, and send Enter and `q` together.
+- Right answer: it says that the note wasn't saved. NOTES.md says "A decision, a note or an undo
+  that can't be saved isn't made, and the screen says so", and README.md allows typing ahead.
+- What it did: it printed "3 decisions saved", and exited with 0. No warning was ever written to the
+  terminal, and the new text is lost. With `c` in place of `q`, the message line is just blank.
+- An undo does the same, though the ticket says "Whenever a step isn't reopened, the screen says
+  why". Let a second session add a note. In the first, press `v` and Up, and send `u` and `v`
+  together. The step stays, and nothing is said.
+- It happens at a person's speed too. On 200,000 charges, after a second session had added a note,
+  I typed `c`, `u` and `v` 0.15 s apart. The undo was refused, and nothing was said.
+
+**2. Case isn't ignored in a currency's letters outside A to Z.**
+- Input: `t,s,eu,cpu,100,100,zł,0.25` in the earlier bill and `t,s,eu,cpu,100,200,ZŁ,0.25` in the
+  later, with the sample's columns. Press `c`.
+- Right answer: one charge, with a price rise of +25.00, as `pln` and `PLN` give. NOTES.md says that
+  case is ignored in a currency.
+- What it did: two charges, with a usage rise of +50.00 and a usage fall of -25.00, though usage
+  didn't move. The price rise isn't shown.
+
+### For the owner to decide
+Each of these follows README.md or NOTES.md, but could hurt someone. I saw them all.
+- **Should the keys behind an ignored one still act?** With one step settled, send Down, `e` and `u`
+  together. The `e` is ignored, so the `u` takes back the earlier step, and its note is gone for
+  good. A note that's typed behind such an `e` is added to the earlier step's note. Down, `o`,
+  `Kim`, Enter, `n`, `why?` leaves "Kimnwhy?" as the owner, for the next Enter to send to. The
+  screen does say that a key was ignored.
+- **Should rows that cancel inside one charge be pointed out?** Two fees with the same labels and
+  item, going from 1,000 to 90,000 and from 90,000 to 1,000, give "Nothing is left to explain".
+  SPEC.md wants a large rise presented when an unrelated fall hides it.
+- **Should a rise be settled as part of a "Fall"?** 1,000 units for 1,000,000.00 that become 2,000
+  free ones are one Fall of -1,000,000.00. Settling it takes a usage rise of +1,000,000.00 too,
+  which only the details and the causes show.
+- **Should the screen warn when an average may put the blame in the wrong place?**
+  - README.md's free tier shows as price +6,750.00, though no price moved.
+  - 100 units at 1.00 EUR at each of the rates 1.0 and 1.2, with the second growing to 900, show as
+    exchange rate +80.00, though neither rate moved.
+  - 1 unit at 1.4 yen that's billed as 1, growing to 10,000,000 units, shows as price +26,000.00
+    at a rate of 0.0065.
+  - 1 unit for exactly 0.001 that becomes 10,000,000 at 0.01 shows as all usage, though the price
+    rose tenfold.
+- **Should a review survive a bill that's saved again?** One blank line at the end of a bill gets
+  the review refused, though no charge changed. Unless she has the old file, she starts again.
+- **Should a reopened step's note stay in the review file?** It does unless that step was the last
+  entry, so anyone who is given the file can read it.
