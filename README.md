@@ -94,11 +94,12 @@ on them, or `c`, takes up to about half a second. Resuming takes a further secon
 ## What's proved
 These hold for any bills, and any sequence of decisions, notes and undos. The proofs start from each
 row's numbers and labels, and stop at the values that are given to the screen and to the file.
-That main passes each stage's result on to the next is only tested.
+What the screen then draws, which key does what, and that the program hands each stage's result on
+to the next, are only tested.
 
 **From rows to charges**
 - A row is flat just if its usage is blank or zero, and a credit just if its cost or its usage is
-  negative. Adding it puts all of it in the charge with those labels, and changes no other. Reading
+  negative. All of a row goes into the charge that has its labels, and none into any other. Reading
   the CSV's rows, numbers and labels is only tested.
 - Whatever is in either bill is one charge, with its own two amounts to the nearest cent. Nothing
   else is, so the charges add up to the two bills. That bills aren't refused needlessly is only
@@ -117,7 +118,8 @@ That main passes each stage's result on to the next is only tested.
   first. That none is listed twice, and the order of groups that tie on both, are only tested.
 - Whatever else falls, an open charge that rose is in the queue. Each group that has it isn't a
   fall, and weighs at least as much as that rise. A charge whose own effects cancel is in the queue
-  too, and weighs at least half of any effect that went up.
+  too, and weighs at least half of any effect that went up, though it may be listed as a fall. Rows
+  that cancel inside one charge aren't covered, as "The bills" explains.
 - Every unsettled effect that isn't zero is in just one cause, and no other is in any. A cause has
   each charge whose effect goes its way, in its team and service, its service or its currency. The
   causes have their true counts and sizes, largest first and then by fewer charges. The order of
@@ -126,42 +128,45 @@ That main passes each stage's result on to the next is only tested.
   open charges is in just one part, and no other charge is in any. The parts keep its trend, or its
   effect and direction, and have their true sizes, largest first. Which label it divides by is only
   tested.
-- A session starts on the whole queue of groups. The list changes only on request, which closes any
-  breakdown and selects the first row. A breakdown opens only on request, and on the selected group,
-  and going back always closes it. That any group of several charges can be broken down is only
-  tested.
+- A session starts on the whole queue of groups. It switches between groups and causes only when you
+  ask, which closes any breakdown and selects the first row. A breakdown opens only when you ask,
+  and on the selected group, and going back always closes it. That any group of several charges can
+  be broken down is only tested.
 - The groups or causes on offer, and the selected one's totals and effects, up and down, are never
   out of date. Its largest charge, and what's queued separately, are only tested.
 
-**Decisions.** What's said of a group here goes for a cause too.
+**Decisions.** What's said of a group here goes for a cause too. The *chosen* step is the selected
+one in the bridge, and the latest one in the queue.
 - A decision settles the selected group, with the count, totals and weight that were on offer. A
-  note goes on the chosen step, and changes nothing else in it or in any other. An undo takes back
-  just the chosen step. Each is made if it can be saved and isn't ignored as below, and otherwise
-  changes no step in the session. Nothing else changes a step. Which key does which is only tested.
-- The chosen step is the selected one in the bridge, and the latest one in the queue. Once it's
-  reopened, its effects are open again, and the other steps keep their order, decisions, notes and
-  amounts. The bridge then selects the step that followed, or else the row above. An undo that's
-  refused keeps the selection, and gives a warning. Its words, and that the selected row is the one
-  that's drawn so, are only tested.
-- A group is settled only if it's the one that's recorded as drawn and selected when the key was
-  pressed, with the very same charges and effects. Otherwise the key is marked as ignored, and an
-  owner's question stays open with its name. That the record is of the frame that was up, and that
-  the screen says a key was ignored, are only tested.
+  note goes on the chosen step, and changes nothing else. An undo reopens just the chosen step.
+  Nothing else changes a step.
+- Once a step is reopened, its effects are open again, and the other steps keep their order,
+  decisions, notes and amounts. The bridge then selects the step that followed, or else the row
+  above. An undo that's refused keeps the selection.
+- A decision, a note or an undo is made if it's saved, and otherwise changes no step in the session.
+  That you're told when it isn't saved is not proved: a key that's typed right behind it can clear
+  the warning before it's drawn (see REVIEWS.md).
+- The program keeps a record of what was drawn as selected when each key was pressed. A group is
+  settled only if it's the one in that record, with the very same charges and effects. Otherwise the
+  key is ignored, and an owner's question stays open with its name. That the record matches what was
+  on the screen is only tested.
 - A group is sent to the name that was typed, or else to its own team.
 - Each effect of each charge is in exactly one step or in the remainder. A step has what its group
   covers in what was open when it was decided: all that was left of those charges, or for a cause,
   just its one effect. Settling a cause changes no other effect, and not the same one going the
-  other way. Settling a group that fell never settles a charge that rose.
+  other way.
+- A "Fall" group never takes a charge whose unsettled effects add up to a rise. It can take one
+  effect that rose, along with a larger fall in the same charge.
 - The steps plus the remainder equal the difference between the bills, to the cent and effect by
-  effect. Each of those figures is the sum of its own charges, and so are each one's before and
-  after, which are their real amounts. What's elsewhere is the rest of that difference. The bridge's
-  running total starts at one bill, has no gaps and ends at the other. "Unexplained", "Expected" and
-  "With owners" add up to the same difference. Which of the last two has a step is only tested.
-- The decisions and reopenings in a session are always those that it last loaded or was able to
-  save, and it only loads a file that has the fingerprints it was given. The same ones on the same
-  charges give the same steps, with the same amounts, so a step that was reopened doesn't come back.
-  What's written in the file, how it's read back, and that the fingerprints are those of the two
-  bills, are only tested.
+  effect. The bridge's running total starts at one bill, has no gaps and ends at the other.
+  "Unexplained", "Expected" and "With owners" add up to the same difference. Whether a step counts
+  as "Expected" or as "With owners" is only tested.
+- The figures for a step, or for the remainder, are the sums of its own charges. Its before and
+  after are their real amounts, and before + change + elsewhere = after.
+- A session always has just the decisions and reopenings that it last loaded or saved. Replaying
+  those on the same charges gives the same steps and amounts, so a reopened step doesn't come back.
+  A review is loaded only if the fingerprints in it match. Writing the file, reading it back, and
+  taking those fingerprints from the two bills, are only tested.
 
 ## What's only tested
 Besides what's named above:
