@@ -57,3 +57,65 @@ Each of these follows README.md or NOTES.md, but could hurt someone. I saw them 
   the review refused, though no charge changed. Unless she has the old file, she starts again.
 - **Should a reopened step's note stay in the review file?** It does unless that step was the last
   entry, so anyone who is given the file can read it.
+
+## 2027-01-07, second review, at 17e7912
+The code is as it was for the review above, so its two bugs are still open. I ran the built program
+on a terminal, and tried what that review didn't. These gave no fault:
+- 6,000 generated reviews in the formats of four earlier releases, printed by those releases and by
+  this one. Each had the same change in every step, or was refused.
+- Pasting on the queue and into a note, clicks and resizing behind a question, Ctrl-Z, Ctrl-C,
+  SIGTERM, SIGHUP and `NO_COLOR`.
+- A review file that's deleted while in use, empty, in a missing folder, or one of the bills. Bills
+  that are swapped, the same, or changed while in use.
+- Stray quotes, a repeated header, extreme exponents, amounts in trillions, wide characters, and
+  `--owner` with accents, `ß` or a leading dash.
+
+### Bugs
+In both, the large bills have 200,000 charges, on which `u` takes about half a second.
+
+**1. An Esc that's typed ahead is lost, along with the next key. What follows then undoes or sends
+steps that she never chose.**
+- Input: on large bills, settle three groups and give each a note. Press `v`, Up, Up. Type `u`, Esc
+  and `n`, 0.15 s apart, to reopen the first step, go back to the queue and add to the latest note.
+  Then type `usual` and Enter.
+- Right answer: two steps are left, and the last one's note ends in "usual". That's what the same
+  keys at the same speed give on the sample bills. README.md says "You can type ahead, except to
+  settle".
+- What it did: neither Esc nor `n` did anything, and no key was said to be ignored. Each `u` of
+  "usual" then reopened a step, so the bridge was empty, with its notes gone, and that was saved.
+- An Esc that cancels a question is lost too. On large bills, type `e`, `o`, Esc and `n`, 0.1 s
+  apart, and then `launch` and Enter. The first group should get that note. It got none, and the
+  second group was settled as "Sent to launch".
+- To see the first case on the sample bills, send `u`, Esc and `n` in one write.
+
+**2. A click that's made while the program is busy selects another step than the one under the
+pointer, and `u` reopens that one.**
+- Input: on large bills, at 80 by 24, settle four groups and give each a note. Press `v`, and Up
+  three times. Press `u`, click the second step 0.12 s later, and press `u` 0.1 s after that. The
+  screen hadn't changed at the click or at the second `u`.
+- Right answer: the first and second steps are reopened, or the click and its `u` are ignored with a
+  warning. The ticket says "The step that's reopened is the one that was selected". NOTES.md lets a
+  `u` follow keys that were typed ahead, but a click points at a step that's on the screen.
+- What it did: it reopened the first and the third, whose note left the bridge with it. The third
+  was never clicked or drawn as selected. The second, which she clicked, stayed.
+- To see it on the sample bills, send `u`, `ESC[<0;10;8M`, `ESC[<0;10;8m` and `u` in one write.
+
+### For the owner to decide
+I saw each of these. None is plainly against README.md or NOTES.md, but each could hurt someone.
+- **Should the bridge show a step's whole title?** At 80 columns, take the parts of a usage rise in
+  `platform-engineering / Amazon Elastic Compute Cloud`, for `ap-southeast-1` and `ap-southeast-2`.
+  Their titles are cut to the same text in the list, in the details and after "Reopened:". So she
+  has only the amounts, owners and notes to tell her which one `u` will reopen.
+- **Should a zero-width space beside `item` get a bill refused, as a no-break one does?** With
+  U+200B after that name in both bills, the column is ignored. Two items that go from 1,000 to
+  90,000 and from 90,000 to 1,000 then give "Nothing is left to explain".
+- **Should a bill with no final line end get a warning?** One that's cut short in its last rate,
+  from `1.12` to `1.`, is accepted. A cost of 100 EUR then shows as exchange rate -12.00.
+- **Should a spreadsheet's total row be noticed?** `Total,,,,,100,USD,1` under a row of 100 doubles
+  the bill, and shows as price +100.00. It's refused if its rate is blank.
+- **Should `e` work when the screen is too small to show the group?** At 80 by 5 no group is drawn,
+  and `e` settles +31,510.00 of the sample. Rule 5 in NOTES.md wants it on the screen, but README.md
+  asks for 80 by 24.
+- **Which rule holds when a small free trial ends?** Half a free unit that becomes 1,000,000 at 0.01
+  shows as usage +10,000.00, by the allowance for rounding. NOTES.md also says, with no exception,
+  "A charge that stops being free is a price effect".
