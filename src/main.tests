@@ -840,3 +840,56 @@ test "whatever fails, a step that was shown as reopened is gone, and the next on
     expect resumed == [steps[1]] or (not was_reopened and resumed == steps)
   })
 }
+
+const escape = "\x1b"
+const stopped = "Press Esc to go on"
+
+// Types each piece in one write, once the one before it has had its effect. Returns the screen.
+fn type_each(session: HostProcess, pieces: [Str]) -> Text {
+  for keys in pieces {
+    session.type_text(keys)
+    _ = tasks.sleep(1s)
+  }
+
+  screen(session)
+}
+
+const sample_steps: List<(Text, Text, Text)> = [
+  ("Rise in region us-east", "+31,510.00", "Expected: one"),
+  ("Fall in team analytics, service storage", "-16,380.00", "Expected: two"),
+  ("Rise in service compute", "+11,679.30", "Expected: three"),
+  ("Hidden rise in analytics / warehouse / us-west", "+150.00", "Expected: four"),
+]
+
+// Starts a review of the sample bills, and makes the first few of those steps.
+fn start_with_steps(count: Size) -> HostProcess {
+  session = start(sample_totals)
+  for note in ["one", "two", "three", "four"][..count] {
+    press(session, "en{note}\r", "Noted: {note}")
+  }
+
+  session
+}
+
+test "the keys behind an ignored e leave the earlier step as it was" with scenarios {
+  (behind, later) = each(("u", ""), ("nwhy\r", ""), (escape, "u"))
+  with_sample(() => {
+    session = start_with_steps(1)
+    shown = type_each(session, [down + "e" + behind, later])
+    expect saved_steps() == sample_steps[..1] and shown.contains(stopped)
+
+    expect type_each(session, [escape, "e"]).contains("Unexplained +16,083.58")
+    expect saved_steps()[1] == ("Fall in analytics / storage / us-east", "-15,120.00", "Expected")
+  })
+}
+
+test "the keys behind an ignored Enter don't go into the owner's name" with scenarios {
+  with_sample(() => {
+    session = start_with_steps(0)
+    shown = type_each(session, [down + "oKim\rnwhy?", "\r"])
+    expect saved_steps().is_empty() and shown.contains(stopped)
+
+    _ = type_each(session, [escape, "\r"])
+    expect saved_steps() == [("Rise in service compute", "+30,091.30", "Sent to Kim")]
+  })
+}
