@@ -65,6 +65,11 @@ pub type App {
     }
   }
 
+  // Once a key has been ignored, nothing changes her review until the warning is cleared.
+  claim every method {
+    if old @has_ignored_key { @review == old @review }
+  }
+
   // The queue only gives way to a breakdown that she asks for.
   claim every method except [break_down] {
     @listing.breakdowns.size <= (old @listing.breakdowns).size

@@ -893,3 +893,58 @@ test "the keys behind an ignored Enter don't go into the owner's name" with scen
     expect saved_steps() == [("Rise in service compute", "+30,091.30", "Sent to Kim")]
   })
 }
+
+table Input  | keys: Str {
+  expected   | "e"
+  owner      | "o"
+  note       | "n"
+  undo       | "u"
+  finer      | "b"
+  causes     | "c"
+  bridge     | "v"
+  quit       | "q"
+  enter      | "\r"
+  escape     | "\x1b"
+  backspace  | "\x7f"
+  clear_line | "\x15"
+  down       | "\x1b[B"
+  end        | "\x1b[F"
+  alt_b      | "\x1bb"
+  paste      | "\x1b[200~text\x1b[201~"
+  click      | "\x1b[<0;10;9M\x1b[<0;10;9m"
+  wheel      | "\x1b[<65;10;9M\x1b[<65;15;9M\x1b[<65;10;9M\x1b[<65;15;9M"
+}
+
+fn keys_of(inputs: [Input]) -> Text { inputs.map(input => input.keys).join("") }
+
+// The ways to make the program stop, with keys that are typed together on a review of two steps.
+table Slip     | keys: Str {
+  unseen_group | "\x1b[Be"
+  unseen_cause | "ce"
+  last_row     | "\x1b[6~\x1b[6~e"
+  unseen_owner | "\x1b[BoKim\r"
+}
+
+// Returns the screen at the warning, after Esc and after Enter, and what's saved at each.
+fn after_slip(slip: Slip, behind: Str, later: Str) -> List<(Text, Text?)> {
+  main_host().edit_disk(disk => { _ = disk.files.swap_remove("review.json") })
+  session = start_with_steps(2)
+  _ = type_each(session, [slip.keys + behind])
+  outcomes =
+    [later, escape, "\r"].map(keys => (type_each(session, [keys]), read_file("review.json")))
+
+  session.signal(:kill)
+  outcomes
+}
+
+test "once it has stopped, nothing does anything until she presses Esc with the warning in sight" (
+  slip: Slip,
+  behind: [Input; 5],
+  later: [Input; 5],
+) with scenarios {
+  with_sample(() => {
+    outcomes = after_slip(slip, keys_of(behind), keys_of(later.filter(key => key is not :escape)))
+    expect outcomes == after_slip(slip, "", "")
+    expect outcomes[0].0.contains(stopped) and not outcomes[1].0.contains(stopped)
+  })
+}
