@@ -20,6 +20,7 @@
    elsewhere = after.
 10. The step that's reopened is the one that was selected.
 11. A step that I've seen reopened is still gone from the bridge when I resume.
+12. Once a key is ignored, nothing changes my review until I've seen the warning and cleared it.
 
 ## Other rules
 - A bill is a CSV file whose rows have a usage, a cost in some currency, and that currency's
@@ -85,7 +86,10 @@
 - A group or a cause counts as drawn once its frame has been written to the terminal, and only with
   the charges and effects that it had there. It still counts behind a question, but not while the
   bridge is shown or the program is suspended.
-- The screen says that a key was ignored until a key is pressed with that message in sight.
+- A warning counts as drawn in the same way, and an Esc that was pressed at one doesn't clear the
+  next. The wheel does nothing while the program is stopped.
+- A key that has no use where it's pressed does nothing, and doesn't stop the program. Nor does an
+  Enter with no owner to send to, which leaves the question open.
 - A decision, a note or an undo that can't be saved isn't made, and the screen says so. If the disk
   fails so late that the file may have it anyway, the screen says that, and to start again.
 - A session ends by saying how many decisions are saved only if the file is still as it left it.

@@ -18,8 +18,21 @@ pub type Notice = done(Text) | warning(Text)
 // undoing a cause can change a group's effects, or swap its charges, and leave both as they were.
 pub data Selection { proposal: Proposal, charges: Frozen<List<Charge>> }
 
+pub type Mishap = unseen_group
+
+pub fn Mishap.warning(self) -> Text {
+  match self {
+    :unseen_group =>
+      "A key was ignored: it would have settled a group that wasn't drawn as selected."
+  }
+}
+
+// The program can't know what she meant by the keys behind one that didn't work, so it stops until
+// she has seen why. Stops are numbered, so that the sight of one doesn't count for the next.
+pub data Stop { number: Size, mishap: Mishap }
+
 // What one frame shows, as far as it bears on a key that's pressed while it's on the screen.
-pub data Sight { selected: Selection? = none, says_ignored: Bool = false }
+pub data Sight { selected: Selection? = none, stop: Stop? = none }
 
 pub type App {
   journal: Journal,
@@ -35,9 +48,8 @@ pub type App {
   pub readonly notice: Notice? = none,
   // What was on the screen when the key that's being handled was pressed.
   pub readonly seen: Sight = Sight {},
-  // This isn't a notice, since the keys behind the ignored one could replace that before it's
-  // drawn.
-  pub readonly has_ignored_key: Bool = false,
+  pub readonly stop: Stop? = none,
+  stop_count: Size = 0,
 }
   // The decisions on the screen are always the ones that were last saved.
   claim @review.entries == @journal.entries
@@ -65,9 +77,20 @@ pub type App {
     }
   }
 
-  // Once a key has been ignored, nothing changes her review until the warning is cleared.
+  // Once it has stopped, nothing changes her review, and the warning stays until she clears it.
   claim every method {
-    if old @has_ignored_key { @review == old @review }
+    if old @stop is not none { @review == old @review }
+  }
+  claim every method except [go_on] {
+    if old @stop is not none { @stop == old @stop }
+  }
+
+  // No two stops have the same number.
+  claim every method {
+    @stop_count >= old @stop_count
+      and if @stop is some(stop) and @stop != old @stop {
+        old @stop_count < stop.number <= @stop_count
+      }
   }
 
   // The queue only gives way to a breakdown that she asks for.
@@ -131,19 +154,30 @@ fn App.selection(self) -> Selection? {
 
 // Returns what a frame would show now.
 pub fn App.sight(self) -> Sight {
-  Sight {
-    selected: if @bridge_row is none { @selection() } else { none },
-    says_ignored: @has_ignored_key,
-  }
+  Sight { selected: if @bridge_row is none { @selection() } else { none }, stop: @stop }
 }
 
 // Says what was on the screen when the keys that come next were pressed.
 pub fn App.expect_keys(edit self, take seen: Sight) {
   claim @seen == seen
-  claim @has_ignored_key == (old @has_ignored_key and not seen.says_ignored)
 
-  if seen.says_ignored { @has_ignored_key = false }
   @seen = seen
+}
+
+pub fn App.stop_for(edit self, take mishap: Mishap) {
+  claim if old @stop is none { @stop?.mishap == mishap }
+
+  if @stop is not none { return }
+  @stop_count += 1
+  @stop = Stop { number: @stop_count, mishap }
+}
+
+pub fn App.go_on(edit self) {
+  // The warning is cleared just if it was on the screen when the key was pressed.
+  claim @stop == if @seen.stop == old @stop { none } else { old @stop }
+  claim identical(self, App { ..old self, stop: @stop })
+
+  if @seen.stop == @stop { @stop = none }
 }
 
 // True if a group is selected, and it was on the screen that way when the key was pressed.
@@ -159,11 +193,11 @@ spec fn App.was_shown(self) -> Bool {
 
 pub fn App.settle(edit self, verdict: Verdict) {
   // The selected group is settled if she had seen it, unless that can't be saved.
-  claim if (old @listing).proposal() is not none {
+  claim if old @stop is none and (old @listing).proposal() is not none {
     if (old self).was_shown() {
       Journal.save called
     } else {
-      Journal.save never called and @has_ignored_key
+      Journal.save never called and @stop?.mishap == :unseen_group
     }
   }
 
@@ -173,8 +207,9 @@ pub fn App.settle(edit self, verdict: Verdict) {
     @review == old @review
   }
 
+  if @stop is not none { return }
   proposal = @proposal() else return
-  if not @has_seen_selection() { return @ignore_key() }
+  if not @has_seen_selection() { return @stop_for(:unseen_group) }
   decision = Decision { group: proposal.group, verdict }
   @journal.save(@review.entries + [:decided(decision)]) catch e { return @refuse(e) }
   proof queue.settling_takes_its_size(decision.group, @review.open)
@@ -182,8 +217,6 @@ pub fn App.settle(edit self, verdict: Verdict) {
   @notice = :done("{verdict.title()}: {decision.group.title()}. Press n to add a note.")
   @listing = Listing(@review.open, @listing.kind, @listing.breakdowns)
 }
-
-fn App.ignore_key(edit self) { @has_ignored_key = true }
 
 fn App.refuse(edit self, error: io.Error) {
   @notice = :warning(
@@ -215,13 +248,16 @@ spec fn App.has_chosen(self, step: Int) -> Bool {
 
 pub fn App.undo(edit self) {
   // Just the chosen step is taken back, unless that can't be saved.
-  claim (Journal.save called) == any at in 0..(old @review.steps).size { (old self).has_chosen(at) }
+  claim (Journal.save called)
+    == (old @stop is none and any at in 0..(old @review.steps).size { (old self).has_chosen(at) })
   claim if Journal.save returned _ {
     every at in 0..(old @review.steps).size {
       if (old self).has_chosen(at) { @review.has_reopened(old @review, at) }
     }
   } else {
-    @review == old @review and @bridge_row == old @bridge_row and @notice is some(:warning(_))
+    @review == old @review
+      and @bridge_row == old @bridge_row
+      and (@stop is not none or @notice is some(:warning(_)))
   }
 
   // The bridge then selects the step that followed it, or else the row above.
@@ -232,6 +268,7 @@ pub fn App.undo(edit self) {
     }
   }
 
+  if @stop is not none { return }
   step = @chosen_step() else {
     @notice = :warning(
       if @review.steps.is_empty() { "There's nothing to undo." } else { "To undo, select a step." }
@@ -331,13 +368,15 @@ spec fn App.has_owner_to_send_to(self) -> Bool {
 
 pub fn App.submit_answer(edit self) {
   // What she typed goes to the step or the group that she was asked about.
-  claim if old @question is some(:note(_)) { Journal.save called }
-  claim if old @question is some(:owner) and (old self).has_owner_to_send_to() {
+  claim if old @stop is none and old @question is some(:note(_)) { Journal.save called }
+  claim if old @stop is none
+      and old @question is some(:owner)
+      and (old self).has_owner_to_send_to() {
     if (old self).was_shown() {
       Journal.save called
     } else {
       Journal.save never called
-        and @has_ignored_key
+        and @stop?.mishap == :unseen_group
         and @question == :owner
         and @answer == old @answer
     }
@@ -361,13 +400,14 @@ pub fn App.submit_answer(edit self) {
     @review == old @review
   }
 
+  if @stop is not none { return }
   typed = Text(unicode.trim(@answer))
   question = @question else return
   match question {
     :owner => {
       owner = if typed.is_empty() { @suggested_owner() } else { typed }
       if owner.is_empty() { return }
-      if not @has_seen_selection() { return @ignore_key() }
+      if not @has_seen_selection() { return @stop_for(:unseen_group) }
       @settle(:sent_to(owner))
     }
     :note(step) => @set_note(step, typed)
@@ -377,6 +417,7 @@ pub fn App.submit_answer(edit self) {
 }
 
 fn App.set_note(edit self, step: Size, note: Str) {
+  proved require @stop is none
   claim Journal.save called
   claim if Journal.save returned _ {
     @review.has_note_added(old @review, step, note)

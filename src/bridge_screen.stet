@@ -83,7 +83,7 @@ fn bridge_screen(edit app: App, selected: Size) {
     })
   })
 
-  app.select_bridge_row(chosen)
+  if app.stop is none { app.select_bridge_row(chosen) }
   bridge_detail(rows[chosen])
 
   if ui.is_pressed(:char('n'), help: "note") { app.ask_note() }

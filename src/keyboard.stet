@@ -9,6 +9,7 @@ import ./app { App, Sight }
 import ./view
 
 const bytes_per_read = 4096
+const longest_wait_in_key = 1s  // This is from tui.InputParser.next_timeout.
 
 pub fn run_view(edit app: App) -> ui.Ending {
   drop_typed_ahead()
@@ -50,13 +51,16 @@ fn Backlog.mark_hidden(edit self) { @drawn = Sight {} }
 
 fn Backlog.add(edit self, take bytes: List<u8>) { @waiting.push_back(Keys { bytes, seen: @drawn }) }
 
-fn Backlog.take_keys(edit self, max_bytes: Size) -> List<u8>? {
+// A key goes with the frame that was up at its first byte. So if the view has only the start of
+// one, as it does after an Esc, it gets a byte at a time, and isn't told of a later frame.
+fn Backlog.take_keys(edit self, max_bytes: Size, is_mid_key: Bool) -> List<u8>? {
   var keys = try @waiting.pop_front()
-  if keys.bytes.size > max_bytes {
-    @waiting.push_front(Keys { bytes: keys.bytes.split_off(max_bytes), seen: keys.seen })
+  size = if is_mid_key { 1 } else { max_bytes }
+  if keys.bytes.size > size {
+    @waiting.push_front(Keys { bytes: keys.bytes.split_off(size), seen: keys.seen })
   }
 
-  @seen = keys.seen
+  if not is_mid_key { @seen = keys.seen }
   keys.bytes
 }
 
@@ -69,8 +73,10 @@ Watched is ScreenIo {
   forward size, palette, is_full_screen, hold, release, write, wait_for_resize
 
   fn read(self, max_bytes: Size) -> ScreenIo.read {
+    // The view has no timers, so it only limits this wait for the rest of a key.
+    is_mid_key = tasks.deadline_left() <= longest_wait_in_key
     loop {
-      if Typing.take_keys(max_bytes) is some(bytes) { return :bytes(bytes) }
+      if Typing.take_keys(max_bytes, is_mid_key) is some(bytes) { return :bytes(bytes) }
       outcome = ScreenIo.read(max_bytes)
       :bytes(typed) = outcome else return outcome
       Typing.add(typed)

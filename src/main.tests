@@ -149,6 +149,7 @@ test "a second e settles nothing until the next group has been drawn" with scena
     expect saved_steps() == [("Rise in region us-east", "+31,510.00", "Expected")]
     expect screen(session).contains("A key was ignored")
 
+    press(session, escape, "q quit")
     press(session, "e", "Expected: Fall in team analytics, service storage.")
     expect saved_steps()[1] == ("Fall in team analytics, service storage", "-16,380.00", "Expected")
     expect not screen(session).contains("ignored")
@@ -164,6 +165,7 @@ test "an e behind c settles nothing, though the cause has the drawn group's char
     press(session, "ce", "Queue: 1 cause")
     expect screen(session).contains("A key was ignored") and saved_steps().is_empty()
 
+    press(session, escape, "q quit")
     press(session, "e", "Nothing is left")
     expect saved_steps() == [("Usage rise in s / c / us", "+1.00", "Expected")]
   })
@@ -189,6 +191,7 @@ test "an Enter that's pressed before its group is drawn leaves the question open
     }
 
     expect screen(session).contains("A key was ignored")
+    press(session, escape, "Type a name")
     press(session, "\r", "With owners -16,380.00")
     expect saved_steps()[1]
       == ("Fall in team analytics, service storage", "-16,380.00", "Sent to Kim")
@@ -270,6 +273,7 @@ test "whatever is typed ahead, only the group that was on the screen is settled,
         expect shown.contains("╭ {title} ─") and shown.contains("Change {change} ")
       }
 
+      if screen(session).contains(stopped) { _ = type_each(session, [escape]) }
       if screen(session).contains("which owner?") { press(session, "\x1b", "q quit") }
     }
   })
@@ -946,5 +950,45 @@ test "once it has stopped, nothing does anything until she presses Esc with the 
     outcomes = after_slip(slip, keys_of(behind), keys_of(later.filter(key => key is not :escape)))
     expect outcomes == after_slip(slip, "", "")
     expect outcomes[0].0.contains(stopped) and not outcomes[1].0.contains(stopped)
+  })
+}
+
+test "the wheel doesn't move a list while it's stopped" with scenarios {
+  with_sample(() => {
+    expect after_slip(:last_row, Input.wheel.keys, Input.wheel.keys)
+      == after_slip(:last_row, "", "")
+  })
+}
+
+test "an Esc that was pressed at one warning doesn't clear the next" with scenarios {
+  with_sample(() => {
+    session = start_with_steps(1)
+    shown = type_each(session, [down + "e", escape + Input.paste.keys + "ce" + escape, "u"])
+    expect shown.contains("causes") and shown.contains(stopped)
+    expect saved_steps() == sample_steps[..1]
+  })
+}
+
+test "an Esc that's typed ahead doesn't clear the warning when a click comes just behind it"
+    with scenarios {
+  with_sample(() => {
+    session = start_with_steps(1)
+    session.type_text(down + "e" + escape)
+    _ = tasks.sleep(20ms)
+    expect screen(session).contains(stopped)
+    expect type_each(session, [Input.click.keys, "u"]).contains(stopped)
+    expect saved_steps() == sample_steps[..1]
+  })
+}
+
+test "Ctrl-C and Ctrl-Z work while it's stopped" with scenarios {
+  with_sample(() => {
+    session = start_with_steps(0)
+    press(session, down + "e", stopped)
+    written = session.terminal_output().size
+    _ = type_each(session, ["\x1a"])
+    expect session.terminal_output().size > written
+    session.type_text("\x03")
+    expect session.wait_for_exit(5s) == 130
   })
 }

@@ -58,7 +58,7 @@ fn queue_table(edit app: App) {
     (row, column) => { queue_cell(app.listing.proposals[row], columns[column]) },
   )
 
-  if selected != app.listing.selected { app.select(selected) }
+  if app.stop is none and selected != app.listing.selected { app.select(selected) }
 }
 
 // A currency can have any name, so it's cut off before it crowds out the other columns.

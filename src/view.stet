@@ -23,6 +23,7 @@ fn trend_style(trend: Trend) -> Style {
 
 // This runs again after every key, so change the state only inside a handler.
 pub fn show(edit app: App) {
+  hold_input_while_stopped(edit app)
   balance(app)
   if app.bridge_row is some(row) { bridge_screen(edit app, row) } else { queue_screen(edit app) }
   if ui.is_pressed(:char('u'), help: "undo") { app.undo() }
@@ -33,15 +34,22 @@ pub fn show(edit app: App) {
     none => ui.label("")
   }
 
-  if app.has_ignored_key {
-    ui.text(
-      "A key was ignored: it would have settled a group that wasn't drawn as selected.",
-      style: warning,
-    )
+  if app.stop is some(stop) {
+    clipped(() => ui.text(stop.mishap.warning(), style: warning))
+    ui.label("Press Esc to go on. Until then, other keys do nothing.", style: warning)
+  } else {
+    ui.key_help()
   }
 
-  ui.key_help()
   if app.question is some(question) { question_dialog(edit app, question) }
+}
+
+fn hold_input_while_stopped(edit app: App) {
+  ui.intercept_keys(event => {
+    if app.stop is none or event is :key(:char('c' | 'z'), :ctrl) { return false }
+    if event is :key(:escape, :plain) { app.go_on() }
+    true
+  })
 }
 
 fn question_dialog(edit app: App, question: Question) {
@@ -56,7 +64,8 @@ fn question_dialog(edit app: App, question: Question) {
     clipped(() => ui.text(subject.title(), style: strong))
     if ui.text_input("answer", edit app.answer, placeholder: placeholder) { app.submit_answer() }
     if ui.is_pressed(:escape) { app.cancel_question() }
-    ui.label("Type {wanted} and press Enter, or press Esc to cancel.", style: muted)
+    hint = "Type {wanted} and press Enter, or press Esc to cancel."
+    ui.label(if app.stop is none { hint } else { "" }, style: muted)
   })
 }
 

@@ -123,11 +123,12 @@ test "a group in which undos have swapped one charge for its double isn't the on
   expect desk.app.review.steps.size == 1 and screen.contains("A key was ignored")
 }
 
-test "the screen says that a key was ignored whatever is typed behind it, until her next key" {
+test "the screen says that a key was ignored whatever is typed behind it, until she presses Esc" {
   var desk = sample()
   screen = desk.press_at_once("ee" + each("", "nLaunch\r", "v", "b", "u", "ue"))
   expect screen.contains("A key was ignored")
-  expect not desk.press_at_once(down).contains("ignored")
+  expect desk.press_at_once(down) == screen
+  expect not desk.press_at_once(escape).contains("ignored")
 }
 
 test "the queue ends when every rise and fall is settled" {
