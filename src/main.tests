@@ -992,3 +992,42 @@ test "Ctrl-C and Ctrl-Z work while it's stopped" with scenarios {
     expect session.wait_for_exit(5s) == 130
   })
 }
+
+fn fill_disk() {
+  main_host().edit_disk(disk => { disk.free_bytes = 0 })
+}
+
+test "a q behind a note that can't be saved doesn't hide the warning" with scenarios {
+  with_sample(() => {
+    session = start_with_steps(3)
+    fill_disk()
+    shown = type_each(session, ["n", " more", "\rq"])
+    expect session.exit_code() is none
+    expect shown.contains("can't be saved") and shown.contains(stopped)
+
+    expect type_each(session, [escape, "q"]).contains("3 decisions saved")
+    expect session.exit_code() == 0 and saved_steps() == sample_steps[..3]
+  })
+}
+
+test "Ctrl-C prints the warning of a failed save, whether or not it has been drawn" with scenarios {
+  (behind, later) = each(("q", "\x03"), ("\x03", ""))
+  with_sample(() => {
+    session = start_with_steps(3)
+    fill_disk()
+    left = type_each(session, ["n", " more", "\r" + behind, later])
+    expect session.exit_code() == 130
+    expect left.starts_with("Not done, since it can't be saved: \"review.json\"")
+  })
+}
+
+test "a v behind an undo that's refused doesn't hide the warning" with scenarios {
+  with_sample(() => {
+    first = start_with_steps(3)
+    press(start(sample_totals), "n more\r", "Noted: three more")
+    shown = type_each(first, ["v", up, "uv"])
+    expect shown.contains("the review file has changed") and shown.contains(stopped)
+    expect shown.contains("╭ Bridge")
+    for (_, change, _) in sample_steps[..3] { expect shown.contains(" {change} ") }
+  })
+}
