@@ -85,6 +85,11 @@ pub type App {
     if old @stop is not none { @stop == old @stop }
   }
 
+  // Whatever fails to save, it stops.
+  claim every method {
+    if Journal.save failed _ { @stop is not none }
+  }
+
   // No two stops have the same number.
   claim every method {
     @stop_count >= old @stop_count

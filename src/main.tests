@@ -922,18 +922,25 @@ table Input  | keys: Str {
 fn keys_of(inputs: [Input]) -> Text { inputs.map(input => input.keys).join("") }
 
 // The ways to make the program stop, with keys that are typed together on a review of two steps.
-table Slip     | keys: Str {
-  unseen_group | "\x1b[Be"
-  unseen_cause | "ce"
-  last_row     | "\x1b[6~\x1b[6~e"
-  unseen_owner | "\x1b[BoKim\r"
+table Slip          | keys: Str         | is_disk_full: Bool {
+  unseen_group      | "\x1b[Be"         | false
+  unseen_cause      | "ce"              | false
+  last_row          | "\x1b[6~\x1b[6~e" | false
+  unseen_owner      | "\x1b[BoKim\r"    | false
+  unsaved_group     | "e"               | true
+  unsaved_owner     | "oKim\r"          | true
+  unsaved_note      | "n more\r"        | true
+  unsaved_undo      | "u"               | true
+  unsaved_reopening | "v\x1b[Au"        | true
 }
 
 // Returns the screen at the warning, after Esc and after Enter, and what's saved at each.
 fn after_slip(slip: Slip, behind: Str, later: Str) -> List<(Text, Text?)> {
   main_host().edit_disk(disk => { _ = disk.files.swap_remove("review.json") })
   session = start_with_steps(2)
+  if slip.is_disk_full { fill_disk() }
   _ = type_each(session, [slip.keys + behind])
+  main_host().edit_disk(disk => { disk.free_bytes = Int.max_value() })
   outcomes =
     [later, escape, "\r"].map(keys => (type_each(session, [keys]), read_file("review.json")))
 
