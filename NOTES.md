@@ -20,7 +20,9 @@
    elsewhere = after.
 10. The step that's reopened is the one that was selected.
 11. A step that I've seen reopened is still gone from the bridge when I resume.
-12. Once a key is ignored, nothing changes my review until I've seen the warning and cleared it.
+12. Once a key is ignored or a save fails, nothing changes my review until I've seen the warning and
+    cleared it.
+13. I'm always told when something wasn't saved.
 
 ## Other rules
 - A bill is a CSV file whose rows have a usage, a cost in some currency, and that currency's
@@ -90,8 +92,9 @@
   next. The wheel does nothing while the program is stopped.
 - A key that has no use where it's pressed does nothing, and doesn't stop the program. Nor does an
   Enter with no owner to send to, which leaves the question open.
-- A decision, a note or an undo that can't be saved isn't made, and the screen says so. If the disk
-  fails so late that the file may have it anyway, the screen says that, and to start again.
+- A decision, a note or an undo that can't be saved isn't made, and the Enter that ended its question
+  still closes that. If the disk fails so late that the file may have it anyway, the warning says
+  that, and to start again. A signal that ends the program there prints the warning, as Ctrl-C does.
 - A session ends by saying how many decisions are saved only if the file is still as it left it.
 - A review's file is made by its first decision. A session that ends without one doesn't suggest
   `--print`, which would refuse it.

@@ -18,12 +18,13 @@ pub type Notice = done(Text) | warning(Text)
 // undoing a cause can change a group's effects, or swap its charges, and leave both as they were.
 pub data Selection { proposal: Proposal, charges: Frozen<List<Charge>> }
 
-pub type Mishap = unseen_group
+pub type Mishap = unseen_group | not_saved(warning: Text)
 
 pub fn Mishap.warning(self) -> Text {
   match self {
     :unseen_group =>
       "A key was ignored: it would have settled a group that wasn't drawn as selected."
+    :not_saved(warning) => warning
   }
 }
 
@@ -85,9 +86,9 @@ pub type App {
     if old @stop is not none { @stop == old @stop }
   }
 
-  // Whatever fails to save, it stops.
+  // Whatever fails to save, it stops, and that's the reason that it gives.
   claim every method {
-    if Journal.save failed _ { @stop is not none }
+    if Journal.save failed _ { @stop?.mishap is some(:not_saved(_)) }
   }
 
   // No two stops have the same number.
@@ -224,15 +225,18 @@ pub fn App.settle(edit self, verdict: Verdict) {
 }
 
 fn App.refuse(edit self, error: io.Error) {
-  @notice = :warning(
-    if error.reason is :changed {
-      "Not done: the review file has changed. Start the program again to load it."
-    } else if @matches_file() {
-      "Not done, since it can't be saved: {error}"
-    } else {
-      // Putting the old file back could fail too, or erase the same decision by another session.
-      "That may or may not have been saved, so start the program again to see: {error}"
-    }
+  @notice = none
+  @stop_for(
+    :not_saved(
+      if error.reason is :changed {
+        "Not done: the review file has changed. Start the program again to load it."
+      } else if @matches_file() {
+        "Not done, since it can't be saved: {error}"
+      } else {
+        // Putting the old file back could fail too, or erase the same decision by another session.
+        "That may or may not have been saved, so start the program again to see: {error}"
+      }
+    )
   )
 }
 

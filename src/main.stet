@@ -137,7 +137,11 @@ fn run(options: Options) -> u8 {
       print(report.closing_text(app.review, app.matches_file(), app.has_file()))
       0
     }
-    :interrupted => 130  // as a shell reports Ctrl-C
+    :interrupted => {
+      // The screen has gone, and may never have shown this.
+      if app.stop?.mishap is some(:not_saved(warning)) { print(warning) }
+      130  // as a shell reports Ctrl-C
+    }
   }
 }
 

@@ -565,7 +565,8 @@ test "a session ends by saying what's saved just if the file still has its decis
       :nothing | :undone_elsewhere => {}
     })
 
-    session.type_text(if mishap is :full_disk | :failed_sync { "uq" } else { "q" })
+    if mishap is :full_disk | :failed_sync { _ = type_each(session, ["u", escape]) }
+    session.type_text("q")
     expect session.wait_for_exit(5s) == 0
     is_kept = mishap is not :unreadable and read_file("review.json") == saved
     expect is_kept == (mishap is :nothing | :full_disk)

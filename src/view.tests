@@ -865,3 +865,12 @@ test "whichever steps are reopened, each is the one on the screen, and the other
     _ = desk.press("v")
   }
 }
+
+test "however long the labels and the warning are, the screen says how to go on" {
+  name = "lengthy ".repeat(60)
+  var desk = Desk([charge_of("{name}/{name}/{name}", 999_999_999_999_00, 5_00)])
+  _ = desk.press(each("", "c", "o", "ev"))
+  desk.app.stop_for(:not_saved("Not done: {name}"))
+  screen = desk.press("")
+  expect screen.contains("Not done: lengthy") and screen.contains("Press Esc to go on")
+}
