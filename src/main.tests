@@ -1039,3 +1039,32 @@ test "a v behind an undo that's refused doesn't hide the warning" with scenarios
     for (_, change, _) in sample_steps[..3] { expect shown.contains(" {change} ") }
   })
 }
+
+test "an Esc that's joined to the next key doesn't let a note's letters empty the bridge"
+    with scenarios {
+  with_sample(() => {
+    session = start_with_steps(3)
+    shown = type_each(session, ["v", up, up, "u" + escape + "n", "usual", "\r"])
+    expect saved_steps() == sample_steps[1..3]
+    expect shown.contains(stopped) and shown.contains("Unexplained +37,174.28")
+
+    cleared = type_each(session, [escape])
+    expect cleared.contains("╭ Bridge") and not cleared.contains(stopped)
+    _ = type_each(session, [escape, "n", " usual", "\r"])
+    expect saved_steps().map(step => step.2) == ["Expected: two", "Expected: three usual"]
+  })
+}
+
+test "an Esc that's joined to the next key doesn't turn a note into an owner" with scenarios {
+  with_sample(() => {
+    session = start_with_steps(0)
+    shown = type_each(session, ["eo" + escape + "n", "launch", "\r"])
+    expect saved_steps() == [("Rise in region us-east", "+31,510.00", "Expected")]
+    expect shown.contains(stopped) and shown.contains("Expected +31,510.00   With owners 0.00")
+
+    expect type_each(session, [escape]).contains("which owner?")
+    expect not type_each(session, [escape]).contains("which owner?")
+    noted = type_each(session, ["n", "one two", escape + "b", "X", "\r"])
+    expect saved_steps()[0].2 == "Expected: one Xtwo" and not noted.contains(stopped)
+  })
+}
