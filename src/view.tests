@@ -874,3 +874,31 @@ test "however long the labels and the warning are, the screen says how to go on"
   screen = desk.press("")
   expect screen.contains("Not done: lengthy") and screen.contains("Press Esc to go on")
 }
+
+// Every ASCII key, one that isn't, an arrow, a function key, and a paste.
+fn keys_to_try() -> List<Text> {
+  List.filled_by(128, code => "{Char(u8(code))}") + ["ł", up, "\x1bOP", pasted("text")]
+}
+
+test "whatever is right behind an Esc, both keys count or the program stops" {
+  (earlier, key) = (each("", "b", "v", "n", "o"), each(keys_to_try()))
+  hurried = after_keys(earlier, [escape + key + "u"])
+  edits_text = earlier is "n" | "o" and key is "b" | "d" | "f" | "\x7f" | "\x1f"
+  if edits_text {
+    expect hurried.0.contains("and press Enter")
+  } else if hurried.0.contains("Press Esc to go on") {
+    expect hurried.1 == after_keys(earlier, []).1
+  } else {
+    expect hurried == after_keys(earlier, [escape, key, "u"])
+  }
+}
+
+// Settles a group and presses some keys, and then types each burst. Returns the screen, and the
+// decisions along with what's in the question.
+fn after_keys(earlier: Str, bursts: [Text]) -> (Text, (List<Decision>, Text)) {
+  Fs.files.clear()
+  var desk = sample()
+  var screen = desk.press("enone two\r" + earlier)
+  for keys in bursts { screen = desk.press_at_once(keys) }
+  (screen, (desk.decisions(), desk.app.answer))
+}
