@@ -90,8 +90,9 @@
   bridge is shown or the program is suspended.
 - A warning counts as drawn in the same way, and an Esc that was pressed at one doesn't clear the
   next. The wheel does nothing while the program is stopped.
-- A key that has no use where it's pressed does nothing, and doesn't stop the program. Nor does an
-  Enter with no owner to send to, which leaves the question open.
+- A key that has no use where it's pressed does nothing, and doesn't stop the program, unless it has
+  Alt or comes as an escape sequence that the program doesn't know. Nor does an Enter with no owner
+  to send to stop it. That leaves the question open.
 - A decision, a note or an undo that can't be saved isn't made, and the Enter that ended its question
   still closes that. If the disk fails so late that the file may have it anyway, the warning says
   that, and to start again. A signal that ends the program there prints the warning, as Ctrl-C does.

@@ -18,12 +18,13 @@ pub type Notice = done(Text) | warning(Text)
 // undoing a cause can change a group's effects, or swap its charges, and leave both as they were.
 pub data Selection { proposal: Proposal, charges: Frozen<List<Charge>> }
 
-pub type Mishap = unseen_group | not_saved(warning: Text)
+pub type Mishap = unseen_group | joined_escape | not_saved(warning: Text)
 
 pub fn Mishap.warning(self) -> Text {
   match self {
     :unseen_group =>
       "A key was ignored: it would have settled a group that wasn't drawn as selected."
+    :joined_escape => "A key was ignored: Esc with a key right behind it can't be told from Alt."
     :not_saved(warning) => warning
   }
 }

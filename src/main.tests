@@ -923,16 +923,18 @@ table Input  | keys: Str {
 fn keys_of(inputs: [Input]) -> Text { inputs.map(input => input.keys).join("") }
 
 // The ways to make the program stop, with keys that are typed together on a review of two steps.
-table Slip          | keys: Str         | is_disk_full: Bool {
-  unseen_group      | "\x1b[Be"         | false
-  unseen_cause      | "ce"              | false
-  last_row          | "\x1b[6~\x1b[6~e" | false
-  unseen_owner      | "\x1b[BoKim\r"    | false
-  unsaved_group     | "e"               | true
-  unsaved_owner     | "oKim\r"          | true
-  unsaved_note      | "n more\r"        | true
-  unsaved_undo      | "u"               | true
-  unsaved_reopening | "v\x1b[Au"        | true
+table Slip           | keys: Str         | is_disk_full: Bool {
+  unseen_group       | "\x1b[Be"         | false
+  unseen_cause       | "ce"              | false
+  last_row           | "\x1b[6~\x1b[6~e" | false
+  unseen_owner       | "\x1b[BoKim\r"    | false
+  joined_escape      | "\x1bn"           | false
+  joined_in_question | "oKim\x1bn"       | false
+  unsaved_group      | "e"               | true
+  unsaved_owner      | "oKim\r"          | true
+  unsaved_note       | "n more\r"        | true
+  unsaved_undo       | "u"               | true
+  unsaved_reopening  | "v\x1b[Au"        | true
 }
 
 // Returns the screen at the warning, after Esc and after Enter, and what's saved at each.

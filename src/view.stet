@@ -24,6 +24,7 @@ fn trend_style(trend: Trend) -> Style {
 // This runs again after every key, so change the state only inside a handler.
 pub fn show(edit app: App) {
   hold_input_while_stopped(edit app)
+  catch_joined_escape(edit app)
   balance(app)
   if app.bridge_row is some(row) { bridge_screen(edit app, row) } else { queue_screen(edit app) }
   if ui.is_pressed(:char('u'), help: "undo") { app.undo() }
@@ -52,6 +53,22 @@ fn hold_input_while_stopped(edit app: App) {
   })
 }
 
+// Esc and a key right behind it arrive as Alt with that key, or if it's one such as O or [, as an
+// unknown sequence. This only gets what the focused control leaves, so a question keeps its Alt
+// keys.
+fn catch_joined_escape(edit app: App) {
+  ui.on_event(event => {
+    is_joined = match event {
+      :key(_, mods) => mods.has_alt
+      :unknown(bytes) => bytes.starts_with("\x1b")
+      else => false
+    }
+
+    if is_joined { app.stop_for(:joined_escape) }
+    is_joined
+  })
+}
+
 fn question_dialog(edit app: App, question: Question) {
   (title, subject) = match question {
     :owner => ("Send to which owner?", app.proposal()?.group else panic("a group is selected"))
@@ -64,6 +81,7 @@ fn question_dialog(edit app: App, question: Question) {
     clipped(() => ui.text(subject.title(), style: strong))
     if ui.text_input("answer", edit app.answer, placeholder: placeholder) { app.submit_answer() }
     if ui.is_pressed(:escape) { app.cancel_question() }
+    catch_joined_escape(edit app)
     hint = "Type {wanted} and press Enter, or press Esc to cancel."
     ui.label(if app.stop is none { hint } else { "" }, style: muted)
   })
