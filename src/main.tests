@@ -4,7 +4,7 @@ import extra/tui
 import server/scenarios {
   HostProcess, becomes_true, main_host, read_file, run_command, start_command, write_file,
 }
-import ./helpers { csv_of, december, header, item_header, november }
+import ./helpers { click, csv_of, december, header, item_header, november }
 
 const may = header + "web,compute,us,100,100,USD,1\ndata,storage,eu,50,500,EUR,1.1\n"
 const june = header + "web,compute,us,400,400,USD,1\ndata,storage,eu,50,400,EUR,1.1\n"
@@ -1068,5 +1068,18 @@ test "an Esc that's joined to the next key doesn't turn a note into an owner" wi
     expect not type_each(session, [escape]).contains("which owner?")
     noted = type_each(session, ["n", "one two", escape + "b", "X", "\r"])
     expect saved_steps()[0].2 == "Expected: one Xtwo" and not noted.contains(stopped)
+  })
+}
+
+test "a click on a step that has since moved doesn't reopen another" with scenarios {
+  with_sample(() => {
+    session = start_with_steps(4)
+    expect type_each(session, ["v", up, up, up]).lines()[7].contains("-16,380.00")
+    shown = type_each(session, ["u" + click(8) + "u"])
+    expect saved_steps() == sample_steps[1..]
+    expect shown.contains(stopped) and shown.contains("Unexplained +37,024.28")
+
+    expect type_each(session, [escape, click(7), "u"]).contains("Unexplained +20,644.28")
+    expect saved_steps() == sample_steps[2..]
   })
 }
