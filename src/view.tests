@@ -2,7 +2,7 @@
 import system { FakeDisk }
 import ./charge { Charge, Effects }
 import ./group { weight }
-import ./helpers { Sketch, bill_of, charge_of, charges_of, december, item_header, november }
+import ./helpers { Sketch, bill_of, charge_of, charges_of, click, december, item_header, november }
 import ./journal { Fingerprints, Journal }
 import ./review { Decision }
 import ./bill
@@ -31,9 +31,14 @@ fn Desk.press(edit self, keys: Str) -> Text {
 
 // The same, for keys that are all pressed before the screen changes.
 fn Desk.press_at_once(edit self, keys: Str) -> Text {
-  @session.send_keys(keys)
   @app.expect_keys(@app.sight())
-  text_of(@session.render((edit provider) => with ui.View = edit provider { show(edit @app) }))
+  text_of(@press_unseen(keys))
+}
+
+// Returns the frame after more keys that were pressed along with the last ones.
+fn Desk.press_unseen(edit self, keys: Str) -> Frame {
+  @session.send_keys(keys)
+  @session.render((edit provider) => with ui.View = edit provider { show(edit @app) })
 }
 
 // Each run of spaces is shortened to one.
@@ -901,4 +906,69 @@ fn after_keys(earlier: Str, bursts: [Text]) -> (Text, (List<Decision>, Text)) {
   var screen = desk.press("enone two\r" + earlier)
   for keys in bursts { screen = desk.press_at_once(keys) }
   (screen, (desk.decisions(), desk.app.answer))
+}
+
+// Returns the list's row on each line of a frame, or "" where there's none or a question is over
+// it.
+fn rows_by_line(frame: Frame) -> List<Text> {
+  lines = frame.text().lines()
+  top = lines.find_where(line => line.starts_with("╭")) else panic("there's a panel")
+  bottom = lines.find_where(line => line.starts_with("╰")) else panic("there's a panel")
+  List.filled_by(frame.rows, at => {
+    is_clear = top + 2 <= at < bottom and lines[at].count("│") == 2 and not lines[at].contains("─")
+    if is_clear { row_words(lines[at]) } else { "" }
+  })
+}
+
+// Leaves out the borders, the scrollbar and the spacing.
+fn row_words(line: Str) -> Text {
+  line.replace("│", "").replace("┃", "").words().list().join(" ")
+}
+
+const page_down = "\x1b[6~"
+
+test "whatever is ahead of a click, it selects the row that was drawn there, or the program stops" {
+  earlier = each("", "c" + page_down, "b", "v", "v" + up + up, "n", "vn")
+  ahead = each("", up, down, page_down, "\x1b[H", "e", "u", "b", "c", "v", "nwhy\r")
+  var desk = sample_bills()
+  _ = desk.press("ceeeeeeeeen" + pasted("A long reply. ".repeat(30)) + "eec" + earlier)
+  _ = desk.press_at_once("")
+  drawn = rows_by_line(desk.press_unseen(""))
+  moved = desk.press_unseen(if desk.app.question is none { ahead } else { "\r" + ahead })
+  expect desk.app.stop is none
+
+  for at, row in drawn {
+    var clicker = copy desk
+    clicked = clicker.press_unseen(click(at + 1))
+    selected = row_words(ui.highlighted_text(clicked))
+    if clicker.app.stop is not none {
+      expect rows_by_line(moved) != drawn and (row != "" or rows_by_line(moved)[at] != "")
+      expect selected == row_words(ui.highlighted_text(moved))
+    } else {
+      expect selected == if row == "" { row_words(ui.highlighted_text(moved)) } else { row }
+    }
+  }
+}
+
+test "a click counts behind keys that leave its row where it was drawn" {
+  (earlier, ahead) = each(("", down), ("", "nwhy\r"), ("nwhy", "\r"), ("", "vv"), ("", "bcc"))
+  var desk = sample_bills()
+  _ = desk.press("e" + earlier)
+  screen = desk.press_at_once(ahead + click(8))
+  expect desk.app.listing.selected == 2 and not screen.contains("ignored")
+}
+
+test "a click is ignored if the list has changed or scrolled, or a question was over its row" {
+  (earlier, ahead, line) = each(
+    ("", "c", 8),
+    ("", "v", 7),
+    ("", "u", 6),
+    ("", down.repeat(8), 8),
+    ("v", "v", 12),
+    ("n", "\r", 11),
+    ("ev", "u", 7),
+  )
+  var desk = sample_bills()
+  _ = desk.press("e" + earlier)
+  expect desk.press_at_once(ahead + click(line)).contains("A click was ignored")
 }
