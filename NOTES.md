@@ -90,6 +90,9 @@
   bridge is shown or the program is suspended.
 - A warning counts as drawn in the same way, and an Esc that was pressed at one doesn't clear the
   next. The wheel does nothing while the program is stopped.
+- For a click, a list has changed if it has other rows, or if another row is now under the pointer,
+  as after scrolling or where a question was drawn. A note or a new selection doesn't change it. A
+  click does nothing if it's on no row, then or now, or if a question is open when it's handled.
 - A key that has no use where it's pressed does nothing, and doesn't stop the program, unless it has
   Alt or comes as an escape sequence that the program doesn't know. Nor does an Enter with no owner
   to send to stop it. That leaves the question open.

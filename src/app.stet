@@ -1,9 +1,10 @@
 // The state of the interface, and what the analyst can do to it. It knows nothing about the screen.
 import io
 import unicode
-import ./charge { Charge, all_effects }
-import ./group { Label, weight, weight_of }
+import ./charge { Charge, Totals, all_effects }
+import ./group { Group, Label, weight, weight_of }
 import ./journal { Journal }
+import ./layout { Layout }
 import ./listing { Breakdown, Listing }
 import ./money { Cents }
 import ./queue { Proposal }
@@ -18,13 +19,14 @@ pub type Notice = done(Text) | warning(Text)
 // undoing a cause can change a group's effects, or swap its charges, and leave both as they were.
 pub data Selection { proposal: Proposal, charges: Frozen<List<Charge>> }
 
-pub type Mishap = unseen_group | joined_escape | not_saved(warning: Text)
+pub type Mishap = unseen_group | joined_escape | moved_row | not_saved(warning: Text)
 
 pub fn Mishap.warning(self) -> Text {
   match self {
     :unseen_group =>
       "A key was ignored: it would have settled a group that wasn't drawn as selected."
     :joined_escape => "A key was ignored: Esc with a key right behind it can't be told from Alt."
+    :moved_row => "A click was ignored: the list had changed since it was drawn."
     :not_saved(warning) => warning
   }
 }
@@ -33,8 +35,16 @@ pub fn Mishap.warning(self) -> Text {
 // she has seen why. Stops are numbered, so that the sight of one doesn't count for the next.
 pub data Stop { number: Size, mishap: Mishap }
 
+// What's in the list that's shown. The bridge's doesn't have the notes.
+pub type Rows = queue(Frozen<List<Proposal>>) | bridge(List<(Group, Verdict, Totals)>)
+
 // What one frame shows, as far as it bears on a key that's pressed while it's on the screen.
-pub data Sight { selected: Selection? = none, stop: Stop? = none }
+pub data Sight {
+  selected: Selection? = none,
+  stop: Stop? = none,
+  rows: Rows? = none,
+  layout: Layout = Layout {},
+}
 
 pub type App {
   journal: Journal,
@@ -48,6 +58,8 @@ pub type App {
   pub answer: Text = "",
   // Says what the last key did.
   pub readonly notice: Notice? = none,
+  // The view keeps this up to date.
+  pub layout: Layout = Layout {},
   // What was on the screen when the key that's being handled was pressed.
   pub readonly seen: Sight = Sight {},
   pub readonly stop: Stop? = none,
@@ -159,9 +171,19 @@ fn App.selection(self) -> Selection? {
   Selection { proposal: try @proposal(), charges: try @listing.detail?.charges }
 }
 
+fn App.rows(self) -> Rows {
+  if @bridge_row is none { return :queue(@listing.proposals) }
+  :bridge(@review.steps.map(step => (step.decision.group, step.decision.verdict, step.totals)))
+}
+
 // Returns what a frame would show now.
 pub fn App.sight(self) -> Sight {
-  Sight { selected: if @bridge_row is none { @selection() } else { none }, stop: @stop }
+  Sight {
+    selected: if @bridge_row is none { @selection() } else { none },
+    stop: @stop,
+    rows: @rows(),
+    layout: @layout,
+  }
 }
 
 // Says what was on the screen when the keys that come next were pressed.
@@ -185,6 +207,19 @@ pub fn App.go_on(edit self) {
   claim identical(self, App { ..old self, stop: @stop })
 
   if @seen.stop == @stop { @stop = none }
+}
+
+// Takes back a click, and stops, unless it reached what was drawn on that line when it was made.
+// `layout` has to be as it was just before the list got the click.
+pub fn App.check_click(edit self, line: Int) {
+  (drawn, hit) = (@seen.layout.row_on(line), @layout.row_on(line))
+  if @stop is not none or (drawn == hit and (hit is none or @seen.rows == @rows())) { return }
+  @stop_for(:moved_row)
+  if @bridge_row is none {
+    @select(@layout.selected_row)
+  } else {
+    @bridge_row = @layout.selected_row
+  }
 }
 
 // True if a group is selected, and it was on the screen that way when the key was pressed.

@@ -83,6 +83,7 @@ fn bridge_screen(edit app: App, selected: Size) {
     })
   })
 
+  note_rows_in_view(edit app, "bridge")
   if app.stop is none { app.select_bridge_row(chosen) }
   bridge_detail(rows[chosen])
 

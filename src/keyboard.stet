@@ -17,8 +17,8 @@ pub fn run_view(edit app: App) -> ui.Ending {
     ui.run_without_undo(ui.Options {}, (edit provider) => with ui.View = edit provider {
       // The view is given all of the keys from one read before the next is made.
       if Typing.take_seen() is some(seen) { app.expect_keys(seen) }
-      Typing.prepare(app.sight())
       view.show(edit app)
+      Typing.prepare(app.sight())
     })
   }
 }

@@ -17,7 +17,8 @@ pub type Listing {
   // Each of these is inside the one before it. If there are any, the proposals are the last one's
   // parts.
   pub readonly breakdowns: List<Breakdown>,
-  pub readonly proposals: List<Proposal>,
+  // They're shared, since each frame's record keeps them too.
+  pub readonly proposals: Frozen<List<Proposal>>,
   pub readonly selected: Size = 0,
   // This describes the selected proposal. It's kept because it takes a pass over the charges.
   pub readonly detail: Detail? = none,
@@ -61,7 +62,7 @@ pub fn Listing.new(open: [Charge], kind: Kind, breakdowns: [Breakdown]) -> Listi
   var listing = Listing {
     kind,
     breakdowns: unfinished,
-    proposals,
+    proposals: Frozen.of(proposals),
     open_weight: open.sum(charge => weight(charge)),
   }
 

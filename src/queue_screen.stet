@@ -58,6 +58,7 @@ fn queue_table(edit app: App) {
     (row, column) => { queue_cell(app.listing.proposals[row], columns[column]) },
   )
 
+  note_rows_in_view(edit app, app.listing.kind.name)
   if app.stop is none and selected != app.listing.selected { app.select(selected) }
 }
 

@@ -8,6 +8,7 @@ import ./bridge { Span }
 import ./charge { Effect, Totals }
 import ./detail { Detail, Swing }
 import ./group { Dimension, Group, Trend, charge_title, main_dimensions }
+import ./layout { Layout }
 import ./money { Cents }
 import ./queue { Proposal }
 import ./review { Review }
@@ -21,11 +22,19 @@ fn trend_style(trend: Trend) -> Style {
   Style { color: if trend.is_fall { :green } else { :red } }
 }
 
-// This runs again after every key, so change the state only inside a handler.
+// This runs again after every key, so apart from the layout, change the state only inside a
+// handler.
 pub fn show(edit app: App) {
+  catch_stale_click(edit app)
   hold_input_while_stopped(edit app)
   catch_joined_escape(edit app)
-  balance(app)
+  ui.with_size((_, lines) => whole_screen(edit app, lines))
+}
+
+fn whole_screen(edit app: App, screen_lines: Size) {
+  // The list's rows come after the figures, its panel's border and its headings.
+  first_line = lines_of(() => balance(app)) + 2
+  app.layout = Layout { first_line, selected_row: app.bridge_row else app.listing.selected }
   if app.bridge_row is some(row) { bridge_screen(edit app, row) } else { queue_screen(edit app) }
   if ui.is_pressed(:char('u'), help: "undo") { app.undo() }
   if ui.is_pressed(:char('q'), help: "quit") { ui.quit() }
@@ -42,7 +51,31 @@ pub fn show(edit app: App) {
     ui.key_help()
   }
 
-  if app.question is some(question) { question_dialog(edit app, question) }
+  if app.question is some(question) { question_dialog(edit app, question, screen_lines) }
+}
+
+// Draws the children, and returns how many lines they take.
+fn lines_of(children: fn()) -> Size {
+  var taken: Size = 0
+  ui.with_size(height: :fit, (_, lines) => {
+    taken = lines
+    children()
+  })
+
+  taken
+}
+
+fn note_rows_in_view(edit app: App, list_name: Str) {
+  (app.layout.first_row, app.layout.end_row) = ui.visible_items(list_name)
+}
+
+// No handler can get a click before a list does. This has to be the first after it, so that the
+// layout is still from the pass in which the list got it.
+fn catch_stale_click(edit app: App) {
+  ui.on_event(event => {
+    if event is :mouse(mouse) and mouse.act is :press(:left) { app.check_click(mouse.row) }
+    false
+  })
 }
 
 fn hold_input_while_stopped(edit app: App) {
@@ -69,7 +102,7 @@ fn catch_joined_escape(edit app: App) {
   })
 }
 
-fn question_dialog(edit app: App, question: Question) {
+fn question_dialog(edit app: App, question: Question, screen_lines: Size) {
   (title, subject) = match question {
     :owner => ("Send to which owner?", app.proposal()?.group else panic("a group is selected"))
     :note(step) => ("Note", app.review.steps[step].decision.group)
@@ -78,7 +111,11 @@ fn question_dialog(edit app: App, question: Question) {
   placeholder = if question is :owner { app.suggested_owner() } else { "" }
   wanted = if question is :owner { "a name" } else { "the reason" }
   ui.dialog("question", title, width: :percent(80), () => {
-    clipped(() => ui.text(subject.title(), style: strong))
+    // It's centered, and besides the subject it has two borders, the answer and the hint.
+    height = lines_of(() => clipped(() => ui.text(subject.title(), style: strong))) + 4
+    app.layout.first_covered = (screen_lines - height) / 2
+    app.layout.end_covered = app.layout.first_covered + height
+
     if ui.text_input("answer", edit app.answer, placeholder: placeholder) { app.submit_answer() }
     if ui.is_pressed(:escape) { app.cancel_question() }
     catch_joined_escape(edit app)

@@ -926,11 +926,14 @@ fn row_words(line: Str) -> Text {
 }
 
 const page_down = "\x1b[6~"
+const wheel = "\x1b[<65;10;9M"
 
 test "whatever is ahead of a click, it selects the row that was drawn there, or the program stops" {
   earlier = each("", "c" + page_down, "b", "v", "v" + up + up, "n", "vn")
-  ahead = each("", up, down, page_down, "\x1b[H", "e", "u", "b", "c", "v", "nwhy\r")
+  ahead =
+    each("", up, down, page_down, "\x1b[H", "e", "u", "b", "c", "v", "nwhy\r", wheel.repeat(9))
   var desk = sample_bills()
+  desk.session.resize(each((80, 24), (48, 29)))  // At the second size, the figures take more lines.
   _ = desk.press("ceeeeeeeeen" + pasted("A long reply. ".repeat(30)) + "eec" + earlier)
   _ = desk.press_at_once("")
   drawn = rows_by_line(desk.press_unseen(""))
