@@ -1083,3 +1083,19 @@ test "a click on a step that has since moved doesn't reopen another" with scenar
     expect saved_steps() == sample_steps[2..]
   })
 }
+
+fn write_zloty_bills(later_row: Str) {
+  write_file("may.csv", item_header + "t,s,eu,cpu,100,100,zł,0.25\n")
+  write_file("june.csv", item_header + "{later_row}\n")
+}
+
+test "a price rise is one cause, though the later bill has its currency in capitals"
+    with scenarios {
+  with_bills(() => {
+    write_zloty_bills("t,s,eu,cpu,100,200,ZŁ,0.25")
+    shown = type_each(start("25.00 → 50.00"), ["c"])
+    for text in ["Queue: 1 cause ", "+25.00 Price rise", "1 charge 25.00 → 50.00"] {
+      expect shown.contains(text)
+    }
+  })
+}
