@@ -159,3 +159,21 @@ test "a damaged bill is read or refused, and never panics" (position: u8, new_by
   if new_byte is some(byte) { bytes[at] = byte } else { bytes.truncate(at) }
   _ = refusal(bytes.utf8_lossy())
 }
+
+// Returns every letter that has another case, and some that are written as two characters.
+fn letters_with_case() -> List<Text> {
+  letters = List
+    .filled_by(0x1f000, code => Char.of(u32(code)))
+    .filter_map(each => each)
+    .filter(each => unicode.is_upper(each) or unicode.is_lower(each))
+  letters.map(each => "{each}") + ["ss", "c\u{30c}", "C\u{30c}", "i\u{307}"]
+}
+
+test "two spellings are one currency just if they'd be one name for --owner" {
+  spellings = letters_with_case().map(letter => "z{letter}")
+  bill = parse(header + spellings.map(spelling => "a,b,c,1,1,{spelling},1\n").join(""))
+  var wanted = Map<Text, Int>()
+  for spelling in spellings { wanted.increment(unicode.name_key(spelling)) }
+  expect bill.tallies.map((labels, tally) => (unicode.name_key(labels.currency), i128(tally.cost)))
+    == wanted.map((key, count) => (key, money.parse("{count}")))
+}
