@@ -36,8 +36,8 @@
 - A charge's exchange rate in a month is the average of its rows' rates, weighted by their cost.
 - Numbers are read to twelve decimal places. A charge's rows are converted and added exactly, and
   then rounded once to the cent, with a half going away from zero.
-- Labels are trimmed, and are then compared exactly. Case is ignored in column names, in a currency,
-  and in the name given to `--owner`.
+- Labels are trimmed, and are then compared exactly. Case is ignored in column names, and in all
+  the letters of a currency and of the name given to `--owner`. A currency is shown in capitals.
 - A bill is refused if a column that's used is repeated, or has a space such as a no-break one
   beside its name. Other columns may have any names.
 - A row is a credit if its cost or its usage is negative. Negative usage with a positive cost is
@@ -112,6 +112,9 @@
 - A review that was saved before rounding was allowed for is refused, and left untouched, if a
   charge's new trend would have it join or leave a step. Otherwise it resumes with the same charges
   in each step, and their effects divided the new way.
+- A review that was saved when `zł` and `ZŁ` were two currencies is refused, and left untouched, if a
+  step would have another change, or would gain a charge that it wasn't shown with, even one whose
+  effects net to nothing. Otherwise it resumes, and a step's effects may be divided the new way.
 - The program exits with 0 after `q`, with 130 after Ctrl-C, with 1 if it can't use a file or the
   terminal or nothing was sent to the `--owner`, and with 2 for a wrong command line. If what it
   prints can't be written, it exits with 101, or with 141 for a closed pipe.

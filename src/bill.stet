@@ -22,7 +22,12 @@ pub data Tally { usage: Magnitude = 0, cost: Magnitude = 0, converted: Converted
 
 pub type Magnitude = Fixed where it >= 0
 
-pub type Bill { pub readonly tallies: Map<Labels, Tally>, pub readonly has_items: Bool }
+pub type Bill {
+  pub readonly tallies: Map<Labels, Tally>,
+  pub readonly has_items: Bool,
+  // Each currency's name, by how it was spelled.
+  currencies: Map<Text, Text> = Map(),
+}
   // A flat charge has no usage, and a metered one always has some.
   claim every labels, tally in @tallies { labels.is_flat == (tally.usage == 0) }
 
@@ -51,21 +56,36 @@ const used_columns: List<Text> = [
   "team", "service", "region", "item", "usage", "cost", "currency", "exchange_rate",
 ]
 
-pub fn parse(text: Str) -> Bill {
-  read_rows(text) catch csv.ParseError(e) {
+// Two spellings get one name just if they differ only in case. That's in capitals, unless those
+// would be some other currency's, as the capital of ı is.
+pub fn currency_name(spelling: Str) -> Text {
+  key = unicode.name_key(spelling)
+  capitals = unicode.upper(key)
+  if unicode.name_key(capitals) == key { capitals } else { key.upper_ascii() }
+}
+
+// Old reviews go by this, from when case was ignored only in A to Z.
+pub fn former_currency_name(spelling: Str) -> Text { spelling.upper_ascii() }
+
+pub fn Bill.has_renamed_currency(self) -> Bool {
+  @currencies.any((spelling, name) => name != former_currency_name(spelling))
+}
+
+pub fn parse(text: Str, name_currency: fn(Str) -> Text = currency_name) -> Bill {
+  read_rows(text, name_currency) catch csv.ParseError(e) {
     fail Unreadable { line: e.line, reason: "{e.kind.message()}" }
   }
 }
 
-fn read_rows(text: Str) -> Bill {
+fn read_rows(text: Str, name_currency: fn(Str) -> Text) -> Bill {
   var sheet = open_sheet(text)
   var bill = Bill { tallies: Map(), has_items: sheet.columns.has("item") }
   while sheet.next_row() {
     // Spreadsheets often leave rows of bare commas at the end.
     if sheet.reader.row.all(cell => cell.is_blank()) { continue }
-    bill.add(read_row(sheet)) catch money.NumberError(_) {
-      fail sheet.error("the amounts are too large")
-    }
+    spelling = cell(sheet, "currency")
+    row = read_row(sheet, bill.currencies.get_or_insert_by(spelling, () => name_currency(spelling)))
+    bill.add(row) catch money.NumberError(_) { fail sheet.error("the amounts are too large") }
   }
 
   bill
@@ -112,7 +132,7 @@ fn Sheet.next_row(edit self) -> Bool {
 
 fn Sheet.error(self, reason: Str) -> Unreadable { Unreadable { line: @reader.line, reason } }
 
-fn read_row(row: Sheet) -> Row {
+fn read_row(row: Sheet, currency: Str) -> Row {
   // A row is flat just if its usage is blank or zero, and each number is from its own column.
   claim if succeeds {
     result.labels.is_flat == (cell(row, "usage").is_empty() or number(row, "usage") == 0)
@@ -132,7 +152,7 @@ fn read_row(row: Sheet) -> Row {
     service: cell(row, "service"),
     region: cell(row, "region"),
     item: cell(row, "item"),
-    currency: cell(row, "currency").upper_ascii(),
+    currency,
     is_credit: cost < 0 or usage < 0,
     is_flat: usage == 0,
   }

@@ -1,6 +1,6 @@
 import system { FakeDisk }
 import ./group { Group, Label }
-import ./helpers { Sketch, Small, charge_of, charges_of, group_of }
+import ./helpers { Name, Sketch, Small, charge_of, charges_of, group_of, header }
 import ./queue
 import ./review { Review }
 
@@ -186,4 +186,85 @@ test "a new trend gets an old review refused if the charge joins, leaves or chan
   elsewhere = Decision { group: group_of(:rise, "ads/*/*"), verdict: :expected }
   write_review_without_rounding(bills, [elsewhere])
   expect Journal.open("review.json", bills, [launch]).entries == [:decided(elsewhere)]
+}
+
+table Spelling | text: Str {
+  lower        | "zł"
+  mixed        | "Zł"
+  upper        | "ZŁ"
+  other        | "kč"
+}
+
+type Few = Int where 1 <= it <= 3
+data Line { team: Name, currency: Spelling, usage: Few, cost: Few, rate: Few }
+
+fn charges_named_by(name: fn(Str) -> Text, before: Str, after: Str) -> List<Charge> {
+  charge.compare(bill.parse(header + before, name), bill.parse(header + after, name))
+}
+
+fn open_with_former_names(entries: [Entry], charges: [Charge], former: [Charge]) -> Journal {
+  bills = Fingerprints("before", "after")
+  contents = Contents { bills, keeps_flat_apart: true, allows_for_rounding: true, entries }
+  Fs.files["review.json"] = json.encode(contents).into_bytes()
+  Journal.open("review.json", bills, charges, () => copy former)
+}
+
+// Returns each step's change, and the team and the currency of each of its charges.
+fn Review.outline(self) -> List<(i128, Set<Text>)> {
+  @steps.map(step => {
+    names = step.charges.map(
+      one => "{one.labels.team} {one.labels.currency.replace("ł", "Ł").replace("č", "Č")}"
+    )
+    (step.totals.change(), Set.of(names))
+  })
+}
+
+test "a review from when case could split a currency resumes just if its steps are as they were" (
+  months: [[Line; 4]; 2],
+  moves: [(u8, Bool); 3],
+) {
+  rows = months.map(lines => {
+    lines
+      .map(it => "{it.team.name},s,eu,{it.usage},{it.cost},{it.currency.text},{it.rate}\n")
+      .join("")
+  })
+
+  former = charges_named_by(bill.former_currency_name, rows[0], rows[1])
+  var shown = Review(former)
+  for (choice, reopens_first) in moves {
+    proposals = queue.causes(shown.open) + queue.rank(shown.open)
+    if proposals.is_empty() { break }
+    group = proposals[Int(choice) % proposals.size].group
+    shown.settle(Decision { group, verdict: :expected })
+    if reopens_first and shown.steps.size > 1 { shown.reopen(0) }
+  }
+
+  charges = charges_named_by(currency_name, rows[0], rows[1])
+  renamed = json.decode<List<Entry>>(json.encode(shown.entries).replace("ł", "Ł").replace("č", "Č"))
+  (was, now) = (shown.outline(), Review.resume(charges, renamed).outline())
+  if every at in 0..was.size { now[at].0 == was[at].0 and was[at].1.has_all(now[at].1) } {
+    expect open_with_former_names(shown.entries, charges, former).entries == renamed
+  } else {
+    expect open_with_former_names(shown.entries, charges, former) fails SinceMerged { .. }
+  }
+}
+
+test "an old step doesn't gain a hidden rise that nets to nothing, but may have its effects redivided" {
+  before = "a,s,eu,100,100,USD,1\nb,s,eu,100,100,zł,1\n"
+  after = "a,s,eu,200,110,USD,1\nb,s,eu,200,100,ZŁ,1\n"
+  former = charges_named_by(bill.former_currency_name, before, after)
+  charges = charges_named_by(currency_name, before, after)
+  hidden = Entry.decided(Decision { group: group_of(:hidden_rise, "*/s/eu"), verdict: :expected })
+  expect Review.resume(charges, [hidden]).expected_change() == 10_00
+  expect Review.resume(former, [hidden]).expected_change() == 10_00
+  expect open_with_former_names([hidden], charges, former) fails SinceMerged { .. }
+
+  // Both spellings rose, so the one charge that they make has the same change.
+  (less, more) = ("a,s,eu,1,1,zł,1\na,s,eu,1,3,ZŁ,1\n", "a,s,eu,2,2,zł,1\na,s,eu,1,4,ZŁ,1\n")
+  rise = Entry.decided(Decision { group: group_of(:rise, "a/s/eu"), verdict: :expected })
+  expect open_with_former_names(
+    [rise],
+    charges_named_by(currency_name, less, more),
+    charges_named_by(bill.former_currency_name, less, more),
+  ).entries == [rise]
 }

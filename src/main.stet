@@ -9,10 +9,12 @@ import system { unquoted_line }
 import terminal
 import extra/term_ui as ui
 import ./app { App }
-import ./bill { Bill }
+import ./bill { Bill, former_currency_name }
 import ./charge { Charge, Incomparable }
 import ./group { charge_title, labels_title }
-import ./journal { Damaged, Fingerprints, Journal, OtherBills, SinceDivided, SinceRegrouped }
+import ./journal {
+  Damaged, Fingerprints, Journal, OtherBills, SinceDivided, SinceMerged, SinceRegrouped,
+}
 import ./keyboard
 import ./report
 
@@ -57,8 +59,13 @@ fn why_incomparable(reason: Incomparable) -> LogLine {
   }
 }
 
-fn open_journal(path: Path, bills: Fingerprints, charges: [Charge]) -> Journal {
-  Journal.open(path, bills, charges) catch e {
+fn open_journal(
+  path: Path,
+  bills: Fingerprints,
+  charges: [Charge],
+  former_charges: fn() -> List<Charge>?,
+) -> Journal {
+  Journal.open(path, bills, charges, former_charges) catch e {
     message: LogLine = match e {
       io.Error(error) => "{error}"
       json.Error(error) => "{path.display()} isn't a review: {error}"
@@ -72,6 +79,10 @@ fn open_journal(path: Path, bills: Fingerprints, charges: [Charge]) -> Journal {
         name = charge_title(regrouped.charge)
         outdated(path, "{name} had another trend when it was saved, from rounding taken for price")
       }
+      SinceMerged(merged) => {
+        name = merged.group.title()
+        outdated(path, "{name} was settled while a currency's case could split a charge")
+      }
     }
 
     fail Failure { message }
@@ -82,17 +93,33 @@ fn outdated(path: Path, why: LogLine) -> LogLine {
   "{path.display()} could settle other amounts now, so name a new file: {why}"
 }
 
-fn load(options: Options) -> App {
-  (before_path, after_path) = (options.before.path(), options.after.path())
-  (before, after) = (read_text(before_path), read_text(after_path))
-  charges = charge.compare(
-    parse_bill(before_path, before),
-    parse_bill(after_path, after),
-  ) catch Incomparable(e) {
+// Returns the charges, and whether any of their currencies used to have another name.
+fn compare_bills(before: Bill, after: Bill) -> (List<Charge>, Bool) {
+  charges = charge.compare(before, after) catch Incomparable(e) {
     fail Failure { message: why_incomparable(e) }
   }
 
-  journal = open_journal(options.review.path(), Fingerprints(before, after), charges)
+  (charges, before.has_renamed_currency() or after.has_renamed_currency())
+}
+
+// Returns none if the bills would have been refused, since they then have no old review.
+fn under_former_currency_names(before: Str, after: Str) -> List<Charge>? {
+  charge.compare(
+    bill.parse(before, former_currency_name),
+    bill.parse(after, former_currency_name),
+  ) catch _ {
+    none
+  }
+}
+
+fn load(options: Options) -> App {
+  (before_path, after_path) = (options.before.path(), options.after.path())
+  (before, after) = (read_text(before_path), read_text(after_path))
+  (charges, has_renamed_currency) =
+    compare_bills(parse_bill(before_path, before), parse_bill(after_path, after))
+  journal = open_journal(options.review.path(), Fingerprints(before, after), charges, () => {
+    if has_renamed_currency { under_former_currency_names(before, after) } else { none }
+  })
 
   // Only the screen starts a review, so for a report, a new name is a mistake.
   if (options.print or options.owner is not none) and not journal.has_file() {

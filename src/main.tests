@@ -1099,3 +1099,43 @@ test "a price rise is one cause, though the later bill has its currency in capit
     }
   })
 }
+
+// These were written when zł and ZŁ were two currencies. One settles a rise of +50.00, and the
+// other an exchange rate's +5.00.
+const old_split_currency: Str = embed "old_reviews/split_currency.json"
+const old_zloty_rate: Str = embed "old_reviews/zloty_rate.json"
+
+test "an old review that settled half of a split charge is refused, and left alone" with scenarios {
+  with_bills(() => {
+    write_zloty_bills("t,s,eu,cpu,100,200,ZŁ,0.25")
+    write_file("review.json", old_split_currency)
+    for option in ["", " --print", " --owner t"] {
+      expect refusal(files + option)
+        == "explain-bill: \"review.json\" could settle other amounts now, so name a new file: "
+          + "\"Rise in t / s / eu\" was settled while a currency's case could split a charge\n"
+    }
+
+    expect read_file("review.json") == old_split_currency
+  })
+}
+
+test "an old review that names a currency in its former case carries on" with scenarios {
+  with_bills(() => {
+    write_zloty_bills("t,s,eu,cpu,100,100,zł,0.30")
+    write_file("review.json", old_zloty_rate)
+    title = "Exchange rate rise in t / s / eu / ZŁ"
+    expect saved_steps() == [(title, "+5.00", "Expected")]
+    expect read_file("review.json") == old_zloty_rate
+
+    press(start("Expected +5.00"), "nrate\r", "Noted: rate")
+    expect saved_steps() == [(title, "+5.00", "Expected: rate")]
+  })
+}
+
+test "a new review that settled a charge in two spellings carries on" with scenarios {
+  with_bills(() => {
+    write_zloty_bills("t,s,eu,cpu,100,200,ZŁ,0.25")
+    press(start("25.00 → 50.00"), "e", "Expected +25.00")
+    expect saved_steps() == [("Rise in t / s / eu", "+25.00", "Expected")]
+  })
+}
