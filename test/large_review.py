@@ -105,6 +105,11 @@ class Session:
             os.write(self.terminal, keys)
             assert b"ignored" not in self.read_until(END_OF_FRAME), keys
 
+    def go_on(self):
+        """Presses Esc at a warning."""
+        os.write(self.terminal, b"\x1b")
+        self.read_until(b"quit")
+
     def press_unseen(self, *pieces):
         """Types the pieces a second apart, while the terminal takes no output."""
         termios.tcflow(self.its_end, termios.TCOOFF)
@@ -181,6 +186,7 @@ with Session() as session:
     session.press(b"e", down * 70)
     session.press_unseen(b"e", b"e")
     session.read_until(b"A key was ignored")
+    session.go_on()
 
 with Session() as session:
     session.press(b"c", b"e", b"oAnn\r", b"b", b"e", b"e", b"u", b"c", b"e", b"c", down * 9, b"e")
@@ -196,6 +202,13 @@ assert earlier == expected_bridge(charges, [{"decided": decision} for decision i
 # This reopens the first cause and the first group, which later steps overlap, and settles one more.
 with Session() as session:
     session.press(b"v", up * 4, b"u", up * 7, b"u", b"v", b"e")
+
+# Whatever is behind an Esc that's read as Alt, or a click on a list that has gone, does nothing.
+with Session() as session:
+    for slip, warning in [(b"\x1bn", b"A key"), (b"v\x1b[<0;10;8M\x1b[<0;10;8m", b"A click")]:
+        session.press_unseen(slip, b"usual\r")
+        session.read_until(warning + b" was ignored")
+        session.go_on()
 
 with open("review.json") as file:
     entries = json.load(file)["entries"]
