@@ -33,7 +33,7 @@ pub fn show(edit app: App) {
 
 fn whole_screen(edit app: App, screen_lines: Size) {
   // The list's rows come after the figures, its panel's border and its headings.
-  first_line = lines_of(() => balance(app)) + 2
+  first_line = balance(app) + 2
   app.layout = Layout { first_line, selected_row: app.bridge_row else app.listing.selected }
   if app.bridge_row is some(row) { bridge_screen(edit app, row) } else { queue_screen(edit app) }
   if ui.is_pressed(:char('u'), help: "undo") { app.undo() }
@@ -124,20 +124,24 @@ fn question_dialog(edit app: App, question: Question, screen_lines: Size) {
   })
 }
 
-fn balance(app: App) {
+// Returns how many lines it takes. They're measured apart, or a small screen would cut them as one.
+fn balance(app: App) -> Size {
   bills = app.review.bills
-  figures([("Bill", from_and_to(bills)), ("Change", money.signed(bills.change()))])
-  figures([
+  var lines = lines_of(() => figures([
+    ("Bill", from_and_to(bills)),
+    ("Change", money.signed(bills.change())),
+  ]))
+  lines += lines_of(() => figures([
     ("Unexplained", money.signed(app.review.remainder.change())),
     ("Expected", money.signed(app.review.expected_change())),
     ("With owners", money.signed(app.review.change_with_owners())),
-  ])
+  ]))
 
   // The remainder is a net figure, so it can be zero while much is left to review.
-  ui.row(gap: 2, () => {
+  lines + lines_of(() => ui.row(gap: 2, () => {
     figures([("Rises and falls left", money.plain(app.listing.open_weight))])
     ui.progress_bar(thousandths_settled(app), 1000, style: Style { color: :cyan })
-  })
+  }))
 }
 
 fn thousandths_settled(app: App) -> Size {

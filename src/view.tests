@@ -975,3 +975,9 @@ test "a click is ignored if the list has changed or scrolled, or a question was 
   _ = desk.press("e" + earlier)
   expect desk.press_at_once(ahead + click(line)).contains("A click was ignored")
 }
+
+test "a screen that's too small cuts each of the figures' lines, and not just the last ones" {
+  var desk = sample()
+  desk.session.resize((80, 8))
+  expect desk.press("").contains("Rises and falls left 1,800.00")
+}
