@@ -1139,3 +1139,22 @@ test "a new review that settled a charge in two spellings carries on" with scena
     expect saved_steps() == [("Rise in t / s / eu", "+25.00", "Expected")]
   })
 }
+
+test "a warning can be cleared when it looks just like the one before it" with scenarios {
+  with_sample(() => {
+    session = start_with_steps(1)
+    first = type_each(session, [escape + "n"])
+    expect type_each(session, [escape + escape + "n"]) == first and first.contains(stopped)
+    expect not type_each(session, [escape]).contains(stopped)
+  })
+}
+
+test "the warning is in sight on a screen that's too small for the rest" with scenarios {
+  with_sample(() => {
+    session = start_with_steps(0)
+    session.resize(80, 8)
+    _ = type_each(session, [""])
+    shown = type_each(session, [each(down + "e", down + "o\r" + escape + "n")])
+    expect shown.contains("A key was ignored") and shown.contains(stopped)
+  })
+}

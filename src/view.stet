@@ -3,7 +3,7 @@ part queue_screen, bridge_screen
 
 import extra/term_ui as ui
 import extra/tui { Frame, Run, Style }
-import ./app { App, Question }
+import ./app { App, Question, Stop }
 import ./bridge { Span }
 import ./charge { Effect, Totals }
 import ./detail { Detail, Swing }
@@ -38,20 +38,30 @@ fn whole_screen(edit app: App, screen_lines: Size) {
   if app.bridge_row is some(row) { bridge_screen(edit app, row) } else { queue_screen(edit app) }
   if ui.is_pressed(:char('u'), help: "undo") { app.undo() }
   if ui.is_pressed(:char('q'), help: "quit") { ui.quit() }
+  notice_line(app)
+  ui.key_help()
+  if app.question is some(question) { question_dialog(edit app, question, screen_lines) }
+  if app.stop is some(stop) { stop_warning(app, stop) }
+
+  // A frame that looks like the last one isn't written, so its warning would never count as drawn.
+  if ui.has_changed("stop", "{app.stop?.number else 0}") and app.stop is not none { ui.repaint() }
+}
+
+fn notice_line(app: App) {
   match app.notice {
     some(:done(text)) => ui.label(text, style: Style { color: :cyan })
     some(:warning(text)) => ui.text(text, style: warning)
     none => ui.label("")
   }
+}
 
-  if app.stop is some(stop) {
+// This floats over the last lines, so that it moves no row, and is in sight on a small screen.
+fn stop_warning(app: App, stop: Stop) {
+  ui.overlay(:bottom_left, width: :fill, () => {
+    if app.notice is not none { notice_line(app) }
     clipped(() => ui.text(stop.mishap.warning(), style: warning))
     ui.label("Press Esc to go on. Until then, other keys do nothing.", style: warning)
-  } else {
-    ui.key_help()
-  }
-
-  if app.question is some(question) { question_dialog(edit app, question, screen_lines) }
+  })
 }
 
 // Draws the children, and returns how many lines they take.
