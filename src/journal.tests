@@ -195,6 +195,8 @@ table Spelling | text: Str {
   other        | "kč"
 }
 
+fn in_capitals(text: Str) -> Text { text.replace("ł", "Ł").replace("č", "Č") }
+
 type Few = Int where 1 <= it <= 3
 data Line { team: Name, currency: Spelling, usage: Few, cost: Few, rate: Few }
 
@@ -212,9 +214,7 @@ fn open_with_former_names(entries: [Entry], charges: [Charge], former: [Charge])
 // Returns each step's change, and the team and the currency of each of its charges.
 fn Review.outline(self) -> List<(i128, Set<Text>)> {
   @steps.map(step => {
-    names = step.charges.map(
-      one => "{one.labels.team} {one.labels.currency.replace("ł", "Ł").replace("č", "Č")}"
-    )
+    names = step.charges.map(one => "{one.labels.team} {in_capitals(one.labels.currency)}")
     (step.totals.change(), Set.of(names))
   })
 }
@@ -240,7 +240,7 @@ test "a review from when case could split a currency resumes just if its steps a
   }
 
   charges = charges_named_by(currency_name, rows[0], rows[1])
-  renamed = json.decode<List<Entry>>(json.encode(shown.entries).replace("ł", "Ł").replace("č", "Č"))
+  renamed = json.decode<List<Entry>>(in_capitals(json.encode(shown.entries)))
   (was, now) = (shown.outline(), Review.resume(charges, renamed).outline())
   if every at in 0..was.size { now[at].0 == was[at].0 and was[at].1.has_all(now[at].1) } {
     expect open_with_former_names(shown.entries, charges, former).entries == renamed
@@ -249,7 +249,7 @@ test "a review from when case could split a currency resumes just if its steps a
   }
 }
 
-test "an old step doesn't gain a hidden rise that nets to nothing, but may have its effects redivided" {
+test "an old step can't gain a hidden rise that nets to nothing, but its charges may merge" {
   before = "a,s,eu,100,100,USD,1\nb,s,eu,100,100,zł,1\n"
   after = "a,s,eu,200,110,USD,1\nb,s,eu,200,100,ZŁ,1\n"
   former = charges_named_by(bill.former_currency_name, before, after)

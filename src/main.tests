@@ -930,6 +930,7 @@ table Slip           | keys: Str         | is_disk_full: Bool {
   unseen_owner       | "\x1b[BoKim\r"    | false
   joined_escape      | "\x1bn"           | false
   joined_in_question | "oKim\x1bn"       | false
+  moved_row          | "c\x1b[<0;10;9M"  | false
   unsaved_group      | "e"               | true
   unsaved_owner      | "oKim\r"          | true
   unsaved_note       | "n more\r"        | true

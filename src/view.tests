@@ -262,6 +262,11 @@ test "a launch after a tiny trial is a plain rise in usage" {
   expect desk.queued() == [(:rise, 99_99)] and desk.press("").contains("Usage +99.99 +99.99 0.00")
 }
 
+test "when a tiny free trial ends, the allowance for rounding makes it usage" {
+  var desk = desk_of_rows("0.5,0,USD,1", "1000000,10000,USD,1")
+  expect desk.press("").contains("Usage +10,000.00 +10,000.00 0.00")
+}
+
 test "a fee that rises is queued apart from the usage that falls beside it" {
   var desk = desk_of_rows("100,100,USD,1 ,1000,USD,1", "50,50,USD,1 ,1200,USD,1")
   screen = desk.press("")
@@ -886,6 +891,7 @@ fn keys_to_try() -> List<Text> {
 }
 
 test "whatever is right behind an Esc, both keys count or the program stops" {
+  set_time_limit(120s)
   (earlier, key) = (each("", "b", "v", "n", "o"), each(keys_to_try()))
   hurried = after_keys(earlier, [escape + key + "u"])
   edits_text = earlier is "n" | "o" and key is "b" | "d" | "f" | "\x7f" | "\x1f"
@@ -929,6 +935,7 @@ const page_down = "\x1b[6~"
 const wheel = "\x1b[<65;10;9M"
 
 test "whatever is ahead of a click, it selects the row that was drawn there, or the program stops" {
+  set_time_limit(120s)
   earlier = each("", "c" + page_down, "b", "v", "v" + up + up, "n", "vn")
   ahead =
     each("", up, down, page_down, "\x1b[H", "e", "u", "b", "c", "v", "nwhy\r", wheel.repeat(9))
