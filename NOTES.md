@@ -39,7 +39,8 @@
 - Labels are trimmed, and are then compared exactly. Case is ignored in column names, and in all
   the letters of a currency and of the name given to `--owner`. A currency is shown in capitals.
 - A bill is refused if a column that's used is repeated, or has a space such as a no-break one
-  beside its name. Other columns may have any names.
+  beside its name. Other columns may have any names, and a zero-width space makes it another name.
+- Every row is read as a charge, even a spreadsheet's total, and the last needs no line end.
 - A row is a credit if its cost or its usage is negative. Negative usage with a positive cost is
   refused, and so is an exchange rate that isn't above zero.
 - Both bills must have an `item` column, or neither.
@@ -47,8 +48,9 @@
   another currency is a fall in usage and a rise in usage.
 - A flat charge never has a usage effect. A fee or a flat credit that starts, stops or changes is a
   price effect, so a fee that replaces metered usage is a rise in price and a fall in usage.
-- A charge that stops being free is a price effect. A charge that cost nothing in the earlier month
-  has no exchange rate effect.
+- A charge that stops being free is a price effect, unless the allowance for rounding covers it, as
+  when a tiny free trial ends. A charge that cost nothing in the earlier month has no exchange rate
+  effect.
 - A charge counts only its unsettled effects, and its trend and weight go by those. Settling a group
   settles all that's left of its charges.
 - A charge is a hidden rise if the effects that cancel out are larger than its net change. It's
@@ -83,22 +85,22 @@
   the open charges' weights as groups rank them, in either list. It can grow when a fall that offset
   a rise is settled, and its bar is then at worst empty.
 - A note or a charge's name is cut off after four lines on the screen. `--print` and `--owner` cut
-  nothing.
+  nothing. A title is cut to the screen's width, even if two then look alike.
 - Keys that are typed before the screen is up are dropped.
 - A group or a cause counts as drawn once its frame has been written to the terminal, and only with
-  the charges and effects that it had there. It still counts behind a question, but not while the
-  bridge is shown or the program is suspended.
-- A warning counts as drawn in the same way, and an Esc that was pressed at one doesn't clear the
-  next. The wheel does nothing while the program is stopped.
+  the charges and effects that it had there. It still counts behind a question, or on a screen
+  that's too small for it, but not while the bridge is shown or the program is suspended.
+- A warning counts as drawn once its frame has been written too, and an Esc that was pressed at one
+  doesn't clear the next. The wheel does nothing while the program is stopped.
 - For a click, a list has changed if it has other rows, or if another row is now under the pointer,
   as after scrolling or where a question was drawn. A note or a new selection doesn't change it. A
   click does nothing if it's on no row, then or now, or if a question is open when it's handled.
 - A key that has no use where it's pressed does nothing, and doesn't stop the program, unless it has
   Alt or comes as an escape sequence that the program doesn't know. Nor does an Enter with no owner
   to send to stop it. That leaves the question open.
-- A decision, a note or an undo that can't be saved isn't made, and the Enter that ended its question
-  still closes that. If the disk fails so late that the file may have it anyway, the warning says
-  that, and to start again. A signal that ends the program there prints the warning, as Ctrl-C does.
+- A decision, a note or an undo that can't be saved isn't made, and its Enter still closes the
+  question. If the disk fails so late that the file may have it anyway, the warning says that, and
+  to start again. A signal that ends the program at either warning prints it, as Ctrl-C does.
 - A session ends by saying how many decisions are saved only if the file is still as it left it.
 - A review's file is made by its first decision. A session that ends without one doesn't suggest
   `--print`, which would refuse it.
@@ -112,8 +114,8 @@
 - A review that was saved before rounding was allowed for is refused, and left untouched, if a
   charge's new trend would have it join or leave a step. Otherwise it resumes with the same charges
   in each step, and their effects divided the new way.
-- A review that was saved when `zł` and `ZŁ` were two currencies is refused, and left untouched, if a
-  step would have another change, or would gain a charge that it wasn't shown with, even one whose
+- A review that was saved when `zł` and `ZŁ` were two currencies is refused, and left untouched, if
+  a step would have another change, or would gain a charge that it wasn't shown with, even one whose
   effects net to nothing. Otherwise it resumes, and a step's effects may be divided the new way.
 - The program exits with 0 after `q`, with 130 after Ctrl-C, with 1 if it can't use a file or the
   terminal or nothing was sent to the `--owner`, and with 2 for a wrong command line. If what it

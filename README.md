@@ -24,9 +24,23 @@ screen is laid out for 80 by 24 or larger.
 | `q` | Quit |
 
 You can type ahead, except to settle. An `e`, or the Enter that sends a group to an owner, counts
-only if that group or cause was already drawn as the selected one when you pressed it. Otherwise the
-screen says that it was ignored, and an owner's question stays open with the name that you typed.
-The program can't see a delay between it and your terminal, as on a slow remote connection.
+only if that group or cause was already drawn as the selected one when you pressed it. Otherwise
+it's ignored. A click selects the row that was drawn under the pointer, and is ignored if the list
+has changed since. The program can't see a delay between it and your terminal, as on a slow remote
+connection.
+
+When a key or a click is ignored, or a decision, a note or an undo can't be saved, the program
+*stops*, and says why. Until you press Esc with that warning on the screen, no key, paste or click
+does anything, except Ctrl-C and Ctrl-Z. That Esc only clears the warning, so a question that's open
+stays open, with its text from before the stop. If Ctrl-C ends the program while it's stopped for a
+failed save, it prints the warning.
+
+A terminal sends Esc and a key right behind it just as it sends Alt with that key, and keys that
+wait while the program is busy arrive together too. So such a pair is ignored, like any Alt key, and
+the program stops. The exceptions are the Alt keys that edit an open question: Alt with b, d, f,
+Backspace, Left, Right or Ctrl-_. So an Esc with one of those right behind it edits the text, and
+doesn't close the question. Likewise Esc, `[` and `A` together are Up, and so on for the other keys
+that a terminal spells with Esc and `[` or `O`.
 
 Reopening a step makes what it settled unexplained again, and changes no other step. If a later one
 overlaps it, that keeps just what you were shown when you settled it.
@@ -60,7 +74,7 @@ Each is a UTF-8 CSV file with these columns, in any order. Other columns are ign
 | `item` | Optional: the product or SKU. Give it if a service has several products, prices or fees |
 | `usage` | How much was used, or blank or zero for a flat fee |
 | `cost` | What the row cost in its own currency, such as `1234.56`. A credit is negative |
-| `currency` | That currency's name |
+| `currency` | That currency's name, in any case, so `zł` and `ZŁ` are one |
 | `exchange_rate` | What one unit of it was worth in the currency that you report in |
 
 Rows with the same labels, item and currency make one *charge*, and their credits make another. A
@@ -89,7 +103,8 @@ rounding, such as whole yen or many rounded rows, can still show as price.
 
 Two bills of a million rows and 200,000 charges load in about 2 seconds and 300 MB, and a decision
 on them, or `c`, takes up to about half a second. Resuming takes a further second or so for every
-100 decisions or reopenings.
+100 decisions or reopenings. A review from before `zł` and `ZŁ` were one currency takes up to three
+times as long on bills with such a name, until it's next saved.
 
 ## What's proved
 These hold for any bills, and any sequence of decisions, notes and undos. The proofs start from each
@@ -144,12 +159,15 @@ one in the bridge, and the latest one in the queue.
   decisions, notes and amounts. The bridge then selects the step that followed, or else the row
   above. An undo that's refused keeps the selection.
 - A decision, a note or an undo is made if it's saved, and otherwise changes no step in the session.
-  That you're told when it isn't saved is not proved: a key that's typed right behind it can clear
-  the warning before it's drawn (see REVIEWS.md).
+  Whenever a save fails, the program stops, with that as its reason.
 - The program keeps a record of what was drawn as selected when each key was pressed. A group is
   settled only if it's the one in that record, with the very same charges and effects. Otherwise the
-  key is ignored, and an owner's question stays open with its name. That the record matches what was
+  program stops, and an owner's question stays open with its name. That the record matches what was
   on the screen is only tested.
+- While the program is stopped, no step or note changes, and the warning isn't replaced. It's
+  cleared only if the record has that very warning. That it's drawn, that it takes Esc to clear it,
+  and that other keys leave the selection and a question alone, are only tested. So is stopping for
+  a click or an Alt key.
 - A group is sent to the name that was typed, or else to its own team.
 - Each effect of each charge is in exactly one step or in the remainder. A step has what its group
   covers in what was open when it was decided: all that was left of those charges, or for a cause,
@@ -178,12 +196,17 @@ Besides what's named above:
   and notes leave the lists, the figures, and a cause's effect and currency in sight.
   Whatever is typed ahead, each step that's saved is compared with the screen from before the keys.
   A charge's name has its currency just if another charge differs only in that.
+- Any keys, pastes and clicks behind each kind of stop change neither the screen nor the file. Each
+  ASCII key is tried behind an Esc, and a click on each line behind keys that change the list.
+- Two spellings are one currency just if they'd be one name for `--owner`, for every letter that has
+  a case.
 - Any mix of causes, groups and undos of any step is compared with a plain model, effect by effect.
 - The review file: that it reads back, survives a kill or a failing disk, isn't overwritten by a
   second session, and is refused for other bills. One that was saved before flat rows were kept
-  apart, or before rounding was allowed for, either resumes with the same change in each step, or is
-  refused and left untouched. Whichever call to the disk fails, what the screen says of a save is
-  compared with what the file holds. `--print` and `--owner` refuse a file that isn't there.
+  apart, before rounding was allowed for, or before case was ignored in all of a currency's letters,
+  either resumes with the same change in each step, or is refused and left untouched. Whichever call
+  to the disk fails, what the screen says of a save is compared with what the file holds. `--print`
+  and `--owner` refuse a file that isn't there.
 
 ## What's checked as it runs
 Numbers are checked as they're loaded, and a bill is refused if one is too large to work with. Other

@@ -1,4 +1,6 @@
 # Reviews
+The four bugs below have since been fixed, and the keys behind an ignored one no longer act. The
+owner settled the other questions as the program behaves.
 
 ## 2027-01-07, at 3e2e8c5
 I read the code, and ran the built program on a terminal. These gave no fault:
