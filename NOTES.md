@@ -2,27 +2,26 @@
 
 ## Rules that must always hold
 1. Nothing is explained twice, even when proposed groups overlap, and nothing goes missing. Each
-   effect of each charge is in exactly one step or in the remainder, whatever I settle or undo.
-2. What I've settled plus the remainder is the difference between the bills, to the cent, and effect
+   effect of each charge is in exactly one step or in the remainder, whatever I settle or undo. So
+   what I've settled plus the remainder is the difference between the bills, to the cent, and effect
    by effect.
-3. A large rise is put in front of me, even when an unrelated fall hides it in the total.
-4. Usage, price and exchange rate add up to the change, and what didn't move gets no blame.
+2. A large rise is put in front of me, even when an unrelated fall hides it in the total. Settling
+   one effect never settles or hides another, and every unsettled effect that isn't zero is in just
+   one cause.
+3. Usage, price and exchange rate add up to the change, and what didn't move gets no blame.
    If no fee and no unit price moved, price gets none, whatever fees stand beside the usage.
    A unit price is the charge's average, over all the rows that share its labels and item.
    When usage grew, a price isn't blamed for less than a cent of rounding in the earlier bill.
-5. The first group or cause in its list is the largest one left, and I settle exactly what I was
-   shown. I only settle one that was on the screen, selected, when I pressed the key.
-6. A decision that I've seen accepted isn't lost, and is never applied to other bills.
-7. A saved decision never comes back settling an amount that I wasn't shown.
-8. Settling one effect never settles or hides another. Every unsettled effect that isn't zero is in
-   just one cause.
-9. A before and an after are the charges' real amounts in the two bills, and before + change +
+4. A before and an after are the charges' real amounts in the two bills, and before + change +
    elsewhere = after.
-10. The step that's reopened is the one that was selected.
-11. A step that I've seen reopened is still gone from the bridge when I resume.
-12. Once a key is ignored or a save fails, nothing changes my review until I've seen the warning and
-    cleared it.
-13. I'm always told when something wasn't saved.
+5. The first group or cause in its list is the largest one left, and I settle exactly what I was
+   shown. I only settle one that was on the screen, selected, when I pressed the key. The step
+   that's reopened is the one that was selected.
+6. A review resumes as I last saw it. A decision that I've seen accepted isn't lost, and a step that
+   I've seen reopened is still gone. A saved decision is never applied to other bills, and never
+   settles an amount that I wasn't shown.
+7. I'm always told when something wasn't saved. Once a save fails or a key is ignored, nothing
+   changes my review until I've seen the warning and cleared it.
 
 ## Other rules
 - A bill is a CSV file whose rows have a usage, a cost in some currency, and that currency's
@@ -108,15 +107,14 @@
 - A release from before causes refuses a review that has one, and so never takes it for a group.
 - A reopened decision stays in the review's file, with its note, unless it's the last entry there.
   A release from before steps could be reopened refuses such a file, and still reads any other.
-- A review that was saved before flat rows were kept apart is refused, and left untouched, if any of
-  its groups has the labels of a charge with both flat and metered rows, in either month or across
-  the two. Otherwise it resumes with the same steps.
-- A review that was saved before rounding was allowed for is refused, and left untouched, if a
-  charge's new trend would have it join or leave a step. Otherwise it resumes with the same charges
-  in each step, and their effects divided the new way.
-- A review that was saved when `zł` and `ZŁ` were two currencies is refused, and left untouched, if
-  a step would have another change, or would gain a charge that it wasn't shown with, even one whose
-  effects net to nothing. Otherwise it resumes, and a step's effects may be divided the new way.
+- A review from an earlier release resumes, perhaps with its effects divided the new way, unless a
+  step could settle something else now. Then it's refused, and left untouched. That's so if it was
+  saved:
+  - before flat rows were kept apart, and any of its groups has the labels of a charge with both
+    flat and metered rows, in either month or across the two;
+  - before rounding was allowed for, and a charge's new trend would have it join or leave a step;
+  - or when `zł` and `ZŁ` were two currencies, and a step would have another change, or would gain a
+    charge that it wasn't shown with, even one whose effects net to nothing.
 - The program exits with 0 after `q`, with 130 after Ctrl-C, with 1 if it can't use a file or the
   terminal or nothing was sent to the `--owner`, and with 2 for a wrong command line. If what it
   prints can't be written, it exits with 101, or with 141 for a closed pipe.
