@@ -1159,3 +1159,102 @@ test "the warning is in sight on a screen that's too small for the rest" with sc
     expect shown.contains("A key was ignored") and shown.contains(stopped)
   })
 }
+
+test "a note that's rubbed out, or is only a space, leaves its step with none" with scenarios {
+  with_sample(() => {
+    session = start_with_steps(1)
+    press(session, "n" + Input.backspace.keys.repeat(3) + " \r", "The note is blank.")
+    expect saved_steps() == [("Rise in region us-east", "+31,510.00", "Expected")]
+  })
+}
+
+test "a click that's behind an open question does nothing, and doesn't stop the program"
+    with scenarios {
+  with_sample(() => {
+    session = start_with_steps(3)
+    expect type_each(session, ["v"]).lines()[6].contains("+31,510.00")
+    expect not type_each(session, ["n" + click(7)]).contains(stopped)
+    shown = type_each(session, ["!", "\r"])
+    expect not shown.contains(stopped) and shown.contains("╭ Rise in service compute ─")
+    expect saved_steps().map(step => step.2)
+      == ["Expected: one", "Expected: two", "Expected: three!"]
+  })
+}
+
+test "an Enter with no owner leaves the question open, and --owner ignores case beyond A to Z"
+    with scenarios {
+  with_sample(() => {
+    session = start(sample_totals)
+    shown = type_each(session, ["o", "\r"])
+    expect shown.contains("Send to which owner?") and not shown.contains(stopped)
+
+    press(session, "Strauß\r", "Sent to Strauß: Rise in region us-east.")
+    lines = printed_lines("--owner STRAUSS")
+    expect lines[0] == "Rise in region us-east. Sent to Strauß" and lines.size == 8
+    expect lines[3..7].all(line => line.contains(" / us-east / "))
+    expect lines[7].starts_with("Total 17,570.00 49,080.00 +31,510.00 ")
+  })
+}
+
+test "a signal that ends the program prints the warning of a failed save" with scenarios {
+  with_sample(() => {
+    first = start_with_steps(3)
+    press(start(sample_totals), "n more\r", "Noted: three more")
+    press(first, "u", stopped)
+    first.signal(:term)
+    expect first.wait_for_exit(5s) == 128 + 15  // as a shell reports SIGTERM
+    expect screen(first).trim()
+      == "Not done: the review file has changed. Start the program again to load it."
+    expect saved_steps().map(step => step.2)
+      == ["Expected: one", "Expected: two", "Expected: three more"]
+  })
+}
+
+test "Ctrl-C prints no warning for a key that was ignored" with scenarios {
+  with_sample(() => {
+    session = start(sample_totals)
+    press(session, down + "e", stopped)
+    session.type_text("\x03")
+    expect session.wait_for_exit(5s) == 130
+    expect screen(session).is_blank() and read_file("review.json") is none
+  })
+}
+
+test "a spreadsheet's total row counts as a charge" with scenarios {
+  with_bills(() => {
+    write_file("may.csv", item_header + "t,s,eu,cpu,100,100,USD,1\n")
+    write_file("june.csv", item_header + "t,s,eu,cpu,100,100,USD,1\nTotal,,,,,100,USD,1\n")
+    shown = type_each(start("100.00 → 200.00"), ["c"])
+    expect shown.contains("Queue: 1 cause ") and shown.contains("+100.00 Price rise")
+    expect shown.contains("╭ Price rise in Total / (no service) / (no region) ─")
+  })
+}
+
+test "a huge rise from a tiny usage is refused, and is named without its item" with scenarios {
+  with_bills(() => {
+    write_file("may.csv", item_header + "t,s,eu,cpu,1e-12,10,USD,1\n")
+    write_file("june.csv", item_header + "t,s,eu,cpu,1000,1000,USD,1\n")
+    expect refusal(files) == "explain-bill: the effects are too large for t / s / eu\n"
+  })
+}
+
+test "an old review that needs all three checks carries on, and is saved as a new one"
+    with scenarios {
+  with_bills(() => {
+    write_zloty_bills("t,s,eu,cpu,100,100,zł,0.30")
+    oldest = old_zloty_rate
+      .replace(`"keeps_flat_apart": true,`, "")
+      .replace(`"allows_for_rounding": true,`, "")
+    expect not oldest.contains("true")
+    write_file("review.json", oldest)
+    expect saved_steps() == [("Exchange rate rise in t / s / eu / ZŁ", "+5.00", "Expected")]
+
+    press(start("Expected +5.00"), "nrate\r", "Noted: rate")
+    saved = read_file("review.json") else panic("it was saved")
+    for field in ["keeps_flat_apart", "allows_for_rounding", "ignores_all_case"] {
+      expect saved.contains("\"{field}\": true")
+    }
+
+    expect saved.contains(`"name": "ZŁ"`) and not saved.contains("Zł")
+  })
+}
