@@ -25,8 +25,8 @@ pub type Magnitude = Fixed where it >= 0
 pub type Bill {
   pub readonly tallies: Map<Labels, Tally>,
   pub readonly has_items: Bool,
-  // Each currency's name, by how it was spelled.
-  currencies: Map<Text, Text> = Map(),
+  // Each way that a currency is spelled in the file, and the name that its charges have.
+  pub readonly spellings: Map<Text, Text> = Map(),
 }
   // A flat charge has no usage, and a metered one always has some.
   claim every labels, tally in @tallies { labels.is_flat == (tally.usage == 0) }
@@ -64,27 +64,21 @@ pub fn currency_name(spelling: Str) -> Text {
   if unicode.name_key(capitals) == key { capitals } else { key.upper_ascii() }
 }
 
-// Old reviews go by this, from when case was ignored only in A to Z.
-pub fn former_currency_name(spelling: Str) -> Text { spelling.upper_ascii() }
-
-pub fn Bill.has_renamed_currency(self) -> Bool {
-  @currencies.any((spelling, name) => name != former_currency_name(spelling))
-}
-
-pub fn parse(text: Str, name_currency: fn(Str) -> Text = currency_name) -> Bill {
-  read_rows(text, name_currency) catch csv.ParseError(e) {
+pub fn parse(text: Str) -> Bill {
+  read_rows(text, currency_name) catch csv.ParseError(e) {
     fail Unreadable { line: e.line, reason: "{e.kind.message()}" }
   }
 }
 
-fn read_rows(text: Str, name_currency: fn(Str) -> Text) -> Bill {
+// Only old_review.stet needs this, to name the currencies in another way. Other code calls `parse`.
+pub fn read_rows(text: Str, name_currency: fn(Str) -> Text) -> Bill {
   var sheet = open_sheet(text)
   var bill = Bill { tallies: Map(), has_items: sheet.columns.has("item") }
   while sheet.next_row() {
     // Spreadsheets often leave rows of bare commas at the end.
     if sheet.reader.row.all(cell => cell.is_blank()) { continue }
     spelling = cell(sheet, "currency")
-    row = read_row(sheet, bill.currencies.get_or_insert_by(spelling, () => name_currency(spelling)))
+    row = read_row(sheet, bill.spellings.get_or_insert_by(spelling, () => name_currency(spelling)))
     bill.add(row) catch money.NumberError(_) { fail sheet.error("the amounts are too large") }
   }
 

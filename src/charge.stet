@@ -317,13 +317,6 @@ spec fn has_same_rate(before: Tally, after: Tally) -> Bool {
   after.converted * before.cost == before.converted * after.cost
 }
 
-// Returns the metered charges that have a flat one with the same labels.
-pub fn metered_beside_flat(charges: [Charge]) -> List<Charge> {
-  flat = charges.filter(charge => charge.labels.is_flat)
-  wanted = Set.of(flat.map(charge => Labels { ..charge.labels, is_flat: false }))
-  charges.filter(charge => wanted.has(charge.labels))
-}
-
 // What some charges come to: their amounts in the two bills, and the effects that they count.
 pub data Totals {
   count: Size = 0,

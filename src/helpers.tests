@@ -1,6 +1,7 @@
 // What the tests of several modules share.
 import ./bill { Bill, Labels }
 import ./charge { Charge }
+import ./comparison { Comparison, Month }
 import ./group { Dimension, Group, Label, Trend }
 import ./money { Cents }
 
@@ -16,6 +17,18 @@ pub fn csv_of(rows: Str) -> Text {
 }
 
 pub fn bill_of(rows: Str) -> Bill { bill.parse(csv_of(rows)) }
+
+pub fn comparison_of(before: Str, after: Str) -> Comparison {
+  Comparison(
+    Month { text: before, bill: bill.parse(before) },
+    Month { text: after, bill: bill.parse(after) },
+  )
+}
+
+// For charges that a test makes up, and that no bills are behind.
+pub fn made_up(take charges: List<Charge>) -> Comparison {
+  Comparison { ..comparison_of(header, header), charges }
+}
 
 pub fn total(bill: Bill) -> Cents {
   bill.tallies.values().sum(tally => i128(money.to_cents(tally.converted)))

@@ -9,13 +9,13 @@ import system { unquoted_line }
 import terminal
 import extra/term_ui as ui
 import ./app { App }
-import ./bill { Bill, former_currency_name }
+import ./bill
 import ./charge { Charge, Incomparable }
-import ./group { charge_title, labels_title }
-import ./journal {
-  Damaged, Fingerprints, Journal, OtherBills, SinceDivided, SinceMerged, SinceRegrouped,
-}
+import ./comparison { Comparison, Month }
+import ./group { labels_title }
+import ./journal { Damaged, Journal, OtherBills }
 import ./keyboard
+import ./old_review { Outdated }
 import ./report
 
 // Explains the difference between two monthly bills, which are the CSV files BEFORE and AFTER. Each
@@ -41,10 +41,12 @@ fn read_text(path: Path) -> Text {
   io.read_text(path) catch e { fail Failure { message: "{e}" } }
 }
 
-fn parse_bill(path: Path, text: Str) -> Bill {
-  bill.parse(text) catch e {
+fn parse_month(path: Path, text: Str) -> Month {
+  parsed = bill.parse(text) catch e {
     fail Failure { message: "{path.display()}, line {e.line}: {unquoted_line(e.reason)}" }
   }
+
+  Month { text, bill: parsed }
 }
 
 fn why_incomparable(reason: Incomparable) -> LogLine {
@@ -59,67 +61,38 @@ fn why_incomparable(reason: Incomparable) -> LogLine {
   }
 }
 
-fn open_journal(
-  path: Path,
-  bills: Fingerprints,
-  charges: [Charge],
-  former_charges: fn() -> List<Charge>?,
-) -> Journal {
-  Journal.open(path, bills, charges, former_charges) catch e {
+fn open_journal(path: Path, bills: Comparison) -> Journal {
+  Journal.open(path, bills) catch e {
     message: LogLine = match e {
       io.Error(error) => "{error}"
       json.Error(error) => "{path.display()} isn't a review: {error}"
       Damaged(damage) => "{path.display()} isn't a review: {damage.reason}"
       OtherBills(_) => "{path.display()} is a review of other bills, so name a new file for these"
-      SinceDivided(divided) => {
-        name = charge_title(divided.charge)
-        outdated(path, "the flat and metered rows of {name} were one charge when it was saved")
-      }
-      SinceRegrouped(regrouped) => {
-        name = charge_title(regrouped.charge)
-        outdated(path, "{name} had another trend when it was saved, from rounding taken for price")
-      }
-      SinceMerged(merged) => {
-        name = merged.group.title()
-        outdated(path, "{name} was settled while a currency's case could split a charge")
-      }
+      Outdated(outdated) =>
+        "{path.display()} could settle other amounts now, so name a new file: {outdated.reason()}"
     }
 
     fail Failure { message }
   }
 }
 
-fn outdated(path: Path, why: LogLine) -> LogLine {
-  "{path.display()} could settle other amounts now, so name a new file: {why}"
-}
-
-// Returns the charges, and whether any of their currencies used to have another name.
-fn compare_bills(before: Bill, after: Bill) -> (List<Charge>, Bool) {
-  charges = charge.compare(before, after) catch Incomparable(e) {
+// The bills are large, so all but their charges is dropped here.
+fn read_files(options: Options) -> (List<Charge>, Journal) {
+  (before_path, after_path) = (options.before.path(), options.after.path())
+  (before, after) = (read_text(before_path), read_text(after_path))
+  bills = Comparison(
+    parse_month(before_path, before),
+    parse_month(after_path, after),
+  ) catch Incomparable(e) {
     fail Failure { message: why_incomparable(e) }
   }
 
-  (charges, before.has_renamed_currency() or after.has_renamed_currency())
-}
-
-// Returns none if the bills would have been refused, since they then have no old review.
-fn under_former_currency_names(before: Str, after: Str) -> List<Charge>? {
-  charge.compare(
-    bill.parse(before, former_currency_name),
-    bill.parse(after, former_currency_name),
-  ) catch _ {
-    none
-  }
+  journal = open_journal(options.review.path(), bills)
+  (take bills.charges, journal)
 }
 
 fn load(options: Options) -> App {
-  (before_path, after_path) = (options.before.path(), options.after.path())
-  (before, after) = (read_text(before_path), read_text(after_path))
-  (charges, has_renamed_currency) =
-    compare_bills(parse_bill(before_path, before), parse_bill(after_path, after))
-  journal = open_journal(options.review.path(), Fingerprints(before, after), charges, () => {
-    if has_renamed_currency { under_former_currency_names(before, after) } else { none }
-  })
+  (charges, journal) = read_files(options)
 
   // Only the screen starts a review, so for a report, a new name is a mistake.
   if (options.print or options.owner is not none) and not journal.has_file() {

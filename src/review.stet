@@ -34,6 +34,10 @@ pub type Entry = decided(Decision) | reopened(step: Size)
 
 pub Entry is Json
 
+pub fn decisions_in(entries: [Entry]) -> List<Decision> {
+  entries.filter_map(entry => if entry is :decided(decision) { decision } else { none })
+}
+
 // True if each reopening names a step that was in the bridge at the time.
 pub fn can_resume(entries: [Entry]) -> Bool {
   var steps = 0

@@ -2,8 +2,10 @@
 import system { FakeDisk }
 import ./charge { Charge, Effects }
 import ./group { weight }
-import ./helpers { Sketch, bill_of, charge_of, charges_of, click, december, item_header, november }
-import ./journal { Fingerprints, Journal }
+import ./helpers {
+  Sketch, bill_of, charge_of, charges_of, click, december, item_header, made_up, november,
+}
+import ./journal { Journal }
 import ./review { Decision }
 import ./bill
 
@@ -16,7 +18,7 @@ const escape = "\x1b"
 type Desk { app: App, session: ui.Session }
 
 fn Desk.new(take charges: List<Charge>) -> Desk {
-  journal = Journal.open("review.json", Fingerprints("before", "after"), charges)
+  journal = Journal.open("review.json", made_up([]))
   Desk { app: App(charges, journal), session: ui.Session.new((80, 24)) }
 }
 
