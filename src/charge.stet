@@ -54,18 +54,11 @@ pub data Charge {
   at_new_usage: Int,
   at_new_price: Int,
   after: Int,
-  // If the price counts as unmoved, what `at_new_usage` would be with the earlier cost as exact.
-  at_exact_price: Int? = none,
   // True if another charge differs from this one only in its currency.
   has_twin: Bool = false,
   // A step, a cause or the remainder may have only some of a charge's effects. The others then
   // count as zero there, while `before` and `after` stay as they are in the bills.
   counted: Effects = all_effects,
-}
-
-// Returns the charge as it was divided before rounding was allowed for, which old reviews go by.
-pub fn Charge.with_exact_price(self) -> Charge {
-  Charge { ..self, at_new_usage: @at_exact_price else @at_new_usage }
 }
 
 pub fn Charge.change(self) -> Cents {
@@ -224,19 +217,13 @@ fn pair(labels: Labels, before: Tally, after: Tally, has_twin: Bool) -> Charge {
   }
 
   // A flat fee has no usage, so its change is all price. Usage that's new has no earlier price.
-  at_old_price: Converted? = if after.usage == before.usage {
+  at_new_usage = if after.usage == before.usage {
     before.converted
-  } else if before.usage == 0 {
+  } else if before.usage == 0 or could_be_rounding(before, after) {
     at_new_price
   } else {
     scale(before.converted, after.usage, before.usage)
-  }
-
-  is_unmoved = could_be_rounding(before, after)
-  at_new_usage = if is_unmoved {
-    at_new_price
-  } else {
-    at_old_price else fail Incomparable.too_large(labels, has_twin)
+      else fail Incomparable.too_large(labels, has_twin)
   }
 
   prove if has_same_price(before, after) { at_new_price == at_new_usage } by {
@@ -253,12 +240,6 @@ fn pair(labels: Labels, before: Tally, after: Tally, has_twin: Bool) -> Charge {
     at_new_usage: money.to_cents(at_new_usage),
     at_new_price: money.to_cents(at_new_price),
     after: money.to_cents(after.converted),
-    // Bills for which this is too large used to be refused, so they have no old review.
-    at_exact_price: if is_unmoved {
-      at_old_price.map(amount => money.to_cents(amount))
-    } else {
-      none
-    },
     has_twin,
   }
 }

@@ -1,5 +1,6 @@
 import ./bill
-import ./helpers { bill_of, charge_of, header, item_header, total }
+import ./helpers { bill_of, charge_of, comparison_of, csv_of, header, item_header, total }
+import ./old_review
 
 fn effects(before: Str, after: Str) -> List<Cents> {
   all = totals(compare(bill_of(before), bill_of(after)))
@@ -307,15 +308,16 @@ fn expect_textbook_amounts(was: [Row], now: [Row]) {
       (textbook_amounts(earlier, later, true), textbook_amounts(earlier, later, false))
   }
 
-  charges = compare(
-    bill_of(was.map(row => row.text()).join(" ")),
-    bill_of(now.map(row => row.text()).join(" ")),
+  bills = comparison_of(
+    csv_of(was.map(row => row.text()).join(" ")),
+    csv_of(now.map(row => row.text()).join(" ")),
   )
-  expect charges.size == expected.size
-  for one in charges {
+  expect bills.charges.size == expected.size
+  for one in bills.charges {
     labels = one.labels
     kind = Kind { currency: labels.currency, is_credit: labels.is_credit, is_flat: labels.is_flat }
-    expect expected.get(kind) == (one.amounts(), one.with_exact_price().amounts())
+    in_old_review = old_review.at_exact_price(one, bills) else one
+    expect expected.get(kind) == (one.amounts(), in_old_review.amounts())
   }
 }
 

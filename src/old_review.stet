@@ -6,6 +6,7 @@ import ./bill { Labels, currency_name }
 import ./charge { Charge, all_effects }
 import ./comparison { Comparison, Month }
 import ./group { Group, Label, charge_title, trend }
+import ./money
 import ./review { Decision, Entry, Review, Step, decisions_in }
 
 // Which of those changes had been made when a review was saved, oldest first.
@@ -73,13 +74,24 @@ fn metered_beside_flat(charges: [Charge]) -> List<Charge> {
 // No charge may join or leave a step because it has another trend now.
 fn check_none_regrouped(decisions: [Decision], bills: Comparison) {
   for charge in bills.charges {
-    if charge.at_exact_price is none { continue }
-    former = charge.with_exact_price()
+    former = at_exact_price(charge, bills) else continue
     if trend(former) != trend(charge)
         and first_to_cover(former, decisions) != first_to_cover(charge, decisions) {
       fail Outdated.regrouped(charge)
     }
   }
+}
+
+// Returns the charge as it was divided when its earlier cost was taken as exact, or none if that's
+// sure to be as it is now. The allowance only ever leaves a metered charge with no price effect.
+pub fn at_exact_price(charge: Charge, bills: Comparison) -> Charge? {
+  if charge.labels.is_flat or charge.effect(:price) != 0 { return none }
+  before = try bills.before.bill.tallies.get(charge.labels)
+  after = try bills.after.bill.tallies.get(charge.labels)
+
+  // Bills for which this is too large used to be refused, so they have no old review.
+  at_old_price = try before.converted.mul_div(after.usage, before.usage, :floor)
+  Charge { ..charge, at_new_usage: money.to_cents(at_old_price) }
 }
 
 fn first_to_cover(charge: Charge, decisions: [Decision]) -> Size? {

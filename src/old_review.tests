@@ -2,7 +2,7 @@ import json
 import system { FakeDisk }
 import ./charge
 import ./helpers {
-  Name, Sketch, Small, charge_of, charges_of, comparison_of, group_of, header, made_up,
+  Name, Sketch, Small, charge_of, charges_of, comparison_of, group_of, header, item_header, made_up,
 }
 import ./journal { open_saved }
 import ./queue
@@ -73,8 +73,22 @@ test "an old review has the amounts that were shown, or is refused for a charge 
     == shown.steps.map(step => (step.decision, step.totals))
 }
 
-fn with_unmoved_price(one: Charge) -> Charge {
-  Charge { ..one, at_new_usage: one.at_new_price, at_exact_price: one.at_new_usage }
+// Takes each charge as it was divided, and whether its price now counts as unmoved. In the bills,
+// a unit costs a cent at first, so each charge's usage gives the effect that it used to have.
+fn allowing_for_rounding(old_charges: [(Charge, Bool)]) -> Comparison {
+  var before = item_header.text(), after = item_header.text(), charges = List<Charge>()
+  for (one, is_unmoved) in old_charges {
+    labels = "{one.labels.team},{one.labels.service},{one.labels.region},{one.labels.item}"
+    before.add("{labels},{one.before},{one.before}e-2,USD,1\n")
+    after.add("{labels},{one.at_new_usage},{one.at_new_price}e-2,USD,1\n")
+    charges.push(if is_unmoved { Charge { ..one, at_new_usage: one.at_new_price } } else { one })
+  }
+
+  Comparison {
+    before: Month { text: "before", bill: bill.parse(before) },
+    after: Month { text: "after", bill: bill.parse(after) },
+    charges,
+  }
 }
 
 fn Review.items_by_step(self) -> List<List<Text>> {
@@ -88,30 +102,28 @@ test "a review from before rounding was allowed for resumes just if each step ke
   old_charges = charges_of(sketches.map(((sketch, _)) => sketch))
   shown = reviewed(old_charges, choices)
   decisions = shown.steps.map(step => step.decision)
-  charges = List.filled_by(sketches.size, at => {
-    (one, is_unmoved) = (old_charges[at], sketches[at].1)
-    if is_unmoved { with_unmoved_price(one) } else { one }
-  })
+  bills =
+    allowing_for_rounding(List.filled_by(sketches.size, at => (old_charges[at], sketches[at].1)))
 
-  if Review.resume(charges, shown.entries).items_by_step() == shown.items_by_step() {
-    expect open_saved(made_up(charges), before_rounding, decisions).entries == shown.entries
+  if Review.resume(bills.charges, shown.entries).items_by_step() == shown.items_by_step() {
+    expect open_saved(bills, before_rounding, decisions).entries == shown.entries
   } else {
-    expect open_saved(made_up(charges), before_rounding, decisions) fails Outdated.regrouped(_)
+    expect open_saved(bills, before_rounding, decisions) fails Outdated.regrouped(_)
   }
 }
 
 test "a new trend gets an old review refused if the charge joins, leaves or changes steps" {
-  launch = with_unmoved_price(charge_of("web/storage/us", 900, -800))  // It was a hidden rise.
+  // This was a hidden rise, and is now a rise.
+  launch = allowing_for_rounding([(charge_of("web/storage/us", 900, -800), true)])
   (rise, hidden) = (group_of(:rise, "web/*/*"), group_of(:hidden_rise, "web/*/*"))
   refused: List<List<Group>> = [[rise], [hidden], [rise, hidden], [hidden, rise]]
   for groups in refused {
     decisions = groups.map(group => Decision { group, verdict: :expected })
-    expect open_saved(made_up([launch]), before_rounding, decisions) fails Outdated.regrouped(_)
+    expect open_saved(launch, before_rounding, decisions) fails Outdated.regrouped(_)
   }
 
   elsewhere = Decision { group: group_of(:rise, "ads/*/*"), verdict: :expected }
-  expect open_saved(made_up([launch]), before_rounding, [elsewhere]).entries
-    == [:decided(elsewhere)]
+  expect open_saved(launch, before_rounding, [elsewhere]).entries == [:decided(elsewhere)]
 }
 
 table Spelling | text: Str {
