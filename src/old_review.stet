@@ -83,11 +83,12 @@ fn check_none_regrouped(decisions: [Decision], bills: Comparison) {
 }
 
 // Returns the charge as it was divided when its earlier cost was taken as exact, or none if that's
-// sure to be as it is now. The allowance only ever leaves a metered charge with no price effect.
+// sure to be as it is now. The allowance needs usage that grew, and leaves no price effect.
 pub fn at_exact_price(charge: Charge, bills: Comparison) -> Charge? {
-  if charge.labels.is_flat or charge.effect(:price) != 0 { return none }
+  if charge.effect(:price) != 0 { return none }
   before = try bills.before.bill.tallies.get(charge.labels)
   after = try bills.after.bill.tallies.get(charge.labels)
+  if not (0 < before.usage < after.usage) { return none }
 
   // Bills for which this is too large used to be refused, so they have no old review.
   at_old_price = try before.converted.mul_div(after.usage, before.usage, :floor)

@@ -73,14 +73,27 @@ test "an old review has the amounts that were shown, or is refused for a charge 
     == shown.steps.map(step => (step.decision, step.totals))
 }
 
-// Takes each charge as it was divided, and whether its price now counts as unmoved. In the bills,
-// a unit costs a cent at first, so each charge's usage gives the effect that it used to have.
+// Returns a credit with the same effects, since only a credit falls as its usage grows.
+fn as_credit(one: Charge) -> Charge {
+  drop = 2 * one.before
+  Charge {
+    labels: Labels { ..one.labels, is_credit: true },
+    before: one.before - drop,
+    at_new_usage: one.at_new_usage - drop,
+    at_new_price: one.at_new_price - drop,
+    after: one.after - drop,
+  }
+}
+
+// Takes each charge as it was divided, and whether its price now counts as unmoved. Makes bills in
+// which each one's usage grew, from a cent a unit, by enough to give its former usage effect.
 fn allowing_for_rounding(old_charges: [(Charge, Bool)]) -> Comparison {
   var before = item_header.text(), after = item_header.text(), charges = List<Charge>()
-  for (one, is_unmoved) in old_charges {
+  for (old_charge, is_unmoved) in old_charges {
+    one = if old_charge.effect(:usage) < 0 { as_credit(old_charge) } else { old_charge }
     labels = "{one.labels.team},{one.labels.service},{one.labels.region},{one.labels.item}"
-    before.add("{labels},{one.before},{one.before}e-2,USD,1\n")
-    after.add("{labels},{one.at_new_usage},{one.at_new_price}e-2,USD,1\n")
+    before.add("{labels},{one.before.abs()},{one.before}e-2,USD,1\n")
+    after.add("{labels},{one.at_new_usage.abs()}.001,{one.at_new_price}e-2,USD,1\n")
     charges.push(if is_unmoved { Charge { ..one, at_new_usage: one.at_new_price } } else { one })
   }
 
