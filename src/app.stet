@@ -1,14 +1,15 @@
-// The state of the interface, and what the analyst can do to it. It knows nothing about the screen.
+// The state of a session, and what the analyst can do to it. It knows nothing about keys, lines or
+// frames, and is only told which group and which warning she had seen.
 import io
 import unicode
-import ./charge { Charge, Totals, all_effects }
-import ./group { Group, Label, weight, weight_of }
+import ./charge { Charge, all_effects }
+import ./group { Label, weight, weight_of }
 import ./journal { Journal }
-import ./layout { Layout }
 import ./listing { Breakdown, Listing }
 import ./money { Cents }
 import ./queue { Proposal }
 import ./review { Decision, Review, Verdict }
+import ./stop { Mishap, Stop }
 
 // What the analyst is being asked to type.
 pub type Question = owner | note(step: Size)
@@ -19,32 +20,8 @@ pub type Notice = done(Text) | warning(Text)
 // undoing a cause can change a group's effects, or swap its charges, and leave both as they were.
 pub data Selection { proposal: Proposal, charges: Frozen<List<Charge>> }
 
-pub type Mishap = unseen_group | joined_escape | moved_row | not_saved(warning: Text)
-
-pub fn Mishap.warning(self) -> Text {
-  match self {
-    :unseen_group =>
-      "A key was ignored: it would have settled a group that wasn't drawn as selected."
-    :joined_escape => "A key was ignored: Esc with a key right behind it can't be told from Alt."
-    :moved_row => "A click was ignored: the list had changed since it was drawn."
-    :not_saved(warning) => warning
-  }
-}
-
-// The program can't know what she meant by the keys behind one that didn't work, so it stops until
-// she has seen why. Stops are numbered, so that the sight of one doesn't count for the next.
-pub data Stop { number: Size, mishap: Mishap }
-
-// What's in the list that's shown. The bridge's doesn't have the notes.
-pub type Rows = queue(Frozen<List<Proposal>>) | bridge(List<(Group, Verdict, Totals)>)
-
-// What one frame shows, as far as it bears on a key that's pressed while it's on the screen.
-pub data Sight {
-  selected: Selection? = none,
-  stop: Stop? = none,
-  rows: Rows? = none,
-  layout: Layout = Layout {},
-}
+// What she had in front of her when she pressed a key.
+pub data Seen { selected: Selection? = none, stop: Stop? = none }
 
 pub type App {
   journal: Journal,
@@ -58,10 +35,8 @@ pub type App {
   pub answer: Text = "",
   // Says what the last key did.
   pub readonly notice: Notice? = none,
-  // The view keeps this up to date.
-  pub layout: Layout = Layout {},
-  // What was on the screen when the key that's being handled was pressed.
-  pub readonly seen: Sight = Sight {},
+  // This is for the key that's being handled.
+  pub readonly seen: Seen = Seen {},
   pub readonly stop: Stop? = none,
   stop_count: Size = 0,
 }
@@ -152,10 +127,14 @@ pub fn App.new(take charges: List<Charge>, take journal: Journal) -> App {
 // This is none once everything is settled.
 pub fn App.proposal(self) -> read Proposal? { @listing.proposal() }
 
-pub fn App.select(edit self, row: Size) {
-  claim @listing.selected == row and @listing.proposals == old @listing.proposals
+// This is in whichever list is shown.
+pub fn App.selected_row(self) -> Size { @bridge_row else @listing.selected }
 
-  @listing.select(row, @review.open)
+pub fn App.select(edit self, row: Size) {
+  claim @listing.proposals == old @listing.proposals
+  claim if old @bridge_row is none { @listing.selected == row } else { @bridge_row == row }
+
+  if @bridge_row is none { @listing.select(row, @review.open) } else { @bridge_row = row }
 }
 
 // Goes from the groups to the causes, or back.
@@ -171,23 +150,13 @@ fn App.selection(self) -> Selection? {
   Selection { proposal: try @proposal(), charges: try @listing.detail?.charges }
 }
 
-fn App.rows(self) -> Rows {
-  if @bridge_row is none { return :queue(@listing.proposals) }
-  :bridge(@review.steps.map(step => (step.decision.group, step.decision.verdict, step.totals)))
-}
-
-// Returns what a frame would show now.
-pub fn App.sight(self) -> Sight {
-  Sight {
-    selected: if @bridge_row is none { @selection() } else { none },
-    stop: @stop,
-    rows: @rows(),
-    layout: @layout,
-  }
+// Returns what she would see if it were drawn now.
+pub fn App.on_show(self) -> Seen {
+  Seen { selected: if @bridge_row is none { @selection() } else { none }, stop: @stop }
 }
 
 // Says what was on the screen when the keys that come next were pressed.
-pub fn App.expect_keys(edit self, take seen: Sight) {
+pub fn App.expect_keys(edit self, take seen: Seen) {
   claim @seen == seen
 
   @seen = seen
@@ -207,19 +176,6 @@ pub fn App.go_on(edit self) {
   claim identical(self, App { ..old self, stop: @stop })
 
   if @seen.stop == @stop { @stop = none }
-}
-
-// Takes back a click, and stops, unless it reached what was drawn on that line when it was made.
-// `layout` has to be as it was just before the list got the click.
-pub fn App.check_click(edit self, line: Int) {
-  (drawn, hit) = (@seen.layout.row_on(line), @layout.row_on(line))
-  if @stop is not none or (drawn == hit and (hit is none or @seen.rows == @rows())) { return }
-  @stop_for(:moved_row)
-  if @bridge_row is none {
-    @select(@layout.selected_row)
-  } else {
-    @bridge_row = @layout.selected_row
-  }
 }
 
 // True if a group is selected, and it was on the screen that way when the key was pressed.
@@ -480,8 +436,6 @@ pub fn App.show_bridge(edit self) {
   @bridge_row = @review.steps.size
   @notice = none
 }
-
-pub fn App.select_bridge_row(edit self, row: Size) { @bridge_row = row }
 
 pub fn App.show_queue(edit self) {
   @bridge_row = none

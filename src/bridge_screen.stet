@@ -67,7 +67,7 @@ fn bill_row(title: Str, total: Cents, bills: Totals) -> BridgeRow {
   }
 }
 
-fn bridge_screen(edit app: App, selected: Size) {
+fn bridge_screen(edit app: App, edit screen: Screen, selected: Size) {
   rows = bridge_rows(app.review)
 
   // The chart covers only the range that the running total passes through, since on a scale from
@@ -83,8 +83,8 @@ fn bridge_screen(edit app: App, selected: Size) {
     })
   })
 
-  note_rows_in_view(edit app, "bridge")
-  if app.stop is none { app.select_bridge_row(chosen) }
+  note_rows_in_view(edit screen.layout, "bridge")
+  follow_list(edit app, edit screen, chosen)
   bridge_detail(rows[chosen])
 
   if ui.is_pressed(:char('n'), help: "note") { app.ask_note() }

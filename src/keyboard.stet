@@ -5,7 +5,8 @@
 import screen_io { ScreenIo }
 import tasks
 import extra/term_ui as ui
-import ./app { App, Sight }
+import ./app { App }
+import ./sight { Screen, Sight }
 import ./view
 
 const bytes_per_read = 4096
@@ -13,12 +14,13 @@ const longest_wait_in_key = 1s  // This is from tui.InputParser.next_timeout.
 
 pub fn run_view(edit app: App) -> ui.Ending {
   drop_typed_ahead()
+  var screen = Screen()
   with Typing = Backlog {}, ScreenIo = Watched {} {
     ui.run_without_undo(ui.Options {}, (edit provider) => with ui.View = edit provider {
       // The view is given all of the keys from one read before the next is made.
-      if Typing.take_seen() is some(seen) { app.expect_keys(seen) }
-      view.show(edit app)
-      Typing.prepare(app.sight())
+      if Typing.take_seen() is some(seen) { screen.expect_input(edit app, seen) }
+      view.show(edit app, edit screen)
+      Typing.prepare(screen.sight(app))
     })
   }
 }

@@ -1,5 +1,5 @@
 // main.tests types at the whole program. These cover what a simulated terminal doesn't do.
-import ./app { Selection }
+import ./app { Seen, Selection }
 import ./helpers { charge_of, group_of }
 import ./queue { Proposal }
 
@@ -23,7 +23,8 @@ with ScreenIo = FakeTerminal {}, Typing = Backlog {}
 
 fn sight_of(team: Str) -> Sight {
   proposal = Proposal { group: group_of(:rise, team), count: 1, weight: 1 }
-  Sight { selected: Selection { proposal, charges: Frozen.of([charge_of("{team}/dns/us", 1)]) } }
+  selected = Selection { proposal, charges: Frozen.of([charge_of("{team}/dns/us", 1)]) }
+  Sight { seen: Seen { selected } }
 }
 
 fn type_keys(keys: Str) { ScreenIo.typed.push_back(copy keys.bytes) }

@@ -1,7 +1,7 @@
 // The queue of proposed groups or causes, and the details of the selected one.
 part of view
 
-fn queue_screen(edit app: App) {
+fn queue_screen(edit app: App, edit screen: Screen) {
   if app.listing.proposals.is_empty() {
     ui.panel(
       "Queue",
@@ -9,7 +9,7 @@ fn queue_screen(edit app: App) {
       () => ui.text("Nothing is left to explain. Press v to see the bridge."),
     )
   } else {
-    open_queue(edit app)
+    open_queue(edit app, edit screen)
   }
 
   if ui.is_pressed(:char('c'), help: app.listing.kind.other.name) { app.switch_list() }
@@ -17,8 +17,8 @@ fn queue_screen(edit app: App) {
   if ui.is_pressed(:char('v'), help: "bridge") { app.show_bridge() }
 }
 
-fn open_queue(edit app: App) {
-  ui.panel(queue_title(app), () => queue_table(edit app))
+fn open_queue(edit app: App, edit screen: Screen) {
+  ui.panel(queue_title(app), () => queue_table(edit app, edit screen))
   if app.proposal() is some(proposal) and app.listing.detail is some(detail) {
     detail_panel(proposal.group, detail)
   }
@@ -43,7 +43,7 @@ fn queue_title(app: App) -> Text {
 
 type Column = amount | trend | cause | label(Dimension) | count
 
-fn queue_table(edit app: App) {
+fn queue_table(edit app: App, edit screen: Screen) {
   var columns: List<Column> = [:amount, if app.listing.kind is :causes { :cause } else { :trend }]
   for dimension in main_dimensions { columns.push(:label(dimension)) }
   if app.listing.breakdowns.last() is some(breakdown) { columns.push_unique(:label(breakdown.by)) }
@@ -58,8 +58,8 @@ fn queue_table(edit app: App) {
     (row, column) => { queue_cell(app.listing.proposals[row], columns[column]) },
   )
 
-  note_rows_in_view(edit app, app.listing.kind.name)
-  if app.stop is none and selected != app.listing.selected { app.select(selected) }
+  note_rows_in_view(edit screen.layout, app.listing.kind.name)
+  follow_list(edit app, edit screen, selected)
 }
 
 // A currency can have any name, so it's cut off before it crowds out the other columns.

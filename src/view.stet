@@ -3,15 +3,16 @@ part queue_screen, bridge_screen
 
 import extra/term_ui as ui
 import extra/tui { Frame, Run, Style }
-import ./app { App, Question, Stop }
+import ./app { App, Question }
 import ./bridge { Span }
 import ./charge { Effect, Totals }
 import ./detail { Detail, Swing }
 import ./group { Dimension, Group, Trend, charge_title, main_dimensions }
-import ./layout { Layout }
 import ./money { Cents }
 import ./queue { Proposal }
 import ./review { Review }
+import ./sight { Layout, Screen }
+import ./stop { Stop }
 
 const muted = Style { dim: true }
 const strong = Style { bold: true }
@@ -24,23 +25,31 @@ fn trend_style(trend: Trend) -> Style {
 
 // This runs again after every key, so apart from the layout, change the state only inside a
 // handler.
-pub fn show(edit app: App) {
-  catch_stale_click(edit app)
+pub fn show(edit app: App, edit screen: Screen) {
+  catch_stale_click(edit app, edit screen)
   hold_input_while_stopped(edit app)
   catch_joined_escape(edit app)
-  ui.with_size((_, lines) => whole_screen(edit app, lines))
+  ui.with_size((_, lines) => whole_screen(edit app, edit screen, lines))
 }
 
-fn whole_screen(edit app: App, screen_lines: Size) {
+fn whole_screen(edit app: App, edit screen: Screen, screen_lines: Size) {
   // The list's rows come after the figures, its panel's border and its headings.
   first_line = balance(app) + 2
-  app.layout = Layout { first_line, selected_row: app.bridge_row else app.listing.selected }
-  if app.bridge_row is some(row) { bridge_screen(edit app, row) } else { queue_screen(edit app) }
+  screen.layout = Layout { first_line }
+  if app.bridge_row is some(row) {
+    bridge_screen(edit app, edit screen, row)
+  } else {
+    queue_screen(edit app, edit screen)
+  }
+
   if ui.is_pressed(:char('u'), help: "undo") { app.undo() }
   if ui.is_pressed(:char('q'), help: "quit") { ui.quit() }
   notice_line(app)
   ui.key_help()
-  if app.question is some(question) { question_dialog(edit app, question, screen_lines) }
+  if app.question is some(question) {
+    question_dialog(edit app, edit screen.layout, question, screen_lines)
+  }
+
   if app.stop is some(stop) { stop_warning(app, stop) }
 
   // A frame that looks like the last one isn't written, so its warning would never count as drawn.
@@ -75,15 +84,29 @@ fn lines_of(children: fn()) -> Size {
   taken
 }
 
-fn note_rows_in_view(edit app: App, list_name: Str) {
-  (app.layout.first_row, app.layout.end_row) = ui.visible_items(list_name)
+fn note_rows_in_view(edit layout: Layout, list_name: Str) {
+  (layout.first_row, layout.end_row) = ui.visible_items(list_name)
 }
 
-// No handler can get a click before a list does. This has to be the first after it, so that the
-// layout is still from the pass in which the list got it.
-fn catch_stale_click(edit app: App) {
+// Selects the row that a list has moved to. Clicks and the wheel reach a list even while the
+// program is stopped, since only keys and pastes can be held back, so this is where they end.
+fn follow_list(edit app: App, edit screen: Screen, row: Size) {
+  if app.stop is not none or row == app.selected_row() { return }
+  screen.moved_from = app.selected_row()
+  app.select(row)
+}
+
+// No handler can get a click before a list does, so a stale one has to be taken back in the next
+// pass. This has to be the first in that pass, while `screen` is as it was when the list got it.
+fn catch_stale_click(edit app: App, edit screen: Screen) {
+  moved_from = screen.moved_from.take()
   ui.on_event(event => {
-    if event is :mouse(mouse) and mouse.act is :press(:left) { app.check_click(mouse.row) }
+    :mouse(mouse) = event else return false
+    if mouse.act is :press(:left) and not screen.is_as_drawn(app, mouse.row) {
+      if moved_from is some(row) { app.select(row) }
+      app.stop_for(:moved_row)
+    }
+
     false
   })
 }
@@ -112,7 +135,7 @@ fn catch_joined_escape(edit app: App) {
   })
 }
 
-fn question_dialog(edit app: App, question: Question, screen_lines: Size) {
+fn question_dialog(edit app: App, edit layout: Layout, question: Question, screen_lines: Size) {
   (title, subject) = match question {
     :owner => ("Send to which owner?", app.proposal()?.group else panic("a group is selected"))
     :note(step) => ("Note", app.review.steps[step].decision.group)
@@ -123,8 +146,8 @@ fn question_dialog(edit app: App, question: Question, screen_lines: Size) {
   ui.dialog("question", title, width: :percent(80), () => {
     // It's centered, and besides the subject it has two borders, the answer and the hint.
     height = lines_of(() => clipped(() => ui.text(subject.title(), style: strong))) + 4
-    app.layout.first_covered = (screen_lines - height) / 2
-    app.layout.end_covered = app.layout.first_covered + height
+    layout.first_covered = (screen_lines - height) / 2
+    layout.end_covered = layout.first_covered + height
 
     if ui.text_input("answer", edit app.answer, placeholder: placeholder) { app.submit_answer() }
     if ui.is_pressed(:escape) { app.cancel_question() }

@@ -15,32 +15,32 @@ const up = "\x1b[A"
 const down = "\x1b[B"
 const escape = "\x1b"
 
-type Desk { app: App, session: ui.Session }
+type Desk { app: App, screen: Screen, session: ui.Session }
 
 fn Desk.new(take charges: List<Charge>) -> Desk {
   journal = Journal.open("review.json", made_up([]))
-  Desk { app: App(charges, journal), session: ui.Session.new((80, 24)) }
+  Desk { app: App(charges, journal), screen: Screen(), session: ui.Session.new((80, 24)) }
 }
 
 // Returns the screen after these keys, each of which is pressed once the one before it is drawn.
 fn Desk.press(edit self, keys: Str) -> Text {
   @session.send_keys(keys)
   text_of(@session.render((edit provider) => with ui.View = edit provider {
-    @app.expect_keys(@app.sight())
-    show(edit @app)
+    @screen.expect_input(edit @app, @screen.sight(@app))
+    show(edit @app, edit @screen)
   }))
 }
 
 // The same, for keys that are all pressed before the screen changes.
 fn Desk.press_at_once(edit self, keys: Str) -> Text {
-  @app.expect_keys(@app.sight())
+  @screen.expect_input(edit @app, @screen.sight(@app))
   text_of(@press_unseen(keys))
 }
 
 // Returns the frame after more keys that were pressed along with the last ones.
 fn Desk.press_unseen(edit self, keys: Str) -> Frame {
   @session.send_keys(keys)
-  @session.render((edit provider) => with ui.View = edit provider { show(edit @app) })
+  @session.render((edit provider) => with ui.View = edit provider { show(edit @app, edit @screen) })
 }
 
 // Each run of spaces is shortened to one.
