@@ -11,6 +11,9 @@ import ./queue { Proposal }
 import ./review { Decision, Review, Verdict }
 import ./stop { Mishap, Stop }
 
+// Which screen is up. The queue keeps its selection in the listing, even while it's out of sight.
+pub type Page = queue | bridge(selected: Size)
+
 // What the analyst is being asked to type.
 pub type Question = owner | note(step: Size)
 
@@ -29,8 +32,7 @@ pub type App {
   pub readonly listing: Listing,
   // The weight of all the charges, whether or not they're settled.
   pub readonly full_weight: Cents,
-  // The selected row while the bridge is shown. Row 0 is the earlier bill, and the steps follow it.
-  pub readonly bridge_row: Size? = none,
+  pub readonly page: Page = :queue,
   pub readonly question: Question? = none,
   pub answer: Text = "",
   // Says what the last key did.
@@ -128,13 +130,21 @@ pub fn App.new(take charges: List<Charge>, take journal: Journal) -> App {
 pub fn App.proposal(self) -> read Proposal? { @listing.proposal() }
 
 // This is in whichever list is shown.
-pub fn App.selected_row(self) -> Size { @bridge_row else @listing.selected }
+pub fn App.selected_row(self) -> Size {
+  match @page {
+    :queue => @listing.selected
+    :bridge(selected) => selected
+  }
+}
 
 pub fn App.select(edit self, row: Size) {
   claim @listing.proposals == old @listing.proposals
-  claim if old @bridge_row is none { @listing.selected == row } else { @bridge_row == row }
+  claim if old @page is :queue { @listing.selected == row } else { @page == :bridge(row) }
 
-  if @bridge_row is none { @listing.select(row, @review.open) } else { @bridge_row = row }
+  match @page {
+    :queue => @listing.select(row, @review.open)
+    :bridge(_) => @page = :bridge(row)
+  }
 }
 
 // Goes from the groups to the causes, or back.
@@ -152,7 +162,7 @@ fn App.selection(self) -> Selection? {
 
 // Returns what she would see if it were drawn now.
 pub fn App.on_show(self) -> Seen {
-  Seen { selected: if @bridge_row is none { @selection() } else { none }, stop: @stop }
+  Seen { selected: if @page is :queue { @selection() } else { none }, stop: @stop }
 }
 
 // Says what was on the screen when the keys that come next were pressed.
@@ -179,10 +189,6 @@ pub fn App.go_on(edit self) {
 }
 
 // True if a group is selected, and it was on the screen that way when the key was pressed.
-fn App.has_seen_selection(self) -> Bool {
-  @selection() is some(selection) and @seen.selected == selection
-}
-
 spec fn App.was_shown(self) -> Bool {
   @seen.selected is some(shown)
     and @listing.proposals.get(@listing.selected) == shown.proposal
@@ -207,7 +213,8 @@ pub fn App.settle(edit self, verdict: Verdict) {
 
   if @stop is not none { return }
   proposal = @proposal() else return
-  if not @has_seen_selection() { return @stop_for(:unseen_group) }
+  has_seen_it = @selection() is some(selection) and @seen.selected == selection
+  if not has_seen_it { return @stop_for(:unseen_group) }
   decision = Decision { group: proposal.group, verdict }
   @journal.save(@review.entries + [:decided(decision)]) catch e { return @refuse(e) }
   proof queue.settling_takes_its_size(decision.group, @review.open)
@@ -238,13 +245,13 @@ pub fn App.matches_file(self) -> Bool { @journal.matches_file() }
 
 // Returns the bridge's selected step, or from the queue, the latest one.
 fn App.chosen_step(self) -> Size? {
-  step = (@bridge_row else @review.steps.size) - 1
+  step = (if @page is :bridge(row) { row } else { @review.steps.size }) - 1
   if 0 <= step < @review.steps.size { step } else { none }
 }
 
 spec fn App.has_chosen(self, step: Int) -> Bool {
   0 <= step < @review.steps.size
-    and (@bridge_row == step + 1 or (@bridge_row is none and step == @review.steps.size - 1))
+    and (@page == :bridge(step + 1) or (@page is :queue and step == @review.steps.size - 1))
 }
 
 pub fn App.undo(edit self) {
@@ -257,15 +264,15 @@ pub fn App.undo(edit self) {
     }
   } else {
     @review == old @review
-      and @bridge_row == old @bridge_row
+      and @page == old @page
       and (@stop is not none or @notice is some(:warning(_)))
   }
 
   // The bridge then selects the step that followed it, or else the row above.
   claim if Journal.save returned _ {
-    match old @bridge_row {
-      some(row) => @bridge_row == if row < (old @review.steps).size { row } else { row - 1 }
-      none => @bridge_row is none
+    match old @page {
+      :bridge(row) => @page == :bridge(if row < (old @review.steps).size { row } else { row - 1 })
+      :queue => @page is :queue
     }
   }
 
@@ -280,7 +287,7 @@ pub fn App.undo(edit self) {
   reopened = @review.steps[step].decision.group
   @journal.save(@review.entries_without(step)) catch e { return @refuse(e) }
   @review.reopen(step)
-  if @bridge_row is some(row) { @bridge_row = min(row, @review.steps.size) }
+  if @page is :bridge(row) { @page = :bridge(min(row, @review.steps.size)) }
   @notice = :done("Reopened: {reopened.title()}")
   @listing = Listing(@review.open, @listing.kind, @listing.breakdowns)
   @listing.select_if_listed(reopened, @review.open)
@@ -408,8 +415,10 @@ pub fn App.submit_answer(edit self) {
     :owner => {
       owner = if typed.is_empty() { @suggested_owner() } else { typed }
       if owner.is_empty() { return }
-      if not @has_seen_selection() { return @stop_for(:unseen_group) }
       @settle(:sent_to(owner))
+
+      // An Enter that's ignored leaves the question open, unlike one that can't be saved.
+      if @stop?.mishap == :unseen_group { return }
     }
     :note(step) => @set_note(step, typed)
   }
@@ -433,11 +442,11 @@ fn App.set_note(edit self, step: Size, note: Str) {
 
 // The bridge opens on the latest decision.
 pub fn App.show_bridge(edit self) {
-  @bridge_row = @review.steps.size
+  @page = :bridge(@review.steps.size)
   @notice = none
 }
 
 pub fn App.show_queue(edit self) {
-  @bridge_row = none
+  @page = :queue
   @notice = none
 }

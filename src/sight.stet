@@ -25,7 +25,7 @@ fn Layout.row_on(self, line: Int) -> Size? {
 pub type Rows = queue(Frozen<List<Proposal>>) | bridge(List<(Group, Verdict, Totals)>)
 
 fn rows_of(app: App) -> Rows {
-  if app.bridge_row is none { return :queue(app.listing.proposals) }
+  if app.page is :queue { return :queue(app.listing.proposals) }
   :bridge(app.review.steps.map(step => (step.decision.group, step.decision.verdict, step.totals)))
 }
 

@@ -36,10 +36,9 @@ fn whole_screen(edit app: App, edit screen: Screen, screen_lines: Size) {
   // The list's rows come after the figures, its panel's border and its headings.
   first_line = balance(app) + 2
   screen.layout = Layout { first_line }
-  if app.bridge_row is some(row) {
-    bridge_screen(edit app, edit screen, row)
-  } else {
-    queue_screen(edit app, edit screen)
+  match app.page {
+    :queue => queue_screen(edit app, edit screen)
+    :bridge(selected) => bridge_screen(edit app, edit screen, selected)
   }
 
   if ui.is_pressed(:char('u'), help: "undo") { app.undo() }
