@@ -84,11 +84,9 @@ fn bridge_screen(edit app: App, edit screen: Screen, selected: Size) {
   })
 
   note_rows_in_view(edit screen.layout, "bridge")
-  follow_list(edit app, edit screen, chosen)
+  input.follow_list(edit app, edit screen, chosen)
   bridge_detail(rows[chosen])
-
-  if ui.is_pressed(:char('n'), help: "note") { app.ask_note() }
-  if ui.is_pressed(:char('v'), help: "queue") or ui.is_pressed(:escape) { app.show_queue() }
+  input.bridge_keys(edit app)
 }
 
 fn bridge_cell(row: BridgeRow, column: Size, scale: Span) {

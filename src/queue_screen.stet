@@ -12,9 +12,7 @@ fn queue_screen(edit app: App, edit screen: Screen) {
     open_queue(edit app, edit screen)
   }
 
-  if ui.is_pressed(:char('c'), help: app.listing.kind.other.name) { app.switch_list() }
-  if ui.is_pressed(:char('n')) { app.ask_note() }
-  if ui.is_pressed(:char('v'), help: "bridge") { app.show_bridge() }
+  input.queue_keys(edit app)
 }
 
 fn open_queue(edit app: App, edit screen: Screen) {
@@ -23,13 +21,7 @@ fn open_queue(edit app: App, edit screen: Screen) {
     detail_panel(proposal.group, detail)
   }
 
-  if ui.is_pressed(:char('e'), help: "expected") { app.settle(:expected) }
-  if ui.is_pressed(:char('o'), help: "owner") { app.ask_owner() }
-  if ui.is_pressed(:char('b'), help: "finer") { app.break_down() }
-  if not app.listing.breakdowns.is_empty() {
-    if ui.is_pressed(:char('g'), help: "regroup") { app.regroup() }
-    if ui.is_pressed(:escape, help: "back") { app.close_breakdown() }
-  }
+  input.group_keys(edit app)
 }
 
 fn queue_title(app: App) -> Text {
@@ -59,7 +51,7 @@ fn queue_table(edit app: App, edit screen: Screen) {
   )
 
   note_rows_in_view(edit screen.layout, app.listing.kind.name)
-  follow_list(edit app, edit screen, selected)
+  input.follow_list(edit app, edit screen, selected)
 }
 
 // A currency can have any name, so it's cut off before it crowds out the other columns.

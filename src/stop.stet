@@ -1,5 +1,5 @@
 // Why the program stops, and what it says then. App has the rule that nothing changes until she has
-// seen that, and the view holds back her keys and clicks.
+// seen that, and input.stet holds back her keys and clicks.
 
 pub type Mishap = unseen_group | joined_escape | moved_row | not_saved(warning: Text)
 

@@ -1,4 +1,5 @@
-// What the screen shows, and what each key does.
+// What the screen shows. It also notes where the list's rows are drawn, for input.stet to check a
+// click against.
 part queue_screen, bridge_screen
 
 import extra/term_ui as ui
@@ -8,6 +9,7 @@ import ./bridge { Span }
 import ./charge { Effect, Totals }
 import ./detail { Detail, Swing }
 import ./group { Dimension, Group, Trend, charge_title, main_dimensions }
+import ./input
 import ./money { Cents }
 import ./queue { Proposal }
 import ./review { Review }
@@ -26,23 +28,24 @@ fn trend_style(trend: Trend) -> Style {
 // This runs again after every key, so apart from the layout, change the state only inside a
 // handler.
 pub fn show(edit app: App, edit screen: Screen) {
-  catch_stale_click(edit app, edit screen)
-  hold_input_while_stopped(edit app)
-  catch_joined_escape(edit app)
+  input.catch_slips(edit app, edit screen)
   ui.with_size((_, lines) => whole_screen(edit app, edit screen, lines))
 }
 
 fn whole_screen(edit app: App, edit screen: Screen, screen_lines: Size) {
-  // The list's rows come after the figures, its panel's border and its headings.
-  first_line = balance(app) + 2
-  screen.layout = Layout { first_line }
+  // The figures are measured apart, or a small screen would cut them as one.
+  figure_lines = lines_of(() => bill_figures(app.review))
+    + lines_of(() => decision_figures(app.review))
+    + lines_of(() => progress(app))
+
+  // The list's rows come after those, its panel's border and its headings.
+  screen.layout = Layout { first_line: figure_lines + 2 }
   match app.page {
     :queue => queue_screen(edit app, edit screen)
     :bridge(selected) => bridge_screen(edit app, edit screen, selected)
   }
 
-  if ui.is_pressed(:char('u'), help: "undo") { app.undo() }
-  if ui.is_pressed(:char('q'), help: "quit") { ui.quit() }
+  input.common_keys(edit app)
   notice_line(app)
   ui.key_help()
   if app.question is some(question) {
@@ -87,53 +90,6 @@ fn note_rows_in_view(edit layout: Layout, list_name: Str) {
   (layout.first_row, layout.end_row) = ui.visible_items(list_name)
 }
 
-// Selects the row that a list has moved to. Clicks and the wheel reach a list even while the
-// program is stopped, since only keys and pastes can be held back, so this is where they end.
-fn follow_list(edit app: App, edit screen: Screen, row: Size) {
-  if app.stop is not none or row == app.selected_row() { return }
-  screen.moved_from = app.selected_row()
-  app.select(row)
-}
-
-// No handler can get a click before a list does, so a stale one has to be taken back in the next
-// pass. This has to be the first in that pass, while `screen` is as it was when the list got it.
-fn catch_stale_click(edit app: App, edit screen: Screen) {
-  moved_from = screen.moved_from.take()
-  ui.on_event(event => {
-    :mouse(mouse) = event else return false
-    if mouse.act is :press(:left) and not screen.is_as_drawn(app, mouse.row) {
-      if moved_from is some(row) { app.select(row) }
-      app.stop_for(:moved_row)
-    }
-
-    false
-  })
-}
-
-fn hold_input_while_stopped(edit app: App) {
-  ui.intercept_keys(event => {
-    if app.stop is none or event is :key(:char('c' | 'z'), :ctrl) { return false }
-    if event is :key(:escape, :plain) { app.go_on() }
-    true
-  })
-}
-
-// Esc and a key right behind it arrive as Alt with that key, or if it's one such as O or [, as an
-// unknown sequence. This only gets what the focused control leaves, so a question keeps its Alt
-// keys.
-fn catch_joined_escape(edit app: App) {
-  ui.on_event(event => {
-    is_joined = match event {
-      :key(_, mods) => mods.has_alt
-      :unknown(bytes) => bytes.starts_with("\x1b")
-      else => false
-    }
-
-    if is_joined { app.stop_for(:joined_escape) }
-    is_joined
-  })
-}
-
 fn question_dialog(edit app: App, edit layout: Layout, question: Question, screen_lines: Size) {
   (title, subject) = match question {
     :owner => ("Send to which owner?", app.proposal()?.group else panic("a group is selected"))
@@ -149,31 +105,30 @@ fn question_dialog(edit app: App, edit layout: Layout, question: Question, scree
     layout.end_covered = layout.first_covered + height
 
     if ui.text_input("answer", edit app.answer, placeholder: placeholder) { app.submit_answer() }
-    if ui.is_pressed(:escape) { app.cancel_question() }
-    catch_joined_escape(edit app)
+    input.question_keys(edit app)
     hint = "Type {wanted} and press Enter, or press Esc to cancel."
     ui.label(if app.stop is none { hint } else { "" }, style: muted)
   })
 }
 
-// Returns how many lines it takes. They're measured apart, or a small screen would cut them as one.
-fn balance(app: App) -> Size {
-  bills = app.review.bills
-  var lines = lines_of(() => figures([
-    ("Bill", from_and_to(bills)),
-    ("Change", money.signed(bills.change())),
-  ]))
-  lines += lines_of(() => figures([
-    ("Unexplained", money.signed(app.review.remainder.change())),
-    ("Expected", money.signed(app.review.expected_change())),
-    ("With owners", money.signed(app.review.change_with_owners())),
-  ]))
+fn bill_figures(review: Review) {
+  figures([("Bill", from_and_to(review.bills)), ("Change", money.signed(review.bills.change()))])
+}
 
-  // The remainder is a net figure, so it can be zero while much is left to review.
-  lines + lines_of(() => ui.row(gap: 2, () => {
+fn decision_figures(review: Review) {
+  figures([
+    ("Unexplained", money.signed(review.remainder.change())),
+    ("Expected", money.signed(review.expected_change())),
+    ("With owners", money.signed(review.change_with_owners())),
+  ])
+}
+
+// The remainder is a net figure, so it can be zero while much is left to review.
+fn progress(app: App) {
+  ui.row(gap: 2, () => {
     figures([("Rises and falls left", money.plain(app.listing.open_weight))])
     ui.progress_bar(thousandths_settled(app), 1000, style: Style { color: :cyan })
-  }))
+  })
 }
 
 fn thousandths_settled(app: App) -> Size {
