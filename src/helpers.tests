@@ -78,6 +78,3 @@ pub fn charges_of(sketches: [Sketch]) -> List<Charge> {
     charge_of(name, sketch.effects[0], sketch.effects[1], sketch.effects[2])
   })
 }
-
-// What a terminal sends for a click on this line of the screen, counting from 1.
-pub fn click(line: Int) -> Text { "\x1b[<0;10;{line}M\x1b[<0;10;{line}m" }

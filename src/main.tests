@@ -4,7 +4,10 @@ import extra/tui
 import server/scenarios {
   HostProcess, becomes_true, main_host, read_file, run_command, start_command, write_file,
 }
-import ./helpers { click, csv_of, december, header, item_header, november }
+import ./helpers { csv_of, december, header, item_header, november }
+import ./tests/helpers/keys {
+  Key, backspace, click, ctrl_c, ctrl_z, down, escape, page_down, paste, press_button, typed, up,
+}
 
 const may = header + "web,compute,us,100,100,USD,1\ndata,storage,eu,50,500,EUR,1.1\n"
 const june = header + "web,compute,us,400,400,USD,1\ndata,storage,eu,50,400,EUR,1.1\n"
@@ -46,7 +49,7 @@ fn refusal(arguments: Str) -> Text {
 }
 
 test "q is a success, and Ctrl-C isn't" with scenarios {
-  (key, exit_code) = each(("q", 0), ("\x03", 130))
+  (key, exit_code) = each(("q", 0), (ctrl_c, 130))
   with_bills(() => {
     process = start()
     process.type_text(key)
@@ -85,22 +88,8 @@ test "a word that's typed while the bills load settles nothing" with scenarios {
   })
 }
 
-table Stray | keys: Str {
-  expected  | "e"
-  owner     | "o"
-  note      | "n"
-  undo      | "u"
-  finer     | "b"
-  causes    | "c"
-  bridge    | "v"
-  quit      | "q"
-  enter     | "\r"
-  escape    | "\x1b"
-  down      | "\x1b[B"
-}
-
 test "whatever is typed before the screen is up, the review opens just as it was left" (
-  typed: List<(Stray, u8)>,
+  strays: List<(Key, u8)>,
 ) with scenarios {
   with_bills(() => {
     press(start(), "e", "Expected +300.00")
@@ -108,8 +97,8 @@ test "whatever is typed before the screen is up, the review opens just as it was
 
     main_host().edit_disk(disk => { expect disk.stall("june.csv") })
     session = start_command(files, has_terminal: true)
-    for (stray, times) in typed {
-      session.type_text(stray.keys.repeat(Int(times) + 1))
+    for (key, times) in strays {
+      session.type_text(key.text.repeat(Int(times) + 1))
       _ = tasks.sleep(100ms)
     }
 
@@ -215,31 +204,23 @@ test "an e that's pressed while a decision is being saved settles nothing" with 
   })
 }
 
-table Hurried | keys: Str {
-  expected    | "e"
-  owner       | "oAnn\r"
-  next        | "\x1b[B"
-  previous    | "\x1b[A"
-  finer       | "b"
-  regroup     | "g"
-  undo        | "u"
-  causes      | "c"
-  bridge      | "v"
-}
+// There's no Esc, since it would join the key behind it.
+type Hurried = Key
+  where it is :expected | :send_to_ann | :undo | :finer | :regroup | :causes | :bridge | :up | :down
 
 // Types the keys while the screen can't change: in one piece, or one by one during a slow save.
-fn type_unseen(session: HostProcess, keys: [Hurried], is_during_save: Bool) {
+fn type_unseen(session: HostProcess, keys: [Key], is_during_save: Bool) {
   if is_during_save {
     main_host().edit_disk(disk => { expect disk.stall("review.json") })
     session.type_text("n\r")
     for key in keys {
       _ = tasks.sleep(10ms)
-      session.type_text(key.keys)
+      session.type_text(key.text)
     }
 
     main_host().edit_disk(disk => { _ = disk.stall(none) })
   } else {
-    session.type_text(keys.map(key => key.keys).join(""))
+    session.type_text(typed(keys))
   }
 
   _ = tasks.sleep(2s)
@@ -274,7 +255,7 @@ test "whatever is typed ahead, only the group that was on the screen is settled,
       }
 
       if screen(session).contains(stopped) { _ = type_each(session, [escape]) }
-      if screen(session).contains("which owner?") { press(session, "\x1b", "q quit") }
+      if screen(session).contains("which owner?") { press(session, escape, "q quit") }
     }
   })
 }
@@ -688,9 +669,6 @@ test "a label can't send escape codes to the terminal" with scenarios {
   })
 }
 
-const up = "\x1b[A"
-const down = "\x1b[B"
-
 // Returns what a command prints, with each run of spaces shortened to one.
 fn printed_lines(option: Str) -> List<Text> {
   run_command("{files} {option}").stdout.lines().map(line => line.words().list().join(" "))
@@ -846,7 +824,6 @@ test "whatever fails, a step that was shown as reopened is gone, and the next on
   })
 }
 
-const escape = "\x1b"
 const stopped = "Press Esc to go on"
 
 // Types each piece in one write, once the one before it has had its effect. Returns the screen.
@@ -899,43 +876,20 @@ test "the keys behind an ignored Enter don't go into the owner's name" with scen
   })
 }
 
-table Input  | keys: Str {
-  expected   | "e"
-  owner      | "o"
-  note       | "n"
-  undo       | "u"
-  finer      | "b"
-  causes     | "c"
-  bridge     | "v"
-  quit       | "q"
-  enter      | "\r"
-  escape     | "\x1b"
-  backspace  | "\x7f"
-  clear_line | "\x15"
-  down       | "\x1b[B"
-  end        | "\x1b[F"
-  alt_b      | "\x1bb"
-  paste      | "\x1b[200~text\x1b[201~"
-  click      | "\x1b[<0;10;9M\x1b[<0;10;9m"
-  wheel      | "\x1b[<65;10;9M\x1b[<65;15;9M\x1b[<65;10;9M\x1b[<65;15;9M"
-}
-
-fn keys_of(inputs: [Input]) -> Text { inputs.map(input => input.keys).join("") }
-
 // The ways to make the program stop, with keys that are typed together on a review of two steps.
-table Slip           | keys: Str         | is_disk_full: Bool {
-  unseen_group       | "\x1b[Be"         | false
-  unseen_cause       | "ce"              | false
-  last_row           | "\x1b[6~\x1b[6~e" | false
-  unseen_owner       | "\x1b[BoKim\r"    | false
-  joined_escape      | "\x1bn"           | false
-  joined_in_question | "oKim\x1bn"       | false
-  moved_row          | "c\x1b[<0;10;9M"  | false
-  unsaved_group      | "e"               | true
-  unsaved_owner      | "oKim\r"          | true
-  unsaved_note       | "n more\r"        | true
-  unsaved_undo       | "u"               | true
-  unsaved_reopening  | "v\x1b[Au"        | true
+table Slip           | keys: Text                  | is_disk_full: Bool {
+  unseen_group       | down + "e"                  | false
+  unseen_cause       | "ce"                        | false
+  last_row           | page_down + page_down + "e" | false
+  unseen_owner       | down + "oKim\r"             | false
+  joined_escape      | escape + "n"                | false
+  joined_in_question | "oKim" + escape + "n"       | false
+  moved_row          | "c" + press_button(9)       | false
+  unsaved_group      | "e"                         | true
+  unsaved_owner      | "oKim\r"                    | true
+  unsaved_note       | "n more\r"                  | true
+  unsaved_undo       | "u"                         | true
+  unsaved_reopening  | "v" + up + "u"              | true
 }
 
 // Returns the screen at the warning, after Esc and after Enter, and what's saved at each.
@@ -954,11 +908,11 @@ fn after_slip(slip: Slip, behind: Str, later: Str) -> List<(Text, Text?)> {
 
 test "once it has stopped, nothing does anything until she presses Esc with the warning in sight" (
   slip: Slip,
-  behind: [Input; 5],
-  later: [Input; 5],
+  behind: [Key; 5],
+  later: [Key; 5],
 ) with scenarios {
   with_sample(() => {
-    outcomes = after_slip(slip, keys_of(behind), keys_of(later.filter(key => key is not :escape)))
+    outcomes = after_slip(slip, typed(behind), typed(later.filter(key => key is not :escape)))
     expect outcomes == after_slip(slip, "", "")
     expect outcomes[0].0.contains(stopped) and not outcomes[1].0.contains(stopped)
   })
@@ -966,15 +920,14 @@ test "once it has stopped, nothing does anything until she presses Esc with the 
 
 test "the wheel doesn't move a list while it's stopped" with scenarios {
   with_sample(() => {
-    expect after_slip(:last_row, Input.wheel.keys, Input.wheel.keys)
-      == after_slip(:last_row, "", "")
+    expect after_slip(:last_row, Key.wheel.text, Key.wheel.text) == after_slip(:last_row, "", "")
   })
 }
 
 test "an Esc that was pressed at one warning doesn't clear the next" with scenarios {
   with_sample(() => {
     session = start_with_steps(1)
-    shown = type_each(session, [down + "e", escape + Input.paste.keys + "ce" + escape, "u"])
+    shown = type_each(session, [down + "e", escape + paste("text") + "ce" + escape, "u"])
     expect shown.contains("causes") and shown.contains(stopped)
     expect saved_steps() == sample_steps[..1]
   })
@@ -987,7 +940,7 @@ test "an Esc that's typed ahead doesn't clear the warning when a click comes jus
     session.type_text(down + "e" + escape)
     _ = tasks.sleep(20ms)
     expect screen(session).contains(stopped)
-    expect type_each(session, [Input.click.keys, "u"]).contains(stopped)
+    expect type_each(session, [click(9), "u"]).contains(stopped)
     expect saved_steps() == sample_steps[..1]
   })
 }
@@ -997,9 +950,9 @@ test "Ctrl-C and Ctrl-Z work while it's stopped" with scenarios {
     session = start_with_steps(0)
     press(session, down + "e", stopped)
     written = session.terminal_output().size
-    _ = type_each(session, ["\x1a"])
+    _ = type_each(session, [ctrl_z])
     expect session.terminal_output().size > written
-    session.type_text("\x03")
+    session.type_text(ctrl_c)
     expect session.wait_for_exit(5s) == 130
   })
 }
@@ -1022,7 +975,7 @@ test "a q behind a note that can't be saved doesn't hide the warning" with scena
 }
 
 test "Ctrl-C prints the warning of a failed save, whether or not it has been drawn" with scenarios {
-  (behind, later) = each(("q", "\x03"), ("\x03", ""))
+  (behind, later) = each(("q", ctrl_c), (ctrl_c, ""))
   with_sample(() => {
     session = start_with_steps(3)
     fill_disk()
@@ -1163,7 +1116,7 @@ test "the warning is in sight on a screen that's too small for the rest" with sc
 test "a note that's rubbed out, or is only a space, leaves its step with none" with scenarios {
   with_sample(() => {
     session = start_with_steps(1)
-    press(session, "n" + Input.backspace.keys.repeat(3) + " \r", "The note is blank.")
+    press(session, "n" + backspace.repeat(3) + " \r", "The note is blank.")
     expect saved_steps() == [("Rise in region us-east", "+31,510.00", "Expected")]
   })
 }
@@ -1214,7 +1167,7 @@ test "Ctrl-C prints no warning for a key that was ignored" with scenarios {
   with_sample(() => {
     session = start(sample_totals)
     press(session, down + "e", stopped)
-    session.type_text("\x03")
+    session.type_text(ctrl_c)
     expect session.wait_for_exit(5s) == 130
     expect screen(session).is_blank() and read_file("review.json") is none
   })

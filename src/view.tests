@@ -3,17 +3,16 @@ import system { FakeDisk }
 import ./charge { Charge, Effects }
 import ./group { weight }
 import ./helpers {
-  Sketch, bill_of, charge_of, charges_of, click, december, item_header, made_up, november,
+  Sketch, bill_of, charge_of, charges_of, december, item_header, made_up, november,
 }
 import ./journal { Journal }
 import ./review { Decision }
 import ./bill
+import ./tests/helpers/keys {
+  QueueKey, backspace, click, ctrl_underscore, down, escape, f1, home, page_down, paste, up, wheel,
+}
 
 with Fs, Disk, FileInfo, FileControl = FakeDisk.new()
-
-const up = "\x1b[A"
-const down = "\x1b[B"
-const escape = "\x1b"
 
 type Desk { app: App, screen: Screen, session: ui.Session }
 
@@ -189,8 +188,6 @@ test "a long note doesn't push the bridge off the screen" {
   expect screen.contains("service compute, region us Expected +900.00")
 }
 
-fn pasted(text: Str) -> Text { "\x1b[200~{text}\x1b[201~\r" }
-
 test "however long a label, an owner or a note is, the lists, figures and prompts stay in sight" (
   lengths: [u8; 6],
 ) {
@@ -206,8 +203,8 @@ test "however long a label, an owner or a note is, the lists, figures and prompt
   }
 
   expect desk.press("o").contains("Type a name and press Enter")
-  expect desk.press(pasted(words[4]) + "n").contains("Type the reason and press Enter")
-  bridge = desk.press(pasted(words[5]) + "v")
+  expect desk.press(paste(words[4]) + "\rn").contains("Type the reason and press Enter")
+  bridge = desk.press(paste(words[5]) + "\rv")
   for row in ["Earlier bill", "+500.00 █", "Later bill", "Usage +500.00", "q quit"] {
     expect bridge.contains(row)
   }
@@ -439,21 +436,9 @@ fn expect_details(screen: Str, chosen: Group, open: [Charge]) {
   }
 }
 
-table Press | keys: Str {
-  next      | "\x1b[B"
-  previous  | "\x1b[A"
-  expected  | "e"
-  owner     | "oAnn\r"
-  finer     | "b"
-  regroup   | "g"
-  back      | "\x1b"
-  undo      | "u"
-  causes    | "c"
-}
-
 test "the screen has the figures of the group that she moved to, and the bridge has them later" (
   sketches: List<Sketch>,
-  presses: List<Press>,
+  presses: List<QueueKey>,
 ) {
   var desk = Desk(charges_of(sketches))
   var open = charges_of(sketches), settled = List<List<Charge>>()
@@ -465,11 +450,11 @@ test "the screen has the figures of the group that she moved to, and the bridge 
     expect_details(desk.press(""), chosen, open)
     covered = open.filter(one => chosen.covers(one)).map(one => in_view(one, chosen))
 
-    screen = desk.press(press.keys)
+    screen = desk.press(press.text)
     match press {
-      :next => expect desk.app.listing.selected == min(row + 1, rows - 1)
-      :previous => expect desk.app.listing.selected == max(row - 1, 0)
-      :expected | :owner => {
+      :down => expect desk.app.listing.selected == min(row + 1, rows - 1)
+      :up => expect desk.app.listing.selected == max(row - 1, 0)
+      :expected | :send_to_ann => {
         earlier.push(open)
         settled.push(covered)
         open = open.filter_map(one => {
@@ -479,7 +464,7 @@ test "the screen has the figures of the group that she moved to, and the bridge 
         })
       }
       :undo => if settled.pop() is not none { open = earlier.pop() else never }
-      :finer | :regroup | :back | :causes => {}
+      else => {}
     }
 
     expect screen.contains("Unexplained {change_text(open)} ")
@@ -853,13 +838,13 @@ test "a step that can't be reopened stays in the bridge, selected" {
 
 test "whichever steps are reopened, each is the one on the screen, and the others resume unchanged" (
   sketches: List<Sketch>,
-  rounds: [([Press; 3], u8); 4],
+  rounds: [([QueueKey; 3], u8); 4],
 ) {
   var desk = Desk(charges_of(sketches))
   for (presses, choice) in rounds {
     for press in presses {
       if desk.app.proposal() is not none { _ = desk.press("e") }
-      if desk.app.proposal() is not none { _ = desk.press(press.keys) }
+      if desk.app.proposal() is not none { _ = desk.press(press.text) }
     }
 
     var steps = copy desk.app.review.steps
@@ -889,14 +874,14 @@ test "however long the labels and the warning are, the screen says how to go on"
 
 // Every ASCII key, one that isn't, an arrow, a function key, and a paste.
 fn keys_to_try() -> List<Text> {
-  List.filled_by(128, code => "{Char(u8(code))}") + ["ł", up, "\x1bOP", pasted("text")]
+  List.filled_by(128, code => "{Char(u8(code))}") + ["ł", up, f1, paste("text") + "\r"]
 }
 
 test "whatever is right behind an Esc, both keys count or the program stops" {
   set_time_limit(120s)
   (earlier, key) = (each("", "b", "v", "n", "o"), each(keys_to_try()))
   hurried = after_keys(earlier, [escape + key + "u"])
-  edits_text = earlier is "n" | "o" and key is "b" | "d" | "f" | "\x7f" | "\x1f"
+  edits_text = earlier is "n" | "o" and ["b", "d", "f", backspace, ctrl_underscore].has(key)
   if edits_text {
     expect hurried.0.contains("and press Enter")
   } else if hurried.0.contains("Press Esc to go on") {
@@ -933,17 +918,13 @@ fn row_words(line: Str) -> Text {
   line.replace("│", "").replace("┃", "").words().list().join(" ")
 }
 
-const page_down = "\x1b[6~"
-const wheel = "\x1b[<65;10;9M"
-
 test "whatever is ahead of a click, it selects the row that was drawn there, or the program stops" {
   set_time_limit(120s)
   earlier = each("", "c" + page_down, "b", "v", "v" + up + up, "n", "vn")
-  ahead =
-    each("", up, down, page_down, "\x1b[H", "e", "u", "b", "c", "v", "nwhy\r", wheel.repeat(9))
+  ahead = each("", up, down, page_down, home, "e", "u", "b", "c", "v", "nwhy\r", wheel().repeat(9))
   var desk = sample_bills()
   desk.session.resize(each((80, 24), (48, 29)))  // At the second size, the figures take more lines.
-  _ = desk.press("ceeeeeeeeen" + pasted("A long reply. ".repeat(30)) + "eec" + earlier)
+  _ = desk.press("ceeeeeeeeen" + paste("A long reply. ".repeat(30)) + "\reec" + earlier)
   _ = desk.press_at_once("")
   drawn = rows_by_line(desk.press_unseen(""))
   moved = desk.press_unseen(if desk.app.question is none { ahead } else { "\r" + ahead })
