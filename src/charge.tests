@@ -1,5 +1,5 @@
 import ./bill
-import ./helpers { bill_of, charge_of, comparison_of, csv_of, header, item_header, total }
+import ./helpers { Bills, bill_of, charge_of, header, item_header, total }
 import ./old_review
 
 fn effects(before: Str, after: Str) -> List<Cents> {
@@ -308,10 +308,9 @@ fn expect_textbook_amounts(was: [Row], now: [Row]) {
       (textbook_amounts(earlier, later, true), textbook_amounts(earlier, later, false))
   }
 
-  bills = comparison_of(
-    csv_of(was.map(row => row.text()).join(" ")),
-    csv_of(now.map(row => row.text()).join(" ")),
-  )
+  texts =
+    Bills.of_numbers(was.map(row => row.text()).join(" "), now.map(row => row.text()).join(" "))
+  bills = texts.compared()
   expect bills.charges.size == expected.size
   for one in bills.charges {
     labels = one.labels

@@ -8,26 +8,56 @@ import ./money { Cents }
 pub const header = "team,service,region,usage,cost,currency,exchange_rate\n"
 pub const item_header = "team,service,region,item,usage,cost,currency,exchange_rate\n"
 
-pub const november: Str = embed "../sample/november.csv"
-pub const december: Str = embed "../sample/december.csv"
+// The text of the two bills' files. Where these take rows, each word is one.
+pub data Bills { before: Text, after: Text }
 
-// Each word is a row's usage, cost, currency and rate.
-pub fn csv_of(rows: Str) -> Text {
-  header + rows.words().map(numbers => "web,compute,us,{numbers}\n").join("")
+pub fn Bills.new(before: Str, after: Str) -> Bills {
+  Bills { before: header + lines_of(before), after: header + lines_of(after) }
 }
 
-pub fn bill_of(rows: Str) -> Bill { bill.parse(csv_of(rows)) }
+pub fn Bills.with_items(before: Str, after: Str) -> Bills {
+  Bills { before: item_header + lines_of(before), after: item_header + lines_of(after) }
+}
 
-pub fn comparison_of(before: Str, after: Str) -> Comparison {
+// Each row has only its usage, cost, currency and rate, and is for web / compute / us.
+pub fn Bills.of_numbers(before: Str, after: Str) -> Bills {
+  Bills { before: csv_of(before), after: csv_of(after) }
+}
+
+fn lines_of(rows: Str, labels: Str = "") -> Text {
+  rows.words().map(row => "{labels}{row}\n").join("")
+}
+
+fn csv_of(numbers: Str) -> Text { header + lines_of(numbers, "web,compute,us,") }
+
+pub fn bill_of(numbers: Str) -> Bill { bill.parse(csv_of(numbers)) }
+
+pub fn Bills.compared(self) -> Comparison {
   Comparison(
-    Month { text: before, bill: bill.parse(before) },
-    Month { text: after, bill: bill.parse(after) },
+    Month { text: @before, bill: bill.parse(@before) },
+    Month { text: @after, bill: bill.parse(@after) },
   )
 }
 
+const november: Str = embed "../sample/november.csv"
+const december: Str = embed "../sample/december.csv"
+
+pub const sample = Bills { before: november, after: december }
+pub const sample_totals = "132,681.00 → 165,154.58"
+
+// Web's usage rises by 300.00, and data's price falls by 110.00.
+pub const two_teams = Bills(
+  "web,compute,us,100,100,USD,1 data,storage,eu,50,500,EUR,1.1",
+  "web,compute,us,400,400,USD,1 data,storage,eu,50,400,EUR,1.1",
+)
+
+pub const two_team_totals = "650.00 → 840.00"
+
+pub const no_rows = Bills("", "")
+
 // For charges that a test makes up, and that no bills are behind.
 pub fn made_up(take charges: List<Charge>) -> Comparison {
-  Comparison { ..comparison_of(header, header), charges }
+  Comparison { ..no_rows.compared(), charges }
 }
 
 pub fn total(bill: Bill) -> Cents {

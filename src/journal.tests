@@ -1,7 +1,7 @@
 import io
 import system { FakeDisk }
 import ./group { Group, Label }
-import ./helpers { comparison_of, group_of, header, made_up }
+import ./helpers { Bills, group_of, no_rows }
 
 with Fs, Disk, FileInfo, FileControl = FakeDisk.new()
 
@@ -19,15 +19,18 @@ fn with_reopenings(moves: [(Decision, u8?)]) -> List<Entry> {
 test "any entries read back as they were last saved, and only for the same two bills" (
   saves: List<List<(Decision, u8?)>>,
 ) {
-  bills = comparison_of(header, header)
+  bills = no_rows.compared()
   var journal = Journal.open("review.json", bills)
-  longer = header + "\n"
+  others = [
+    Bills { ..no_rows, before: no_rows.before + "\n" },
+    Bills { ..no_rows, after: no_rows.after + "\n" },
+  ]
   for moves in saves.first_items(3) {
     entries = with_reopenings(moves)
     journal.save(entries)
     expect Journal.open("review.json", bills).entries == entries
-    for other in [comparison_of(longer, header), comparison_of(header, longer)] {
-      expect Journal.open("review.json", other) fails OtherBills {}
+    for other in others {
+      expect Journal.open("review.json", other.compared()) fails OtherBills {}
     }
   }
 }
@@ -40,9 +43,9 @@ test "labels, owners and notes read back with any characters in them" {
     note: text,
   }
 
-  var journal = Journal.open("review.json", made_up([]))
+  var journal = Journal.open("review.json", no_rows.compared())
   journal.save([:decided(decision)])
-  expect Journal.open("review.json", made_up([])).entries == [:decided(decision)]
+  expect Journal.open("review.json", no_rows.compared()).entries == [:decided(decision)]
 }
 
 // Writes a file as a release with these rules would, with either list or both, and then opens it.
@@ -67,7 +70,7 @@ pub fn open_saved(
 
 test "a file with both lists or neither, or that reopens a step that it doesn't have, is damaged" {
   decided = Entry.decided(Decision { group: group_of(:rise, "web/*/*"), verdict: :expected })
-  (bills, rules) = (made_up([]), Rules {})
+  (bills, rules) = (no_rows.compared(), Rules {})
   expect open_saved(bills, rules, none, none) fails Damaged.no_one_list
   expect open_saved(bills, rules, [], [decided]) fails Damaged.no_one_list
   expect open_saved(bills, rules, none, [decided, :reopened(1)]) fails Damaged.no_such_step
@@ -83,7 +86,7 @@ data EarlierContents is Json { bills: Fingerprints, decisions: List<Decision> }
 
 test "an earlier release reads a review's decisions, and refuses one with a reopening" {
   decision = Decision { group: group_of(:rise, "web/*/*"), verdict: :expected }
-  var journal = Journal.open("review.json", made_up([]))
+  var journal = Journal.open("review.json", no_rows.compared())
   journal.save([:decided(decision), :decided(decision)])
   expect json.decode<EarlierContents>(Fs.files["review.json"]).decisions == [decision, decision]
 

@@ -4,23 +4,20 @@ import extra/tui
 import server/scenarios {
   HostProcess, becomes_true, main_host, read_file, run_command, start_command, write_file,
 }
-import ./helpers { csv_of, december, header, item_header, november }
+import ./helpers { Bills, header, sample, sample_totals, two_team_totals, two_teams }
 import ./tests/helpers/keys {
   Key, backspace, click, ctrl_c, ctrl_z, down, escape, page_down, paste, press_button, typed, up,
 }
 
-const may = header + "web,compute,us,100,100,USD,1\ndata,storage,eu,50,500,EUR,1.1\n"
-const june = header + "web,compute,us,400,400,USD,1\ndata,storage,eu,50,400,EUR,1.1\n"
-const files = "may.csv june.csv review.json"
+const files = "before.csv after.csv review.json"
 
-fn with_bills(scene: fn()) {
-  scenarios.run(main, autostart: false, files: [("may.csv", may), ("june.csv", june)], scene)
-}
-
-// Each word is a row's usage, cost, currency and rate.
-fn write_bills(before: Str, after: Str) {
-  write_file("may.csv", csv_of(before))
-  write_file("june.csv", csv_of(after))
+fn with_bills(bills: Bills, scene: fn()) {
+  scenarios.run(
+    main,
+    autostart: false,
+    files: [("before.csv", bills.before), ("after.csv", bills.after)],
+    scene,
+  )
 }
 
 fn screen(process: HostProcess) -> Text {
@@ -35,9 +32,10 @@ fn press(process: HostProcess, keys: Str, expected: Str) {
   expect becomes_true(5s, () => screen(process).contains(expected))
 }
 
-fn start(totals: Str = "650.00 → 840.00") -> HostProcess {
+// Starts the program on a terminal, and waits for the screen to show the text.
+fn start(expected: Str) -> HostProcess {
   process = start_command(files, has_terminal: true)
-  press(process, "", totals)
+  press(process, "", expected)
   process
 }
 
@@ -50,39 +48,39 @@ fn refusal(arguments: Str) -> Text {
 
 test "q is a success, and Ctrl-C isn't" with scenarios {
   (key, exit_code) = each(("q", 0), (ctrl_c, 130))
-  with_bills(() => {
-    process = start()
+  with_bills(two_teams, () => {
+    process = start(two_team_totals)
     process.type_text(key)
     expect process.wait_for_exit(5s) == exit_code
   })
 }
 
 test "it says which bill can't be read, and why" with scenarios {
-  with_bills(() => {
-    write_file("june.csv", june + "web,dns,us,1,free,USD,1\n")
+  bills = Bills { ..two_teams, after: two_teams.after + "web,dns,us,1,free,USD,1\n" }
+  with_bills(bills, () => {
     expect refusal(files)
-      == "explain-bill: \"june.csv\", line 4: cost should be a number such as 1234.56\n"
-    expect refusal(files.replace("may", "april"))
+      == "explain-bill: \"after.csv\", line 4: cost should be a number such as 1234.56\n"
+    expect refusal(files.replace("before", "april"))
       == "explain-bill: \"april.csv\": no such file or folder\n"
   })
 }
 
 test "it says so if either bill alone has items" with scenarios {
-  with_bills(() => {
-    write_file(each("may.csv", "june.csv"), "item," + header)
+  with_bills(two_teams, () => {
+    write_file(each("before.csv", "after.csv"), "item," + header)
     expect refusal(files) == "explain-bill: only one of the bills has an item column\n"
   })
 }
 
 test "it says so if there's no terminal" with scenarios {
-  with_bills(() => expect refusal(files).contains("can't use the terminal"))
+  with_bills(two_teams, () => expect refusal(files).contains("can't use the terminal"))
 }
 
 test "a word that's typed while the bills load settles nothing" with scenarios {
-  with_bills(() => {
+  with_bills(two_teams, () => {
     session = start_command(files, has_terminal: true)
     session.type_text("tree\r")
-    press(session, "", "650.00 → 840.00")
+    press(session, "", two_team_totals)
     press(session, "v", "Bridge")
     expect read_file("review.json") is none
   })
@@ -91,11 +89,11 @@ test "a word that's typed while the bills load settles nothing" with scenarios {
 test "whatever is typed before the screen is up, the review opens just as it was left" (
   strays: List<(Key, u8)>,
 ) with scenarios {
-  with_bills(() => {
-    press(start(), "e", "Expected +300.00")
-    (saved, opening) = (read_file("review.json"), screen(start()))
+  with_bills(two_teams, () => {
+    press(start(two_team_totals), "e", "Expected +300.00")
+    (saved, opening) = (read_file("review.json"), screen(start(two_team_totals)))
 
-    main_host().edit_disk(disk => { expect disk.stall("june.csv") })
+    main_host().edit_disk(disk => { expect disk.stall("after.csv") })
     session = start_command(files, has_terminal: true)
     for (key, times) in strays {
       session.type_text(key.text.repeat(Int(times) + 1))
@@ -103,22 +101,11 @@ test "whatever is typed before the screen is up, the review opens just as it was
     }
 
     main_host().edit_disk(disk => { _ = disk.stall(none) })
-    expect becomes_true(60s, () => screen(session).contains("650.00 → 840.00"))
+    expect becomes_true(60s, () => screen(session).contains(two_team_totals))
     _ = tasks.sleep(1s)  // By now, any key that was kept would have had its effect.
     expect screen(session) == opening and read_file("review.json") == saved
     press(session, "e", "Nothing is left")
   })
-}
-
-const sample_totals = "132,681.00 → 165,154.58"
-
-fn with_sample(scene: fn()) {
-  scenarios.run(
-    main,
-    autostart: false,
-    files: [("may.csv", november), ("june.csv", december)],
-    scene,
-  )
 }
 
 // Returns each step's group, change and decision, as --print gives them.
@@ -132,7 +119,7 @@ fn saved_steps() -> List<(Text, Text, Text)> {
 }
 
 test "a second e settles nothing until the next group has been drawn" with scenarios {
-  with_sample(() => {
+  with_bills(sample, () => {
     session = start(sample_totals)
     press(session, "ee", "Expected +")
     expect saved_steps() == [("Rise in region us-east", "+31,510.00", "Expected")]
@@ -147,9 +134,8 @@ test "a second e settles nothing until the next group has been drawn" with scena
 
 test "an e behind c settles nothing, though the cause has the drawn group's charge and amount"
     with scenarios {
-  with_bills(() => {
-    write_file("may.csv", item_header + "s,c,us,cpu,1,1,USD,1\n")
-    write_file("june.csv", item_header + "s,c,us,cpu,2,2,USD,1\n")
+  bills = Bills.with_items("s,c,us,cpu,1,1,USD,1", "s,c,us,cpu,2,2,USD,1")
+  with_bills(bills, () => {
     session = start("1.00 → 2.00")
     press(session, "ce", "Queue: 1 cause")
     expect screen(session).contains("A key was ignored") and saved_steps().is_empty()
@@ -162,7 +148,7 @@ test "an e behind c settles nothing, though the cause has the drawn group's char
 
 test "a note or an owner's name can be typed ahead" with scenarios {
   (keys, decision) = each(("enqueue fee\r", "Expected: queue fee"), ("oKim\r", "Sent to Kim"))
-  with_sample(() => {
+  with_bills(sample, () => {
     session = start(sample_totals)
     press(session, keys, "Unexplained +963.58")
     expect saved_steps() == [("Rise in region us-east", "+31,510.00", decision)]
@@ -171,7 +157,7 @@ test "a note or an owner's name can be typed ahead" with scenarios {
 }
 
 test "an Enter that's pressed before its group is drawn leaves the question open" with scenarios {
-  with_sample(() => {
+  with_bills(sample, () => {
     session = start(sample_totals)
     press(session, "eoKim\r", "Expected +31,510.00")
     expect saved_steps().size == 1
@@ -188,7 +174,7 @@ test "an Enter that's pressed before its group is drawn leaves the question open
 }
 
 test "an e that's pressed while a decision is being saved settles nothing" with scenarios {
-  with_sample(() => {
+  with_bills(sample, () => {
     session = start(sample_totals)
     press(session, "e", "Expected +31,510.00")
     main_host().edit_disk(disk => { expect disk.stall("review.json") })
@@ -229,7 +215,7 @@ fn type_unseen(session: HostProcess, keys: [Key], is_during_save: Bool) {
 test "whatever is typed ahead, only the group that was on the screen is settled, as it was shown" (
   bursts: [([Hurried; 4], Bool); 4],
 ) with scenarios {
-  with_sample(() => {
+  with_bills(sample, () => {
     session = start(sample_totals)
     press(session, "e", "Expected +31,510.00")
     for (keys, is_slow) in bursts {
@@ -262,7 +248,7 @@ test "whatever is typed ahead, only the group that was on the screen is settled,
 
 test "keys behind a u in the bridge settle nothing, and the next step moves up as it was"
     with scenarios {
-  with_sample(() => {
+  with_bills(sample, () => {
     session = start(sample_totals)
     for shown in ["+31,510.00", "+15,130.00", "+26,809.30"] {
       press(session, "e", "Expected {shown}")
@@ -276,22 +262,22 @@ test "keys behind a u in the bridge settle nothing, and the next step moves up a
 }
 
 test "a review carries on after the program is killed" with scenarios {
-  with_bills(() => {
-    first = start()
+  with_bills(two_teams, () => {
+    first = start(two_team_totals)
     press(first, "enLaunch\r", "Noted: Launch")
     first.signal(:kill)
 
-    second = start()
+    second = start(two_team_totals)
     press(second, "v", "Expected: Launch")
     press(second, "u", "Unexplained +190.00")
     second.signal(:kill)
-    press(start(), "", "Unexplained +190.00")
+    press(start(two_team_totals), "", "Unexplained +190.00")
   })
 }
 
 test "two sessions can't overwrite each other's decisions" with scenarios {
-  with_bills(() => {
-    sessions = [start(), start()]
+  with_bills(two_teams, () => {
+    sessions = [start(two_team_totals), start(two_team_totals)]
     sessions[0].type_text("e")
     sessions[1].type_text("o\r")
     expect becomes_true(5s, () => sessions.all(session => has_answered(session)))
@@ -299,7 +285,11 @@ test "two sessions can't overwrite each other's decisions" with scenarios {
     accepted = sessions.map(session => screen(session).contains("Unexplained -110.00"))
     expect accepted[0] != accepted[1]
     expect screen(sessions[if accepted[0] { 1 } else { 0 }]).contains("the review file has changed")
-    press(start(), "", if accepted[0] { "Expected +300.00" } else { "With owners +300.00" })
+    press(
+      start(two_team_totals),
+      "",
+      if accepted[0] { "Expected +300.00" } else { "With owners +300.00" },
+    )
   })
 }
 
@@ -308,8 +298,8 @@ fn has_answered(session: HostProcess) -> Bool {
 }
 
 test "whatever fails, a decision that was shown as accepted is kept" with scenarios {
-  with_bills(() => {
-    session = start()
+  with_bills(two_teams, () => {
+    session = start(two_team_totals)
     press(session, "e", "Expected +300.00")
     simulate(() => {
       session.type_text("e")
@@ -318,19 +308,19 @@ test "whatever fails, a decision that was shown as accepted is kept" with scenar
 
     was_accepted = screen(session).contains("Nothing is left")
     session.signal(:kill)
-    resumed = screen(start())
+    resumed = screen(start(two_team_totals))
     expect resumed.contains("Expected +190.00")
       or (not was_accepted and resumed.contains("Expected +300.00"))
   })
 }
 
 test "a review isn't applied to other bills" with scenarios {
-  with_bills(() => {
-    press(start(), "e", "Expected +300.00")
+  with_bills(two_teams, () => {
+    press(start(two_team_totals), "e", "Expected +300.00")
     message =
       "explain-bill: \"review.json\" is a review of other bills, so name a new file for these\n"
-    expect refusal("june.csv may.csv review.json") == message
-    write_file("june.csv", june + "web,dns,us,1,5000,USD,1\n")
+    expect refusal("after.csv before.csv review.json") == message
+    write_file("after.csv", two_teams.after + "web,dns,us,1,5000,USD,1\n")
     expect refusal(files) == message
   })
 }
@@ -341,8 +331,8 @@ const old_sample: Str = embed "old_reviews/sample.json"
 const old_sample_bridge: Str = embed "old_reviews/sample_bridge.txt"
 
 test "an old review of a charge that's now divided is refused, and left alone" with scenarios {
-  with_bills(() => {
-    write_bills("100,100,USD,1 ,1000,USD,1", "50,50,USD,1 ,1200,USD,1")
+  bills = Bills.of_numbers("100,100,USD,1 ,1000,USD,1", "50,50,USD,1 ,1200,USD,1")
+  with_bills(bills, () => {
     write_file("review.json", old_fee_and_usage)
     for option in ["", " --print", " --owner web"] {
       expect refusal(files + option)
@@ -355,9 +345,7 @@ test "an old review of a charge that's now divided is refused, and left alone" w
 }
 
 test "an old review of the sample bills has the same steps, amounts and notes" with scenarios {
-  with_bills(() => {
-    write_file("may.csv", november)
-    write_file("june.csv", december)
+  with_bills(sample, () => {
     write_file("review.json", old_sample)
     expect run_command("{files} --print").stdout == old_sample_bridge
 
@@ -370,30 +358,15 @@ test "an old review of the sample bills has the same steps, amounts and notes" w
 // This was written when the storage charge was a hidden rise. It settles the other two, for +25.00.
 const old_launch: Str = embed "old_reviews/launch.json"
 
-fn write_launch_bills() {
-  write_file(
-    "may.csv",
-    item_header + """
-      search,storage,us,gb,0.000001,0.01,USD,1
-      search,compute,us,cpu,10,10.00,USD,1
-      search,logging,us,gb,5,5.00,USD,1
-
-      """,
-  )
-  write_file(
-    "june.csv",
-    item_header + """
-      search,storage,us,gb,1000,100.00,USD,1
-      search,compute,us,cpu,30,30.00,USD,1
-      search,logging,us,gb,10,10.00,USD,1
-
-      """,
-  )
-}
+const launch = Bills.with_items(
+  "search,storage,us,gb,0.000001,0.01,USD,1 search,compute,us,cpu,10,10.00,USD,1 "
+    + "search,logging,us,gb,5,5.00,USD,1",
+  "search,storage,us,gb,1000,100.00,USD,1 search,compute,us,cpu,30,30.00,USD,1 "
+    + "search,logging,us,gb,10,10.00,USD,1",
+)
 
 test "an old review that a launch would now join is refused, and left alone" with scenarios {
-  with_bills(() => {
-    write_launch_bills()
+  with_bills(launch, () => {
     write_file("review.json", old_launch)
     for option in ["", " --print", " --owner search"] {
       expect refusal(files + option)
@@ -407,16 +380,15 @@ test "an old review that a launch would now join is refused, and left alone" wit
 }
 
 test "a new review that settled a launch carries on" with scenarios {
-  with_bills(() => {
-    write_launch_bills()
+  with_bills(launch, () => {
     press(start("15.01 → 140.00"), "e", "Expected: Rise in team search, region us.")
     press(start("15.01 → 140.00"), "", "Expected +124.99")
   })
 }
 
 test "a review that settled a flat charge alone carries on" with scenarios {
-  with_bills(() => {
-    write_bills("100,100,USD,1 ,1000,USD,1", "150,150,USD,1 ,1200,USD,1")
+  bills = Bills.of_numbers("100,100,USD,1 ,1000,USD,1", "150,150,USD,1 ,1200,USD,1")
+  with_bills(bills, () => {
     session = start("1,100.00 → 1,350.00")
     press(session, "b", "by billing")
     press(session, "e", "Expected: Rise in web / compute / us / flat.")
@@ -425,7 +397,7 @@ test "a review that settled a flat charge alone carries on" with scenarios {
 }
 
 test "a review that can't be read isn't taken for a new one" with scenarios {
-  with_bills(() => {
+  with_bills(two_teams, () => {
     write_file("review.json/inside", "")
     expect refusal("{files} --print").starts_with("explain-bill: \"review.json\": ")
   })
@@ -433,8 +405,8 @@ test "a review that can't be read isn't taken for a new one" with scenarios {
 
 test "--print and --owner refuse a mistyped review name" with scenarios {
   option = each("--print", "--owner analytics")
-  with_sample(() => {
-    expect refusal("may.csv june.csv nope.json {option}")
+  with_bills(sample, () => {
+    expect refusal("before.csv after.csv nope.json {option}")
       == "explain-bill: \"nope.json\": no such file or folder\n"
     expect read_file("nope.json") is none
   })
@@ -451,9 +423,9 @@ type History = never_opened | only_looked | decided | undone | removed
 
 test "a report is given just if the review's file is there, and never makes one" with scenarios {
   (history, option) = (each(History.all), each("--print", "--owner web"))
-  with_bills(() => {
+  with_bills(two_teams, () => {
     if history is not :never_opened {
-      session = start()
+      session = start(two_team_totals)
       if history is not :only_looked { press(session, "o\r", "Sent to web") }
       if history is :undone { press(session, "u", "Reopened") }
       session.type_text("q")
@@ -480,15 +452,15 @@ test "a report is given just if the review's file is there, and never makes one"
 }
 
 test "a file that isn't a review is left alone" with scenarios {
-  with_bills(() => {
-    expect refusal("may.csv june.csv june.csv").contains("isn't a review")
-    expect read_file("june.csv") == june
+  with_bills(two_teams, () => {
+    expect refusal("before.csv after.csv after.csv").contains("isn't a review")
+    expect read_file("after.csv") == two_teams.after
   })
 }
 
 test "a review that reopens a step that it doesn't have is refused" with scenarios {
-  with_bills(() => {
-    press(start(), "eu", "Reopened")
+  with_bills(two_teams, () => {
+    press(start(two_team_totals), "eu", "Reopened")
     saved = read_file("review.json") else panic("it was saved")
     write_file("review.json", saved.replace(`"decisions": []`, `"entries": [{"reopened": 0}]`))
     expect refusal("{files} --print")
@@ -497,8 +469,8 @@ test "a review that reopens a step that it doesn't have is refused" with scenari
 }
 
 test "a session ends with a summary, and --print gives the bridge" with scenarios {
-  with_bills(() => {
-    session = start()
+  with_bills(two_teams, () => {
+    session = start(two_team_totals)
     press(session, "enLaunch\r", "Noted: Launch")
     session.type_text("q")
     expect session.wait_for_exit(5s) == 0
@@ -518,8 +490,8 @@ test "a session ends with a summary, and --print gives the bridge" with scenario
 
 test "a session doesn't end by saying that decisions are saved if the file has gone"
     with scenarios {
-  with_bills(() => {
-    session = start()
+  with_bills(two_teams, () => {
+    session = start(two_team_totals)
     press(session, "e", "Expected +300.00")
     main_host().edit_disk(disk => { _ = disk.files.swap_remove("review.json") })
     session.type_text("q")
@@ -533,11 +505,11 @@ type Mishap = nothing | removed | undone_elsewhere | full_disk | failed_sync | u
 test "a session ends by saying what's saved just if the file still has its decisions"
     with scenarios {
   mishap = each(Mishap.all)
-  with_bills(() => {
-    session = start()
+  with_bills(two_teams, () => {
+    session = start(two_team_totals)
     press(session, "e", "Expected +300.00")
     saved = read_file("review.json")
-    if mishap is :undone_elsewhere { press(start(), "u", "Reopened") }
+    if mishap is :undone_elsewhere { press(start(two_team_totals), "u", "Reopened") }
     main_host().edit_disk(disk => match mishap {
       :removed => _ = disk.files.swap_remove("review.json")
       :full_disk => disk.free_bytes = 0
@@ -557,8 +529,8 @@ test "a session ends by saying what's saved just if the file still has its decis
 }
 
 test "--owner prints what was sent to that owner, and nobody else's charges" with scenarios {
-  with_bills(() => {
-    session = start()
+  with_bills(two_teams, () => {
+    session = start(two_team_totals)
     press(session, "o\r", "Sent to web")
     press(session, "oAnn\rnA new contract?\r", "Noted: A new contract?")
     expect run_command("{files} --owner ann").stdout == """
@@ -576,8 +548,8 @@ test "--owner prints what was sent to that owner, and nobody else's charges" wit
 
 test "--owner prints each group that was sent to that name, and none for a name like it"
     with scenarios {
-  with_bills(() => {
-    write_file("june.csv", june + "ops,dns,asia,1,50,USD,1\n")
+  bills = Bills { ..two_teams, after: two_teams.after + "ops,dns,asia,1,50,USD,1\n" }
+  with_bills(bills, () => {
     session = start("650.00 → 890.00")
     for name in ["Ann", "Anna", "ANN"] { press(session, "o{name}\r", "Sent to {name}:") }
     expect screen(session).contains("Nothing is left")
@@ -589,8 +561,8 @@ test "--owner prints each group that was sent to that name, and none for a name 
 }
 
 test "--owner tells a flat charge from the metered one beside it" with scenarios {
-  with_bills(() => {
-    write_bills("100,100,EUR,1.10 ,1000,EUR,1.10", "200,220,EUR,1.20 0,1000,EUR,1.20")
+  bills = Bills.of_numbers("100,100,EUR,1.10 ,1000,EUR,1.10", "200,220,EUR,1.20 0,1000,EUR,1.20")
+  with_bills(bills, () => {
     press(start("1,210.00 → 1,464.00"), "o\r", "Sent to web")
     expect run_command("{files} --owner web").stdout == """
       Rise in web / compute / us. Sent to web
@@ -605,23 +577,11 @@ test "--owner tells a flat charge from the metered one beside it" with scenarios
 }
 
 test "--owner tells apart two charges that differ only in currency" with scenarios {
-  with_bills(() => {
-    write_file(
-      "may.csv",
-      item_header + """
-        s,c,eu,cpu,10,100,USD,1
-        s,c,eu,cpu,10,100,eur,1.1
-        s,d,eu,x,1,1,USD,1
-        """,
-    )
-    write_file(
-      "june.csv",
-      item_header + """
-        s,c,eu,cpu,20,200,USD,1
-        s,c,eu,cpu,30,300,eur,1.1
-        s,d,eu,x,2,2,USD,1
-        """,
-    )
+  bills = Bills.with_items(
+    "s,c,eu,cpu,10,100,USD,1 s,c,eu,cpu,10,100,eur,1.1 s,d,eu,x,1,1,USD,1",
+    "s,c,eu,cpu,20,200,USD,1 s,c,eu,cpu,30,300,eur,1.1 s,d,eu,x,2,2,USD,1",
+  )
+  with_bills(bills, () => {
     press(start("Largest +220.00 s / c / eu / cpu / EUR"), "o\r", "Sent to s")
     expect run_command("{files} --owner s").stdout == """
       Rise in team s, region eu. Sent to s
@@ -638,28 +598,26 @@ test "--owner tells apart two charges that differ only in currency" with scenari
 
 test "a charge that's too large is named with its currency if another differs only in that"
     with scenarios {
-  with_bills(() => {
-    write_file("may.csv", item_header + "s,c,eu,fee,,1e-12,eur,1e12\n")
-    write_file("june.csv", item_header + "s,c,eu,fee,,1e12,eur,1\ns,c,eu,fee,,1,USD,1\n")
+  bills =
+    Bills.with_items("s,c,eu,fee,,1e-12,eur,1e12", "s,c,eu,fee,,1e12,eur,1 s,c,eu,fee,,1,USD,1")
+  with_bills(bills, () => {
     expect refusal(files)
       == "explain-bill: the effects are too large for s / c / eu / fee / EUR (flat)\n"
   })
 }
 
 test "a charge that's too large is named, and marked if it's flat" with scenarios {
-  with_bills(() => {
-    message = "explain-bill: the effects are too large for web / compute / us"
-    write_bills("1,1e-12,USD,1e12", "1,1e12,USD,1")
-    expect refusal(files) == "{message}\n"
-    write_bills(",1e-12,USD,1e12", ",1e12,USD,1")
-    expect refusal(files) == "{message} (flat)\n"
+  (usage, mark) = each(("1", ""), ("", " (flat)"))
+  with_bills(Bills.of_numbers("{usage},1e-12,USD,1e12", "{usage},1e12,USD,1"), () => {
+    expect refusal(files)
+      == "explain-bill: the effects are too large for web / compute / us{mark}\n"
   })
 }
 
 test "a label can't send escape codes to the terminal" with scenarios {
-  with_bills(() => {
-    write_file("june.csv", june.replace("web", "\x1b]0;web"))
-    session = start()
+  bills = Bills { ..two_teams, after: two_teams.after.replace("web", "\x1b]0;web") }
+  with_bills(bills, () => {
+    session = start(two_team_totals)
     press(session, "oAnn\r", "Sent to Ann")
     expect not session.terminal_output().contains("\x1b]0;")
     for option in ["--print", "--owner Ann"] {
@@ -675,7 +633,7 @@ fn printed_lines(option: Str) -> List<Text> {
 }
 
 test "causes and a group make one bridge, which is the same when it's resumed" with scenarios {
-  with_sample(() => {
+  with_bills(sample, () => {
     first = start(sample_totals)
     opening = screen(first).lines()[..22].join("\n")
     press(first, "c" + down.repeat(5), "╭ Price rise in service database")
@@ -721,9 +679,8 @@ test "causes and a group make one bridge, which is the same when it's resumed" w
 }
 
 test "--owner gives what a cause took from a group's charge as elsewhere" with scenarios {
-  with_bills(() => {
-    write_file("may.csv", item_header + "s,c,us,cpu,100,100,USD,1\n")
-    write_file("june.csv", item_header + "s,c,us,cpu,200,160,USD,1\n")
+  bills = Bills.with_items("s,c,us,cpu,100,100,USD,1", "s,c,us,cpu,200,160,USD,1")
+  with_bills(bills, () => {
     session = start("100.00 → 160.00")
     press(session, "c" + down, "╭ Price fall in s / c / us")
     press(session, "ec", "╭ Rise in s / c / us")
@@ -740,9 +697,11 @@ test "--owner gives what a cause took from a group's charge as elsewhere" with s
 }
 
 test "a step's table has an Elsewhere column just if one of its charges needs it" with scenarios {
-  with_bills(() => {
-    write_file("may.csv", header + "s,c,us,10,10,USD,1\ns,c,eu,10,10,USD,1\ns,d,us,1,1,USD,1\n")
-    write_file("june.csv", header + "s,c,us,20,21,USD,1\ns,c,eu,20,19,USD,1\ns,d,us,9,9,USD,1\n")
+  bills = Bills(
+    "s,c,us,10,10,USD,1 s,c,eu,10,10,USD,1 s,d,us,1,1,USD,1",
+    "s,c,us,20,21,USD,1 s,c,eu,20,19,USD,1 s,d,us,9,9,USD,1",
+  )
+  with_bills(bills, () => {
     session = start("21.00 → 49.00")
     press(session, "c", "╭ Usage rise in team s, service c")
     press(session, "o\r", "With owners +20.00")
@@ -755,7 +714,8 @@ test "a step's table has an Elsewhere column just if one of its charges needs it
   })
 }
 
-fn start_with_three_steps() -> HostProcess {
+// Starts a review of the sample bills, and settles its three largest causes.
+fn start_with_three_causes() -> HostProcess {
   session = start(sample_totals)
   press(session, "c", "╭ Usage rise in team search, service compute")
   press(session, "e", "Expected +22,001.40")
@@ -766,8 +726,8 @@ fn start_with_three_steps() -> HostProcess {
 
 test "a step that's reopened in the bridge is gone from the reports, and on resuming"
     with scenarios {
-  with_sample(() => {
-    first = start_with_three_steps()
+  with_bills(sample, () => {
+    first = start_with_three_causes()
     press(first, "v" + up + "u", "Reopened: Usage fall in team analytics, service storage")
     shown = screen(first)
     first.type_text("q")
@@ -794,8 +754,8 @@ test "a step that's reopened in the bridge is gone from the reports, and on resu
 }
 
 test "a step isn't reopened once another session has changed the review" with scenarios {
-  with_sample(() => {
-    first = start_with_three_steps()
+  with_bills(sample, () => {
+    first = start_with_three_causes()
     press(start(sample_totals), "n found\r", "Noted: leak found")
     saved = read_file("review.json")
     press(first, "v" + up + "u", "the review file has changed")
@@ -806,7 +766,7 @@ test "a step isn't reopened once another session has changed the review" with sc
 
 test "whatever fails, a step that was shown as reopened is gone, and the next one is as it was"
     with scenarios {
-  with_sample(() => {
+  with_bills(sample, () => {
     session = start(sample_totals)
     press(session, "e", "Expected +31,510.00")
     press(session, down + down, "╭ Rise in service compute ─")
@@ -836,15 +796,15 @@ fn type_each(session: HostProcess, pieces: [Str]) -> Text {
   screen(session)
 }
 
-const sample_steps: List<(Text, Text, Text)> = [
+const sample_groups: List<(Text, Text, Text)> = [
   ("Rise in region us-east", "+31,510.00", "Expected: one"),
   ("Fall in team analytics, service storage", "-16,380.00", "Expected: two"),
   ("Rise in service compute", "+11,679.30", "Expected: three"),
   ("Hidden rise in analytics / warehouse / us-west", "+150.00", "Expected: four"),
 ]
 
-// Starts a review of the sample bills, and makes the first few of those steps.
-fn start_with_steps(count: Size) -> HostProcess {
+// Starts a review of the sample bills, and settles the first few of those groups.
+fn start_with_groups(count: Size) -> HostProcess {
   session = start(sample_totals)
   for note in ["one", "two", "three", "four"][..count] {
     press(session, "en{note}\r", "Noted: {note}")
@@ -855,10 +815,10 @@ fn start_with_steps(count: Size) -> HostProcess {
 
 test "the keys behind an ignored e leave the earlier step as it was" with scenarios {
   (behind, later) = each(("u", ""), ("nwhy\r", ""), (escape, "u"))
-  with_sample(() => {
-    session = start_with_steps(1)
+  with_bills(sample, () => {
+    session = start_with_groups(1)
     shown = type_each(session, [down + "e" + behind, later])
-    expect saved_steps() == sample_steps[..1] and shown.contains(stopped)
+    expect saved_steps() == sample_groups[..1] and shown.contains(stopped)
 
     expect type_each(session, [escape, "e"]).contains("Unexplained +16,083.58")
     expect saved_steps()[1] == ("Fall in analytics / storage / us-east", "-15,120.00", "Expected")
@@ -866,8 +826,8 @@ test "the keys behind an ignored e leave the earlier step as it was" with scenar
 }
 
 test "the keys behind an ignored Enter don't go into the owner's name" with scenarios {
-  with_sample(() => {
-    session = start_with_steps(0)
+  with_bills(sample, () => {
+    session = start(sample_totals)
     shown = type_each(session, [down + "oKim\rnwhy?", "\r"])
     expect saved_steps().is_empty() and shown.contains(stopped)
 
@@ -895,7 +855,7 @@ table Slip           | keys: Text                  | is_disk_full: Bool {
 // Returns the screen at the warning, after Esc and after Enter, and what's saved at each.
 fn after_slip(slip: Slip, behind: Str, later: Str) -> List<(Text, Text?)> {
   main_host().edit_disk(disk => { _ = disk.files.swap_remove("review.json") })
-  session = start_with_steps(2)
+  session = start_with_groups(2)
   if slip.is_disk_full { fill_disk() }
   _ = type_each(session, [slip.keys + behind])
   main_host().edit_disk(disk => { disk.free_bytes = Int.max_value() })
@@ -911,7 +871,7 @@ test "once it has stopped, nothing does anything until she presses Esc with the 
   behind: [Key; 5],
   later: [Key; 5],
 ) with scenarios {
-  with_sample(() => {
+  with_bills(sample, () => {
     outcomes = after_slip(slip, typed(behind), typed(later.filter(key => key is not :escape)))
     expect outcomes == after_slip(slip, "", "")
     expect outcomes[0].0.contains(stopped) and not outcomes[1].0.contains(stopped)
@@ -919,35 +879,35 @@ test "once it has stopped, nothing does anything until she presses Esc with the 
 }
 
 test "the wheel doesn't move a list while it's stopped" with scenarios {
-  with_sample(() => {
+  with_bills(sample, () => {
     expect after_slip(:last_row, Key.wheel.text, Key.wheel.text) == after_slip(:last_row, "", "")
   })
 }
 
 test "an Esc that was pressed at one warning doesn't clear the next" with scenarios {
-  with_sample(() => {
-    session = start_with_steps(1)
+  with_bills(sample, () => {
+    session = start_with_groups(1)
     shown = type_each(session, [down + "e", escape + paste("text") + "ce" + escape, "u"])
     expect shown.contains("causes") and shown.contains(stopped)
-    expect saved_steps() == sample_steps[..1]
+    expect saved_steps() == sample_groups[..1]
   })
 }
 
 test "an Esc that's typed ahead doesn't clear the warning when a click comes just behind it"
     with scenarios {
-  with_sample(() => {
-    session = start_with_steps(1)
+  with_bills(sample, () => {
+    session = start_with_groups(1)
     session.type_text(down + "e" + escape)
     _ = tasks.sleep(20ms)
     expect screen(session).contains(stopped)
     expect type_each(session, [click(9), "u"]).contains(stopped)
-    expect saved_steps() == sample_steps[..1]
+    expect saved_steps() == sample_groups[..1]
   })
 }
 
 test "Ctrl-C and Ctrl-Z work while it's stopped" with scenarios {
-  with_sample(() => {
-    session = start_with_steps(0)
+  with_bills(sample, () => {
+    session = start(sample_totals)
     press(session, down + "e", stopped)
     written = session.terminal_output().size
     _ = type_each(session, [ctrl_z])
@@ -962,22 +922,22 @@ fn fill_disk() {
 }
 
 test "a q behind a note that can't be saved doesn't hide the warning" with scenarios {
-  with_sample(() => {
-    session = start_with_steps(3)
+  with_bills(sample, () => {
+    session = start_with_groups(3)
     fill_disk()
     shown = type_each(session, ["n", " more", "\rq"])
     expect session.exit_code() is none
     expect shown.contains("can't be saved") and shown.contains(stopped)
 
     expect type_each(session, [escape, "q"]).contains("3 decisions saved")
-    expect session.exit_code() == 0 and saved_steps() == sample_steps[..3]
+    expect session.exit_code() == 0 and saved_steps() == sample_groups[..3]
   })
 }
 
 test "Ctrl-C prints the warning of a failed save, whether or not it has been drawn" with scenarios {
   (behind, later) = each(("q", ctrl_c), (ctrl_c, ""))
-  with_sample(() => {
-    session = start_with_steps(3)
+  with_bills(sample, () => {
+    session = start_with_groups(3)
     fill_disk()
     left = type_each(session, ["n", " more", "\r" + behind, later])
     expect session.exit_code() == 130
@@ -986,22 +946,22 @@ test "Ctrl-C prints the warning of a failed save, whether or not it has been dra
 }
 
 test "a v behind an undo that's refused doesn't hide the warning" with scenarios {
-  with_sample(() => {
-    first = start_with_steps(3)
+  with_bills(sample, () => {
+    first = start_with_groups(3)
     press(start(sample_totals), "n more\r", "Noted: three more")
     shown = type_each(first, ["v", up, "uv"])
     expect shown.contains("the review file has changed") and shown.contains(stopped)
     expect shown.contains("╭ Bridge")
-    for (_, change, _) in sample_steps[..3] { expect shown.contains(" {change} ") }
+    for (_, change, _) in sample_groups[..3] { expect shown.contains(" {change} ") }
   })
 }
 
 test "an Esc that's joined to the next key doesn't let a note's letters empty the bridge"
     with scenarios {
-  with_sample(() => {
-    session = start_with_steps(3)
+  with_bills(sample, () => {
+    session = start_with_groups(3)
     shown = type_each(session, ["v", up, up, "u" + escape + "n", "usual", "\r"])
-    expect saved_steps() == sample_steps[1..3]
+    expect saved_steps() == sample_groups[1..3]
     expect shown.contains(stopped) and shown.contains("Unexplained +37,174.28")
 
     cleared = type_each(session, [escape])
@@ -1012,8 +972,8 @@ test "an Esc that's joined to the next key doesn't let a note's letters empty th
 }
 
 test "an Esc that's joined to the next key doesn't turn a note into an owner" with scenarios {
-  with_sample(() => {
-    session = start_with_steps(0)
+  with_bills(sample, () => {
+    session = start(sample_totals)
     shown = type_each(session, ["eo" + escape + "n", "launch", "\r"])
     expect saved_steps() == [("Rise in region us-east", "+31,510.00", "Expected")]
     expect shown.contains(stopped) and shown.contains("Expected +31,510.00   With owners 0.00")
@@ -1026,27 +986,24 @@ test "an Esc that's joined to the next key doesn't turn a note into an owner" wi
 }
 
 test "a click on a step that has since moved doesn't reopen another" with scenarios {
-  with_sample(() => {
-    session = start_with_steps(4)
+  with_bills(sample, () => {
+    session = start_with_groups(4)
     expect type_each(session, ["v", up, up, up]).lines()[7].contains("-16,380.00")
     shown = type_each(session, ["u" + click(8) + "u"])
-    expect saved_steps() == sample_steps[1..]
+    expect saved_steps() == sample_groups[1..]
     expect shown.contains(stopped) and shown.contains("Unexplained +37,024.28")
 
     expect type_each(session, [escape, click(7), "u"]).contains("Unexplained +20,644.28")
-    expect saved_steps() == sample_steps[2..]
+    expect saved_steps() == sample_groups[2..]
   })
 }
 
-fn write_zloty_bills(later_row: Str) {
-  write_file("may.csv", item_header + "t,s,eu,cpu,100,100,zł,0.25\n")
-  write_file("june.csv", item_header + "{later_row}\n")
-}
+const split_currency = Bills.with_items("t,s,eu,cpu,100,100,zł,0.25", "t,s,eu,cpu,100,200,ZŁ,0.25")
+const zloty_rate = Bills.with_items("t,s,eu,cpu,100,100,zł,0.25", "t,s,eu,cpu,100,100,zł,0.30")
 
 test "a price rise is one cause, though the later bill has its currency in capitals"
     with scenarios {
-  with_bills(() => {
-    write_zloty_bills("t,s,eu,cpu,100,200,ZŁ,0.25")
+  with_bills(split_currency, () => {
     shown = type_each(start("25.00 → 50.00"), ["c"])
     for text in ["Queue: 1 cause ", "+25.00 Price rise", "1 charge 25.00 → 50.00"] {
       expect shown.contains(text)
@@ -1060,8 +1017,7 @@ const old_split_currency: Str = embed "old_reviews/split_currency.json"
 const old_zloty_rate: Str = embed "old_reviews/zloty_rate.json"
 
 test "an old review that settled half of a split charge is refused, and left alone" with scenarios {
-  with_bills(() => {
-    write_zloty_bills("t,s,eu,cpu,100,200,ZŁ,0.25")
+  with_bills(split_currency, () => {
     write_file("review.json", old_split_currency)
     for option in ["", " --print", " --owner t"] {
       expect refusal(files + option)
@@ -1074,8 +1030,7 @@ test "an old review that settled half of a split charge is refused, and left alo
 }
 
 test "an old review that names a currency in its former case carries on" with scenarios {
-  with_bills(() => {
-    write_zloty_bills("t,s,eu,cpu,100,100,zł,0.30")
+  with_bills(zloty_rate, () => {
     write_file("review.json", old_zloty_rate)
     title = "Exchange rate rise in t / s / eu / ZŁ"
     expect saved_steps() == [(title, "+5.00", "Expected")]
@@ -1087,16 +1042,15 @@ test "an old review that names a currency in its former case carries on" with sc
 }
 
 test "a new review that settled a charge in two spellings carries on" with scenarios {
-  with_bills(() => {
-    write_zloty_bills("t,s,eu,cpu,100,200,ZŁ,0.25")
+  with_bills(split_currency, () => {
     press(start("25.00 → 50.00"), "e", "Expected +25.00")
     expect saved_steps() == [("Rise in t / s / eu", "+25.00", "Expected")]
   })
 }
 
 test "a warning can be cleared when it looks just like the one before it" with scenarios {
-  with_sample(() => {
-    session = start_with_steps(1)
+  with_bills(sample, () => {
+    session = start_with_groups(1)
     first = type_each(session, [escape + "n"])
     expect type_each(session, [escape + escape + "n"]) == first and first.contains(stopped)
     expect not type_each(session, [escape]).contains(stopped)
@@ -1104,8 +1058,8 @@ test "a warning can be cleared when it looks just like the one before it" with s
 }
 
 test "the warning is in sight on a screen that's too small for the rest" with scenarios {
-  with_sample(() => {
-    session = start_with_steps(0)
+  with_bills(sample, () => {
+    session = start(sample_totals)
     session.resize(80, 8)
     _ = type_each(session, [""])
     shown = type_each(session, [each(down + "e", down + "o\r" + escape + "n")])
@@ -1114,8 +1068,8 @@ test "the warning is in sight on a screen that's too small for the rest" with sc
 }
 
 test "a note that's rubbed out, or is only a space, leaves its step with none" with scenarios {
-  with_sample(() => {
-    session = start_with_steps(1)
+  with_bills(sample, () => {
+    session = start_with_groups(1)
     press(session, "n" + backspace.repeat(3) + " \r", "The note is blank.")
     expect saved_steps() == [("Rise in region us-east", "+31,510.00", "Expected")]
   })
@@ -1123,8 +1077,8 @@ test "a note that's rubbed out, or is only a space, leaves its step with none" w
 
 test "a click that's behind an open question does nothing, and doesn't stop the program"
     with scenarios {
-  with_sample(() => {
-    session = start_with_steps(3)
+  with_bills(sample, () => {
+    session = start_with_groups(3)
     expect type_each(session, ["v"]).lines()[6].contains("+31,510.00")
     expect not type_each(session, ["n" + click(7)]).contains(stopped)
     shown = type_each(session, ["!", "\r"])
@@ -1136,7 +1090,7 @@ test "a click that's behind an open question does nothing, and doesn't stop the 
 
 test "an Enter with no owner leaves the question open, and --owner ignores case beyond A to Z"
     with scenarios {
-  with_sample(() => {
+  with_bills(sample, () => {
     session = start(sample_totals)
     shown = type_each(session, ["o", "\r"])
     expect shown.contains("Send to which owner?") and not shown.contains(stopped)
@@ -1150,8 +1104,8 @@ test "an Enter with no owner leaves the question open, and --owner ignores case 
 }
 
 test "a signal that ends the program prints the warning of a failed save" with scenarios {
-  with_sample(() => {
-    first = start_with_steps(3)
+  with_bills(sample, () => {
+    first = start_with_groups(3)
     press(start(sample_totals), "n more\r", "Noted: three more")
     press(first, "u", stopped)
     first.signal(:term)
@@ -1164,7 +1118,7 @@ test "a signal that ends the program prints the warning of a failed save" with s
 }
 
 test "Ctrl-C prints no warning for a key that was ignored" with scenarios {
-  with_sample(() => {
+  with_bills(sample, () => {
     session = start(sample_totals)
     press(session, down + "e", stopped)
     session.type_text(ctrl_c)
@@ -1174,9 +1128,9 @@ test "Ctrl-C prints no warning for a key that was ignored" with scenarios {
 }
 
 test "a spreadsheet's total row counts as a charge" with scenarios {
-  with_bills(() => {
-    write_file("may.csv", item_header + "t,s,eu,cpu,100,100,USD,1\n")
-    write_file("june.csv", item_header + "t,s,eu,cpu,100,100,USD,1\nTotal,,,,,100,USD,1\n")
+  bills =
+    Bills.with_items("t,s,eu,cpu,100,100,USD,1", "t,s,eu,cpu,100,100,USD,1 Total,,,,,100,USD,1")
+  with_bills(bills, () => {
     shown = type_each(start("100.00 → 200.00"), ["c"])
     expect shown.contains("Queue: 1 cause ") and shown.contains("+100.00 Price rise")
     expect shown.contains("╭ Price rise in Total / (no service) / (no region) ─")
@@ -1184,17 +1138,15 @@ test "a spreadsheet's total row counts as a charge" with scenarios {
 }
 
 test "a huge rise from a tiny usage is refused, and is named without its item" with scenarios {
-  with_bills(() => {
-    write_file("may.csv", item_header + "t,s,eu,cpu,1e-12,10,USD,1\n")
-    write_file("june.csv", item_header + "t,s,eu,cpu,1000,1000,USD,1\n")
+  bills = Bills.with_items("t,s,eu,cpu,1e-12,10,USD,1", "t,s,eu,cpu,1000,1000,USD,1")
+  with_bills(bills, () => {
     expect refusal(files) == "explain-bill: the effects are too large for t / s / eu\n"
   })
 }
 
 test "an old review that needs all three checks carries on, and is saved as a new one"
     with scenarios {
-  with_bills(() => {
-    write_zloty_bills("t,s,eu,cpu,100,100,zł,0.30")
+  with_bills(zloty_rate, () => {
     oldest = old_zloty_rate
       .replace(`"keeps_flat_apart": true,`, "")
       .replace(`"allows_for_rounding": true,`, "")

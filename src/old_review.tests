@@ -1,9 +1,7 @@
 import json
 import system { FakeDisk }
 import ./charge
-import ./helpers {
-  Name, Sketch, Small, charge_of, charges_of, comparison_of, group_of, header, item_header, made_up,
-}
+import ./helpers { Bills, Name, Sketch, Small, charge_of, charges_of, group_of, made_up }
 import ./journal { open_saved }
 import ./queue
 
@@ -88,7 +86,7 @@ fn as_credit(one: Charge) -> Charge {
 // Takes each charge as it was divided, and whether its price now counts as unmoved. Makes bills in
 // which each one's usage grew, from a cent a unit, by enough to give its former usage effect.
 fn allowing_for_rounding(old_charges: [(Charge, Bool)]) -> Comparison {
-  var before = item_header.text(), after = item_header.text(), charges = List<Charge>()
+  var before = "", after = "", charges = List<Charge>()
   for (old_charge, is_unmoved) in old_charges {
     one = if old_charge.effect(:usage) < 0 { as_credit(old_charge) } else { old_charge }
     labels = "{one.labels.team},{one.labels.service},{one.labels.region},{one.labels.item}"
@@ -97,9 +95,10 @@ fn allowing_for_rounding(old_charges: [(Charge, Bool)]) -> Comparison {
     charges.push(if is_unmoved { Charge { ..one, at_new_usage: one.at_new_price } } else { one })
   }
 
+  texts = Bills.with_items(before, after)
   Comparison {
-    before: Month { text: "before", bill: bill.parse(before) },
-    after: Month { text: "after", bill: bill.parse(after) },
+    before: Month { text: "before", bill: bill.parse(texts.before) },
+    after: Month { text: "after", bill: bill.parse(texts.after) },
     charges,
   }
 }
@@ -170,14 +169,14 @@ test "a review from when case could split a currency resumes just if its steps a
   months: [[Line; 4]; 2],
   moves: [(u8, Bool); 3],
 ) {
-  texts = months.map(lines => {
-    header
-      + lines
-        .map(it => "{it.team.name},s,eu,{it.usage},{it.cost},{it.currency.text},{it.rate}\n")
-        .join("")
+  rows = months.map(lines => {
+    lines
+      .map(it => "{it.team.name},s,eu,{it.usage},{it.cost},{it.currency.text},{it.rate}")
+      .join(" ")
   })
 
-  bills = comparison_of(texts[0], texts[1])
+  texts = Bills(rows[0], rows[1])
+  bills = texts.compared()
   var shown = Review(former_charges(bills))
   for (choice, reopens_first) in moves {
     proposals = queue.causes(shown.open) + queue.rank(shown.open)
@@ -197,17 +196,16 @@ test "a review from when case could split a currency resumes just if its steps a
 }
 
 test "an old step can't gain a hidden rise that nets to nothing, but its charges may merge" {
-  before = header + "a,s,eu,100,100,USD,1\nb,s,eu,100,100,zł,1\n"
-  after = header + "a,s,eu,200,110,USD,1\nb,s,eu,200,100,ZŁ,1\n"
-  bills = comparison_of(before, after)
+  split =
+    Bills("a,s,eu,100,100,USD,1 b,s,eu,100,100,zł,1", "a,s,eu,200,110,USD,1 b,s,eu,200,100,ZŁ,1")
+  bills = split.compared()
   hidden = Entry.decided(Decision { group: group_of(:hidden_rise, "*/s/eu"), verdict: :expected })
   expect Review.resume(bills.charges, [hidden]).expected_change() == 10_00
   expect Review.resume(former_charges(bills), [hidden]).expected_change() == 10_00
   expect open_saved(bills, before_all_case, entries: [hidden]) fails Outdated.merged(_)
 
   // Both spellings rose, so the one charge that they make has the same change.
-  less = header + "a,s,eu,1,1,zł,1\na,s,eu,1,3,ZŁ,1\n"
-  more = header + "a,s,eu,2,2,zł,1\na,s,eu,1,4,ZŁ,1\n"
+  both = Bills("a,s,eu,1,1,zł,1 a,s,eu,1,3,ZŁ,1", "a,s,eu,2,2,zł,1 a,s,eu,1,4,ZŁ,1")
   rise = Entry.decided(Decision { group: group_of(:rise, "a/s/eu"), verdict: :expected })
-  expect open_saved(comparison_of(less, more), before_all_case, entries: [rise]).entries == [rise]
+  expect open_saved(both.compared(), before_all_case, entries: [rise]).entries == [rise]
 }

@@ -1,7 +1,7 @@
 import ./group { Trend }
 import ./helpers { Name, Sketch, charge_of, charges_of, group_of }
 
-fn sample() -> Review {
+fn four_charges() -> Review {
   Review([
     charge_of("web/compute/us", 100),
     charge_of("web/storage/us", 20),
@@ -21,7 +21,7 @@ fn Review.undo(edit self) {
 fn Review.changes(self) -> List<Cents> { @steps.map(step => step.totals.change()) }
 
 test "a group that overlaps an earlier one gets only what's left" {
-  var review = sample()
+  var review = four_charges()
   review.expect_group(:rise, "web/*/*")
   review.expect_group(:rise, "*/compute/*")
   expect review.changes() == [120, 3] and review.remainder.change() == -50
@@ -32,7 +32,7 @@ test "a group that overlaps an earlier one gets only what's left" {
 }
 
 test "undo reopens the charges for another group" {
-  var review = sample()
+  var review = four_charges()
   review.undo()
   review.expect_group(:rise, "web/*/*")
   review.undo()
@@ -66,7 +66,7 @@ test "a charge leaves the remainder with its last effect, and one that never cha
 }
 
 test "a later step doesn't take over what's reopened, though its group covers that" {
-  var review = sample()
+  var review = four_charges()
   review.expect_group(:rise, "web/*/*")
   review.expect_group(:rise, "*/compute/*")
   review.reopen(0)
@@ -86,7 +86,7 @@ test "a group keeps its charge when the cause that gave it its trend is reopened
 }
 
 test "a decision that's taken back at once leaves no entry, and any other is followed by one" {
-  var review = sample()
+  var review = four_charges()
   review.expect_group(:rise, "web/*/*")
   review.expect_group(:rise, "*/compute/*")
   entries = review.entries
@@ -100,13 +100,13 @@ test "a decision that's taken back at once leaves no entry, and any other is fol
 }
 
 test "a note stays on its step when one before it is reopened, and when that's resumed" {
-  var review = sample()
+  var review = four_charges()
   review.expect_group(:rise, "web/*/*")
   review.expect_group(:rise, "*/compute/*")
   review.set_note(0, "Reopened")
   review.reopen(0)
   review.set_note(0, "Kept")
-  resumed = Review.resume(sample().open, review.entries)
+  resumed = Review.resume(four_charges().open, review.entries)
   expect resumed.steps == review.steps and resumed.steps.map(step => step.decision.note) == ["Kept"]
 }
 

@@ -2,12 +2,9 @@
 import system { FakeDisk }
 import ./charge { Charge, Effects }
 import ./group { weight }
-import ./helpers {
-  Sketch, bill_of, charge_of, charges_of, december, item_header, made_up, november,
-}
+import ./helpers { Bills, Sketch, charge_of, charges_of, no_rows, sample }
 import ./journal { Journal }
 import ./review { Decision }
-import ./bill
 import ./tests/helpers/keys {
   QueueKey, backspace, click, ctrl_underscore, down, escape, f1, home, page_down, paste, up, wheel,
 }
@@ -17,9 +14,11 @@ with Fs, Disk, FileInfo, FileControl = FakeDisk.new()
 type Desk { app: App, screen: Screen, session: ui.Session }
 
 fn Desk.new(take charges: List<Charge>) -> Desk {
-  journal = Journal.open("review.json", made_up([]))
+  journal = Journal.open("review.json", no_rows.compared())
   Desk { app: App(charges, journal), screen: Screen(), session: ui.Session.new((80, 24)) }
 }
+
+fn Desk.of(bills: Bills) -> Desk { Desk(bills.compared().charges) }
 
 // Returns the screen after these keys, each of which is pressed once the one before it is drawn.
 fn Desk.press(edit self, keys: Str) -> Text {
@@ -51,7 +50,7 @@ fn Desk.queued(self) -> List<(Trend, Cents)> {
   @app.listing.proposals.map(proposal => (proposal.group.trend, proposal.weight))
 }
 
-fn sample() -> Desk {
+fn four_charges() -> Desk {
   Desk([
     charge_of("web/compute/us/gpu", 400_00, 100_00),
     charge_of("ads/compute/us/gpu", 400_00),
@@ -61,7 +60,7 @@ fn sample() -> Desk {
 }
 
 test "the screen starts with both bills and the whole change unexplained" {
-  var desk = sample()
+  var desk = four_charges()
   screen = desk.press("")
   expect screen.contains("Bill 4,000.00 → 4,600.00 Change +600.00")
   expect screen.contains("Unexplained +600.00 Expected 0.00 With owners 0.00")
@@ -70,7 +69,7 @@ test "the screen starts with both bills and the whole change unexplained" {
 }
 
 test "e settles the selected group, and the groups that overlapped it shrink" {
-  var desk = sample()
+  var desk = four_charges()
   screen = desk.press(down + "e")
   expect screen.contains("Expected: Rise in team web.")
   expect screen.contains("Unexplained -200.00 Expected +800.00")
@@ -78,25 +77,25 @@ test "e settles the selected group, and the groups that overlapped it shrink" {
 }
 
 test "a key that would settle another group than the one on the screen is ignored" {
-  var desk = sample()
+  var desk = four_charges()
   screen = desk.press_at_once(each(down + "e", "be", down + "o\r"))
   expect desk.app.review.steps.is_empty() and screen.contains("A key was ignored")
 }
 
 test "a key counts if those ahead of it come back to the group on the screen" {
-  var desk = sample()
+  var desk = four_charges()
   screen = desk.press_at_once(each(down + up + "e", "vve", "eue"))
   expect screen.contains("Expected +900.00") and not screen.contains("ignored")
 }
 
 test "no group is selected on the bridge" {
-  var desk = sample()
+  var desk = four_charges()
   _ = desk.press("v")
   expect desk.press_at_once("ve").contains("A key was ignored") and desk.app.review.steps.is_empty()
 }
 
 test "a group that an undo has made larger isn't the one that was on the screen" {
-  var desk = team_sample()
+  var desk = one_large_team()
   expect desk.press("bbbe" + escape).contains("Expected +500.00")
   for _ in 0..2 { _ = desk.press(escape) }
   shown = copy desk.app.listing.proposals[desk.app.listing.selected]
@@ -130,7 +129,7 @@ test "a group in which undos have swapped one charge for its double isn't the on
 }
 
 test "the screen says that a key was ignored whatever is typed behind it, until she presses Esc" {
-  var desk = sample()
+  var desk = four_charges()
   screen = desk.press_at_once("ee" + each("", "nLaunch\r", "v", "b", "u", "ue"))
   expect screen.contains("A key was ignored")
   expect desk.press_at_once(down) == screen
@@ -138,7 +137,7 @@ test "the screen says that a key was ignored whatever is typed behind it, until 
 }
 
 test "the queue ends when every rise and fall is settled" {
-  var desk = sample()
+  var desk = four_charges()
   expect not desk.press("ee").contains("Nothing is left")
   screen = desk.press("ee")
   expect screen.contains("Nothing is left") and screen.contains("Unexplained 0.00 Expected +600.00")
@@ -153,14 +152,14 @@ test "equal bills still have a queue if a fall hides a rise" {
 }
 
 test "u reopens the last group and selects it" {
-  var desk = sample()
+  var desk = four_charges()
   expect desk.press("u").contains("There's nothing to undo.")
   expect desk.press(down + "eu").contains("Unexplained +600.00 Expected 0.00")
   expect desk.app.proposal()?.group.title() == "Rise in team web"
 }
 
 test "the selected group is divided into effects" {
-  var desk = sample()
+  var desk = four_charges()
   screen = desk.press(down)
   expect screen.contains("Rise in team web") and screen.contains("2 charges 2,000.00 → 2,800.00")
   expect screen.contains("Usage +650.00 +650.00 0.00")
@@ -176,14 +175,14 @@ test "an effect that cancels out across a group is shown on both sides" {
 }
 
 test "the screen can be drawn at any size" {
-  var desk = sample()
+  var desk = four_charges()
   desk.session.resize((each(1, 30, 52, 200), each(1, 5, 60)))
   for keys in [down + "e", "ce", "v", "n"] { _ = desk.press(keys) }
   expect desk.app.review.steps.size == 2
 }
 
 test "a long note doesn't push the bridge off the screen" {
-  var desk = sample()
+  var desk = four_charges()
   screen = desk.press("en{"A long reply. ".repeat(80)}\rv")
   expect screen.contains("service compute, region us Expected +900.00")
 }
@@ -210,7 +209,7 @@ test "however long a label, an owner or a note is, the lists, figures and prompt
   }
 }
 
-fn team_sample() -> Desk {
+fn one_large_team() -> Desk {
   Desk([
     charge_of("web/compute/us/gpu", 500_00),
     charge_of("web/compute/us/cpu", 100_00),
@@ -221,7 +220,7 @@ fn team_sample() -> Desk {
 }
 
 test "b divides a group by the label that puts the most in one part, and g tries the others" {
-  var desk = team_sample()
+  var desk = one_large_team()
   screen = desk.press("b")
   expect screen.contains("Rise in team web, by region: 2 groups") and not screen.contains("ads")
   expect screen.contains("+800.00 Rise web (several) us 3")
@@ -231,7 +230,7 @@ test "b divides a group by the label that puts the most in one part, and g tries
 }
 
 test "b goes down to a single charge, which can be settled alone" {
-  var desk = team_sample()
+  var desk = one_large_team()
   expect desk.press("bbb").contains("Rise in web / compute / us, by item")
   expect desk.press("b").contains("there's no finer breakdown")
   expect desk.press("g").contains("don't differ in any other label")
@@ -239,17 +238,13 @@ test "b goes down to a single charge, which can be settled alone" {
 }
 
 test "a breakdown closes when its last part is settled" {
-  var desk = team_sample()
+  var desk = one_large_team()
   expect desk.press("be").contains("Rise in team web, by region: 1 group")
   expect desk.press("e").contains("Queue: 1 group")
 }
 
-fn desk_of_rows(before: Str, after: Str) -> Desk {
-  Desk(charge.compare(bill_of(before), bill_of(after)))
-}
-
 test "usage that grows beside a steady fee is a rise in usage alone" {
-  var desk = desk_of_rows("100,100,USD,1 ,1000,USD,1", "200,200,USD,1 ,1000,USD,1")
+  var desk = Desk.of(Bills.of_numbers("100,100,USD,1 ,1000,USD,1", "200,200,USD,1 ,1000,USD,1"))
   screen = desk.press("")
   expect screen.contains("Bill 1,100.00 → 1,200.00") and screen.contains("Queue: 1 group")
   expect screen.contains("+100.00 Rise web compute us 1") and screen.contains("Usage +100.00")
@@ -257,35 +252,36 @@ test "usage that grows beside a steady fee is a rise in usage alone" {
 }
 
 test "a launch after a tiny trial is a plain rise in usage" {
-  var desk = desk_of_rows("0.000001,0.01,USD,1", "1000,100.00,USD,1")
+  var desk = Desk.of(Bills.of_numbers("0.000001,0.01,USD,1", "1000,100.00,USD,1"))
   expect desk.queued() == [(:rise, 99_99)] and desk.press("").contains("Usage +99.99 +99.99 0.00")
 }
 
 test "when a tiny free trial ends, the allowance for rounding makes it usage" {
-  var desk = desk_of_rows("0.5,0,USD,1", "1000000,10000,USD,1")
+  var desk = Desk.of(Bills.of_numbers("0.5,0,USD,1", "1000000,10000,USD,1"))
   expect desk.press("").contains("Usage +10,000.00 +10,000.00 0.00")
 }
 
 test "a fee that rises is queued apart from the usage that falls beside it" {
-  var desk = desk_of_rows("100,100,USD,1 ,1000,USD,1", "50,50,USD,1 ,1200,USD,1")
+  var desk = Desk.of(Bills.of_numbers("100,100,USD,1 ,1000,USD,1", "50,50,USD,1 ,1200,USD,1"))
   screen = desk.press("")
   expect screen.contains("Change +150.00") and screen.contains("Rises and falls left 250.00")
   expect desk.queued() == [(:rise, 200_00), (:fall, 50_00)]
 }
 
 test "a credit that grows beside a steady flat credit is a fall in usage alone" {
-  var desk = desk_of_rows("100,-100,USD,1 ,-1000,USD,1", "200,-200,USD,1 ,-1000,USD,1")
+  var desk = Desk.of(Bills.of_numbers("100,-100,USD,1 ,-1000,USD,1", "200,-200,USD,1 ,-1000,USD,1"))
   expect desk.queued() == [(:fall, 100_00)] and desk.press("").contains("Usage -100.00")
 }
 
 test "a fee that replaces usage is a rise in price and a fall in usage" {
-  var desk = desk_of_rows("100,100,USD,1", ",150,USD,1")
+  var desk = Desk.of(Bills.of_numbers("100,100,USD,1", ",150,USD,1"))
   expect desk.queued() == [(:rise, 150_00), (:fall, 100_00)]
   expect desk.press("").contains("Price +150.00") and desk.press(down).contains("Usage -100.00")
 }
 
 test "b divides a group into its metered and flat charges, and the flat one can be settled alone" {
-  var desk = desk_of_rows("100,100,EUR,1.10 ,1000,EUR,1.10", "200,220,EUR,1.20 0,1000,EUR,1.20")
+  var desk =
+    Desk.of(Bills.of_numbers("100,100,EUR,1.10 ,1000,EUR,1.10", "200,220,EUR,1.20 0,1000,EUR,1.20"))
   whole = desk.press("")
   expect whole.contains("Bill 1,210.00 → 1,464.00") and whole.contains("Queue: 1 group")
   expect whole.contains("+254.00 Rise web compute us 2")
@@ -302,7 +298,7 @@ test "b divides a group into its metered and flat charges, and the flat one can 
 }
 
 test "o sends a group to the owner that's typed, and those letters aren't commands" {
-  var desk = sample()
+  var desk = four_charges()
   expect desk.press("o").contains("Send to which owner?")
   screen = desk.press(" Quique Lobue \r")
   expect screen.contains("Sent to Quique Lobue: Rise in service compute, region us.")
@@ -311,26 +307,26 @@ test "o sends a group to the owner that's typed, and those letters aren't comman
 }
 
 test "the owner is the group's team unless another is named" {
-  var desk = sample()
+  var desk = four_charges()
   expect desk.press(down + "o\r").contains("Sent to web: Rise in team web.")
 }
 
 test "a group of several teams isn't sent until it has an owner" {
-  var desk = sample()
+  var desk = four_charges()
   expect desk.press("o \r").contains("Send to which owner?")
   expect not desk.press("Ann" + escape).contains("Send to which owner?")
   expect desk.app.review.steps.is_empty()
 }
 
 test "n writes and edits a note on the latest decision" {
-  var desk = sample()
+  var desk = four_charges()
   expect desk.press("n").contains("settle a group first")
   _ = desk.press("eenNew model\rn launch\r")
   expect desk.app.review.steps.map(step => step.decision.note) == ["", "New model launch"]
 }
 
 test "v shows the decisions as a bridge from one bill to the other" {
-  var desk = sample()
+  var desk = four_charges()
   screen = desk.press("eoAnn\rv")
   rows = screen.lines().filter(line => line.starts_with("│")).map(line => line.trim_prefix("│"))
   expect rows[1].starts_with("Earlier bill 4,000.00")
@@ -343,7 +339,7 @@ test "v shows the decisions as a bridge from one bill to the other" {
 }
 
 test "in the bridge, n goes on the selected decision, and e settles nothing" {
-  var desk = sample()
+  var desk = four_charges()
   expect desk.press("eev" + up + "enLaunch\r").contains("Expected: Launch")
   expect desk.app.review.steps.map(step => step.decision.note) == ["Launch", ""]
   expect desk.press(up + "n").contains("A note goes on a decision")
@@ -484,7 +480,7 @@ test "the screen has the figures of the group that she moved to, and the bridge 
 }
 
 test "Up goes back to the group above, and Esc to the group that was broken down" {
-  var desk = sample()
+  var desk = four_charges()
   expect desk.press(down + down + up + "e").contains("Expected: Rise in team web.")
   expect desk.press("ub" + escape).contains("Queue: ")
   expect desk.press("e").contains("Expected: Rise in team web.")
@@ -509,7 +505,7 @@ test "b starts with the label that has the most money in one part, and not the m
 }
 
 test "the progress bar starts empty, and is full once nothing is left" {
-  var desk = sample()
+  var desk = four_charges()
   expect thousandths_settled(desk.app) == 0
   _ = desk.press("e")
   expect thousandths_settled(desk.app) == 500
@@ -518,13 +514,13 @@ test "the progress bar starts empty, and is full once nothing is left" {
 }
 
 test "a question names the group that its answer will go to" {
-  var desk = sample()
+  var desk = four_charges()
   _ = desk.press("eeev" + up)
   expect desk.press("n").contains("│ Fall in web / compute / eu")
 }
 
 test "a decision, a note or an undo that can't be saved isn't made" {
-  var desk = sample()
+  var desk = four_charges()
   _ = desk.press("e")
   Fs.free_bytes = 0
   screen = desk.press(each("e", "o\r", "nLaunch\r", "u"))
@@ -534,11 +530,11 @@ test "a decision, a note or an undo that can't be saved isn't made" {
 }
 
 test "an undo that reached the file before the disk failed isn't reported as not done" {
-  var desk = sample()
+  var desk = four_charges()
   _ = desk.press("e")
   Fs.syncs_before_failure = 1  // The new file is synced and renamed, and its folder's sync fails.
   screen = desk.press("u")
-  expect sample().app.review.steps.is_empty()
+  expect four_charges().app.review.steps.is_empty()
   expect screen.contains("That may or may not have been saved") and not screen.contains("Not done")
 }
 
@@ -547,11 +543,11 @@ fn Desk.decisions(self) -> List<Decision> { @app.review.steps.map(step => step.d
 test "whichever call to the disk fails, the screen says truly what's in the review file" {
   (earlier, keys) =
     each(("", "e"), ("e", "e"), ("e", "oAnn\r"), ("e", "nLaunch\r"), ("e", "u"), ("eev" + up, "u"))
-  var unharmed = sample()
+  var unharmed = four_charges()
   _ = unharmed.press(earlier + keys)
   Fs.files.clear()
 
-  var desk = sample()
+  var desk = four_charges()
   _ = desk.press(earlier)
   (was, wanted) = (desk.decisions(), unharmed.decisions())
   passing = each(0..=40)
@@ -561,23 +557,13 @@ test "whichever call to the disk fails, the screen says truly what's in the revi
   Fs.failing_calls = []
 
   said = (screen.contains("Not done"), screen.contains("may or may not have been saved"))
-  resumed = sample().decisions()
+  resumed = four_charges().decisions()
   if desk.decisions() == wanted {
     expect said == (false, false) and resumed == wanted
   } else {
     expect desk.decisions() == was
     expect (said, resumed) == ((true, false), was) or (said, resumed) == ((false, true), wanted)
   }
-}
-
-fn sample_bills() -> Desk {
-  Desk(charge.compare(bill.parse(november), bill.parse(december)))
-}
-
-// Each word is a row of a bill with items.
-fn desk_of_items(before: Str, after: Str) -> Desk {
-  bills = [before, after].map(rows => bill.parse(item_header + rows.replace(" ", "\n")))
-  Desk(charge.compare(bills[0], bills[1]))
 }
 
 // Returns each row's title, amount and number of charges.
@@ -596,7 +582,7 @@ fn Desk.go_to(edit self, title: Str) -> Text {
 }
 
 test "c switches to the causes and back, and leaves the header as it is" {
-  var desk = sample_bills()
+  var desk = Desk.of(sample)
   groups = desk.press("")
   expect groups.contains("Queue: 39 groups") and groups.contains("c causes")
 
@@ -621,14 +607,14 @@ test "c switches to the causes and back, and leaves the header as it is" {
 }
 
 test "c closes any breakdown and selects the first row, and does nothing in the bridge" {
-  var desk = sample_bills()
+  var desk = Desk.of(sample)
   (groups, causes) = (desk.press(""), desk.press("c"))
   expect desk.press("b" + down + "c") == groups and desk.press("bb" + down + "c") == causes
   expect desk.press("vcv") == causes
 }
 
 test "settling a fall in price turns a hidden rise into a rise, until it's undone" {
-  var desk = sample_bills()
+  var desk = Desk.of(sample)
   first_queue = desk.rows()
   _ = desk.press("c")
   _ = desk.go_to("Price fall in analytics / warehouse / us-west")
@@ -641,20 +627,20 @@ test "settling a fall in price turns a hidden rise into a rise, until it's undon
 }
 
 test "u stays among the causes, and selects the one that it reopens" {
-  var desk = sample_bills()
+  var desk = Desk.of(sample)
   expect desk.press("ecu").contains("Queue: 17 causes")
   expect desk.press(down + "eu").contains("╭ Usage fall in team analytics, service storage")
 }
 
 test "a group that's settled takes its charges out of the causes" {
-  var desk = sample_bills()
+  var desk = Desk.of(sample)
   expect desk.press("ec").contains("Queue: 14 causes")
   expect not desk.rows().any(row => row.starts_with("Usage") and row.contains("logging"))
   expect desk.rows().has("Usage rise in team search, service compute: +6,089.40 in 2")
 }
 
 test "settling part of a cause leaves that charge's other effects in theirs" {
-  var desk = sample_bills()
+  var desk = Desk.of(sample)
   expect desk.press("cb").contains("by region: 3 causes")
   expect desk.queued() == [(:usage_rise, 15_912_00), (:usage_rise, 5_814_00), (:usage_rise, 275_40)]
   expect desk.press(down + down + "e")
@@ -665,10 +651,11 @@ test "settling part of a cause leaves that charge's other effects in theirs" {
 }
 
 test "a cause's rise and fall are queued apart, and a fee's change is a cause in price" {
-  var desk = desk_of_items(
+  bills = Bills.with_items(
     "s,c,us,cpu,600,600,USD,1 s,c,eu,cpu,100,100,USD,1 t,c,us,fee,,100,USD,1",
     "s,c,us,cpu,100,100,USD,1 s,c,eu,cpu,600,600,USD,1 t,c,us,fee,,600,USD,1",
   )
+  var desk = Desk.of(bills)
   _ = desk.press("c")
   expect desk.rows() == [
     "Usage rise in s / c / eu: +500.00 in 1",
@@ -691,7 +678,7 @@ test "what's queued separately from a cause is the same effect going the other w
 }
 
 test "a cause goes to its team unless it has several, and takes a note" {
-  var desk = sample_bills()
+  var desk = Desk.of(sample)
   expect desk.press("co\r").contains("Sent to search: Usage rise in team search, service compute.")
   _ = desk.go_to("Price rise in service database")
   expect desk.press("o\r").contains("Send to which owner?")
@@ -701,7 +688,7 @@ test "a cause goes to its team unless it has several, and takes a note" {
 }
 
 test "what's left can grow, and its bar is then empty" {
-  var desk = desk_of_items("s,c,us,cpu,100,100,USD,1", "s,c,us,cpu,200,160,USD,1")
+  var desk = Desk.of(Bills.with_items("s,c,us,cpu,100,100,USD,1", "s,c,us,cpu,200,160,USD,1"))
   expect desk.press("c").contains("Rises and falls left 60.00")
   _ = desk.go_to("Price fall in s / c / us")
   screen = desk.press("ec")
@@ -750,15 +737,15 @@ const compute = "Usage rise in team search, service compute"
 const storage = "Usage fall in team analytics, service storage"
 const logging = "Usage rise in analytics / logging / us-east"
 
-fn three_steps() -> Desk {
-  var desk = sample_bills()
+fn three_causes() -> Desk {
+  var desk = Desk.of(sample)
   _ = desk.press("ceoKim\renleak\r")
   expect desk.titles() == [compute, storage, logging]
   desk
 }
 
 test "a step that's reopened in the bridge is queued again, and is last if it's settled again" {
-  var desk = three_steps()
+  var desk = three_causes()
   screen = desk.press("v" + up + "uv")
   expect screen.contains("Queue: 15 causes") and desk.rows()[0] == "{storage}: -16,380.00 in 2"
   _ = desk.press("oLee\r")
@@ -768,7 +755,7 @@ test "a step that's reopened in the bridge is queued again, and is last if it's 
 }
 
 test "u in the bridge selects the step that followed, and in the queue takes the latest one left" {
-  var desk = three_steps()
+  var desk = three_causes()
   screen = desk.press("v" + up + up + "u")
   expect screen.contains("╭ {storage} ") and screen.contains("Unexplained +36,353.58")
   expect desk.titles() == [storage, logging] and desk.levels() == [116_301_00, 128_801_00]
@@ -778,7 +765,7 @@ test "u in the bridge selects the step that followed, and in the queue takes the
 }
 
 test "u again and again works back from the latest step" {
-  var desk = three_steps()
+  var desk = three_causes()
   _ = desk.press("v")
   for (reopened, selected) in [(logging, storage), (storage, compute), (compute, "Earlier bill")] {
     screen = desk.press("u")
@@ -793,7 +780,7 @@ test "u again and again works back from the latest step" {
 
 test "on a row that isn't a step, u says to select one" {
   (keys, row) = each((down, "Unexplained"), (down + down, "Later bill"), (up + up + up, "Earlier"))
-  var desk = three_steps()
+  var desk = three_causes()
   saved = copy Fs.files["review.json"]
   screen = desk.press("v" + keys + "u")
   expect screen.contains("╭ {row}") and screen.contains("To undo, select a step.")
@@ -801,21 +788,22 @@ test "on a row that isn't a step, u says to select one" {
 }
 
 test "a group is reopened in the bridge like a cause" {
-  var desk = desk_of_items(
+  bills = Bills.with_items(
     "a,c,us,cpu,100,100,USD,1 b,d,eu,disk,100,100,USD,1 t,n,jp,gb,200,200,USD,1",
     "a,c,us,cpu,400,400,USD,1 b,d,eu,disk,300,300,USD,1 t,n,jp,gb,100,100,USD,1",
   )
+  var desk = Desk.of(bills)
   screen = desk.press("eeev" + up + up + "u")
   expect screen.contains("Reopened: Rise in a / c / us") and screen.contains("Unexplained +300.00")
   expect desk.levels() == [600_00, 500_00] and desk.rows() == ["Rise in a / c / us: +300.00 in 1"]
 }
 
 test "a part that's reopened isn't taken over by the rest of its cause, even on resuming" {
-  var desk = sample_bills()
+  var desk = Desk.of(sample)
   _ = desk.press("cb" + down + down + "e" + escape)
   screen = desk.press("ev" + up + "u")
   expect screen.contains("Reopened: Usage rise in search / compute / eu-west")
-  for one in [desk, sample_bills()] {
+  for one in [desk, Desk.of(sample)] {
     expect one.titles() == [compute] and one.app.review.expected_change() == 21_726_00
   }
 
@@ -823,17 +811,17 @@ test "a part that's reopened isn't taken over by the rest of its cause, even on 
 }
 
 test "keys that are typed ahead reopen the step that they select" {
-  var desk = three_steps()
+  var desk = three_causes()
   _ = desk.press_at_once("v" + up + up + "uu")
   expect desk.titles() == [logging]
 }
 
 test "a step that can't be reopened stays in the bridge, selected" {
-  var desk = three_steps()
+  var desk = three_causes()
   Fs.free_bytes = 0
   screen = desk.press("v" + up + "u")
   expect screen.contains("Not done, since it can't be saved") and screen.contains("╭ {storage} ")
-  expect desk.titles() == [compute, storage, logging] and sample_bills().titles() == desk.titles()
+  expect desk.titles() == [compute, storage, logging] and Desk.of(sample).titles() == desk.titles()
 }
 
 test "whichever steps are reopened, each is the one on the screen, and the others resume unchanged" (
@@ -895,7 +883,7 @@ test "whatever is right behind an Esc, both keys count or the program stops" {
 // decisions along with what's in the question.
 fn after_keys(earlier: Str, bursts: [Text]) -> (Text, (List<Decision>, Text)) {
   Fs.files.clear()
-  var desk = sample()
+  var desk = four_charges()
   var screen = desk.press("enone two\r" + earlier)
   for keys in bursts { screen = desk.press_at_once(keys) }
   (screen, (desk.decisions(), desk.app.answer))
@@ -922,7 +910,7 @@ test "whatever is ahead of a click, it selects the row that was drawn there, or 
   set_time_limit(120s)
   earlier = each("", "c" + page_down, "b", "v", "v" + up + up, "n", "vn")
   ahead = each("", up, down, page_down, home, "e", "u", "b", "c", "v", "nwhy\r", wheel().repeat(9))
-  var desk = sample_bills()
+  var desk = Desk.of(sample)
   desk.session.resize(each((80, 24), (48, 29)))  // At the second size, the figures take more lines.
   _ = desk.press("ceeeeeeeeen" + paste("A long reply. ".repeat(30)) + "\reec" + earlier)
   _ = desk.press_at_once("")
@@ -945,7 +933,7 @@ test "whatever is ahead of a click, it selects the row that was drawn there, or 
 
 test "a click counts behind keys that leave its row where it was drawn" {
   (earlier, ahead) = each(("", down), ("", "nwhy\r"), ("nwhy", "\r"), ("", "vv"), ("", "bcc"))
-  var desk = sample_bills()
+  var desk = Desk.of(sample)
   _ = desk.press("e" + earlier)
   screen = desk.press_at_once(ahead + click(8))
   expect desk.app.listing.selected == 2 and not screen.contains("ignored")
@@ -961,13 +949,13 @@ test "a click is ignored if the list has changed or scrolled, or a question was 
     ("n", "\r", 11),
     ("ev", "u", 7),
   )
-  var desk = sample_bills()
+  var desk = Desk.of(sample)
   _ = desk.press("e" + earlier)
   expect desk.press_at_once(ahead + click(line)).contains("A click was ignored")
 }
 
 test "a screen that's too small cuts each of the figures' lines, and not just the last ones" {
-  var desk = sample()
+  var desk = four_charges()
   desk.session.resize((80, 8))
   expect desk.press("").contains("Rises and falls left 1,800.00")
 }
