@@ -1,6 +1,5 @@
 // These tests run the real main on a simulated machine.
 import tasks
-import extra/tui
 import server/scenarios {
   HostProcess, becomes_true, main_host, read_file, run_command, start_command, write_file,
 }
@@ -8,42 +7,20 @@ import ./helpers { Bills, header, sample, sample_totals, two_team_totals, two_te
 import ./tests/helpers/keys {
   Key, backspace, click, ctrl_c, ctrl_z, down, escape, page_down, paste, press_button, typed, up,
 }
+import ./tests/helpers/machine {
+  files, fill_disk, press, printed_lines, refusal, remove_review, sample_groups, saved_steps,
+  screen_of, start, start_with_groups, start_with_three_causes, stopped, type_each,
+}
 
-const files = "before.csv after.csv review.json"
-
-fn with_bills(bills: Bills, scene: fn()) {
+// Runs the scene on a machine that has these bills. Other files' tests call this too, since only
+// this one can name `main`.
+pub fn with_bills(bills: Bills, scene: fn()) {
   scenarios.run(
     main,
     autostart: false,
     files: [("before.csv", bills.before), ("after.csv", bills.after)],
     scene,
   )
-}
-
-fn screen(process: HostProcess) -> Text {
-  var pane = tui.Pane.new(80, 24, 0)
-  _ = pane.push(process.terminal_output().bytes)
-  pane.frame(0).text()
-}
-
-// Types the keys, and waits for the screen to show the text.
-fn press(process: HostProcess, keys: Str, expected: Str) {
-  process.type_text(keys)
-  expect becomes_true(5s, () => screen(process).contains(expected))
-}
-
-// Starts the program on a terminal, and waits for the screen to show the text.
-fn start(expected: Str) -> HostProcess {
-  process = start_command(files, has_terminal: true)
-  press(process, "", expected)
-  process
-}
-
-// Runs a command that has to fail, and returns what it says.
-fn refusal(arguments: Str) -> Text {
-  outcome = run_command(arguments)
-  expect outcome.exit_code == 1 and outcome.stdout == ""
-  outcome.stderr
 }
 
 test "q is a success, and Ctrl-C isn't" with scenarios {
@@ -91,7 +68,7 @@ test "whatever is typed before the screen is up, the review opens just as it was
 ) with scenarios {
   with_bills(two_teams, () => {
     press(start(two_team_totals), "e", "Expected +300.00")
-    (saved, opening) = (read_file("review.json"), screen(start(two_team_totals)))
+    (saved, opening) = (read_file("review.json"), screen_of(start(two_team_totals)))
 
     main_host().edit_disk(disk => { expect disk.stall("after.csv") })
     session = start_command(files, has_terminal: true)
@@ -101,20 +78,10 @@ test "whatever is typed before the screen is up, the review opens just as it was
     }
 
     main_host().edit_disk(disk => { _ = disk.stall(none) })
-    expect becomes_true(60s, () => screen(session).contains(two_team_totals))
+    expect becomes_true(60s, () => screen_of(session).contains(two_team_totals))
     _ = tasks.sleep(1s)  // By now, any key that was kept would have had its effect.
-    expect screen(session) == opening and read_file("review.json") == saved
+    expect screen_of(session) == opening and read_file("review.json") == saved
     press(session, "e", "Nothing is left")
-  })
-}
-
-// Returns each step's group, change and decision, as --print gives them.
-fn saved_steps() -> List<(Text, Text, Text)> {
-  if read_file("review.json") is none { return [] }
-  lines = run_command("{files} --print").stdout.lines()
-  lines[2..lines.size - 4].map(line => {
-    cells = line.split_text("  ").filter(cell => cell != "").map(cell => Text(cell.trim()))
-    (cells[0], cells[2], cells[6])
   })
 }
 
@@ -123,12 +90,12 @@ test "a second e settles nothing until the next group has been drawn" with scena
     session = start(sample_totals)
     press(session, "ee", "Expected +")
     expect saved_steps() == [("Rise in region us-east", "+31,510.00", "Expected")]
-    expect screen(session).contains("A key was ignored")
+    expect screen_of(session).contains("A key was ignored")
 
     press(session, escape, "q quit")
     press(session, "e", "Expected: Fall in team analytics, service storage.")
     expect saved_steps()[1] == ("Fall in team analytics, service storage", "-16,380.00", "Expected")
-    expect not screen(session).contains("ignored")
+    expect not screen_of(session).contains("ignored")
   })
 }
 
@@ -138,7 +105,7 @@ test "an e behind c settles nothing, though the cause has the drawn group's char
   with_bills(bills, () => {
     session = start("1.00 → 2.00")
     press(session, "ce", "Queue: 1 cause")
-    expect screen(session).contains("A key was ignored") and saved_steps().is_empty()
+    expect screen_of(session).contains("A key was ignored") and saved_steps().is_empty()
 
     press(session, escape, "q quit")
     press(session, "e", "Nothing is left")
@@ -152,7 +119,7 @@ test "a note or an owner's name can be typed ahead" with scenarios {
     session = start(sample_totals)
     press(session, keys, "Unexplained +963.58")
     expect saved_steps() == [("Rise in region us-east", "+31,510.00", decision)]
-    expect not screen(session).contains("ignored")
+    expect not screen_of(session).contains("ignored")
   })
 }
 
@@ -162,10 +129,10 @@ test "an Enter that's pressed before its group is drawn leaves the question open
     press(session, "eoKim\r", "Expected +31,510.00")
     expect saved_steps().size == 1
     for text in ["Send to which owner?", "│ Fall in team analytics, service storage", "│ Kim"] {
-      expect screen(session).contains(text)
+      expect screen_of(session).contains(text)
     }
 
-    expect screen(session).contains("A key was ignored")
+    expect screen_of(session).contains("A key was ignored")
     press(session, escape, "Type a name")
     press(session, "\r", "With owners -16,380.00")
     expect saved_steps()[1]
@@ -183,10 +150,10 @@ test "an e that's pressed while a decision is being saved settles nothing" with 
       _ = tasks.sleep(200ms)
     }
 
-    expect screen(session).contains("Expected +31,510.00")
+    expect screen_of(session).contains("Expected +31,510.00")
     main_host().edit_disk(disk => { _ = disk.stall(none) })
     _ = tasks.sleep(5s)
-    expect saved_steps().size == 2 and screen(session).contains("A key was ignored")
+    expect saved_steps().size == 2 and screen_of(session).contains("A key was ignored")
   })
 }
 
@@ -219,7 +186,7 @@ test "whatever is typed ahead, only the group that was on the screen is settled,
     session = start(sample_totals)
     press(session, "e", "Expected +31,510.00")
     for (keys, is_slow) in bursts {
-      (shown, earlier) = (screen(session), saved_steps())
+      (shown, earlier) = (screen_of(session), saved_steps())
       can_note = not earlier.is_empty() and shown.contains("v bridge")
       type_unseen(session, keys, is_slow and can_note)
       undos = keys.count(key => key is :undo)
@@ -240,8 +207,8 @@ test "whatever is typed ahead, only the group that was on the screen is settled,
         expect shown.contains("╭ {title} ─") and shown.contains("Change {change} ")
       }
 
-      if screen(session).contains(stopped) { _ = type_each(session, [escape]) }
-      if screen(session).contains("which owner?") { press(session, escape, "q quit") }
+      if screen_of(session).contains(stopped) { _ = type_each(session, [escape]) }
+      if screen_of(session).contains("which owner?") { press(session, escape, "q quit") }
     }
   })
 }
@@ -282,9 +249,10 @@ test "two sessions can't overwrite each other's decisions" with scenarios {
     sessions[1].type_text("o\r")
     expect becomes_true(5s, () => sessions.all(session => has_answered(session)))
 
-    accepted = sessions.map(session => screen(session).contains("Unexplained -110.00"))
+    accepted = sessions.map(session => screen_of(session).contains("Unexplained -110.00"))
     expect accepted[0] != accepted[1]
-    expect screen(sessions[if accepted[0] { 1 } else { 0 }]).contains("the review file has changed")
+    expect screen_of(sessions[if accepted[0] { 1 } else { 0 }])
+      .contains("the review file has changed")
     press(
       start(two_team_totals),
       "",
@@ -294,7 +262,7 @@ test "two sessions can't overwrite each other's decisions" with scenarios {
 }
 
 fn has_answered(session: HostProcess) -> Bool {
-  screen(session).contains("Press n") or screen(session).contains("Not done")
+  screen_of(session).contains("Press n") or screen_of(session).contains("Not done")
 }
 
 test "whatever fails, a decision that was shown as accepted is kept" with scenarios {
@@ -303,12 +271,12 @@ test "whatever fails, a decision that was shown as accepted is kept" with scenar
     press(session, "e", "Expected +300.00")
     simulate(() => {
       session.type_text("e")
-      _ = becomes_true(5s, () => screen(session).contains("Nothing is left"))
+      _ = becomes_true(5s, () => screen_of(session).contains("Nothing is left"))
     })
 
-    was_accepted = screen(session).contains("Nothing is left")
+    was_accepted = screen_of(session).contains("Nothing is left")
     session.signal(:kill)
-    resumed = screen(start(two_team_totals))
+    resumed = screen_of(start(two_team_totals))
     expect resumed.contains("Expected +190.00")
       or (not was_accepted and resumed.contains("Expected +300.00"))
   })
@@ -430,12 +398,10 @@ test "a report is given just if the review's file is there, and never makes one"
       if history is :undone { press(session, "u", "Reopened") }
       session.type_text("q")
       expect session.wait_for_exit(5s) == 0
-      expect screen(session).contains("--print") == (read_file("review.json") is not none)
+      expect screen_of(session).contains("--print") == (read_file("review.json") is not none)
     }
 
-    if history is :removed {
-      main_host().edit_disk(disk => { _ = disk.files.swap_remove("review.json") })
-    }
+    if history is :removed { remove_review() }
 
     names = file_names()
     outcome = run_command("{files} {option}")
@@ -474,7 +440,7 @@ test "a session ends with a summary, and --print gives the bridge" with scenario
     press(session, "enLaunch\r", "Noted: Launch")
     session.type_text("q")
     expect session.wait_for_exit(5s) == 0
-    expect screen(session).contains("1 decision saved. Rises and falls left to review: 110.00")
+    expect screen_of(session).contains("1 decision saved. Rises and falls left to review: 110.00")
     expect run_command("{files} --print").stdout == """
                                    Total   Change    Usage    Price  Exchange rate  Decision
       Earlier bill                650.00
@@ -493,10 +459,10 @@ test "a session doesn't end by saying that decisions are saved if the file has g
   with_bills(two_teams, () => {
     session = start(two_team_totals)
     press(session, "e", "Expected +300.00")
-    main_host().edit_disk(disk => { _ = disk.files.swap_remove("review.json") })
+    remove_review()
     session.type_text("q")
     expect session.wait_for_exit(5s) == 0
-    expect read_file("review.json") is none and not screen(session).contains("1 decision saved")
+    expect read_file("review.json") is none and not screen_of(session).contains("1 decision saved")
   })
 }
 
@@ -523,8 +489,8 @@ test "a session ends by saying what's saved just if the file still has its decis
     expect session.wait_for_exit(5s) == 0
     is_kept = mishap is not :unreadable and read_file("review.json") == saved
     expect is_kept == (mishap is :nothing | :full_disk)
-    expect screen(session).contains("1 decision saved") == is_kept
-    expect screen(session).contains("may not have this session's decisions") == not is_kept
+    expect screen_of(session).contains("1 decision saved") == is_kept
+    expect screen_of(session).contains("may not have this session's decisions") == not is_kept
   })
 }
 
@@ -552,7 +518,7 @@ test "--owner prints each group that was sent to that name, and none for a name 
   with_bills(bills, () => {
     session = start("650.00 → 890.00")
     for name in ["Ann", "Anna", "ANN"] { press(session, "o{name}\r", "Sent to {name}:") }
-    expect screen(session).contains("Nothing is left")
+    expect screen_of(session).contains("Nothing is left")
     headings =
       run_command("{files} --owner ann").stdout.lines().filter(line => line.contains("Sent"))
     expect headings.join("; ")
@@ -627,15 +593,10 @@ test "a label can't send escape codes to the terminal" with scenarios {
   })
 }
 
-// Returns what a command prints, with each run of spaces shortened to one.
-fn printed_lines(option: Str) -> List<Text> {
-  run_command("{files} {option}").stdout.lines().map(line => line.words().list().join(" "))
-}
-
 test "causes and a group make one bridge, which is the same when it's resumed" with scenarios {
   with_bills(sample, () => {
     first = start(sample_totals)
-    opening = screen(first).lines()[..22].join("\n")
+    opening = screen_of(first).lines()[..22].join("\n")
     press(first, "c" + down.repeat(5), "╭ Price rise in service database")
     press(first, "oKim\r", "Sent to Kim")
     expect printed_lines("--owner Kim") == [
@@ -654,13 +615,13 @@ test "causes and a group make one bridge, which is the same when it's resumed" w
     press(first, down.repeat(7), "╭ Exchange rate rise in region eu-west, currency EUR")
     press(first, "e", "Unexplained +26,357.61")
     press(first, "c", "Queue: 34 groups")
-    expect screen(first).contains("Rises and falls left 69,442.26")
+    expect screen_of(first).contains("Rises and falls left 69,442.26")
     press(first, down.repeat(33), "╭ Hidden rise in checkout / database / tokyo")
-    expect screen(first).contains("+96.48 Hidden rise")
+    expect screen_of(first).contains("+96.48 Hidden rise")
     press(first, "cc" + down, "╭ Rise in service compute ─")
-    expect screen(first).contains("Change +28,965.90   Elsewhere +1,125.40")
+    expect screen_of(first).contains("Change +28,965.90   Elsewhere +1,125.40")
     press(first, "e", "Unexplained -2,608.29")
-    closing = screen(first).lines()[..3].join("\n")
+    closing = screen_of(first).lines()[..3].join("\n")
     first.type_text("q")
     expect first.wait_for_exit(5s) == 0
 
@@ -673,7 +634,7 @@ test "causes and a group make one bridge, which is the same when it's resumed" w
     ]
 
     second = start(closing)
-    expect screen(second).contains("groups, which may overlap")
+    expect screen_of(second).contains("groups, which may overlap")
     press(second, "uuu", opening)
   })
 }
@@ -714,22 +675,12 @@ test "a step's table has an Elsewhere column just if one of its charges needs it
   })
 }
 
-// Starts a review of the sample bills, and settles its three largest causes.
-fn start_with_three_causes() -> HostProcess {
-  session = start(sample_totals)
-  press(session, "c", "╭ Usage rise in team search, service compute")
-  press(session, "e", "Expected +22,001.40")
-  press(session, "oKim\r", "With owners -16,380.00")
-  press(session, "enleak\r", "Noted: leak")
-  session
-}
-
 test "a step that's reopened in the bridge is gone from the reports, and on resuming"
     with scenarios {
   with_bills(sample, () => {
     first = start_with_three_causes()
     press(first, "v" + up + "u", "Reopened: Usage fall in team analytics, service storage")
-    shown = screen(first)
+    shown = screen_of(first)
     first.type_text("q")
     expect first.wait_for_exit(5s) == 0
 
@@ -744,7 +695,7 @@ test "a step that's reopened in the bridge is gone from the reports, and on resu
 
     second = start(sample_totals)
     press(second, "v", "Bridge")
-    for text in [shown, screen(second)] {
+    for text in [shown, screen_of(second)] {
       expect text.contains("╭ Usage rise in analytics / logging")
         and text.contains("Expected: leak")
       expect text.contains("Unexplained -2,027.82   Expected +34,501.40   With owners 0.00")
@@ -759,7 +710,7 @@ test "a step isn't reopened once another session has changed the review" with sc
     press(start(sample_totals), "n found\r", "Noted: leak found")
     saved = read_file("review.json")
     press(first, "v" + up + "u", "the review file has changed")
-    expect screen(first).lines().count(line => line.starts_with("│Usage: ")) == 3
+    expect screen_of(first).lines().count(line => line.starts_with("│Usage: ")) == 3
     expect read_file("review.json") == saved
   })
 }
@@ -774,43 +725,14 @@ test "whatever fails, a step that was shown as reopened is gone, and the next on
     steps = saved_steps()
     simulate(() => {
       session.type_text("u")
-      _ = becomes_true(5s, () => screen(session).contains("Reopened"))
+      _ = becomes_true(5s, () => screen_of(session).contains("Reopened"))
     })
 
-    was_reopened = screen(session).contains("Reopened")
+    was_reopened = screen_of(session).contains("Reopened")
     session.signal(:kill)
     resumed = saved_steps()
     expect resumed == [steps[1]] or (not was_reopened and resumed == steps)
   })
-}
-
-const stopped = "Press Esc to go on"
-
-// Types each piece in one write, once the one before it has had its effect. Returns the screen.
-fn type_each(session: HostProcess, pieces: [Str]) -> Text {
-  for keys in pieces {
-    session.type_text(keys)
-    _ = tasks.sleep(1s)
-  }
-
-  screen(session)
-}
-
-const sample_groups: List<(Text, Text, Text)> = [
-  ("Rise in region us-east", "+31,510.00", "Expected: one"),
-  ("Fall in team analytics, service storage", "-16,380.00", "Expected: two"),
-  ("Rise in service compute", "+11,679.30", "Expected: three"),
-  ("Hidden rise in analytics / warehouse / us-west", "+150.00", "Expected: four"),
-]
-
-// Starts a review of the sample bills, and settles the first few of those groups.
-fn start_with_groups(count: Size) -> HostProcess {
-  session = start(sample_totals)
-  for note in ["one", "two", "three", "four"][..count] {
-    press(session, "en{note}\r", "Noted: {note}")
-  }
-
-  session
 }
 
 test "the keys behind an ignored e leave the earlier step as it was" with scenarios {
@@ -854,7 +776,7 @@ table Slip           | keys: Text                  | is_disk_full: Bool {
 
 // Returns the screen at the warning, after Esc and after Enter, and what's saved at each.
 fn after_slip(slip: Slip, behind: Str, later: Str) -> List<(Text, Text?)> {
-  main_host().edit_disk(disk => { _ = disk.files.swap_remove("review.json") })
+  remove_review()
   session = start_with_groups(2)
   if slip.is_disk_full { fill_disk() }
   _ = type_each(session, [slip.keys + behind])
@@ -899,7 +821,7 @@ test "an Esc that's typed ahead doesn't clear the warning when a click comes jus
     session = start_with_groups(1)
     session.type_text(down + "e" + escape)
     _ = tasks.sleep(20ms)
-    expect screen(session).contains(stopped)
+    expect screen_of(session).contains(stopped)
     expect type_each(session, [click(9), "u"]).contains(stopped)
     expect saved_steps() == sample_groups[..1]
   })
@@ -915,10 +837,6 @@ test "Ctrl-C and Ctrl-Z work while it's stopped" with scenarios {
     session.type_text(ctrl_c)
     expect session.wait_for_exit(5s) == 130
   })
-}
-
-fn fill_disk() {
-  main_host().edit_disk(disk => { disk.free_bytes = 0 })
 }
 
 test "a q behind a note that can't be saved doesn't hide the warning" with scenarios {
@@ -1110,7 +1028,7 @@ test "a signal that ends the program prints the warning of a failed save" with s
     press(first, "u", stopped)
     first.signal(:term)
     expect first.wait_for_exit(5s) == 128 + 15  // as a shell reports SIGTERM
-    expect screen(first).trim()
+    expect screen_of(first).trim()
       == "Not done: the review file has changed. Start the program again to load it."
     expect saved_steps().map(step => step.2)
       == ["Expected: one", "Expected: two", "Expected: three more"]
@@ -1123,7 +1041,7 @@ test "Ctrl-C prints no warning for a key that was ignored" with scenarios {
     press(session, down + "e", stopped)
     session.type_text(ctrl_c)
     expect session.wait_for_exit(5s) == 130
-    expect screen(session).is_blank() and read_file("review.json") is none
+    expect screen_of(session).is_blank() and read_file("review.json") is none
   })
 }
 

@@ -1,63 +1,17 @@
 // These tests type into the view with no terminal, and read the screen.
-import system { FakeDisk }
 import ./charge { Charge, Effects }
 import ./group { weight }
-import ./helpers { Bills, Sketch, charge_of, charges_of, no_rows, sample }
-import ./journal { Journal }
+import ./helpers { Bills, Sketch, charge_of, charges_of, sample }
+import ./journal
 import ./review { Decision }
+import ./tests/helpers/desk {
+  Desk, compute, four_charges, logging, one_large_team, storage, three_causes,
+}
 import ./tests/helpers/keys {
   QueueKey, backspace, click, ctrl_underscore, down, escape, f1, home, page_down, paste, up, wheel,
 }
 
-with Fs, Disk, FileInfo, FileControl = FakeDisk.new()
-
-type Desk { app: App, screen: Screen, session: ui.Session }
-
-fn Desk.new(take charges: List<Charge>) -> Desk {
-  journal = Journal.open("review.json", no_rows.compared())
-  Desk { app: App(charges, journal), screen: Screen(), session: ui.Session.new((80, 24)) }
-}
-
-fn Desk.of(bills: Bills) -> Desk { Desk(bills.compared().charges) }
-
-// Returns the screen after these keys, each of which is pressed once the one before it is drawn.
-fn Desk.press(edit self, keys: Str) -> Text {
-  @session.send_keys(keys)
-  text_of(@session.render((edit provider) => with ui.View = edit provider {
-    @screen.expect_input(edit @app, @screen.sight(@app))
-    show(edit @app, edit @screen)
-  }))
-}
-
-// The same, for keys that are all pressed before the screen changes.
-fn Desk.press_at_once(edit self, keys: Str) -> Text {
-  @screen.expect_input(edit @app, @screen.sight(@app))
-  text_of(@press_unseen(keys))
-}
-
-// Returns the frame after more keys that were pressed along with the last ones.
-fn Desk.press_unseen(edit self, keys: Str) -> Frame {
-  @session.send_keys(keys)
-  @session.render((edit provider) => with ui.View = edit provider { show(edit @app, edit @screen) })
-}
-
-// Each run of spaces is shortened to one.
-fn text_of(frame: Frame) -> Text {
-  frame.text().lines().map(line => line.words().list().join(" ")).join("\n")
-}
-
-fn Desk.queued(self) -> List<(Trend, Cents)> {
-  @app.listing.proposals.map(proposal => (proposal.group.trend, proposal.weight))
-}
-
-fn four_charges() -> Desk {
-  Desk([
-    charge_of("web/compute/us/gpu", 400_00, 100_00),
-    charge_of("ads/compute/us/gpu", 400_00),
-    charge_of("web/storage/eu/disk", 250_00, 70_00, -20_00),
-    charge_of("web/compute/eu/cpu", -600_00),
-  ])
-}
+with journal
 
 test "the screen starts with both bills and the whole change unexplained" {
   var desk = four_charges()
@@ -207,16 +161,6 @@ test "however long a label, an owner or a note is, the lists, figures and prompt
   for row in ["Earlier bill", "+500.00 █", "Later bill", "Usage +500.00", "q quit"] {
     expect bridge.contains(row)
   }
-}
-
-fn one_large_team() -> Desk {
-  Desk([
-    charge_of("web/compute/us/gpu", 500_00),
-    charge_of("web/compute/us/cpu", 100_00),
-    charge_of("web/storage/us/disk", 200_00),
-    charge_of("web/storage/eu/disk", 50_00),
-    charge_of("ads/dns/asia/queries", 1_00),
-  ])
 }
 
 test "b divides a group by the label that puts the most in one part, and g tries the others" {
@@ -538,8 +482,6 @@ test "an undo that reached the file before the disk failed isn't reported as not
   expect screen.contains("That may or may not have been saved") and not screen.contains("Not done")
 }
 
-fn Desk.decisions(self) -> List<Decision> { @app.review.steps.map(step => step.decision) }
-
 test "whichever call to the disk fails, the screen says truly what's in the review file" {
   (earlier, keys) =
     each(("", "e"), ("e", "e"), ("e", "oAnn\r"), ("e", "nLaunch\r"), ("e", "u"), ("eev" + up, "u"))
@@ -564,21 +506,6 @@ test "whichever call to the disk fails, the screen says truly what's in the revi
     expect desk.decisions() == was
     expect (said, resumed) == ((true, false), was) or (said, resumed) == ((false, true), wanted)
   }
-}
-
-// Returns each row's title, amount and number of charges.
-fn Desk.rows(self) -> List<Text> {
-  @app.listing.proposals.map(row => {
-    amount = money.signed(if row.group.trend.is_fall { -row.weight } else { row.weight })
-    "{row.group.title()}: {amount} in {row.count}"
-  })
-}
-
-// Moves down to the row that has this title, and returns the screen.
-fn Desk.go_to(edit self, title: Str) -> Text {
-  row = @app.listing.proposals.find_where(proposal => proposal.group.title() == title)
-    else panic("it isn't listed")
-  @press(down.repeat(row - @app.listing.selected))
 }
 
 test "c switches to the causes and back, and leaves the header as it is" {
@@ -726,22 +653,9 @@ test "however large the amounts, a line never ends between Elsewhere and its fig
   }
 }
 
-fn Desk.titles(self) -> List<Text> { @decisions().map(decision => decision.group.title()) }
-
 // Returns the running total after each step.
 fn Desk.levels(self) -> List<Cents> {
   bridge.spans(@app.review)[..@app.review.steps.size].map(span => span.to)
-}
-
-const compute = "Usage rise in team search, service compute"
-const storage = "Usage fall in team analytics, service storage"
-const logging = "Usage rise in analytics / logging / us-east"
-
-fn three_causes() -> Desk {
-  var desk = Desk.of(sample)
-  _ = desk.press("ceoKim\renleak\r")
-  expect desk.titles() == [compute, storage, logging]
-  desk
 }
 
 test "a step that's reopened in the bridge is queued again, and is last if it's settled again" {
