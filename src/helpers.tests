@@ -53,6 +53,10 @@ pub const two_teams = Bills(
 
 pub const two_team_totals = "650.00 → 840.00"
 
+// The price doubles, and the later bill has its currency in capitals.
+pub const split_currency =
+  Bills.with_items("t,s,eu,cpu,100,100,zł,0.25", "t,s,eu,cpu,100,200,ZŁ,0.25")
+
 pub const no_rows = Bills("", "")
 
 // For charges that a test makes up, and that no bills are behind.

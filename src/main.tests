@@ -3,7 +3,9 @@ import tasks
 import server/scenarios {
   HostProcess, becomes_true, main_host, read_file, run_command, start_command, write_file,
 }
-import ./helpers { Bills, header, sample, sample_totals, two_team_totals, two_teams }
+import ./helpers {
+  Bills, header, sample, sample_totals, split_currency, two_team_totals, two_teams,
+}
 import ./tests/helpers/keys {
   Key, backspace, click, ctrl_c, ctrl_z, down, escape, page_down, paste, press_button, typed, up,
 }
@@ -290,77 +292,6 @@ test "a review isn't applied to other bills" with scenarios {
     expect refusal("after.csv before.csv review.json") == message
     write_file("after.csv", two_teams.after + "web,dns,us,1,5000,USD,1\n")
     expect refusal(files) == message
-  })
-}
-
-// These reviews were written before flat rows were a charge of their own.
-const old_fee_and_usage: Str = embed "old_reviews/fee_and_usage.json"
-const old_sample: Str = embed "old_reviews/sample.json"
-const old_sample_bridge: Str = embed "old_reviews/sample_bridge.txt"
-
-test "an old review of a charge that's now divided is refused, and left alone" with scenarios {
-  bills = Bills.of_numbers("100,100,USD,1 ,1000,USD,1", "50,50,USD,1 ,1200,USD,1")
-  with_bills(bills, () => {
-    write_file("review.json", old_fee_and_usage)
-    for option in ["", " --print", " --owner web"] {
-      expect refusal(files + option)
-        == "explain-bill: \"review.json\" could settle other amounts now, so name a new file: the "
-          + "flat and metered rows of \"web / compute / us\" were one charge when it was saved\n"
-    }
-
-    expect read_file("review.json") == old_fee_and_usage
-  })
-}
-
-test "an old review of the sample bills has the same steps, amounts and notes" with scenarios {
-  with_bills(sample, () => {
-    write_file("review.json", old_sample)
-    expect run_command("{files} --print").stdout == old_sample_bridge
-
-    press(start(sample_totals), "eu", "Reopened")
-    expect read_file("review.json") != old_sample
-    expect run_command("{files} --print").stdout == old_sample_bridge
-  })
-}
-
-// This was written when the storage charge was a hidden rise. It settles the other two, for +25.00.
-const old_launch: Str = embed "old_reviews/launch.json"
-
-const launch = Bills.with_items(
-  "search,storage,us,gb,0.000001,0.01,USD,1 search,compute,us,cpu,10,10.00,USD,1 "
-    + "search,logging,us,gb,5,5.00,USD,1",
-  "search,storage,us,gb,1000,100.00,USD,1 search,compute,us,cpu,30,30.00,USD,1 "
-    + "search,logging,us,gb,10,10.00,USD,1",
-)
-
-test "an old review that a launch would now join is refused, and left alone" with scenarios {
-  with_bills(launch, () => {
-    write_file("review.json", old_launch)
-    for option in ["", " --print", " --owner search"] {
-      expect refusal(files + option)
-        == "explain-bill: \"review.json\" could settle other amounts now, so name a new file: "
-          + "\"search / storage / us / gb\" had another trend when it was saved, from rounding "
-          + "taken for price\n"
-    }
-
-    expect read_file("review.json") == old_launch
-  })
-}
-
-test "a new review that settled a launch carries on" with scenarios {
-  with_bills(launch, () => {
-    press(start("15.01 → 140.00"), "e", "Expected: Rise in team search, region us.")
-    press(start("15.01 → 140.00"), "", "Expected +124.99")
-  })
-}
-
-test "a review that settled a flat charge alone carries on" with scenarios {
-  bills = Bills.of_numbers("100,100,USD,1 ,1000,USD,1", "150,150,USD,1 ,1200,USD,1")
-  with_bills(bills, () => {
-    session = start("1,100.00 → 1,350.00")
-    press(session, "b", "by billing")
-    press(session, "e", "Expected: Rise in web / compute / us / flat.")
-    press(start("1,100.00 → 1,350.00"), "", "Unexplained +50.00   Expected +200.00")
   })
 }
 
@@ -916,9 +847,6 @@ test "a click on a step that has since moved doesn't reopen another" with scenar
   })
 }
 
-const split_currency = Bills.with_items("t,s,eu,cpu,100,100,zł,0.25", "t,s,eu,cpu,100,200,ZŁ,0.25")
-const zloty_rate = Bills.with_items("t,s,eu,cpu,100,100,zł,0.25", "t,s,eu,cpu,100,100,zł,0.30")
-
 test "a price rise is one cause, though the later bill has its currency in capitals"
     with scenarios {
   with_bills(split_currency, () => {
@@ -926,43 +854,6 @@ test "a price rise is one cause, though the later bill has its currency in capit
     for text in ["Queue: 1 cause ", "+25.00 Price rise", "1 charge 25.00 → 50.00"] {
       expect shown.contains(text)
     }
-  })
-}
-
-// These were written when zł and ZŁ were two currencies. One settles a rise of +50.00, and the
-// other an exchange rate's +5.00.
-const old_split_currency: Str = embed "old_reviews/split_currency.json"
-const old_zloty_rate: Str = embed "old_reviews/zloty_rate.json"
-
-test "an old review that settled half of a split charge is refused, and left alone" with scenarios {
-  with_bills(split_currency, () => {
-    write_file("review.json", old_split_currency)
-    for option in ["", " --print", " --owner t"] {
-      expect refusal(files + option)
-        == "explain-bill: \"review.json\" could settle other amounts now, so name a new file: "
-          + "\"Rise in t / s / eu\" was settled while a currency's case could split a charge\n"
-    }
-
-    expect read_file("review.json") == old_split_currency
-  })
-}
-
-test "an old review that names a currency in its former case carries on" with scenarios {
-  with_bills(zloty_rate, () => {
-    write_file("review.json", old_zloty_rate)
-    title = "Exchange rate rise in t / s / eu / ZŁ"
-    expect saved_steps() == [(title, "+5.00", "Expected")]
-    expect read_file("review.json") == old_zloty_rate
-
-    press(start("Expected +5.00"), "nrate\r", "Noted: rate")
-    expect saved_steps() == [(title, "+5.00", "Expected: rate")]
-  })
-}
-
-test "a new review that settled a charge in two spellings carries on" with scenarios {
-  with_bills(split_currency, () => {
-    press(start("25.00 → 50.00"), "e", "Expected +25.00")
-    expect saved_steps() == [("Rise in t / s / eu", "+25.00", "Expected")]
   })
 }
 
@@ -1059,25 +950,5 @@ test "a huge rise from a tiny usage is refused, and is named without its item" w
   bills = Bills.with_items("t,s,eu,cpu,1e-12,10,USD,1", "t,s,eu,cpu,1000,1000,USD,1")
   with_bills(bills, () => {
     expect refusal(files) == "explain-bill: the effects are too large for t / s / eu\n"
-  })
-}
-
-test "an old review that needs all three checks carries on, and is saved as a new one"
-    with scenarios {
-  with_bills(zloty_rate, () => {
-    oldest = old_zloty_rate
-      .replace(`"keeps_flat_apart": true,`, "")
-      .replace(`"allows_for_rounding": true,`, "")
-    expect not oldest.contains("true")
-    write_file("review.json", oldest)
-    expect saved_steps() == [("Exchange rate rise in t / s / eu / ZŁ", "+5.00", "Expected")]
-
-    press(start("Expected +5.00"), "nrate\r", "Noted: rate")
-    saved = read_file("review.json") else panic("it was saved")
-    for field in ["keeps_flat_apart", "allows_for_rounding", "ignores_all_case"] {
-      expect saved.contains("\"{field}\": true")
-    }
-
-    expect saved.contains(`"name": "ZŁ"`) and not saved.contains("Zł")
   })
 }

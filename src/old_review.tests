@@ -1,11 +1,16 @@
+// Reviews that earlier releases saved. Each change is tried on the whole program, with files in
+// old_reviews/ that such a release wrote, and then on generated reviews.
 import json
-import system { FakeDisk }
+import server/scenarios { read_file, run_command, write_file }
 import ./charge
-import ./helpers { Bills, Name, Sketch, Small, charge_of, charges_of, group_of, made_up }
+import ./helpers {
+  Bills, Name, Sketch, Small, charge_of, charges_of, group_of, made_up, sample, sample_totals,
+  split_currency,
+}
 import ./journal { open_saved }
+import ./main { with_bills }
 import ./queue
-
-with Fs, Disk, FileInfo, FileControl = FakeDisk.new()
+import ./tests/helpers/machine { files, press, refusal, saved_steps, start }
 
 const before_flat_rows = Rules {}
 const before_rounding = Rules { keeps_flat_apart: true }
@@ -24,6 +29,52 @@ fn reviewed(charges: [Charge], choices: [u8]) -> Review {
   }
 
   review
+}
+
+// Puts the review beside the bills, and tries the screen and both reports on it.
+fn expect_refused(bills: Bills, review: Str, owner: Str, why: Str) {
+  with_bills(bills, () => {
+    write_file("review.json", review)
+    for option in ["", " --print", " --owner {owner}"] {
+      expect refusal(files + option)
+        == "explain-bill: \"review.json\" could settle other amounts now, so name a new file: {why}\n"
+    }
+
+    expect read_file("review.json") == review
+  })
+}
+
+// From before flat rows were kept apart
+
+const old_fee_and_usage: Str = embed "old_reviews/fee_and_usage.json"
+const old_sample: Str = embed "old_reviews/sample.json"
+const old_sample_bridge: Str = embed "old_reviews/sample_bridge.txt"
+
+test "an old review of a charge that's now divided is refused, and left alone" with scenarios {
+  bills = Bills.of_numbers("100,100,USD,1 ,1000,USD,1", "50,50,USD,1 ,1200,USD,1")
+  why = `the flat and metered rows of "web / compute / us" were one charge when it was saved`
+  expect_refused(bills, old_fee_and_usage, "web", why)
+}
+
+test "an old review of the sample bills has the same steps, amounts and notes" with scenarios {
+  with_bills(sample, () => {
+    write_file("review.json", old_sample)
+    expect run_command("{files} --print").stdout == old_sample_bridge
+
+    press(start(sample_totals), "eu", "Reopened")
+    expect read_file("review.json") != old_sample
+    expect run_command("{files} --print").stdout == old_sample_bridge
+  })
+}
+
+test "a review that settled a flat charge alone carries on" with scenarios {
+  bills = Bills.of_numbers("100,100,USD,1 ,1000,USD,1", "150,150,USD,1 ,1200,USD,1")
+  with_bills(bills, () => {
+    session = start("1,100.00 → 1,350.00")
+    press(session, "b", "by billing")
+    press(session, "e", "Expected: Rise in web / compute / us / flat.")
+    press(start("1,100.00 → 1,350.00"), "", "Unexplained +50.00   Expected +200.00")
+  })
 }
 
 // The rows of a charge that was made before flat ones were kept apart. If it had both kinds, the
@@ -48,7 +99,7 @@ fn divide(one: Charge, sketch: Sketch, rows: Rows) -> List<Charge> {
 test "an old review has the amounts that were shown, or is refused for a charge that's divided" (
   sketches: List<(Sketch, Rows)>,
   choices: List<u8>,
-) {
+) with journal {
   old_charges = charges_of(sketches.map(((sketch, _)) => sketch))
   shown = reviewed(old_charges, choices)
   decisions = shown.steps.map(step => step.decision)
@@ -69,6 +120,31 @@ test "an old review has the amounts that were shown, or is refused for a charge 
 
   expect Review.resume(charges, journal.entries).steps.map(step => (step.decision, step.totals))
     == shown.steps.map(step => (step.decision, step.totals))
+}
+
+// From before rounding was allowed for
+
+// This was written when the storage charge was a hidden rise. It settles the other two, for +25.00.
+const old_launch: Str = embed "old_reviews/launch.json"
+
+const launch = Bills.with_items(
+  "search,storage,us,gb,0.000001,0.01,USD,1 search,compute,us,cpu,10,10.00,USD,1 "
+    + "search,logging,us,gb,5,5.00,USD,1",
+  "search,storage,us,gb,1000,100.00,USD,1 search,compute,us,cpu,30,30.00,USD,1 "
+    + "search,logging,us,gb,10,10.00,USD,1",
+)
+
+test "an old review that a launch would now join is refused, and left alone" with scenarios {
+  why = `"search / storage / us / gb" had another trend when it was saved, from rounding `
+    + "taken for price"
+  expect_refused(launch, old_launch, "search", why)
+}
+
+test "a new review that settled a launch carries on" with scenarios {
+  with_bills(launch, () => {
+    press(start("15.01 → 140.00"), "e", "Expected: Rise in team search, region us.")
+    press(start("15.01 → 140.00"), "", "Expected +124.99")
+  })
 }
 
 // Returns a credit with the same effects, since only a credit falls as its usage grows.
@@ -110,7 +186,7 @@ fn Review.items_by_step(self) -> List<List<Text>> {
 test "a review from before rounding was allowed for resumes just if each step keeps its charges" (
   sketches: List<(Sketch, Bool)>,
   choices: List<u8>,
-) {
+) with journal {
   old_charges = charges_of(sketches.map(((sketch, _)) => sketch))
   shown = reviewed(old_charges, choices)
   decisions = shown.steps.map(step => step.decision)
@@ -124,18 +200,50 @@ test "a review from before rounding was allowed for resumes just if each step ke
   }
 }
 
-test "a new trend gets an old review refused if the charge joins, leaves or changes steps" {
+test "a new trend gets an old review refused if the charge joins, leaves or changes steps"
+    with journal {
   // This was a hidden rise, and is now a rise.
-  launch = allowing_for_rounding([(charge_of("web/storage/us", 900, -800), true)])
+  bills = allowing_for_rounding([(charge_of("web/storage/us", 900, -800), true)])
   (rise, hidden) = (group_of(:rise, "web/*/*"), group_of(:hidden_rise, "web/*/*"))
   refused: List<List<Group>> = [[rise], [hidden], [rise, hidden], [hidden, rise]]
   for groups in refused {
     decisions = groups.map(group => Decision { group, verdict: :expected })
-    expect open_saved(launch, before_rounding, decisions) fails Outdated.regrouped(_)
+    expect open_saved(bills, before_rounding, decisions) fails Outdated.regrouped(_)
   }
 
   elsewhere = Decision { group: group_of(:rise, "ads/*/*"), verdict: :expected }
-  expect open_saved(launch, before_rounding, [elsewhere]).entries == [:decided(elsewhere)]
+  expect open_saved(bills, before_rounding, [elsewhere]).entries == [:decided(elsewhere)]
+}
+
+// From before case was ignored in all of a currency's letters
+
+// One of these settles a rise of +50.00, and the other an exchange rate's +5.00.
+const old_split_currency: Str = embed "old_reviews/split_currency.json"
+const old_zloty_rate: Str = embed "old_reviews/zloty_rate.json"
+const zloty_rate = Bills.with_items("t,s,eu,cpu,100,100,zł,0.25", "t,s,eu,cpu,100,100,zł,0.30")
+
+test "an old review that settled half of a split charge is refused, and left alone" with scenarios {
+  why = `"Rise in t / s / eu" was settled while a currency's case could split a charge`
+  expect_refused(split_currency, old_split_currency, "t", why)
+}
+
+test "an old review that names a currency in its former case carries on" with scenarios {
+  with_bills(zloty_rate, () => {
+    write_file("review.json", old_zloty_rate)
+    title = "Exchange rate rise in t / s / eu / ZŁ"
+    expect saved_steps() == [(title, "+5.00", "Expected")]
+    expect read_file("review.json") == old_zloty_rate
+
+    press(start("Expected +5.00"), "nrate\r", "Noted: rate")
+    expect saved_steps() == [(title, "+5.00", "Expected: rate")]
+  })
+}
+
+test "a new review that settled a charge in two spellings carries on" with scenarios {
+  with_bills(split_currency, () => {
+    press(start("25.00 → 50.00"), "e", "Expected +25.00")
+    expect saved_steps() == [("Rise in t / s / eu", "+25.00", "Expected")]
+  })
 }
 
 table Spelling | text: Str {
@@ -148,6 +256,7 @@ table Spelling | text: Str {
 fn in_capitals(text: Str) -> Text { text.replace("ł", "Ł").replace("č", "Č") }
 
 type Few = Int where 1 <= it <= 3
+
 data Line { team: Name, currency: Spelling, usage: Few, cost: Few, rate: Few }
 
 fn former_charges(bills: Comparison) -> List<Charge> {
@@ -168,7 +277,7 @@ fn Review.outline(self) -> List<(i128, Set<Text>)> {
 test "a review from when case could split a currency resumes just if its steps are as they were" (
   months: [[Line; 4]; 2],
   moves: [(u8, Bool); 3],
-) {
+) with journal {
   rows = months.map(lines => {
     lines
       .map(it => "{it.team.name},s,eu,{it.usage},{it.cost},{it.currency.text},{it.rate}")
@@ -195,7 +304,8 @@ test "a review from when case could split a currency resumes just if its steps a
   }
 }
 
-test "an old step can't gain a hidden rise that nets to nothing, but its charges may merge" {
+test "an old step can't gain a hidden rise that nets to nothing, but its charges may merge"
+    with journal {
   split =
     Bills("a,s,eu,100,100,USD,1 b,s,eu,100,100,zł,1", "a,s,eu,200,110,USD,1 b,s,eu,200,100,ZŁ,1")
   bills = split.compared()
@@ -208,4 +318,26 @@ test "an old step can't gain a hidden rise that nets to nothing, but its charges
   both = Bills("a,s,eu,1,1,zł,1 a,s,eu,1,3,ZŁ,1", "a,s,eu,2,2,zł,1 a,s,eu,1,4,ZŁ,1")
   rise = Entry.decided(Decision { group: group_of(:rise, "a/s/eu"), verdict: :expected })
   expect open_saved(both.compared(), before_all_case, entries: [rise]).entries == [rise]
+}
+
+// From before all three
+
+test "an old review that needs all three checks carries on, and is saved as a new one"
+    with scenarios {
+  with_bills(zloty_rate, () => {
+    oldest = old_zloty_rate
+      .replace(`"keeps_flat_apart": true,`, "")
+      .replace(`"allows_for_rounding": true,`, "")
+    expect not oldest.contains("true")
+    write_file("review.json", oldest)
+    expect saved_steps() == [("Exchange rate rise in t / s / eu / ZŁ", "+5.00", "Expected")]
+
+    press(start("Expected +5.00"), "nrate\r", "Noted: rate")
+    saved = read_file("review.json") else panic("it was saved")
+    for field in ["keeps_flat_apart", "allows_for_rounding", "ignores_all_case"] {
+      expect saved.contains("\"{field}\": true")
+    }
+
+    expect saved.contains(`"name": "ZŁ"`) and not saved.contains("Zł")
+  })
 }
