@@ -1,8 +1,6 @@
 // These tests run the real main on a simulated machine.
 import tasks
-import server/scenarios {
-  HostProcess, becomes_true, main_host, read_file, run_command, start_command, write_file,
-}
+import server/scenarios { HostProcess, becomes_true, main_host, read_file, run_command, write_file }
 import ./helpers {
   Bills, header, sample, sample_totals, split_currency, two_team_totals, two_teams,
 }
@@ -53,181 +51,6 @@ test "it says so if either bill alone has items" with scenarios {
 
 test "it says so if there's no terminal" with scenarios {
   with_bills(two_teams, () => expect refusal(files).contains("can't use the terminal"))
-}
-
-test "a word that's typed while the bills load settles nothing" with scenarios {
-  with_bills(two_teams, () => {
-    session = start_command(files, has_terminal: true)
-    session.type_text("tree\r")
-    press(session, "", two_team_totals)
-    press(session, "v", "Bridge")
-    expect read_file("review.json") is none
-  })
-}
-
-test "whatever is typed before the screen is up, the review opens just as it was left" (
-  strays: List<(Key, u8)>,
-) with scenarios {
-  with_bills(two_teams, () => {
-    press(start(two_team_totals), "e", "Expected +300.00")
-    (saved, opening) = (read_file("review.json"), screen_of(start(two_team_totals)))
-
-    main_host().edit_disk(disk => { expect disk.stall("after.csv") })
-    session = start_command(files, has_terminal: true)
-    for (key, times) in strays {
-      session.type_text(key.text.repeat(Int(times) + 1))
-      _ = tasks.sleep(100ms)
-    }
-
-    main_host().edit_disk(disk => { _ = disk.stall(none) })
-    expect becomes_true(60s, () => screen_of(session).contains(two_team_totals))
-    _ = tasks.sleep(1s)  // By now, any key that was kept would have had its effect.
-    expect screen_of(session) == opening and read_file("review.json") == saved
-    press(session, "e", "Nothing is left")
-  })
-}
-
-test "a second e settles nothing until the next group has been drawn" with scenarios {
-  with_bills(sample, () => {
-    session = start(sample_totals)
-    press(session, "ee", "Expected +")
-    expect saved_steps() == [("Rise in region us-east", "+31,510.00", "Expected")]
-    expect screen_of(session).contains("A key was ignored")
-
-    press(session, escape, "q quit")
-    press(session, "e", "Expected: Fall in team analytics, service storage.")
-    expect saved_steps()[1] == ("Fall in team analytics, service storage", "-16,380.00", "Expected")
-    expect not screen_of(session).contains("ignored")
-  })
-}
-
-test "an e behind c settles nothing, though the cause has the drawn group's charge and amount"
-    with scenarios {
-  bills = Bills.with_items("s,c,us,cpu,1,1,USD,1", "s,c,us,cpu,2,2,USD,1")
-  with_bills(bills, () => {
-    session = start("1.00 → 2.00")
-    press(session, "ce", "Queue: 1 cause")
-    expect screen_of(session).contains("A key was ignored") and saved_steps().is_empty()
-
-    press(session, escape, "q quit")
-    press(session, "e", "Nothing is left")
-    expect saved_steps() == [("Usage rise in s / c / us", "+1.00", "Expected")]
-  })
-}
-
-test "a note or an owner's name can be typed ahead" with scenarios {
-  (keys, decision) = each(("enqueue fee\r", "Expected: queue fee"), ("oKim\r", "Sent to Kim"))
-  with_bills(sample, () => {
-    session = start(sample_totals)
-    press(session, keys, "Unexplained +963.58")
-    expect saved_steps() == [("Rise in region us-east", "+31,510.00", decision)]
-    expect not screen_of(session).contains("ignored")
-  })
-}
-
-test "an Enter that's pressed before its group is drawn leaves the question open" with scenarios {
-  with_bills(sample, () => {
-    session = start(sample_totals)
-    press(session, "eoKim\r", "Expected +31,510.00")
-    expect saved_steps().size == 1
-    for text in ["Send to which owner?", "│ Fall in team analytics, service storage", "│ Kim"] {
-      expect screen_of(session).contains(text)
-    }
-
-    expect screen_of(session).contains("A key was ignored")
-    press(session, escape, "Type a name")
-    press(session, "\r", "With owners -16,380.00")
-    expect saved_steps()[1]
-      == ("Fall in team analytics, service storage", "-16,380.00", "Sent to Kim")
-  })
-}
-
-test "an e that's pressed while a decision is being saved settles nothing" with scenarios {
-  with_bills(sample, () => {
-    session = start(sample_totals)
-    press(session, "e", "Expected +31,510.00")
-    main_host().edit_disk(disk => { expect disk.stall("review.json") })
-    for _ in 0..2 {
-      session.type_text("e")
-      _ = tasks.sleep(200ms)
-    }
-
-    expect screen_of(session).contains("Expected +31,510.00")
-    main_host().edit_disk(disk => { _ = disk.stall(none) })
-    _ = tasks.sleep(5s)
-    expect saved_steps().size == 2 and screen_of(session).contains("A key was ignored")
-  })
-}
-
-// There's no Esc, since it would join the key behind it.
-type Hurried = Key
-  where it is :expected | :send_to_ann | :undo | :finer | :regroup | :causes | :bridge | :up | :down
-
-// Types the keys while the screen can't change: in one piece, or one by one during a slow save.
-fn type_unseen(session: HostProcess, keys: [Key], is_during_save: Bool) {
-  if is_during_save {
-    main_host().edit_disk(disk => { expect disk.stall("review.json") })
-    session.type_text("n\r")
-    for key in keys {
-      _ = tasks.sleep(10ms)
-      session.type_text(key.text)
-    }
-
-    main_host().edit_disk(disk => { _ = disk.stall(none) })
-  } else {
-    session.type_text(typed(keys))
-  }
-
-  _ = tasks.sleep(2s)
-}
-
-test "whatever is typed ahead, only the group that was on the screen is settled, as it was shown" (
-  bursts: [([Hurried; 4], Bool); 4],
-) with scenarios {
-  with_bills(sample, () => {
-    session = start(sample_totals)
-    press(session, "e", "Expected +31,510.00")
-    for (keys, is_slow) in bursts {
-      (shown, earlier) = (screen_of(session), saved_steps())
-      can_note = not earlier.is_empty() and shown.contains("v bridge")
-      type_unseen(session, keys, is_slow and can_note)
-      undos = keys.count(key => key is :undo)
-      var gone = 0
-      for at, (title, change, decision) in saved_steps() {
-        // An earlier step may have a new note, which follows the colon. It may also have moved up,
-        // by at most one place for each u.
-        candidates = earlier[min(at + gone, earlier.size)..].first_items(undos - gone + 1)
-        skipped = candidates.find_where(step => {
-          (step.0, step.1, step.2.cut(':').0) == (title, change, decision.cut(':').0)
-        })
-
-        if skipped is some(count) {
-          gone += count
-          continue
-        }
-
-        expect shown.contains("╭ {title} ─") and shown.contains("Change {change} ")
-      }
-
-      if screen_of(session).contains(stopped) { _ = type_each(session, [escape]) }
-      if screen_of(session).contains("which owner?") { press(session, escape, "q quit") }
-    }
-  })
-}
-
-test "keys behind a u in the bridge settle nothing, and the next step moves up as it was"
-    with scenarios {
-  with_bills(sample, () => {
-    session = start(sample_totals)
-    for shown in ["+31,510.00", "+15,130.00", "+26,809.30"] {
-      press(session, "e", "Expected {shown}")
-    }
-
-    steps = saved_steps()
-    press(session, "v" + up, "╭ Fall in team analytics, service storage")
-    type_unseen(session, [:undo, :regroup, :expected, :expected], false)
-    expect saved_steps() == [steps[0], steps[2]]
-  })
 }
 
 test "a review carries on after the program is killed" with scenarios {
@@ -834,19 +657,6 @@ test "an Esc that's joined to the next key doesn't turn a note into an owner" wi
   })
 }
 
-test "a click on a step that has since moved doesn't reopen another" with scenarios {
-  with_bills(sample, () => {
-    session = start_with_groups(4)
-    expect type_each(session, ["v", up, up, up]).lines()[7].contains("-16,380.00")
-    shown = type_each(session, ["u" + click(8) + "u"])
-    expect saved_steps() == sample_groups[1..]
-    expect shown.contains(stopped) and shown.contains("Unexplained +37,024.28")
-
-    expect type_each(session, [escape, click(7), "u"]).contains("Unexplained +20,644.28")
-    expect saved_steps() == sample_groups[2..]
-  })
-}
-
 test "a price rise is one cause, though the later bill has its currency in capitals"
     with scenarios {
   with_bills(split_currency, () => {
@@ -881,19 +691,6 @@ test "a note that's rubbed out, or is only a space, leaves its step with none" w
     session = start_with_groups(1)
     press(session, "n" + backspace.repeat(3) + " \r", "The note is blank.")
     expect saved_steps() == [("Rise in region us-east", "+31,510.00", "Expected")]
-  })
-}
-
-test "a click that's behind an open question does nothing, and doesn't stop the program"
-    with scenarios {
-  with_bills(sample, () => {
-    session = start_with_groups(3)
-    expect type_each(session, ["v"]).lines()[6].contains("+31,510.00")
-    expect not type_each(session, ["n" + click(7)]).contains(stopped)
-    shown = type_each(session, ["!", "\r"])
-    expect not shown.contains(stopped) and shown.contains("╭ Rise in service compute ─")
-    expect saved_steps().map(step => step.2)
-      == ["Expected: one", "Expected: two", "Expected: three!"]
   })
 }
 

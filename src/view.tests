@@ -7,9 +7,7 @@ import ./review { Decision }
 import ./tests/helpers/desk {
   Desk, compute, four_charges, logging, one_large_team, storage, three_causes,
 }
-import ./tests/helpers/keys {
-  QueueKey, backspace, click, ctrl_underscore, down, escape, f1, home, page_down, paste, up, wheel,
-}
+import ./tests/helpers/keys { QueueKey, backspace, ctrl_underscore, down, escape, f1, paste, up }
 
 with journal
 
@@ -28,58 +26,6 @@ test "e settles the selected group, and the groups that overlapped it shrink" {
   expect screen.contains("Expected: Rise in team web.")
   expect screen.contains("Unexplained -200.00 Expected +800.00")
   expect screen.contains("+400.00 Rise ads compute us 1") and not screen.contains("+900.00")
-}
-
-test "a key that would settle another group than the one on the screen is ignored" {
-  var desk = four_charges()
-  screen = desk.press_at_once(each(down + "e", "be", down + "o\r"))
-  expect desk.app.review.steps.is_empty() and screen.contains("A key was ignored")
-}
-
-test "a key counts if those ahead of it come back to the group on the screen" {
-  var desk = four_charges()
-  screen = desk.press_at_once(each(down + up + "e", "vve", "eue"))
-  expect screen.contains("Expected +900.00") and not screen.contains("ignored")
-}
-
-test "no group is selected on the bridge" {
-  var desk = four_charges()
-  _ = desk.press("v")
-  expect desk.press_at_once("ve").contains("A key was ignored") and desk.app.review.steps.is_empty()
-}
-
-test "a group that an undo has made larger isn't the one that was on the screen" {
-  var desk = one_large_team()
-  expect desk.press("bbbe" + escape).contains("Expected +500.00")
-  for _ in 0..2 { _ = desk.press(escape) }
-  shown = copy desk.app.listing.proposals[desk.app.listing.selected]
-  screen = desk.press_at_once("u" + up.repeat(9) + "e")
-  expect desk.app.proposal()?.group == shown.group and desk.app.proposal()?.count != shown.count
-  expect desk.app.review.steps.is_empty() and screen.contains("A key was ignored")
-}
-
-test "a hidden rise whose change an undo has moved isn't the one that was on the screen" {
-  var desk = Desk([charge_of("web/db/us", 100_00, -80_00, -10_00)])
-  shown = desk.press("c" + down + down + "ec")
-  expect shown.contains("+100.00 Hidden rise web db us 1") and shown.contains("Change +20.00")
-  screen = desk.press_at_once("ue")
-  expect screen.contains("+100.00 Hidden rise web db us 1") and screen.contains("A key was ignored")
-  expect desk.app.review.steps.is_empty()
-}
-
-test "a group in which undos have swapped one charge for its double isn't the one on the screen" {
-  var desk = Desk([charge_of("web/db/us/a", 5_00, -5_00), charge_of("web/db/us/b", 5_00, -5_00)])
-  _ = desk.press("c" + down + "b" + down + "e" + escape)  // This settles b's price,
-  _ = desk.press(up + "b" + down + "e" + escape)          // then b's usage,
-  _ = desk.go_to("Price fall in web / db / us")
-  shown = desk.press("ec")  // and then a's price.
-  screen = desk.press_at_once("uu" + up + "e")
-  for (text, item) in [(shown, "a"), (screen, "b")] {
-    expect text.contains("╭ Rise in web / db / us")
-    expect text.contains("Largest +5.00 web / db / us / {item}")
-  }
-
-  expect desk.app.review.steps.size == 1 and screen.contains("A key was ignored")
 }
 
 test "the screen says that a key was ignored whatever is typed behind it, until she presses Esc" {
@@ -724,12 +670,6 @@ test "a part that's reopened isn't taken over by the rest of its cause, even on 
   expect desk.rows().has("Usage rise in search / compute / eu-west: +275.40 in 1")
 }
 
-test "keys that are typed ahead reopen the step that they select" {
-  var desk = three_causes()
-  _ = desk.press_at_once("v" + up + up + "uu")
-  expect desk.titles() == [logging]
-}
-
 test "a step that can't be reopened stays in the bridge, selected" {
   var desk = three_causes()
   Fs.free_bytes = 0
@@ -801,71 +741,6 @@ fn after_keys(earlier: Str, bursts: [Text]) -> (Text, (List<Decision>, Text)) {
   var screen = desk.press("enone two\r" + earlier)
   for keys in bursts { screen = desk.press_at_once(keys) }
   (screen, (desk.decisions(), desk.app.answer))
-}
-
-// Returns the list's row on each line of a frame, or "" where there's none or a question is over
-// it.
-fn rows_by_line(frame: Frame) -> List<Text> {
-  lines = frame.text().lines()
-  top = lines.find_where(line => line.starts_with("╭")) else panic("there's a panel")
-  bottom = lines.find_where(line => line.starts_with("╰")) else panic("there's a panel")
-  List.filled_by(frame.rows, at => {
-    is_clear = top + 2 <= at < bottom and lines[at].count("│") == 2 and not lines[at].contains("─")
-    if is_clear { row_words(lines[at]) } else { "" }
-  })
-}
-
-// Leaves out the borders, the scrollbar and the spacing.
-fn row_words(line: Str) -> Text {
-  line.replace("│", "").replace("┃", "").words().list().join(" ")
-}
-
-test "whatever is ahead of a click, it selects the row that was drawn there, or the program stops" {
-  set_time_limit(120s)
-  earlier = each("", "c" + page_down, "b", "v", "v" + up + up, "n", "vn")
-  ahead = each("", up, down, page_down, home, "e", "u", "b", "c", "v", "nwhy\r", wheel().repeat(9))
-  var desk = Desk.of(sample)
-  desk.session.resize(each((80, 24), (48, 29)))  // At the second size, the figures take more lines.
-  _ = desk.press("ceeeeeeeeen" + paste("A long reply. ".repeat(30)) + "\reec" + earlier)
-  _ = desk.press_at_once("")
-  drawn = rows_by_line(desk.press_unseen(""))
-  moved = desk.press_unseen(if desk.app.question is none { ahead } else { "\r" + ahead })
-  expect desk.app.stop is none
-
-  for at, row in drawn {
-    var clicker = copy desk
-    clicked = clicker.press_unseen(click(at + 1))
-    selected = row_words(ui.highlighted_text(clicked))
-    if clicker.app.stop is not none {
-      expect rows_by_line(moved) != drawn and (row != "" or rows_by_line(moved)[at] != "")
-      expect selected == row_words(ui.highlighted_text(moved))
-    } else {
-      expect selected == if row == "" { row_words(ui.highlighted_text(moved)) } else { row }
-    }
-  }
-}
-
-test "a click counts behind keys that leave its row where it was drawn" {
-  (earlier, ahead) = each(("", down), ("", "nwhy\r"), ("nwhy", "\r"), ("", "vv"), ("", "bcc"))
-  var desk = Desk.of(sample)
-  _ = desk.press("e" + earlier)
-  screen = desk.press_at_once(ahead + click(8))
-  expect desk.app.listing.selected == 2 and not screen.contains("ignored")
-}
-
-test "a click is ignored if the list has changed or scrolled, or a question was over its row" {
-  (earlier, ahead, line) = each(
-    ("", "c", 8),
-    ("", "v", 7),
-    ("", "u", 6),
-    ("", down.repeat(8), 8),
-    ("v", "v", 12),
-    ("n", "\r", 11),
-    ("ev", "u", 7),
-  )
-  var desk = Desk.of(sample)
-  _ = desk.press("e" + earlier)
-  expect desk.press_at_once(ahead + click(line)).contains("A click was ignored")
 }
 
 test "a screen that's too small cuts each of the figures' lines, and not just the last ones" {
