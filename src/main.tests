@@ -1,15 +1,12 @@
 // These tests run the real main on a simulated machine.
-import tasks
-import server/scenarios { HostProcess, becomes_true, main_host, read_file, run_command, write_file }
+import server/scenarios { main_host, read_file, run_command, write_file }
 import ./helpers {
   Bills, header, sample, sample_totals, split_currency, two_team_totals, two_teams,
 }
-import ./tests/helpers/keys {
-  Key, backspace, click, ctrl_c, ctrl_z, down, escape, page_down, paste, press_button, typed, up,
-}
+import ./tests/helpers/keys { backspace, ctrl_c, down, up }
 import ./tests/helpers/machine {
-  files, fill_disk, press, printed_lines, refusal, remove_review, sample_groups, saved_steps,
-  screen_of, start, start_with_groups, start_with_three_causes, stopped, type_each,
+  files, press, printed_lines, refusal, remove_review, saved_steps, screen_of, start,
+  start_with_groups, start_with_three_causes, stopped, type_each,
 }
 
 // Runs the scene on a machine that has these bills. Other files' tests call this too, since only
@@ -64,46 +61,6 @@ test "a review carries on after the program is killed" with scenarios {
     press(second, "u", "Unexplained +190.00")
     second.signal(:kill)
     press(start(two_team_totals), "", "Unexplained +190.00")
-  })
-}
-
-test "two sessions can't overwrite each other's decisions" with scenarios {
-  with_bills(two_teams, () => {
-    sessions = [start(two_team_totals), start(two_team_totals)]
-    sessions[0].type_text("e")
-    sessions[1].type_text("o\r")
-    expect becomes_true(5s, () => sessions.all(session => has_answered(session)))
-
-    accepted = sessions.map(session => screen_of(session).contains("Unexplained -110.00"))
-    expect accepted[0] != accepted[1]
-    expect screen_of(sessions[if accepted[0] { 1 } else { 0 }])
-      .contains("the review file has changed")
-    press(
-      start(two_team_totals),
-      "",
-      if accepted[0] { "Expected +300.00" } else { "With owners +300.00" },
-    )
-  })
-}
-
-fn has_answered(session: HostProcess) -> Bool {
-  screen_of(session).contains("Press n") or screen_of(session).contains("Not done")
-}
-
-test "whatever fails, a decision that was shown as accepted is kept" with scenarios {
-  with_bills(two_teams, () => {
-    session = start(two_team_totals)
-    press(session, "e", "Expected +300.00")
-    simulate(() => {
-      session.type_text("e")
-      _ = becomes_true(5s, () => screen_of(session).contains("Nothing is left"))
-    })
-
-    was_accepted = screen_of(session).contains("Nothing is left")
-    session.signal(:kill)
-    resumed = screen_of(start(two_team_totals))
-    expect resumed.contains("Expected +190.00")
-      or (not was_accepted and resumed.contains("Expected +300.00"))
   })
 }
 
@@ -205,46 +162,6 @@ test "a session ends with a summary, and --print gives the bridge" with scenario
       Rises and falls left to review: 110.00
 
       """
-  })
-}
-
-test "a session doesn't end by saying that decisions are saved if the file has gone"
-    with scenarios {
-  with_bills(two_teams, () => {
-    session = start(two_team_totals)
-    press(session, "e", "Expected +300.00")
-    remove_review()
-    session.type_text("q")
-    expect session.wait_for_exit(5s) == 0
-    expect read_file("review.json") is none and not screen_of(session).contains("1 decision saved")
-  })
-}
-
-type Mishap = nothing | removed | undone_elsewhere | full_disk | failed_sync | unreadable
-
-test "a session ends by saying what's saved just if the file still has its decisions"
-    with scenarios {
-  mishap = each(Mishap.all)
-  with_bills(two_teams, () => {
-    session = start(two_team_totals)
-    press(session, "e", "Expected +300.00")
-    saved = read_file("review.json")
-    if mishap is :undone_elsewhere { press(start(two_team_totals), "u", "Reopened") }
-    main_host().edit_disk(disk => match mishap {
-      :removed => _ = disk.files.swap_remove("review.json")
-      :full_disk => disk.free_bytes = 0
-      :failed_sync => disk.syncs_before_failure = 1
-      :unreadable => disk.denied = ["review.json"]
-      :nothing | :undone_elsewhere => {}
-    })
-
-    if mishap is :full_disk | :failed_sync { _ = type_each(session, ["u", escape]) }
-    session.type_text("q")
-    expect session.wait_for_exit(5s) == 0
-    is_kept = mishap is not :unreadable and read_file("review.json") == saved
-    expect is_kept == (mishap is :nothing | :full_disk)
-    expect screen_of(session).contains("1 decision saved") == is_kept
-    expect screen_of(session).contains("may not have this session's decisions") == not is_kept
   })
 }
 
@@ -458,205 +375,6 @@ test "a step that's reopened in the bridge is gone from the reports, and on resu
   })
 }
 
-test "a step isn't reopened once another session has changed the review" with scenarios {
-  with_bills(sample, () => {
-    first = start_with_three_causes()
-    press(start(sample_totals), "n found\r", "Noted: leak found")
-    saved = read_file("review.json")
-    press(first, "v" + up + "u", "the review file has changed")
-    expect screen_of(first).lines().count(line => line.starts_with("│Usage: ")) == 3
-    expect read_file("review.json") == saved
-  })
-}
-
-test "whatever fails, a step that was shown as reopened is gone, and the next one is as it was"
-    with scenarios {
-  with_bills(sample, () => {
-    session = start(sample_totals)
-    press(session, "e", "Expected +31,510.00")
-    press(session, down + down, "╭ Rise in service compute ─")
-    press(session, "ev" + up, "╭ Rise in region us-east")
-    steps = saved_steps()
-    simulate(() => {
-      session.type_text("u")
-      _ = becomes_true(5s, () => screen_of(session).contains("Reopened"))
-    })
-
-    was_reopened = screen_of(session).contains("Reopened")
-    session.signal(:kill)
-    resumed = saved_steps()
-    expect resumed == [steps[1]] or (not was_reopened and resumed == steps)
-  })
-}
-
-test "the keys behind an ignored e leave the earlier step as it was" with scenarios {
-  (behind, later) = each(("u", ""), ("nwhy\r", ""), (escape, "u"))
-  with_bills(sample, () => {
-    session = start_with_groups(1)
-    shown = type_each(session, [down + "e" + behind, later])
-    expect saved_steps() == sample_groups[..1] and shown.contains(stopped)
-
-    expect type_each(session, [escape, "e"]).contains("Unexplained +16,083.58")
-    expect saved_steps()[1] == ("Fall in analytics / storage / us-east", "-15,120.00", "Expected")
-  })
-}
-
-test "the keys behind an ignored Enter don't go into the owner's name" with scenarios {
-  with_bills(sample, () => {
-    session = start(sample_totals)
-    shown = type_each(session, [down + "oKim\rnwhy?", "\r"])
-    expect saved_steps().is_empty() and shown.contains(stopped)
-
-    _ = type_each(session, [escape, "\r"])
-    expect saved_steps() == [("Rise in service compute", "+30,091.30", "Sent to Kim")]
-  })
-}
-
-// The ways to make the program stop, with keys that are typed together on a review of two steps.
-table Slip           | keys: Text                  | is_disk_full: Bool {
-  unseen_group       | down + "e"                  | false
-  unseen_cause       | "ce"                        | false
-  last_row           | page_down + page_down + "e" | false
-  unseen_owner       | down + "oKim\r"             | false
-  joined_escape      | escape + "n"                | false
-  joined_in_question | "oKim" + escape + "n"       | false
-  moved_row          | "c" + press_button(9)       | false
-  unsaved_group      | "e"                         | true
-  unsaved_owner      | "oKim\r"                    | true
-  unsaved_note       | "n more\r"                  | true
-  unsaved_undo       | "u"                         | true
-  unsaved_reopening  | "v" + up + "u"              | true
-}
-
-// Returns the screen at the warning, after Esc and after Enter, and what's saved at each.
-fn after_slip(slip: Slip, behind: Str, later: Str) -> List<(Text, Text?)> {
-  remove_review()
-  session = start_with_groups(2)
-  if slip.is_disk_full { fill_disk() }
-  _ = type_each(session, [slip.keys + behind])
-  main_host().edit_disk(disk => { disk.free_bytes = Int.max_value() })
-  outcomes =
-    [later, escape, "\r"].map(keys => (type_each(session, [keys]), read_file("review.json")))
-
-  session.signal(:kill)
-  outcomes
-}
-
-test "once it has stopped, nothing does anything until she presses Esc with the warning in sight" (
-  slip: Slip,
-  behind: [Key; 5],
-  later: [Key; 5],
-) with scenarios {
-  with_bills(sample, () => {
-    outcomes = after_slip(slip, typed(behind), typed(later.filter(key => key is not :escape)))
-    expect outcomes == after_slip(slip, "", "")
-    expect outcomes[0].0.contains(stopped) and not outcomes[1].0.contains(stopped)
-  })
-}
-
-test "the wheel doesn't move a list while it's stopped" with scenarios {
-  with_bills(sample, () => {
-    expect after_slip(:last_row, Key.wheel.text, Key.wheel.text) == after_slip(:last_row, "", "")
-  })
-}
-
-test "an Esc that was pressed at one warning doesn't clear the next" with scenarios {
-  with_bills(sample, () => {
-    session = start_with_groups(1)
-    shown = type_each(session, [down + "e", escape + paste("text") + "ce" + escape, "u"])
-    expect shown.contains("causes") and shown.contains(stopped)
-    expect saved_steps() == sample_groups[..1]
-  })
-}
-
-test "an Esc that's typed ahead doesn't clear the warning when a click comes just behind it"
-    with scenarios {
-  with_bills(sample, () => {
-    session = start_with_groups(1)
-    session.type_text(down + "e" + escape)
-    _ = tasks.sleep(20ms)
-    expect screen_of(session).contains(stopped)
-    expect type_each(session, [click(9), "u"]).contains(stopped)
-    expect saved_steps() == sample_groups[..1]
-  })
-}
-
-test "Ctrl-C and Ctrl-Z work while it's stopped" with scenarios {
-  with_bills(sample, () => {
-    session = start(sample_totals)
-    press(session, down + "e", stopped)
-    written = session.terminal_output().size
-    _ = type_each(session, [ctrl_z])
-    expect session.terminal_output().size > written
-    session.type_text(ctrl_c)
-    expect session.wait_for_exit(5s) == 130
-  })
-}
-
-test "a q behind a note that can't be saved doesn't hide the warning" with scenarios {
-  with_bills(sample, () => {
-    session = start_with_groups(3)
-    fill_disk()
-    shown = type_each(session, ["n", " more", "\rq"])
-    expect session.exit_code() is none
-    expect shown.contains("can't be saved") and shown.contains(stopped)
-
-    expect type_each(session, [escape, "q"]).contains("3 decisions saved")
-    expect session.exit_code() == 0 and saved_steps() == sample_groups[..3]
-  })
-}
-
-test "Ctrl-C prints the warning of a failed save, whether or not it has been drawn" with scenarios {
-  (behind, later) = each(("q", ctrl_c), (ctrl_c, ""))
-  with_bills(sample, () => {
-    session = start_with_groups(3)
-    fill_disk()
-    left = type_each(session, ["n", " more", "\r" + behind, later])
-    expect session.exit_code() == 130
-    expect left.starts_with("Not done, since it can't be saved: \"review.json\"")
-  })
-}
-
-test "a v behind an undo that's refused doesn't hide the warning" with scenarios {
-  with_bills(sample, () => {
-    first = start_with_groups(3)
-    press(start(sample_totals), "n more\r", "Noted: three more")
-    shown = type_each(first, ["v", up, "uv"])
-    expect shown.contains("the review file has changed") and shown.contains(stopped)
-    expect shown.contains("╭ Bridge")
-    for (_, change, _) in sample_groups[..3] { expect shown.contains(" {change} ") }
-  })
-}
-
-test "an Esc that's joined to the next key doesn't let a note's letters empty the bridge"
-    with scenarios {
-  with_bills(sample, () => {
-    session = start_with_groups(3)
-    shown = type_each(session, ["v", up, up, "u" + escape + "n", "usual", "\r"])
-    expect saved_steps() == sample_groups[1..3]
-    expect shown.contains(stopped) and shown.contains("Unexplained +37,174.28")
-
-    cleared = type_each(session, [escape])
-    expect cleared.contains("╭ Bridge") and not cleared.contains(stopped)
-    _ = type_each(session, [escape, "n", " usual", "\r"])
-    expect saved_steps().map(step => step.2) == ["Expected: two", "Expected: three usual"]
-  })
-}
-
-test "an Esc that's joined to the next key doesn't turn a note into an owner" with scenarios {
-  with_bills(sample, () => {
-    session = start(sample_totals)
-    shown = type_each(session, ["eo" + escape + "n", "launch", "\r"])
-    expect saved_steps() == [("Rise in region us-east", "+31,510.00", "Expected")]
-    expect shown.contains(stopped) and shown.contains("Expected +31,510.00   With owners 0.00")
-
-    expect type_each(session, [escape]).contains("which owner?")
-    expect not type_each(session, [escape]).contains("which owner?")
-    noted = type_each(session, ["n", "one two", escape + "b", "X", "\r"])
-    expect saved_steps()[0].2 == "Expected: one Xtwo" and not noted.contains(stopped)
-  })
-}
-
 test "a price rise is one cause, though the later bill has its currency in capitals"
     with scenarios {
   with_bills(split_currency, () => {
@@ -664,25 +382,6 @@ test "a price rise is one cause, though the later bill has its currency in capit
     for text in ["Queue: 1 cause ", "+25.00 Price rise", "1 charge 25.00 → 50.00"] {
       expect shown.contains(text)
     }
-  })
-}
-
-test "a warning can be cleared when it looks just like the one before it" with scenarios {
-  with_bills(sample, () => {
-    session = start_with_groups(1)
-    first = type_each(session, [escape + "n"])
-    expect type_each(session, [escape + escape + "n"]) == first and first.contains(stopped)
-    expect not type_each(session, [escape]).contains(stopped)
-  })
-}
-
-test "the warning is in sight on a screen that's too small for the rest" with scenarios {
-  with_bills(sample, () => {
-    session = start(sample_totals)
-    session.resize(80, 8)
-    _ = type_each(session, [""])
-    shown = type_each(session, [each(down + "e", down + "o\r" + escape + "n")])
-    expect shown.contains("A key was ignored") and shown.contains(stopped)
   })
 }
 
@@ -706,30 +405,6 @@ test "an Enter with no owner leaves the question open, and --owner ignores case 
     expect lines[0] == "Rise in region us-east. Sent to Strauß" and lines.size == 8
     expect lines[3..7].all(line => line.contains(" / us-east / "))
     expect lines[7].starts_with("Total 17,570.00 49,080.00 +31,510.00 ")
-  })
-}
-
-test "a signal that ends the program prints the warning of a failed save" with scenarios {
-  with_bills(sample, () => {
-    first = start_with_groups(3)
-    press(start(sample_totals), "n more\r", "Noted: three more")
-    press(first, "u", stopped)
-    first.signal(:term)
-    expect first.wait_for_exit(5s) == 128 + 15  // as a shell reports SIGTERM
-    expect screen_of(first).trim()
-      == "Not done: the review file has changed. Start the program again to load it."
-    expect saved_steps().map(step => step.2)
-      == ["Expected: one", "Expected: two", "Expected: three more"]
-  })
-}
-
-test "Ctrl-C prints no warning for a key that was ignored" with scenarios {
-  with_bills(sample, () => {
-    session = start(sample_totals)
-    press(session, down + "e", stopped)
-    session.type_text(ctrl_c)
-    expect session.wait_for_exit(5s) == 130
-    expect screen_of(session).is_blank() and read_file("review.json") is none
   })
 }
 

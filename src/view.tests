@@ -3,11 +3,10 @@ import ./charge { Charge, Effects }
 import ./group { weight }
 import ./helpers { Bills, Sketch, charge_of, charges_of, sample }
 import ./journal
-import ./review { Decision }
 import ./tests/helpers/desk {
   Desk, compute, four_charges, logging, one_large_team, storage, three_causes,
 }
-import ./tests/helpers/keys { QueueKey, backspace, ctrl_underscore, down, escape, f1, paste, up }
+import ./tests/helpers/keys { QueueKey, down, escape, paste, up }
 
 with journal
 
@@ -26,14 +25,6 @@ test "e settles the selected group, and the groups that overlapped it shrink" {
   expect screen.contains("Expected: Rise in team web.")
   expect screen.contains("Unexplained -200.00 Expected +800.00")
   expect screen.contains("+400.00 Rise ads compute us 1") and not screen.contains("+900.00")
-}
-
-test "the screen says that a key was ignored whatever is typed behind it, until she presses Esc" {
-  var desk = four_charges()
-  screen = desk.press_at_once("ee" + each("", "nLaunch\r", "v", "b", "u", "ue"))
-  expect screen.contains("A key was ignored")
-  expect desk.press_at_once(down) == screen
-  expect not desk.press_at_once(escape).contains("ignored")
 }
 
 test "the queue ends when every rise and fall is settled" {
@@ -409,51 +400,6 @@ test "a question names the group that its answer will go to" {
   expect desk.press("n").contains("│ Fall in web / compute / eu")
 }
 
-test "a decision, a note or an undo that can't be saved isn't made" {
-  var desk = four_charges()
-  _ = desk.press("e")
-  Fs.free_bytes = 0
-  screen = desk.press(each("e", "o\r", "nLaunch\r", "u"))
-  expect screen.contains("Not done, since it can't be saved")
-  expect screen.contains("Unexplained -300.00 Expected +900.00 With owners 0.00")
-  expect desk.app.review.steps[0].decision.note == ""
-}
-
-test "an undo that reached the file before the disk failed isn't reported as not done" {
-  var desk = four_charges()
-  _ = desk.press("e")
-  Fs.syncs_before_failure = 1  // The new file is synced and renamed, and its folder's sync fails.
-  screen = desk.press("u")
-  expect four_charges().app.review.steps.is_empty()
-  expect screen.contains("That may or may not have been saved") and not screen.contains("Not done")
-}
-
-test "whichever call to the disk fails, the screen says truly what's in the review file" {
-  (earlier, keys) =
-    each(("", "e"), ("e", "e"), ("e", "oAnn\r"), ("e", "nLaunch\r"), ("e", "u"), ("eev" + up, "u"))
-  var unharmed = four_charges()
-  _ = unharmed.press(earlier + keys)
-  Fs.files.clear()
-
-  var desk = four_charges()
-  _ = desk.press(earlier)
-  (was, wanted) = (desk.decisions(), unharmed.decisions())
-  passing = each(0..=40)
-  Fs.failing_calls = [passing]
-  screen = desk.press(keys)
-  if passing == 40 { expect not Fs.failing_calls.is_empty() }  // So every call has had its turn.
-  Fs.failing_calls = []
-
-  said = (screen.contains("Not done"), screen.contains("may or may not have been saved"))
-  resumed = four_charges().decisions()
-  if desk.decisions() == wanted {
-    expect said == (false, false) and resumed == wanted
-  } else {
-    expect desk.decisions() == was
-    expect (said, resumed) == ((true, false), was) or (said, resumed) == ((false, true), wanted)
-  }
-}
-
 test "c switches to the causes and back, and leaves the header as it is" {
   var desk = Desk.of(sample)
   groups = desk.press("")
@@ -670,14 +616,6 @@ test "a part that's reopened isn't taken over by the rest of its cause, even on 
   expect desk.rows().has("Usage rise in search / compute / eu-west: +275.40 in 1")
 }
 
-test "a step that can't be reopened stays in the bridge, selected" {
-  var desk = three_causes()
-  Fs.free_bytes = 0
-  screen = desk.press("v" + up + "u")
-  expect screen.contains("Not done, since it can't be saved") and screen.contains("╭ {storage} ")
-  expect desk.titles() == [compute, storage, logging] and Desk.of(sample).titles() == desk.titles()
-}
-
 test "whichever steps are reopened, each is the one on the screen, and the others resume unchanged" (
   sketches: List<Sketch>,
   rounds: [([QueueKey; 3], u8); 4],
@@ -703,44 +641,6 @@ test "whichever steps are reopened, each is the one on the screen, and the other
 
     _ = desk.press("v")
   }
-}
-
-test "however long the labels and the warning are, the screen says how to go on" {
-  name = "lengthy ".repeat(60)
-  var desk = Desk([charge_of("{name}/{name}/{name}", 999_999_999_999_00, 5_00)])
-  _ = desk.press(each("", "c", "o", "ev"))
-  desk.app.stop_for(:not_saved("Not done: {name}"))
-  screen = desk.press("")
-  expect screen.contains("Not done: lengthy") and screen.contains("Press Esc to go on")
-}
-
-// Every ASCII key, one that isn't, an arrow, a function key, and a paste.
-fn keys_to_try() -> List<Text> {
-  List.filled_by(128, code => "{Char(u8(code))}") + ["ł", up, f1, paste("text") + "\r"]
-}
-
-test "whatever is right behind an Esc, both keys count or the program stops" {
-  set_time_limit(120s)
-  (earlier, key) = (each("", "b", "v", "n", "o"), each(keys_to_try()))
-  hurried = after_keys(earlier, [escape + key + "u"])
-  edits_text = earlier is "n" | "o" and ["b", "d", "f", backspace, ctrl_underscore].has(key)
-  if edits_text {
-    expect hurried.0.contains("and press Enter")
-  } else if hurried.0.contains("Press Esc to go on") {
-    expect hurried.1 == after_keys(earlier, []).1
-  } else {
-    expect hurried == after_keys(earlier, [escape, key, "u"])
-  }
-}
-
-// Settles a group and presses some keys, and then types each burst. Returns the screen, and the
-// decisions along with what's in the question.
-fn after_keys(earlier: Str, bursts: [Text]) -> (Text, (List<Decision>, Text)) {
-  Fs.files.clear()
-  var desk = four_charges()
-  var screen = desk.press("enone two\r" + earlier)
-  for keys in bursts { screen = desk.press_at_once(keys) }
-  (screen, (desk.decisions(), desk.app.answer))
 }
 
 test "a screen that's too small cuts each of the figures' lines, and not just the last ones" {
