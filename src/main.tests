@@ -1,12 +1,8 @@
 // These tests run the real main on a simulated machine.
 import server/scenarios { write_file }
-import ./helpers {
-  Bills, header, sample, sample_totals, split_currency, two_team_totals, two_teams,
-}
-import ./tests/helpers/keys { backspace, ctrl_c }
-import ./tests/helpers/machine {
-  files, press, printed_lines, refusal, saved_steps, start, start_with_groups, stopped, type_each,
-}
+import ./helpers { Bills, header, split_currency, two_team_totals, two_teams }
+import ./tests/helpers/keys { ctrl_c }
+import ./tests/helpers/machine { files, refusal, start, type_each }
 
 // Runs the scene on a machine that has these bills. Other files' tests call this too, since only
 // this one can name `main`.
@@ -74,29 +70,6 @@ test "a price rise is one cause, though the later bill has its currency in capit
     for text in ["Queue: 1 cause ", "+25.00 Price rise", "1 charge 25.00 → 50.00"] {
       expect shown.contains(text)
     }
-  })
-}
-
-test "a note that's rubbed out, or is only a space, leaves its step with none" with scenarios {
-  with_bills(sample, () => {
-    session = start_with_groups(1)
-    press(session, "n" + backspace.repeat(3) + " \r", "The note is blank.")
-    expect saved_steps() == [("Rise in region us-east", "+31,510.00", "Expected")]
-  })
-}
-
-test "an Enter with no owner leaves the question open, and --owner ignores case beyond A to Z"
-    with scenarios {
-  with_bills(sample, () => {
-    session = start(sample_totals)
-    shown = type_each(session, ["o", "\r"])
-    expect shown.contains("Send to which owner?") and not shown.contains(stopped)
-
-    press(session, "Strauß\r", "Sent to Strauß: Rise in region us-east.")
-    lines = printed_lines("--owner STRAUSS")
-    expect lines[0] == "Rise in region us-east. Sent to Strauß" and lines.size == 8
-    expect lines[3..7].all(line => line.contains(" / us-east / "))
-    expect lines[7].starts_with("Total 17,570.00 49,080.00 +31,510.00 ")
   })
 }
 

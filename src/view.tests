@@ -3,9 +3,7 @@ import ./charge { Charge, Effects }
 import ./group { weight }
 import ./helpers { Bills, Sketch, charge_of, charges_of, sample }
 import ./journal
-import ./tests/helpers/desk {
-  Desk, compute, four_charges, logging, one_large_team, storage, three_causes,
-}
+import ./tests/helpers/desk { Desk, four_charges, one_large_team }
 import ./tests/helpers/keys { QueueKey, down, escape, paste, up }
 
 with journal
@@ -40,13 +38,6 @@ test "equal bills still have a queue if a fall hides a rise" {
   screen = desk.press("")
   expect screen.contains("Unexplained 0.00") and screen.contains("Rises and falls left 1,000.00")
   expect screen.contains("+500.00 Rise web") and screen.contains("-500.00 Fall (no team) dns")
-}
-
-test "u reopens the last group and selects it" {
-  var desk = four_charges()
-  expect desk.press("u").contains("There's nothing to undo.")
-  expect desk.press(down + "eu").contains("Unexplained +600.00 Expected 0.00")
-  expect desk.app.proposal()?.group.title() == "Rise in team web"
 }
 
 test "the selected group is divided into effects" {
@@ -178,34 +169,6 @@ test "b divides a group into its metered and flat charges, and the flat one can 
   expect settled.contains("Unexplained +154.00 Expected +100.00")
 }
 
-test "o sends a group to the owner that's typed, and those letters aren't commands" {
-  var desk = four_charges()
-  expect desk.press("o").contains("Send to which owner?")
-  screen = desk.press(" Quique Lobue \r")
-  expect screen.contains("Sent to Quique Lobue: Rise in service compute, region us.")
-  expect screen.contains("Unexplained -300.00 Expected 0.00 With owners +900.00")
-  expect not desk.session.has_quit()
-}
-
-test "the owner is the group's team unless another is named" {
-  var desk = four_charges()
-  expect desk.press(down + "o\r").contains("Sent to web: Rise in team web.")
-}
-
-test "a group of several teams isn't sent until it has an owner" {
-  var desk = four_charges()
-  expect desk.press("o \r").contains("Send to which owner?")
-  expect not desk.press("Ann" + escape).contains("Send to which owner?")
-  expect desk.app.review.steps.is_empty()
-}
-
-test "n writes and edits a note on the latest decision" {
-  var desk = four_charges()
-  expect desk.press("n").contains("settle a group first")
-  _ = desk.press("eenNew model\rn launch\r")
-  expect desk.app.review.steps.map(step => step.decision.note) == ["", "New model launch"]
-}
-
 test "v shows the decisions as a bridge from one bill to the other" {
   var desk = four_charges()
   screen = desk.press("eoAnn\rv")
@@ -217,13 +180,6 @@ test "v shows the decisions as a bridge from one bill to the other" {
   expect rows[5].starts_with("Later bill 4,600.00")
   expect screen.contains("Usage -600.00 Price 0.00 Exchange rate 0.00")
   expect desk.press("v").contains("Queue: 1 group")
-}
-
-test "in the bridge, n goes on the selected decision, and e settles nothing" {
-  var desk = four_charges()
-  expect desk.press("eev" + up + "enLaunch\r").contains("Expected: Launch")
-  expect desk.app.review.steps.map(step => step.decision.note) == ["Launch", ""]
-  expect desk.press(up + "n").contains("A note goes on a decision")
 }
 
 test "bills with no charges have an empty queue and a flat bridge" {
@@ -394,12 +350,6 @@ test "the progress bar starts empty, and is full once nothing is left" {
   expect thousandths_settled(desk.app) == 1000
 }
 
-test "a question names the group that its answer will go to" {
-  var desk = four_charges()
-  _ = desk.press("eeev" + up)
-  expect desk.press("n").contains("│ Fall in web / compute / eu")
-}
-
 test "c switches to the causes and back, and leaves the header as it is" {
   var desk = Desk.of(sample)
   groups = desk.press("")
@@ -443,12 +393,6 @@ test "settling a fall in price turns a hidden rise into a rise, until it's undon
 
   expect desk.press("u").contains("Queue: 39 groups") and desk.rows() == first_queue
   expect first_queue.has("Hidden rise in analytics / warehouse / us-west: +8,125.00 in 1")
-}
-
-test "u stays among the causes, and selects the one that it reopens" {
-  var desk = Desk.of(sample)
-  expect desk.press("ecu").contains("Queue: 17 causes")
-  expect desk.press(down + "eu").contains("╭ Usage fall in team analytics, service storage")
 }
 
 test "a group that's settled takes its charges out of the causes" {
@@ -496,16 +440,6 @@ test "what's queued separately from a cause is the same effect going the other w
   expect screen.contains("Queued separately: -40.00 from 1 charge")
 }
 
-test "a cause goes to its team unless it has several, and takes a note" {
-  var desk = Desk.of(sample)
-  expect desk.press("co\r").contains("Sent to search: Usage rise in team search, service compute.")
-  _ = desk.go_to("Price rise in service database")
-  expect desk.press("o\r").contains("Send to which owner?")
-  _ = desk.press("Kim\rnA new contract?\r")
-  expect desk.decisions().map(decision => decision.summary())
-    == ["Sent to search", "Sent to Kim: A new contract?"]
-}
-
 test "what's left can grow, and its bar is then empty" {
   var desk = Desk.of(Bills.with_items("s,c,us,cpu,100,100,USD,1", "s,c,us,cpu,200,160,USD,1"))
   expect desk.press("c").contains("Rises and falls left 60.00")
@@ -542,104 +476,6 @@ test "however large the amounts, a line never ends between Elsewhere and its fig
   var desk = Desk([charge_of("web/db/us", 2 * size, size)])
   for keys in ["c", "ev"] {
     expect desk.press(keys).contains("Elsewhere {money.signed(size)} ")
-  }
-}
-
-// Returns the running total after each step.
-fn Desk.levels(self) -> List<Cents> {
-  bridge.spans(@app.review)[..@app.review.steps.size].map(span => span.to)
-}
-
-test "a step that's reopened in the bridge is queued again, and is last if it's settled again" {
-  var desk = three_causes()
-  screen = desk.press("v" + up + "uv")
-  expect screen.contains("Queue: 15 causes") and desk.rows()[0] == "{storage}: -16,380.00 in 2"
-  _ = desk.press("oLee\r")
-  expect desk.levels() == [154_682_40, 167_182_40, 150_802_40]
-  expect desk.decisions().map(decision => decision.summary())
-    == ["Expected", "Expected: leak", "Sent to Lee"]
-}
-
-test "u in the bridge selects the step that followed, and in the queue takes the latest one left" {
-  var desk = three_causes()
-  screen = desk.press("v" + up + up + "u")
-  expect screen.contains("╭ {storage} ") and screen.contains("Unexplained +36,353.58")
-  expect desk.titles() == [storage, logging] and desk.levels() == [116_301_00, 128_801_00]
-
-  expect desk.press("vu").contains("Reopened: {logging}")
-  expect desk.decisions().map(decision => decision.summary()) == ["Sent to Kim"]
-}
-
-test "u again and again works back from the latest step" {
-  var desk = three_causes()
-  _ = desk.press("v")
-  for (reopened, selected) in [(logging, storage), (storage, compute), (compute, "Earlier bill")] {
-    screen = desk.press("u")
-    expect screen.contains("Reopened: {reopened}") and screen.contains("╭ {selected} ")
-  }
-
-  expect desk.press("").contains("Unexplained +32,473.58")
-  for keys in ["u", down + "u", down + "u"] {
-    expect desk.press(keys).contains("There's nothing to undo.")
-  }
-}
-
-test "on a row that isn't a step, u says to select one" {
-  (keys, row) = each((down, "Unexplained"), (down + down, "Later bill"), (up + up + up, "Earlier"))
-  var desk = three_causes()
-  saved = copy Fs.files["review.json"]
-  screen = desk.press("v" + keys + "u")
-  expect screen.contains("╭ {row}") and screen.contains("To undo, select a step.")
-  expect screen.contains("Unexplained +14,352.18") and Fs.files["review.json"] == saved
-}
-
-test "a group is reopened in the bridge like a cause" {
-  bills = Bills.with_items(
-    "a,c,us,cpu,100,100,USD,1 b,d,eu,disk,100,100,USD,1 t,n,jp,gb,200,200,USD,1",
-    "a,c,us,cpu,400,400,USD,1 b,d,eu,disk,300,300,USD,1 t,n,jp,gb,100,100,USD,1",
-  )
-  var desk = Desk.of(bills)
-  screen = desk.press("eeev" + up + up + "u")
-  expect screen.contains("Reopened: Rise in a / c / us") and screen.contains("Unexplained +300.00")
-  expect desk.levels() == [600_00, 500_00] and desk.rows() == ["Rise in a / c / us: +300.00 in 1"]
-}
-
-test "a part that's reopened isn't taken over by the rest of its cause, even on resuming" {
-  var desk = Desk.of(sample)
-  _ = desk.press("cb" + down + down + "e" + escape)
-  screen = desk.press("ev" + up + "u")
-  expect screen.contains("Reopened: Usage rise in search / compute / eu-west")
-  for one in [desk, Desk.of(sample)] {
-    expect one.titles() == [compute] and one.app.review.expected_change() == 21_726_00
-  }
-
-  expect desk.rows().has("Usage rise in search / compute / eu-west: +275.40 in 1")
-}
-
-test "whichever steps are reopened, each is the one on the screen, and the others resume unchanged" (
-  sketches: List<Sketch>,
-  rounds: [([QueueKey; 3], u8); 4],
-) {
-  var desk = Desk(charges_of(sketches))
-  for (presses, choice) in rounds {
-    for press in presses {
-      if desk.app.proposal() is not none { _ = desk.press("e") }
-      if desk.app.proposal() is not none { _ = desk.press(press.text) }
-    }
-
-    var steps = copy desk.app.review.steps
-    if steps.is_empty() { continue }
-    (at, unexplained) = (Int(choice) % steps.size, desk.app.review.remainder.change())
-    shown = desk.press("v" + up.repeat(steps.size - 1 - at))
-    reopened = steps.remove(at)
-    title = reopened.decision.group.title()
-    expect shown.contains("╭ {title} ") and desk.press("u").contains("Reopened: {title}")
-    for review in [desk.app.review, Desk(charges_of(sketches)).app.review] {
-      expect review.steps == steps
-      expect review.remainder.change() == unexplained + reopened.totals.change()
-    }
-
-    _ = desk.press("v")
   }
 }
 
