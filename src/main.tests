@@ -1,8 +1,9 @@
-// These tests run the real main on a simulated machine.
+// The real main on a simulated machine: its exit codes, and the bills that it refuses. The tests
+// that span several modules are in tests/, with a file for each subject.
 import server/scenarios { write_file }
-import ./helpers { Bills, header, split_currency, two_team_totals, two_teams }
+import ./helpers { Bills, header, two_team_totals, two_teams }
 import ./tests/helpers/keys { ctrl_c }
-import ./tests/helpers/machine { files, refusal, start, type_each }
+import ./tests/helpers/machine { files, refusal, start }
 
 // Runs the scene on a machine that has these bills. Other files' tests call this too, since only
 // this one can name `main`.
@@ -60,26 +61,6 @@ test "a charge that's too large is named, and marked if it's flat" with scenario
   with_bills(Bills.of_numbers("{usage},1e-12,USD,1e12", "{usage},1e12,USD,1"), () => {
     expect refusal(files)
       == "explain-bill: the effects are too large for web / compute / us{mark}\n"
-  })
-}
-
-test "a price rise is one cause, though the later bill has its currency in capitals"
-    with scenarios {
-  with_bills(split_currency, () => {
-    shown = type_each(start("25.00 → 50.00"), ["c"])
-    for text in ["Queue: 1 cause ", "+25.00 Price rise", "1 charge 25.00 → 50.00"] {
-      expect shown.contains(text)
-    }
-  })
-}
-
-test "a spreadsheet's total row counts as a charge" with scenarios {
-  bills =
-    Bills.with_items("t,s,eu,cpu,100,100,USD,1", "t,s,eu,cpu,100,100,USD,1 Total,,,,,100,USD,1")
-  with_bills(bills, () => {
-    shown = type_each(start("100.00 → 200.00"), ["c"])
-    expect shown.contains("Queue: 1 cause ") and shown.contains("+100.00 Price rise")
-    expect shown.contains("╭ Price rise in Total / (no service) / (no region) ─")
   })
 }
 
