@@ -23,6 +23,8 @@ DIMENSIONS = ["team", "service", "region", "item", "currency"]
 RATES = {"USD": ("1", "1"), "EUR": ("1.0843", "1.1207"), "JPY": ("0.006712", "0.006498")}
 EFFECTS = ["usage", "price", "exchange"]
 END_OF_FRAME = b"\x1b[?2026l"
+UP, DOWN, ESCAPE = b"\x1b[A", b"\x1b[B", b"\x1b"
+CLICK_ON_A_ROW = b"\x1b[<0;10;8M\x1b[<0;10;8m"
 
 
 def cents(amount):
@@ -107,7 +109,7 @@ class Session:
 
     def go_on(self):
         """Presses Esc at a warning."""
-        os.write(self.terminal, b"\x1b")
+        os.write(self.terminal, ESCAPE)
         self.read_until(b"quit")
 
     def press_unseen(self, *pieces):
@@ -172,47 +174,91 @@ def expected_bridge(charges, entries):
 
 
 def printed_bridge():
+    """Returns each row's running total in cents, and then any change and effects."""
     text = subprocess.run(COMMAND + ["--print"], check=True, capture_output=True, text=True).stdout
     return [[int(re.sub(r"[,.]", "", amount)) for amount in re.findall(r"[-+]?[\d,]+\.\d\d", line)]
             for line in text.split("\n\n")[0].splitlines()[1:]]
 
 
-charges = write_bills()
-up, down = b"\x1b[A", b"\x1b[B"
-with Session() as session:
-    session.press(b"e", b"e", b"oAnn\r", down * 30, b"e", b"b", b"e", b"b", b"e", b"u")
+def step_amounts(bridge):
+    """Returns each step's change and effects, which stay the same when another step is reopened."""
+    _earlier_bill, *steps, _unexplained, _later_bill = bridge
+    return [amounts for _running_total, *amounts in steps]
 
-with Session() as session:
-    session.press(b"e", down * 70)
-    session.press_unseen(b"e", b"e")
-    session.read_until(b"A key was ignored")
-    session.go_on()
 
-with Session() as session:
-    session.press(b"c", b"e", b"oAnn\r", b"b", b"e", b"e", b"u", b"c", b"e", b"c", down * 9, b"e")
+def saved(field):
+    with open("review.json") as file:
+        return json.load(file)[field]
 
-with open("review.json") as file:
-    decisions = json.load(file)["decisions"]
 
-is_cause = [decision["group"]["trend"].split("_")[0] in EFFECTS for decision in decisions]
-assert is_cause == [False] * 7 + [True, True, True, False, True], decisions
-earlier = printed_bridge()
-assert earlier == expected_bridge(charges, [{"decided": decision} for decision in decisions])
+def settle_seven_groups():
+    with Session() as session:
+        session.press(b"e", b"e", b"oAnn\r", DOWN * 30, b"e", b"b", b"e", b"b", b"e", b"u")
 
-# This reopens the first cause and the first group, which later steps overlap, and settles one more.
-with Session() as session:
-    session.press(b"v", up * 4, b"u", up * 7, b"u", b"v", b"e")
-
-# Whatever is behind an Esc that's read as Alt, or a click on a list that has gone, does nothing.
-with Session() as session:
-    for slip, warning in [(b"\x1bn", b"A key"), (b"v\x1b[<0;10;8M\x1b[<0;10;8m", b"A click")]:
-        session.press_unseen(slip, b"usual\r")
-        session.read_until(warning + b" was ignored")
+    # Only the first of the two unseen keys settles anything.
+    with Session() as session:
+        session.press(b"e", DOWN * 70)
+        session.press_unseen(b"e", b"e")
+        session.read_until(b"A key was ignored")
         session.go_on()
 
-with open("review.json") as file:
-    entries = json.load(file)["entries"]
 
-later = printed_bridge()
-assert [row[1:] for row in later[1:11]] == [row[1:] for row in earlier[2:8] + earlier[9:13]]
-assert len(later) == len(earlier) - 1 and later == expected_bridge(charges, entries)
+def settle_three_causes_a_group_and_a_cause():
+    with Session() as session:
+        session.press(b"c", b"e", b"oAnn\r", b"b", b"e", b"e", b"u")
+        session.press(b"c", b"e", b"c", DOWN * 9, b"e")
+
+
+def reopen_and_settle_one_more(step_count, reopened):
+    """Takes the steps' positions, latest first."""
+    with Session() as session:
+        session.press(b"v")
+        selected = step_count - 1
+        for step in reopened:
+            session.press(UP * (selected - step), b"u")
+            selected = step  # The step that followed has moved up to here.
+        session.press(b"v", b"e")
+
+
+def type_behind_slips():
+    """What's behind an Esc that's read as Alt, or a click on a list that has gone, does nothing."""
+    with Session() as session:
+        for slip, warning in [(ESCAPE + b"n", b"A key"), (b"v" + CLICK_ON_A_ROW, b"A click")]:
+            session.press_unseen(slip, b"usual\r")
+            session.read_until(warning + b" was ignored")
+            session.go_on()
+
+
+def check_settling(charges):
+    """Returns whether each step is a cause."""
+    settle_seven_groups()
+    settle_three_causes_a_group_and_a_cause()
+
+    decisions = saved("decisions")
+    is_cause = [decision["group"]["trend"].split("_")[0] in EFFECTS for decision in decisions]
+    assert is_cause == [False] * 7 + [True, True, True, False, True], decisions
+    entries = [{"decided": decision} for decision in decisions]
+    assert printed_bridge() == expected_bridge(charges, entries)
+    return is_cause
+
+
+def check_reopening(charges, is_cause):
+    """Reopens the first cause and the first group, which later steps overlap."""
+    earlier = step_amounts(printed_bridge())
+    reopened = [is_cause.index(True), is_cause.index(False)]
+    reopen_and_settle_one_more(len(earlier), reopened)
+    type_behind_slips()
+
+    bridge = printed_bridge()
+    *kept, _added = step_amounts(bridge)
+    assert kept == [amounts for at, amounts in enumerate(earlier) if at not in reopened]
+    assert bridge == expected_bridge(charges, saved("entries"))
+
+
+def main():
+    charges = write_bills()
+    is_cause = check_settling(charges)
+    check_reopening(charges, is_cause)
+
+
+main()
