@@ -2,6 +2,7 @@
 // frames, and is only told which group and which warning she had seen.
 import io
 import unicode
+import ./bridge
 import ./charge { Charge, all_effects }
 import ./group { Label, weight, weight_of }
 import ./journal { Journal }
@@ -245,8 +246,9 @@ pub fn App.matches_file(self) -> Bool { @journal.matches_file() }
 
 // Returns the bridge's selected step, or from the queue, the latest one.
 fn App.chosen_step(self) -> Size? {
-  step = (if @page is :bridge(row) { row } else { @review.steps.size }) - 1
-  if 0 <= step < @review.steps.size { step } else { none }
+  step_count = @review.steps.size
+  row = if @page is :bridge(selected) { selected } else { bridge.latest_row(step_count) }
+  if bridge.place_of(row, step_count) is :step(step) { step } else { none }
 }
 
 spec fn App.has_chosen(self, step: Int) -> Bool {
@@ -287,7 +289,10 @@ pub fn App.undo(edit self) {
   reopened = @review.steps[step].decision.group
   @journal.save(@review.entries_without(step)) catch e { return @refuse(e) }
   @review.reopen(step)
-  if @page is :bridge(row) { @page = :bridge(min(row, @review.steps.size)) }
+  if @page is :bridge(row) {
+    @page = :bridge(min(row, bridge.latest_row(@review.steps.size)))
+  }
+
   @notice = :done("Reopened: {reopened.title()}")
   @listing = Listing(@review.open, @listing.kind, @listing.breakdowns)
   @listing.select_if_listed(reopened, @review.open)
@@ -442,7 +447,7 @@ fn App.set_note(edit self, step: Size, note: Str) {
 
 // The bridge opens on the latest decision.
 pub fn App.show_bridge(edit self) {
-  @page = :bridge(@review.steps.size)
+  @page = :bridge(bridge.latest_row(@review.steps.size))
   @notice = none
 }
 

@@ -4,20 +4,12 @@ import unicode
 import ./bridge
 import ./charge { Effect, Totals, totals }
 import ./group { charge_title, weight }
-import ./money { Cents }
+import ./money
 import ./review { Review, Step }
 
 pub fn bridge_text(review: Review) -> Text {
-  spans = bridge.spans(review)
   var rows: List<List<Text>> = [["", "Total"] + change_headings() + ["Decision"]]
-  rows.push(["Earlier bill", money.plain(review.bills.before)])
-  for at, step in review.steps {
-    row = bridge_row(step.decision.group.title(), spans[at].to, step.totals)
-    rows.push(row + [step.decision.summary()])
-  }
-
-  rows.push(bridge_row("Unexplained", spans[review.steps.size].to, review.remainder))
-  rows.push(bridge_row("Later bill", review.bills.after, review.bills))
+  for row in bridge.rows(review) { rows.push(bridge_cells(row, review)) }
   table = unicode.format_table(rows, [:left, :right, :right, :right, :right, :right, :left])
   "{table}\n{work_left(review)}\n"
 }
@@ -42,8 +34,11 @@ fn work_left(review: Review) -> Text {
   "Rises and falls left to review: {money.plain(review.open.sum(charge => weight(charge)))}"
 }
 
-fn bridge_row(title: Str, level: Cents, amounts: Totals) -> List<Text> {
-  [Text(title), money.plain(level)] + change_cells(amounts)
+fn bridge_cells(row: bridge.Row, review: Review) -> List<Text> {
+  var cells: List<Text> = [row.title, money.plain(row.span.to)]
+  if row.place is not :earlier_bill { cells.append(change_cells(row.totals)) }
+  if row.decision(review) is some(decision) { cells.push(decision.summary()) }
+  cells
 }
 
 fn change_headings() -> List<Text> { ["Change"] + Effect.all.map(effect => Text(effect.title)) }

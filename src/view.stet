@@ -5,7 +5,7 @@ part queue_screen, bridge_screen
 import extra/term_ui as ui
 import extra/tui { Frame, Run, Style }
 import ./app { App, Question }
-import ./bridge { Span }
+import ./bridge { Row, Span }
 import ./charge { Effect, Totals }
 import ./detail { Detail, Swing }
 import ./group { Dimension, Group, Trend, charge_title, main_dimensions }
@@ -167,14 +167,14 @@ fn from_and_to(totals: Totals) -> Text {
   "{money.plain(totals.before)} → {money.plain(totals.after)}"
 }
 
-// Shows some charges' amounts in the two bills, and how one comes to the other.
-fn reconciliation(totals: Totals) {
-  charges = totals.count.with_noun("charge", "charges")
-  named: List<(Str, Text)> = [
-    (charges, from_and_to(totals)),
-    ("Change", money.signed(totals.change())),
-  ]
-  if totals.elsewhere() == 0 { return figures(named) }
+// Shows some charges' amounts in the two bills, and how one comes to the other. If nothing is
+// elsewhere, their change is just the difference, so a caller may leave it out.
+fn reconciliation(totals: Totals, always_shows_change: Bool = true) {
+  amounts: List<(Str, Text)> = [(totals.count.with_noun("charge", "charges"), from_and_to(totals))]
+  named = amounts + [("Change", money.signed(totals.change()))]
+  if totals.elsewhere() == 0 {
+    return figures(if always_shows_change { named } else { amounts })
+  }
 
   // Wrapping could part the last figure from its name, so if it doesn't fit, it gets its own row.
   elsewhere: List<(Str, Text)> = [("Elsewhere", money.signed(totals.elsewhere()))]
