@@ -96,7 +96,7 @@ pub type App {
   }
 
   // She stays in the list that she chose, whatever she settles or undoes.
-  claim every method except [switch_list] { @listing.kind == old @listing.kind }
+  claim every method except [switch_list] { @listing.mode == old @listing.mode }
 
 // True if there's one more step than `earlier` had, and it's the group that was selected there,
 // with the figures that described it.
@@ -118,7 +118,7 @@ spec fn App.has_settled(self, earlier: App) -> Bool {
 pub fn App.new(take charges: List<Charge>, take journal: Journal) -> App {
   proved require every charge in charges { charge.counted == all_effects }
   claim result.review.loaded == charges and result.review.entries == journal.entries
-  claim result.listing.kind is :groups
+  claim result.listing.mode is :groups
   claim result.listing.breakdowns.is_empty() and result.listing.selected == 0
   claim result.seen.selected is none
 
@@ -150,11 +150,11 @@ pub fn App.select(edit self, row: Size) {
 
 // Goes from the groups to the causes, or back.
 pub fn App.switch_list(edit self) {
-  claim @listing.kind != old @listing.kind
+  claim @listing.mode != old @listing.mode
   claim @listing.breakdowns.is_empty() and @listing.selected == 0
 
   @notice = none
-  @listing = Listing(@review.open, @listing.kind.other, [])
+  @listing = Listing(@review.open, @listing.mode.other, [])
 }
 
 fn App.selection(self) -> Selection? {
@@ -217,14 +217,14 @@ pub fn App.settle(edit self, verdict: Verdict) {
   has_seen_it = @selection() is some(selection) and @seen.selected == selection
   if not has_seen_it { return @stop_for(:unseen_group) }
   decision = Decision { group: proposal.group, verdict }
-  @journal.save(@review.entries + [:decided(decision)]) catch e { return @refuse(e) }
+  @journal.save(@review.entries + [:decided(decision)]) catch e { return @stop_for_failed_save(e) }
   proof queue.settling_takes_its_size(decision.group, @review.open)
   @review.settle(decision)
   @notice = :done("{verdict.title()}: {decision.group.title()}. Press n to add a note.")
-  @listing = Listing(@review.open, @listing.kind, @listing.breakdowns)
+  @listing = Listing(@review.open, @listing.mode, @listing.breakdowns)
 }
 
-fn App.refuse(edit self, error: io.Error) {
+fn App.stop_for_failed_save(edit self, error: io.Error) {
   @notice = none
   @stop_for(
     :not_saved(
@@ -287,14 +287,14 @@ pub fn App.undo(edit self) {
   }
 
   reopened = @review.steps[step].decision.group
-  @journal.save(@review.entries_without(step)) catch e { return @refuse(e) }
+  @journal.save(@review.entries_after_reopening(step)) catch e { return @stop_for_failed_save(e) }
   @review.reopen(step)
   if @page is :bridge(row) {
     @page = :bridge(min(row, bridge.latest_row(@review.steps.size)))
   }
 
   @notice = :done("Reopened: {reopened.title()}")
-  @listing = Listing(@review.open, @listing.kind, @listing.breakdowns)
+  @listing = Listing(@review.open, @listing.mode, @listing.breakdowns)
   @listing.select_if_listed(reopened, @review.open)
 }
 
@@ -311,7 +311,7 @@ pub fn App.break_down(edit self) {
   }
 
   @notice = none
-  @listing = Listing(@review.open, @listing.kind, @listing.breakdowns + [Breakdown { whole, by }])
+  @listing = Listing(@review.open, @listing.mode, @listing.breakdowns + [Breakdown { whole, by }])
 }
 
 // Divides the same group by the next dimension in which its charges differ.
@@ -328,7 +328,7 @@ pub fn App.regroup(edit self) {
 
   breakdown.by = others.first_where(way => Int(way) > Int(breakdown.by)) else others[0]
   @notice = none
-  @listing = Listing(@review.open, @listing.kind, breakdowns)
+  @listing = Listing(@review.open, @listing.mode, breakdowns)
 }
 
 pub fn App.close_breakdown(edit self) {
@@ -338,7 +338,7 @@ pub fn App.close_breakdown(edit self) {
   var breakdowns = copy @listing.breakdowns
   closed = breakdowns.pop() else return
   @notice = none
-  @listing = Listing(@review.open, @listing.kind, breakdowns)
+  @listing = Listing(@review.open, @listing.mode, breakdowns)
   @listing.select_if_listed(closed.whole, @review.open)
 }
 
@@ -440,7 +440,7 @@ fn App.set_note(edit self, step: Size, note: Str) {
     @review == old @review
   }
 
-  @journal.save(@review.entries_with_note(step, note)) catch e { return @refuse(e) }
+  @journal.save(@review.entries_with_note(step, note)) catch e { return @stop_for_failed_save(e) }
   @review.set_note(step, note)
   @notice = :done(if note.is_empty() { "The note is blank." } else { "Noted: {note}" })
 }

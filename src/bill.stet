@@ -126,26 +126,26 @@ fn Sheet.next_row(edit self) -> Bool {
 
 fn Sheet.error(self, reason: Str) -> Unreadable { Unreadable { line: @reader.line, reason } }
 
-fn read_row(row: Sheet, currency: Str) -> Row {
+fn read_row(sheet: Sheet, currency: Str) -> Row {
   // A row is flat just if its usage is blank or zero, and each number is from its own column.
   claim if succeeds {
-    result.labels.is_flat == (cell(row, "usage").is_empty() or number(row, "usage") == 0)
-      and (result.labels.is_flat or result.usage == number(row, "usage"))
-      and result.cost == number(row, "cost")
-      and result.rate == number(row, "exchange_rate")
+    result.labels.is_flat == (cell(sheet, "usage").is_empty() or number(sheet, "usage") == 0)
+      and (result.labels.is_flat or result.usage == number(sheet, "usage"))
+      and result.cost == number(sheet, "cost")
+      and result.rate == number(sheet, "exchange_rate")
   }
 
-  usage = if cell(row, "usage").is_empty() { 0 } else { number(row, "usage") }
-  cost = number(row, "cost")
-  rate = number(row, "exchange_rate")
-  if rate <= 0 { fail row.error("exchange_rate has to be above 0") }
-  if usage < 0 and cost > 0 { fail row.error("usage is negative, but cost is positive") }
+  usage = if cell(sheet, "usage").is_empty() { 0 } else { number(sheet, "usage") }
+  cost = number(sheet, "cost")
+  rate = number(sheet, "exchange_rate")
+  if rate <= 0 { fail sheet.error("exchange_rate has to be above 0") }
+  if usage < 0 and cost > 0 { fail sheet.error("usage is negative, but cost is positive") }
 
   labels = Labels {
-    team: cell(row, "team"),
-    service: cell(row, "service"),
-    region: cell(row, "region"),
-    item: cell(row, "item"),
+    team: cell(sheet, "team"),
+    service: cell(sheet, "service"),
+    region: cell(sheet, "region"),
+    item: cell(sheet, "item"),
     currency,
     is_credit: cost < 0 or usage < 0,
     is_flat: usage == 0,
@@ -184,18 +184,18 @@ fn Tally.plus(self, row: Row) -> Tally {
 }
 
 // Only the item column can be missing, and then its cells count as blank.
-fn cell(row: Sheet, column: Str) -> Str {
-  at = row.columns.find(column) else return ""
-  unicode.trim(row.reader.row[at])
+fn cell(sheet: Sheet, column: Str) -> Str {
+  at = sheet.columns.find(column) else return ""
+  unicode.trim(sheet.reader.row[at])
 }
 
-fn number(row: Sheet, column: Str) -> Fixed {
-  money.parse(cell(row, column)) catch e {
+fn number(sheet: Sheet, column: Str) -> Fixed {
+  money.parse(cell(sheet, column)) catch e {
     reason = match e {
       :not_a_number => "{column} should be a number such as 1234.56"
       :too_large => "{column} is too large"
     }
 
-    fail row.error(reason)
+    fail sheet.error(reason)
   }
 }

@@ -7,7 +7,7 @@ fn effects(before: Str, after: Str) -> List<Cents> {
   Effect.all.map(effect => all.effect(effect))
 }
 
-test "each cause alone" {
+test "each effect alone" {
   expect effects("100,200,EUR,1.1", "150,300,EUR,1.1") == [110_00, 0, 0]
   expect effects("100,200,EUR,1.1", "100,250,EUR,1.1") == [0, 55_00, 0]
   expect effects("100,200,EUR,1.1", "100,200,EUR,1.0") == [0, 0, -20_00]
@@ -225,10 +225,10 @@ fn Row.text(self) -> Text {
   "{usage},{@cost()}e-2,{@currency.name},{@rate_in_percent}e-2"
 }
 
-data Kind { currency: Text, is_credit: Bool, is_flat: Bool }
+data ChargeKey { currency: Text, is_credit: Bool, is_flat: Bool }
 
-fn Row.kind(self) -> Kind {
-  Kind {
+fn Row.key(self) -> ChargeKey {
+  ChargeKey {
     currency: @currency.name.upper_ascii(),
     is_credit: @cost() < 0 or @usage() < 0,
     is_flat: @hours is none,
@@ -300,11 +300,11 @@ fn textbook_amounts(earlier: Factors?, later: Factors?, allows_for_rounding: Boo
 fn Charge.amounts(self) -> List<Int> { [@before, @at_new_usage, @at_new_price, @after] }
 
 fn expect_textbook_amounts(was: [Row], now: [Row]) {
-  var expected = Map<Kind, (List<Int>, List<Int>)>()
-  for kind in (was + now).map(row => row.kind()) {
-    earlier = factors(was.filter(row => row.kind() == kind), kind.is_flat)
-    later = factors(now.filter(row => row.kind() == kind), kind.is_flat)
-    expected[kind] =
+  var expected = Map<ChargeKey, (List<Int>, List<Int>)>()
+  for key in (was + now).map(row => row.key()) {
+    earlier = factors(was.filter(row => row.key() == key), key.is_flat)
+    later = factors(now.filter(row => row.key() == key), key.is_flat)
+    expected[key] =
       (textbook_amounts(earlier, later, true), textbook_amounts(earlier, later, false))
   }
 
@@ -314,9 +314,14 @@ fn expect_textbook_amounts(was: [Row], now: [Row]) {
   expect bills.charges.size == expected.size
   for one in bills.charges {
     labels = one.labels
-    kind = Kind { currency: labels.currency, is_credit: labels.is_credit, is_flat: labels.is_flat }
+    key = ChargeKey {
+      currency: labels.currency,
+      is_credit: labels.is_credit,
+      is_flat: labels.is_flat,
+    }
+
     in_old_review = old_review.at_exact_price(one, bills) else one
-    expect expected.get(kind) == (one.amounts(), in_old_review.amounts())
+    expect expected.get(key) == (one.amounts(), in_old_review.amounts())
   }
 }
 

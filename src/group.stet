@@ -114,6 +114,7 @@ spec fn ups_and_downs(charge: Charge) -> (Int, Int) {
   (up, up - (usage + price + exchange))
 }
 
+// `kind` is whether a charge is a credit. These names are on the screen and in saved reviews.
 pub type Dimension = team | service | region | item | currency | kind | billing
 
 pub const main_dimensions: List<Dimension> = [:team, :service, :region]

@@ -12,7 +12,7 @@ pub fn common_keys(edit app: App) {
 
 // These work even once the queue is empty.
 pub fn queue_keys(edit app: App) {
-  if ui.is_pressed(:char('c'), help: app.listing.kind.other.name) { app.switch_list() }
+  if ui.is_pressed(:char('c'), help: app.listing.mode.other.name) { app.switch_list() }
   if ui.is_pressed(:char('n')) { app.ask_note() }
   if ui.is_pressed(:char('v'), help: "bridge") { app.show_bridge() }
 }

@@ -5,7 +5,8 @@ import ./group { Dimension, Group, weight, weight_of }
 import ./money { Cents }
 import ./queue { Proposal, is_breakdown_of, is_causes_of, is_queue_of }
 
-pub table Kind | singular: Str | other: Kind {
+// Which of the two lists the queue shows.
+pub table Mode | singular: Str | other: Mode {
   groups       | "group"       | :causes
   causes       | "cause"       | :groups
 }
@@ -13,7 +14,7 @@ pub table Kind | singular: Str | other: Kind {
 pub data Breakdown { whole: Group, by: Dimension }
 
 pub type Listing {
-  pub readonly kind: Kind,
+  pub readonly mode: Mode,
   // Each of these is inside the one before it. If there are any, the proposals are the last one's
   // parts.
   pub readonly breakdowns: List<Breakdown>,
@@ -38,7 +39,7 @@ pub spec fn Listing.lists(self, open: [Charge]) -> Bool {
   @open_weight == open.sum(charge => weight_of(charge, none)) and match @breakdowns.last() {
     some(breakdown) =>
       not @proposals.is_empty() and is_breakdown_of(@proposals, open, breakdown.whole, breakdown.by)
-    none => if @kind is :causes {
+    none => if @mode is :causes {
       is_causes_of(@proposals, open)
     } else {
       is_queue_of(@proposals, open)
@@ -47,8 +48,8 @@ pub spec fn Listing.lists(self, open: [Charge]) -> Bool {
 }
 
 // Ranks the open charges, and selects the largest group or cause.
-pub fn Listing.new(open: [Charge], kind: Kind, breakdowns: [Breakdown]) -> Listing {
-  claim result.is_of(open) and result.kind == kind and result.selected == 0
+pub fn Listing.new(open: [Charge], mode: Mode, breakdowns: [Breakdown]) -> Listing {
+  claim result.is_of(open) and result.mode == mode and result.selected == 0
   claim result.breakdowns
     == breakdowns.filter(breakdown => open.any(charge => breakdown.whole.holds(charge)))
 
@@ -56,11 +57,11 @@ pub fn Listing.new(open: [Charge], kind: Kind, breakdowns: [Breakdown]) -> Listi
   unfinished = breakdowns.filter(breakdown => open.any(charge => breakdown.whole.covers(charge)))
   proposals = match unfinished.last() {
     some(breakdown) => queue.split(open, breakdown.whole, breakdown.by)
-    none => if kind is :causes { queue.causes(open) } else { queue.rank(open) }
+    none => if mode is :causes { queue.causes(open) } else { queue.rank(open) }
   }
 
   var listing = Listing {
-    kind,
+    mode: mode,
     breakdowns: unfinished,
     proposals: Frozen.of(proposals),
     open_weight: open.sum(charge => weight(charge)),
@@ -76,7 +77,7 @@ pub fn Listing.proposal(self) -> read Proposal? { @proposals.get(@selected) }
 pub fn Listing.select(edit self, row: Size, open: [Charge]) {
   proved require @lists(open)
   claim @is_of(open) and @selected == row
-  claim @proposals == old @proposals and @breakdowns == old @breakdowns and @kind == old @kind
+  claim @proposals == old @proposals and @breakdowns == old @breakdowns and @mode == old @mode
 
   @selected = row
   @detail = if @proposal() is some(proposal) { describe(proposal.group, open) } else { none }
@@ -84,7 +85,7 @@ pub fn Listing.select(edit self, row: Size, open: [Charge]) {
 
 pub fn Listing.select_if_listed(edit self, wanted: Group, open: [Charge]) {
   proved require @is_of(open)
-  claim @is_of(open) and @breakdowns == old @breakdowns and @kind == old @kind
+  claim @is_of(open) and @breakdowns == old @breakdowns and @mode == old @mode
 
   if @proposals.find_where(proposal => proposal.group == wanted) is some(row) { @select(row, open) }
 }

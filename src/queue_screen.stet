@@ -25,32 +25,32 @@ fn open_queue(edit app: App, edit screen: Screen) {
 }
 
 fn queue_title(app: App) -> Text {
-  kind = app.listing.kind
-  count = app.listing.proposals.size.with_noun(kind.singular, kind.name)
+  mode = app.listing.mode
+  count = app.listing.proposals.size.with_noun(mode.singular, mode.name)
   match app.listing.breakdowns.last() {
     some(breakdown) => "{breakdown.whole.title()}, by {breakdown.by.name}: {count}"
-    none => if kind is :causes { "Queue: {count}" } else { "Queue: {count}, which may overlap" }
+    none => if mode is :causes { "Queue: {count}" } else { "Queue: {count}, which may overlap" }
   }
 }
 
 type Column = amount | trend | cause | label(Dimension) | count
 
 fn queue_table(edit app: App, edit screen: Screen) {
-  var columns: List<Column> = [:amount, if app.listing.kind is :causes { :cause } else { :trend }]
+  var columns: List<Column> = [:amount, if app.listing.mode is :causes { :cause } else { :trend }]
   for dimension in main_dimensions { columns.push(:label(dimension)) }
   if app.listing.breakdowns.last() is some(breakdown) { columns.push_unique(:label(breakdown.by)) }
   columns.push(:count)
 
   headings = columns.map(column => heading(column))
   selected = ui.table_list(
-    app.listing.kind.name,
+    app.listing.mode.name,
     headings,
     app.listing.proposals.size,
     app.listing.selected,
     (row, column) => { queue_cell(app.listing.proposals[row], columns[column]) },
   )
 
-  note_rows_in_view(edit screen.layout, app.listing.kind.name)
+  note_rows_in_view(edit screen.layout, app.listing.mode.name)
   input.follow_list(edit app, edit screen, selected)
 }
 

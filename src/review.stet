@@ -201,7 +201,7 @@ pub fn Review.resume(take charges: List<Charge>, entries: [Entry]) -> Review {
   for entry in entries {
     match entry {
       :decided(decision) => review.settle(decision)
-      :reopened(step) => review.take_back(step)
+      :reopened(step) => review.reopen_with_entry(step)
     }
   }
 
@@ -282,8 +282,9 @@ fn total_left(open: [Charge]) -> Totals {
   total
 }
 
-// Returns what `entries` will be once a step is reopened, so that they can be saved first.
-pub fn Review.entries_without(self, at: Size) -> List<Entry> {
+// Returns what `entries` will be once a step is reopened, so that they can be saved first. That
+// erases its decision if nothing was done since, and otherwise adds an entry.
+pub fn Review.entries_after_reopening(self, at: Size) -> List<Entry> {
   if @was_done_last(at) { copy @entries[..@entries.size - 1] } else { @entries + [:reopened(at)] }
 }
 
@@ -302,11 +303,11 @@ pub spec fn Review.has_reopened(self, earlier: Review, at: Int) -> Bool {
     }
 }
 
-// Takes back one step. The others keep what they have, even if their groups cover what it gives
-// back.
+// Reopens one step, as an undo does. The others keep what they have, even if their groups cover
+// what it gives back.
 pub fn Review.reopen(edit self, at: Size) {
   require at < @steps.size
-  claim @loaded == old @loaded and @entries == (old self).entries_without(at)
+  claim @loaded == old @loaded and @entries == (old self).entries_after_reopening(at)
   claim @has_reopened(old self, at)
 
   // If nothing has been done since its decision, what's open is just what was open before that.
@@ -314,13 +315,14 @@ pub fn Review.reopen(edit self, at: Size) {
     @open == replayed(@loaded, (old @entries)[..(old @entries).size - 1]).open
   }
 
-  entries = @entries_without(at)
+  entries = @entries_after_reopening(at)
   proof if @was_done_last(at) { reopening_the_last_erases_it(self, at) }
-  @take_back(at)
+  @reopen_with_entry(at)
   @entries = entries
 }
 
-fn Review.take_back(edit self, at: Size) {
+// The same, but it always adds an entry, as resuming has to for each one in the file.
+fn Review.reopen_with_entry(edit self, at: Size) {
   require at < @steps.size
   claim @loaded == old @loaded and @entries == old @entries + [:reopened(at)]
   claim @has_reopened(old self, at)
@@ -328,12 +330,13 @@ fn Review.take_back(edit self, at: Size) {
   spec holding = replayed(@loaded, @entries).holdings[at]
   proof effects_are_in_one_place(@loaded, @entries)
   proof all_comes_back(holding, @open)
-  give_back(edit @open, @steps.remove(at), proof_only(holding))
+  restore_effects(edit @open, @steps.remove(at), proof_only(holding))
   @remainder = total_left(@open)
   @entries.push(:reopened(at))
 }
 
-fn give_back(edit open: List<Charge>, step: Step, holding: ProofOnly<Holding>) {
+// Counts a step's effects in their charges again. This is the opposite of `take_out`.
+fn restore_effects(edit open: List<Charge>, step: Step, holding: ProofOnly<Holding>) {
   proved require step.has(holding) and holding.from.size == open.size
   claim open == holding.returned_to(old open)
 
