@@ -47,7 +47,7 @@ pub type App {
   claim @review.entries == @journal.entries
 
   // The groups and the figures on offer are always those of the charges that are open now.
-  claim @listing.is_of(@review.open)
+  claim @listing.is_of(@review.leftovers)
 
   // The charges are always those that were loaded, and looking around decides nothing.
   claim every method { @review.loaded == old @review.loaded }
@@ -124,7 +124,7 @@ pub fn App.new(take charges: List<Charge>, take journal: Journal) -> App {
 
   full_weight = charges.sum(charge => weight(charge))
   review = Review.resume(charges, journal.entries)
-  App { journal, listing: Listing(review.open, :groups, []), review, full_weight }
+  App { journal, listing: Listing(review.leftovers, :groups, []), review, full_weight }
 }
 
 // This is none once everything is settled.
@@ -143,7 +143,7 @@ pub fn App.select(edit self, row: Size) {
   claim if old @page is :queue { @listing.selected == row } else { @page == :bridge(row) }
 
   match @page {
-    :queue => @listing.select(row, @review.open)
+    :queue => @listing.select(row, @review.leftovers)
     :bridge(_) => @page = :bridge(row)
   }
 }
@@ -154,7 +154,7 @@ pub fn App.switch_list(edit self) {
   claim @listing.breakdowns.is_empty() and @listing.selected == 0
 
   @notice = none
-  @listing = Listing(@review.open, @listing.mode.other, [])
+  @listing = Listing(@review.leftovers, @listing.mode.other, [])
 }
 
 fn App.selection(self) -> Selection? {
@@ -193,7 +193,7 @@ pub fn App.go_on(edit self) {
 spec fn App.was_shown(self) -> Bool {
   @seen.selected is some(shown)
     and @listing.proposals.get(@listing.selected) == shown.proposal
-    and shown.charges.value == shown.proposal.group.takes(@review.open)
+    and shown.charges.value == shown.proposal.group.takes(@review.leftovers)
 }
 
 pub fn App.settle(edit self, verdict: Verdict) {
@@ -218,10 +218,10 @@ pub fn App.settle(edit self, verdict: Verdict) {
   if not has_seen_it { return @stop_for(:unseen_group) }
   decision = Decision { group: proposal.group, verdict }
   @journal.save(@review.entries + [:decided(decision)]) catch e { return @stop_for_failed_save(e) }
-  proof queue.settling_takes_its_size(decision.group, @review.open)
+  proof queue.settling_takes_its_size(decision.group, @review.leftovers)
   @review.settle(decision)
   @notice = :done("{verdict.title()}: {decision.group.title()}. Press n to add a note.")
-  @listing = Listing(@review.open, @listing.mode, @listing.breakdowns)
+  @listing = Listing(@review.leftovers, @listing.mode, @listing.breakdowns)
 }
 
 fn App.stop_for_failed_save(edit self, error: io.Error) {
@@ -294,8 +294,8 @@ pub fn App.undo(edit self) {
   }
 
   @notice = :done("Reopened: {reopened.title()}")
-  @listing = Listing(@review.open, @listing.mode, @listing.breakdowns)
-  @listing.select_if_listed(reopened, @review.open)
+  @listing = Listing(@review.leftovers, @listing.mode, @listing.breakdowns)
+  @listing.select_if_listed(reopened, @review.leftovers)
 }
 
 pub fn App.break_down(edit self) {
@@ -305,13 +305,14 @@ pub fn App.break_down(edit self) {
       and (old @listing).proposal()?.group == opened.whole)
 
   whole = @proposal()?.group else return
-  by = queue.best_split(@review.open, whole) else {
+  by = queue.best_split(@review.leftovers, whole) else {
     @notice = :warning("That's a single charge, so there's no finer breakdown.")
     return
   }
 
   @notice = none
-  @listing = Listing(@review.open, @listing.mode, @listing.breakdowns + [Breakdown { whole, by }])
+  @listing =
+    Listing(@review.leftovers, @listing.mode, @listing.breakdowns + [Breakdown { whole, by }])
 }
 
 // Divides the same group by the next dimension in which its charges differ.
@@ -320,7 +321,8 @@ pub fn App.regroup(edit self) {
 
   var breakdowns = copy @listing.breakdowns
   edit breakdown = breakdowns.last() else return
-  others = queue.ways_to_split(@review.open, breakdown.whole).filter(way => way != breakdown.by)
+  others =
+    queue.ways_to_split(@review.leftovers, breakdown.whole).filter(way => way != breakdown.by)
   if others.is_empty() {
     @notice = :warning("These charges don't differ in any other label.")
     return
@@ -328,7 +330,7 @@ pub fn App.regroup(edit self) {
 
   breakdown.by = others.first_where(way => Int(way) > Int(breakdown.by)) else others[0]
   @notice = none
-  @listing = Listing(@review.open, @listing.mode, breakdowns)
+  @listing = Listing(@review.leftovers, @listing.mode, breakdowns)
 }
 
 pub fn App.close_breakdown(edit self) {
@@ -338,8 +340,8 @@ pub fn App.close_breakdown(edit self) {
   var breakdowns = copy @listing.breakdowns
   closed = breakdowns.pop() else return
   @notice = none
-  @listing = Listing(@review.open, @listing.mode, breakdowns)
-  @listing.select_if_listed(closed.whole, @review.open)
+  @listing = Listing(@review.leftovers, @listing.mode, breakdowns)
+  @listing.select_if_listed(closed.whole, @review.leftovers)
 }
 
 pub fn App.ask_owner(edit self) {

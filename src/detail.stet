@@ -16,8 +16,8 @@ pub data Detail {
   left_out: Totals,
 }
 
-pub spec fn Detail.describes(self, chosen: Group, open: [Charge]) -> Bool {
-  covered = chosen.takes(open)
+pub spec fn Detail.describes(self, chosen: Group, leftovers: [Charge]) -> Bool {
+  covered = chosen.takes(leftovers)
   @charges.value == covered
     and is_total_of(@totals, covered)
     and @swings.size == 3
@@ -34,12 +34,12 @@ spec fn Swing.is_part(self, effect: Effect, net: Int, charges: [Charge]) -> Bool
 }
 
 // Returns none if the group covers no open charge.
-pub fn describe(chosen: Group, open: [Charge]) -> Detail? {
-  claim (result is none) == every charge in open { not chosen.holds(charge) }
-  claim if result is some(detail) { detail.describes(chosen, open) }
+pub fn describe(chosen: Group, leftovers: [Charge]) -> Detail? {
+  claim (result is none) == every charge in leftovers { not chosen.holds(charge) }
+  claim if result is some(detail) { detail.describes(chosen, leftovers) }
 
-  covered = shares(chosen, open, charge => chosen.covers(charge))
-  left_out = shares(chosen, open, charge => {
+  covered = shares(chosen, leftovers, charge => chosen.covers(charge))
+  left_out = shares(chosen, leftovers, charge => {
     trend(charge, chosen.effect()) is some(other)
       and other != chosen.trend
       and chosen.has_labels_of(charge)
@@ -55,8 +55,8 @@ pub fn describe(chosen: Group, open: [Charge]) -> Detail? {
 }
 
 // Returns the wanted charges, counting only the effects that the group is about.
-fn shares(chosen: Group, open: [Charge], is_wanted: fn(Charge) -> Bool) -> List<Charge> {
-  open.filter_map(charge => if is_wanted(charge) { chosen.share_of(charge) } else { none })
+fn shares(chosen: Group, leftovers: [Charge], is_wanted: fn(Charge) -> Bool) -> List<Charge> {
+  leftovers.filter_map(charge => if is_wanted(charge) { chosen.share_of(charge) } else { none })
 }
 
 fn swing(effect: Effect, charges: [Charge]) -> Swing {

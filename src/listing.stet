@@ -28,64 +28,67 @@ pub type Listing {
 }
 
 // True if nothing in the listing is out of date.
-pub spec fn Listing.is_of(self, open: [Charge]) -> Bool {
-  @lists(open)
+pub spec fn Listing.is_of(self, leftovers: [Charge]) -> Bool {
+  @lists(leftovers)
     and if @proposals.get(@selected) is some(proposal) {
-      @detail is some(detail) and detail.describes(proposal.group, open)
+      @detail is some(detail) and detail.describes(proposal.group, leftovers)
     }
 }
 
-pub spec fn Listing.lists(self, open: [Charge]) -> Bool {
-  @open_weight == open.sum(charge => weight_of(charge, none)) and match @breakdowns.last() {
-    some(breakdown) =>
-      not @proposals.is_empty() and is_breakdown_of(@proposals, open, breakdown.whole, breakdown.by)
+pub spec fn Listing.lists(self, leftovers: [Charge]) -> Bool {
+  @open_weight == leftovers.sum(charge => weight_of(charge, none)) and match @breakdowns.last() {
+    some(breakdown) => not @proposals.is_empty()
+      and is_breakdown_of(@proposals, leftovers, breakdown.whole, breakdown.by)
     none => if @mode is :causes {
-      is_causes_of(@proposals, open)
+      is_causes_of(@proposals, leftovers)
     } else {
-      is_queue_of(@proposals, open)
+      is_queue_of(@proposals, leftovers)
     }
   }
 }
 
 // Ranks the open charges, and selects the largest group or cause.
-pub fn Listing.new(open: [Charge], mode: Mode, breakdowns: [Breakdown]) -> Listing {
-  claim result.is_of(open) and result.mode == mode and result.selected == 0
+pub fn Listing.new(leftovers: [Charge], mode: Mode, breakdowns: [Breakdown]) -> Listing {
+  claim result.is_of(leftovers) and result.mode == mode and result.selected == 0
   claim result.breakdowns
-    == breakdowns.filter(breakdown => open.any(charge => breakdown.whole.holds(charge)))
+    == breakdowns.filter(breakdown => leftovers.any(charge => breakdown.whole.holds(charge)))
 
   // A breakdown closes once all of its parts are settled.
-  unfinished = breakdowns.filter(breakdown => open.any(charge => breakdown.whole.covers(charge)))
+  unfinished =
+    breakdowns.filter(breakdown => leftovers.any(charge => breakdown.whole.covers(charge)))
   proposals = match unfinished.last() {
-    some(breakdown) => queue.split(open, breakdown.whole, breakdown.by)
-    none => if mode is :causes { queue.causes(open) } else { queue.rank(open) }
+    some(breakdown) => queue.split(leftovers, breakdown.whole, breakdown.by)
+    none => if mode is :causes { queue.causes(leftovers) } else { queue.rank(leftovers) }
   }
 
   var listing = Listing {
     mode: mode,
     breakdowns: unfinished,
     proposals: Frozen.of(proposals),
-    open_weight: open.sum(charge => weight(charge)),
+    open_weight: leftovers.sum(charge => weight(charge)),
   }
 
-  listing.select(0, open)
+  listing.select(0, leftovers)
   listing
 }
 
 // This is none once everything is settled.
 pub fn Listing.proposal(self) -> read Proposal? { @proposals.get(@selected) }
 
-pub fn Listing.select(edit self, row: Size, open: [Charge]) {
-  proved require @lists(open)
-  claim @is_of(open) and @selected == row
+pub fn Listing.select(edit self, row: Size, leftovers: [Charge]) {
+  proved require @lists(leftovers)
+  claim @is_of(leftovers) and @selected == row
   claim @proposals == old @proposals and @breakdowns == old @breakdowns and @mode == old @mode
 
   @selected = row
-  @detail = if @proposal() is some(proposal) { describe(proposal.group, open) } else { none }
+  @detail = if @proposal() is some(proposal) { describe(proposal.group, leftovers) } else { none }
 }
 
-pub fn Listing.select_if_listed(edit self, wanted: Group, open: [Charge]) {
-  proved require @is_of(open)
-  claim @is_of(open) and @breakdowns == old @breakdowns and @mode == old @mode
+pub fn Listing.select_if_listed(edit self, wanted: Group, leftovers: [Charge]) {
+  proved require @is_of(leftovers)
+  claim @is_of(leftovers) and @breakdowns == old @breakdowns and @mode == old @mode
 
-  if @proposals.find_where(proposal => proposal.group == wanted) is some(row) { @select(row, open) }
+  if @proposals.find_where(proposal => proposal.group == wanted) is some(row) {
+    @select(row, leftovers)
+  }
 }

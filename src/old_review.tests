@@ -20,7 +20,7 @@ const before_all_case = Rules { keeps_flat_apart: true, allows_for_rounding: tru
 fn reviewed(charges: [Charge], choices: [u8]) -> Review {
   var review = Review(charges)
   for choice in choices.first_items(3) {
-    proposals = queue.rank(review.open)
+    proposals = queue.rank(review.leftovers)
     if proposals.is_empty() { break }
     review.settle(Decision {
       group: proposals[Int(choice) % proposals.size].group,
@@ -288,7 +288,7 @@ test "a review from when case could split a currency resumes just if its steps a
   bills = texts.compared()
   var shown = Review(former_charges(bills))
   for (choice, reopens_first) in moves {
-    proposals = queue.causes(shown.open) + queue.rank(shown.open)
+    proposals = queue.causes(shown.leftovers) + queue.rank(shown.leftovers)
     if proposals.is_empty() { break }
     group = proposals[Int(choice) % proposals.size].group
     shown.settle(Decision { group, verdict: :expected })

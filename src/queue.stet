@@ -23,50 +23,50 @@ const groupings: List<List<Dimension>> = [
 
 // Returns every group of open charges that share a team, a service, a region or several of those.
 // Each is listed once, under all the labels that its charges share.
-pub fn rank(open: [Charge]) -> List<Proposal> {
-  claim is_queue_of(result, open)
+pub fn rank(leftovers: [Charge]) -> List<Proposal> {
+  claim is_queue_of(result, leftovers)
 
-  finest = finest_groups(open)
+  finest = finest_groups(leftovers)
   var proposals = List<Proposal>()
   for at, dimensions in groupings {
     invariant every proposal in proposals {
-      proposal.is_true_of(open) and proposal.group.effect() is none
+      proposal.is_true_of(leftovers) and proposal.group.effect() is none
     }
 
     // Each grouping that's done has all of its groups listed.
-    invariant every done in 0..at { lists_all_by(groupings[done], proposals, finest, open) }
+    invariant every done in 0..at { lists_all_by(groupings[done], proposals, finest, leftovers) }
 
-    found = groups_by(finest, dimensions, proof_only(open))
+    found = groups_by(finest, dimensions, proof_only(leftovers))
     proposals.append(found)
   }
 
-  proof every_grouping_is_listed(proposals, finest, open)
+  proof every_grouping_is_listed(proposals, finest, leftovers)
   largest_first(proposals)
 }
 
 // Returns a proposal for each trend, team, service and region that an open charge has.
-fn finest_groups(open: [Charge]) -> List<Proposal> {
-  claim stands_for(result, open, main_dimensions, none)
+fn finest_groups(leftovers: [Charge]) -> List<Proposal> {
+  claim stands_for(result, leftovers, main_dimensions, none)
 
   var finest = Map<Group, Proposal>()
-  for at, charge in open {
+  for at, charge in leftovers {
     invariant every key, part in finest {
-      part.group == key and is_part_of(part, open, main_dimensions, none)
+      part.group == key and is_part_of(part, leftovers, main_dimensions, none)
     }
 
     invariant every group: Group {
       if is_within(group, main_dimensions) and group.effect() is none {
-        parts_count(group, finest.values()) == count_in(group, open[..at])
+        parts_count(group, finest.values()) == count_in(group, leftovers[..at])
       }
     }
 
     invariant every group: Group {
       if is_within(group, main_dimensions) and group.effect() is none {
-        parts_weight(group, finest.values()) == weight_in(group, open[..at])
+        parts_weight(group, finest.values()) == weight_in(group, leftovers[..at])
       }
     }
 
-    invariant every done in open[..at] {
+    invariant every done in leftovers[..at] {
       trend_of(done, none) is none or any key, _ in finest { key.holds(done) }
     }
 
@@ -90,18 +90,20 @@ fn finest_groups(open: [Charge]) -> List<Proposal> {
 fn groups_by(
   finest: [Proposal],
   dimensions: [Dimension],
-  open: ProofOnly<[Charge]>,
+  leftovers: ProofOnly<[Charge]>,
 ) -> List<Proposal> {
-  proved require stands_for(finest, open, main_dimensions, none)
+  proved require stands_for(finest, leftovers, main_dimensions, none)
   claim every proposal in result {
-    proposal.is_true_of(open) and proposal.group.effect() is none
+    proposal.is_true_of(leftovers) and proposal.group.effect() is none
   }
 
-  claim lists_all_by(dimensions, result, finest, open)
+  claim lists_all_by(dimensions, result, finest, leftovers)
 
   merged = combine(finest, dimensions)
-  prove every key, whole in merged { whole.is_true_of(open) and whole.group.effect() is none } by {
-    merger_is_true(whole, key, finest, dimensions, open, main_dimensions, none)
+  prove every key, whole in merged {
+    whole.is_true_of(leftovers) and whole.group.effect() is none
+  } by {
+    merger_is_true(whole, key, finest, dimensions, leftovers, main_dimensions, none)
   }
 
   found = merged.filter_map((_, whole) => {
@@ -109,12 +111,12 @@ fn groups_by(
   })
 
   prove every group: Group {
-    if shares_just(group, dimensions, finest) { is_listed(group, found, open) }
+    if shares_just(group, dimensions, finest) { is_listed(group, found, leftovers) }
   } by {
     if finest.first_where(part => includes(group, part.group)) is some(first) {
       if merged.entry_list().first_where(entry => is_key_of(entry.key, first.group, dimensions))
           is some(entry) {
-        merger_is_group(entry.value, entry.key, group, first, finest, dimensions, open)
+        merger_is_group(entry.value, entry.key, group, first, finest, dimensions, leftovers)
       }
     }
   }
@@ -152,13 +154,13 @@ fn merge_by(
 }
 
 // Returns every cause among the open charges, under all the main labels that its charges share.
-pub fn causes(open: [Charge]) -> List<Proposal> {
-  claim is_causes_of(result, open)
+pub fn causes(leftovers: [Charge]) -> List<Proposal> {
+  claim is_causes_of(result, leftovers)
 
   var proposals = List<Proposal>()
   for at, its_trend in Trend.all {
-    invariant every cause in proposals { cause.is_cause_in(open) }
-    invariant every charge in open {
+    invariant every cause in proposals { cause.is_cause_in(leftovers) }
+    invariant every charge in leftovers {
       every effect: Effect {
         causes_with(proposals, charge, effect)
           == if trend_of(charge, effect) is some(its) and Int(its) < at { 1 } else { 0 }
@@ -166,8 +168,8 @@ pub fn causes(open: [Charge]) -> List<Proposal> {
     }
 
     effect = its_trend.effect else continue
-    found = divide(open, Group { trend: its_trend, labels: [] }, cause_dimensions(effect))
-    proof parts_are_causes(found, open, its_trend, effect)
+    found = divide(leftovers, Group { trend: its_trend, labels: [] }, cause_dimensions(effect))
+    proof parts_are_causes(found, leftovers, its_trend, effect)
     proposals.append(found)
   }
 
@@ -175,14 +177,14 @@ pub fn causes(open: [Charge]) -> List<Proposal> {
 }
 
 // Divides a group's open charges by one dimension. Each of them is in exactly one part.
-pub fn split(open: [Charge], whole: Group, by: Dimension) -> List<Proposal> {
-  claim is_breakdown_of(result, open, whole, by)
+pub fn split(leftovers: [Charge], whole: Group, by: Dimension) -> List<Proposal> {
+  claim is_breakdown_of(result, leftovers, whole, by)
 
-  largest_first(divide(open, whole, [by]))
+  largest_first(divide(leftovers, whole, [by]))
 }
 
-fn divide(open: [Charge], whole: Group, by: [Dimension]) -> List<Proposal> {
-  claim divides(result, open, whole, by)
+fn divide(leftovers: [Charge], whole: Group, by: [Dimension]) -> List<Proposal> {
+  claim divides(result, leftovers, whole, by)
 
   named = Dimension.all.filter(dimension => {
     by.has(dimension) or main_dimensions.has(dimension) or whole.label(dimension) is not none
@@ -191,18 +193,18 @@ fn divide(open: [Charge], whole: Group, by: [Dimension]) -> List<Proposal> {
   only = whole.effect()
   var parts = Map<Group, Proposal>()
   spec var singles: [Proposal] = []
-  for at, charge in open {
+  for at, charge in leftovers {
     // `singles` has a proposal for each of the group's charges so far, and `parts` merges them.
     invariant is_combined(parts, singles, by)
 
     // So between them, the singles have just the count and the weight of those charges.
-    invariant stands_for(singles, open[..at].filter(done => whole.holds(done)), named, only)
+    invariant stands_for(singles, leftovers[..at].filter(done => whole.holds(done)), named, only)
 
     if not whole.covers(charge) { continue }
     single = proposal_for(charge, named, only) else panic("a charge in a group has a trend")
     proof one_more_single(
       singles,
-      open[..at].filter(done => whole.holds(done)),
+      leftovers[..at].filter(done => whole.holds(done)),
       single,
       charge,
       named,
@@ -213,13 +215,13 @@ fn divide(open: [Charge], whole: Group, by: [Dimension]) -> List<Proposal> {
   }
 
   prove is_within(whole, named) and every dimension in by { named.has(dimension) }
-  proof parts_divide(parts, singles, open, whole, by, named)
+  proof parts_divide(parts, singles, leftovers, whole, by, named)
   parts.values()
 }
 
 // Returns the dimensions in which a group's open charges differ.
-pub fn ways_to_split(open: [Charge], whole: Group) -> List<Dimension> {
-  covered = open.filter(charge => whole.covers(charge))
+pub fn ways_to_split(leftovers: [Charge], whole: Group) -> List<Dimension> {
+  covered = leftovers.filter(charge => whole.covers(charge))
   first = covered.first() else return []
   Dimension.all.filter(dimension => {
     covered.any(charge => label_in(charge, dimension) != label_in(first, dimension))
@@ -228,11 +230,11 @@ pub fn ways_to_split(open: [Charge], whole: Group) -> List<Dimension> {
 
 // Chooses the main dimension that puts the most in one part, since that points best at a cause.
 // Returns none if the group is down to one charge.
-pub fn best_split(open: [Charge], whole: Group) -> Dimension? {
-  ways = ways_to_split(open, whole)
+pub fn best_split(leftovers: [Charge], whole: Group) -> Dimension? {
+  ways = ways_to_split(leftovers, whole)
   main_ways = ways.filter(way => main_dimensions.has(way))
   if main_ways.is_empty() { return ways.first() }
-  main_ways.min_by(way => -split(open, whole, way)[0].weight)
+  main_ways.min_by(way => -split(leftovers, whole, way)[0].weight)
 }
 
 // Returns none if the charge has nothing to explain.

@@ -31,7 +31,7 @@ pub fn closing_text(review: Review, matches_file: Bool, has_file: Bool) -> Text 
 
 // A remainder near zero mustn't pass for a finished review.
 fn work_left(review: Review) -> Text {
-  "Rises and falls left to review: {money.plain(review.open.sum(charge => weight(charge)))}"
+  "Rises and falls left to review: {money.plain(review.leftovers.sum(charge => weight(charge)))}"
 }
 
 fn bridge_cells(row: bridge.Row, review: Review) -> List<Text> {

@@ -1,6 +1,6 @@
 // The state of a review: which effects have been settled by which decision, and what remains.
 //
-// Settling moves a charge's effects out of `open` and into a step. So a group or a cause that
+// Settling moves a charge's effects out of `leftovers` and into a step. So a group or a cause that
 // overlaps an earlier one can only find the effects that the earlier one left. Reopening a step
 // moves its effects back, and leaves the other steps as they are.
 part proofs/review
@@ -58,7 +58,7 @@ pub data Step {
   entry: Size,
   // Each of these counts just the effects that this step settled.
   charges: List<Charge>,
-  // Where each of them is in the review's `open`, so that an undo can give those effects back.
+  // Where each of them is in the review's `leftovers`, so that an undo can restore its effects.
   places: List<Size>,
   totals: Totals,
 }
@@ -70,15 +70,16 @@ pub type Review {
   // What has been done, in order, and the steps that it has left in the bridge.
   pub readonly entries: List<Entry>,
   pub readonly steps: List<Step>,
-  // Every charge, counting just the effects that aren't settled, which may be none.
-  pub readonly open: List<Charge>,
+  // What's left of every charge, which is the effects that aren't settled. A charge stays here when
+  // nothing is left of it, but is only called *open* while something is.
+  pub readonly leftovers: List<Charge>,
   // What those come to, without the charges that are used up.
   pub readonly remainder: Totals,
 }
   // No effect of a charge is explained twice, and none goes missing.
   claim every one: Charge {
     every effect: Effect {
-      times_counted(@open, one, effect)
+      times_counted(@leftovers, one, effect)
           + @steps.sum(step => times_counted(step.charges, one, effect))
         == times_counted(@loaded, one, effect)
     }
@@ -93,7 +94,7 @@ pub type Review {
 
   // Every figure comes from the charges behind it, so none is a plug that forces the balance.
   claim is_total_of(@bills, @loaded)
-  claim is_total_of(@remainder, @open.filter(charge => not charge.is_used_up()))
+  claim is_total_of(@remainder, @leftovers.filter(charge => not charge.is_used_up()))
   claim every step in @steps { is_total_of(step.totals, step.charges) }
 
   // The steps and what's open are those that the entries lead to, and each step has its own entry.
@@ -112,12 +113,12 @@ spec fn times_counted(charges: [Charge], whole: Charge, effect: Effect) -> Int {
 // A step, as its group and what was open when it was decided.
 spec data Holding { entry: Int, group: Group, from: List<Charge> }
 
-spec data Stage { holdings: List<Holding>, open: List<Charge> }
+spec data Stage { holdings: List<Holding>, leftovers: List<Charge> }
 
 // What the entries mean. A decision takes what its group covers out of what's open then, and a
 // reopening puts back just what that step took.
 spec fn replayed(loaded: [Charge], entries: [Entry]) -> Stage {
-  entry = entries.last() else return Stage { holdings: [], open: loaded }
+  entry = entries.last() else return Stage { holdings: [], leftovers: loaded }
   stage = replayed(loaded, entries[..entries.size - 1])
   match entry {
     :decided(decision) => stage.with_step(entries.size - 1, decision.group)
@@ -127,14 +128,17 @@ spec fn replayed(loaded: [Charge], entries: [Entry]) -> Stage {
 
 spec fn Stage.with_step(self, entry: Int, group: Group) -> Stage {
   Stage {
-    holdings: @holdings + [Holding { entry, group, from: @open }],
-    open: @open.map(charge => group.leaves(charge)),
+    holdings: @holdings + [Holding { entry, group, from: @leftovers }],
+    leftovers: @leftovers.map(charge => group.leaves(charge)),
   }
 }
 
 spec fn Stage.without_step(self, at: Int) -> Stage {
   holding = @holdings.get(at) else return self
-  Stage { holdings: @holdings[..at] + @holdings[at + 1..], open: holding.returned_to(@open) }
+  Stage {
+    holdings: @holdings[..at] + @holdings[at + 1..],
+    leftovers: holding.returned_to(@leftovers),
+  }
 }
 
 spec fn Holding.effects(self, place: Int) -> Effects {
@@ -145,14 +149,14 @@ spec fn Holding.effects(self, place: Int) -> Effects {
   }
 }
 
-spec fn Holding.returned_to(self, open: [Charge]) -> [Charge] {
-  range_list(0, open.size).map(place => {
-    Charge { ..open[place], counted: open[place].counted.union(@effects(place)) }
+spec fn Holding.returned_to(self, leftovers: [Charge]) -> [Charge] {
+  range_list(0, leftovers.size).map(place => {
+    Charge { ..leftovers[place], counted: leftovers[place].counted.union(@effects(place)) }
   })
 }
 
 spec fn Review.is_at(self, stage: Stage) -> Bool {
-  @open == stage.open
+  @leftovers == stage.leftovers
     and @steps.size == stage.holdings.size
     and every at, step in @steps { step.has(stage.holdings[at]) }
 }
@@ -168,7 +172,7 @@ spec fn Step.has(self, holding: Holding) -> Bool {
 // and none that was reopened.
 pub proof fn same_entries_settle_the_same(a: Review, b: Review) {
   require a.loaded == b.loaded and a.entries == b.entries
-  claim a.steps.size == b.steps.size and a.open == b.open
+  claim a.steps.size == b.steps.size and a.leftovers == b.leftovers
   claim every at, step in a.steps {
     step.decision == b.steps[at].decision
       and step.charges == b.steps[at].charges
@@ -178,7 +182,7 @@ pub proof fn same_entries_settle_the_same(a: Review, b: Review) {
 
 pub fn Review.new(take charges: List<Charge>) -> Review {
   proved require every charge in charges { charge.counted == all_effects }
-  claim result.loaded == charges and result.open == charges
+  claim result.loaded == charges and result.leftovers == charges
   claim result.entries.is_empty() and result.steps.is_empty()
 
   bills = totals(charges)
@@ -187,7 +191,7 @@ pub fn Review.new(take charges: List<Charge>) -> Review {
     bills,
     entries: [],
     steps: [],
-    open: charges,
+    leftovers: charges,
     remainder: bills,
   }
 }
@@ -214,26 +218,26 @@ pub fn Review.settle(edit self, take decision: Decision) {
   claim @steps.size == (old @steps).size + 1 and @steps[..@steps.size - 1] == old @steps
   claim @steps.last() is some(step)
     and step.decision == decision
-    and step.charges == decision.group.takes(old @open)
-  claim @open == (old @open).map(charge => decision.group.leaves(charge))
+    and step.charges == decision.group.takes(old @leftovers)
+  claim @leftovers == (old @leftovers).map(charge => decision.group.leaves(charge))
 
   // Dismissing a fall never takes a rise out of the queue with it.
-  claim every at, charge in old @open {
-    if decision.group.trend is :fall and charge.change() > 0 { @open[at] == charge }
+  claim every at, charge in old @leftovers {
+    if decision.group.trend is :fall and charge.change() > 0 { @leftovers[at] == charge }
   }
 
   // Settling a cause never settles another effect, or the same one going the other way.
-  claim every at, charge in old @open {
+  claim every at, charge in old @leftovers {
     every effect: Effect {
       if decision.group.effect() is some(settled)
           and (effect != settled or decision.group.trend.is_fall == (charge.effect(effect) > 0)) {
-        @open[at].effect(effect) == charge.effect(effect)
+        @leftovers[at].effect(effect) == charge.effect(effect)
       }
     }
   }
 
-  proof nothing_is_lost(decision.group, @open)
-  (charges, places, left) = take_out(edit @open, decision.group)
+  proof nothing_is_lost(decision.group, @leftovers)
+  (charges, places, left) = take_out(edit @leftovers, decision.group)
   @remainder = left
   @steps.push(Step { decision, entry: @entries.size, totals: totals(charges), charges, places })
   @entries.push(:decided(decision))
@@ -241,17 +245,18 @@ pub fn Review.settle(edit self, take decision: Decision) {
 
 // Takes the group's effects out of the open charges. Returns them, where they came from, and the
 // total that's left. That's all done in one pass, since resuming makes one for every decision.
-fn take_out(edit open: List<Charge>, group: Group) -> (List<Charge>, List<Size>, Totals) {
-  claim result.0 == group.takes(old open) and are_places(result.1, result.0, group, old open)
-  claim open == (old open).map(charge => group.leaves(charge))
-  claim is_total_of(result.2, open.filter(charge => not charge.is_used_up()))
+fn take_out(edit leftovers: List<Charge>, group: Group) -> (List<Charge>, List<Size>, Totals) {
+  claim result.0 == group.takes(old leftovers)
+    and are_places(result.1, result.0, group, old leftovers)
+  claim leftovers == (old leftovers).map(charge => group.leaves(charge))
+  claim is_total_of(result.2, leftovers.filter(charge => not charge.is_used_up()))
 
-  spec was = open
+  spec was = leftovers
   var shares = List<Charge>(), places = List<Size>(), left = Totals {}
-  for at, edit charge in open {
-    invariant open.size == was.size
-    invariant every done in 0..at { open[done] == group.leaves(was[done]) }
-    invariant every later in at..open.size { open[later] == was[later] }
+  for at, edit charge in leftovers {
+    invariant leftovers.size == was.size
+    invariant every done in 0..at { leftovers[done] == group.leaves(was[done]) }
+    invariant every later in at..leftovers.size { leftovers[later] == was[later] }
     invariant shares == group.takes(was[..at]) and are_places(places, shares, group, was[..at])
     invariant is_total_of(
       left,
@@ -271,11 +276,11 @@ fn take_out(edit open: List<Charge>, group: Group) -> (List<Charge>, List<Size>,
   (shares, places, left)
 }
 
-fn total_left(open: [Charge]) -> Totals {
-  claim is_total_of(result, open.filter(charge => not charge.is_used_up()))
+fn total_left(leftovers: [Charge]) -> Totals {
+  claim is_total_of(result, leftovers.filter(charge => not charge.is_used_up()))
 
   var total = Totals {}
-  for charge in open {
+  for charge in leftovers {
     if not charge.is_used_up() { total.add(charge) }
   }
 
@@ -296,8 +301,8 @@ pub spec fn Review.has_reopened(self, earlier: Review, at: Int) -> Bool {
     and @steps == earlier.steps[..at] + earlier.steps[at + 1..]
     and every one: Charge {
       every effect: Effect {
-        times_counted(@open, one, effect)
-          == times_counted(earlier.open, one, effect)
+        times_counted(@leftovers, one, effect)
+          == times_counted(earlier.leftovers, one, effect)
             + times_counted(earlier.steps[at].charges, one, effect)
       }
     }
@@ -312,7 +317,7 @@ pub fn Review.reopen(edit self, at: Size) {
 
   // If nothing has been done since its decision, what's open is just what was open before that.
   claim if (old self).was_done_last(at) {
-    @open == replayed(@loaded, (old @entries)[..(old @entries).size - 1]).open
+    @leftovers == replayed(@loaded, (old @entries)[..(old @entries).size - 1]).leftovers
   }
 
   entries = @entries_after_reopening(at)
@@ -329,26 +334,26 @@ fn Review.reopen_with_entry(edit self, at: Size) {
 
   spec holding = replayed(@loaded, @entries).holdings[at]
   proof effects_are_in_one_place(@loaded, @entries)
-  proof all_comes_back(holding, @open)
-  restore_effects(edit @open, @steps.remove(at), proof_only(holding))
-  @remainder = total_left(@open)
+  proof all_comes_back(holding, @leftovers)
+  restore_effects(edit @leftovers, @steps.remove(at), proof_only(holding))
+  @remainder = total_left(@leftovers)
   @entries.push(:reopened(at))
 }
 
 // Counts a step's effects in their charges again. This is the opposite of `take_out`.
-fn restore_effects(edit open: List<Charge>, step: Step, holding: ProofOnly<Holding>) {
-  proved require step.has(holding) and holding.from.size == open.size
-  claim open == holding.returned_to(old open)
+fn restore_effects(edit leftovers: List<Charge>, step: Step, holding: ProofOnly<Holding>) {
+  proved require step.has(holding) and holding.from.size == leftovers.size
+  claim leftovers == holding.returned_to(old leftovers)
 
-  spec was = open
-  spec wanted = holding.returned_to(open)
+  spec was = leftovers
+  spec wanted = holding.returned_to(leftovers)
   for at, place in step.places {
-    invariant every each in 0..open.size {
-      open[each] == wanted[each]
-        or (open[each] == was[each] and every done in 0..at { step.places[done] != each })
+    invariant every each in 0..leftovers.size {
+      leftovers[each] == wanted[each]
+        or (leftovers[each] == was[each] and every done in 0..at { step.places[done] != each })
     }
 
-    open[place].counted = open[place].counted.union(step.charges[at].counted)
+    leftovers[place].counted = leftovers[place].counted.union(step.charges[at].counted)
   }
 }
 
@@ -359,7 +364,7 @@ pub spec fn Review.has_note_added(self, earlier: Review, at: Int, note: Str) -> 
     and @steps[at]
       == Step { ..earlier.steps[at], decision: Decision { ..earlier.steps[at].decision, note } }
     and (every other, step in @steps { other == at or step == earlier.steps[other] })
-    and @open == earlier.open
+    and @leftovers == earlier.leftovers
 }
 
 // Returns what `entries` will be once a step has this note.

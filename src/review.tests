@@ -52,9 +52,9 @@ test "a cause settles one effect, a group the rest, and an undo gives back just 
     == Totals { count: 1, before: 1000_00, after: 1001_23, usage: 100, exchange: 3 }
 
   review.undo()
-  expect review.open.map(one => one.change()) == [103, -500]
+  expect review.leftovers.map(one => one.change()) == [103, -500]
   review.undo()
-  expect review.open.map(one => one.change()) == [123, -493]
+  expect review.leftovers.map(one => one.change()) == [123, -493]
 }
 
 test "a charge leaves the remainder with its last effect, and one that never changed stays" {
@@ -106,7 +106,7 @@ test "a note stays on its step when one before it is reopened, and when that's r
   review.set_note(0, "Reopened")
   review.reopen(0)
   review.set_note(0, "Kept")
-  resumed = Review.resume(four_charges().open, review.entries)
+  resumed = Review.resume(four_charges().leftovers, review.entries)
   expect resumed.steps == review.steps and resumed.steps.map(step => step.decision.note) == ["Kept"]
 }
 
@@ -191,10 +191,11 @@ test "after any mix of causes, groups and undos, each effect is where a plain mo
 
   resumed = Review.resume(charges_of(sketches), review.entries)
   expect can_resume(review.entries) and resumed.steps == review.steps
-  expect resumed.open == review.open and resumed.remainder == review.remainder
+  expect resumed.leftovers == review.leftovers and resumed.remainder == review.remainder
 
   expected = (taken + [left]).map(shares => model_figures(sketches, shares))
-  expect review.steps.map(step => figures_of(step.charges)) + [figures_of(review.open)] == expected
+  expect review.steps.map(step => figures_of(step.charges)) + [figures_of(review.leftovers)]
+    == expected
   for at, total in review.steps.map(step => step.totals) + [review.remainder] {
     for effect in Effect.all {
       expect total.effect(effect) == expected[at].sum(one => one.3[Int(effect)])

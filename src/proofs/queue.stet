@@ -199,12 +199,12 @@ spec fn lists_all_by(
   dimensions: [Dimension],
   proposals: [Proposal],
   parts: [Proposal],
-  open: [Charge],
+  leftovers: [Charge],
 ) -> Bool {
   opaque
 
   every group: Group {
-    if shares_just(group, dimensions, parts) { is_listed(group, proposals, open) }
+    if shares_just(group, dimensions, parts) { is_listed(group, proposals, leftovers) }
   }
 }
 
@@ -216,18 +216,18 @@ proof fn merger_is_group(
   first: Proposal,
   parts: [Proposal],
   dimensions: [Dimension],
-  open: [Charge],
+  leftovers: [Charge],
 ) {
-  require stands_for(parts, open, main_dimensions, none)
+  require stands_for(parts, leftovers, main_dimensions, none)
     and is_merger(whole, key, parts, dimensions)
   require shares_just(group, dimensions, parts)
   require parts.has(first)
     and includes(group, first.group)
     and is_key_of(key, first.group, dimensions)
   claim is_within(whole.group, dimensions)
-  claim every charge in open { whole.group.holds(charge) == group.holds(charge) }
+  claim every charge in leftovers { whole.group.holds(charge) == group.holds(charge) }
 
-  merger_is_true(whole, key, parts, dimensions, open, main_dimensions, none)
+  merger_is_true(whole, key, parts, dimensions, leftovers, main_dimensions, none)
   prove every label in first.group.labels {
     dimensions.has(label.dimension) == every part in parts {
       not includes(group, part.group) or part.group.labels.has(label)
@@ -237,7 +237,7 @@ proof fn merger_is_group(
   }
 
   prove every part in parts { includes(key, part.group) == includes(group, part.group) }
-  prove every charge in open { whole.group.holds(charge) == group.holds(charge) } by {
+  prove every charge in leftovers { whole.group.holds(charge) == group.holds(charge) } by {
     if parts.first_where(part => part.group.holds(charge)) is some(part) {
       includes_just_if_holds(group, part.group, charge, main_dimensions)
     }
@@ -257,22 +257,22 @@ proof fn some_grouping_lists(
   group: Group,
   proposals: [Proposal],
   parts: [Proposal],
-  open: [Charge],
+  leftovers: [Charge],
 ) {
-  require stands_for(parts, open, main_dimensions, none) and is_grouping(group, open)
-  require every at in 0..groupings.size { lists_all_by(groupings[at], proposals, parts, open) }
-  claim is_listed(group, proposals, open)
+  require stands_for(parts, leftovers, main_dimensions, none) and is_grouping(group, leftovers)
+  require every at in 0..groupings.size { lists_all_by(groupings[at], proposals, parts, leftovers) }
+  claim is_listed(group, proposals, leftovers)
 
   prove shares(group, group.labels[0].dimension, parts)
 }
 
-proof fn every_grouping_is_listed(proposals: [Proposal], parts: [Proposal], open: [Charge]) {
-  require stands_for(parts, open, main_dimensions, none)
-  require every at in 0..groupings.size { lists_all_by(groupings[at], proposals, parts, open) }
+proof fn every_grouping_is_listed(proposals: [Proposal], parts: [Proposal], leftovers: [Charge]) {
+  require stands_for(parts, leftovers, main_dimensions, none)
+  require every at in 0..groupings.size { lists_all_by(groupings[at], proposals, parts, leftovers) }
   claim every group: Group {
-    if is_grouping(group, open) { is_listed(group, proposals, open) }
+    if is_grouping(group, leftovers) { is_listed(group, proposals, leftovers) }
   } by {
-    some_grouping_lists(group, proposals, parts, open)
+    some_grouping_lists(group, proposals, parts, leftovers)
   }
 }
 
@@ -301,22 +301,27 @@ proof fn one_more_single(
 proof fn parts_divide(
   parts: Map<Group, Proposal>,
   singles: [Proposal],
-  open: [Charge],
+  leftovers: [Charge],
   whole: Group,
   by: [Dimension],
   named: [Dimension],
 ) {
   require is_combined(parts, singles, by) and is_within(whole, named)
   require every dimension in by { named.has(dimension) }
-  require stands_for(singles, open.filter(charge => whole.holds(charge)), named, whole.effect())
-  claim every part in parts.values() { part.is_part(open, whole, by) }
+  require stands_for(
+    singles,
+    leftovers.filter(charge => whole.holds(charge)),
+    named,
+    whole.effect(),
+  )
+  claim every part in parts.values() { part.is_part(leftovers, whole, by) }
 
-  claim every charge in open {
+  claim every charge in leftovers {
     parts.values().count(part => part.group.holds(charge))
       == if whole.holds(charge) { 1 } else { 0 }
   }
 
-  covered = open.filter(charge => whole.holds(charge))
+  covered = leftovers.filter(charge => whole.holds(charge))
   prove every single in singles { includes(whole, single.group) } by {
     if covered.first_where(charge => single.group.holds(charge)) is some(charge) {
       includes_just_if_holds(whole, single.group, charge, named)
@@ -324,15 +329,15 @@ proof fn parts_divide(
   }
 
   prove every key, part in parts {
-    includes(whole, part.group) and part.is_part(open, whole, by)
+    includes(whole, part.group) and part.is_part(leftovers, whole, by)
   } by {
     merger_is_true(part, key, singles, by, covered, named, whole.effect())
     prove includes(whole, part.group)
-    prove count_in(part.group, covered) == count_in(part.group, open)
-    prove weight_in(part.group, covered) == weight_in(part.group, open)
+    prove count_in(part.group, covered) == count_in(part.group, leftovers)
+    prove weight_in(part.group, covered) == weight_in(part.group, leftovers)
     if singles.first_where(single => is_key_of(key, single.group, by)) is some(first) {
       merger_has_key(part, key, first, singles, by, named)
-      prove every charge in open {
+      prove every charge in leftovers {
         if whole.holds(charge) and key.holds(charge) { part.group.holds(charge) }
       } by {
         prove covered.has(charge)
@@ -344,7 +349,7 @@ proof fn parts_divide(
     }
   }
 
-  prove every charge in open {
+  prove every charge in leftovers {
     parts.values().count(part => part.group.holds(charge))
       == if whole.holds(charge) { 1 } else { 0 }
   } by {
@@ -401,11 +406,11 @@ proof fn just_one_key(
     == if entries.any(entry => is_key_of(entry.key, single, by)) { 1 } else { 0 }
 }
 
-proof fn parts_are_causes(parts: [Proposal], open: [Charge], going: Trend, effect: Effect) {
+proof fn parts_are_causes(parts: [Proposal], leftovers: [Charge], going: Trend, effect: Effect) {
   require going.effect == effect
-  require divides(parts, open, Group { trend: going, labels: [] }, cause_dimensions(effect))
-  claim every part in parts { part.is_cause_in(open) }
-  claim every charge in open {
+  require divides(parts, leftovers, Group { trend: going, labels: [] }, cause_dimensions(effect))
+  claim every part in parts { part.is_cause_in(leftovers) }
+  claim every charge in leftovers {
     every other: Effect {
       causes_with(parts, charge, other) == if trend_of(charge, other) == going { 1 } else { 0 }
     }

@@ -1,51 +1,54 @@
 // The terms and lemmas behind review.stet's claims.
 part of review
 
-// True if `places` has the position in `open` of each of the group's shares, and leaves none out.
-spec fn are_places(places: [Size], shares: [Charge], group: Group, open: [Charge]) -> Bool {
+// True if `places` has the position in `leftovers` of each of the group's shares, and leaves none
+// out.
+spec fn are_places(places: [Size], shares: [Charge], group: Group, leftovers: [Charge]) -> Bool {
   places.size == shares.size
     and (every at, place in places {
-      place < open.size and group.holds(open[place]) and shares[at] == group.share_of(open[place])
+      place < leftovers.size
+        and group.holds(leftovers[place])
+        and shares[at] == group.share_of(leftovers[place])
     })
-    and every place in 0..open.size {
-      not group.holds(open[place]) or any each in places { each == place }
+    and every place in 0..leftovers.size {
+      not group.holds(leftovers[place]) or any each in places { each == place }
     }
 }
 
 // Each effect of each charge is either taken or left.
-proof fn nothing_is_lost(group: Group, open: [Charge]) {
+proof fn nothing_is_lost(group: Group, leftovers: [Charge]) {
   claim every one: Charge {
     every effect: Effect {
-      times_counted(group.takes(open), one, effect)
-          + times_counted(open.map(charge => group.leaves(charge)), one, effect)
-        == times_counted(open, one, effect)
+      times_counted(group.takes(leftovers), one, effect)
+          + times_counted(leftovers.map(charge => group.leaves(charge)), one, effect)
+        == times_counted(leftovers, one, effect)
     }
   }
 
   claim every effect: Effect {
-    group.takes(open).sum(share => share.effect(effect))
-        + open
+    group.takes(leftovers).sum(share => share.effect(effect))
+        + leftovers
           .map(charge => group.leaves(charge))
           .filter(charge => not charge.is_used_up())
           .sum(charge => charge.effect(effect))
-      == open.filter(charge => not charge.is_used_up()).sum(charge => charge.effect(effect))
+      == leftovers.filter(charge => not charge.is_used_up()).sum(charge => charge.effect(effect))
   }
 }
 
 spec fn are_apart(a: Effects, b: Effects) -> Bool { a.without(b) == a }
 
 // True if the step was taken from these charges, and none of its effects is open in them.
-spec fn Holding.is_out_of(self, open: [Charge]) -> Bool {
-  @from.size == open.size and every place, charge in open {
+spec fn Holding.is_out_of(self, leftovers: [Charge]) -> Bool {
+  @from.size == leftovers.size and every place, charge in leftovers {
     Charge { ..@from[place], counted: charge.counted } == charge
       and are_apart(@effects(place), charge.counted)
   }
 }
 
 spec fn Stage.is_sound(self) -> Bool {
-  (every holding in @holdings { holding.is_out_of(@open) }) and every a in 0..@holdings.size {
+  (every holding in @holdings { holding.is_out_of(@leftovers) }) and every a in 0..@holdings.size {
     every b in 0..@holdings.size {
-      a == b or every place in 0..@open.size {
+      a == b or every place in 0..@leftovers.size {
         are_apart(@holdings[a].effects(place), @holdings[b].effects(place))
       }
     }
@@ -77,29 +80,29 @@ proof fn reopening_is_sound(stage: Stage, at: Int) {
 }
 
 // What's open gains each effect that the step took, and no other.
-proof fn all_comes_back(holding: Holding, open: [Charge]) {
-  require holding.is_out_of(open)
+proof fn all_comes_back(holding: Holding, leftovers: [Charge]) {
+  require holding.is_out_of(leftovers)
   claim every one: Charge {
     every effect: Effect {
-      times_counted(holding.returned_to(open), one, effect)
-        == times_counted(open, one, effect)
+      times_counted(holding.returned_to(leftovers), one, effect)
+        == times_counted(leftovers, one, effect)
           + times_counted(holding.group.takes(holding.from), one, effect)
     }
   }
 
   claim every effect: Effect {
-    holding.returned_to(open)
+    holding.returned_to(leftovers)
         .filter(charge => not charge.is_used_up())
         .sum(charge => charge.effect(effect))
-      == open.filter(charge => not charge.is_used_up()).sum(charge => charge.effect(effect))
+      == leftovers.filter(charge => not charge.is_used_up()).sum(charge => charge.effect(effect))
         + holding.group.takes(holding.from).sum(share => share.effect(effect))
   }
 
-  if not open.is_empty() {
-    last = open.size - 1
+  if not leftovers.is_empty() {
+    last = leftovers.size - 1
     shorter = Holding { ..holding, from: holding.from[..last] }
-    all_comes_back(shorter, open[..last])
-    prove holding.returned_to(open)[..last] == shorter.returned_to(open[..last])
+    all_comes_back(shorter, leftovers[..last])
+    prove holding.returned_to(leftovers)[..last] == shorter.returned_to(leftovers[..last])
   }
 }
 
