@@ -83,7 +83,7 @@ fn check_none_regrouped(decisions: [Decision], bills: Comparison) {
 }
 
 // Returns the charge as it was divided when its earlier cost was taken as exact, or none if that's
-// sure to be as it is now. The allowance needs usage that grew, and leaves no price effect.
+// as it is now. The allowance needs usage that grew, and leaves no price effect.
 pub fn at_exact_price(charge: Charge, bills: Comparison) -> Charge? {
   if charge.effect(:price) != 0 { return none }
   before = try bills.before.bill.tallies.get(charge.labels)
@@ -92,7 +92,8 @@ pub fn at_exact_price(charge: Charge, bills: Comparison) -> Charge? {
 
   // Bills for which this is too large used to be refused, so they have no old review.
   at_old_price = try before.converted.mul_div(after.usage, before.usage, :floor)
-  Charge { ..charge, at_new_usage: money.to_cents(at_old_price) }
+  at_new_usage = money.to_cents(at_old_price)
+  if at_new_usage == charge.at_new_usage { none } else { Charge { ..charge, at_new_usage } }
 }
 
 fn first_to_cover(charge: Charge, decisions: [Decision]) -> Size? {
