@@ -3,7 +3,9 @@ import server/scenarios { main_host, read_file, run_command }
 import ../helpers { Bills, sample, two_team_totals, two_teams }
 import ../main { with_bills }
 import ./helpers/keys { down }
-import ./helpers/machine { files, press, printed_lines, refusal, remove_review, screen_of, start }
+import ./helpers/machine {
+  files, press, printed_lines, refusal, remove_review, screen_of, start, type_each,
+}
 
 test "a session ends with a summary, and --print gives the bridge" with scenarios {
   with_bills(two_teams, () => {
@@ -185,5 +187,19 @@ test "a label can't send escape codes to the terminal" with scenarios {
       printed = run_command("{files} {option}").stdout
       expect printed.contains("]0;web") and not printed.contains("\x1b")
     }
+  })
+}
+
+const readme: Str = embed "../../README.md"
+
+test "README.md's first review runs as shown" with scenarios {
+  with_bills(sample, () => {
+    session = start("Unexplained +32,473.58")
+    _ = type_each(session, ["e", "n", "New model", "\r", "o", "\r", "c", "e", "v", "q"])
+    expect session.exit_code() == 0
+
+    bridge = run_command("{files} --print").stdout
+    expect readme.contains("```\n{bridge}```\n")
+    expect printed_lines("--owner analytics").count(line => line.starts_with("analytics / ")) == 2
   })
 }
