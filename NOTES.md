@@ -104,7 +104,7 @@ These are the ones that neither SPEC.md nor README.md gives.
   session ends by saying how many decisions are saved only if the file is still as it left it.
 - A reopened decision stays in the file, with its note, unless it's the last entry there.
 - A release from before causes, or from before steps could be reopened, refuses a file that has a
-  cause or such a reopened decision. So it never takes one for something else.
+  cause or such a reopened decision, so it never takes one for something else. It reads any other.
 - A review from an earlier release resumes, perhaps with its effects divided the new way. It's
   refused, and left untouched, if it was saved:
   - before flat rows were kept apart, and any of its groups has the labels of a charge with both

@@ -149,8 +149,8 @@ fee. If a column such as `sku` already tells them apart, rename it `item`.
 - The last row needs no line end, so a bill that's cut short in its last number is accepted.
 - A zero-width space beside the name `item` hides that column, and its items are then averaged.
 
-**A huge rise from a tiny usage can get both bills refused.** If a cost of 10 for 1e-12 units becomes
-1,000 for 1,000 units, the program says that the effects are too large.
+**A huge rise from a tiny usage can get both bills refused.** If a cost of 10 for 1e-12 units
+becomes 1,000 for 1,000 units, the program says that the effects are too large.
 
 **A review file has to be kept with care.**
 - It belongs to the exact bytes of its two bills. Any change to them, even a blank line, needs a new
@@ -198,7 +198,7 @@ screen and to the file.
 - Every unsettled effect that isn't zero is in just one cause. The causes have their true counts and
   sizes, largest first.
 - A breakdown puts each of its group's open charges in just one part, and no other charge in any.
-- The lists, and the selected row's totals and effects, are never out of date.
+- The lists, and the selected group's or cause's totals and effects, are never out of date.
 - The queue switches lists, or opens a breakdown, only when you ask.
 
 **You settle what you were shown.**

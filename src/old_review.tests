@@ -37,7 +37,8 @@ fn expect_refused(bills: Bills, review: Str, owner: Str, why: Str) {
     write_file("review.json", review)
     for option in ["", " --print", " --owner {owner}"] {
       expect refusal(files + option)
-        == "explain-bill: \"review.json\" could settle other amounts now, so name a new file: {why}\n"
+        == "explain-bill: \"review.json\" could settle other amounts now, so name a new file: "
+          + "{why}\n"
     }
 
     expect read_file("review.json") == review

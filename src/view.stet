@@ -25,8 +25,7 @@ fn trend_style(trend: Trend) -> Style {
   Style { color: if trend.is_fall { :green } else { :red } }
 }
 
-// This runs again after every key, so apart from the layout, change the state only inside a
-// handler.
+// This runs several times after every key, so change the app only inside a handler.
 pub fn show(edit app: App, edit screen: Screen) {
   input.catch_slips(edit app, edit screen)
   ui.with_size((_, lines) => whole_screen(edit app, edit screen, lines))
